@@ -1,0 +1,25 @@
+# Notes
+
+## Open questions about the spec
+- **Where does a hit start, if several starts cost the same?** The spec doesn't say. We take the
+  shortest stretch, so "hello" is found in "jello" as "ello". A hit then never takes a symbol that it
+  could do without, which might have made it overlap its neighbor and be tidied away.
+- **Which of two overlapping hits wins a tie?** We take the one that ends first, since that leaves
+  the most room for the next. So "hello" is found in "hellx" as "hell".
+- **Is 0 an ending position?** It would only be within an allowance as large as the pattern. We say
+  that a hit covers at least one symbol, so endings run from 1 to the length of the stream.
+
+## Rules that must always hold
+1. The raw scan reports every position where the pattern ends within my allowance, with the fewest
+   errors that it takes, and no other position.
+2. How I cut the stream into chunks never changes what's found.
+3. A hit's edits turn the pattern into exactly the stretch that the hit names, and as many of them
+   are errors as the hit says.
+4. Tidied hits never overlap, and come in the order of the stream.
+5. Among overlapping hits, the one with the fewest errors is chosen first. A hit is only dropped if
+   it overlaps one that I was given, which has no more errors.
+6. A longer stream doesn't need more memory.
+
+## Other rules
+- Hits that only touch, where one ends just as the next starts, don't overlap.
+- Each ending has one hit. If tidying drops it, no shorter or worse stretch is tried in its place.
