@@ -1,0 +1,54 @@
+// Says which symbols each position of a pattern accepts, as the bit vectors that the scan works on.
+
+// Symbols are numbered, so that the search is the same code for every type of symbol. Each symbol
+// that the pattern mentions has a class of its own, and all the rest share one.
+pub type Class = u32
+
+pub const unmentioned: Class = 0
+
+// The number of pattern positions in one machine word.
+pub const block_size = 64
+
+// Each class has a word for each block of the pattern, with a bit for each position that accepts
+// it.
+pub type Masks { pub readonly size: Size, pub readonly block_count: Size, words: List<u64> }
+  where size >= 1 and block_count == (size + block_size - 1) / block_size
+
+// Makes the masks for a pattern of `size` positions, which accept nothing yet.
+pub fn Masks.new(size: Size) -> Masks {
+  require size >= 1
+
+  block_count = (size + block_size - 1) / block_size
+  Masks { size, block_count, words: List.filled(block_count, u64(0)) }
+}
+
+// Splits a class off from the unmentioned symbols. It's accepted wherever they are.
+pub fn Masks.add_class(edit self) -> Class {
+  class = Class(@words.size / @block_count)
+  @words.append(copy @of_class(unmentioned))
+  class
+}
+
+pub fn Masks.allow(edit self, position: Size, class: Class) {
+  require position < @size
+
+  @words[class * @block_count + position / block_size] |= u64(1) << (position % block_size)
+}
+
+pub fn Masks.allow_any(edit self, position: Size) {
+  require position < @size
+
+  for class in 0..@words.size / @block_count { @allow(position, Class(class)) }
+}
+
+pub fn Masks.accepts(self, position: Size, class: Class) -> Bool {
+  require position < @size
+
+  (@word(class, position / block_size) >> (position % block_size)) & 1 == 1
+}
+
+pub fn Masks.word(self, class: Class, block: Size) -> u64 { @words[class * @block_count + block] }
+
+pub fn Masks.of_class(self, class: Class) -> [u64] {
+  @words[class * @block_count..][..@block_count]
+}
