@@ -5,6 +5,10 @@
 
 pub module
 
-part pattern
+part pattern, scanner
 
+import ./core/column { Column }
 import ./core/masks { Class, Masks }
+
+// A position `end` where the pattern can end, and the fewest `errors` that it takes.
+pub type Ending = column.Ending

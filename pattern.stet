@@ -48,3 +48,7 @@ pub fn Pattern.accepts(self, position: Size, symbol: T) -> Bool {
 }
 
 fn Pattern.class_of(self, symbol: T) -> Class { @classes.get(symbol) else masks.unmentioned }
+
+fn Pattern.classes_of(self, symbols: [T]) -> List<Class> {
+  symbols.map(symbol => @class_of(symbol))
+}

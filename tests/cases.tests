@@ -1,0 +1,91 @@
+// Searches for the tests to try.
+
+import approx { Pattern }
+import random
+import ./model { Position }
+
+pub data Case { positions: List<Position>, max_errors: Size, stream: List<u8> }
+
+pub fn Case.pattern(self) -> Pattern<u8> {
+  var pattern = Pattern.of(@positions.map(position => position.symbol))
+  for at, position in @positions {
+    if position.is_wild { pattern.allow_any(at) }
+    pattern.allow(at, position.others)
+  }
+
+  pattern
+}
+
+// Cuts the stream into chunks of mixed sizes, some of them empty.
+pub fn Case.chunks(self, seed: u64) -> List<[u8]> {
+  var rng = random.new(seed), chunks = List<[u8]>(), at = 0
+  longest = [1, 3, 70, @stream.size + 1][rng.below(4)]
+  while at < @stream.size {
+    chunk = @stream[at..].first_items(rng.below(longest + 1))
+    chunks.push(chunk)
+    at += chunk.size
+  }
+
+  chunks
+}
+
+// Makes a stream of noise and damaged copies of the pattern, some of which are cut short. The
+// alphabet is often tiny, so that hits crowd each other and tie.
+pub fn random_case(seed: u64, pattern_size: Size, stream_size: Size) -> Case {
+  var rng = random.new(seed)
+  letters = [2, 4, 26][rng.below(3)]
+  positions = List.filled_by(pattern_size, _ => {
+    symbol = u8(rng.below(letters))
+    match rng.below(16) {
+      0 => Position { symbol, is_wild: true }
+      1 => Position { symbol, others: [u8(rng.below(letters)), u8(rng.below(letters))] }
+      else => Position { symbol }
+    }
+  })
+
+  max_errors = rng.below([3, pattern_size / 3 + 1, pattern_size + 2][rng.below(3)])
+  var stream = List<u8>()
+  while stream.size < stream_size {
+    if rng.below(2) == 0 {
+      for _ in 0..rng.below(stream_size / 4 + 1) { stream.push(u8(rng.below(letters + 1))) }
+    }
+
+    var copied = positions.map(position => position.others.first() else position.symbol)
+    if rng.below(4) == 0 { copied.truncate(rng.below(pattern_size)) }
+    for _ in 0..rng.below(max_errors + 3) { damage(edit copied, u8(rng.below(letters)), edit rng) }
+    stream.extend(copied)
+  }
+
+  stream.truncate(stream_size)
+  Case { positions, max_errors, stream }
+}
+
+fn damage(edit symbols: List<u8>, noise: u8, edit rng: random.Rng) {
+  if symbols.is_empty() { return }
+  at = rng.below(symbols.size)
+  match rng.below(3) {
+    0 => symbols[at] = noise
+    1 => symbols.insert(at, noise)
+    else => symbols.remove(at)
+  }
+}
+
+// Every row of `size` symbols that are 0 or 1.
+pub fn binary_rows(size: Size) -> List<List<u8>> {
+  List.filled_by(1 << size, bits => List.filled_by(size, at => u8((bits >> at) & 1)))
+}
+
+// Every search for up to four binary symbols in a stream of `stream_size`, with every allowance.
+pub fn small_cases(stream_size: Size) -> List<Case> {
+  var cases = List<Case>()
+  for pattern_size in 1..=4 {
+    for symbols in binary_rows(pattern_size) {
+      positions = symbols.map(symbol => Position { symbol })
+      for stream in binary_rows(stream_size) {
+        for max_errors in 0..=pattern_size { cases.push(Case { positions, max_errors, stream }) }
+      }
+    }
+  }
+
+  cases
+}

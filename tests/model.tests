@@ -1,0 +1,41 @@
+// A slow, plain search to compare the package with. It's written from the spec, and calls nothing
+// of the package's.
+
+import approx { Ending }
+
+// One position of a pattern.
+pub data Position { symbol: u8, others: List<u8> = [], is_wild: Bool = false }
+
+pub fn Position.accepts(self, symbol: u8) -> Bool {
+  @is_wild or symbol == @symbol or @others.has(symbol)
+}
+
+// Takes the errors for each prefix of the pattern, and returns them after one more symbol. `top` is
+// the errors for the empty prefix.
+fn next_column(pattern: [Position], column: [Int], symbol: u8, top: Int) -> List<Int> {
+  var next: List<Int> = [top]
+  for row, position in pattern {
+    paired = column[row] + if position.accepts(symbol) { 0 } else { 1 }
+    next.push(min(paired, min(column[row + 1], next[row]) + 1))
+  }
+
+  next
+}
+
+// The fewest edits that turn the whole pattern into the whole stretch.
+pub fn distance(pattern: [Position], stretch: [u8]) -> Int {
+  var column = List.filled_by(pattern.size + 1, row => row)
+  for at, symbol in stretch { column = next_column(pattern, column, symbol, at + 1) }
+  column[pattern.size]
+}
+
+pub fn endings(pattern: [Position], max_errors: Int, stream: [u8]) -> List<Ending> {
+  var column = List.filled_by(pattern.size + 1, row => row), found = List<Ending>()
+  for at, symbol in stream {
+    column = next_column(pattern, column, symbol, 0)
+    errors = column[pattern.size]
+    if errors <= max_errors { found.push(Ending { end: at + 1, errors }) }
+  }
+
+  found
+}
