@@ -50,24 +50,40 @@ inline fn Deltas.at(self, row: Size) -> Int {
 }
 
 // The table's latest column. Every call has to be given the masks that it was made with.
+//
+// Only the blocks down to the last cell within the allowance are kept (Ukkonen's cutoff), so away
+// from its hits a long pattern costs no more than a short one. A cell that's over the allowance may
+// then be too high, but the rest are exact.
 pub type Column {
   pub readonly position: Size,
   allowance: Size,
   blocks: List<Deltas>,
-  // The cell in the last row.
+  // The cell in the last row that's kept.
   bottom: Int,
 }
 
 pub fn Column.new(masks: Masks, allowance: Size) -> Column {
-  blocks = List.filled(masks.block_count, rising)
-  Column { position: 0, allowance, blocks, bottom: masks.size }
+  Column { position: 0, allowance, blocks: [rising], bottom: masks.rows_in(0) }
 }
 
 // Moves past these symbols, and adds each ending that's within the allowance.
 pub fn Column.scan(edit self, masks: Masks, classes: [Class], edit endings: List<Ending>) {
   for class in classes {
+    @grow(masks)
     @advance(masks, class)
-    if @bottom <= @allowance { endings.push(Ending { end: @position, errors: @bottom }) }
+    @shrink(masks)
+    if @blocks.size == masks.block_count and @bottom <= @allowance {
+      endings.push(Ending { end: @position, errors: @bottom })
+    }
+  }
+}
+
+// A cell is never less than its upper left neighbor. So a block can only come within the allowance
+// in the next column if the cell just above it is within the allowance in this one.
+fn Column.grow(edit self, masks: Masks) {
+  while @bottom <= @allowance and @blocks.size < masks.block_count {
+    @bottom += masks.rows_in(@blocks.size)
+    @blocks.push(rising)
   }
 }
 
@@ -78,6 +94,19 @@ fn Column.advance(edit self, masks: Masks, class: Class) {
     horizontal = advance_block(edit @blocks[index], accepting[index], horizontal)
   }
 
-  @bottom += horizontal.at((masks.size - 1) % block_size)
+  @bottom += horizontal.at(masks.rows_in(@blocks.size - 1) - 1)
   @position += 1
+}
+
+// Drops the last block while its cells are sure to be over the allowance. None of them can be lower
+// than the bottom one by more than the number of rows that rise.
+fn Column.shrink(edit self, masks: Masks) {
+  while @blocks.size > 1 {
+    last = @blocks.size - 1
+    in_pattern = u64.max_value() >> (block_size - masks.rows_in(last))
+    lowest = @bottom - (@blocks[last].plus & in_pattern).count_ones()
+    if lowest <= @allowance { return }
+    @bottom = lowest + (@blocks[last].minus & in_pattern).count_ones()
+    @blocks.truncate(last)
+  }
 }

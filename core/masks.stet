@@ -47,6 +47,14 @@ pub fn Masks.accepts(self, position: Size, class: Class) -> Bool {
   (@word(class, position / block_size) >> (position % block_size)) & 1 == 1
 }
 
+// The number of positions in a block. Only the last block can be short.
+pub fn Masks.rows_in(self, block: Size) -> Size {
+  require block < @block_count
+  claim 1 <= result <= block_size
+
+  min(@size - block * block_size, block_size)
+}
+
 pub fn Masks.word(self, class: Class, block: Size) -> u64 { @words[class * @block_count + block] }
 
 pub fn Masks.of_class(self, class: Class) -> [u64] {
