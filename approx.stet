@@ -5,8 +5,9 @@
 
 pub module
 
-part pattern, scanner
+part pattern, scanner, hit, finder
 
+import ./core/alignment { Alignment, Step }
 import ./core/column { Column }
 import ./core/masks { Class, Masks }
 

@@ -1,6 +1,8 @@
 // Aligns a pattern of the letters a to z with the end of a text, and returns the stretch and the
 // first letter of each step.
 fn align(pattern: Str, text: Str, errors: Size) -> (Text, Text) {
+  require not pattern.is_empty(), concat([pattern, text]).all(letter => letter is 'a'..='z')
+
   var masks = Masks(pattern.size)
   for _ in 0..26 { _ = masks.add_class() }
   for position, letter in pattern.bytes { masks.allow(position, class_of(letter)) }

@@ -39,3 +39,26 @@ pub fn endings(pattern: [Position], max_errors: Int, stream: [u8]) -> List<Endin
 
   found
 }
+
+// A hit without its edits.
+pub data Span { start: Int, end: Int, errors: Int }
+
+// Gives each ending the shortest stretch, of at least one symbol, that takes no more errors.
+pub fn all_hits(pattern: [Position], max_errors: Int, stream: [u8]) -> List<Span> {
+  endings(pattern, max_errors, stream).map(Ending { end, errors } => {
+    Span { start: latest_start(pattern, stream[..end], errors), end, errors }
+  })
+}
+
+// Turning both rows around leaves their distance the same, so each longer stretch is one more
+// column.
+fn latest_start(pattern: [Position], before: [u8], errors: Int) -> Int {
+  backward = pattern.reversed()
+  var column = List.filled_by(pattern.size + 1, row => row)
+  for start, symbol in reverse before {
+    column = next_column(backward, column, symbol, before.size - start)
+    if column[pattern.size] == errors { return start }
+  }
+
+  panic("no stretch has the ending's errors")
+}
