@@ -10,6 +10,7 @@ part pattern, scanner, hit, finder
 import ./core/alignment { Alignment, Step }
 import ./core/column { Column }
 import ./core/masks { Class, Masks }
+import ./core/tidy { Tidier }
 
 // A position `end` where the pattern can end, and the fewest `errors` that it takes.
 pub type Ending = column.Ending

@@ -1,14 +1,43 @@
 part of approx
 
-// Finds hits, with their starts and edits, in a stream that comes in chunks.
-pub type Finder<T: Key + Copy + Owned> { pattern: Pattern<T>, column: Column, window: Window<T> }
+// What to do about hits that overlap. Even one clean occurrence of the pattern has several, since a
+// symbol more or less at its end is only one error.
+pub type Overlaps =
+  // Choose the hit with the fewest errors, or on a tie the one that ends first. Drop those that
+  // overlap it, and repeat that with the rest.
+  | tidy
+  // Report a hit for every ending.
+  | keep_all
 
-pub fn Finder.new(take pattern: Pattern<T>, max_errors: Size) -> Finder<T> {
-  column = Column(pattern.masks, max_errors)
-  Finder { pattern, column, window: Window { start: 0, symbols: [], classes: [] } }
+// Finds hits, with their starts and edits, in a stream that comes in chunks.
+pub type Finder<T: Key + Copy + Owned> {
+  pattern: Pattern<T>,
+  longest_hit: Size,
+  column: Column,
+  window: Window<T>,
+  // This is none if all hits are kept.
+  tidier: Tidier?,
 }
 
-// Searches the next chunk of the stream, and returns a hit for each ending that's in it.
+pub fn Finder.new(
+  take pattern: Pattern<T>,
+  max_errors: Size,
+  overlaps: Overlaps = :tidy,
+) -> Finder<T> {
+  // Any ending can be reached with an error for each position, so no hit has more.
+  size = pattern.symbols.size
+  longest_hit = size + min(max_errors, size)
+  column = Column(pattern.masks, max_errors)
+  tidier = match overlaps {
+    :tidy => some(Tidier(size, longest_hit))
+    :keep_all => none
+  }
+
+  Finder { pattern, longest_hit, column, window: Window {}, tidier }
+}
+
+// Searches the next chunk of the stream, and returns the hits that are now certain, in order. A hit
+// is held back while a better one might still displace it, so call `finish` after the last chunk.
 pub fn Finder.push(edit self, chunk: [T]) -> List<Hit<T>> {
   var hits = List<Hit<T>>()
   for piece in chunk.chunks(piece_size) {
@@ -17,17 +46,43 @@ pub fn Finder.push(edit self, chunk: [T]) -> List<Hit<T>> {
 
     var endings = List<Ending>()
     @column.scan(@pattern.masks, classes, edit endings)
-    for ending in endings { hits.push(@window.hit(@pattern, ending)) }
+    if edit @tidier is some(tidier) {
+      endings = tidier.push(endings, @column.position, ending => @window.start_of(@pattern, ending))
+    }
 
-    // No hit is more than twice as long as the pattern, since deleting all of it would be cheaper.
-    @window.forget_before(@column.position - 2 * @pattern.symbols.size)
+    for ending in endings { hits.push(@window.hit(@pattern, ending)) }
+    oldest_end = @tidier?.oldest()?.end else @column.position
+    @window.forget_before(oldest_end - @longest_hit)
   }
 
   hits
 }
 
+// Ends the stream, and returns the hits that were held back.
+pub fn Finder.finish(take self) -> List<Hit<T>> {
+  tidier = @tidier else return []
+  endings = tidier.finish(ending => @window.start_of(@pattern, ending))
+  endings.map(ending => @window.hit(@pattern, ending))
+}
+
+// Returns the hits in a sequence that's all in memory.
+pub fn Pattern.find_in(
+  self,
+  sequence: [T],
+  max_errors: Size,
+  overlaps: Overlaps = :tidy,
+) -> List<Hit<T>> {
+  var finder = Finder(self, max_errors, overlaps)
+  hits = finder.push(sequence)
+  hits + finder.finish()
+}
+
 // The stream's latest symbols, from position `start` on, and the class of each.
-type Window<T: Key + Copy + Owned> { start: Size, symbols: List<T>, classes: List<Class> }
+type Window<T: Key + Copy + Owned> {
+  start: Size = 0,
+  symbols: List<T> = [],
+  classes: List<Class> = [],
+}
 
 fn Window.extend(edit self, symbols: [T], classes: [Class]) {
   @symbols.extend(symbols)
@@ -45,6 +100,10 @@ fn Window.forget_before(edit self, position: Int) {
 
 fn Window.align(self, masks: Masks, ending: Ending) -> Alignment {
   Alignment(masks, @classes[..ending.end - @start], ending.errors)
+}
+
+fn Window.start_of(self, pattern: Pattern<T>, ending: Ending) -> Size {
+  ending.end - @align(pattern.masks, ending).length
 }
 
 fn Window.hit(self, pattern: Pattern<T>, ending: Ending) -> Hit<T> {

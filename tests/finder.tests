@@ -1,6 +1,6 @@
-import approx { Finder, Hit, Pattern }
+import approx { Finder, Hit, Overlaps, Pattern }
 import ./cases { Case }
-import ./model { Span }
+import ./model { Position, Span }
 
 // Applies a hit's edits to the pattern, one by one.
 fn check_edits(case: Case, hit: Hit<u8>) {
@@ -30,20 +30,77 @@ fn check_edits(case: Case, hit: Hit<u8>) {
 
 fn span_of(hit: Hit<u8>) -> Span { Span { start: hit.start, end: hit.end, errors: hit.errors } }
 
-fn check_hits(case: Case, seed: u64) {
-  var finder = Finder(case.pattern(), case.max_errors)
-  hits = case.chunks(seed).flat_map(chunk => finder.push(chunk))
-  expect hits.map(span_of) == model.all_hits(case.positions, case.max_errors, case.stream)
+// Searches the stream in chunks, and checks that this finds the same as one call on all of it.
+fn search(case: Case, seed: u64, overlaps: Overlaps) -> List<Span> {
+  var finder = Finder(case.pattern(), case.max_errors, overlaps)
+  var hits = case.chunks(seed).flat_map(chunk => finder.push(chunk))
+  hits.append(finder.finish())
+  expect hits == case.pattern().find_in(case.stream, case.max_errors, overlaps)
   for hit in hits { check_edits(case, hit) }
+  hits.map(span_of)
+}
 
-  var whole = Finder(case.pattern(), case.max_errors)
-  expect hits == whole.push(case.stream)
+fn check_hits(case: Case, seed: u64) {
+  all = search(case, seed, :keep_all)
+  expect all == model.all_hits(case.positions, case.max_errors, case.stream)
+
+  tidied = search(case, seed, :tidy)
+  expect tidied == model.tidy(all)
+
+  // Whatever the rule, no symbol is reported twice, and no hit is lost without one as good in its
+  // place.
+  for index in 1..tidied.size { expect tidied[index - 1].end <= tidied[index].start }
+  for hit in all {
+    expect tidied.any(kept => kept.overlaps(hit) and kept.errors <= hit.errors)
+  }
+}
+
+fn tidied(pattern: Str, max_errors: Size, stream: Str) -> List<(Int, Int, Int)> {
+  hits = Pattern.of(pattern.bytes).find_in(stream.bytes, max_errors)
+  hits.map(hit => (hit.start, hit.end, hit.errors))
+}
+
+test tidied {
+  "hello", 2, "..hello.."               => [(2, 7, 0)]
+  "hello", 2, ""                        => []
+  // Hits that only touch are both kept.
+  "hello", 1, "helloellohello"          => [(0, 5, 0), (5, 9, 1), (9, 14, 0)]
+  // On a tie, the first to end wins.
+  "aa", 0, "aaaaa"                      => [(0, 2, 0), (2, 4, 0)]
+  "hello", 1, "hellx"                   => [(0, 4, 1)]
+  // A better hit displaces an earlier one.
+  "abcab", 1, "axcabcab"                => [(3, 8, 0)]
+  // The middle hit is displaced by the last, so it can't displace the first.
+  "abcdefab", 2, "abxxefabcxefabcdefab" => [(0, 8, 2), (12, 20, 0)]
+  // An allowance that covers the whole pattern is fine. The first y's hit is "aby", which loses.
+  "ab", 1 << 56, "xabyy"                => [(0, 1, 2), (1, 3, 0), (4, 5, 2)]
+}
+
+test "a hit is reported as soon as no later one could overlap it" {
+  var finder = Finder(Pattern.of("hello".bytes), 1)
+  expect finder.push("hallo....".bytes).is_empty()
+  expect finder.push(".".bytes).map(span_of) == [Span { start: 0, end: 5, errors: 1 }]
+  expect finder.finish().is_empty()
+}
+
+test "a chain of ever better hits is settled from its far end" (seed: u64) {
+  // Each copy shares its last two symbols with the next, which has one error fewer.
+  pattern = "abcdefghijklmnopqrstab"
+  var stream: List<u8> = ['a', 'b']
+  for errors in reverse 0..8 {
+    stream.extend(concat(["x".repeat(errors), pattern[2 + errors..]]))
+  }
+
+  positions = pattern.bytes.map(symbol => Position { symbol })
+  case = Case { positions, max_errors: 7, stream }
+  check_hits(case, seed)
+  expect search(case, seed, :tidy).map(hit => hit.errors) == [6, 4, 2, 0]
 }
 
 test "a hit's edits name the symbols on both sides" {
   var pattern = Pattern.of("abcdefgh".char_list())
   pattern.allow(0, ['A'])
-  var finder = Finder(pattern, 3)
+  var finder = Finder(pattern, 3, :keep_all)
   expect finder.push("..Axc".char_list()).is_empty()
   hit = try finder.push("_defh".char_list()).last()
   expect (hit.start, hit.end, hit.errors) == (2, 10, 3)

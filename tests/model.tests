@@ -62,3 +62,15 @@ fn latest_start(pattern: [Position], before: [u8], errors: Int) -> Int {
 
   panic("no stretch has the ending's errors")
 }
+
+pub fn Span.overlaps(self, other: Span) -> Bool { @start < other.end and other.start < @end }
+
+// Goes through the hits from best to worst, and keeps each that's clear of those already kept.
+pub fn tidy(hits: [Span]) -> List<Span> {
+  var kept = List<Span>()
+  for hit in hits.sorted_by(hit => (hit.errors, hit.end)) {
+    if not kept.any(other => other.overlaps(hit)) { kept.push(hit) }
+  }
+
+  kept.sorted_by(hit => hit.start)
+}
