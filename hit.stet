@@ -23,6 +23,24 @@ pub fn Hit.stretch<T: Copy>(self) -> List<T> {
   })
 }
 
+// Shows the stretch with its errors in brackets, as in "h[e>a]ll[+l]o w[-o]rld". That's for people
+// to read: brackets in the stream aren't escaped, so a program should read `edits`.
+pub fn Hit.show<T: Shown>(self, separator: Str = "") -> Text {
+  @show_by(symbol => "{symbol}", separator)
+}
+
+// The same, for symbols that can't be printed or that print badly, as bytes do.
+pub fn Hit.show_by(self, name: fn(T) -> Text, separator: Str = "") -> Text {
+  parts = @edits.map(step => match step {
+    :keep(found) => name(found)
+    :substitute(wanted, found) => "[{name(wanted)}>{name(found)}]"
+    :insert(found) => "[+{name(found)}]"
+    :delete(wanted) => "[-{name(wanted)}]"
+  })
+
+  parts.join(separator)
+}
+
 // Gives each step its symbols.
 fn spell_out<T: Copy + Owned>(steps: [Step], pattern: [T], stretch: [T]) -> List<Edit<T>> {
   var edits = List<Edit<T>>(), position = 0, at = 0
