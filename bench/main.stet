@@ -53,13 +53,12 @@ fn run<T: Key + Copy + Owned>(
 
 fn main() {
   for trial in trials {
-    run("bytes", trial, byte => byte, symbols => Pattern.of(symbols))
+    run("bytes", trial, byte => byte, bytes => approx.byte_pattern(bytes))
   }
 
-  run(
-    "numbers",
-    Trial { ..trials[0], stretches: 50 },
-    byte => Int(byte),
-    symbols => Pattern.of(symbols),
-  )
+  run("chars", trials[0], byte => Char(byte), chars => approx.text_pattern(text_of(chars)))
+  shorter = Trial { ..trials[0], stretches: 50 }
+  run("numbers", shorter, byte => Int(byte), numbers => Pattern.of(numbers))
 }
+
+fn text_of(chars: [Char]) -> Text { chars.map(char => "{char}").join("") }

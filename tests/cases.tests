@@ -7,7 +7,7 @@ import ./model { Position }
 pub data Case { positions: List<Position>, max_errors: Size, stream: List<u8> }
 
 pub fn Case.pattern(self) -> Pattern<u8> {
-  var pattern = Pattern.of(@positions.map(position => position.symbol))
+  var pattern = approx.byte_pattern(@positions.map(position => position.symbol))
   for at, position in @positions {
     if position.is_wild { pattern.allow_any(at) }
     pattern.allow(at, position.others)

@@ -33,3 +33,27 @@ test "an empty pattern is refused" {
   expect Pattern.of("".bytes) fails EmptyPattern {}
   expect "{EmptyPattern {}}" == "the pattern is empty"
 }
+
+test "a pattern of bytes accepts what a general one does" (first: u8, rest: [u8], others: [u8]) {
+  symbols = [first] + rest
+  var fast = approx.byte_pattern(symbols), general = Pattern.of(symbols)
+  fast.allow(rest.size, others)
+  general.allow(rest.size, others)
+  for position in 0..symbols.size {
+    for byte in u8(0)..=255 {
+      expect fast.accepts(position, byte) == general.accepts(position, byte)
+    }
+  }
+}
+
+test "a pattern of text counts characters, and tells apart those whose low bytes are the same" {
+  // These are U+0061, U+00E9, U+0161 and U+1F361.
+  chars = "aéš🍡".char_list()
+  pattern = approx.text_pattern("aéš🍡")
+  for position, own in chars {
+    expect chars.filter(char => pattern.accepts(position, char)) == [own]
+  }
+
+  expect not approx.text_pattern("a").accepts(0, 'š')
+  expect approx.text_pattern("") fails EmptyPattern {}
+}
