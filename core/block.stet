@@ -1,0 +1,47 @@
+// Myers' bit-parallel scan, from "A fast bit-vector algorithm for approximate string matching based
+// on dynamic programming" (1999).
+//
+// Picture a table with a row for each prefix of the pattern, and a column for each position in the
+// stream. A cell holds the fewest errors with which that prefix can end at that position.
+// Neighboring cells differ by at most 1, so a column is stored as two bits for each row, and a few
+// word operations move 64 rows on to the next column.
+
+import ./masks { block_size }
+
+// The rows of a block whose cell is 1 more, and those whose cell is 1 less, than a neighboring
+// cell. Myers calls these P and M.
+pub data Deltas { plus: u64, minus: u64 }
+
+pub const level = Deltas { plus: 0, minus: 0 }
+pub const rising = Deltas { plus: u64.max_value(), minus: 0 }
+
+// Moves a block on by one symbol, which the rows in `accepting` accept. `vertical` compares each
+// cell with the one above it, and the result compares each new cell with the one to its left.
+// `above` is that result for the block above, of which only the last row matters.
+pub inline fn advance(edit vertical: Deltas, accepting: u64, above: Deltas) -> Deltas {
+  Deltas { plus, minus } = vertical
+  plus_in = above.plus >> 63
+  minus_in = above.minus >> 63
+
+  // A cell equals its upper left neighbor after a match, or if the cell to its left or above it is
+  // lower than that neighbor. The addition carries the last case down each run of rising rows.
+  seeds = accepting | minus_in
+  free_from_above = (((seeds & plus) +% plus) ^ plus) | seeds
+  free_from_left = accepting | minus
+  horizontal = Deltas { plus: minus | ~(free_from_above | plus), minus: plus & free_from_above }
+
+  plus_above = (horizontal.plus <<% 1) | plus_in
+  minus_above = (horizontal.minus <<% 1) | minus_in
+  vertical = Deltas {
+    plus: minus_above | ~(free_from_left | plus_above),
+    minus: plus_above & free_from_left,
+  }
+
+  horizontal
+}
+
+pub inline fn Deltas.at(self, row: Size) -> Int {
+  require row < block_size
+
+  Int((@plus >> row) & 1) - Int((@minus >> row) & 1)
+}
