@@ -2,6 +2,7 @@
 
 import ./block { Deltas, level, rising }
 import ./masks { Class, Masks, block_size }
+import ./sieve
 
 // The pattern can end just before position `end`, and the fewest errors that it takes is `errors`.
 pub data Ending { end: Size, errors: Size }
@@ -25,6 +26,36 @@ pub fn Column.new(masks: Masks, allowance: Size) -> Column {
 
 // Moves past these symbols, and adds each ending that's within the allowance.
 pub fn Column.scan(edit self, masks: Masks, classes: [Class], edit endings: List<Ending>) {
+  var at: Size = 0
+  for range in sieve.suspects(masks, @allowance, classes) {
+    @scan_quiet(masks, classes[at..range.from], edit endings)
+    @scan_each(masks, classes[range.from..range.to], edit endings)
+    at = range.to
+  }
+
+  @scan_quiet(masks, classes[at..], edit endings)
+}
+
+// Moves past symbols that the sieve has cleared. A long hit that began earlier may still end among
+// them, but once the column is idle it stays so, and can start afresh just before their end.
+fn Column.scan_quiet(edit self, masks: Masks, classes: [Class], edit endings: List<Ending>) {
+  warm_up_size = sieve.warm_up_size(masks, @allowance)
+  var at: Size = 0
+  while at < classes.size and not @is_idle() {
+    @scan_each(masks, classes[at..=at], edit endings)
+    at += 1
+  }
+
+  if classes.size - at > warm_up_size {
+    skipped = classes.size - at - warm_up_size
+    self = Column { ..Column(masks, @allowance), position: @position + skipped }
+    at += skipped
+  }
+
+  @scan_each(masks, classes[at..], edit endings)
+}
+
+fn Column.scan_each(edit self, masks: Masks, classes: [Class], edit endings: List<Ending>) {
   var rest = classes
   while not rest.is_empty() {
     if @is_idle() {

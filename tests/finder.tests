@@ -120,3 +120,10 @@ test "so does one for a pattern that's longer than a machine word" {
   size = each(64, 65, 130)
   for seed in u64(0)..8 { check_hits(cases.random_case(seed, size, 300), seed) }
 }
+
+test "so does one whose stream is longer than the pieces that it's worked on in" {
+  for seed in u64(0)..4 {
+    case = cases.random_case(seed, 12, 40_000)
+    check_hits(Case { ..case, max_errors: 1 }, seed)
+  }
+}

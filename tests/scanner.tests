@@ -50,6 +50,24 @@ test "so does one whose pattern ends at the edge of a machine word" {
   for seed in u64(0)..20 { check_scan(cases.random_case(seed, size, 600), seed) }
 }
 
+test "so does one whose chunks are large enough to be sieved" (seed: u64, size: u8) {
+  check_scan(cases.random_case(seed, Int(size) % 150 + 1, 4_000), seed)
+}
+
+// Such a hit reaches back as far as any can, so it's lost if a warm-up is one symbol short.
+test "a hit that's all insertions is found wherever it lies in a sieved chunk" {
+  size = each(14, 15, 16, 64, 80)
+  symbols = List.filled_by(size, at => u8(at + 1))
+  stretched = symbols[..7] + [0, 0] + symbols[7..]
+  fresh = Scanner(approx.byte_pattern(symbols), 2)
+  for start in 0..1_300 {
+    var scanner = copy fresh, stream = List.filled(1_400, u8(0))
+    stream[start..start + stretched.size].copy_from(stretched)
+    endings = scanner.push(stream[..700]) + scanner.push(stream[700..])
+    expect endings == [Ending { end: start + stretched.size, errors: 2 }]
+  }
+}
+
 test "a hit may lie across two of the pieces that a large chunk is cut into" {
   expect scan("needle", 0, ".".repeat(16_381) + "needle") == [(16_387, 0)]
 }
