@@ -19,6 +19,18 @@ pub const rising = Deltas { plus: u64.max_value(), minus: 0 }
 // cell with the one above it, and the result compares each new cell with the one to its left.
 // `above` is that result for the block above, of which only the last row matters.
 pub inline fn advance(edit vertical: Deltas, accepting: u64, above: Deltas) -> Deltas {
+  claim if (old vertical).is_valid() and above.is_valid() {
+    vertical.is_valid() and result.is_valid() and every row in 0..64 {
+      is_next_cell(
+        accepts: (accepting >> row) & 1 == 1,
+        left: (old vertical).at(row),
+        up: if row == 0 { above.at(63) } else { result.at(row - 1) },
+        over_left: result.at(row),
+        over_up: vertical.at(row),
+      )
+    }
+  } by bits
+
   Deltas { plus, minus } = vertical
   plus_in = above.plus >> 63
   minus_in = above.minus >> 63
@@ -44,4 +56,14 @@ pub inline fn Deltas.at(self, row: Size) -> Int {
   require row < block_size
 
   Int((@plus >> row) & 1) - Int((@minus >> row) & 1)
+}
+
+// No row both rises and falls.
+pub spec fn Deltas.is_valid(self) -> Bool { @plus & @minus == 0 }
+
+// The textbook rule for one cell. Its neighbors `left` and `up` are counted from its upper left
+// one, and it exceeds them by `over_left` and `over_up`.
+spec fn is_next_cell(accepts: Bool, left: Int, up: Int, over_left: Int, over_up: Int) -> Bool {
+  cell = min(if accepts { 0 } else { 1 }, min(left, up) + 1)
+  left + over_left == cell and up + over_up == cell
 }

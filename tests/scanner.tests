@@ -54,7 +54,8 @@ test "so does one whose chunks are large enough to be sieved" (seed: u64, size: 
   check_scan(cases.random_case(seed, Int(size) % 150 + 1, 4_000), seed)
 }
 
-// Such a hit reaches back as far as any can, so it's lost if a warm-up is one symbol short.
+// Such a hit reaches back as far as any can, so it's the first to be lost if a warm-up is too
+// short.
 test "a hit that's all insertions is found wherever it lies in a sieved chunk" {
   size = each(14, 15, 16, 64, 80)
   symbols = List.filled_by(size, at => u8(at + 1))
