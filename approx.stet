@@ -7,7 +7,7 @@ pub module
 
 part pattern, scanner, hit, finder
 
-import ./core/alignment { Alignment, Step }
+import ./core/alignment { Alignment }
 import ./core/column { Column }
 import ./core/masks { Class, Masks }
 import ./core/tidy { Tidier }

@@ -110,7 +110,6 @@ fn Window.hit(self, pattern: Pattern<T>, ending: Ending) -> Hit<T> {
   alignment = @align(pattern.masks, ending)
   to = ending.end - @start
   from = to - alignment.length
-  steps = alignment.steps(pattern.masks, @classes[from..to])
-  edits = spell_out(steps, pattern.symbols, @symbols[from..to])
+  edits = pattern.edits_into(@symbols[from..to], alignment)
   Hit { start: @start + from, end: ending.end, errors: ending.errors, edits }
 }

@@ -41,20 +41,67 @@ pub fn Hit.show_by(self, name: fn(T) -> Text, separator: Str = "") -> Text {
   parts.join(separator)
 }
 
-// Gives each step its symbols.
-fn spell_out<T: Copy + Owned>(steps: [Step], pattern: [T], stretch: [T]) -> List<Edit<T>> {
-  var edits = List<Edit<T>>(), position = 0, at = 0
-  for step in steps {
-    edits.push(match step {
-      :keep => :keep(stretch[at])
-      :substitute => :substitute(pattern[position], stretch[at])
-      :insert => :insert(stretch[at])
-      :delete => :delete(pattern[position])
-    })
+// Walks along the pattern and the stretch together. Keeping a symbol that's accepted is never worse
+// than anything else, so the alignment is only asked about mismatches.
+fn Pattern.edits_into(self, stretch: [T], alignment: Alignment) -> List<Edit<T>> {
+  claim @turns_into(result, stretch)
 
-    if step != :insert { position += 1 }
-    if step != :delete { at += 1 }
+  var edits = List<Edit<T>>(), position: Size = 0, at: Size = 0, errors_left: Int = alignment.errors
+  while position < @symbols.size or at < stretch.size {
+    invariant position <= @symbols.size and at <= stretch.size
+    invariant found_by(edits) == stretch[..at]
+    invariant on_positions(edits).size == position and @fits(on_positions(edits))
+    decreases @symbols.size - position + stretch.size - at
+
+    step: Edit<T> = if position == @symbols.size {
+      :insert(stretch[at])
+    } else if at == stretch.size {
+      :delete(@symbols[position])
+    } else if @accepts(position, stretch[at]) {
+      :keep(stretch[at])
+    } else {
+      match alignment.repair(@symbols.size - position, stretch.size - at, errors_left) {
+        :substitute => :substitute(@symbols[position], stretch[at])
+        :insert => :insert(stretch[at])
+        :delete => :delete(@symbols[position])
+      }
+    }
+
+    if step is not :insert(_) { position += 1 }
+    if step is not :delete(_) { at += 1 }
+    if step is not :keep(_) { errors_left -= 1 }
+    edits.push(step)
   }
 
   edits
+}
+
+// What it means for edits to turn the pattern into a stretch: they deal with each of its positions
+// in turn, and the symbols that they leave are the stretch.
+pub spec fn Pattern.turns_into(self, edits: [Edit<T>], stretch: [T]) -> Bool {
+  on_positions(edits).size == @symbols.size
+    and @fits(on_positions(edits))
+    and found_by(edits) == stretch
+}
+
+spec fn Pattern.fits(self, steps: [Edit<T>]) -> Bool {
+  steps.size <= @symbols.size and every position, step in steps {
+    match step {
+      :keep(found) => @accepts(position, found)
+      :substitute(wanted, found) => wanted == @symbols[position] and not @accepts(position, found)
+      :delete(wanted) => wanted == @symbols[position]
+      :insert(_) => false
+    }
+  }
+}
+
+spec fn on_positions<T: Copy + Owned>(edits: [Edit<T>]) -> [Edit<T>] {
+  edits.filter(step => step is not :insert(_))
+}
+
+spec fn found_by<T: Copy + Owned>(edits: [Edit<T>]) -> [T] {
+  edits.flat_map(step => match step {
+    :keep(found) | :substitute(_, found) | :insert(found) => [found]
+    :delete(_) => []
+  })
 }

@@ -6,7 +6,7 @@
 
 import ./masks { Class, Masks }
 
-pub type Step = keep | substitute | insert | delete
+pub type Repair = substitute | insert | delete
 
 // Marks a surplus that no path has.
 const unreached = -2
@@ -14,7 +14,7 @@ const unreached = -2
 pub type Alignment {
   // The length of the stretch.
   pub readonly length: Size,
-  errors: Size,
+  pub readonly errors: Size,
   // Has `2 * errors + 1` entries for each number of errors in turn. See `covered`.
   furthest: List<Int>,
 }
@@ -62,29 +62,10 @@ fn cover_matches(masks: Masks, before: [Class], from: Int, surplus: Int) -> Int 
   count
 }
 
-// Returns the steps that turn the pattern into the stretch, from first to last.
-pub fn Alignment.steps(self, masks: Masks, stretch: [Class]) -> List<Step> {
-  var steps = List<Step>(), position: Size = 0, at: Size = 0, spare: Int = @errors
-  while position < masks.size or at < stretch.size {
-    step = @next_step(masks, position, stretch[at..], spare)
-    steps.push(step)
-    if step != :insert { position += 1 }
-    if step != :delete { at += 1 }
-    if step != :keep { spare -= 1 }
-  }
-
-  steps
-}
-
-// Chooses a step after which the rest can still be done with the errors that are to spare. Keeping
-// a symbol that's accepted is never worse than anything else.
-fn Alignment.next_step(self, masks: Masks, position: Size, rest: [Class], spare: Int) -> Step {
-  left = masks.size - position
-  if left == 0 { return :insert }
-  if rest.is_empty() { return :delete }
-  if masks.accepts(position, rest[0]) { return :keep }
-
-  surplus = rest.size - left
-  if covered(@furthest, spare - 1, surplus) >= left - 1 { return :substitute }
-  if covered(@furthest, spare - 1, surplus + 1) >= left - 1 { :delete } else { :insert }
+// Chooses what to do about a mismatch, with this many positions of the pattern and symbols of the
+// stretch to go, so that the rest can still be done with the errors that are left.
+pub fn Alignment.repair(self, positions: Size, symbols: Size, errors: Int) -> Repair {
+  surplus = symbols - positions
+  if covered(@furthest, errors - 1, surplus) >= positions - 1 { return :substitute }
+  if covered(@furthest, errors - 1, surplus + 1) >= positions - 1 { :delete } else { :insert }
 }

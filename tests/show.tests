@@ -17,3 +17,19 @@ test "a symbol from a set is shown as it was found, by the caller's name for it"
   hits = pattern.find_in([0x10, 0xff, 0x40], 1)
   expect hits.map(hit => hit.show_by(byte => byte.hex(2), " ")) == ["10 ff [-30] 40"]
 }
+
+fn last_hit(pattern: Str, max_errors: Size, text: Str) -> Text? {
+  hits = approx.text_pattern(pattern).find_in(text.char_list(), max_errors, :keep_all)
+  (try hits.last()).show()
+}
+
+test last_hit {
+  "hello", 0, "xxhello"  => "hello"
+  "hello", 1, "xxhallo"  => "h[e>a]llo"
+  "hello", 1, "xxhexllo" => "he[+x]llo"
+  "hello", 1, "xxhllo"   => "h[-e]llo"
+  "hello", 1, "xxjello"  => "[-h]ello"
+  "hello", 1, "hellox"   => "hello[+x]"
+  "hello", 4, "o"        => "[-h][-e][-l][-l]o"
+  "ab", 2, "xyz"         => "[a>z][-b]"
+}
