@@ -24,6 +24,8 @@ pub fn Finder.new(
   max_errors: Size,
   overlaps: Overlaps = :tidy,
 ) -> Finder<T> {
+  claim result.stream().size == 0 and identical(result.pattern, old pattern)
+
   // Any ending can be reached with an error for each position, so no hit has more.
   size = pattern.symbols.size
   longest_hit = size + min(max_errors, size)
@@ -39,8 +41,14 @@ pub fn Finder.new(
 // Searches the next chunk of the stream, and returns the hits that are now certain, in order. A hit
 // is held back while a better one might still displace it, so call `finish` after the last chunk.
 pub fn Finder.push(edit self, chunk: [T]) -> List<Hit<T>> {
+  claim @stream() == (old self).stream() + chunk and identical(@pattern, old @pattern)
+  claim every hit in result { hit.is_true_of(@pattern, @stream()) }
+
   var hits = List<Hit<T>>()
-  for piece in chunk.chunks(piece_size) {
+  for from in 0..chunk.size by piece_size {
+    invariant every hit in hits { hit.is_true_of(@pattern, @stream()) }
+
+    piece = chunk[from..].first_items(piece_size)
     classes = @pattern.classes_of(piece)
     @window.extend(piece, classes)
 
@@ -50,7 +58,12 @@ pub fn Finder.push(edit self, chunk: [T]) -> List<Hit<T>> {
       endings = tidier.push(endings, @column.position, ending => @window.start_of(@pattern, ending))
     }
 
-    for ending in endings { hits.push(@window.hit(@pattern, ending)) }
+    for ending in endings {
+      invariant every hit in hits { hit.is_true_of(@pattern, @stream()) }
+
+      hits.push(@window.hit(@pattern, ending))
+    }
+
     oldest_end = @tidier?.oldest()?.end else @column.position
     @window.forget_before(oldest_end - @longest_hit)
   }
@@ -60,10 +73,15 @@ pub fn Finder.push(edit self, chunk: [T]) -> List<Hit<T>> {
 
 // Ends the stream, and returns the hits that were held back.
 pub fn Finder.finish(take self) -> List<Hit<T>> {
+  claim every hit in result { hit.is_true_of(old @pattern, (old self).stream()) }
+
   tidier = @tidier else return []
   endings = tidier.finish(ending => @window.start_of(@pattern, ending))
   endings.map(ending => @window.hit(@pattern, ending))
 }
+
+// All the symbols that have been pushed.
+pub spec fn Finder.stream(self) -> [T] { @window.stream }
 
 // Returns the hits in a sequence that's all in memory.
 pub fn Pattern.find_in(
@@ -72,6 +90,8 @@ pub fn Pattern.find_in(
   max_errors: Size,
   overlaps: Overlaps = :tidy,
 ) -> List<Hit<T>> {
+  claim every hit in result { hit.is_true_of(self, sequence) }
+
   var finder = Finder(self, max_errors, overlaps)
   hits = finder.push(sequence)
   hits + finder.finish()
@@ -82,11 +102,14 @@ type Window<T: Key + Copy + Owned> {
   start: Size = 0,
   symbols: List<T> = [],
   classes: List<Class> = [],
+  stream: ProofOnly<List<T>> = proof_only([]),
 }
+  claim @start <= @stream.size and @symbols == @stream[@start..]
 
 fn Window.extend(edit self, symbols: [T], classes: [Class]) {
   @symbols.extend(symbols)
   @classes.extend(classes)
+  @stream = proof_only(@stream + symbols)
 }
 
 // This waits until half of the window can go, so that small chunks don't each move all of it.
@@ -107,6 +130,8 @@ fn Window.start_of(self, pattern: Pattern<T>, ending: Ending) -> Size {
 }
 
 fn Window.hit(self, pattern: Pattern<T>, ending: Ending) -> Hit<T> {
+  claim result.is_true_of(pattern, @stream)
+
   alignment = @align(pattern.masks, ending)
   to = ending.end - @start
   from = to - alignment.length

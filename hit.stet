@@ -16,7 +16,9 @@ pub type Edit<T> =
 pub data Hit<T> { start: Size, end: Size, errors: Size, edits: List<Edit<T>> }
 
 // Returns the symbols that were found, for a caller that no longer has that part of the stream.
-pub fn Hit.stretch<T: Copy>(self) -> List<T> {
+pub fn Hit.stretch<T: Copy + Owned>(self) -> List<T> {
+  claim result == found_by(@edits)
+
   @edits.filter_map(step => match step {
     :keep(found) | :substitute(_, found) | :insert(found) => some(found)
     :delete(_) => none
@@ -76,9 +78,14 @@ fn Pattern.edits_into(self, stretch: [T], alignment: Alignment) -> List<Edit<T>>
   edits
 }
 
+// The hit lies within the stream, and its edits turn the pattern into just that stretch of it.
+pub spec fn Hit.is_true_of<T: Key + Copy + Owned>(self, pattern: Pattern<T>, stream: [T]) -> Bool {
+  @start <= @end <= stream.size and pattern.turns_into(@edits, stream[@start..@end])
+}
+
 // What it means for edits to turn the pattern into a stretch: they deal with each of its positions
 // in turn, and the symbols that they leave are the stretch.
-pub spec fn Pattern.turns_into(self, edits: [Edit<T>], stretch: [T]) -> Bool {
+spec fn Pattern.turns_into(self, edits: [Edit<T>], stretch: [T]) -> Bool {
   on_positions(edits).size == @symbols.size
     and @fits(on_positions(edits))
     and found_by(edits) == stretch
