@@ -126,7 +126,7 @@ fn Window.align(self, masks: Masks, ending: Ending) -> Alignment {
 }
 
 fn Window.start_of(self, pattern: Pattern<T>, ending: Ending) -> Size {
-  ending.end - @align(pattern.masks, ending).length
+  ending.end - @align(pattern.masks, ending).length()
 }
 
 fn Window.hit(self, pattern: Pattern<T>, ending: Ending) -> Hit<T> {
@@ -134,7 +134,7 @@ fn Window.hit(self, pattern: Pattern<T>, ending: Ending) -> Hit<T> {
 
   alignment = @align(pattern.masks, ending)
   to = ending.end - @start
-  from = to - alignment.length
+  from = to - alignment.length()
   edits = pattern.edits_into(@symbols[from..to], alignment)
   Hit { start: @start + from, end: ending.end, errors: ending.errors, edits }
 }

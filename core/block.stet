@@ -58,6 +58,14 @@ pub inline fn Deltas.at(self, row: Size) -> Int {
   Int((@plus >> row) & 1) - Int((@minus >> row) & 1)
 }
 
+// The sum of the differences in the block's first rows.
+pub fn Deltas.rise(self, rows: Size) -> Int {
+  require 1 <= rows <= block_size
+
+  wanted = u64.max_value() >> (block_size - rows)
+  (@plus & wanted).count_ones() - (@minus & wanted).count_ones()
+}
+
 // No row both rises and falls.
 pub spec fn Deltas.is_valid(self) -> Bool { @plus & @minus == 0 }
 

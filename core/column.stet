@@ -1,7 +1,7 @@
 // The raw scan: moves a column of the table that block.stet describes along the stream.
 
 import ./block { Deltas, level, rising }
-import ./masks { Class, Masks, block_size }
+import ./masks { Class, Masks }
 import ./sieve
 
 // The pattern can end just before position `end`, and the fewest errors that it takes is `errors`.
@@ -116,10 +116,10 @@ fn Column.advance(edit self, masks: Masks, class: Class) {
 fn Column.shrink(edit self, masks: Masks) {
   while @blocks.size > 1 {
     last = @blocks.size - 1
-    in_pattern = u64.max_value() >> (block_size - masks.rows_in(last))
-    lowest = @bottom - (@blocks[last].plus & in_pattern).count_ones()
+    rows = masks.rows_in(last)
+    lowest = @bottom - Deltas { ..@blocks[last], minus: 0 }.rise(rows)
     if lowest <= @allowance { return }
-    @bottom = lowest + (@blocks[last].minus & in_pattern).count_ones()
+    @bottom -= @blocks[last].rise(rows)
     @blocks.truncate(last)
   }
 }

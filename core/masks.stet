@@ -11,29 +11,39 @@ pub const block_size = 64
 
 // Each class has a word for each block of the pattern, with a bit for each position that accepts
 // it.
-pub type Masks { pub readonly size: Size, pub readonly block_count: Size, words: List<u64> }
-  where size >= 1 and block_count == (size + block_size - 1) / block_size
+pub type Masks {
+  pub readonly size: Size,
+  pub readonly block_count: Size,
+  words: List<u64>,
+  // The same for the pattern read backward, which is how a hit's start is found.
+  backward_words: List<u64>,
+} where size >= 1 and block_count == (size + block_size - 1) / block_size
 
 // Makes the masks for a pattern of `size` positions, which accept nothing yet.
 pub fn Masks.new(size: Size) -> Masks {
   require size >= 1
 
   block_count = (size + block_size - 1) / block_size
-  Masks { size, block_count, words: List.filled(block_count, u64(0)) }
+  words = List.filled(block_count, u64(0))
+  Masks { size, block_count, words, backward_words: words }
 }
 
 // Splits a class off from the unmentioned symbols. It's accepted wherever they are.
 pub fn Masks.add_class(edit self) -> Class {
   class = Class(@words.size / @block_count)
   @words.append(copy @of_class(unmentioned))
+  @backward_words.append(copy @backward_of_class(unmentioned))
   class
 }
 
 pub fn Masks.allow(edit self, position: Size, class: Class) {
   require position < @size
 
-  @words[class * @block_count + position / block_size] |= u64(1) << (position % block_size)
+  set_bit(edit @words[class * @block_count..], position)
+  set_bit(edit @backward_words[class * @block_count..], @size - 1 - position)
 }
+
+fn set_bit(edit words: [u64], bit: Size) { words[bit / block_size] |= u64(1) << (bit % block_size) }
 
 pub fn Masks.allow_any(edit self, position: Size) {
   require position < @size
@@ -59,4 +69,8 @@ pub fn Masks.word(self, class: Class, block: Size) -> u64 { @words[class * @bloc
 
 pub fn Masks.of_class(self, class: Class) -> [u64] {
   @words[class * @block_count..][..@block_count]
+}
+
+pub fn Masks.backward_of_class(self, class: Class) -> [u64] {
+  @backward_words[class * @block_count..][..@block_count]
 }

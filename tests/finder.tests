@@ -127,3 +127,23 @@ test "so does one whose stream is longer than the pieces that it's worked on in"
     check_hits(Case { ..case, max_errors: 1 }, seed)
   }
 }
+
+test "so does one whose pattern is many words longer than its errors reach" (seed: u64) {
+  case = cases.random_case(seed, 330, 700)
+  check_hits(Case { ..case, max_errors: min(case.max_errors, 70) }, seed)
+}
+
+// These run along the very edge of the band in which a start is looked for.
+test "a long hit may have all its insertions or deletions in one place" {
+  errors = each(1, 31, 32, 33, 64)
+  at = each(70, 128, 200)
+  symbols = List.filled_by(400, position => u8(1 + position * position % 251))
+  stream = if each(true, false) {
+    symbols[..at] + List.filled(errors, u8(0)) + symbols[at..]
+  } else {
+    symbols[..at] + symbols[at + errors..]
+  }
+
+  case = Case { positions: symbols.map(symbol => Position { symbol }), max_errors: errors, stream }
+  expect search(case, 0, :tidy) == [Span { start: 0, end: stream.size, errors }]
+}
