@@ -1,0 +1,49 @@
+// A program that uses the package, on a scanned page, a transcript and a sensor's readings.
+
+import approx { Finder, Pattern, Scanner }
+
+// The page arrives in pieces, and a phrase may lie across two of them.
+const page = [
+  "The harbour master met us. Later the harb0ur rnas",
+  "ter left, and the Harbor master's clerk locked up.",
+]
+
+fn search_page() {
+  var pattern = approx.text_pattern("harbour master")
+  pattern.allow(0, ['H'])
+  pattern.allow(4, ['0'])  // The scanner often reads an o as a zero.
+
+  var finder = Finder(pattern, max_errors: 2)
+  for piece in page {
+    for hit in finder.push(piece.char_list()) { print_hit(hit) }
+  }
+
+  for hit in finder.finish() { print_hit(hit) }
+}
+
+fn print_hit(hit: approx.Hit<Char>) {
+  Console.print("{hit.start}..{hit.end}, {hit.errors.with_noun("error", "errors")}: {hit.show()}")
+}
+
+// Here each word is one symbol.
+fn search_transcript() {
+  heard: List<Text> = ["so", "please", "mind", "er", "the", "cap", "between", "the", "train"]
+  pattern = Pattern<Text>.of(["please", "mind", "the", "gap", "between"])
+  for hit in pattern.find_in(heard, max_errors: 2) { Console.print(hit.show(" ")) }
+}
+
+type Reading = low | high | spike
+
+// The raw scan is enough if you only need to know where a match ends.
+fn watch_sensor() {
+  var scanner = Scanner(Pattern<Reading>.of([:low, :spike, :spike, :high]), max_errors: 1)
+  for reading in [Reading.high, :low, :spike, :low, :spike, :high, :low] {
+    for ending in scanner.push([reading]) { Console.print("alarm after reading {ending.end}") }
+  }
+}
+
+fn main() {
+  search_page()
+  search_transcript()
+  watch_sensor()
+}
