@@ -81,7 +81,7 @@ pub fn Finder.finish(take self) -> List<Hit<T>> {
 }
 
 // All the symbols that have been pushed.
-pub spec fn Finder.stream(self) -> [T] { @window.stream }
+pub spec fn Finder.stream(self) -> [T] { @window.stream() }
 
 // Returns the hits in a sequence that's all in memory.
 pub fn Pattern.find_in(
@@ -102,14 +102,20 @@ type Window<T: Key + Copy + Owned> {
   start: Size = 0,
   symbols: List<T> = [],
   classes: List<Class> = [],
-  stream: ProofOnly<List<T>> = proof_only([]),
+  history: ProofOnly<List<Seen<T>>> = proof_only([]),
 }
-  claim @start <= @stream.size and @symbols == @stream[@start..]
+  claim @start <= @history.size and @symbols == @stream()[@start..]
+
+// A Text that's directly in a proof's list could be of any size. In a record, it's one that code
+// holds.
+data Seen<T> { symbol: T }
+
+spec fn Window.stream(self) -> [T] { @history.map(seen => seen.symbol) }
 
 fn Window.extend(edit self, symbols: [T], classes: [Class]) {
   @symbols.extend(symbols)
   @classes.extend(classes)
-  @stream = proof_only(@stream + symbols)
+  @history = proof_only(@history + symbols.map(symbol => Seen { symbol }))
 }
 
 // This waits until half of the window can go, so that small chunks don't each move all of it.
@@ -130,7 +136,7 @@ fn Window.start_of(self, pattern: Pattern<T>, ending: Ending) -> Size {
 }
 
 fn Window.hit(self, pattern: Pattern<T>, ending: Ending) -> Hit<T> {
-  claim result.is_true_of(pattern, @stream)
+  claim result.is_true_of(pattern, @stream())
 
   alignment = @align(pattern.masks, ending)
   to = ending.end - @start
