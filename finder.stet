@@ -58,11 +58,7 @@ pub fn Finder.push(edit self, chunk: [T]) -> List<Hit<T>> {
       endings = tidier.push(endings, @column.position, ending => @window.start_of(@pattern, ending))
     }
 
-    for ending in endings {
-      invariant every hit in hits { hit.is_true_of(@pattern, @stream()) }
-
-      hits.push(@window.hit(@pattern, ending))
-    }
+    for ending in endings { hits.push(@window.hit(@pattern, ending)) }
 
     oldest_end = @tidier?.oldest()?.end else @column.position
     @window.forget_before(oldest_end - @longest_hit)

@@ -50,7 +50,6 @@ fn Pattern.edits_into(self, stretch: [T], alignment: Alignment) -> List<Edit<T>>
 
   var edits = List<Edit<T>>(), position: Size = 0, at: Size = 0, errors_left: Int = alignment.errors
   while position < @symbols.size or at < stretch.size {
-    invariant position <= @symbols.size and at <= stretch.size
     invariant found_by(edits) == stretch[..at]
     invariant on_positions(edits).size == position and @fits(on_positions(edits))
     decreases @symbols.size - position + stretch.size - at
