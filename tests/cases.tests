@@ -6,14 +6,19 @@ import ./model { Position }
 
 pub data Case { positions: List<Position>, max_errors: Size, stream: List<u8> }
 
-pub fn Case.pattern(self) -> Pattern<u8> {
-  var pattern = approx.byte_pattern(@positions.map(position => position.symbol))
-  for at, position in @positions {
-    if position.is_wild { pattern.allow_any(at) }
-    pattern.allow(at, position.others)
+// Returns the pattern as one of bytes and as a general one, which are searched for in different
+// ways.
+pub fn Case.patterns(self) -> List<Pattern<u8>> {
+  symbols = @positions.map(position => position.symbol)
+  var patterns: List<Pattern<u8>> = [approx.byte_pattern(symbols), Pattern.of(symbols)]
+  for edit pattern in patterns {
+    for at, position in @positions {
+      if position.is_wild { pattern.allow_any(at) }
+      pattern.allow(at, position.others)
+    }
   }
 
-  pattern
+  patterns
 }
 
 // Cuts the stream into chunks of mixed sizes, some of them empty.

@@ -32,11 +32,22 @@ fn span_of(hit: Hit<u8>) -> Span { Span { start: hit.start, end: hit.end, errors
 
 // Searches the stream in chunks, and checks that this finds the same as one call on all of it.
 fn search(case: Case, seed: u64, overlaps: Overlaps) -> List<Span> {
-  var finder = Finder(case.pattern(), case.max_errors, overlaps)
-  var hits = case.chunks(seed).flat_map(chunk => finder.push(chunk))
-  hits.append(finder.finish())
-  expect hits == case.pattern().find_in(case.stream, case.max_errors, overlaps)
+  patterns = case.patterns()
+  hits = patterns[0].find_in(case.stream, case.max_errors, overlaps)
+  for pattern in patterns {
+    var finder = Finder(pattern, case.max_errors, overlaps)
+    expect case.chunks(seed).flat_map(chunk => finder.push(chunk)) + finder.finish() == hits
+  }
+
   for hit in hits { check_edits(case, hit) }
+
+  // The model's edits are slow, so only a sample of them is compared.
+  sample_step = hits.size / 4 + 1
+  for index in 0..hits.size by sample_step {
+    hit = hits[index]
+    expect hit.edits == model.edits(case.positions, case.stream[hit.start..hit.end])
+  }
+
   hits.map(span_of)
 }
 

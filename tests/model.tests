@@ -1,7 +1,7 @@
 // A slow, plain search to compare the package with. It's written from the spec, and calls nothing
 // of the package's.
 
-import approx { Ending }
+import approx { Edit, Ending }
 
 // One position of a pattern.
 pub data Position { symbol: u8, others: List<u8> = [], is_wild: Bool = false }
@@ -61,6 +61,36 @@ fn latest_start(pattern: [Position], before: [u8], errors: Int) -> Int {
   }
 
   panic("no stretch has the ending's errors")
+}
+
+// Goes from left to right. It keeps a symbol that's accepted, and otherwise takes the first of a
+// substitution, a deletion and an insertion that still leads to the fewest errors.
+pub fn edits(pattern: [Position], stretch: [u8]) -> List<Edit<u8>> {
+  // errors[j][i] is the distance from the pattern's last i positions to the last j symbols.
+  backward = pattern.reversed()
+  var errors: List<List<Int>> = [List.filled_by(pattern.size + 1, row => row)]
+  for symbol in reverse stretch {
+    errors.push(next_column(backward, errors[errors.size - 1], symbol, errors.size))
+  }
+
+  var steps = List<Edit<u8>>(), i = pattern.size, j = stretch.size
+  while i > 0 or j > 0 {
+    if i > 0 and j > 0 and backward[i - 1].accepts(stretch[stretch.size - j]) {
+      steps.push(:keep(stretch[stretch.size - j]))
+      (i, j) = (i - 1, j - 1)
+    } else if i > 0 and j > 0 and errors[j - 1][i - 1] < errors[j][i] {
+      steps.push(:substitute(backward[i - 1].symbol, stretch[stretch.size - j]))
+      (i, j) = (i - 1, j - 1)
+    } else if i > 0 and errors[j][i - 1] < errors[j][i] {
+      steps.push(:delete(backward[i - 1].symbol))
+      i -= 1
+    } else {
+      steps.push(:insert(stretch[stretch.size - j]))
+      j -= 1
+    }
+  }
+
+  steps
 }
 
 pub fn Span.overlaps(self, other: Span) -> Bool { @start < other.end and other.start < @end }

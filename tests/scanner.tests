@@ -19,9 +19,11 @@ test scan {
 }
 
 fn check_scan(case: Case, seed: u64) {
-  var scanner = Scanner(case.pattern(), case.max_errors)
-  found = case.chunks(seed).flat_map(chunk => scanner.push(chunk))
-  expect found == model.endings(case.positions, case.max_errors, case.stream)
+  expected = model.endings(case.positions, case.max_errors, case.stream)
+  for pattern in case.patterns() {
+    var scanner = Scanner(pattern, case.max_errors)
+    expect case.chunks(seed).flat_map(chunk => scanner.push(chunk)) == expected
+  }
 }
 
 test "the model's endings are the best of all the stretches that end there" (seed: u64) {
