@@ -5,7 +5,7 @@
 
 pub module
 
-part pattern, scanner, hit, finder
+part pattern, scanner, window, hit, finder
 
 import ./core/alignment { Alignment }
 import ./core/column { Column }

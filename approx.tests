@@ -4,7 +4,7 @@ test "a finder's memory doesn't grow with the stream" {
   var finder = Finder(Pattern.of("ababab".bytes), 2, each(Overlaps.all))
   for _ in 0..200 {
     _ = finder.push(chunk.bytes)
-    expect finder.window.symbols.size <= 60 and finder.window.classes.size <= 60
+    expect finder.window.symbols.size <= 60
     if finder.tidier?.oldest() is some(oldest) { expect finder.column.position - oldest.end <= 24 }
   }
 }

@@ -49,19 +49,17 @@ pub fn Finder.push(edit self, chunk: [T]) -> List<Hit<T>> {
     invariant every hit in hits { hit.is_true_of(@pattern, @stream()) }
 
     piece = chunk[from..].first_items(piece_size)
-    classes = @pattern.classes_of(piece)
-    @window.extend(piece, classes)
-
     var endings = List<Ending>()
-    @column.scan(@pattern.masks, classes, edit endings)
+    @column.scan(@pattern.masks, @pattern.classes_of(piece), edit endings)
     if edit @tidier is some(tidier) {
-      endings = tidier.push(endings, @column.position, ending => @window.start_of(@pattern, ending))
+      endings =
+        tidier.push(endings, @column.position, ending => @window.start_of(piece, @pattern, ending))
     }
 
-    for ending in endings { hits.push(@window.hit(@pattern, ending)) }
+    for ending in endings { hits.push(@window.hit(piece, @pattern, ending)) }
 
     oldest_end = @tidier?.oldest()?.end else @column.position
-    @window.forget_before(oldest_end - @longest_hit)
+    @window.advance(piece, oldest_end - @longest_hit)
   }
 
   hits
@@ -72,8 +70,8 @@ pub fn Finder.finish(take self) -> List<Hit<T>> {
   claim every hit in result { hit.is_true_of(old @pattern, (old self).stream()) }
 
   tidier = @tidier else return []
-  endings = tidier.finish(ending => @window.start_of(@pattern, ending))
-  endings.map(ending => @window.hit(@pattern, ending))
+  endings = tidier.finish(ending => @window.start_of([], @pattern, ending))
+  endings.map(ending => @window.hit([], @pattern, ending))
 }
 
 // All the symbols that have been pushed.
@@ -91,52 +89,4 @@ pub fn Pattern.find_in(
   var finder = Finder(self, max_errors, overlaps)
   hits = finder.push(sequence)
   hits + finder.finish()
-}
-
-// The stream's latest symbols, from position `start` on, and the class of each.
-type Window<T: Key + Copy + Owned> {
-  start: Size = 0,
-  symbols: List<T> = [],
-  classes: List<Class> = [],
-  history: ProofOnly<List<Seen<T>>> = proof_only([]),
-}
-  claim @start <= @history.size and @symbols == @stream()[@start..]
-
-// A Text that's directly in a proof's list could be of any size. In a record, it's one that code
-// holds.
-data Seen<T> { symbol: T }
-
-spec fn Window.stream(self) -> [T] { @history.map(seen => seen.symbol) }
-
-fn Window.extend(edit self, symbols: [T], classes: [Class]) {
-  @symbols.extend(symbols)
-  @classes.extend(classes)
-  @history = proof_only(@history + symbols.map(symbol => Seen { symbol }))
-}
-
-// This waits until half of the window can go, so that small chunks don't each move all of it.
-fn Window.forget_before(edit self, position: Int) {
-  stale = position - @start
-  if stale <= @symbols.size / 2 { return }
-  @symbols.remove_range(0, stale)
-  @classes.remove_range(0, stale)
-  @start = position
-}
-
-fn Window.align(self, masks: Masks, ending: Ending) -> Alignment {
-  Alignment(masks, @classes[..ending.end - @start], ending.errors)
-}
-
-fn Window.start_of(self, pattern: Pattern<T>, ending: Ending) -> Size {
-  ending.end - @align(pattern.masks, ending).length()
-}
-
-fn Window.hit(self, pattern: Pattern<T>, ending: Ending) -> Hit<T> {
-  claim result.is_true_of(pattern, @stream())
-
-  alignment = @align(pattern.masks, ending)
-  to = ending.end - @start
-  from = to - alignment.length()
-  edits = pattern.edits_into(@symbols[from..to], alignment)
-  Hit { start: @start + from, end: ending.end, errors: ending.errors, edits }
 }

@@ -1,0 +1,74 @@
+part of approx
+
+// The last symbols of the chunks before the one that's being searched, from position `start` on. A
+// chunk is read where it lies, since copying a symbol can cost more than searching it.
+type Window<T: Key + Copy + Owned> {
+  start: Size = 0,
+  symbols: List<T> = [],
+  history: ProofOnly<List<Seen<T>>> = proof_only([]),
+}
+  claim @start <= @history.size and @symbols == @stream()[@start..]
+
+// A Text that's directly in a proof's list could be of any size. In a record, it's one that code
+// holds.
+data Seen<T> { symbol: T }
+
+spec fn Window.stream(self) -> [T] { @history.map(seen => seen.symbol) }
+
+fn Window.end(self) -> Size { @start + @symbols.size }
+
+// Moves past a chunk, and keeps at least the symbols from position `needed` on that it was given.
+fn Window.advance(edit self, chunk: [T], needed: Int) {
+  claim @stream() == (old self).stream() + chunk
+
+  skipped = needed - @end()
+  if skipped >= 0 {
+    @symbols.clear()
+    @symbols.extend(chunk[skipped..])
+    @start = needed
+  } else {
+    // This waits until half of the window can go, so that small chunks don't each move all of it.
+    stale = needed - @start
+    if stale > @symbols.size / 2 {
+      @symbols.remove_range(0, stale)
+      @start = needed
+    }
+
+    @symbols.extend(chunk)
+  }
+
+  @history = proof_only(@history + chunk.map(symbol => Seen { symbol }))
+}
+
+// Lends the symbols between two positions, which may be in the window or in the chunk after it.
+fn Window.read<T: Key + Copy + Owned, R: Owned>(
+  self,
+  chunk: [T],
+  from: Size,
+  to: Size,
+  use: fn([T]) -> R,
+) -> R {
+  end = @end()
+  if from >= end { return use(chunk[from - end..to - end]) }
+  if to <= end { return use(@symbols[from - @start..to - @start]) }
+  use(@symbols[from - @start..] + chunk[..to - end])
+}
+
+fn Window.align(self, chunk: [T], pattern: Pattern<T>, ending: Ending) -> Alignment {
+  from = max(ending.end - pattern.symbols.size - ending.errors, @start)
+  classes = @read(chunk, from, ending.end, symbols => pattern.classes_of(symbols))
+  Alignment(pattern.masks, classes, ending.errors)
+}
+
+fn Window.start_of(self, chunk: [T], pattern: Pattern<T>, ending: Ending) -> Size {
+  ending.end - @align(chunk, pattern, ending).length()
+}
+
+fn Window.hit(self, chunk: [T], pattern: Pattern<T>, ending: Ending) -> Hit<T> {
+  claim result.is_true_of(pattern, @stream() + chunk)
+
+  alignment = @align(chunk, pattern, ending)
+  start = ending.end - alignment.length()
+  edits = @read(chunk, start, ending.end, stretch => pattern.edits_into(stretch, alignment))
+  Hit { start, end: ending.end, errors: ending.errors, edits }
+}
