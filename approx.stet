@@ -10,6 +10,8 @@ part pattern, scanner, window, hit, finder
 import ./core/alignment { Alignment }
 import ./core/column { Column }
 import ./core/masks { Class, Masks }
+import ./core/planner { Planner }
+import ./core/seeds { CodeSet }
 import ./core/tidy { Tidier }
 
 // A position `end` where the pattern can end, and the fewest `errors` that it takes.

@@ -1,10 +1,13 @@
 test "a finder's memory doesn't grow with the stream" {
   // The stream has no hits, or scattered ones, or one clump that never ends.
   chunk = each("....................", "........abxbab......", "abababababababababab")
-  var finder = Finder(Pattern.of("ababab".bytes), 2, each(Overlaps.all))
+  pattern = if each(true, false) { Pattern.of("ababab".bytes) } else { byte_pattern("ababab") }
+  var finder = Finder(pattern, 2, each(Overlaps.all))
   for _ in 0..200 {
     _ = finder.push(chunk.bytes)
-    expect finder.window.symbols.size <= 60
-    if finder.tidier?.oldest() is some(oldest) { expect finder.column.position - oldest.end <= 24 }
+    expect finder.scanner.window.symbols.size <= 60
+    if finder.tidier?.oldest() is some(oldest) {
+      expect finder.scanner.window.end() - oldest.end <= 24
+    }
   }
 }

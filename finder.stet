@@ -11,10 +11,7 @@ pub type Overlaps =
 
 // Finds hits, with their starts and edits, in a stream that comes in chunks.
 pub type Finder<T: Key + Copy + Owned> {
-  pattern: Pattern<T>,
-  longest_hit: Size,
-  column: Column,
-  window: Window<T>,
+  scanner: Scanner<T>,
   // This is none if all hits are kept.
   tidier: Tidier?,
 }
@@ -24,42 +21,46 @@ pub fn Finder.new(
   max_errors: Size,
   overlaps: Overlaps = :tidy,
 ) -> Finder<T> {
-  claim result.stream().size == 0 and identical(result.pattern, old pattern)
+  claim result.stream().size == 0 and identical(result.scanner.pattern, old pattern)
 
-  // Any ending can be reached with an error for each position, so no hit has more.
-  size = pattern.symbols.size
-  longest_hit = size + min(max_errors, size)
-  column = Column(pattern.masks, max_errors)
+  scanner = Scanner(pattern, max_errors)
   tidier = match overlaps {
-    :tidy => some(Tidier(size, longest_hit))
+    :tidy => some(Tidier(scanner.pattern.symbols.size, scanner.longest_hit))
     :keep_all => none
   }
 
-  Finder { pattern, longest_hit, column, window: Window {}, tidier }
+  Finder { scanner, tidier }
 }
 
 // Searches the next chunk of the stream, and returns the hits that are now certain, in order. A hit
 // is held back while a better one might still displace it, so call `finish` after the last chunk.
 pub fn Finder.push(edit self, chunk: [T]) -> List<Hit<T>> {
-  claim @stream() == (old self).stream() + chunk and identical(@pattern, old @pattern)
-  claim every hit in result { hit.is_true_of(@pattern, @stream()) }
+  claim @stream() == (old self).stream() + chunk
+    and identical(@scanner.pattern, old @scanner.pattern)
+  claim every hit in result { hit.is_true_of(@scanner.pattern, @stream()) }
 
   var hits = List<Hit<T>>()
   for from in 0..chunk.size by piece_size {
-    invariant every hit in hits { hit.is_true_of(@pattern, @stream()) }
+    invariant every hit in hits { hit.is_true_of(@scanner.pattern, @stream()) }
 
     piece = chunk[from..].first_items(piece_size)
     var endings = List<Ending>()
-    @column.scan(@pattern.masks, @pattern.classes_of(piece), edit endings)
+    @scanner.scan(piece, edit endings)
+    end = @scanner.window.end() + piece.size
     if edit @tidier is some(tidier) {
-      endings =
-        tidier.push(endings, @column.position, ending => @window.start_of(piece, @pattern, ending))
+      endings = tidier.push(
+        endings,
+        end,
+        ending => @scanner.window.start_of(piece, @scanner.pattern, ending),
+      )
     }
 
-    for ending in endings { hits.push(@window.hit(piece, @pattern, ending)) }
+    for ending in endings {
+      hits.push(@scanner.window.hit(piece, @scanner.pattern, ending))
+    }
 
-    oldest_end = @tidier?.oldest()?.end else @column.position
-    @window.advance(piece, oldest_end - @longest_hit)
+    oldest_end = @tidier?.oldest()?.end else end
+    @scanner.window.advance(piece, oldest_end - @scanner.longest_hit)
   }
 
   hits
@@ -67,15 +68,15 @@ pub fn Finder.push(edit self, chunk: [T]) -> List<Hit<T>> {
 
 // Ends the stream, and returns the hits that were held back.
 pub fn Finder.finish(take self) -> List<Hit<T>> {
-  claim every hit in result { hit.is_true_of(old @pattern, (old self).stream()) }
+  claim every hit in result { hit.is_true_of(old @scanner.pattern, (old self).stream()) }
 
   tidier = @tidier else return []
-  endings = tidier.finish(ending => @window.start_of([], @pattern, ending))
-  endings.map(ending => @window.hit([], @pattern, ending))
+  endings = tidier.finish(ending => @scanner.window.start_of([], @scanner.pattern, ending))
+  endings.map(ending => @scanner.window.hit([], @scanner.pattern, ending))
 }
 
 // All the symbols that have been pushed.
-pub spec fn Finder.stream(self) -> [T] { @window.stream() }
+pub spec fn Finder.stream(self) -> [T] { @scanner.window.stream() }
 
 // Returns the hits in a sequence that's all in memory.
 pub fn Pattern.find_in(

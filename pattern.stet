@@ -9,8 +9,12 @@ pub type Pattern<T: Key + Copy + Owned> {
   // as the Map. No two symbols may have the same code.
   code_of: fn(T) -> u8?,
   coded_classes: [Class; 256],
+  // Writes the low byte of each symbol, if they have one. That lets the scan look for seeds.
+  encode: Encoder<T>?,
   masks: Masks,
 } where symbols.size == masks.size
+
+type Encoder<T> = fn([T], edit [u8])
 
 // An empty pattern is refused, because it would be found everywhere.
 pub data EmptyPattern {}
@@ -21,28 +25,51 @@ EmptyPattern is Shown {
 
 // Makes a pattern of any symbols that can be a Map's keys, such as words, numbers or your own
 // cases.
-pub fn Pattern.of(symbols: [T]) -> Pattern<T> fails EmptyPattern { build(symbols, no_code) }
+pub fn Pattern.of(symbols: [T]) -> Pattern<T> fails EmptyPattern { build(symbols, no_code, none) }
 
 // Makes a pattern for searching bytes. It finds the same as one from `Pattern.of`, but much faster.
-pub fn byte_pattern(bytes: [u8]) -> Pattern<u8> fails EmptyPattern { build(bytes, byte_code) }
+pub fn byte_pattern(bytes: [u8]) -> Pattern<u8> fails EmptyPattern {
+  build(bytes, byte_code, encode_bytes)
+}
 
 // Makes a pattern for searching Chars, so that an accented letter counts as one symbol and not as
 // two or three bytes. It's fastest on Latin letters.
 pub fn text_pattern(text: Str) -> Pattern<Char> fails EmptyPattern {
-  build(text.char_list(), char_code)
+  build(text.char_list(), char_code, encode_chars)
 }
 
 fn no_code<T>(_symbol: T) -> u8? { none }
 fn byte_code(byte: u8) -> u8? { byte }
 fn char_code(char: Char) -> u8? { u8.of(Int(char)) }
 
-fn build<T: Key + Copy + Owned>(symbols: [T], take code_of: fn(T) -> u8?) -> Pattern<T> {
+fn encode_bytes(bytes: [u8], edit codes: [u8]) { codes.copy_from(bytes) }
+
+simd fn encode_chars(chars: [Char], edit codes: [u8]) {
+  require codes.size == chars.size
+
+  var at: Size = 0
+  while at + 64 <= chars.size {
+    var row = [u8(0); 64]
+    for k in 0..64 { row[k] = u8.wrap(Int(chars[at + k])) }
+    for k in 0..64 { codes[at + k] = row[k] }
+    at += 64
+  }
+
+  for rest in at..chars.size { codes[rest] = u8.wrap(Int(chars[rest])) }
+}
+
+fn build<T: Key + Copy + Owned>(
+  symbols: [T],
+  take code_of: fn(T) -> u8?,
+  take encode: Encoder<T>?,
+) -> Pattern<T> {
   if symbols.is_empty() { fail EmptyPattern {} }
   var pattern = Pattern<T> {
     symbols,
     classes: Map(),
     code_of,
     coded_classes: [masks.unmentioned; 256],
+    encode,
     masks: Masks(symbols.size),
   }
 
@@ -85,6 +112,22 @@ fn Pattern.class_of(self, symbol: T) -> Class {
   @classes.get(symbol) else masks.unmentioned
 }
 
-fn Pattern.classes_of(self, symbols: [T]) -> List<Class> {
-  symbols.map(symbol => @class_of(symbol))
+// Replaces `classes` with those of the symbols.
+fn Pattern.classify(self, symbols: [T], edit classes: List<Class>) {
+  classes.clear()
+  for symbol in symbols { classes.push(@class_of(symbol)) }
+}
+
+// The low bytes of the symbols that a position accepts.
+fn Pattern.codes_at(self, position: Size) -> CodeSet {
+  if @masks.accepts(position, masks.unmentioned) { return [u64.max_value(); 4] }
+  encode = @encode else panic("only a pattern with codes has seeds")
+  var set = [u64(0); 4], code = [u8(0)]
+  for symbol, class in @classes {
+    if not @masks.accepts(position, class) { continue }
+    encode([symbol], edit code)
+    set[code[0] / 64] |= u64(1) << (code[0] % 64)
+  }
+
+  set
 }

@@ -1,23 +1,92 @@
 part of approx
 
 // The raw scan. It reports every position where the pattern can end with at most `max_errors`
-// errors, and keeps none of the stream.
-pub type Scanner<T: Key + Copy + Owned> { pattern: Pattern<T>, column: Column }
+// errors, and keeps no more of the stream than a hit could cover.
+pub type Scanner<T: Key + Copy + Owned> {
+  pattern: Pattern<T>,
+  longest_hit: Size,
+  column: Column,
+  window: Window<T> = Window {},
+  shortcut: Shortcut,
+  // Scratch space for the classes of the symbols that are being scanned.
+  classes: List<Class> = [],
+}
+
+// How the scan avoids looking at every symbol.
+type Shortcut = no_shortcut | by_seeds(Planner)
 
 // A chunk is worked on in pieces of this many symbols, so that scratch space stays in the cache.
 const piece_size = 16_384
 
 pub fn Scanner.new(take pattern: Pattern<T>, max_errors: Size) -> Scanner<T> {
+  claim result.window.stream().size == 0 and identical(result.pattern, old pattern)
+
+  // Any ending can be reached with an error for each position, so no hit has more.
+  size = pattern.symbols.size
+  longest_hit = size + min(max_errors, size)
   column = Column(pattern.masks, max_errors)
-  Scanner { pattern, column }
+  shortcut: Shortcut = if pattern.encode is not none and seeds.is_suited(size, max_errors) {
+    :by_seeds(Planner(size, max_errors))
+  } else {
+    :no_shortcut
+  }
+
+  Scanner { pattern, longest_hit, column, shortcut }
 }
 
 // Scans the next chunk of the stream, and returns the endings that are in it, in order.
 pub fn Scanner.push(edit self, chunk: [T]) -> List<Ending> {
   var endings = List<Ending>()
   for piece in chunk.chunks(piece_size) {
-    @column.scan(@pattern.masks, @pattern.classes_of(piece), edit endings)
+    @scan(piece, edit endings)
+    end = @window.end() + piece.size
+    @window.advance(piece, if @shortcut is :by_seeds(_) { end - @longest_hit } else { end })
   }
 
   endings
+}
+
+// Adds the endings in the piece that follows the window. The caller then has to advance the window.
+fn Scanner.scan(edit self, piece: [T], edit endings: List<Ending>) {
+  start = @window.end()
+  end = start + piece.size
+  match edit @shortcut {
+    :no_shortcut => {
+      @pattern.classify(piece, edit @classes)
+      @column.scan(@pattern.masks, @classes, edit endings)
+    }
+    :by_seeds(planner) => {
+      encode = @pattern.encode else panic("only a pattern with codes has seeds")
+      planner.plan(
+        start,
+        piece.size,
+        at => @pattern.codes_at(at),
+        (edit codes) => encode(piece, edit codes),
+      )
+      for range in planner.ranges {
+        if range.from > @column.position {
+          @column.restart(@pattern.masks, range.from)
+        } else if range.from < @column.origin {
+          // This goes back far enough for any later seed too.
+          @column.restart(@pattern.masks, max(start - @longest_hit, 0))
+        }
+
+        to = min(range.to, end)
+        @window.read(
+          piece,
+          @column.position,
+          to,
+          symbols => @pattern.classify(symbols, edit @classes),
+        )
+
+        // The endings before this piece have been reported already.
+        known = endings.size
+        @column.scan(@pattern.masks, @classes, edit endings)
+        endings.remove_range(
+          known,
+          known + endings[known..].partition_point(ending => ending.end <= start),
+        )
+      }
+    }
+  }
 }

@@ -56,7 +56,8 @@ fn Window.read<T: Key + Copy + Owned, R: Owned>(
 
 fn Window.align(self, chunk: [T], pattern: Pattern<T>, ending: Ending) -> Alignment {
   from = max(ending.end - pattern.symbols.size - ending.errors, @start)
-  classes = @read(chunk, from, ending.end, symbols => pattern.classes_of(symbols))
+  var classes = List<Class>()
+  @read(chunk, from, ending.end, symbols => pattern.classify(symbols, edit classes))
   Alignment(pattern.masks, classes, ending.errors)
 }
 

@@ -13,6 +13,8 @@ pub data Ending { end: Size, errors: Size }
 // from its hits a long pattern costs no more than a short one. A cell that's over the allowance may
 // then be too high, but the rest are exact.
 pub type Column {
+  // Stretches that start before this position aren't counted.
+  pub readonly origin: Size,
   pub readonly position: Size,
   allowance: Size,
   blocks: List<Deltas>,
@@ -21,7 +23,20 @@ pub type Column {
 }
 
 pub fn Column.new(masks: Masks, allowance: Size) -> Column {
-  Column { position: 0, allowance, blocks: [rising], bottom: masks.rows_in(0) }
+  Column { origin: 0, position: 0, allowance, blocks: [rising], bottom: masks.rows_in(0) }
+}
+
+// Carries on as if the stream began at this position.
+pub fn Column.restart(edit self, masks: Masks, position: Size) {
+  @origin = position
+  @clear(masks, position)
+}
+
+fn Column.clear(edit self, masks: Masks, position: Size) {
+  @position = position
+  @blocks.truncate(1)
+  @blocks[0] = rising
+  @bottom = masks.rows_in(0)
 }
 
 // Moves past these symbols, and adds each ending that's within the allowance.
@@ -48,7 +63,7 @@ fn Column.scan_quiet(edit self, masks: Masks, classes: [Class], edit endings: Li
 
   if classes.size - at > warm_up_size {
     skipped = classes.size - at - warm_up_size
-    self = Column { ..Column(masks, @allowance), position: @position + skipped }
+    @clear(masks, @position + skipped)
     at += skipped
   }
 

@@ -5,7 +5,7 @@
 // Any hit has to bring that block's last row within the allowance at some point.
 
 import ./block { Deltas, level, rising }
-import ./masks { Class, Masks }
+import ./masks { Class, Masks, block_size }
 
 const lanes = 8
 
@@ -45,12 +45,21 @@ pub fn suspects(masks: Masks, allowance: Size, classes: [Class]) -> List<Range> 
   ranges
 }
 
-fn add_range(edit ranges: List<Range>, range: Range) {
-  if edit ranges.last() is some(last) and last.to == range.from {
-    last.to = range.to
-  } else {
-    ranges.push(range)
+// Adds a range that doesn't end before the last one starts, and joins it to those that it reaches.
+pub fn add_range(edit ranges: List<Range>, range: Range) {
+  var joined = range
+  while ranges.last() is some(last) and last.to >= joined.from {
+    joined = Range { from: min(joined.from, last.from), to: max(joined.to, last.to) }
+    _ = ranges.pop()
   }
+
+  ranges.push(joined)
+}
+
+// Roughly the nanoseconds that scanning takes for each symbol, in chunks of this size. The lanes
+// don't help with small ones, or if the first block is nearly always within the allowance.
+pub fn cost_of_symbol(allowance: Size, chunk_size: Size) -> Size {
+  if chunk_size >= fewest_symbols and allowance < block_size / 2 { 2 } else { 6 }
 }
 
 // Returns where each group starts in which the last row comes within the allowance. Each lane warms

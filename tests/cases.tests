@@ -94,3 +94,36 @@ pub fn small_cases(stream_size: Size) -> List<Case> {
 
   cases
 }
+
+// Makes a search that seeds suit: the stream is long enough for them, and the allowance is small.
+// Each copy's errors are spread evenly, to leave as few of its pieces whole as they can.
+pub fn sparse_case(seed: u64, pattern_size: Size, stream_size: Size) -> Case {
+  var rng = random.new(seed), stream = List<u8>()
+  letters = [4, 16, 256][rng.below(3)]
+  positions = List.filled_by(pattern_size, _ => {
+    symbol = u8(rng.below(letters))
+    match rng.below(24) {
+      0 => Position { symbol, is_wild: true }
+      1 | 2 => Position { symbol, others: [u8(rng.below(letters))] }
+      else => Position { symbol }
+    }
+  })
+
+  max_errors = rng.below(pattern_size / [3, 5, 10][rng.below(3)] + 1)
+  while stream.size < stream_size {
+    for _ in 0..rng.below(4 * pattern_size) { stream.push(u8(rng.below(letters))) }
+    var copied = positions.map(position => position.others.first() else position.symbol)
+    spared = rng.below(max_errors + 1)
+    for part in reverse 0..=max_errors {
+      from = part * pattern_size / (max_errors + 1)
+      to = (part + 1) * pattern_size / (max_errors + 1)
+      var section = copy copied[from..to]
+      if part != spared { damage(edit section, u8(rng.below(letters)), edit rng) }
+      copied.replace_range(from, to, section)
+    }
+
+    stream.extend(copied)
+  }
+
+  Case { positions, max_errors, stream }
+}

@@ -1,0 +1,67 @@
+// Decides which ranges of a stream have to be scanned: those around its seeds, or all of it while
+// looking for seeds doesn't pay.
+
+import ./seeds { CodeSet, Seeds }
+import ./sieve { Range }
+
+// A shorter stream takes less time to scan than the seeds' tables take to make.
+const shortest_stream = 1_024
+
+// Seeds earn credit for each symbol, and spend it on the work that they cause. The unit is roughly
+// a nanosecond.
+const cost_of_check = 8
+const cost_of_scanning = 3
+const most_credit = 32_768
+
+// Once the credit has run out, this many symbols are scanned before seeds get another try.
+const rest_size = 262_144
+
+pub type Planner {
+  // What to scan for the latest chunk, in order and apart. The first range may begin before the
+  // chunk, and the last may end after it.
+  pub readonly ranges: List<Range> = [],
+  pattern_size: Size,
+  allowance: Size,
+  seeds: Box<Seeds>? = none,
+  // Seeds aren't looked for in a chunk that ends before this position.
+  resume_at: Size = shortest_stream,
+  credit: Int = most_credit,
+}
+
+pub fn Planner.new(pattern_size: Size, allowance: Size) -> Planner {
+  require seeds.is_suited(pattern_size, allowance)
+
+  Planner { pattern_size, allowance }
+}
+
+// Sets `ranges` for the next chunk, so that they cover every hit that ends in it. The chunk has
+// `size` symbols from position `start` on, and `encode` writes their codes.
+pub inline fn Planner.plan(
+  edit self,
+  start: Size,
+  size: Size,
+  codes_at: fn(Size) -> CodeSet,
+  encode: fn(edit [u8]),
+) {
+  unfinished_to = @ranges.last()?.to else 0
+  @ranges.clear()
+  if unfinished_to > start { @ranges.push(Range { from: start, to: unfinished_to }) }
+
+  end = start + size
+  if end >= @resume_at {
+    if @seeds is none { @seeds = Box.of(Seeds(@pattern_size, @allowance, codes_at)) }
+    edit finder = @seeds else panic("the seeds were just made")
+    @credit = min(@credit + size * sieve.cost_of_symbol(@allowance, size), most_credit)
+    if finder.find(start, size, encode, @credit / cost_of_check, edit @ranges) is some(checks) {
+      covered = @ranges.sum(range => min(range.to, end) - range.from)
+      @credit -= checks * cost_of_check + covered * cost_of_scanning
+      return
+    }
+
+    (@resume_at, @credit) = (end + rest_size, most_credit)
+  }
+
+  // This range runs on past the chunk, to cover the hits whose seeds will have been missed.
+  longest_hit = @pattern_size + @allowance
+  sieve.add_range(edit @ranges, Range { from: max(start - longest_hit, 0), to: end + longest_hit })
+}

@@ -1,0 +1,30 @@
+// The pattern's codes are 1 to 12, so with one error its pieces are 1 to 6 and 7 to 12.
+fn plan(edit planner: Planner, start: Size, chunk: [u8]) -> List<(Int, Int)> {
+  planner.plan(
+    start,
+    chunk.size,
+    at => [u64(2) << at, 0, 0, 0],
+    (edit codes) => codes.copy_from(chunk),
+  )
+  planner.ranges.map(range => (range.from, range.to))
+}
+
+const pattern: List<u8> = [1, 2, 3, 4, 5, 6, 7, 8, 9, 10, 11, 12]
+
+fn quiet(size: Size) -> List<u8> { List.filled(size, u8(0)) }
+
+test "only the stretch around a seed is scanned, even if it lies across two chunks" {
+  var planner = Planner(12, 1)
+  expect plan(edit planner, 0, quiet(2_000)) == []
+  expect plan(edit planner, 2_000, quiet(100) + pattern[..3]) == []
+  expect plan(edit planner, 2_103, pattern[3..]) == [(2_099, 2_113)]
+  expect plan(edit planner, 2_112, quiet(100)) == [(2_112, 2_113)]
+}
+
+test "seeds are given a rest once there are too many of them" {
+  var planner = Planner(12, 1)
+  expect plan(edit planner, 0, pattern.repeat(1_000)) == [(0, 12_001)]
+  _ = plan(edit planner, 12_000, pattern.repeat(1_000))
+  expect plan(edit planner, 24_000, quiet(1_000)) == [(23_987, 25_013)]
+  expect plan(edit planner, 25_000, quiet(rest_size)) == [(25_000, 25_013)]
+}
