@@ -28,3 +28,10 @@ test "seeds are given a rest once there are too many of them" {
   expect plan(edit planner, 24_000, quiet(1_000)) == [(23_987, 25_013)]
   expect plan(edit planner, 25_000, quiet(rest_size)) == [(25_000, 25_013)]
 }
+
+test "a seed whose partner has more than one error is passed over" {
+  var planner = Planner(12, 1)
+  expect plan(edit planner, 0, quiet(2_000) + pattern[..10] + quiet(100)) == []
+  expect plan(edit planner, 2_110, pattern[2..] + quiet(100)) == []
+  expect plan(edit planner, 2_220, pattern[..11] + quiet(100)) == [(2_219, 2_233)]
+}

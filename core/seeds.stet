@@ -3,6 +3,11 @@
 // Cut the pattern into one more piece than the errors allowed, and any hit has a piece with no
 // error in it. An exact copy of a piece is a seed, and only the stretch around a seed has to be
 // scanned. Symbols may share a code, which makes more seeds but loses none.
+//
+// Common words make many false seeds, so the pieces are also paired off, with three in the last
+// group if their number is odd. Any hit has a pair with at most one error, or that three with at
+// most two. So a seed only counts if its flank, which is the codes on its partner's side, is that
+// close to the pattern's.
 
 import masks as bits
 import ./sieve { Range }
@@ -11,7 +16,7 @@ import ./sieve { Range }
 const longest_piece = 8
 const most_pieces = 64
 
-// A seed may begin in the chunk before, so this many of that one's codes are kept.
+// A seed and its flank may begin in the chunk before, so this many of that one's codes are kept.
 const history_size = 16
 
 // The codes are searched in rows of this many, and are told apart there by their low six bits.
@@ -26,7 +31,11 @@ data Gram { wanted: u64 = 0, care: u64 = 0 }
 
 // A hit with this piece as a seed starts at most `lead` symbols before the seed's end, and ends at
 // most `trail` symbols after it.
-data Piece { lead: Size, trail: Size }
+data Piece { lead: Size, trail: Size, flank: Flank }
+
+// The positions next to a piece, nearest first, and the errors that they may take. In the stream
+// they lie in the eight codes that begin `offset` after the seed's end.
+data Flank { gram: Gram, errors: Size, offset: Int }
 
 // A row of codes, and a bit for each one at which a seed may end.
 data Marked { at: Size, marks: u64 }
@@ -39,7 +48,7 @@ pub type Seeds {
   // The pieces are shared among eight buckets. `buckets[back][code]` has a bit for each bucket with
   // a piece that accepts the code, that many places before its end.
   buckets: [[u8; row_size]; longest_piece],
-  // The history, then the chunk's codes, and then room to read a whole row and a word past them.
+  // The history, then the chunk's codes, and then room to read a whole row past them.
   codes: List<u8>,
   marked: List<Marked> = [],
 }
@@ -69,7 +78,20 @@ pub fn Seeds.new(pattern_size: Size, allowance: Size, codes_at: fn(Size) -> Code
     size = (covered + index) / count
     end += size
     seeds.add_gram(index, sets[end - size..end], bucket: u8(1) << (index * 8 / count))
-    seeds.pieces.push(Piece { lead: end + allowance, trail: pattern_size - end + allowance })
+
+    // A flank leaves room in its word for the insertions that it may take.
+    flank = if index % 2 == 1 {
+      partner = sets[..end - size].last_items(min((covered + index - 1) / count, 7))
+      Flank { gram: gram_of(partner.reversed()), errors: 1, offset: -size - 8 }
+    } else if index + 1 < count {
+      partner = sets[end..].first_items(min((covered + index + 1) / count, 7))
+      Flank { gram: gram_of(partner), errors: 1, offset: 0 }
+    } else {
+      pair = sets[..end - size].last_items(min(2 * (covered / count), 6))
+      Flank { gram: gram_of(pair.reversed()), errors: 2, offset: -size - 8 }
+    }
+
+    seeds.pieces.push(Piece { lead: end + allowance, trail: pattern_size - end + allowance, flank })
   }
 
   seeds
@@ -126,7 +148,7 @@ pub inline fn Seeds.find(
   most_checks: Int,
   edit ranges: List<Range>,
 ) -> Size? {
-  room = history_size + size + row_size + 8
+  room = history_size + size + row_size
   if @codes.size < room {
     @codes.grow_to(room, 0)
     @marked.grow_to(size / row_size + 1, Marked { at: 0, marks: 0 })
@@ -160,6 +182,7 @@ simd fn Seeds.search(
       while found != 0 {
         piece = @pieces[bits.first_set_bit(found)]
         found = bits.clear_first_set_bit(found)
+        if not piece.flank.may_match(@codes[..history_size + size], history_size + end) { continue }
         from = max(start + end - piece.lead, 0)
         sieve.add_range(edit ranges, Range { from, to: start + end + piece.trail })
       }
@@ -206,4 +229,35 @@ inline fn Seeds.pieces_matching(self, codes: u64) -> u64 {
   }
 
   found
+}
+
+// A flank that hasn't all arrived yet may still match.
+inline fn Flank.may_match(self, codes: [u8], seed_end: Size) -> Bool {
+  word = codes.le64(seed_end + @offset) else return true
+  nearest_first = if @offset < 0 { word.swap_bytes() } else { word }
+  if @errors == 1 {
+    is_within_one(nearest_first, @gram)
+  } else {
+    can_mend(nearest_first, @gram, is_within_one)
+  }
+}
+
+inline fn is_within_one(codes: u64, gram: Gram) -> Bool {
+  can_mend(codes, gram, (rest, wanted) => wanted.mismatches(rest) == 0)
+}
+
+// Passes over the codes that match the gram, and tries a substitution, an insertion and a deletion
+// at the first that doesn't.
+inline fn can_mend(codes: u64, gram: Gram, rest_fits: fn(u64, Gram) -> Bool) -> Bool {
+  matched = gram.mismatches(codes).trailing_zeros() & 56
+  (found, wanted) = (codes >> matched, gram.without(matched))
+  rest_fits(found >> 8, wanted.without(8))
+    | rest_fits(found >> 8, wanted)
+    | rest_fits(found, wanted.without(8))
+}
+
+inline fn Gram.mismatches(self, codes: u64) -> u64 { (codes ^ @wanted) & @care }
+
+inline fn Gram.without(self, first_bits: Size) -> Gram {
+  Gram { wanted: @wanted >> first_bits, care: @care >> first_bits }
 }
