@@ -49,6 +49,7 @@ fn Pattern.edits_into(self, stretch: [T], alignment: Alignment) -> List<Edit<T>>
   claim @turns_into(result, stretch)
 
   var edits = List<Edit<T>>(), position: Size = 0, at: Size = 0, errors_left: Int = alignment.errors
+  edits.reserve_exact(@symbols.size + alignment.errors)
   while position < @symbols.size or at < stretch.size {
     invariant found_by(edits) == stretch[..at]
     invariant on_positions(edits).size == position and @fits(on_positions(edits))

@@ -114,8 +114,9 @@ fn Pattern.class_of(self, symbol: T) -> Class {
 
 // Replaces `classes` with those of the symbols.
 fn Pattern.classify(self, symbols: [T], edit classes: List<Class>) {
-  classes.clear()
-  for symbol in symbols { classes.push(@class_of(symbol)) }
+  classes.grow_to(symbols.size, masks.unmentioned)
+  classes.truncate(symbols.size)
+  for at, symbol in symbols { classes[at] = @class_of(symbol) }
 }
 
 // The low bytes of the symbols that a position accepts.

@@ -55,6 +55,7 @@ fn Window.read<T: Key + Copy + Owned, R: Owned>(
 }
 
 fn Window.align(self, chunk: [T], pattern: Pattern<T>, ending: Ending) -> Alignment {
+  if ending.errors == 0 { return Alignment.exact(pattern.masks) }
   from = max(ending.end - pattern.symbols.size - ending.errors, @start)
   var classes = List<Class>()
   @read(chunk, from, ending.end, symbols => pattern.classify(symbols, edit classes))
@@ -62,14 +63,14 @@ fn Window.align(self, chunk: [T], pattern: Pattern<T>, ending: Ending) -> Alignm
 }
 
 fn Window.start_of(self, chunk: [T], pattern: Pattern<T>, ending: Ending) -> Size {
-  ending.end - @align(chunk, pattern, ending).length()
+  ending.end - @align(chunk, pattern, ending).length
 }
 
 fn Window.hit(self, chunk: [T], pattern: Pattern<T>, ending: Ending) -> Hit<T> {
   claim result.is_true_of(pattern, @stream() + chunk)
 
   alignment = @align(chunk, pattern, ending)
-  start = ending.end - alignment.length()
+  start = ending.end - alignment.length
   edits = @read(chunk, start, ending.end, stretch => pattern.edits_into(stretch, alignment))
   Hit { start, end: ending.end, errors: ending.errors, edits }
 }

@@ -41,6 +41,10 @@ fn Column.clear(edit self, masks: Masks, position: Size) {
 
 // Moves past these symbols, and adds each ending that's within the allowance.
 pub fn Column.scan(edit self, masks: Masks, classes: [Class], edit endings: List<Ending>) {
+  if not sieve.is_worthwhile(masks, @allowance, classes.size) {
+    return @scan_each(masks, classes, edit endings)
+  }
+
   var at: Size = 0
   for range in sieve.suspects(masks, @allowance, classes) {
     @scan_quiet(masks, classes[at..range.from], edit endings)
@@ -71,6 +75,7 @@ fn Column.scan_quiet(edit self, masks: Masks, classes: [Class], edit endings: Li
 }
 
 fn Column.scan_each(edit self, masks: Masks, classes: [Class], edit endings: List<Ending>) {
+  if masks.block_count == 1 { return @scan_one_block(masks, classes, edit endings) }
   var rest = classes
   while not rest.is_empty() {
     if @is_idle() {
@@ -86,6 +91,26 @@ fn Column.scan_each(edit self, masks: Masks, classes: [Class], edit endings: Lis
       endings.push(Ending { end: @position, errors: @bottom })
     }
   }
+}
+
+simd fn Column.scan_one_block(
+  edit self,
+  masks: Masks,
+  classes: [Class],
+  edit endings: List<Ending>,
+) {
+  last_row = masks.rows_in(0) - 1
+  var vertical = @blocks[0], bottom = @bottom
+  for at, class in classes {
+    bottom += block.advance(edit vertical, masks.word(class, 0), level).at(last_row)
+    if bottom <= @allowance {
+      endings.push(Ending { end: @position + at + 1, errors: bottom })
+    }
+  }
+
+  @blocks[0] = vertical
+  @bottom = bottom
+  @position += classes.size
 }
 
 // Whether only the first block is kept, and it's neither at an ending nor about to need the second.

@@ -67,6 +67,9 @@ pub fn Masks.rows_in(self, block: Size) -> Size {
 
 pub fn Masks.word(self, class: Class, block: Size) -> u64 { @words[class * @block_count + block] }
 
+// For a pattern of one block.
+pub fn Masks.backward_word(self, class: Class) -> u64 { @backward_words[class] }
+
 pub fn Masks.of_class(self, class: Class) -> [u64] {
   @words[class * @block_count..][..@block_count]
 }

@@ -23,12 +23,14 @@ pub fn warm_up_size(masks: Masks, allowance: Size) -> Size {
   masks.rows_in(0) + min(allowance, masks.rows_in(0))
 }
 
+pub fn is_worthwhile(masks: Masks, allowance: Size, symbols: Size) -> Bool {
+  symbols >= fewest_symbols and allowance < masks.rows_in(0)
+}
+
 // Returns ranges of the symbols, in order and apart. After any symbol that's outside them, the
 // first block's last row is over the allowance, whatever came before these symbols.
 pub fn suspects(masks: Masks, allowance: Size, classes: [Class]) -> List<Range> {
-  if classes.size < fewest_symbols or allowance >= masks.rows_in(0) {
-    return [Range { from: 0, to: classes.size }]
-  }
+  require is_worthwhile(masks, allowance, classes.size)
 
   // The stripes leave out the first one's warm-up, and the few symbols that don't divide evenly.
   head = warm_up_size(masks, allowance).round_up(group_size)
