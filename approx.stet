@@ -5,7 +5,7 @@
 
 pub module
 
-part pattern, scanner, window, hit, finder
+part pattern, scanner, openers, window, hit, finder
 
 import ./core/alignment { Alignment }
 import ./core/column { Column }

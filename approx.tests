@@ -11,3 +11,11 @@ test "a finder's memory doesn't grow with the stream" {
     }
   }
 }
+
+test "a finder only copies the words of a sentence that may be part of a hit" {
+  var finder = Finder(Pattern<Text>.of(["please", "mind", "the", "gap", "now"]), 1)
+  _ = finder.push(["please", "do", "not", "mind", "me", "or", "the", "gap"])
+  expect finder.scanner.window.symbols.is_empty()
+  _ = finder.push(["but", "do", "please", "er"])
+  expect finder.scanner.window.symbols == ["please", "er"]
+}

@@ -59,8 +59,9 @@ pub fn Finder.push(edit self, chunk: [T]) -> List<Hit<T>> {
       hits.push(@scanner.window.hit(piece, @scanner.pattern, ending))
     }
 
-    oldest_end = @tidier?.oldest()?.end else end
-    @scanner.window.advance(piece, oldest_end - @scanner.longest_hit)
+    var needed = @scanner.earliest_start(end)
+    if @tidier?.oldest() is some(oldest) { needed = oldest.end - @scanner.longest_hit }
+    @scanner.window.advance(piece, needed)
   }
 
   hits

@@ -73,6 +73,8 @@ fn build<T: Key + Copy + Owned>(
     masks: Masks(symbols.size),
   }
 
+  // A Map with room to spare finds that a symbol is missing much sooner.
+  if pattern.encode is none { pattern.classes.reserve(60) }
   for position in 0..symbols.size { pattern.allow(position, symbols[position..=position]) }
   pattern
 }

@@ -7,13 +7,13 @@ pub type Scanner<T: Key + Copy + Owned> {
   longest_hit: Size,
   column: Column,
   window: Window<T> = Window {},
-  shortcut: Shortcut,
+  shortcut: Shortcut<T>,
   // Scratch space for the classes of the symbols that are being scanned.
   classes: List<Class> = [],
 }
 
 // How the scan avoids looking at every symbol.
-type Shortcut = no_shortcut | by_seeds(Planner)
+type Shortcut<T: Key + Copy + Owned> = no_shortcut | by_seeds(Planner) | by_openers(Openers<T>)
 
 // A chunk is worked on in pieces of this many symbols, so that scratch space stays in the cache.
 const piece_size = 16_384
@@ -25,8 +25,10 @@ pub fn Scanner.new(take pattern: Pattern<T>, max_errors: Size) -> Scanner<T> {
   size = pattern.symbols.size
   longest_hit = size + min(max_errors, size)
   column = Column(pattern.masks, max_errors)
-  shortcut: Shortcut = if pattern.encode is not none and seeds.is_suited(size, max_errors) {
+  shortcut: Shortcut<T> = if pattern.encode is not none and seeds.is_suited(size, max_errors) {
     :by_seeds(Planner(size, max_errors))
+  } else if pattern.encode is none and pattern.openers(max_errors) is some(openers) {
+    :by_openers(openers)
   } else {
     :no_shortcut
   }
@@ -46,47 +48,51 @@ pub fn Scanner.push(edit self, chunk: [T]) -> List<Ending> {
   endings
 }
 
+// No hit that ends after the symbols that have been scanned starts before this position.
+fn Scanner.earliest_start(self, end: Size) -> Int {
+  max(end - @longest_hit, if @shortcut is :by_openers(_) { @column.origin } else { 0 })
+}
+
 // Adds the endings in the piece that follows the window. The caller then has to advance the window.
-fn Scanner.scan(edit self, piece: [T], edit endings: List<Ending>) {
-  start = @window.end()
-  end = start + piece.size
+inline fn Scanner.scan(edit self, piece: [T], edit endings: List<Ending>) {
   match edit @shortcut {
     :no_shortcut => {
       @pattern.classify(piece, edit @classes)
       @column.scan(@pattern.masks, @classes, edit endings)
     }
+    :by_openers(openers) => openers.scan(@pattern, edit @column, piece, edit endings)
     :by_seeds(planner) => {
       encode = @pattern.encode else panic("only a pattern with codes has seeds")
       planner.plan(
-        start,
+        @window.end(),
         piece.size,
         at => @pattern.codes_at(at),
         (edit codes) => encode(piece, edit codes),
       )
-      for range in planner.ranges {
-        if range.from > @column.position {
-          @column.restart(@pattern.masks, range.from)
-        } else if range.from < @column.origin {
-          // This goes back far enough for any later seed too.
-          @column.restart(@pattern.masks, max(start - @longest_hit, 0))
-        }
 
-        to = min(range.to, end)
-        @window.read(
-          piece,
-          @column.position,
-          to,
-          symbols => @pattern.classify(symbols, edit @classes),
-        )
-
-        // The endings before this piece have been reported already.
-        known = endings.size
-        @column.scan(@pattern.masks, @classes, edit endings)
-        endings.remove_range(
-          known,
-          known + endings[known..].partition_point(ending => ending.end <= start),
-        )
-      }
+      if not planner.ranges.is_empty() { @scan_planned(piece, edit endings) }
     }
   }
+}
+
+fn Scanner.scan_planned(edit self, piece: [T], edit endings: List<Ending>) {
+  :by_seeds(planner) = @shortcut else panic("only seeds have a plan")
+  start = @window.end()
+  known = endings.size
+  for range in planner.ranges {
+    if range.from > @column.position {
+      @column.restart(@pattern.masks, range.from)
+    } else if range.from < @column.origin {
+      // This goes back far enough for any later seed too.
+      @column.restart(@pattern.masks, max(start - @longest_hit, 0))
+    }
+
+    to = min(range.to, start + piece.size)
+    @window.read(piece, @column.position, to, symbols => @pattern.classify(symbols, edit @classes))
+    @column.scan(@pattern.masks, @classes, edit endings)
+  }
+
+  // The endings before this piece have been reported already.
+  repeated = endings[known..].partition_point(ending => ending.end <= start)
+  endings.remove_range(known, known + repeated)
 }

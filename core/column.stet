@@ -1,7 +1,7 @@
 // The raw scan: moves a column of the table that block.stet describes along the stream.
 
 import ./block { Deltas, level, rising }
-import ./masks { Class, Masks }
+import ./masks { Class, Masks, block_size }
 import ./sieve
 
 // The pattern can end just before position `end`, and the fewest errors that it takes is `errors`.
@@ -80,15 +80,10 @@ fn Column.scan_each(edit self, masks: Masks, classes: [Class], edit endings: Lis
   while not rest.is_empty() {
     if @is_idle() {
       rest = rest[@advance_while_idle(masks, rest)..]
+      @report(masks, edit endings)
     } else {
-      @grow(masks)
-      @advance(masks, rest[0])
-      @shrink(masks)
+      @step(masks, rest[0], edit endings)
       rest = rest[1..]
-    }
-
-    if @blocks.size == masks.block_count and @bottom <= @allowance {
-      endings.push(Ending { end: @position, errors: @bottom })
     }
   }
 }
@@ -111,6 +106,45 @@ simd fn Column.scan_one_block(
   @blocks[0] = vertical
   @bottom = bottom
   @position += classes.size
+}
+
+// Moves past one symbol.
+pub inline fn Column.step(edit self, masks: Masks, class: Class, edit endings: List<Ending>) {
+  if masks.block_count == 1 {
+    @bottom += block.advance(edit @blocks[0], masks.word(class, 0), level).at(masks.size - 1)
+    @position += 1
+  } else {
+    @grow(masks)
+    @advance(masks, class)
+    @shrink(masks)
+  }
+
+  @report(masks, edit endings)
+}
+
+inline fn Column.report(self, masks: Masks, edit endings: List<Ending>) {
+  if @blocks.size == masks.block_count and @bottom <= @allowance {
+    endings.push(Ending { end: @position, errors: @bottom })
+  }
+}
+
+// Whether no hit is under way, so that a column that restarted here would find the same. A cell is
+// then only within the allowance if it's reached by deletions alone.
+pub inline fn Column.is_fresh(self, masks: Masks) -> Bool {
+  require @allowance < masks.rows_in(0)
+
+  if @blocks.size > 1 { return false }
+  first = @blocks[0]
+  if (~first.plus).trailing_zeros() <= @allowance { return false }
+
+  // Further down, the lowest cells are in rows that fall.
+  var falling = first.minus & (u64.max_value() >> (block_size - masks.rows_in(0)))
+  while falling != 0 {
+    if first.rise(falling.trailing_zeros() + 1) <= @allowance { return false }
+    falling &= falling - 1
+  }
+
+  true
 }
 
 // Whether only the first block is kept, and it's neither at an ending nor about to need the second.

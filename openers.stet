@@ -1,0 +1,114 @@
+part of approx
+
+// A shortcut for symbols that have no codes, where looking each one up costs more than scanning it.
+//
+// The shortest stretch for an ending begins with a symbol that the pattern accepts, and the
+// positions before that one are deleted. So only the first `max_errors + 1` positions can open a
+// hit, and while none is under way the stream only has to be compared with their symbols.
+type Openers<T: Key + Copy + Owned> {
+  max_errors: Size,
+  // What those positions accept and then what the next one does, in the order of the positions.
+  accepted: List<Accepted<T>>,
+  // The number of those that can open a hit.
+  count: Size,
+}
+
+data Accepted<T> { position: Size, symbol: T }
+
+// With more than this, comparing is slower than a Map.
+const most_openers = 6
+
+// Returns none if the pattern's first positions accept too much for the shortcut to pay.
+fn Pattern.openers(self, max_errors: Size) -> Openers<T>? {
+  if max_errors >= most_openers or @symbols.size < max_errors + 2 { return none }
+  var accepted = List<Accepted<T>>(), count: Size = 0
+  for position in 0..=max_errors + 1 {
+    if @masks.accepts(position, masks.unmentioned) { return none }
+    count = accepted.size
+    for symbol, class in @classes {
+      if not @masks.accepts(position, class) { continue }
+      if accepted.size == 2 * most_openers { return none }
+      accepted.push(Accepted { position, symbol })
+    }
+  }
+
+  if count > most_openers { return none }
+  Openers { max_errors, accepted, count }
+}
+
+// Moves the column past these symbols, and adds each ending that's within the allowance.
+fn Openers.scan(
+  self,
+  pattern: Pattern<T>,
+  edit column: Column,
+  symbols: [T],
+  edit endings: List<Ending>,
+) {
+  start = column.position
+  var at: Size = 0
+  loop {
+    if column.is_fresh(pattern.masks) {
+      at = @find(symbols, at)
+      column.restart(pattern.masks, start + at)
+    }
+
+    if at == symbols.size { return }
+    column.step(pattern.masks, pattern.class_of(symbols[at]), edit endings)
+    at += 1
+  }
+}
+
+// Returns the first place from `from` on at which a hit may start, or the number of symbols.
+inline fn Openers.find(self, symbols: [T], from: Size) -> Size {
+  var at = from
+  loop {
+    at = match @count {
+      1 => @next_opener<1>(symbols, at)
+      2 => @next_opener<2>(symbols, at)
+      3 => @next_opener<3>(symbols, at)
+      4 => @next_opener<4>(symbols, at)
+      5 => @next_opener<5>(symbols, at)
+      else => @next_opener<most_openers>(symbols, at)
+    }
+
+    if at == symbols.size or @may_go_on(symbols[at..]) { return at }
+    at += 1
+  }
+}
+
+// The comparisons are written out, so that the openers stay in registers.
+inline fn Openers.next_opener<T: Key + Copy + Owned, count>(
+  self,
+  symbols: [T],
+  from: Size,
+) -> Size {
+  openers = @accepted[..count]
+  for at in from..symbols.size {
+    symbol = symbols[at]
+    if symbol == openers[0].symbol
+        or (count > 1 and symbol == openers[1].symbol)
+        or (count > 2 and symbol == openers[2].symbol)
+        or (count > 3 and symbol == openers[3].symbol)
+        or (count > 4 and symbol == openers[4].symbol)
+        or (count > 5 and symbol == openers[5].symbol) {
+      return at
+    }
+  }
+
+  symbols.size
+}
+
+// Common words often open a hit, but it has to match a second symbol before its errors run out.
+inline fn Openers.may_go_on(self, opened: [T]) -> Bool {
+  var first: Size = 0
+  while @accepted[first].symbol != opened[0] { first += 1 }
+  reach = @max_errors - @accepted[first].position + 1
+  if opened.size <= reach { return true }
+
+  var is_matched = false
+  for next in @accepted[first + 1..] {
+    for symbol in opened[1..=reach] { is_matched = is_matched | (symbol == next.symbol) }
+  }
+
+  is_matched
+}
