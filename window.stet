@@ -18,7 +18,7 @@ spec fn Window.stream(self) -> [T] { @history.map(seen => seen.symbol) }
 fn Window.end(self) -> Size { @start + @symbols.size }
 
 // Moves past a chunk, and keeps at least the symbols from position `needed` on that it was given.
-fn Window.advance(edit self, chunk: [T], needed: Int) {
+inline fn Window.advance(edit self, chunk: [T], needed: Int) {
   claim @stream() == (old self).stream() + chunk
 
   skipped = needed - @end()
