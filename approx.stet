@@ -9,9 +9,10 @@ part pattern, scanner, openers, window, hit, finder
 
 import ./core/alignment { Alignment }
 import ./core/column { Column }
+import ./core/gram { CodeSet }
+import ./core/marker { Marker }
 import ./core/masks { Class, Masks }
 import ./core/planner { Planner }
-import ./core/seeds { CodeSet }
 import ./core/tidy { Tidier }
 
 // A position `end` where the pattern can end, and the fewest `errors` that it takes.

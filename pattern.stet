@@ -5,16 +5,16 @@ part of approx
 pub type Pattern<T: Key + Copy + Owned> {
   pub readonly symbols: List<T>,
   classes: Map<T, Class>,
-  // A symbol that has a byte-sized code finds its class in this table, which is ten times as fast
-  // as the Map. No two symbols may have the same code.
-  code_of: fn(T) -> u8?,
-  coded_classes: [Class; 256],
-  // Writes the low byte of each symbol, if they have one. That lets the scan look for seeds.
-  encode: Encoder<T>?,
+  // A symbol that fits in a byte finds its class in this table, which is ten times as fast as the
+  // Map. No two symbols may have the same byte.
+  byte_of: fn(T) -> u8?,
+  byte_classes: [Class; 256],
+  coding: Coding<T>?,
   masks: Masks,
 } where symbols.size == masks.size
 
-type Encoder<T> = fn([T], edit [u8])
+// Gives every symbol a byte as its code, which lets the scan look for seeds. Codes may be shared.
+data Coding<T> { code_of: fn(T) -> u8, mark: fn([T], edit Marker) }
 
 // An empty pattern is refused, because it would be found everywhere.
 pub data EmptyPattern {}
@@ -25,56 +25,46 @@ EmptyPattern is Shown {
 
 // Makes a pattern of any symbols that can be a Map's keys, such as words, numbers or your own
 // cases.
-pub fn Pattern.of(symbols: [T]) -> Pattern<T> fails EmptyPattern { build(symbols, no_code, none) }
+pub fn Pattern.of(symbols: [T]) -> Pattern<T> fails EmptyPattern { build(symbols, no_byte, none) }
 
 // Makes a pattern for searching bytes. It finds the same as one from `Pattern.of`, but much faster.
 pub fn byte_pattern(bytes: [u8]) -> Pattern<u8> fails EmptyPattern {
-  build(bytes, byte_code, encode_bytes)
+  build(bytes, same_byte, Coding { code_of: byte_code, mark: mark_bytes })
 }
 
 // Makes a pattern for searching Chars, so that an accented letter counts as one symbol and not as
-// two or three bytes. It's fastest on Latin letters.
+// two or three bytes.
 pub fn text_pattern(text: Str) -> Pattern<Char> fails EmptyPattern {
-  build(text.char_list(), char_code, encode_chars)
+  build(text.char_list(), latin_byte, Coding { code_of: char_code, mark: mark_chars })
 }
 
-fn no_code<T>(_symbol: T) -> u8? { none }
-fn byte_code(byte: u8) -> u8? { byte }
-fn char_code(char: Char) -> u8? { u8.of(Int(char)) }
+fn no_byte<T>(_symbol: T) -> u8? { none }
+fn same_byte(byte: u8) -> u8? { byte }
+fn latin_byte(char: Char) -> u8? { u8.of(Int(char)) }
 
-fn encode_bytes(bytes: [u8], edit codes: [u8]) { codes.copy_from(bytes) }
+fn byte_code(byte: u8) -> u8 { byte }
+fn char_code(char: Char) -> u8 { u8.wrap(Int(char)) }
 
-simd fn encode_chars(chars: [Char], edit codes: [u8]) {
-  require codes.size == chars.size
-
-  var at: Size = 0
-  while at + 64 <= chars.size {
-    var row = [u8(0); 64]
-    for k in 0..64 { row[k] = u8.wrap(Int(chars[at + k])) }
-    for k in 0..64 { codes[at + k] = row[k] }
-    at += 64
-  }
-
-  for rest in at..chars.size { codes[rest] = u8.wrap(Int(chars[rest])) }
-}
+simd fn mark_bytes(bytes: [u8], edit marker: Marker) { marker.mark(bytes, byte_code) }
+simd fn mark_chars(chars: [Char], edit marker: Marker) { marker.mark(chars, char_code) }
 
 fn build<T: Key + Copy + Owned>(
   symbols: [T],
-  take code_of: fn(T) -> u8?,
-  take encode: Encoder<T>?,
+  take byte_of: fn(T) -> u8?,
+  take coding: Coding<T>?,
 ) -> Pattern<T> {
   if symbols.is_empty() { fail EmptyPattern {} }
   var pattern = Pattern<T> {
     symbols,
     classes: Map(),
-    code_of,
-    coded_classes: [masks.unmentioned; 256],
-    encode,
+    byte_of,
+    byte_classes: [masks.unmentioned; 256],
+    coding,
     masks: Masks(symbols.size),
   }
 
   // A Map with room to spare finds that a symbol is missing much sooner.
-  if pattern.encode is none { pattern.classes.reserve(60) }
+  if pattern.coding is none { pattern.classes.reserve(60) }
   for position in 0..symbols.size { pattern.allow(position, symbols[position..=position]) }
   pattern
 }
@@ -92,7 +82,7 @@ pub fn Pattern.allow(edit self, position: Size, symbols: [T]) {
 fn Pattern.add_class(edit self, symbol: T) -> Class {
   class = @masks.add_class()
   @classes[symbol] = class
-  if @code_of(symbol) is some(code) { @coded_classes[code] = class }
+  if @byte_of(symbol) is some(byte) { @byte_classes[byte] = class }
   class
 }
 
@@ -110,7 +100,7 @@ pub fn Pattern.accepts(self, position: Size, symbol: T) -> Bool {
 }
 
 fn Pattern.class_of(self, symbol: T) -> Class {
-  if @code_of(symbol) is some(code) { return @coded_classes[code] }
+  if @byte_of(symbol) is some(byte) { return @byte_classes[byte] }
   @classes.get(symbol) else masks.unmentioned
 }
 
@@ -121,15 +111,15 @@ fn Pattern.classify(self, symbols: [T], edit classes: List<Class>) {
   for at, symbol in symbols { classes[at] = @class_of(symbol) }
 }
 
-// The low bytes of the symbols that a position accepts.
+// The codes of the symbols that a position accepts.
 fn Pattern.codes_at(self, position: Size) -> CodeSet {
   if @masks.accepts(position, masks.unmentioned) { return [u64.max_value(); 4] }
-  encode = @encode else panic("only a pattern with codes has seeds")
-  var set = [u64(0); 4], code = [u8(0)]
+  coding = @coding else panic("only a pattern with codes has seeds")
+  var set = [u64(0); 4]
   for symbol, class in @classes {
     if not @masks.accepts(position, class) { continue }
-    encode([symbol], edit code)
-    set[code[0] / 64] |= u64(1) << (code[0] % 64)
+    code = coding.code_of(symbol)
+    set[code / 64] |= u64(1) << (code % 64)
   }
 
   set

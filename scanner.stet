@@ -1,5 +1,7 @@
 part of approx
 
+import ./core/seeds
+
 // The raw scan. It reports every position where the pattern can end with at most `max_errors`
 // errors, and keeps no more of the stream than a hit could cover.
 pub type Scanner<T: Key + Copy + Owned> {
@@ -25,9 +27,9 @@ pub fn Scanner.new(take pattern: Pattern<T>, max_errors: Size) -> Scanner<T> {
   size = pattern.symbols.size
   longest_hit = size + min(max_errors, size)
   column = Column(pattern.masks, max_errors)
-  shortcut: Shortcut<T> = if pattern.encode is not none and seeds.is_suited(size, max_errors) {
+  shortcut: Shortcut<T> = if pattern.coding is not none and seeds.is_suited(size, max_errors) {
     :by_seeds(Planner(size, max_errors))
-  } else if pattern.encode is none and pattern.openers(max_errors) is some(openers) {
+  } else if pattern.coding is none and pattern.openers(max_errors) is some(openers) {
     :by_openers(openers)
   } else {
     :no_shortcut
@@ -62,12 +64,12 @@ inline fn Scanner.scan(edit self, piece: [T], edit endings: List<Ending>) {
     }
     :by_openers(openers) => openers.scan(@pattern, edit @column, piece, edit endings)
     :by_seeds(planner) => {
-      encode = @pattern.encode else panic("only a pattern with codes has seeds")
+      coding = @pattern.coding else panic("only a pattern with codes has seeds")
       planner.plan(
         @window.end(),
         piece.size,
         at => @pattern.codes_at(at),
-        (edit codes) => encode(piece, edit codes),
+        (edit marker) => coding.mark(piece, edit marker),
       )
 
       if not planner.ranges.is_empty() { @scan_planned(piece, edit endings) }

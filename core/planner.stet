@@ -1,7 +1,9 @@
 // Decides which ranges of a stream have to be scanned: those around its seeds, or all of it while
 // looking for seeds doesn't pay.
 
-import ./seeds { CodeSet, Seeds }
+import ./gram { CodeSet }
+import ./marker { Marker }
+import ./seeds { Seeds }
 import ./sieve { Range }
 
 // A shorter stream takes less time to scan than the seeds' tables take to make.
@@ -35,13 +37,13 @@ pub fn Planner.new(pattern_size: Size, allowance: Size) -> Planner {
 }
 
 // Sets `ranges` for the next chunk, so that they cover every hit that ends in it. The chunk has
-// `size` symbols from position `start` on, and `encode` writes their codes.
+// `size` symbols from position `start` on, and `mark` passes them to the marker.
 pub inline fn Planner.plan(
   edit self,
   start: Size,
   size: Size,
   codes_at: fn(Size) -> CodeSet,
-  encode: fn(edit [u8]),
+  mark: fn(edit Marker),
 ) {
   unfinished_to = @ranges.last()?.to else 0
   @ranges.clear()
@@ -52,7 +54,7 @@ pub inline fn Planner.plan(
     if @seeds is none { @seeds = Box.of(Seeds(@pattern_size, @allowance, codes_at)) }
     edit finder = @seeds else panic("the seeds were just made")
     @credit = min(@credit + size * sieve.cost_of_symbol(@allowance, size), most_credit)
-    if finder.find(start, size, encode, @credit / cost_of_check, edit @ranges) is some(checks) {
+    if finder.find(start, mark, @credit / cost_of_check, edit @ranges) is some(checks) {
       covered = @ranges.sum(range => min(range.to, end) - range.from)
       @credit -= checks * cost_of_check + covered * cost_of_scanning
       return

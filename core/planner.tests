@@ -4,7 +4,7 @@ fn plan(edit planner: Planner, start: Size, chunk: [u8]) -> List<(Int, Int)> {
     start,
     chunk.size,
     at => [u64(2) << at, 0, 0, 0],
-    (edit codes) => codes.copy_from(chunk),
+    (edit marker) => marker.mark(chunk, code => code),
   )
   planner.ranges.map(range => (range.from, range.to))
 }

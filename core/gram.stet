@@ -1,0 +1,60 @@
+// Compares up to eight positions of the pattern with a word of codes, all at once.
+
+import masks as bits
+
+// Each code that a position accepts, as a set of 256 bits.
+pub type CodeSet = [u64; 4]
+
+// A byte for each position, of which only the bits in `care` have to match. A position that accepts
+// several codes cares about the bits on which they agree, so it may seem to accept a few more.
+pub data Gram { wanted: u64 = 0, care: u64 = 0 }
+
+// The first position goes in the lowest byte.
+pub fn Gram.new(sets: [CodeSet]) -> Gram {
+  require sets.size <= 8
+
+  var gram = Gram {}
+  for position, set in sets {
+    var in_all = u64(255), in_any = u64(0)
+    for word_index, word in set {
+      var rest = word
+      while rest != 0 {
+        code = u64(64 * word_index + bits.first_set_bit(rest))
+        (in_all, in_any) = (in_all & code, in_any | code)
+        rest = bits.clear_first_set_bit(rest)
+      }
+    }
+
+    gram.wanted |= in_all << (8 * position)
+    gram.care |= (255 ^ in_all ^ in_any) << (8 * position)
+  }
+
+  gram
+}
+
+// Whether the codes begin with the gram, give or take an error. It can have seven positions, which
+// leaves room for an insertion.
+pub inline fn Gram.is_within_one(self, codes: u64) -> Bool {
+  @can_mend(codes, (rest, found) => rest.mismatches(found) == 0)
+}
+
+// The same for two errors, and six positions.
+pub inline fn Gram.is_within_two(self, codes: u64) -> Bool {
+  @can_mend(codes, (rest, found) => rest.is_within_one(found))
+}
+
+// Passes over the codes that match, and tries a substitution, an insertion and a deletion at the
+// first that doesn't.
+inline fn Gram.can_mend(self, codes: u64, rest_fits: fn(Gram, u64) -> Bool) -> Bool {
+  matched = @mismatches(codes).trailing_zeros() & 56
+  (rest, found) = (@without(matched), codes >> matched)
+  rest_fits(rest.without(8), found >> 8)
+    | rest_fits(rest, found >> 8)
+    | rest_fits(rest.without(8), found)
+}
+
+inline fn Gram.mismatches(self, codes: u64) -> u64 { (codes ^ @wanted) & @care }
+
+inline fn Gram.without(self, first_bits: Size) -> Gram {
+  Gram { wanted: @wanted >> first_bits, care: @care >> first_bits }
+}
