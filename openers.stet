@@ -36,25 +36,26 @@ fn Pattern.openers(self, max_errors: Size) -> Openers<T>? {
   Openers { max_errors, accepted, count }
 }
 
-// Moves the column past these symbols, and adds each ending that's within the allowance.
+// Moves the column past these symbols, and adds each ending that's within the allowance. If too few
+// can be skipped it stops early, so it returns the number that it has moved past.
 fn Openers.scan(
   self,
   pattern: Pattern<T>,
   edit column: Column,
   symbols: [T],
   edit endings: List<Ending>,
-) {
+) -> Size {
   start = column.position
-  var at: Size = 0
+  var at: Size = 0, steps: Size = 0
   loop {
     if column.is_fresh(pattern.masks) {
       at = @find(symbols, at)
       column.restart(pattern.masks, start + at)
     }
 
-    if at == symbols.size { return }
+    if at == symbols.size or steps > 32 + at / 4 { return at }
     column.step(pattern.masks, pattern.class_of(symbols[at]), edit endings)
-    at += 1
+    (at, steps) = (at + 1, steps + 1)
   }
 }
 

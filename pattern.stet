@@ -63,9 +63,10 @@ fn build<T: Key + Copy + Owned>(
     masks: Masks(symbols.size),
   }
 
-  // A Map with room to spare finds that a symbol is missing much sooner.
-  if pattern.coding is none { pattern.classes.reserve(60) }
   for position in 0..symbols.size { pattern.allow(position, symbols[position..=position]) }
+
+  // Unless it's tiny, a Map with room to spare finds much sooner that a symbol is missing.
+  if pattern.coding is none and pattern.classes.size > 4 { pattern.classes.reserve(24) }
   pattern
 }
 

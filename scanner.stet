@@ -58,11 +58,11 @@ fn Scanner.earliest_start(self, end: Size) -> Int {
 // Adds the endings in the piece that follows the window. The caller then has to advance the window.
 inline fn Scanner.scan(edit self, piece: [T], edit endings: List<Ending>) {
   match edit @shortcut {
-    :no_shortcut => {
-      @pattern.classify(piece, edit @classes)
-      @column.scan(@pattern.masks, @classes, edit endings)
+    :no_shortcut => @scan_all(piece, edit endings)
+    :by_openers(openers) => {
+      done = openers.scan(@pattern, edit @column, piece, edit endings)
+      if done < piece.size { @scan_all(piece[done..], edit endings) }
     }
-    :by_openers(openers) => openers.scan(@pattern, edit @column, piece, edit endings)
     :by_seeds(planner) => {
       coding = @pattern.coding else panic("only a pattern with codes has seeds")
       planner.plan(
@@ -75,6 +75,11 @@ inline fn Scanner.scan(edit self, piece: [T], edit endings: List<Ending>) {
       if not planner.ranges.is_empty() { @scan_planned(piece, edit endings) }
     }
   }
+}
+
+fn Scanner.scan_all(edit self, symbols: [T], edit endings: List<Ending>) {
+  @pattern.classify(symbols, edit @classes)
+  @column.scan(@pattern.masks, @classes, edit endings)
 }
 
 fn Scanner.scan_planned(edit self, piece: [T], edit endings: List<Ending>) {

@@ -6,8 +6,8 @@ import ./marker { Marker }
 import ./seeds { Seeds }
 import ./sieve { Range }
 
-// A shorter stream takes less time to scan than the seeds' tables take to make.
-const shortest_stream = 1_024
+// Making the seeds' tables takes about as long as scanning this many symbols for each piece.
+const symbols_for_tables = 384
 
 // Seeds earn credit for each symbol, and spend it on the work that they cause. The unit is roughly
 // a nanosecond.
@@ -26,14 +26,14 @@ pub type Planner {
   allowance: Size,
   seeds: Box<Seeds>? = none,
   // Seeds aren't looked for in a chunk that ends before this position.
-  resume_at: Size = shortest_stream,
+  resume_at: Size,
   credit: Int = most_credit,
 }
 
 pub fn Planner.new(pattern_size: Size, allowance: Size) -> Planner {
   require seeds.is_suited(pattern_size, allowance)
 
-  Planner { pattern_size, allowance }
+  Planner { pattern_size, allowance, resume_at: symbols_for_tables * (allowance + 2) }
 }
 
 // Sets `ranges` for the next chunk, so that they cover every hit that ends in it. The chunk has

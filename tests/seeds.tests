@@ -14,14 +14,14 @@ test "hits with just one whole piece are found, however the stream is chunked" (
   seed: u64,
   size: u8,
 ) {
-  check_endings(cases.sparse_case(seed, Int(size) % 48 + 2, 3_000), seed)
+  check_endings(cases.sparse_case(seed, Int(size) % 48 + 2, 10_000), seed)
 }
 
 test "so are those of a long pattern, with as many pieces as there can be" {
   size = each(100, 192, 300, 640)
-  for seed in u64(0)..6 { check_endings(cases.sparse_case(seed, size, 5_000), seed) }
+  for seed in u64(0)..6 { check_endings(cases.sparse_case(seed, size, 30_000), seed) }
 
-  case = cases.sparse_case(1, size, 3_000)
+  case = cases.sparse_case(1, size, 30_000)
   for max_errors in [63, 64] { check_endings(Case { ..case, max_errors }, 1) }
 }
 
@@ -37,7 +37,7 @@ test "a stream may have too many seeds to be worth finding, and later few again"
 
 test "characters that share their low byte aren't taken for each other" (seed: u64, size: u8) {
   // Each of the 256 bytes stands for a character, and there are only 16 low bytes among them.
-  case = cases.sparse_case(seed, Int(size) % 40 + 2, 2_000)
+  case = cases.sparse_case(seed, Int(size) % 40 + 2, 7_000)
   var pattern = approx.text_pattern(Text.from_chars(case.positions.map(at => char_of(at.symbol))))
   for at, position in case.positions {
     if position.is_wild { pattern.allow_any(at) }
