@@ -5,6 +5,9 @@ import masks as bits
 // Each code that a position accepts, as a set of 256 bits.
 pub type CodeSet = [u64; 4]
 
+// Returns a bit for the low six bits of each code in the set.
+pub fn low_codes(set: CodeSet) -> u64 { set[0] | set[1] | set[2] | set[3] }
+
 // A byte for each position, of which only the bits in `care` have to match. A position that accepts
 // several codes cares about the bits on which they agree, so it may seem to accept a few more.
 pub data Gram { wanted: u64 = 0, care: u64 = 0 }

@@ -1,4 +1,5 @@
-// The pattern's codes are 1 to 12, so with one error its pieces are 1 to 6 and 7 to 12.
+// The pattern's codes count up from 1. With 12 of them and one error, its pieces are 1 to 6 and 7
+// to 12.
 fn plan(edit planner: Planner, start: Size, chunk: [u8]) -> List<(Int, Int)> {
   planner.plan(
     start,
@@ -34,4 +35,12 @@ test "a seed whose partner has more than one error is passed over" {
   expect plan(edit planner, 0, quiet(2_000) + pattern[..10] + quiet(100)) == []
   expect plan(edit planner, 2_110, pattern[2..] + quiet(100)) == []
   expect plan(edit planner, 2_220, pattern[..11] + quiet(100)) == [(2_219, 2_233)]
+}
+
+test "a long pattern's seed is passed over unless its section nearly matches" {
+  // With seven errors there are eight pieces of seven codes, in two sections.
+  long = List.filled_by(56, at => u8(at + 1))
+  var planner = Planner(56, 7)
+  expect plan(edit planner, 0, quiet(5_000) + long[..24] + quiet(100)) == []
+  expect plan(edit planner, 5_124, quiet(100) + long[..25] + quiet(100)) == [(5_217, 5_287)]
 }

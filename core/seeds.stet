@@ -12,22 +12,29 @@
 import masks as bits
 import ./gram { CodeSet, Gram }
 import ./marker { Marker, Tables, row_size, table_count }
+import ./section { Section, pieces_in_section }
 import ./sieve { Range }
 
 // A piece's codes have to fit in a word, and each piece gets a bit of one.
 const longest_piece = 8
 const most_pieces = 64
 
-// A hit with this piece as a seed starts at most `lead` symbols before the seed's end, and ends at
-// most `trail` symbols after it.
-data Piece { lead: Size, trail: Size, flank: Flank }
+// Scanning for a section takes as long as this many other checks.
+const checks_for_section = 16
+
+// `end` is where the piece ends in the pattern.
+data Piece { end: Size, flank: Flank }
 
 // The positions next to a piece, nearest first, and the errors that they may take. In the stream
 // they lie in the eight codes that begin `offset` after the seed's end.
 data Flank { gram: Gram, errors: Size, offset: Int }
 
 pub type Seeds {
+  pattern_size: Size,
+  allowance: Size,
   pieces: List<Piece>,
+  // This is empty unless there are enough pieces for two.
+  sections: List<Section>,
   // The pieces' grams, with the last code in the top byte. The unused ones match nothing.
   wanted: [u64; most_pieces],
   care: [u64; most_pieces],
@@ -59,16 +66,34 @@ pub fn Seeds.new(pattern_size: Size, allowance: Size, codes_at: fn(Size) -> Code
     (wanted[index], care[index]) = (exact.wanted << unused_bits, exact.care << unused_bits)
 
     flank = flank_of(index, sizes, before: sets[..end - size], after: sets[end..])
-    pieces.push(Piece { lead: end + allowance, trail: pattern_size - end + allowance, flank })
+    pieces.push(Piece { end, flank })
   }
 
-  Seeds { pieces, wanted, care, marker: Marker(tables, widest: sizes[count - 1]) }
+  Seeds {
+    pattern_size,
+    allowance,
+    pieces,
+    sections: sections_of(pieces, sets),
+    wanted,
+    care,
+    marker: Marker(tables, widest: sizes[count - 1]),
+  }
+}
+
+fn sections_of(pieces: [Piece], sets: [CodeSet]) -> List<Section> {
+  count = pieces.size / pieces_in_section
+  if count < 2 { return [] }
+  List.filled_by(count, index => {
+    first = index * pieces_in_section
+    last = if index + 1 < count { first + pieces_in_section - 1 } else { pieces.size - 1 }
+    from = pieces.get(first - 1)?.end else 0
+    Section(from, sets[from..pieces[last].end], errors: last - first)
+  })
 }
 
 fn add_to_bucket(edit tables: Tables, bucket: Size, piece: [CodeSet]) {
   for back in 0..table_count {
-    set = piece.get(piece.size - 1 - back) else [u64.max_value(); 4]
-    low_codes = set[0] | set[1] | set[2] | set[3]
+    low_codes = piece.get(piece.size - 1 - back).map(gram.low_codes) else u64.max_value()
     for code in 0..row_size { tables[back][code] |= u8((low_codes >> code) & 1) << bucket }
   }
 }
@@ -120,11 +145,22 @@ simd fn Seeds.check_marks(
       checks += 1 + found.count_ones()
       if checks > most_checks { return none }
       while found != 0 {
-        piece = @pieces[bits.first_set_bit(found)]
+        index = bits.first_set_bit(found)
         found = bits.clear_first_set_bit(found)
+        piece = @pieces[index]
         if not piece.flank.may_match(codes, row_size + end) { continue }
-        from = max(start + end - piece.lead, 0)
-        sieve.add_range(edit ranges, Range { from, to: start + end + piece.trail })
+
+        // Within a range that's to be scanned anyway, this is likely another seed of the same hit.
+        is_new = start + end > (ranges.last()?.to else 0)
+        if is_new and not @sections.is_empty() {
+          checks += checks_for_section
+          nearby = @sections[min(index / pieces_in_section, @sections.size - 1)]
+          if not nearby.may_match(codes, row_size + end - piece.end) { continue }
+        }
+
+        origin = start + end - piece.end
+        range = Range { from: max(origin - @allowance, 0), to: origin + @pattern_size + @allowance }
+        sieve.add_range(edit ranges, range)
       }
     }
   }
