@@ -13,6 +13,7 @@ import ./core/gram { CodeSet }
 import ./core/marker { Marker }
 import ./core/masks { Class, Masks }
 import ./core/planner { Planner }
+import ./core/seeds
 import ./core/tidy { Tidier }
 
 // A position `end` where the pattern can end, and the fewest `errors` that it takes.

@@ -49,25 +49,19 @@ pub fn Finder.push(edit self, chunk: [T]) -> List<Hit<T>> {
     end = @scanner.window.end() + piece.size
     var needed = @scanner.earliest_start(end)
     if not endings.is_empty() or @tidier?.oldest() is not none {
-      @report(piece, endings, edit hits)
-      if @tidier?.oldest() is some(oldest) { needed = oldest.end - @scanner.longest_hit }
+      Scanner { pattern, window, .. } = @scanner
+      if edit @tidier is some(tidier) {
+        endings = tidier.push(endings, end, ending => window.start_of(piece, pattern, ending))
+        if tidier.oldest() is some(oldest) { needed = oldest.end - @scanner.longest_hit }
+      }
+
+      window.add_hits(piece, pattern, endings, edit hits)
     }
 
     @scanner.window.advance(piece, needed)
   }
 
   hits
-}
-
-// Takes the endings in the piece that follows the window, and adds the hits that are now certain.
-fn Finder.report(edit self, piece: [T], take endings: List<Ending>, edit hits: List<Hit<T>>) {
-  Scanner { pattern, window, .. } = @scanner
-  if edit @tidier is some(tidier) {
-    end = window.end() + piece.size
-    endings = tidier.push(endings, end, ending => window.start_of(piece, pattern, ending))
-  }
-
-  for ending in endings { hits.push(window.hit(piece, pattern, ending)) }
 }
 
 // Ends the stream, and returns the hits that were held back.

@@ -1,7 +1,5 @@
 part of approx
 
-import ./core/seeds
-
 // The raw scan. It reports every position where the pattern can end with at most `max_errors`
 // errors, and keeps no more of the stream than a hit could cover.
 pub type Scanner<T: Key + Copy + Owned> {
@@ -57,6 +55,8 @@ fn Scanner.earliest_start(self, end: Size) -> Int {
 
 // Adds the endings in the piece that follows the window. The caller then has to advance the window.
 inline fn Scanner.scan(edit self, piece: [T], edit endings: List<Ending>) {
+  claim identical(@pattern, old @pattern) and identical(@window, old @window)
+
   match edit @shortcut {
     :no_shortcut => @scan_all(piece, edit endings)
     :by_openers(openers) => {

@@ -17,7 +17,7 @@ spec fn Window.stream(self) -> [T] { @history.map(seen => seen.symbol) }
 
 fn Window.end(self) -> Size { @start + @symbols.size }
 
-// Moves past a chunk, and keeps at least the symbols from position `needed` on that it was given.
+// Moves past a chunk. It may let go of the symbols before position `needed`.
 inline fn Window.advance(edit self, chunk: [T], needed: Int) {
   claim @stream() == (old self).stream() + chunk
 
@@ -64,6 +64,20 @@ fn Window.align(self, chunk: [T], pattern: Pattern<T>, ending: Ending) -> Alignm
 
 fn Window.start_of(self, chunk: [T], pattern: Pattern<T>, ending: Ending) -> Size {
   ending.end - @align(chunk, pattern, ending).length
+}
+
+fn Window.add_hits(
+  self,
+  chunk: [T],
+  pattern: Pattern<T>,
+  endings: [Ending],
+  edit hits: List<Hit<T>>,
+) {
+  claim if every hit in old hits { hit.is_true_of(pattern, @stream()) } {
+    every hit in hits { hit.is_true_of(pattern, @stream() + chunk) }
+  }
+
+  for ending in endings { hits.push(@hit(chunk, pattern, ending)) }
 }
 
 fn Window.hit(self, chunk: [T], pattern: Pattern<T>, ending: Ending) -> Hit<T> {
