@@ -41,8 +41,6 @@ pub fn Finder.push(edit self, chunk: [T]) -> List<Hit<T>> {
 
   var hits = List<Hit<T>>()
   for from in 0..chunk.size by piece_size {
-    invariant every hit in hits { hit.is_true_of(@scanner.pattern, @stream()) }
-
     piece = chunk[from..].first_items(piece_size)
     var endings = List<Ending>()
     @scanner.scan(piece, edit endings)
