@@ -105,11 +105,8 @@ fn Pattern.class_of(self, symbol: T) -> Class {
   @classes.get(symbol) else masks.unmentioned
 }
 
-// Replaces `classes` with those of the symbols.
-fn Pattern.classify(self, symbols: [T], edit classes: List<Class>) {
-  classes.grow_to(symbols.size, masks.unmentioned)
-  classes.truncate(symbols.size)
-  for at, symbol in symbols { classes[at] = @class_of(symbol) }
+fn Pattern.classes_of(self, symbols: [T]) -> List<Class> {
+  symbols.map(symbol => @class_of(symbol))
 }
 
 // The codes of the symbols that a position accepts.

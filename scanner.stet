@@ -8,8 +8,6 @@ pub type Scanner<T: Key + Copy + Owned> {
   column: Column,
   window: Window<T> = Window {},
   shortcut: Shortcut<T>,
-  // Scratch space for the classes of the symbols that are being scanned.
-  classes: List<Class> = [],
 }
 
 // How the scan avoids looking at every symbol.
@@ -78,8 +76,7 @@ inline fn Scanner.scan(edit self, piece: [T], edit endings: List<Ending>) {
 }
 
 fn Scanner.scan_all(edit self, symbols: [T], edit endings: List<Ending>) {
-  @pattern.classify(symbols, edit @classes)
-  @column.scan(@pattern.masks, @classes, edit endings)
+  @column.scan(@pattern.masks, @pattern.classes_of(symbols), edit endings)
 }
 
 fn Scanner.scan_planned(edit self, piece: [T], edit endings: List<Ending>) {
@@ -95,8 +92,8 @@ fn Scanner.scan_planned(edit self, piece: [T], edit endings: List<Ending>) {
     }
 
     to = min(range.to, start + piece.size)
-    @window.read(piece, @column.position, to, symbols => @pattern.classify(symbols, edit @classes))
-    @column.scan(@pattern.masks, @classes, edit endings)
+    classes = @window.read(piece, @column.position, to, symbols => @pattern.classes_of(symbols))
+    @column.scan(@pattern.masks, classes, edit endings)
   }
 
   // The endings before this piece have been reported already.

@@ -57,8 +57,7 @@ fn Window.read<T: Key + Copy + Owned, R: Owned>(
 fn Window.align(self, chunk: [T], pattern: Pattern<T>, ending: Ending) -> Alignment {
   if ending.errors == 0 { return Alignment.exact(pattern.masks) }
   from = max(ending.end - pattern.symbols.size - ending.errors, @start)
-  var classes = List<Class>()
-  @read(chunk, from, ending.end, symbols => pattern.classify(symbols, edit classes))
+  classes = @read(chunk, from, ending.end, symbols => pattern.classes_of(symbols))
   Alignment(pattern.masks, classes, ending.errors)
 }
 
