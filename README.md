@@ -53,20 +53,39 @@ about a pattern's length past it, or longer if better hits keep turning up. To g
 ending at once, pass `overlaps: :keep_all` to `Finder` or `find_in`.
 
 ## Speed and memory
-test/large_streams.stet measured these on one core of a Xeon with AVX-512, in chunks of 65,536.
+Myers' scan decides every ending, but it's spared the parts of the stream where no hit can be:
+- With `text_pattern` and `byte_pattern`, vector instructions look for exact pieces of the pattern, and
+  only the stretches around those are scanned. That's best with up to one error in five positions, and
+  needs fewer than 64 errors. While the pieces are too common to help, the whole stream is scanned.
+- With `Pattern.of` and up to five errors, symbols are skipped until one could be the first of a hit.
+
+These were measured on one core of a Xeon with AVX-512. With only AVX2, pages and codes take about
+twice as long. The first table is from bench/main.stet, and finds tidied hits with their edits.
+
+| Stream | Pushed | Pattern | Errors allowed | Million symbols a second |
+|-|-|-:|-:|-:|
+| Scanned prose | A page of 3,000 at a time | 8 to 40 | 1 in 6 | 1,300 to 2,800 |
+| Scanned prose | The same | 300 | 45 | 1,500 |
+| Words as Texts | A sentence at a time | 8 | 2 | 50 |
+| Words as Ints | The same | 8 | 2 | 150 |
+| Bytes, of 16 kinds | 256 at a time | 100 | 10 | 3,700, or 4,500 as a raw scan |
+
+The second is from test/large_streams.stet, which pushes random symbols 65,536 at a time.
 
 | Symbols | Pattern | Errors allowed | Million symbols a second |
 |-|-:|-:|-:|
-| Bytes or Latin text | 20 | 2 | 500 to 600 |
-| Bytes, with a hit in every 100 | 20 | 2 | 140 |
-| Ints, by `Pattern.of` | 20 | 2 | 70 |
-| Bytes, of four kinds | 1,000 | 10 | 500 |
-| Bytes, of four kinds | 1,000 | 100 | 55 |
-| Bytes, with a hit in every million | 100,000 | 1,000 | 3 |
+| Bytes | 20 | 2 | 10,000 |
+| Chars | 20 | 2 | 4,500 |
+| Bytes, with a hit in every 100 | 20 | 2 | 180 |
+| Ints, by `Pattern.of` | 20 | 2 | 170 |
+| Bytes, of four kinds | 1,000 | 10 | 1,300 |
+| Bytes, of four kinds | 1,000 | 100 | 40 |
+| Bytes, with a hit in every million | 100,000 | 1,000 | 2 |
 
-Chunks of under 512 symbols are slower. Memory doesn't grow with the stream. A pattern takes two bits
-for each position and distinct symbol, and recovering a hit briefly takes about 50 bytes for each
-position, plus half a byte there for each of its errors.
+Memory doesn't grow with the stream. A Finder for a phrase holds about 10 KB, and of each chunk it only
+copies the last symbols, which a hit could still cover. A pattern takes two bits for each position and
+distinct symbol, and recovering a hit that has errors briefly takes about 40 bytes for each position,
+plus half a byte there for each of its errors.
 
 ## What's proved, and what's only tested
 Proved, for calls that return, with Ints as symbols (and for a Finder, bytes and Chars too):
@@ -78,8 +97,10 @@ Proved, for calls that return, with Ints as symbols (and for a Finder, bytes and
 
 Only tested, against a slow and plain search (tests/model.tests), on every tiny binary case and on
 generated ones with sets, long patterns and random chunks:
-- The raw scan reports exactly the endings within the allowance, and chunking changes no result.
+- The raw scan reports exactly the endings within the allowance, and chunking changes no result. That
+  includes that no hit lies in a part of the stream that's skipped.
 - A hit's `errors` is the fewest possible and the number in its edits, and its stretch is the shortest.
+  Of several equal ways to edit it, the model and the package choose the same.
 - Tidied hits follow the rule above and never overlap, and each dropped hit overlaps one that's no worse.
 
 That a Finder lets go of old symbols is tested on a few streams. Indexes and sums that the compiler
