@@ -127,3 +127,30 @@ pub fn sparse_case(seed: u64, pattern_size: Size, stream_size: Size) -> Case {
 
   Case { positions, max_errors, stream }
 }
+
+// Makes a search whose hits drift as far from their seeds as they can. Each copy spends the whole
+// allowance on insertions, or all of it on deletions, in one or two bursts.
+pub fn burst_case(seed: u64, max_errors: Size, stream_size: Size) -> Case {
+  var rng = random.new(seed), stream = List<u8>()
+  letters = [4, 16, 256][rng.below(3)]
+  pattern_size = (max_errors + 1) * (2 + rng.below(8)) + rng.below(max_errors + 1)
+  symbols = List.filled_by(pattern_size, _ => u8(rng.below(letters)))
+  while stream.size < stream_size {
+    for _ in 0..rng.below(2 * pattern_size) { stream.push(u8(rng.below(letters))) }
+    var copied = copy symbols
+    first_burst = [max_errors, rng.below(max_errors + 1)][rng.below(2)]
+    is_stretched = rng.below(3) > 0
+    for burst in [first_burst, max_errors - first_burst] {
+      at = rng.below(copied.size - burst + 1)
+      if is_stretched {
+        copied.replace_range(at, at, List.filled_by(burst, _ => u8(rng.below(letters))))
+      } else {
+        copied.remove_range(at, at + burst)
+      }
+    }
+
+    stream.extend(copied)
+  }
+
+  Case { positions: symbols.map(symbol => Position { symbol }), max_errors, stream }
+}

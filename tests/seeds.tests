@@ -1,6 +1,6 @@
 // Searches that only scan around seeds have to find all that the model does.
 
-import approx { Finder, Pattern, Scanner }
+import approx { Ending, Finder, Pattern, Scanner }
 import ./cases { Case }
 import ./model { Position }
 
@@ -56,4 +56,58 @@ test "characters that share their low byte aren't taken for each other" (seed: u
 
 fn char_of(byte: u8) -> Char {
   Char.of(u32(byte) / 16 * 256 + u32(byte) % 16 + 64) else panic("no such Char")
+}
+
+test "hits whose errors come in bursts are found" (seed: u64, errors: u8) {
+  max_errors = Int(errors) % 16
+  check_endings(cases.burst_case(seed, max_errors, 400 * (max_errors + 2) + 6_000), seed)
+}
+
+const warm_up = 8_000
+
+fn counting(size: Size) -> List<u8> { List.filled_by(size, at => u8(at + 1)) }
+fn zeros(size: Size) -> List<u8> { List.filled(size, u8(0)) }
+
+// Pushes enough zeros for the scan to start looking for seeds, and then these chunks. Returns the
+// number of endings, once it has compared them with the model's.
+fn check_chunks(symbols: [u8], max_errors: Size, chunks: [List<u8>]) -> Size {
+  var scanner = Scanner(approx.byte_pattern(symbols), max_errors)
+  expect scanner.push(zeros(warm_up)).is_empty()
+  endings = chunks.flat_map(chunk => scanner.push(chunk))
+  positions = symbols.map(symbol => Position { symbol })
+  expect endings.map(ending => Ending { ..ending, end: ending.end - warm_up })
+    == model.endings(positions, max_errors, chunks.flat_map(chunk => copy chunk))
+  endings.size
+}
+
+test "a hit is found with its whole allowance in one burst, wherever that lies" {
+  (size, errors) = each((12, 1), (30, 4), (80, 9), (104, 12), (150, 12))
+  symbols = counting(size)
+  for at in 0..=size - errors {
+    for rest in [zeros(errors) + symbols[at..], copy symbols[at + errors..]] {
+      expect check_chunks(symbols, errors, [zeros(100) + symbols[..at] + rest + zeros(100)]) > 0
+    }
+  }
+}
+
+test "a hit is found if its only good section has all of its errors on one side of the seeds" {
+  // Seven errors make two sections of 32 positions. One gets three errors, and the other four.
+  (good, bad) = each((0, 32), (32, 0))
+  for at in good + 1..good + 32 {
+    var copied = counting(64)
+    for piece in 0..4 { copied[bad + 8 * piece + 4] = 0 }
+    copied.replace_range(at, at, zeros(3))
+    expect check_chunks(counting(64), 7, [zeros(100) + copied + zeros(100)]) > 0
+  }
+}
+
+test "the longest hit is found if the scan has to go back for it, wherever the stream is cut" {
+  // Only the last of the five pieces is whole. Just before it ends there's a copy of the first,
+  // which may restart the scan inside the hit.
+  symbols = counting(20)[15..19] + counting(20)[4..]
+  var stream = zeros(100) + symbols + zeros(30)
+  for piece in reverse 0..4 { stream.insert(100 + 4 * piece + 2, 0) }
+  for cut in 100..stream.size {
+    expect check_chunks(symbols, 4, [copy stream[..cut], copy stream[cut..]]) == 1
+  }
 }
