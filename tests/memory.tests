@@ -1,0 +1,58 @@
+// A longer stream mustn't need more memory, in any part of a Scanner or a Finder.
+
+import approx { Finder, Overlaps, Scanner }
+import sim
+import ./cases { Case }
+import ./model { Position }
+
+// A copy allocates all that the value holds, whichever field that's in.
+fn bytes_held<T: Copy + Owned>(value: T) -> Int {
+  var kept: T? = none
+  bytes = sim.bytes_allocated(() => kept = copy value)
+  expect kept is not none
+  bytes
+}
+
+type Stream = quiet | scattered | one_clump | ever_better
+
+// The stream is this case's, over and over.
+fn case_of(stream: Stream) -> Case {
+  pattern = if stream is :one_clump { "ababababababababababab" } else { "abcdefghijklmnopqrstab" }
+  text = match stream {
+    :quiet => "."
+    :scattered => ".".repeat(300) + "abcdefgxijklmnopqrstab"
+    :one_clump => "ab"
+    // Each copy overlaps a better one, so the tidier has to hold all of them back.
+    :ever_better => "abxxxfghijklmnopqrstabxxefghijklmnopqrstabxdefghijklmnopqrst{pattern}"
+  }
+
+  positions = pattern.bytes.map(symbol => Position { symbol })
+  Case { positions, max_errors: 3, stream: text.repeat(3_000 / text.size).into_bytes() }
+}
+
+// This is long enough for seeds that were given a rest to be tried again.
+const stream_size = 300_000
+
+// Keeping a byte for every 30 symbols would be over this.
+const most_bytes = 10_000
+
+test "a scanner's memory doesn't grow with the stream" {
+  case = case_of(each(Stream.all))
+  chunk_size = each(7, 1_000)
+  var scanner = Scanner(case.patterns()[each(0, 1)], case.max_errors)
+  for _ in 0..stream_size / case.stream.size {
+    for chunk in case.stream.chunks(chunk_size) { _ = scanner.push(chunk) }
+    expect bytes_held(scanner) <= most_bytes
+  }
+}
+
+test "nor does a finder's" {
+  set_time_limit(120s)
+  case = case_of(each(Stream.all))
+  (chunk_size, overlaps) = each((7, Overlaps.tidy), (1_000, :tidy), (100, :keep_all))
+  var finder = Finder(case.patterns()[each(0, 1)], case.max_errors, overlaps)
+  for _ in 0..stream_size / case.stream.size {
+    for chunk in case.stream.chunks(chunk_size) { _ = finder.push(chunk) }
+    expect bytes_held(finder) <= most_bytes
+  }
+}
