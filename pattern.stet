@@ -12,6 +12,33 @@ pub type Pattern<T: Key + Copy + Owned> {
   coding: Coding<T>?,
   masks: Masks,
 } where symbols.size == masks.size
+  claim every _, class in @classes { masks.unmentioned < class < @masks.class_count }
+  claim every first, class in @classes {
+    every second, other in @classes { class != other or first == second }
+  }
+  claim tells_apart(@byte_of)
+  claim every symbol: T {
+    if @byte_of(symbol) is some(byte) { @byte_classes[byte] == @class_in_map(symbol) }
+  }
+
+spec fn tells_apart<T: Key + Copy + Owned>(byte_of: fn(T) -> u8?) -> Bool {
+  every first: T {
+    every second: T {
+      byte_of(first) is none or byte_of(first) != byte_of(second) or first == second
+    }
+  }
+}
+
+spec fn Pattern.class_in_map(self, symbol: T) -> Class {
+  @classes.get(symbol) else masks.unmentioned
+}
+
+// Each position accepts its own symbol, and no other.
+pub spec fn Pattern.is_exactly(self, symbols: [T]) -> Bool {
+  @symbols == symbols and every position in 0..symbols.size {
+    every symbol: T { @accepts(position, symbol) == (symbol == symbols[position]) }
+  }
+}
 
 // Gives every symbol a byte as its code, which lets the scan look for seeds. Codes may be shared.
 data Coding<T> { code_of: fn(T) -> u8, mark: fn([T], edit Marker) }
@@ -25,16 +52,24 @@ EmptyPattern is Shown {
 
 // Makes a pattern of any symbols that can be a Map's keys, such as words, numbers or your own
 // cases.
-pub fn Pattern.of(symbols: [T]) -> Pattern<T> fails EmptyPattern { build(symbols, no_byte, none) }
+pub fn Pattern.of(symbols: [T]) -> Pattern<T> fails EmptyPattern {
+  claim if symbols.is_empty() { fails } else { succeeds and result.is_exactly(symbols) }
+
+  build(symbols, no_byte, none)
+}
 
 // Makes a pattern for searching bytes. It finds the same as one from `Pattern.of`, but much faster.
 pub fn byte_pattern(bytes: [u8]) -> Pattern<u8> fails EmptyPattern {
+  claim if bytes.is_empty() { fails } else { succeeds and result.is_exactly(bytes) }
+
   build(bytes, same_byte, Coding { code_of: byte_code, mark: mark_bytes })
 }
 
 // Makes a pattern for searching Chars, so that an accented letter counts as one symbol and not as
 // two or three bytes.
 pub fn text_pattern(text: Str) -> Pattern<Char> fails EmptyPattern {
+  claim if text.is_empty() { fails } else { succeeds and result.is_exactly(text.char_list()) }
+
   build(text.char_list(), latin_byte, Coding { code_of: char_code, mark: mark_chars })
 }
 
@@ -53,6 +88,9 @@ fn build<T: Key + Copy + Owned>(
   take byte_of: fn(T) -> u8?,
   take coding: Coding<T>?,
 ) -> Pattern<T> {
+  proved require tells_apart(byte_of)
+  claim if symbols.is_empty() { fails } else { succeeds and result.is_exactly(symbols) }
+
   if symbols.is_empty() { fail EmptyPattern {} }
   var pattern = Pattern<T> {
     symbols,
@@ -63,7 +101,16 @@ fn build<T: Key + Copy + Owned>(
     masks: Masks(symbols.size),
   }
 
-  for position in 0..symbols.size { pattern.allow(position, symbols[position..=position]) }
+  for position in 0..symbols.size {
+    invariant pattern.symbols == symbols
+    invariant every at in 0..symbols.size {
+      every symbol: T {
+        pattern.accepts(at, symbol) == (at < position and symbol == symbols[at])
+      }
+    }
+
+    pattern.allow(position, symbols[position..=position])
+  }
 
   // Unless it's tiny, a Map with room to spare finds much sooner that a symbol is missing.
   if pattern.coding is none and pattern.classes.size > 4 { pattern.classes.reserve(24) }
@@ -73,14 +120,35 @@ fn build<T: Key + Copy + Owned>(
 // Lets a position accept these symbols too, at no cost in errors. The first position is 0.
 pub fn Pattern.allow(edit self, position: Size, symbols: [T]) {
   require position < @symbols.size
+  claim @symbols == old @symbols
+  claim every at in 0..@symbols.size {
+    every symbol: T {
+      @accepts(at, symbol)
+        == ((old self).accepts(at, symbol) or (at == position and symbols.has(symbol)))
+    }
+  }
 
-  for symbol in symbols {
+  for done, symbol in symbols {
+    invariant @symbols == old @symbols
+    invariant every at in 0..@symbols.size {
+      every other: T {
+        @accepts(at, other)
+          == ((old self).accepts(at, other) or (at == position and symbols[..done].has(other)))
+      }
+    }
+
     class = @classes.get(symbol) else { @add_class(symbol) }
     @masks.allow(position, class)
   }
 }
 
 fn Pattern.add_class(edit self, symbol: T) -> Class {
+  proved require not @classes.has(symbol)
+  claim @symbols == old @symbols and @classes.get(symbol) == result
+  claim every at in 0..@symbols.size {
+    every other: T { @accepts(at, other) == (old self).accepts(at, other) }
+  }
+
   class = @masks.add_class()
   @classes[symbol] = class
   if @byte_of(symbol) is some(byte) { @byte_classes[byte] = class }
@@ -90,17 +158,26 @@ fn Pattern.add_class(edit self, symbol: T) -> Class {
 // Lets a position accept every symbol.
 pub fn Pattern.allow_any(edit self, position: Size) {
   require position < @symbols.size
+  claim @symbols == old @symbols
+  claim every at in 0..@symbols.size {
+    every symbol: T {
+      @accepts(at, symbol) == ((old self).accepts(at, symbol) or at == position)
+    }
+  }
 
   @masks.allow_any(position)
 }
 
 pub fn Pattern.accepts(self, position: Size, symbol: T) -> Bool {
   require position < @symbols.size
+  claim result == @masks.has(position, @class_in_map(symbol))
 
   @masks.accepts(position, @class_of(symbol))
 }
 
 fn Pattern.class_of(self, symbol: T) -> Class {
+  claim result == @class_in_map(symbol)
+
   if @byte_of(symbol) is some(byte) { return @byte_classes[byte] }
   @classes.get(symbol) else masks.unmentioned
 }

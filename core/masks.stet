@@ -1,5 +1,7 @@
 // Says which symbols each position of a pattern accepts, as the bit vectors that the scan works on.
 
+part proofs/masks
+
 // Symbols are numbered, so that the search is the same code for every type of symbol. Each symbol
 // that the pattern mentions has a class of its own, and all the rest share one.
 pub type Class = u32
@@ -14,45 +16,103 @@ pub const block_size = 64
 pub type Masks {
   pub readonly size: Size,
   pub readonly block_count: Size,
+  pub readonly class_count: Size,
   words: List<u64>,
   // The same for the pattern read backward, which is how a hit's start is found.
   backward_words: List<u64>,
 } where size >= 1 and block_count == (size + block_size - 1) / block_size
+  claim 1 <= @class_count <= 1 << 32
+  claim @words.size == @class_count * @block_count and @backward_words.size == @words.size
+  claim are_mirrored(@words, @backward_words, @size, @block_count, @class_count)
+
+// Whether a position accepts a class, for claims to use.
+pub spec fn Masks.has(self, position: Int, class: Int) -> Bool {
+  opaque
+
+  bit_of(@words, @block_count, class, position)
+}
 
 // Makes the masks for a pattern of `size` positions, which accept nothing yet.
 pub fn Masks.new(size: Size) -> Masks {
   require size >= 1
+  claim result.size == size and result.class_count == 1
+  claim every position in 0..size { not result.has(position, unmentioned) }
 
   block_count = (size + block_size - 1) / block_size
   words = List.filled(block_count, u64(0))
-  Masks { size, block_count, words, backward_words: words }
+  proof zeros_have_no_bits(words)
+  Masks { size, block_count, class_count: 1, words, backward_words: words }
 }
 
 // Splits a class off from the unmentioned symbols. It's accepted wherever they are.
 pub fn Masks.add_class(edit self) -> Class {
-  class = Class(@words.size / @block_count)
-  @words.append(copy @of_class(unmentioned))
-  @backward_words.append(copy @backward_of_class(unmentioned))
+  claim result == old @class_count and @class_count == result + 1 and @size == old @size
+  claim every class in 0..@class_count {
+    every position in 0..@size {
+      @has(position, class) == (old self).has(position, if class == result { 0 } else { class })
+    }
+  }
+
+  class = Class(@class_count)
+  proof copy_keeps_bits(@words, @block_count, @class_count)
+  proof copy_keeps_bits(@backward_words, @block_count, @class_count)
+  @words.append(copy @words[..@block_count])
+  @backward_words.append(copy @backward_words[..@block_count])
+  @class_count += 1
   class
 }
 
 pub fn Masks.allow(edit self, position: Size, class: Class) {
-  require position < @size
+  require position < @size, class < @class_count
+  claim @size == old @size and @class_count == old @class_count
+  claim every other in 0..@class_count {
+    every at in 0..@size {
+      @has(at, other) == ((old self).has(at, other) or (at == position and other == class))
+    }
+  }
 
-  set_bit(edit @words[class * @block_count..], position)
-  set_bit(edit @backward_words[class * @block_count..], @size - 1 - position)
+  set_bit(edit @words, @block_count, class, position)
+  set_bit(edit @backward_words, @block_count, class, @size - 1 - position)
 }
 
-fn set_bit(edit words: [u64], bit: Size) { words[bit / block_size] |= u64(1) << (bit % block_size) }
+fn set_bit(edit words: [u64], block_count: Size, class: Class, position: Size) {
+  proved require position < block_count * block_size
+  claim every other in 0..1 << 32 {
+    every at in 0..block_count * block_size {
+      bit_of(words, block_count, other, at)
+        == (bit_of(old words, block_count, other, at) or (at == position and other == class))
+    }
+  } by {
+    one_bit_is_set(old words, words, block_count, class, position)
+  }
+
+  words[class * block_count + position / block_size] |= u64(1) << (position % block_size)
+}
 
 pub fn Masks.allow_any(edit self, position: Size) {
   require position < @size
+  claim @size == old @size and @class_count == old @class_count
+  claim every class in 0..@class_count {
+    every at in 0..@size {
+      @has(at, class) == ((old self).has(at, class) or at == position)
+    }
+  }
 
-  for class in 0..@words.size / @block_count { @allow(position, Class(class)) }
+  for class in 0..@class_count {
+    invariant @size == old @size and @class_count == old @class_count
+    invariant every other in 0..@class_count {
+      every at in 0..@size {
+        @has(at, other) == ((old self).has(at, other) or (at == position and other < class))
+      }
+    }
+
+    @allow(position, Class(class))
+  }
 }
 
 pub fn Masks.accepts(self, position: Size, class: Class) -> Bool {
   require position < @size
+  claim result == @has(position, class)
 
   (@word(class, position / block_size) >> (position % block_size)) & 1 == 1
 }

@@ -42,8 +42,16 @@ fn watch_sensor() {
   }
 }
 
+// The third code is a counter, so it may be anything.
+fn search_codes() {
+  var pattern = Pattern<Int>.of([7, 7, 0, 404, 9])
+  pattern.allow_any(2)
+  for hit in pattern.find_in([1, 7, 7, 31, 9, 1], max_errors: 1) { Console.print(hit.show(" ")) }
+}
+
 fn main() {
   search_page()
   search_transcript()
   watch_sensor()
+  search_codes()
 }

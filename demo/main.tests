@@ -10,5 +10,6 @@ test "the demo finds each phrase once" {
     "67..80, 1 error: Harbo[-u]r master",
     "please mind [+er] the [gap>cap] between",
     "alarm after reading 6",
+    "7 7 31 [-404] 9",
   ]
 }
