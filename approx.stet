@@ -13,8 +13,9 @@ import ./core/gram { CodeSet }
 import ./core/marker { Marker }
 import ./core/masks { Class, Masks }
 import ./core/planner { Planner }
+import ./core/search
 import ./core/seeds
 import ./core/tidy { Tidier }
 
 // A position `end` where the pattern can end, and the fewest `errors` that it takes.
-pub type Ending = column.Ending
+pub type Ending = search.Ending

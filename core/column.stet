@@ -2,10 +2,8 @@
 
 import ./block { Deltas, level, rising }
 import ./masks { Class, Masks, block_size }
+import ./search { Ending }
 import ./sieve
-
-// The pattern can end just before position `end`, and the fewest errors that it takes is `errors`.
-pub data Ending { end: Size, errors: Size }
 
 // The table's latest column. Every call has to be given the masks that it was made with.
 //

@@ -9,7 +9,7 @@
 // lay inside another, their alignments would cross, and the outer one could take the inner one's
 // start for free.
 
-import ./column { Ending }
+import ./search { Ending }
 
 pub type Tidier {
   pattern_size: Size,

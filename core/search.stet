@@ -1,0 +1,113 @@
+// What a search should find, by the textbook rule for edit distance. Claims are made in these
+// terms. None of it runs, and none of it calls the code that it judges.
+
+part proofs/search
+
+import ./masks { Class, Masks }
+
+// The pattern can end just before position `end`, and the fewest errors that it takes is `errors`.
+pub data Ending { end: Size, errors: Size }
+
+// A position is a Size, and this leaves room to add a few hits' lengths to one.
+pub const longest_stream = 15 << 52
+
+// A pattern, the symbols that have been given so far, and the errors that are allowed.
+pub spec data Search { masks: Masks, stream: List<Class>, allowance: Size }
+  where stream.size <= longest_stream and every class in stream { class < masks.class_count }
+
+// Whether a row of the pattern accepts the stream's symbol at a position.
+pub spec fn Search.matches(self, row: Int, at: Int) -> Bool {
+  0 <= at < @stream.size and @masks.has(row, @stream[at])
+}
+
+// The fewest errors for a pair of prefixes, from those that it takes without the last symbol of
+// both, of just one, and of just the other.
+pub spec fn next_cell(matches: Bool, without_both: Int, left: Int, up: Int) -> Int {
+  min(if matches { without_both } else { without_both + 1 }, min(left, up) + 1)
+}
+
+// The fewest edits that turn the pattern's rows `top..row` into the stretch `start..end`.
+pub spec fn Search.distance(self, top: Int, start: Int, row: Int, end: Int) -> Int {
+  decreases max(row - top, 0) + max(end - start, 0)
+  claim result >= 0
+  claim if top <= row and start <= end {
+    (row - top - (end - start)).abs() <= result <= max(row - top, end - start)
+  }
+
+  if row <= top or end <= start { return max(row - top, 0) + max(end - start, 0) }
+  next_cell(
+    @matches(row - 1, end - 1),
+    @distance(top, start, row - 1, end - 1),
+    @distance(top, start, row, end - 1),
+    @distance(top, start, row - 1, end),
+  )
+}
+
+// The same for the pattern's first rows, and the best stretch that starts at `origin` or later.
+pub spec fn Search.cell(self, origin: Int, row: Int, end: Int) -> Int {
+  decreases max(row, 0) + max(end - origin, 0)
+  claim 0 <= result <= max(row, 0)
+
+  if row <= 0 or end <= origin { return max(row, 0) }
+  next_cell(
+    @matches(row - 1, end - 1),
+    @cell(origin, row - 1, end - 1),
+    @cell(origin, row, end - 1),
+    @cell(origin, row - 1, end),
+  )
+}
+
+// The fewest errors with which the whole pattern can end at a position.
+pub spec fn Search.errors_at(self, end: Int) -> Int { @cell(0, @masks.size, end) }
+
+pub spec fn Search.ends_at(self, end: Int) -> Bool {
+  1 <= end <= @stream.size and @errors_at(end) <= @allowance
+}
+
+pub spec fn Search.has_ending(self, ending: Ending) -> Bool {
+  @ends_at(ending.end) and ending.errors == @errors_at(ending.end)
+}
+
+// Every ending after `from` and up to `to` that's within the allowance, in order. Stretches that
+// start before `origin` aren't counted.
+pub spec fn Search.endings(self, origin: Int, from: Int, to: Int) -> [Ending] {
+  decreases max(to, 0)
+
+  if to <= max(from, 0) { return [] }
+  before = @endings(origin, from, to - 1)
+  errors = @cell(origin, @masks.size, to)
+  if errors > @allowance or to > @stream.size { return before }
+  before + [Ending { end: to, errors }]
+}
+
+// Where the hit with this end starts: as late as it can, with one symbol or more and no more
+// errors.
+pub spec fn Search.start_of(self, end: Int) -> Int {
+  opaque
+
+  @latest_start(end, end - 1)
+}
+
+spec fn Search.latest_start(self, end: Int, start: Int) -> Int {
+  decreases max(start, 0)
+
+  if start <= 0 or @distance(0, start, @masks.size, end) <= @errors_at(end) { return start }
+  @latest_start(end, start - 1)
+}
+
+// No hit is longer than this. Any ending can be reached with an error for each row.
+pub spec fn Search.longest_hit(self) -> Int { @masks.size + min(@allowance, @masks.size) }
+
+// Whether this is the same search as an earlier one, perhaps with more symbols.
+pub spec fn Search.extends(self, earlier: Search) -> Bool {
+  identical(@masks, earlier.masks)
+    and @allowance == earlier.allowance
+    and earlier.stream.is_prefix_of(@stream)
+}
+
+// Whether these are the stream's symbols from a position on.
+pub spec fn Search.has_at(self, position: Int, classes: [Class]) -> Bool {
+  0 <= position
+    and position + classes.size <= @stream.size
+    and classes == @stream[position..position + classes.size]
+}
