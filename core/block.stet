@@ -6,7 +6,10 @@
 // Neighboring cells differ by at most 1, so a column is stored as two bits for each row, and a few
 // word operations move 64 rows on to the next column.
 
+part proofs/block
+
 import ./masks { block_size }
+import ./search { next_cell }
 
 // The rows of a block whose cell is 1 more, and those whose cell is 1 less, than a neighboring
 // cell. Myers calls these P and M.
@@ -20,15 +23,9 @@ pub const rising = Deltas { plus: u64.max_value(), minus: 0 }
 // `above` is that result for the block above, of which only the last row matters.
 pub inline fn advance(edit vertical: Deltas, accepting: u64, above: Deltas) -> Deltas {
   claim if (old vertical).is_valid() and above.is_valid() {
-    vertical.is_valid() and result.is_valid() and every row in 0..64 {
-      is_next_cell(
-        accepts: (accepting >> row) & 1 == 1,
-        left: (old vertical).at(row),
-        up: if row == 0 { above.at(63) } else { result.at(row - 1) },
-        over_left: result.at(row),
-        over_up: vertical.at(row),
-      )
-    }
+    vertical.is_valid()
+      and result.is_valid()
+      and is_step(old vertical, vertical, accepting, above, result)
   } by bits
 
   Deltas { plus, minus } = vertical
@@ -54,6 +51,7 @@ pub inline fn advance(edit vertical: Deltas, accepting: u64, above: Deltas) -> D
 
 pub inline fn Deltas.at(self, row: Size) -> Int {
   require row < block_size
+  claim result == @slope(row)
 
   Int((@plus >> row) & 1) - Int((@minus >> row) & 1)
 }
@@ -61,6 +59,7 @@ pub inline fn Deltas.at(self, row: Size) -> Int {
 // The sum of the differences in the block's first rows.
 pub fn Deltas.rise(self, rows: Size) -> Int {
   require 1 <= rows <= block_size
+  claim result == @climb(rows) by { counts_are_climb(self, rows) }
 
   wanted = u64.max_value() >> (block_size - rows)
   (@plus & wanted).count_ones() - (@minus & wanted).count_ones()
@@ -68,6 +67,27 @@ pub fn Deltas.rise(self, rows: Size) -> Int {
 
 // No row both rises and falls.
 pub spec fn Deltas.is_valid(self) -> Bool { @plus & @minus == 0 }
+
+// Whether every row of a block was moved on by the textbook rule.
+pub spec fn is_step(
+  before: Deltas,
+  after: Deltas,
+  word: u64,
+  above: Deltas,
+  carry: Deltas,
+) -> Bool {
+  opaque
+
+  every row in 0..64 {
+    is_next_cell(
+      accepts: has_bit(word, row),
+      left: before.slope(row),
+      up: if row == 0 { above.slope(63) } else { carry.slope(row - 1) },
+      over_left: carry.slope(row),
+      over_up: after.slope(row),
+    )
+  }
+}
 
 // The textbook rule for one cell. Its neighbors `left` and `up` are counted from its upper left
 // one, and it exceeds them by `over_left` and `over_up`.
