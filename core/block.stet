@@ -6,10 +6,10 @@
 // Neighboring cells differ by at most 1, so a column is stored as two bits for each row, and a few
 // word operations move 64 rows on to the next column.
 
-part proofs/block
+part proofs/block, proofs/agreement
 
 import ./masks { block_size }
-import ./search { next_cell }
+import ./search { Search, next_cell }
 
 // The rows of a block whose cell is 1 more, and those whose cell is 1 less, than a neighboring
 // cell. Myers calls these P and M.

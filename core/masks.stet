@@ -112,6 +112,8 @@ pub fn Masks.allow_any(edit self, position: Size) {
 
 pub fn Masks.accepts(self, position: Size, class: Class) -> Bool {
   require position < @size
+  proved require class < @class_count
+  claim never panics
   claim result == @has(position, class)
 
   (@word(class, position / block_size) >> (position % block_size)) & 1 == 1
@@ -125,15 +127,53 @@ pub fn Masks.rows_in(self, block: Size) -> Size {
   min(@size - block * block_size, block_size)
 }
 
-pub fn Masks.word(self, class: Class, block: Size) -> u64 { @words[class * @block_count + block] }
+// Whether a word says which of a block's rows accept a class.
+pub spec fn Masks.is_word(self, word: u64, class: Int, block: Int) -> Bool {
+  every row in 0..block_size { has_bit(word, row) == @has(block * block_size + row, class) }
+}
+
+// The same for the pattern read backward.
+pub spec fn Masks.is_backward_word(self, word: u64, class: Int, block: Int) -> Bool {
+  every row in 0..min(block_size, @size - block * block_size) {
+    has_bit(word, row) == @has(@size - 1 - block * block_size - row, class)
+  }
+}
+
+pub fn Masks.word(self, class: Class, block: Size) -> u64 {
+  proved require class < @class_count and block < @block_count
+  claim never panics
+  claim @is_word(result, class, block)
+
+  proof words_of_class(self, class)
+  @words[class * @block_count + block]
+}
 
 // For a pattern of one block.
-pub fn Masks.backward_word(self, class: Class) -> u64 { @backward_words[class] }
+pub fn Masks.backward_word(self, class: Class) -> u64 {
+  proved require class < @class_count and @block_count == 1
+  claim never panics
+  claim @is_backward_word(result, class, 0)
+
+  proof words_of_class(self, class)
+  @backward_words[class]
+}
 
 pub fn Masks.of_class(self, class: Class) -> [u64] {
+  proved require class < @class_count
+  claim never panics
+  claim result.size == @block_count
+  claim every block in 0..@block_count { @is_word(result[block], class, block) }
+
+  proof words_of_class(self, class)
   @words[class * @block_count..][..@block_count]
 }
 
 pub fn Masks.backward_of_class(self, class: Class) -> [u64] {
+  proved require class < @class_count
+  claim never panics
+  claim result.size == @block_count
+  claim every block in 0..@block_count { @is_backward_word(result[block], class, block) }
+
+  proof words_of_class(self, class)
   @backward_words[class * @block_count..][..@block_count]
 }

@@ -59,3 +59,20 @@ proof fn one_bit_is_set(before: [u64], after: [u64], blocks: Int, class: Int, po
 
   set_bit_if(before[index], position % block_size, true)
 }
+
+proof fn words_of_class(masks: Masks, class: Int) {
+  spec first = class * masks.block_count
+
+  require 0 <= class < masks.class_count
+
+  claim 0 <= first and first + masks.block_count <= masks.words.size
+  claim every block in 0..masks.block_count {
+    masks.is_word(masks.words[first + block], class, block)
+  }
+
+  claim every block in 0..masks.block_count {
+    masks.is_backward_word(masks.backward_words[first + block], class, block)
+  }
+
+  classes_lie_apart(masks.block_count, class, masks.class_count)
+}
