@@ -6,6 +6,7 @@
 pub module
 
 part pattern, scanner, openers, window, hit, finder
+part proofs/openers
 
 import ./core/alignment { Alignment }
 import ./core/column { Column }
@@ -13,7 +14,8 @@ import ./core/gram { CodeSet }
 import ./core/marker { Marker }
 import ./core/masks { Class, Masks }
 import ./core/planner { Planner }
-import ./core/search
+import ./core/search { Occurrence, Search, fresh_starts, join_endings, no_hit_before }
+import ./core/search { origin_loses_nothing, starts_from_later, starts_from_zero }
 import ./core/seeds
 import ./core/tidy { Tidier }
 

@@ -33,6 +33,13 @@ spec fn Pattern.class_in_map(self, symbol: T) -> Class {
   @classes.get(symbol) else masks.unmentioned
 }
 
+// Whether a search is for this pattern, and has these symbols from a position on.
+spec fn Pattern.spells(self, search: Search, position: Int, symbols: [T]) -> Bool {
+  identical(search.masks, @masks)
+    and 0 <= position <= search.stream.size - symbols.size
+    and every at, symbol in symbols { search.stream[position + at] == @class_in_map(symbol) }
+}
+
 // Each position accepts its own symbol, and no other.
 pub spec fn Pattern.is_exactly(self, symbols: [T]) -> Bool {
   @symbols == symbols and every position in 0..symbols.size {
@@ -176,7 +183,8 @@ pub fn Pattern.accepts(self, position: Size, symbol: T) -> Bool {
 }
 
 fn Pattern.class_of(self, symbol: T) -> Class {
-  claim result == @class_in_map(symbol)
+  claim never panics
+  claim result == @class_in_map(symbol) < @masks.class_count
 
   if @byte_of(symbol) is some(byte) { return @byte_classes[byte] }
   @classes.get(symbol) else masks.unmentioned

@@ -268,11 +268,7 @@ pub inline fn Column.is_fresh(self, masks: Masks) -> Bool {
   proved require @is_valid(masks)
   claim never panics
   claim terminates
-  claim if result {
-    every row in 0..=masks.size {
-      are_alike(@search.cell(@origin, row, @position), row, @search.allowance)
-    }
-  }
+  claim if result { @search.is_fresh(@origin, @position) }
 
   if @blocks.size > 1 { return false }
   first = @blocks[0]

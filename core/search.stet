@@ -1,7 +1,7 @@
 // What a search should find, by the textbook rule for edit distance. Claims are made in these
 // terms. None of it runs, and none of it calls the code that it judges.
 
-part proofs/search
+part proofs/search, proofs/occurrence
 
 import ./masks { Class, Masks }
 
@@ -110,4 +110,21 @@ pub spec fn Search.has_at(self, position: Int, classes: [Class]) -> Bool {
   0 <= position
     and position + classes.size <= @stream.size
     and classes == @stream[position..position + classes.size]
+}
+
+// A hit in a stream that may go on past the symbols that have been given so far.
+pub spec data Occurrence { search: Search, end: Int }
+
+pub spec fn Occurrence.start(self) -> Int { @search.start_of(@end) }
+
+// Whether a search may yet come upon this hit after a position.
+pub spec fn Occurrence.is_after(self, search: Search, position: Int) -> Bool {
+  @search.extends(search) and @search.ends_at(@end) and @end > position
+}
+
+// Whatever symbols come next, no hit that ends after `position` starts before `origin`.
+pub spec fn Search.starts_from(self, origin: Int, position: Int) -> Bool {
+  every hit: Occurrence {
+    if hit.is_after(self, position) { origin <= hit.start() }
+  }
 }
