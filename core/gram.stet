@@ -1,6 +1,9 @@
 // Compares up to eight positions of the pattern with a word of codes, all at once.
 
+part proofs/gram
+
 import masks as bits
+import ./search { Search, earlier_is_no_worse, peel_front, shorter_is_no_worse }
 
 // Each code that a position accepts, as a set of 256 bits.
 pub type CodeSet = [u64; 4]
@@ -15,19 +18,43 @@ pub data Gram { wanted: u64 = 0, care: u64 = 0 }
 // The first position goes in the lowest byte.
 pub fn Gram.new(sets: [CodeSet]) -> Gram {
   require sets.size <= 8
+  claim never panics
+  claim terminates
+  claim result.is_of(sets)
 
   var gram = Gram {}
   for position, set in sets {
+    invariant gram.is_of(sets[..position])
+
     var in_all = u64(255), in_any = u64(0)
     for word_index, word in set {
+      invariant in_all <= 255 and in_any <= 255
+      invariant every code: u8 {
+        if code / 64 < word_index and has_code(set, code) { is_between(in_all, code, in_any) }
+      }
+
       var rest = word
       while rest != 0 {
+        invariant in_all <= 255 and in_any <= 255
+        invariant every code: u8 {
+          if code / 64 <= word_index and has_code(set, code) {
+            is_between(in_all, code, in_any)
+              or (code / 64 == word_index and has_bit(rest, code % 64))
+          }
+        }
+
+        decreases rest
+
         code = u64(64 * word_index + bits.first_set_bit(rest))
+        proof one_more_code(in_all, in_any, code)
         (in_all, in_any) = (in_all & code, in_any | code)
         rest = bits.clear_first_set_bit(rest)
       }
+
+      proof zero_has_no_bits()
     }
 
+    proof one_more_position(gram, position, in_all, in_any)
     gram.wanted |= in_all << (8 * position)
     gram.care |= (255 ^ in_all ^ in_any) << (8 * position)
   }

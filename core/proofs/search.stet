@@ -35,6 +35,18 @@ pub proof fn shorter_is_no_worse(search: Search, top: Int, start: Int, row: Int,
   }
 }
 
+// Nor does leaving off the last.
+pub proof fn earlier_is_no_worse(search: Search, top: Int, start: Int, row: Int, end: Int) {
+  require top < row, start < end
+  decreases row - top + end - start
+  claim search.distance(top, start, row - 1, end - 1) <= search.distance(top, start, row, end)
+
+  if row > top + 1 and end > start + 1 {
+    earlier_is_no_worse(search, top, start, row - 1, end)
+    earlier_is_no_worse(search, top, start, row, end - 1)
+  }
+}
+
 // The edits for two parts in a row are edits for the whole.
 pub proof fn join(search: Search, top: Int, start: Int, middle: Int, at: Int, row: Int, end: Int) {
   require top <= middle <= row, start <= at <= end
