@@ -4,8 +4,11 @@
 // in the last. Any hit has a section with fewer errors than pieces, and that section holds a pair
 // and a seed as seeds.stet describes. A section fits in one block, so it's quick to scan for.
 
-import ./block { level, rising }
+part proofs/section
+
+import ./block { Deltas, height, level, rising }
 import ./gram { CodeSet }
+import ./search { Search, next_cell }
 
 pub const pieces_in_section = 4
 
@@ -20,10 +23,24 @@ pub type Section {
 
 // The sets are those of the positions from `from` on.
 pub fn Section.new(from: Size, sets: [CodeSet], errors: Size) -> Section {
+  require 1 <= sets.size <= 64, from <= 1 << 48
+  claim never panics
+  claim result.is_of(from, sets, errors)
+
   var accepting = [u64(0); 64]
   for position, set in sets {
+    invariant accepts_all(accepting, sets[..position])
+
     low_codes = gram.low_codes(set)
-    for code in 0..64 { accepting[code] |= ((low_codes >> code) & 1) << position }
+    for code in 0..64 {
+      invariant accepts_all(accepting, sets[..position])
+      invariant every low in 0..code {
+        if has_bit(low_codes, low) { has_bit(accepting[low], position) }
+      }
+
+      proof one_more_bit(accepting[code], low_codes, code, position)
+      accepting[code] |= ((low_codes >> code) & 1) << position
+    }
   }
 
   Section { from, to: from + sets.size, errors, accepting }
@@ -32,11 +49,24 @@ pub fn Section.new(from: Size, sets: [CodeSet], errors: Size) -> Section {
 // Whether the section may lie among the codes, given a seed that would put the pattern's start at
 // `origin`. It may, if some of the codes that it could cover aren't there.
 pub simd fn Section.may_match(self, codes: [u8], origin: Int) -> Bool {
-  around = codes.slice(origin + @from - @errors, origin + @to + @errors) else return true
+  proved require origin.abs() <= 1 << 56
+  claim never panics
+  claim result or @is_absent(codes, origin)
+
+  from = origin + @from - @errors
+  around = codes.slice(from, origin + @to + @errors) else return true
   last_row = @to - @from - 1
   var vertical = rising, bottom = last_row + 1, lowest = bottom
-  for code in around {
-    bottom += block.advance(edit vertical, @accepting[code & 63], level).at(last_row)
+  proof first_column(self, codes, from)
+  for done, code in around {
+    invariant vertical.is_valid() and @is_column(codes, from, from + done, vertical)
+    invariant bottom == @cell(codes, from, last_row + 1, from + done)
+    invariant every end in from..=from + done { lowest <= @cell(codes, from, last_row + 1, end) }
+
+    spec before = vertical
+    horizontal = block.advance(edit vertical, @accepting[code & 63], level)
+    proof next_column(self, codes, from, from + done, before, vertical, horizontal)
+    bottom += horizontal.at(last_row)
     lowest = min(lowest, bottom)
   }
 
