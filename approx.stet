@@ -10,8 +10,8 @@ part proofs/openers
 
 import ./core/alignment { Alignment }
 import ./core/column { Column }
-import ./core/gram { CodeSet }
-import ./core/marker { Marker }
+import ./core/gram { CodeSet, has_code }
+import ./core/marker { Coded }
 import ./core/masks { Class, Masks }
 import ./core/planner { Planner }
 import ./core/search { Occurrence, Search, fresh_starts, join_endings, no_hit_before }

@@ -9,14 +9,15 @@ pub type Pattern<T: Key + Copy + Owned> {
   // Map. No two symbols may have the same byte.
   byte_of: fn(T) -> u8?,
   byte_classes: [Class; 256],
-  coding: Coding<T>?,
+  // Bytes and Chars have codes, and other symbols have none.
+  coded: fn([T]) -> Coded?,
   masks: Masks,
 } where symbols.size == masks.size
   claim every _, class in @classes { masks.unmentioned < class < @masks.class_count }
   claim every first, class in @classes {
     every second, other in @classes { class != other or first == second }
   }
-  claim tells_apart(@byte_of)
+  claim tells_apart(@byte_of) and codes_each_symbol(@coded)
   claim every symbol: T {
     if @byte_of(symbol) is some(byte) { @byte_classes[byte] == @class_in_map(symbol) }
   }
@@ -25,6 +26,17 @@ spec fn tells_apart<T: Key + Copy + Owned>(byte_of: fn(T) -> u8?) -> Bool {
   every first: T {
     every second: T {
       byte_of(first) is none or byte_of(first) != byte_of(second) or first == second
+    }
+  }
+}
+
+// Either every chunk has codes or none does, and a symbol's code is the same in any chunk.
+spec fn codes_each_symbol<T: Key + Copy + Owned>(coded: fn([T]) -> Coded?) -> Bool {
+  every symbols: List<T> {
+    match coded(symbols) {
+      none => coded([]) is none
+      some(chunk) => chunk.size() == symbols.size
+        and every at, symbol in symbols { chunk.code_at(at) == code_by(coded, symbol) }
     }
   }
 }
@@ -47,9 +59,6 @@ pub spec fn Pattern.is_exactly(self, symbols: [T]) -> Bool {
   }
 }
 
-// Gives every symbol a byte as its code, which lets the scan look for seeds. Codes may be shared.
-data Coding<T> { code_of: fn(T) -> u8, mark: fn([T], edit Marker) }
-
 // An empty pattern is refused, because it would be found everywhere.
 pub data EmptyPattern {}
 
@@ -62,14 +71,14 @@ EmptyPattern is Shown {
 pub fn Pattern.of(symbols: [T]) -> Pattern<T> fails EmptyPattern {
   claim if symbols.is_empty() { fails } else { succeeds and result.is_exactly(symbols) }
 
-  build(symbols, no_byte, none)
+  build(symbols, no_byte, no_codes)
 }
 
 // Makes a pattern for searching bytes. It finds the same as one from `Pattern.of`, but much faster.
 pub fn byte_pattern(bytes: [u8]) -> Pattern<u8> fails EmptyPattern {
   claim if bytes.is_empty() { fails } else { succeeds and result.is_exactly(bytes) }
 
-  build(bytes, same_byte, Coding { code_of: byte_code, mark: mark_bytes })
+  build(bytes, same_byte, byte_codes)
 }
 
 // Makes a pattern for searching Chars, so that an accented letter counts as one symbol and not as
@@ -77,25 +86,23 @@ pub fn byte_pattern(bytes: [u8]) -> Pattern<u8> fails EmptyPattern {
 pub fn text_pattern(text: Str) -> Pattern<Char> fails EmptyPattern {
   claim if text.is_empty() { fails } else { succeeds and result.is_exactly(text.char_list()) }
 
-  build(text.char_list(), latin_byte, Coding { code_of: char_code, mark: mark_chars })
+  build(text.char_list(), latin_byte, char_codes)
 }
 
 fn no_byte<T>(_symbol: T) -> u8? { none }
 fn same_byte(byte: u8) -> u8? { byte }
 fn latin_byte(char: Char) -> u8? { u8.of(Int(char)) }
 
-fn byte_code(byte: u8) -> u8 { byte }
-fn char_code(char: Char) -> u8 { u8.wrap(Int(char)) }
-
-simd fn mark_bytes(bytes: [u8], edit marker: Marker) { marker.mark(bytes, byte_code) }
-simd fn mark_chars(chars: [Char], edit marker: Marker) { marker.mark(chars, char_code) }
+fn no_codes<T>(_symbols: [T]) -> Coded? { none }
+fn byte_codes(bytes: [u8]) -> Coded? { :bytes(bytes) }
+fn char_codes(chars: [Char]) -> Coded? { :chars(chars) }
 
 fn build<T: Key + Copy + Owned>(
   symbols: [T],
   take byte_of: fn(T) -> u8?,
-  take coding: Coding<T>?,
+  take coded: fn([T]) -> Coded?,
 ) -> Pattern<T> {
-  proved require tells_apart(byte_of)
+  proved require tells_apart(byte_of) and codes_each_symbol(coded)
   claim if symbols.is_empty() { fails } else { succeeds and result.is_exactly(symbols) }
 
   if symbols.is_empty() { fail EmptyPattern {} }
@@ -104,7 +111,7 @@ fn build<T: Key + Copy + Owned>(
     classes: Map(),
     byte_of,
     byte_classes: [masks.unmentioned; 256],
-    coding,
+    coded,
     masks: Masks(symbols.size),
   }
 
@@ -120,7 +127,7 @@ fn build<T: Key + Copy + Owned>(
   }
 
   // Unless it's tiny, a Map with room to spare finds much sooner that a symbol is missing.
-  if pattern.coding is none and pattern.classes.size > 4 { pattern.classes.reserve(24) }
+  if not pattern.has_codes() and pattern.classes.size > 4 { pattern.classes.reserve(24) }
   pattern
 }
 
@@ -194,15 +201,33 @@ fn Pattern.classes_of(self, symbols: [T]) -> List<Class> {
   symbols.map(symbol => @class_of(symbol))
 }
 
+fn Pattern.has_codes(self) -> Bool { @coded([]) is not none }
+
+// This is 0 for a symbol that has no code.
+fn Pattern.code_of(self, symbol: T) -> u8 { code_by(@coded, symbol) }
+
+fn code_by<T: Key + Copy + Owned>(coded: fn([T]) -> Coded?, symbol: T) -> u8 {
+  if coded([symbol]) is some(one) and one.size() == 1 { one.code_at(0) } else { 0 }
+}
+
 // The codes of the symbols that a position accepts.
 fn Pattern.codes_at(self, position: Size) -> CodeSet {
+  require position < @symbols.size
+  claim never panics
+  claim terminates
+  claim every symbol: T {
+    if @masks.has(position, @class_in_map(symbol)) { has_code(result, @code_of(symbol)) }
+  }
+
+  proof gram.full_set_has_all()
   if @masks.accepts(position, masks.unmentioned) { return [u64.max_value(); 4] }
-  coding = @coding else panic("only a pattern with codes has seeds")
   var set = [u64(0); 4]
   for symbol, class in @classes {
-    if not @masks.accepts(position, class) { continue }
-    code = coding.code_of(symbol)
-    set[code / 64] |= u64(1) << (code % 64)
+    invariant every known, its_class in @classes {
+      _rest.has(known) or not @masks.has(position, its_class) or has_code(set, @code_of(known))
+    }
+
+    if @masks.accepts(position, class) { gram.add_code(edit set, @code_of(symbol)) }
   }
 
   set

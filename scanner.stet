@@ -23,9 +23,9 @@ pub fn Scanner.new(take pattern: Pattern<T>, max_errors: Size) -> Scanner<T> {
   size = pattern.symbols.size
   longest_hit = size + min(max_errors, size)
   column = Column(pattern.masks, max_errors)
-  shortcut: Shortcut<T> = if pattern.coding is not none and seeds.is_suited(size, max_errors) {
+  shortcut: Shortcut<T> = if pattern.has_codes() and seeds.is_suited(size, max_errors) {
     :by_seeds(Planner(size, max_errors))
-  } else if pattern.coding is none and pattern.openers(max_errors) is some(openers) {
+  } else if not pattern.has_codes() and pattern.openers(max_errors) is some(openers) {
     :by_openers(openers)
   } else {
     :no_shortcut
@@ -62,14 +62,8 @@ inline fn Scanner.scan(edit self, piece: [T], edit endings: List<Ending>) {
       if done < piece.size { @scan_all(piece[done..], edit endings) }
     }
     :by_seeds(planner) => {
-      coding = @pattern.coding else panic("only a pattern with codes has seeds")
-      planner.plan(
-        @window.end(),
-        piece.size,
-        at => @pattern.codes_at(at),
-        (edit marker) => coding.mark(piece, edit marker),
-      )
-
+      chunk = @pattern.coded(piece) else panic("only a pattern with codes has seeds")
+      planner.plan(@window.end(), chunk, at => @pattern.codes_at(at))
       if not planner.ranges.is_empty() { @scan_planned(piece, edit endings) }
     }
   }

@@ -8,6 +8,15 @@ import ./search { Search, earlier_is_no_worse, peel_front, shorter_is_no_worse }
 // Each code that a position accepts, as a set of 256 bits.
 pub type CodeSet = [u64; 4]
 
+pub fn add_code(edit set: CodeSet, code: u8) {
+  claim every other: u8 {
+    has_code(set, other) == (has_code(old set, other) or other == code)
+  }
+
+  proof set_bit_if(set[code / 64], code % 64, true)
+  set[code / 64] |= u64(1) << (code % 64)
+}
+
 // Returns a bit for the low six bits of each code in the set.
 pub fn low_codes(set: CodeSet) -> u64 { set[0] | set[1] | set[2] | set[3] }
 

@@ -2,7 +2,7 @@
 // looking for seeds doesn't pay.
 
 import ./gram { CodeSet }
-import ./marker { Marker }
+import ./marker { Coded }
 import ./seeds { Seeds }
 import ./sieve { Range }
 
@@ -36,15 +36,10 @@ pub fn Planner.new(pattern_size: Size, allowance: Size) -> Planner {
   Planner { pattern_size, allowance, resume_at: symbols_for_tables * (allowance + 2) }
 }
 
-// Sets `ranges` for the next chunk, so that they cover every hit that ends in it. The chunk has
-// `size` symbols from position `start` on, and `mark` passes them to the marker.
-pub inline fn Planner.plan(
-  edit self,
-  start: Size,
-  size: Size,
-  codes_at: fn(Size) -> CodeSet,
-  mark: fn(edit Marker),
-) {
+// Sets `ranges` for the next chunk, so that they cover every hit that ends in it. The chunk
+// begins at position `start`.
+pub inline fn Planner.plan(edit self, start: Size, chunk: Coded, codes_at: fn(Size) -> CodeSet) {
+  size = chunk.size()
   unfinished_to = @ranges.last()?.to else 0
   @ranges.clear()
   if unfinished_to > start { @ranges.push(Range { from: start, to: unfinished_to }) }
@@ -54,7 +49,7 @@ pub inline fn Planner.plan(
     if @seeds is none { @seeds = Box.of(Seeds(@pattern_size, @allowance, codes_at)) }
     edit finder = @seeds else panic("the seeds were just made")
     @credit = min(@credit + size * sieve.cost_of_symbol(@allowance, size), most_credit)
-    if finder.find(start, mark, @credit / cost_of_check, edit @ranges) is some(checks) {
+    if finder.find(start, chunk, @credit / cost_of_check, edit @ranges) is some(checks) {
       covered = @ranges.sum(range => min(range.to, end) - range.from)
       @credit -= checks * cost_of_check + covered * cost_of_scanning
       return

@@ -1,12 +1,7 @@
 // The pattern's codes count up from 1. With 12 of them and one error, its pieces are 1 to 6 and 7
 // to 12.
 fn plan(edit planner: Planner, start: Size, chunk: [u8]) -> List<(Int, Int)> {
-  planner.plan(
-    start,
-    chunk.size,
-    at => [u64(2) << at, 0, 0, 0],
-    (edit marker) => marker.mark(chunk, code => code),
-  )
+  planner.plan(start, :bytes(chunk), at => [u64(2) << at, 0, 0, 0])
   planner.ranges.map(range => (range.from, range.to))
 }
 

@@ -11,7 +11,7 @@
 
 import masks as bits
 import ./gram { CodeSet, Gram }
-import ./marker { Marker, Tables, row_size, table_count }
+import ./marker { Coded, Marker, Tables, row_size, table_count }
 import ./section { Section, pieces_in_section }
 import ./sieve { Range }
 
@@ -111,17 +111,17 @@ fn flank_of(index: Size, sizes: [Int], before: [CodeSet], after: [CodeSet]) -> F
   }
 }
 
-// Takes the chunk that begins at position `start`, which `mark` passes to the marker. For each seed
-// that ends in it, this adds the range that a hit could cover to `ranges`, which are in order and
-// apart. It returns the number of checks that took, or gives up if it's more than `most_checks`.
+// Takes the chunk that begins at position `start`. For each seed that ends in it, this adds the
+// range that a hit could cover to `ranges`, which are in order and apart. It returns the number of
+// checks that took, or gives up if it's more than `most_checks`.
 pub inline fn Seeds.find(
   edit self,
   start: Size,
-  mark: fn(edit Marker),
+  chunk: Coded,
   most_checks: Int,
   edit ranges: List<Range>,
 ) -> Size? {
-  mark(edit @marker)
+  @marker.mark(chunk)
   if @marker.marked().is_empty() { 0 } else { @check_marks(start, most_checks, edit ranges) }
 }
 

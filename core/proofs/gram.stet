@@ -4,6 +4,12 @@ part of gram
 
 pub spec fn has_code(set: CodeSet, code: u8) -> Bool { has_bit(set[code / 64], code % 64) }
 
+pub proof fn full_set_has_all() {
+  claim every code: u8 { has_code([u64.max_value(); 4], code) }
+
+  prove every bit in 0..64 { has_bit(u64.max_value(), bit) } by bits
+}
+
 // A word without its first bytes.
 spec fn drop(word: u64, bytes: Int) -> u64 {
   if 0 <= bytes < 8 { word >> (8 * bytes) } else { 0 }
