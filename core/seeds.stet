@@ -12,6 +12,7 @@
 import masks as bits
 import ./gram { CodeSet, Gram }
 import ./marker { Coded, Marker, Tables, row_size, table_count }
+import ./pieces
 import ./section { Section, pieces_in_section }
 import ./sieve { Range }
 
