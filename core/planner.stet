@@ -46,7 +46,11 @@ pub inline fn Planner.plan(edit self, start: Size, chunk: Coded, codes_at: fn(Si
 
   end = start + size
   if end >= @resume_at {
-    if @seeds is none { @seeds = Box.of(Seeds(@pattern_size, @allowance, codes_at)) }
+    if @seeds is none {
+      sets = List.filled_by(seeds.span(@pattern_size, @allowance), at => codes_at(at))
+      @seeds = Box.of(Seeds(@pattern_size, @allowance, sets))
+    }
+
     edit finder = @seeds else panic("the seeds were just made")
     @credit = min(@credit + size * sieve.cost_of_symbol(@allowance, size), most_credit)
     if finder.find(start, chunk, @credit / cost_of_check, edit @ranges) is some(checks) {

@@ -9,10 +9,12 @@
 // most two. So a seed only counts if its flank, which is the codes on its partner's side, is that
 // close to the pattern's.
 
+part proofs/seed_tables
+
 import masks as bits
 import ./gram { CodeSet, Gram }
 import ./marker { Coded, Marker, Tables, row_size, table_count }
-import ./pieces
+import ./pieces { Cuts, cuts_of, pieces_fit }
 import ./section { Section, pieces_in_section }
 import ./sieve { Range }
 
@@ -31,8 +33,10 @@ data Piece { end: Size, flank: Flank }
 data Flank { gram: Gram, errors: Size, offset: Int }
 
 pub type Seeds {
-  pattern_size: Size,
-  allowance: Size,
+  pub readonly pattern_size: Size,
+  pub readonly allowance: Size,
+  // The codes that each position of the pieces accepts.
+  pub readonly sets: ProofOnly<List<CodeSet>>,
   pieces: List<Piece>,
   // This is empty unless there are enough pieces for two.
   sections: List<Section>,
@@ -41,65 +45,143 @@ pub type Seeds {
   care: [u64; most_pieces],
   marker: Marker,
 }
+  claim @cuts().are_usable() and @pattern_size <= 1 << 48
+  claim @sets.size == @cuts().rows and @pieces.size == @cuts().count
+  claim are_pieces(@cuts(), @sets, @pieces, @wanted, @care)
+  claim are_sections(@cuts(), @sets, @sections)
+  claim are_in_buckets(@cuts(), @sets, @marker.tables, @pieces.size)
 
 // Shorter pieces would be found nearly everywhere.
 pub fn is_suited(pattern_size: Size, allowance: Size) -> Bool {
   allowance < most_pieces and pattern_size >= 2 * (allowance + 1)
 }
 
-pub fn Seeds.new(pattern_size: Size, allowance: Size, codes_at: fn(Size) -> CodeSet) -> Seeds {
+// The number of the pattern's first positions that are cut into pieces.
+pub fn span(pattern_size: Size, allowance: Size) -> Size {
   require is_suited(pattern_size, allowance)
 
+  min(pattern_size, (allowance + 1) * longest_piece)
+}
+
+// `sets` has the codes that each of those positions accepts.
+pub fn Seeds.new(pattern_size: Size, allowance: Size, sets: [CodeSet]) -> Seeds {
+  require is_suited(pattern_size, allowance), sets.size == span(pattern_size, allowance)
+  proved require pattern_size <= 1 << 48
+  claim never panics
+  claim terminates
+  claim result.pattern_size == pattern_size
+    and result.allowance == allowance
+    and result.sets == sets
+
+  spec cuts = cuts_of(pattern_size, allowance)
   count = allowance + 1
-  sets = List.filled_by(min(pattern_size, count * longest_piece), position => codes_at(position))
   var pieces = List<Piece>(), tables: Tables = [[0; row_size]; table_count], end: Size = 0
   var wanted = [u64.max_value(); most_pieces], care = [u64(0); most_pieces]
 
   // Pieces of the same size are neighbors, so they tend to share a bucket.
   sizes = List.filled_by(count, index => (sets.size + index) / count)
+  prove every index, size in sizes { size == cuts.size_of(index) } by { unfold cuts.size_of(index) }
   for index, size in sizes {
+    invariant pieces.size == index and end == cuts.top(index)
+    invariant are_pieces(cuts, sets, pieces, wanted, care)
+      and are_in_buckets(cuts, sets, tables, index)
+
+    proof pieces_fit(cuts, index, index + 1)
+    proof unfold bucket_of(cuts, index)
     end += size
     own = sets[end - size..end]
     add_to_bucket(edit tables, index * 8 / count, own)
 
     unused_bits = 8 * (longest_piece - size)
     exact = Gram(own)
+    proof gram.last_codes_match(exact, own)
     (wanted[index], care[index]) = (exact.wanted << unused_bits, exact.care << unused_bits)
 
-    flank = flank_of(index, sizes, before: sets[..end - size], after: sets[end..])
+    flank = flank_of(index, sizes, sets, end, proof_only(cuts))
+    prove is_piece(cuts, sets, index, Piece { end, flank }, wanted[index], care[index])
     pieces.push(Piece { end, flank })
   }
 
   Seeds {
     pattern_size,
     allowance,
+    sets: proof_only(sets),
     pieces,
-    sections: sections_of(pieces, sets),
+    sections: sections_of(pieces, sets, proof_only(cuts)),
     wanted,
     care,
     marker: Marker(tables, widest: sizes[count - 1]),
   }
 }
 
-fn sections_of(pieces: [Piece], sets: [CodeSet]) -> List<Section> {
+fn sections_of(pieces: [Piece], sets: [CodeSet], cuts: ProofOnly<Cuts>) -> List<Section> {
+  proved require cuts.are_usable() and sets.size == cuts.rows and pieces.size == cuts.count
+  proved require every index, piece in pieces { piece.end == cuts.top(index + 1) }
+  claim never panics
+  claim terminates
+  claim are_sections(cuts, sets, result)
+
   count = pieces.size / pieces_in_section
-  if count < 2 { return [] }
-  List.filled_by(count, index => {
+  var sections = List<Section>()
+  if count < 2 { return sections }
+  for index in 0..count {
+    invariant sections.size == index
+      and every done, section in sections { is_section(cuts, sets, done, section) }
+
     first = index * pieces_in_section
     last = if index + 1 < count { first + pieces_in_section - 1 } else { pieces.size - 1 }
     from = pieces.get(first - 1)?.end else 0
-    Section(from, sets[from..pieces[last].end], errors: last - first)
-  })
+    proof pieces_fit(cuts, first, last + 1)
+    sections.push(Section(from, sets[from..pieces[last].end], errors: last - first))
+  }
+
+  sections
 }
 
 fn add_to_bucket(edit tables: Tables, bucket: Size, piece: [CodeSet]) {
+  require bucket < 8
+  claim never panics
+  claim keeps_bits(old tables, tables) and is_in_bucket(tables, bucket, piece)
+
   for back in 0..table_count {
+    invariant keeps_bits(old tables, tables) and every done in 0..back {
+      every code in 0..row_size {
+        if takes(piece, done, code) { has_bit(tables[done][code], bucket) }
+      }
+    }
+
     low_codes = piece.get(piece.size - 1 - back).map(gram.low_codes) else u64.max_value()
-    for code in 0..row_size { tables[back][code] |= u8((low_codes >> code) & 1) << bucket }
+    for code in 0..row_size {
+      invariant keeps_bits(old tables, tables) and every done in 0..=back {
+        every other in 0..row_size {
+          if (done < back or other < code) and takes(piece, done, other) {
+            has_bit(tables[done][other], bucket)
+          }
+        }
+      }
+
+      proof one_more_bucket(tables[back][code], low_codes, code, bucket)
+      tables[back][code] |= u8((low_codes >> code) & 1) << bucket
+    }
   }
 }
 
-fn flank_of(index: Size, sizes: [Int], before: [CodeSet], after: [CodeSet]) -> Flank {
+// The piece ends at position `end`.
+fn flank_of(index: Size, sizes: [Int], sets: [CodeSet], end: Size, cuts: ProofOnly<Cuts>) -> Flank {
+  proved require cuts.are_usable() and sets.size == cuts.rows and sizes.size == cuts.count
+  proved require index < sizes.size and end == cuts.top(index + 1)
+  proved require every at, size in sizes { size == cuts.size_of(at) }
+  claim never panics
+  claim terminates
+  claim result.is_for(cuts, sets, index)
+
+  proof {
+    pieces_fit(cuts, index, min(index + 2, cuts.count))
+    pieces_fit(cuts, max(index - 1, 0), index + 1)
+    pieces_fit(cuts, max(index - 2, 0), index)
+  }
+
+  (before, after) = (sets[..end - sizes[index]], sets[end..])
   backward = -sizes[index] - 8
   if index % 2 == 1 {
     partner = before.last_items(min(sizes[index - 1], 7))
@@ -107,7 +189,8 @@ fn flank_of(index: Size, sizes: [Int], before: [CodeSet], after: [CodeSet]) -> F
   } else if index + 1 < sizes.size {
     Flank { gram: Gram(after.first_items(min(sizes[index + 1], 7))), errors: 1, offset: 0 }
   } else {
-    pair = before.last_items(min(sizes[..index].last_items(2).sum(), 6))
+    pair =
+      before.last_items(if index == 0 { 0 } else { min(sizes[index - 2] + sizes[index - 1], 6) })
     Flank { gram: Gram(pair.reversed()), errors: 2, offset: backward }
   }
 }

@@ -275,16 +275,27 @@ pub proof fn side_is_within(gram: Gram, sets: [CodeSet], codes: u64, side: Side,
   unfold gram.fits_from(codes, 0, 0, errors)
 }
 
-// A gram that has been moved to the top of its words matches the last of eight codes.
-pub proof fn last_codes_match(gram: Gram, sets: [CodeSet], codes: u64) {
-  spec unused = 8 - sets.size
+// Whether the last of eight codes are in these sets.
+pub spec fn ends_with(codes: u64, sets: [CodeSet]) -> Bool {
+  every index in 0..sets.size { has_code(sets[index], byte_at(codes, 8 - sets.size + index)) }
+}
+
+// A gram that has been moved to the top of its words matches those.
+pub proof fn last_codes_match(gram: Gram, sets: [CodeSet]) {
+  spec unused = 8 * (8 - sets.size)
 
   require gram.is_of(sets), sets.size >= 1
-  require every index in 0..sets.size { has_code(sets[index], byte_at(codes, unused + index)) }
 
-  claim codes & (gram.care <<% (8 * unused)) == gram.wanted <<% (8 * unused)
+  claim gram.care << unused == gram.care <<% unused
+      and gram.wanted << unused == gram.wanted <<% unused by {
+    cases sets.size
+  }
 
-  all_bytes_match(gram, 8 - sets.size, codes)
+  claim every codes: u64 {
+    if ends_with(codes, sets) { codes & (gram.care <<% unused) == gram.wanted <<% unused }
+  } by {
+    all_bytes_match(gram, 8 - sets.size, codes)
+  }
 }
 
 proof fn all_bytes_match(gram: Gram, unused: Int, codes: u64) {
