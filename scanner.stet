@@ -63,7 +63,7 @@ inline fn Scanner.scan(edit self, piece: [T], edit endings: List<Ending>) {
     }
     :by_seeds(planner) => {
       chunk = @pattern.coded(piece) else panic("only a pattern with codes has seeds")
-      planner.plan(@window.end(), chunk, at => @pattern.codes_at(at))
+      planner.plan(@window.end(), chunk, at => @pattern.codes_at(at), @column.search)
       if not planner.ranges.is_empty() { @scan_planned(piece, edit endings) }
     }
   }

@@ -3,6 +3,7 @@
 
 import ./gram { CodeSet }
 import ./marker { Coded }
+import ./search { Search }
 import ./seeds { Seeds }
 import ./sieve { Range }
 
@@ -28,6 +29,7 @@ pub type Planner {
   // Seeds aren't looked for in a chunk that ends before this position.
   resume_at: Size,
   credit: Int = most_credit,
+  since: ProofOnly<Size> = proof_only(0),
 }
 
 pub fn Planner.new(pattern_size: Size, allowance: Size) -> Planner {
@@ -38,7 +40,13 @@ pub fn Planner.new(pattern_size: Size, allowance: Size) -> Planner {
 
 // Sets `ranges` for the next chunk, so that they cover every hit that ends in it. The chunk
 // begins at position `start`.
-pub inline fn Planner.plan(edit self, start: Size, chunk: Coded, codes_at: fn(Size) -> CodeSet) {
+pub inline fn Planner.plan(
+  edit self,
+  start: Size,
+  chunk: Coded,
+  codes_at: fn(Size) -> CodeSet,
+  search: ProofOnly<Search>,
+) {
   size = chunk.size()
   unfinished_to = @ranges.last()?.to else 0
   @ranges.clear()
@@ -53,7 +61,8 @@ pub inline fn Planner.plan(edit self, start: Size, chunk: Coded, codes_at: fn(Si
 
     edit finder = @seeds else panic("the seeds were just made")
     @credit = min(@credit + size * sieve.cost_of_symbol(@allowance, size), most_credit)
-    if finder.find(start, chunk, @credit / cost_of_check, edit @ranges) is some(checks) {
+    if finder.find(start, chunk, @credit / cost_of_check, edit @ranges, search, @since)
+        is some(checks) {
       covered = @ranges.sum(range => min(range.to, end) - range.from)
       @credit -= checks * cost_of_check + covered * cost_of_scanning
       return

@@ -1,7 +1,10 @@
+import ./masks { Masks }
+
 // The pattern's codes count up from 1. With 12 of them and one error, its pieces are 1 to 6 and 7
 // to 12.
 fn plan(edit planner: Planner, start: Size, chunk: [u8]) -> List<(Int, Int)> {
-  planner.plan(start, :bytes(chunk), at => [u64(2) << at, 0, 0, 0])
+  unread: ProofOnly<Search> = proof_only(Search { masks: Masks(1), stream: [], allowance: 0 })
+  planner.plan(start, :bytes(chunk), at => [u64(2) << at, 0, 0, 0], unread)
   planner.ranges.map(range => (range.from, range.to))
 }
 

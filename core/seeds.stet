@@ -9,14 +9,17 @@
 // most two. So a seed only counts if its flank, which is the codes on its partner's side, is that
 // close to the pattern's.
 
-part proofs/seed_tables
+part proofs/seed_tables, proofs/seed_search
 
 import masks as bits
-import ./gram { CodeSet, Gram }
-import ./marker { Coded, Marker, Tables, row_size, table_count }
-import ./pieces { Cuts, cuts_of, pieces_fit }
+import ./gram { CodeSet, Gram, Side, byte_at, has_code }
+import ./marker { Coded, Marked, Marker, Tables, are_marked, passes, row_size, table_count }
+import ./masks { Masks }
+import ./pieces { Cuts, cuts_for, cuts_of, hit_has_seed, part_fits, pieces_fit }
+import ./pieces { reached, seed_end, seed_of }
+import ./search { Occurrence, Search, longest_stream }
 import ./section { Section, pieces_in_section }
-import ./sieve { Range }
+import ./sieve { Range, are_apart, covers }
 
 // A piece's codes have to fit in a word, and each piece gets a bit of one.
 const longest_piece = 8
@@ -204,69 +207,190 @@ pub inline fn Seeds.find(
   chunk: Coded,
   most_checks: Int,
   edit ranges: List<Range>,
+  search: ProofOnly<Search>,
+  since: ProofOnly<Size>,
 ) -> Size? {
-  @marker.mark(chunk)
-  if @marker.marked().is_empty() { 0 } else { @check_marks(start, most_checks, edit ranges) }
-}
+  spec end = start + chunk.size()
+  proved require @are_for(search) and @have_seen(search, since, start) and end == search.stream.size
+  proved require every at in 0..chunk.size() {
+    stands_for(chunk.code_at(at), search.stream[start + at], search.masks, @sets)
+  }
 
-simd fn Seeds.check_marks(
-  edit self,
-  start: Size,
-  most_checks: Int,
-  edit ranges: List<Range>,
-) -> Size? {
-  codes = @marker.codes()
-  var checks: Size = 0, false_marks: Size = 0
-  for row in @marker.marked() {
-    var marks = row.marks
-    while marks != 0 {
-      end = row.at + bits.first_set_bit(marks) + 1
-      marks = bits.clear_first_set_bit(marks)
-      last_codes = codes.le64(row_size + end - 8) else break
-
-      var found = @pieces_matching(last_codes)
-      false_marks += Int(found == 0)
-      checks += 1 + found.count_ones()
-      if checks > most_checks { return none }
-      while found != 0 {
-        index = bits.first_set_bit(found)
-        found = bits.clear_first_set_bit(found)
-        piece = @pieces[index]
-        if not piece.flank.may_match(codes, row_size + end) { continue }
-
-        // Within a range that's to be scanned anyway, this is likely another seed of the same hit.
-        is_new = start + end > (ranges.last()?.to else 0)
-        if is_new and not @sections.is_empty() {
-          checks += checks_for_section
-          nearby = @sections[min(index / pieces_in_section, @sections.size - 1)]
-          if not nearby.may_match(codes, row_size + end - piece.end) { continue }
-        }
-
-        origin = start + end - piece.end
-        range = Range { from: max(origin - @allowance, 0), to: origin + @pattern_size + @allowance }
-        sieve.add_range(edit ranges, range)
+  proved require are_around(ranges, start, end, search.longest_hit()) and most_checks <= 1 << 32
+  claim never panics
+  claim terminates
+  claim @are_for(search) and @sets == old @sets and @have_seen(search, since, end)
+  claim are_around(ranges, start, end, search.longest_hit()) and keeps_covered(old ranges, ranges)
+  claim if result is some(checks) {
+    checks <= 1 << 33 and every hit: Occurrence {
+      if hit.is_after(search, start) and since <= hit.start() and start < seed_end(hit) <= end {
+        covers(ranges, hit.start(), hit.end)
       }
     }
   }
 
+  @marker.mark(chunk)
+  prove @have_seen(search, since, start + chunk.size())
+  if @marker.marked().is_empty() {
+    proof hits_are_covered(self, ranges, search, since, start)
+    return 0
+  }
+
+  (checks, false_marks) = try @check_marks(start, most_checks, edit ranges)
+  proof hits_are_covered(self, ranges, search, since, start)
   @marker.count_false_marks(false_marks)
   checks
 }
 
+// Returns the number of checks, and the number of marks at which no piece ends.
+simd fn Seeds.check_marks(
+  self,
+  start: Size,
+  most_checks: Int,
+  edit ranges: List<Range>,
+) -> (Size, Size)? {
+  proved require start + @marker.size <= longest_stream and most_checks <= 1 << 32
+  proved require every row in @marker.marked() { row.at < @marker.size }
+  proved require @fit(ranges, start)
+  claim never panics
+  claim terminates
+  claim @fit(ranges, start) and keeps_covered(old ranges, ranges)
+  claim if result is some((checks, false_marks)) {
+    false_marks <= checks <= 1 << 33 and @are_checked(ranges, start, @marker.marked())
+  }
+
+  codes = @marker.codes()
+  var checks: Size = 0, false_marks: Size = 0
+  proof zero_has_no_bits()
+  for done, row in @marker.marked() {
+    invariant @fit(ranges, start) and keeps_covered(old ranges, ranges)
+    invariant false_marks <= checks <= 1 << 33
+      and @are_checked(ranges, start, @marker.marked()[..done])
+
+    spec before_row = ranges
+    var marks = row.marks
+    while marks != 0 {
+      invariant @fit(ranges, start) and keeps_covered(before_row, ranges)
+      invariant false_marks <= checks <= 1 << 33
+      invariant every place in row.at..row.at + row_size {
+        if row.has(place) {
+          has_bit(marks, place - row.at) or @is_checked(ranges, start, place)
+        }
+      }
+
+      decreases marks
+
+      end = row.at + bits.first_set_bit(marks) + 1
+      marks = bits.clear_first_set_bit(marks)
+      last_codes = codes.le64(row_size + end - 8) else break
+
+      found = @pieces_matching(last_codes)
+      false_marks += Int(found == 0)
+      checks += 1 + found.count_ones()
+      if checks > most_checks { return none }
+      checks += checks_for_section * @check_pieces(found, codes, start, end, edit ranges)
+    }
+  }
+
+  (checks, false_marks)
+}
+
+// Adds a range for each of the pieces that end after `end` symbols of the chunk, if what's around
+// it may match too. Returns the number of sections that it scanned for.
+inline fn Seeds.check_pieces(
+  self,
+  matching: u64,
+  codes: [u8],
+  start: Size,
+  end: Size,
+  edit ranges: List<Range>,
+) -> Size {
+  proved require start + @marker.size <= longest_stream and @fit(ranges, start)
+  proved require codes == @marker.codes() and 1 <= end <= @marker.size
+  proved require @are_matching(matching, codes.load_le64(row_size + end - 8))
+  claim never panics
+  claim terminates
+  claim result <= most_pieces and @fit(ranges, start) and keeps_covered(old ranges, ranges)
+  claim @is_checked(ranges, start, end - 1)
+
+  var found = matching, sections: Size = 0
+  proof zero_has_no_bits()
+  while found != 0 {
+    invariant @fit(ranges, start) and keeps_covered(old ranges, ranges)
+    invariant sections <= bits.first_set_bit(found)
+    invariant every index in @pieces.size..most_pieces { not has_bit(found, index) }
+    invariant every index in 0..@pieces.size {
+      has_bit(found, index) or @is_covered(ranges, start, end - 1, index)
+    }
+
+    decreases found
+
+    index = bits.first_set_bit(found)
+    found = bits.clear_first_set_bit(found)
+    sections += Int(@check_piece(index, codes, start, end, edit ranges))
+  }
+
+  sections
+}
+
+// Returns whether it scanned for the piece's section.
+inline fn Seeds.check_piece(
+  self,
+  index: Size,
+  codes: [u8],
+  start: Size,
+  end: Size,
+  edit ranges: List<Range>,
+) -> Bool {
+  proved require start + @marker.size <= longest_stream and @fit(ranges, start)
+  proved require codes == @marker.codes() and 1 <= end <= @marker.size and index < @pieces.size
+  claim never panics
+  claim terminates
+  claim @fit(ranges, start) and keeps_covered(old ranges, ranges)
+  claim @is_covered(ranges, start, end - 1, index)
+
+  piece = @pieces[index]
+  if not piece.flank.may_match(codes, row_size + end) { return false }
+
+  // Within a range that's to be scanned anyway, this is likely another seed of the same hit.
+  is_new = start + end > (ranges.last()?.to else 0)
+  needs_section = is_new and not @sections.is_empty()
+  if needs_section {
+    nearby = @sections[min(index / pieces_in_section, @sections.size - 1)]
+    if not nearby.may_match(codes, row_size + end - piece.end) { return true }
+  }
+
+  origin = start + end - piece.end
+  range = Range { from: max(origin - @allowance, 0), to: origin + @pattern_size + @allowance }
+  sieve.add_range(edit ranges, range)
+  needs_section
+}
+
 // Returns a bit for each piece that ends as these eight codes do.
 inline fn Seeds.pieces_matching(self, codes: u64) -> u64 {
+  claim never panics
+  claim @are_matching(result, codes)
+
   var found: u64 = 0
+  proof zero_has_no_bits()
   for first in 0..most_pieces by 16 {
+    invariant every index in 0..most_pieces {
+      has_bit(found, index)
+        == (index < min(first, @pieces.size) and codes & @care[index] == @wanted[index])
+    }
+
     if first >= @pieces.size { break }
-    found |= u64(bits.bitmask_x16(k => codes & @care[first + k] == @wanted[first + k])) << first
+    matching = bits.bitmask_x16(k => codes & @care[first + k] == @wanted[first + k])
+    proof next_sixteen(found, matching, first)
+    found |= u64(matching) << first
   }
 
   found
 }
 
 // A flank that hasn't all arrived yet may still match.
-inline fn Flank.may_match(self, codes: [u8], seed_end: Size) -> Bool {
-  word = codes.le64(seed_end + @offset) else return true
+inline fn Flank.may_match(self, codes: [u8], end: Size) -> Bool {
+  word = codes.le64(end + @offset) else return true
   nearest_first = if @offset < 0 { word.swap_bytes() } else { word }
   if @errors == 1 { @gram.is_within_one(nearest_first) } else { @gram.is_within_two(nearest_first) }
 }

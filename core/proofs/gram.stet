@@ -2,7 +2,11 @@
 
 part of gram
 
-pub spec fn has_code(set: CodeSet, code: u8) -> Bool { has_bit(set[code / 64], code % 64) }
+pub spec fn has_code(set: CodeSet, code: u8) -> Bool {
+  opaque
+
+  has_bit(set[code / 64], code % 64)
+}
 
 pub proof fn full_set_has_all() {
   claim every code: u8 { has_code([u64.max_value(); 4], code) }
@@ -15,7 +19,11 @@ spec fn drop(word: u64, bytes: Int) -> u64 {
   if 0 <= bytes < 8 { word >> (8 * bytes) } else { 0 }
 }
 
-pub spec fn byte_at(word: u64, index: Int) -> u8 { u8.wrap(drop(word, index)) }
+pub spec fn byte_at(word: u64, index: Int) -> u8 {
+  opaque
+
+  u8.wrap(drop(word, index))
+}
 
 spec fn Gram.accepts(self, index: Int, code: u8) -> Bool {
   opaque
@@ -206,12 +214,16 @@ proof fn low_byte_matches(wanted: u64, care: u64, codes: u64) {
 // Some rows of the pattern and symbols of the stream, counted forward or backward from a corner.
 pub spec data Side { search: Search, row: Int, at: Int, rows: Int, size: Int, is_backward: Bool }
 
-pub spec fn Side.matches(self, row: Int, column: Int) -> Bool {
-  if @is_backward {
-    @search.matches(@row - 1 - row, @at - 1 - column)
-  } else {
-    @search.matches(@row + row, @at + column)
-  }
+pub spec fn Side.pattern_row(self, row: Int) -> Int {
+  if @is_backward { @row - 1 - row } else { @row + row }
+}
+
+pub spec fn Side.position(self, column: Int) -> Int {
+  if @is_backward { @at - 1 - column } else { @at + column }
+}
+
+spec fn Side.matches(self, row: Int, column: Int) -> Bool {
+  @search.matches(@pattern_row(row), @position(column))
 }
 
 pub spec fn Side.errors_from(self, row: Int, column: Int) -> Int {
