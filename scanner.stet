@@ -24,7 +24,7 @@ pub fn Scanner.new(take pattern: Pattern<T>, max_errors: Size) -> Scanner<T> {
   longest_hit = size + min(max_errors, size)
   column = Column(pattern.masks, max_errors)
   shortcut: Shortcut<T> = if pattern.has_codes() and seeds.is_suited(size, max_errors) {
-    :by_seeds(Planner(size, max_errors))
+    :by_seeds(Planner(size, max_errors, column.search))
   } else if not pattern.has_codes() and pattern.openers(max_errors) is some(openers) {
     :by_openers(openers)
   } else {
@@ -63,7 +63,17 @@ inline fn Scanner.scan(edit self, piece: [T], edit endings: List<Ending>) {
     }
     :by_seeds(planner) => {
       chunk = @pattern.coded(piece) else panic("only a pattern with codes has seeds")
-      planner.plan(@window.end(), chunk, at => @pattern.codes_at(at), @column.search)
+      start = @window.end()
+      if planner.lacks_seeds(start + piece.size) {
+        span = seeds.span(@pattern.symbols.size, @column.allowance)
+        planner.make_seeds(
+          List.filled_by(span, at => @pattern.codes_at(at)),
+          @column.search,
+          proof_only(start),
+        )
+      }
+
+      planner.plan(start, chunk, @column.search)
       if not planner.ranges.is_empty() { @scan_planned(piece, edit endings) }
     }
   }

@@ -18,7 +18,7 @@ pub type Column {
   // Stretches that start before this position aren't counted.
   pub readonly origin: Size,
   pub readonly position: Size,
-  allowance: Size,
+  pub readonly allowance: Size,
   blocks: List<Deltas>,
   // The cell in the last row that's kept.
   bottom: Int,

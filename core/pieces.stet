@@ -257,12 +257,13 @@ pub proof fn hit_has_seed(hit: Occurrence) {
 
 pub proof fn seed_is_inside(hit: Occurrence) {
   require is_seeded(hit)
-  claim 0 <= hit.start() <= seed_end(hit) <= hit.end <= hit.start() + hit.search.longest_hit()
+  claim 0 <= hit.start() < seed_end(hit) <= hit.end <= hit.start() + hit.search.longest_hit()
 
   hit_has_seed(hit)
   hit_is_best(hit.search, hit.end)
   pieces_fit(cuts_for(hit), 0, seed_of(hit) + 1)
-  is_inside(hit, cuts_for(hit).top(seed_of(hit) + 1))
+  pieces_fit(cuts_for(hit), seed_of(hit), seed_of(hit) + 1)
+  part_fits(hit, cuts_for(hit).top(seed_of(hit)), cuts_for(hit).top(seed_of(hit) + 1))
 }
 
 // Rows that fit a stretch with no errors match it symbol for symbol.

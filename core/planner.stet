@@ -1,11 +1,14 @@
 // Decides which ranges of a stream have to be scanned: those around its seeds, or all of it while
 // looking for seeds doesn't pay.
 
+part proofs/planner
+
 import ./gram { CodeSet }
 import ./marker { Coded }
-import ./search { Search }
+import ./pieces { seed_end }
+import ./search { Occurrence, Search }
 import ./seeds { Seeds }
-import ./sieve { Range }
+import ./sieve { Range, are_apart, covers }
 
 // Making the seeds' tables takes about as long as scanning this many symbols for each piece.
 const symbols_for_tables = 384
@@ -29,42 +32,88 @@ pub type Planner {
   // Seeds aren't looked for in a chunk that ends before this position.
   resume_at: Size,
   credit: Int = most_credit,
-  since: ProofOnly<Size> = proof_only(0),
+  // The seeds have been looked for in all of the stream from this position on.
+  pub readonly since: ProofOnly<Size> = proof_only(0),
 }
+  claim @credit <= most_credit
 
-pub fn Planner.new(pattern_size: Size, allowance: Size) -> Planner {
+pub fn Planner.new(pattern_size: Size, allowance: Size, search: ProofOnly<Search>) -> Planner {
   require seeds.is_suited(pattern_size, allowance)
+  proved require pattern_size == search.masks.size <= 1 << 48 and allowance == search.allowance
+  claim never panics
+  claim result.is_at(search, 0) and result.sets().size == 0
+  claim every hit: Occurrence {
+    if hit.is_after(search, 0) { not result.is_due(hit, 0) }
+  }
 
+  proof seeds_are_inside(search, 0)
   Planner { pattern_size, allowance, resume_at: symbols_for_tables * (allowance + 2) }
 }
 
-// Sets `ranges` for the next chunk, so that they cover every hit that ends in it. The chunk
-// begins at position `start`.
-pub inline fn Planner.plan(
+// Whether to call `make_seeds` before planning for the chunk that ends at this position.
+pub fn Planner.lacks_seeds(self, end: Size) -> Bool { end >= @resume_at and @seeds is none }
+
+// `sets` has the codes that each position in the seeds' span accepts.
+pub fn Planner.make_seeds(
   edit self,
-  start: Size,
-  chunk: Coded,
-  codes_at: fn(Size) -> CodeSet,
+  sets: [CodeSet],
   search: ProofOnly<Search>,
+  position: ProofOnly<Size>,
 ) {
+  proved require @is_at(search, position) and @seeds is none
+  proved require sets.size == seeds.span(@pattern_size, @allowance)
+  claim never panics
+  claim terminates
+  claim @is_at(search, position) and @sets() == sets and @since == old @since
+
+  @seeds = Box.of(Seeds(@pattern_size, @allowance, sets))
+}
+
+fn Planner.unfinished_to(self) -> Size { @ranges.last()?.to else 0 }
+
+// Sets `ranges` for the next chunk, so that they cover every hit that ends in it. The chunk begins
+// at position `start`.
+pub inline fn Planner.plan(edit self, start: Size, chunk: Coded, search: ProofOnly<Search>) {
+  proved require @is_at(search, start) and start + chunk.size() == search.stream.size
+  proved require every at in 0..chunk.size() {
+    seeds.stands_for(chunk.code_at(at), search.stream[start + at], search.masks, @sets())
+  }
+
+  claim never panics
+  claim terminates
+  claim @is_at(search, search.stream.size) and @sets() == (old self).sets()
+  claim seeds.are_around(@ranges, start, search.stream.size, search.longest_hit())
+
+  // A hit that was due already is only covered from the start of the chunk.
+  claim every hit: Occurrence {
+    if hit.is_after(search, start) {
+      if @is_due(hit, search.stream.size) {
+        covers(@ranges, if (old self).is_due(hit, start) { start } else { hit.start() }, hit.end)
+      } else {
+        hit.end > search.stream.size
+      }
+    }
+  }
+
+  proof seeds_are_inside(search, start)
   size = chunk.size()
-  unfinished_to = @ranges.last()?.to else 0
+  unfinished_to = @unfinished_to()
   @ranges.clear()
   if unfinished_to > start { @ranges.push(Range { from: start, to: unfinished_to }) }
+  prove every hit: Occurrence {
+    if hit.is_after(search, start) and (old self).is_due(hit, start) {
+      covers(@ranges, start, hit.end)
+    }
+  }
 
   end = start + size
-  if end >= @resume_at {
-    if @seeds is none {
-      sets = List.filled_by(seeds.span(@pattern_size, @allowance), at => codes_at(at))
-      @seeds = Box.of(Seeds(@pattern_size, @allowance, sets))
-    }
-
-    edit finder = @seeds else panic("the seeds were just made")
+  if end >= @resume_at and edit @seeds is some(finder) {
     @credit = min(@credit + size * sieve.cost_of_symbol(@allowance, size), most_credit)
     if finder.find(start, chunk, @credit / cost_of_check, edit @ranges, search, @since)
         is some(checks) {
-      covered = @ranges.sum(range => min(range.to, end) - range.from)
-      @credit -= checks * cost_of_check + covered * cost_of_scanning
+      cost = checks * cost_of_check + length_before(@ranges, end) * cost_of_scanning
+      @credit = @credit.saturating_sub(cost)
+      proof last_reaches_furthest(@ranges)
       return
     }
 
@@ -74,4 +123,21 @@ pub inline fn Planner.plan(
   // This range runs on past the chunk, to cover the hits whose seeds will have been missed.
   longest_hit = @pattern_size + @allowance
   sieve.add_range(edit @ranges, Range { from: max(start - longest_hit, 0), to: end + longest_hit })
+  @since = proof_only(end)
+  proof last_reaches_furthest(@ranges)
+}
+
+// The number of positions before `end` that the ranges have.
+fn length_before(ranges: [Range], end: Size) -> Size {
+  proved require are_apart(ranges) and every range in ranges { range.from <= end }
+  claim never panics
+
+  var length: Size = 0
+  for done, range in ranges {
+    invariant length <= if done == 0 { 0 } else { ranges[done - 1].to }
+
+    length += min(range.to, end) - range.from
+  }
+
+  length
 }
