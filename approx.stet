@@ -5,17 +5,18 @@
 
 pub module
 
-part pattern, scanner, openers, window, hit, finder
-part proofs/openers
+part pattern, scanner, sweep, openers, window, hit, finder
+part proofs/openers, proofs/sweep
 
 import ./core/alignment { Alignment }
 import ./core/column { Column }
 import ./core/gram { CodeSet, has_code }
 import ./core/marker { Coded }
 import ./core/masks { Class, Masks }
-import ./core/planner { Planner }
+import ./core/planner { Planner, plan_is_done, plan_is_enough, range_is_enough, still_planned }
 import ./core/search { Occurrence, Search, fresh_starts, join_endings, no_hit_before }
 import ./core/search { origin_loses_nothing, starts_from_later, starts_from_zero }
+import ./core/search { endings_stay, longest_stream }
 import ./core/seeds
 import ./core/tidy { Tidier }
 

@@ -5,9 +5,9 @@ test "a finder's memory doesn't grow with the stream" {
   var finder = Finder(pattern, 2, each(Overlaps.all))
   for _ in 0..200 {
     _ = finder.push(chunk.bytes)
-    expect finder.scanner.window.symbols.size <= 60
+    expect finder.sweep.window.symbols.size <= 60
     if finder.tidier?.oldest() is some(oldest) {
-      expect finder.scanner.window.end() - oldest.end <= 24
+      expect finder.sweep.window.end() - oldest.end <= 24
     }
   }
 }
@@ -15,7 +15,7 @@ test "a finder's memory doesn't grow with the stream" {
 test "a finder only copies the words of a sentence that may be part of a hit" {
   var finder = Finder(Pattern<Text>.of(["please", "mind", "the", "gap", "now"]), 1)
   _ = finder.push(["please", "do", "not", "mind", "me", "or", "the", "gap"])
-  expect finder.scanner.window.symbols.is_empty()
+  expect finder.sweep.window.symbols.is_empty()
   _ = finder.push(["but", "do", "please", "er"])
-  expect finder.scanner.window.symbols == ["please", "er"]
+  expect finder.sweep.window.symbols == ["please", "er"]
 }

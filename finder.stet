@@ -11,52 +11,58 @@ pub type Overlaps =
 
 // Finds hits, with their starts and edits, in a stream that comes in chunks.
 pub type Finder<T: Key + Copy + Owned> {
-  scanner: Scanner<T>,
+  sweep: Sweep<T>,
   // This is none if all hits are kept.
   tidier: Tidier?,
 }
+  claim @sweep.is_ready()
 
 pub fn Finder.new(
   take pattern: Pattern<T>,
   max_errors: Size,
   overlaps: Overlaps = :tidy,
 ) -> Finder<T> {
-  claim result.stream().size == 0 and identical(result.scanner.pattern, old pattern)
+  claim result.stream().size == 0 and identical(result.sweep.pattern, old pattern)
 
-  scanner = Scanner(pattern, max_errors)
+  sweep = Sweep(pattern, max_errors)
   tidier = match overlaps {
-    :tidy => some(Tidier(scanner.pattern.symbols.size, scanner.longest_hit))
+    :tidy => some(Tidier(sweep.pattern.symbols.size, sweep.longest_hit))
     :keep_all => none
   }
 
-  Finder { scanner, tidier }
+  Finder { sweep, tidier }
 }
 
 // Searches the next chunk of the stream, and returns the hits that are now certain, in order. A hit
 // is held back while a better one might still displace it, so call `finish` after the last chunk.
 pub fn Finder.push(edit self, chunk: [T]) -> List<Hit<T>> {
-  claim @stream() == (old self).stream() + chunk
-    and identical(@scanner.pattern, old @scanner.pattern)
-  claim every hit in result { hit.is_true_of(@scanner.pattern, @stream()) }
+  claim @stream() == (old self).stream() + chunk and identical(@sweep.pattern, old @sweep.pattern)
+  claim every hit in result { hit.is_true_of(@sweep.pattern, @stream()) }
 
-  var hits = List<Hit<T>>()
-  for from in 0..chunk.size by piece_size {
+  @sweep.check_room_for(chunk)
+  var hits = List<Hit<T>>(), from: Size = 0
+  while from < chunk.size {
+    invariant from <= chunk.size and @sweep.is_ready() and @sweep.is_like(old @sweep)
+    invariant @sweep.window.stream() == (old self).stream() + chunk[..from]
+    invariant every hit in hits { hit.is_true_of(@sweep.pattern, @sweep.window.stream()) }
+
     piece = chunk[from..].first_items(piece_size)
     var endings = List<Ending>()
-    @scanner.scan(piece, edit endings)
-    end = @scanner.window.end() + piece.size
-    var needed = @scanner.earliest_start(end)
+    @sweep.scan(piece, edit endings)
+    end = @sweep.window.end() + piece.size
+    var needed = @sweep.earliest_start(end)
     if not endings.is_empty() or @tidier?.oldest() is not none {
-      Scanner { pattern, window, .. } = @scanner
+      Sweep { pattern, window, .. } = @sweep
       if edit @tidier is some(tidier) {
         endings = tidier.push(endings, end, ending => window.start_of(piece, pattern, ending))
-        if tidier.oldest() is some(oldest) { needed = oldest.end - @scanner.longest_hit }
+        if tidier.oldest() is some(oldest) { needed = min(needed, oldest.end - @sweep.longest_hit) }
       }
 
       window.add_hits(piece, pattern, endings, edit hits)
     }
 
-    @scanner.window.advance(piece, needed)
+    @sweep.window.advance(piece, needed)
+    from += piece.size
   }
 
   hits
@@ -64,15 +70,15 @@ pub fn Finder.push(edit self, chunk: [T]) -> List<Hit<T>> {
 
 // Ends the stream, and returns the hits that were held back.
 pub fn Finder.finish(take self) -> List<Hit<T>> {
-  claim every hit in result { hit.is_true_of(old @scanner.pattern, (old self).stream()) }
+  claim every hit in result { hit.is_true_of(old @sweep.pattern, (old self).stream()) }
 
   tidier = @tidier else return []
-  endings = tidier.finish(ending => @scanner.window.start_of([], @scanner.pattern, ending))
-  endings.map(ending => @scanner.window.hit([], @scanner.pattern, ending))
+  endings = tidier.finish(ending => @sweep.window.start_of([], @sweep.pattern, ending))
+  endings.map(ending => @sweep.window.hit([], @sweep.pattern, ending))
 }
 
 // All the symbols that have been pushed.
-pub spec fn Finder.stream(self) -> [T] { @scanner.window.stream() }
+pub spec fn Finder.stream(self) -> [T] { @sweep.window.stream() }
 
 // Returns the hits in a sequence that's all in memory.
 pub fn Pattern.find_in(

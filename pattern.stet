@@ -45,6 +45,10 @@ spec fn Pattern.class_in_map(self, symbol: T) -> Class {
   @classes.get(symbol) else masks.unmentioned
 }
 
+spec fn Pattern.classes_in_map(self, symbols: [T]) -> [Class] {
+  symbols.map(symbol => @class_in_map(symbol))
+}
+
 // Whether a search is for this pattern, and has these symbols from a position on.
 spec fn Pattern.spells(self, search: Search, position: Int, symbols: [T]) -> Bool {
   identical(search.masks, @masks)
@@ -198,6 +202,9 @@ fn Pattern.class_of(self, symbol: T) -> Class {
 }
 
 fn Pattern.classes_of(self, symbols: [T]) -> List<Class> {
+  claim never panics
+  claim result == @classes_in_map(symbols)
+
   symbols.map(symbol => @class_of(symbol))
 }
 

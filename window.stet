@@ -7,7 +7,7 @@ type Window<T: Key + Copy + Owned> {
   symbols: List<T> = [],
   history: ProofOnly<List<Seen<T>>> = proof_only([]),
 }
-  claim @start <= @history.size and @symbols == @stream()[@start..]
+  claim @start <= @history.size <= longest_stream and @symbols == @stream()[@start..]
 
 // A Text that's directly in a proof's list could be of any size. In a record, it's one that code
 // holds.
@@ -19,7 +19,10 @@ fn Window.end(self) -> Size { @start + @symbols.size }
 
 // Moves past a chunk. It may let go of the symbols before position `needed`.
 inline fn Window.advance(edit self, chunk: [T], needed: Int) {
+  proved require -(1 << 62) <= needed <= @history.size + chunk.size <= longest_stream
+  claim never panics
   claim @stream() == (old self).stream() + chunk
+  claim @start <= max(old @start, needed) and @symbols.size <= 2 * (@history.size - needed)
 
   skipped = needed - @end()
   if skipped >= 0 {
@@ -54,11 +57,18 @@ fn Window.read<T: Key + Copy + Owned, R: Owned>(
   use(@symbols[from - @start..] + chunk[..to - end])
 }
 
+fn Window.classes(self, chunk: [T], pattern: Pattern<T>, from: Size, to: Size) -> List<Class> {
+  require @start <= from <= to <= @start + @symbols.size + chunk.size
+  claim never panics
+  claim result == pattern.classes_in_map(@stream() + chunk)[from..to]
+
+  @read(chunk, from, to, symbols => pattern.classes_of(symbols))
+}
+
 fn Window.align(self, chunk: [T], pattern: Pattern<T>, ending: Ending) -> Alignment {
   if ending.errors == 0 { return Alignment.exact(pattern.masks) }
   from = max(ending.end - pattern.symbols.size - ending.errors, @start)
-  classes = @read(chunk, from, ending.end, symbols => pattern.classes_of(symbols))
-  Alignment(pattern.masks, classes, ending.errors)
+  Alignment(pattern.masks, @classes(chunk, pattern, from, ending.end), ending.errors)
 }
 
 fn Window.start_of(self, chunk: [T], pattern: Pattern<T>, ending: Ending) -> Size {

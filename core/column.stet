@@ -7,6 +7,7 @@ import ./block { agrees, agrees_at, are_alike, constant_slopes, first_agrees, he
 import ./block { height_in_block, same_height }
 import ./masks { Class, Masks, block_size }
 import ./search { Ending, Search, cell_stays, join_endings, later_origin, no_endings }
+import ./search { split_endings }
 import ./sieve { Place, Range }
 
 // The table's latest column. Every call has to be given the masks that it was made with.
@@ -98,6 +99,31 @@ pub fn Column.scan(edit self, masks: Masks, classes: [Class], edit endings: List
   proof gap_is_cleared(place, ranges, ranges.size, classes.size)
   @scan_quiet(masks, classes[at..], edit endings)
   proof join_endings(@search, @origin, start, start + at, @position)
+}
+
+// The same for a column that may have gone back. The endings up to `reported` aren't added again.
+pub fn Column.scan_again(
+  edit self,
+  masks: Masks,
+  classes: [Class],
+  reported: Size,
+  edit endings: List<Ending>,
+) {
+  proved require @is_valid(masks) and @search.has_at(@position, classes)
+  proved require reported <= @position + classes.size
+  claim never panics
+  claim terminates
+  claim @is_past(old self, classes.size)
+  claim endings == old endings + @endings_since(max(old @position, reported))
+
+  (from, known) = (@position, endings.size)
+  @scan(masks, classes, edit endings)
+  if from >= reported { return }
+  proof split_endings(@search, @origin, from, reported, @position)
+  prove endings[known..] == @endings_since(from)
+  repeated = endings[known..].partition_point(ending => ending.end <= reported)
+  prove repeated == @search.endings(@origin, from, reported).size
+  endings.remove_range(known, known + repeated)
 }
 
 // Moves past symbols that the sieve has cleared. A long hit that began earlier may still end among

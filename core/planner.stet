@@ -1,12 +1,13 @@
 // Decides which ranges of a stream have to be scanned: those around its seeds, or all of it while
 // looking for seeds doesn't pay.
 
-part proofs/planner
+part proofs/planner, proofs/following
 
+import ./column { Column }
 import ./gram { CodeSet }
 import ./marker { Coded }
 import ./pieces { seed_end }
-import ./search { Occurrence, Search }
+import ./search { Occurrence, Search, join_endings, no_endings, same_endings, starts_from_zero }
 import ./seeds { Seeds }
 import ./sieve { Range, are_apart, covers }
 
@@ -53,7 +54,10 @@ pub fn Planner.new(pattern_size: Size, allowance: Size, search: ProofOnly<Search
 // Whether to call `make_seeds` before planning for the chunk that ends at this position.
 pub fn Planner.lacks_seeds(self, end: Size) -> Bool { end >= @resume_at and @seeds is none }
 
-// `sets` has the codes that each position in the seeds' span accepts.
+// The number of the pattern's first positions that seeds are taken from.
+pub fn Planner.span(self) -> Size { seeds.span(@pattern_size, @allowance) }
+
+// `sets` has the codes that each of those positions accepts.
 pub fn Planner.make_seeds(
   edit self,
   sets: [CodeSet],
@@ -61,7 +65,7 @@ pub fn Planner.make_seeds(
   position: ProofOnly<Size>,
 ) {
   proved require @is_at(search, position) and @seeds is none
-  proved require sets.size == seeds.span(@pattern_size, @allowance)
+  proved require sets.size == @span()
   claim never panics
   claim terminates
   claim @is_at(search, position) and @sets() == sets and @since == old @since
@@ -81,19 +85,7 @@ pub inline fn Planner.plan(edit self, start: Size, chunk: Coded, search: ProofOn
 
   claim never panics
   claim terminates
-  claim @is_at(search, search.stream.size) and @sets() == (old self).sets()
-  claim seeds.are_around(@ranges, start, search.stream.size, search.longest_hit())
-
-  // A hit that was due already is only covered from the start of the chunk.
-  claim every hit: Occurrence {
-    if hit.is_after(search, start) {
-      if @is_due(hit, search.stream.size) {
-        covers(@ranges, if (old self).is_due(hit, start) { start } else { hit.start() }, hit.end)
-      } else {
-        hit.end > search.stream.size
-      }
-    }
-  }
+  claim @follows(old self, search, start) and @sets() == (old self).sets()
 
   proof seeds_are_inside(search, start)
   size = chunk.size()

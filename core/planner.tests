@@ -9,7 +9,7 @@ fn unread() -> ProofOnly<Search> {
 // to 12.
 fn plan(edit planner: Planner, start: Size, chunk: [u8]) -> List<(Int, Int)> {
   if planner.lacks_seeds(start + chunk.size) {
-    span = seeds.span(planner.pattern_size, planner.allowance)
+    span = planner.span()
     planner.make_seeds(
       List.filled_by(span, at => [u64(2) << at, 0, 0, 0]),
       unread(),

@@ -21,6 +21,11 @@ pub spec fn Column.is_past(self, earlier: Column, count: Int) -> Bool {
     and @is_valid(@search.masks)
 }
 
+// The column is at the end of the stream, and its origin is before any hit that's still to end.
+pub spec fn Column.is_up_to_date(self) -> Bool {
+  @position == @search.stream.size and @search.starts_from(@origin, @position)
+}
+
 // The endings from an earlier position up to this one.
 pub spec fn Column.endings_since(self, from: Int) -> [Ending] {
   @search.endings(@origin, from, @position)

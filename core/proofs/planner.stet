@@ -29,13 +29,21 @@ pub spec fn Planner.is_at(self, search: Search, position: Int) -> Bool {
     }
 }
 
-pub proof fn still_at(planner: Planner, search: Search, longer: Search, position: Int) {
-  require planner.is_at(search, position), longer.extends(search)
-  claim planner.is_at(longer, position)
-
-  prove every hit: Occurrence {
-    if hit.is_after(longer, position) { hit.is_after(search, position) }
-  }
+// Whether this is an earlier planner, once it has planned for the rest of the stream from `start`.
+// A hit that was due already is only covered from there.
+pub spec fn Planner.follows(self, earlier: Planner, search: Search, start: Int) -> Bool {
+  end = search.stream.size
+  @is_at(search, end)
+    and seeds.are_around(@ranges, start, end, search.longest_hit())
+    and every hit: Occurrence {
+      if hit.is_after(search, start) {
+        if @is_due(hit, end) {
+          covers(@ranges, if earlier.is_due(hit, start) { start } else { hit.start() }, hit.end)
+        } else {
+          hit.end > end
+        }
+      }
+    }
 }
 
 proof fn seeds_are_inside(search: Search, position: Int) {

@@ -240,6 +240,20 @@ pub proof fn endings_are_all(search: Search, origin: Int, from: Int, to: Int) {
   if to > from { endings_are_all(search, origin, from, to - 1) }
 }
 
+pub proof fn split_endings(search: Search, origin: Int, from: Int, middle: Int, to: Int) {
+  spec endings = search.endings(origin, from, to)
+  spec count = search.endings(origin, from, middle).size
+
+  require 0 <= from <= middle <= to <= search.stream.size
+
+  claim count <= endings.size and endings[count..] == search.endings(origin, middle, to)
+  claim every index, ending in endings { (ending.end <= middle) == (index < count) }
+
+  join_endings(search, origin, from, middle, to)
+  endings_are_all(search, origin, from, middle)
+  endings_are_all(search, origin, middle, to)
+}
+
 pub spec fn are_in_order(endings: [Ending]) -> Bool {
   every later in 0..endings.size {
     every index in 0..later { endings[index].end < endings[later].end }
