@@ -8,7 +8,7 @@ pub module
 part pattern, scanner, sweep, openers, window, hit, finder
 part proofs/openers, proofs/sweep
 
-import ./core/alignment { Alignment }
+import ./core/alignment { Alignment, Target, hit_is_too_large }
 import ./core/column { Column }
 import ./core/gram { CodeSet, has_code }
 import ./core/marker { Coded }
@@ -16,7 +16,7 @@ import ./core/masks { Class, Masks }
 import ./core/planner { Planner, plan_is_done, plan_is_enough, range_is_enough, still_planned }
 import ./core/search { Occurrence, Search, fresh_starts, join_endings, no_hit_before }
 import ./core/search { origin_loses_nothing, starts_from_later, starts_from_zero }
-import ./core/search { endings_stay, longest_stream }
+import ./core/search { endings_stay, hit_is_best, longest_stream, peel_front, shorter_is_no_worse }
 import ./core/seeds
 import ./core/tidy { Tidier }
 

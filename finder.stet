@@ -52,13 +52,17 @@ pub fn Finder.push(edit self, chunk: [T]) -> List<Hit<T>> {
     end = @sweep.window.end() + piece.size
     var needed = @sweep.earliest_start(end)
     if not endings.is_empty() or @tidier?.oldest() is not none {
-      Sweep { pattern, window, .. } = @sweep
+      Sweep { pattern, column, window, .. } = @sweep
       if edit @tidier is some(tidier) {
-        endings = tidier.push(endings, end, ending => window.start_of(piece, pattern, ending))
+        endings = tidier.push(
+          endings,
+          end,
+          ending => window.start_of(piece, pattern, ending, column.search),
+        )
         if tidier.oldest() is some(oldest) { needed = min(needed, oldest.end - @sweep.longest_hit) }
       }
 
-      window.add_hits(piece, pattern, endings, edit hits)
+      window.add_hits(piece, pattern, endings, edit hits, column.search)
     }
 
     @sweep.window.advance(piece, needed)
@@ -73,8 +77,10 @@ pub fn Finder.finish(take self) -> List<Hit<T>> {
   claim every hit in result { hit.is_true_of(old @sweep.pattern, (old self).stream()) }
 
   tidier = @tidier else return []
-  endings = tidier.finish(ending => @sweep.window.start_of([], @sweep.pattern, ending))
-  endings.map(ending => @sweep.window.hit([], @sweep.pattern, ending))
+  endings = tidier.finish(
+    ending => @sweep.window.start_of([], @sweep.pattern, ending, @sweep.column.search)
+  )
+  endings.map(ending => @sweep.window.hit([], @sweep.pattern, ending, @sweep.column.search))
 }
 
 // All the symbols that have been pushed.

@@ -46,14 +46,27 @@ pub fn Hit.show_by(self, name: fn(T) -> Text, separator: Str = "") -> Text {
 // Walks along the pattern and the stretch together. Keeping a symbol that's accepted is never worse
 // than anything else, so the alignment is only asked about mismatches.
 fn Pattern.edits_into(self, stretch: [T], alignment: Alignment) -> List<Edit<T>> {
-  claim @turns_into(result, stretch)
+  spec target = alignment.target
+  proved require alignment.is_of(target.search, target.end) and stretch.size == alignment.length
+  proved require @spells(target.search, target.end - stretch.size, stretch)
+  claim never panics
+  claim terminates
+  claim @turns_into(result, stretch) and errors_in(result) == alignment.errors
 
   var edits = List<Edit<T>>(), position: Size = 0, at: Size = 0, errors_left: Int = alignment.errors
   edits.reserve_exact(@symbols.size + alignment.errors)
   while position < @symbols.size or at < stretch.size {
     invariant found_by(edits) == stretch[..at]
     invariant on_positions(edits).size == position and @fits(on_positions(edits))
+    invariant errors_left == alignment.target.cell(@symbols.size - position, stretch.size - at)
+    invariant errors_in(edits) + errors_left == alignment.errors
     decreases @symbols.size - position + stretch.size - at
+
+    proof if position < @symbols.size and at < stretch.size {
+      Target { search, end } = alignment.target
+      peel_front(search, position, end - stretch.size + at, @symbols.size, end)
+      shorter_is_no_worse(search, position, end - stretch.size + at, @symbols.size, end)
+    }
 
     step: Edit<T> = if position == @symbols.size {
       :insert(stretch[at])
@@ -78,9 +91,18 @@ fn Pattern.edits_into(self, stretch: [T], alignment: Alignment) -> List<Edit<T>>
   edits
 }
 
-// The hit lies within the stream, and its edits turn the pattern into just that stretch of it.
+// The hit's end is within the allowance, no stretch with that end takes fewer errors, and no
+// shorter one takes as few.
+spec fn Hit.is_best_in(self, search: Search) -> Bool {
+  search.ends_at(@end) and @errors == search.errors_at(@end) and @start == search.start_of(@end)
+}
+
+// The hit lies within the stream, its edits turn the pattern into just that stretch of it, and as
+// many of them are errors as it says.
 pub spec fn Hit.is_true_of<T: Key + Copy + Owned>(self, pattern: Pattern<T>, stream: [T]) -> Bool {
-  @start <= @end <= stream.size and pattern.turns_into(@edits, stream[@start..@end])
+  @start <= @end <= stream.size
+    and pattern.turns_into(@edits, stream[@start..@end])
+    and errors_in(@edits) == @errors
 }
 
 // What it means for edits to turn the pattern into a stretch: they deal with each of its positions
@@ -100,6 +122,10 @@ spec fn Pattern.fits(self, steps: [Edit<T>]) -> Bool {
       :insert(_) => false
     }
   }
+}
+
+spec fn errors_in<T: Copy + Owned>(edits: [Edit<T>]) -> Int {
+  edits.count(step => step is not :keep(_))
 }
 
 spec fn on_positions<T: Copy + Owned>(edits: [Edit<T>]) -> [Edit<T>] {

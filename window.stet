@@ -65,14 +65,49 @@ fn Window.classes(self, chunk: [T], pattern: Pattern<T>, from: Size, to: Size) -
   @read(chunk, from, to, symbols => pattern.classes_of(symbols))
 }
 
-fn Window.align(self, chunk: [T], pattern: Pattern<T>, ending: Ending) -> Alignment {
-  if ending.errors == 0 { return Alignment.exact(pattern.masks) }
-  from = max(ending.end - pattern.symbols.size - ending.errors, @start)
-  Alignment(pattern.masks, @classes(chunk, pattern, from, ending.end), ending.errors)
+// Whether a search is for the stream up to the end of the chunk.
+spec fn Window.is_part_of(self, search: Search, chunk: [T], pattern: Pattern<T>) -> Bool {
+  identical(search.masks, pattern.masks)
+    and search.stream == pattern.classes_in_map(@stream() + chunk)
 }
 
-fn Window.start_of(self, chunk: [T], pattern: Pattern<T>, ending: Ending) -> Size {
-  ending.end - @align(chunk, pattern, ending).length
+// Whether this is one of the search's endings, and none of its hit has been let go.
+spec fn Window.has_hit(self, search: Search, ending: Ending) -> Bool {
+  search.has_ending(ending) and @start <= search.start_of(ending.end)
+}
+
+fn Window.align(
+  self,
+  chunk: [T],
+  pattern: Pattern<T>,
+  ending: Ending,
+  search: ProofOnly<Search>,
+) -> Alignment {
+  proved require @is_part_of(search, chunk, pattern) and @has_hit(search, ending)
+  claim never panics except [hit_is_too_large]
+  claim terminates
+  claim result.is_of(search, ending.end)
+
+  proof hit_is_best(search, ending.end)
+  spec target = Target { search, end: ending.end }
+  if ending.errors == 0 { return Alignment.exact(pattern.masks, proof_only(target)) }
+  from = max(ending.end - pattern.symbols.size - ending.errors, @start)
+  Alignment(
+    pattern.masks,
+    @classes(chunk, pattern, from, ending.end),
+    ending.errors,
+    proof_only(target),
+  )
+}
+
+fn Window.start_of(
+  self,
+  chunk: [T],
+  pattern: Pattern<T>,
+  ending: Ending,
+  search: ProofOnly<Search>,
+) -> Size {
+  ending.end - @align(chunk, pattern, ending, search).length
 }
 
 fn Window.add_hits(
@@ -81,18 +116,26 @@ fn Window.add_hits(
   pattern: Pattern<T>,
   endings: [Ending],
   edit hits: List<Hit<T>>,
+  search: ProofOnly<Search>,
 ) {
-  claim if every hit in old hits { hit.is_true_of(pattern, @stream()) } {
-    every hit in hits { hit.is_true_of(pattern, @stream() + chunk) }
-  }
-
-  for ending in endings { hits.push(@hit(chunk, pattern, ending)) }
+  for ending in endings { hits.push(@hit(chunk, pattern, ending, search)) }
 }
 
-fn Window.hit(self, chunk: [T], pattern: Pattern<T>, ending: Ending) -> Hit<T> {
+fn Window.hit(
+  self,
+  chunk: [T],
+  pattern: Pattern<T>,
+  ending: Ending,
+  search: ProofOnly<Search>,
+) -> Hit<T> {
+  proved require @is_part_of(search, chunk, pattern) and @has_hit(search, ending)
+  claim never panics except [hit_is_too_large]
+  claim terminates
   claim result.is_true_of(pattern, @stream() + chunk)
+  claim result.end == ending.end and result.is_best_in(search)
 
-  alignment = @align(chunk, pattern, ending)
+  proof hit_is_best(search, ending.end)
+  alignment = @align(chunk, pattern, ending, search)
   start = ending.end - alignment.length
   edits = @read(chunk, start, ending.end, stretch => pattern.edits_into(stretch, alignment))
   Hit { start, end: ending.end, errors: ending.errors, edits }

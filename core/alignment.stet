@@ -5,8 +5,11 @@
 // the difference of i and j, so only a band of blocks along the diagonal is worked out. A cell
 // that's over the hit's errors may then be too high, but the rest are exact.
 
-import ./block { Deltas, rising }
+part proofs/alignment
+
+import ./block { Deltas, are_alike, are_valid, height, height_in_block, rising }
 import ./masks { Class, Masks, block_size }
+import ./search { Search, hit_is_best, peel_front }
 
 pub type Repair = substitute | insert | delete
 
@@ -20,62 +23,213 @@ pub type Alignment {
   blocks: List<Deltas> = [],
   // Each time that the band has moved down, the sum of the differences in the rows above it.
   passed: List<Int> = [],
+  pub readonly target: ProofOnly<Target>,
 }
 
 // A hit with no errors has the pattern's length, and nothing to repair.
-pub fn Alignment.exact(masks: Masks) -> Alignment { Alignment { errors: 0, length: masks.size } }
+pub fn Alignment.exact(masks: Masks, target: ProofOnly<Target>) -> Alignment {
+  proved require identical(target.search.masks, masks) and masks.size <= 1 << 48
+  proved require target.end >= 1 and target.errors() == 0
+  claim result.is_of(target.search, target.end)
+
+  proof hit_is_best(target.search, target.end)
+  Alignment { errors: 0, length: masks.size, target }
+}
 
 // Finds the shortest stretch at the end of `before` that the pattern fits with this many errors,
 // which have to be the fewest that any such stretch takes.
-pub simd fn Alignment.new(masks: Masks, before: [Class], errors: Size) -> Alignment {
+pub simd fn Alignment.new(
+  masks: Masks,
+  before: [Class],
+  errors: Size,
+  target: ProofOnly<Target>,
+) -> Alignment {
+  proved require identical(target.search.masks, masks) and masks.size <= 1 << 48
+  proved require target.end >= 1 and errors == target.errors()
+  proved require target.search.has_at(target.end - before.size, before)
+  proved require target.end - before.size <= target.search.start_of(target.end)
+  claim never panics except [hit_is_too_large]
+  claim terminates
+  claim result.is_of(target.search, target.end)
+
+  spec length = target.end - target.search.start_of(target.end)
   band_size = min(2 * errors / block_size + 2, masks.block_count)
-  blocks = List.filled((before.size + 1) * band_size, rising)
-  var alignment = Alignment { errors, length: 0, band_size, blocks }
+  count = (before.size + 1).checked_mul(band_size) else hit_is_too_large()
+  if count > 1 << 48 { hit_is_too_large() }
+  blocks = List.filled(count, rising)
+  proof {
+    hit_is_best(target.search, target.end)
+    offsets_rise(band_size, 0, before.size)
+    offsets_rise(band_size, before.size + 1, before.size + 1)
+    first_column(target, blocks)
+  }
+
+  var alignment = Alignment { errors, length: 0, band_size, blocks, target }
 
   // No stretch that's shorter than this can fit.
   shortest = masks.size - errors
   if band_size == 1 and shortest > 1 {
-    alignment.start_one_block(masks, before.last_items(shortest - 1))
+    alignment.start_one_block(masks, before.last_items(shortest - 1), proof_only(before.size))
   }
 
-  for class in reverse before[..before.size - alignment.length] {
-    alignment.add_column(masks.backward_of_class(class))
+  for at, class in reverse before[..before.size - alignment.length] {
+    invariant identical(alignment.target, target) and alignment.has_columns(before.size)
+    invariant alignment.length == before.size - at and alignment.length < length
+
+    alignment.add_column(masks.backward_of_class(class), proof_only(before.size))
+    proof offsets_rise(band_size, alignment.length, before.size)
     if alignment.is_within(masks.size, alignment.length, errors) { return alignment }
   }
 
   panic("the scan reported an ending that no stretch has")
 }
 
+// No machine has the memory for such a band, so this only takes the place of running out.
+pub fn hit_is_too_large() -> never { panic("working out this hit would take over 2^48 blocks") }
+
 // Adds the first columns for a pattern of one block, which can stay in registers.
-inline fn Alignment.start_one_block(edit self, masks: Masks, classes: [Class]) {
+inline fn Alignment.start_one_block(
+  edit self,
+  masks: Masks,
+  classes: [Class],
+  room: ProofOnly<Size>,
+) {
+  proved require identical(@target.search.masks, masks) and masks.block_count == 1
+  proved require @has_columns(room)
+    and @length == 0
+    and @blocks[0] == rising
+    and classes.size <= room
+  proved require @target.search.has_at(@target.end - classes.size, classes)
+  claim never panics
+  claim identical(@target, old @target) and @has_columns(room) and @length == classes.size
+
+  proof offsets_rise(1, room + 1, room + 1)
   var vertical = rising
-  for column in 1..=classes.size {
-    _ = block.advance(edit vertical, masks.backward_word(classes[classes.size - column]), rising)
-    @blocks[column] = vertical
+  for done in 0..classes.size {
+    invariant @blocks.size == old @blocks.size and @blocks[done] == vertical
+    invariant every column in 0..=done { @target.has_column(@blocks, @passed, column) }
+
+    spec (blocks, before) = (@blocks, vertical)
+    word = masks.backward_word(classes[classes.size - 1 - done])
+    _horizontal = block.advance(edit vertical, word, rising)
+    @blocks[done + 1] = vertical
+    proof {
+      block.constant_slopes()
+      offsets_rise(1, done, done)
+      column_at(@target, blocks, @passed, done)
+      prove band_in(blocks, 1, done) == [before] and band_in(@blocks, 1, done + 1) == [vertical]
+      band_moves_on(@target, done, done, [before], [vertical], [word], [rising, _horizontal])
+      columns_stay(@target, blocks, @passed, @blocks, @passed, done)
+      unfold @target.has_column(@blocks, @passed, done + 1)
+    }
   }
 
   @length = classes.size
 }
 
-inline fn Alignment.add_column(edit self, accepting: [u64]) {
+inline fn Alignment.add_column(edit self, accepting: [u64], room: ProofOnly<Size>) {
+  spec masks = old @target.search.masks
+  proved require @has_columns(room) and @length < room <= 1 << 48 and masks.size <= 1 << 48
+  proved require @length < @target.end <= @target.search.stream.size
+    and accepting.size == masks.block_count
+  proved require every index, word in accepting {
+    masks.is_backward_word(word, @target.search.stream[@target.end - @length - 1], index)
+  }
+
+  claim never panics
+  claim identical(@target, old @target) and @has_columns(room) and @length == old @length + 1
+
+  spec column = @length
+  spec band = band_in(@blocks, @band_size, column)
+  proof {
+    offsets_rise(@band_size, column, room)
+    offsets_rise(@band_size, column + 1, room)
+    column_at(@target, @blocks, @passed, column)
+    block.constant_slopes()
+  }
+
   var from = @length * @band_size
   end = from + @band_size
   @length += 1
 
   // The band moves down once its first block is wholly above the rows that matter.
   if @blocks_above(@length) > @passed.size and @passed.size + @band_size < accepting.size {
+    proof band_moves_down(
+      @target,
+      column,
+      @passed.size,
+      top_of(@passed, @passed.size, column),
+      band,
+    )
     @passed.push((@passed.last() else 0) + @blocks[from].rise(block_size))
     from += 1
   }
 
-  // A block that's new to the band is reached by deletions, and the cell above the band by
-  // insertions.
-  var horizontal = rising
-  for index in 0..@band_size {
-    var vertical = if from + index < end { @blocks[from + index] } else { rising }
-    horizontal = block.advance(edit vertical, accepting[@passed.size + index], horizontal)
-    @blocks[end + index] = vertical
+  spec before = if from + @band_size > end { band[1..] + [rising] } else { band }
+  spec top = top_of(@passed, @passed.size, column)
+  prove @passed.size == @target.skipped(column + 1)
+    and @target.is_band(column, @passed.size, top, before)
+  prove before == extended(@blocks[from..end], @band_size) and are_valid(before)
+  words = accepting[@passed.size..]
+  _carries = advance_band(edit @blocks, from, end, words, @band_size)
+  proof {
+    band_moves_on(
+      @target,
+      column,
+      top,
+      before,
+      band_in(@blocks, @band_size, column + 1),
+      words,
+      _carries,
+    )
+    columns_stay(@target, old @blocks, old @passed, @blocks, @passed, column)
+    unfold @target.has_column(@blocks, @passed, column + 1)
   }
+}
+
+// Moves the blocks `from..end` on by a symbol, and puts the new band just after them. A block
+// that's new to the band is reached by deletions, and the cell above the band by insertions.
+inline fn advance_band(
+  edit blocks: [Deltas],
+  from: Size,
+  end: Size,
+  words: [u64],
+  band_size: Size,
+) -> ProofOnly<List<Deltas>> {
+  spec before = extended((old blocks)[from..end], band_size)
+  proved require from <= end <= blocks.size - band_size
+    and band_size - 1 <= end - from <= band_size <= words.size
+  proved require are_valid(before)
+  claim never panics
+  claim blocks[..end] == (old blocks)[..end] and are_valid(blocks[end..][..band_size])
+  claim block.are_steps(before, blocks[end..][..band_size], words, result) and result[0] == rising
+
+  spec band = extended(blocks[from..end], band_size)
+  spec var carries: List<Deltas> = [rising]
+  proof block.constant_slopes()
+  var horizontal = rising
+  for index in 0..band_size {
+    invariant blocks[..end] == (old blocks)[..end] and horizontal.is_valid()
+    invariant carries.size == index + 1 and carries[0] == rising and carries[index] == horizontal
+    invariant every done in 0..index {
+      blocks[end + done].is_valid()
+        and block.is_step(
+          band[done],
+          blocks[end + done],
+          words[done],
+          carries[done],
+          carries[done + 1],
+        )
+    }
+
+    var vertical = if from + index < end { blocks[from + index] } else { rising }
+    prove vertical == band[index]
+    horizontal = block.advance(edit vertical, words[index], horizontal)
+    blocks[end + index] = vertical
+    spec carries = carries + [horizontal]
+  }
+
+  proof_only(carries)
 }
 
 // The number of blocks whose cells in a column are all too far above the diagonal to matter.
@@ -84,13 +238,29 @@ fn Alignment.blocks_above(self, column: Size) -> Size { max(column - @errors - 1
 // Whether the pattern's last `positions` turn into the last `symbols` with at most `errors` edits.
 inline fn Alignment.is_within(self, positions: Size, symbols: Size, errors: Int) -> Bool {
   require errors <= @errors
+  proved require @has_columns(@length) and symbols <= @length
+  proved require positions <= @target.search.masks.size <= 1 << 48
+  claim never panics
+  claim result == (@target.cell(positions, symbols) <= errors)
 
   if (positions - symbols).abs() > errors { return false }
   skipped = min(@blocks_above(symbols), @passed.size)
   rows = positions - skipped * block_size
   var cell = symbols + if skipped > 0 { @passed[skipped - 1] } else { 0 }
+  spec (top, band) = (cell, band_in(@blocks, @band_size, symbols))
+  proof {
+    offsets_rise(@band_size, symbols, @length)
+    column_at(@target, @blocks, @passed, symbols)
+    prove skipped == @target.skipped(symbols) and 0 <= rows <= block_size * @band_size
+    cell_at(@target, symbols, skipped, top, band, positions)
+  }
+
+  first = symbols * @band_size
   for index in 0..rows.ceil_div(block_size) {
-    cell += @blocks[symbols * @band_size + index].rise(min(rows - index * block_size, block_size))
+    invariant cell == top + height(band, min(index * block_size, rows))
+
+    proof height_in_block(band, index, min(rows - index * block_size, block_size))
+    cell += @blocks[first + index].rise(min(rows - index * block_size, block_size))
   }
 
   cell <= errors
@@ -100,7 +270,24 @@ inline fn Alignment.is_within(self, positions: Size, symbols: Size, errors: Int)
 // stretch to go, so that the rest can still be done with the errors that are left.
 pub fn Alignment.repair(self, positions: Size, symbols: Size, errors: Int) -> Repair {
   require positions >= 1, symbols >= 1
+  spec size = @target.search.masks.size
+  proved require @is_of(@target.search, @target.end) and positions <= size and symbols <= @length
+  proved require errors == @target.cell(positions, symbols) <= @errors
+  proved require not @target.search.matches(size - positions, @target.end - symbols)
+  claim never panics
+  claim errors - 1 == match result {
+    :substitute => @target.cell(positions - 1, symbols - 1)
+    :delete => @target.cell(positions - 1, symbols)
+    :insert => @target.cell(positions, symbols - 1)
+  }
 
+  proof peel_front(
+    @target.search,
+    @target.search.masks.size - positions,
+    @target.end - symbols,
+    @target.search.masks.size,
+    @target.end,
+  )
   if @is_within(positions - 1, symbols - 1, errors - 1) { return :substitute }
   if @is_within(positions - 1, symbols, errors - 1) { :delete } else { :insert }
 }
