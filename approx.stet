@@ -18,7 +18,7 @@ import ./core/search { Occurrence, Search, fresh_starts, join_endings, no_hit_be
 import ./core/search { origin_loses_nothing, starts_from_later, starts_from_zero }
 import ./core/search { endings_stay, hit_is_best, longest_stream, peel_front, shorter_is_no_worse }
 import ./core/seeds
-import ./core/tidy { Tidier }
+import ./core/tidy { Starts, Tidier }
 
 // A position `end` where the pattern can end, and the fewest `errors` that it takes.
 pub type Ending = search.Ending

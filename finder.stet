@@ -26,7 +26,7 @@ pub fn Finder.new(
 
   sweep = Sweep(pattern, max_errors)
   tidier = match overlaps {
-    :tidy => some(Tidier(sweep.pattern.symbols.size, sweep.longest_hit))
+    :tidy => some(Tidier(sweep.pattern.symbols.size, sweep.longest_hit, sweep.column.search))
     :keep_all => none
   }
 
@@ -57,7 +57,8 @@ pub fn Finder.push(edit self, chunk: [T]) -> List<Hit<T>> {
         endings = tidier.push(
           endings,
           end,
-          ending => window.start_of(piece, pattern, ending, column.search),
+          Recent { window, chunk: piece, pattern, whole: column.search },
+          proof_only(window.end()),
         )
         if tidier.oldest() is some(oldest) { needed = min(needed, oldest.end - @sweep.longest_hit) }
       }
@@ -77,9 +78,13 @@ pub fn Finder.finish(take self) -> List<Hit<T>> {
   claim every hit in result { hit.is_true_of(old @sweep.pattern, (old self).stream()) }
 
   tidier = @tidier else return []
-  endings = tidier.finish(
-    ending => @sweep.window.start_of([], @sweep.pattern, ending, @sweep.column.search)
-  )
+  endings = tidier.finish(Recent {
+    window: @sweep.window,
+    chunk: [],
+    pattern: @sweep.pattern,
+    whole: @sweep.column.search,
+  })
+
   endings.map(ending => @sweep.window.hit([], @sweep.pattern, ending, @sweep.column.search))
 }
 

@@ -100,14 +100,23 @@ fn Window.align(
   )
 }
 
-fn Window.start_of(
-  self,
+// A window and the chunk after it, as a tidier sees them.
+type Recent<T: Key + Copy + Owned> {
+  window: read Window<T>,
   chunk: [T],
-  pattern: Pattern<T>,
-  ending: Ending,
-  search: ProofOnly<Search>,
-) -> Size {
-  ending.end - @align(chunk, pattern, ending, search).length
+  pattern: read Pattern<T>,
+  whole: ProofOnly<Search>,
+}
+  claim @window.is_part_of(@whole, @chunk, @pattern)
+
+Recent<T> is Starts {
+  spec fn search(self) -> Search { @whole }
+  spec fn earliest(self) -> Int { @window.start }
+
+  fn start_of(self, ending: Ending) -> Size {
+    proof hit_is_best(@whole, ending.end)
+    ending.end - @window.align(@chunk, @pattern, ending, @whole).length
+  }
 }
 
 fn Window.add_hits(

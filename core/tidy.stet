@@ -4,12 +4,59 @@
 // drop those that overlap it, and to repeat that with the rest. This module gets the same answer as
 // that would on the whole stream, while it only holds the latest endings.
 //
-// Finding a start is costly, so it asks for as few as it can, through `start_of`. It relies on a
-// later ending never having an earlier start. That holds for the shortest best stretches: if one
-// lay inside another, their alignments would cross, and the outer one could take the inner one's
-// start for free.
+// Finding a start is costly, so it asks for as few as it can. It relies on a later ending never
+// having an earlier start, which `search.starts_are_in_order` proves.
 
-import ./search { Ending }
+part proofs/tidy
+
+import ./alignment { hit_is_too_large }
+import ./search { Ending, Search, are_in_order, endings_are_all, hit_is_best, hit_stays }
+import ./search { starts_are_in_order }
+
+// The rule, as what's true of its answer: the hits don't overlap, and every other one overlaps one
+// of them that beats it.
+pub spec fn is_tidy(search: Search, chosen: [Ending]) -> Bool {
+  are_apart(search, chosen) and every end in 1..=search.stream.size {
+    if search.ends_at(end) { is_settled(search, chosen, end) }
+  }
+}
+
+// These are the search's hits, and each ends before the next starts.
+pub spec fn are_apart(search: Search, chosen: [Ending]) -> Bool {
+  every later, ending in chosen {
+    search.has_ending(ending)
+      and every index in 0..later { chosen[index].end <= search.start_of(ending.end) }
+  }
+}
+
+// The hit with this end is one of those chosen, or overlaps one that beats it.
+pub spec fn is_settled(search: Search, chosen: [Ending], end: Int) -> Bool {
+  errors = search.errors_at(end)
+  any winner in chosen {
+    overlap(search, winner.end, end)
+      and (winner.errors < errors or (winner.errors == errors and winner.end <= end))
+  }
+}
+
+pub spec fn overlap(search: Search, end: Int, other_end: Int) -> Bool {
+  search.start_of(end) < other_end and search.start_of(other_end) < end
+}
+
+spec fn beats(ending: Ending, other: Ending) -> Bool {
+  ending.errors < other.errors or (ending.errors == other.errors and ending.end < other.end)
+}
+
+// Something that has the stream's latest symbols, and can work out where a hit among them starts.
+pub trait Starts {
+  spec search(self) -> Search
+
+  // It can do so for the hits that start at this position or later.
+  spec earliest(self) -> Int
+
+  start_of(self, ending: Ending) -> Size
+    proved require @search().has_ending(ending) and @earliest() <= @search().start_of(ending.end)
+    claim result == @search().start_of(ending.end)
+}
 
 pub type Tidier {
   pattern_size: Size,
@@ -19,9 +66,15 @@ pub type Tidier {
   pending: List<Ending> = [],
   // The first of those that have the fewest errors.
   leader: Ending? = none,
+  // All the endings that have been chosen.
+  pub readonly given: ProofOnly<List<Ending>> = proof_only([]),
 }
 
-pub fn Tidier.new(pattern_size: Size, longest_hit: Size) -> Tidier {
+pub fn Tidier.new(pattern_size: Size, longest_hit: Size, search: ProofOnly<Search>) -> Tidier {
+  proved require pattern_size == search.masks.size and longest_hit == search.longest_hit()
+  claim result.is_at(search, 0) and result.given.size == 0 and result.oldest() is none
+
+  prove is_accounted(search, 0, [], [], [])
   Tidier { pattern_size, longest_hit }
 }
 
@@ -33,39 +86,90 @@ pub fn Tidier.push(
   edit self,
   endings: [Ending],
   position: Size,
-  start_of: fn(Ending) -> Size,
+  starts: any Starts,
+  from: ProofOnly<Size>,
 ) -> List<Ending> {
+  spec search = starts.search()
+  proved require @is_at(search, from) and from <= position <= search.stream.size
+  proved require endings == search.endings(0, from, position)
+  proved require @starts_from(search, starts.earliest())
+    and all_start_from(search, endings, starts.earliest())
+  claim never panics except [hit_is_too_large]
+  claim terminates
+  claim @is_at(search, position) and @has_given(old self, [], result, starts)
+
   var chosen = List<Ending>()
-  for ending in endings {
-    @settle(ending.end - 1, start_of, edit chosen)
-    @pending.push(ending)
-    @leader = if @leader is some(leader) and leader.errors <= ending.errors {
-      leader
-    } else {
-      ending
-    }
+  for done, ending in endings {
+    spec last = if done == 0 { from } else { endings[done - 1].end }
+
+    invariant @has_taken(starts.search(), last)
+      and @is_final(last)
+      and @has_given(old self, [], chosen, starts)
+
+    proof gap_before(starts.search(), from, position, done)
+    proof passes_gap(
+      self,
+      starts.search(),
+      if done == 0 { from } else { endings[done - 1].end },
+      ending.end - 1,
+    )
+    @settle(ending.end - 1, starts, edit chosen)
+    @add(ending, proof_only(starts.search()))
   }
 
-  @settle(position, start_of, edit chosen)
+  proof gap_before(starts.search(), from, position, endings.size)
+  proof passes_gap(self, starts.search(), endings.last()?.end else from, position)
+  @settle(position, starts, edit chosen)
   chosen
 }
 
+inline fn Tidier.add(edit self, ending: Ending, search: ProofOnly<Search>) {
+  proved require @is_at(search, ending.end - 1) and search.has_ending(ending)
+  claim never panics
+  claim @has_taken(search, ending.end) and @is_final(ending.end)
+  claim @pending == old @pending + [ending] and @given == old @given
+
+  proof one_more_pending(search, @given, @pending, ending)
+  proof reach_grows(search, max(@leader?.errors else 0, ending.errors), ending.errors)
+  @pending.push(ending)
+  @leader = if @leader is some(leader) and leader.errors <= ending.errors { leader } else { ending }
+}
+
 // Returns the rest of the chosen endings, once the stream has ended.
-pub fn Tidier.finish(take self, start_of: fn(Ending) -> Size) -> List<Ending> {
+pub fn Tidier.finish(take self, starts: any Starts) -> List<Ending> {
+  spec search = starts.search()
+  proved require @has_taken(search, search.stream.size) and @starts_from(search, starts.earliest())
+  claim never panics except [hit_is_too_large]
+  claim terminates
+  claim is_tidy(search, old @given + result) and can_start(starts, result)
+
+  spec end = starts.search().stream.size
   var chosen = List<Ending>()
-  while @leader is some(leader) { @choose_up_to(leader, start_of, edit chosen) }
+  while @leader is some(leader) {
+    invariant @has_taken(starts.search(), end) and @has_given(old self, [], chosen, starts)
+    decreases @pending.size
+
+    @choose_up_to(leader, starts, edit chosen, proof_only(end))
+  }
+
+  proof given_is_tidy(self, starts.search())
   chosen
 }
 
 // Nothing can beat the leader once the scan is so far past it that no later hit can overlap it.
-fn Tidier.settle(
-  edit self,
-  position: Int,
-  start_of: fn(Ending) -> Size,
-  edit chosen: List<Ending>,
-) {
+fn Tidier.settle(edit self, position: Int, starts: any Starts, edit chosen: List<Ending>) {
+  proved require @has_taken(starts.search(), position) and @is_final(position)
+  proved require @starts_from(starts.search(), starts.earliest()) and can_start(starts, chosen)
+  claim never panics except [hit_is_too_large]
+  claim terminates
+  claim @is_at(starts.search(), position) and @has_given(old self, old chosen, chosen, starts)
+
   while @leader is some(leader) and position + 1 - leader.end >= @longest_hit {
-    @choose_up_to(leader, start_of, edit chosen)
+    invariant @has_taken(starts.search(), position) and @is_final(position)
+    invariant @has_given(old self, old chosen, chosen, starts)
+    decreases @pending.size
+
+    @choose_up_to(leader, starts, edit chosen, proof_only(position))
   }
 }
 
@@ -73,47 +177,138 @@ fn Tidier.settle(
 fn Tidier.choose_up_to(
   edit self,
   leader: Ending,
-  start_of: fn(Ending) -> Size,
+  starts: any Starts,
   edit chosen: List<Ending>,
+  position: ProofOnly<Int>,
 ) {
+  proved require @has_taken(starts.search(), position) and @leader == leader
+  proved require @starts_from(starts.search(), starts.earliest()) and can_start(starts, chosen)
+  claim never panics except [hit_is_too_large]
+  claim terminates
+  claim @has_taken(starts.search(), position) and @has_given(old self, old chosen, chosen, starts)
+  claim @pending.size < old @pending.size and every ending in @given { ending.end <= leader.end }
+
+  spec search = starts.search()
+  spec known = chosen.size
+  proof first_winner(search, position, @given, @pending, leader)
+
   // Each of these is sure to be chosen, and lies to the left of the one before it.
-  var winners: List<Ending> = [leader], rest = @pending[..]
+  var winners: List<Ending> = [leader], done: Size = 0
   while winners.last() is some(winner) {
-    if @best_before(rest, winner, start_of) is some(next) {
+    spec given = @given + chosen[known..]
+
+    invariant done <= @pending.size
+      and (old chosen).is_prefix_of(chosen)
+      and can_start(starts, chosen)
+    invariant are_winners(search, winners, @pending[done..])
+    invariant is_accounted(search, position, given, @pending[done..], winners)
+    invariant every ending in given { ending.end <= leader.end }
+    invariant if winners.is_empty() {
+      done >= 1 and every ending in @pending[done..] { ending.end > leader.end }
+    } else {
+      winners[0] == leader
+    }
+
+    decreases (@pending.size - done, winners.last()?.end else 0)
+
+    rest = @pending[done..]
+    spec so_far = @given + chosen[known..]
+    prove are_endings(search, rest) and can_start(starts, rest)
+    proof last_winner(search, winners, rest)
+    if @best_before(rest, winner, starts) is some(next) {
+      proof next_winner(search, position, so_far, rest, winners, next)
       winners.push(next)
       continue
     }
 
+    count = @count_starting_before(rest, winner.end, starts)
+    proof winner_is_given(search, position, so_far, rest, winners, count)
     _ = winners.pop()
     chosen.push(winner)
-    rest = rest[rest.partition_point(ending => @starts_before(ending, winner.end, start_of))..]
+    done += count
+    prove @given + chosen[known..] == so_far + [winner] and @pending[done..] == rest[count..]
   }
 
-  @pending.remove_range(0, @pending.size - rest.size)
-  @leader = @pending.min_by(ending => ending.errors)
+  @given = proof_only(@given + chosen[known..])
+  @pending.remove_range(0, done)
+  prove @pending == (old @pending)[done..]
+  @leader = best_of(@pending)
+  proof if @leader is some(next) { reach_grows(search, next.errors, next.errors) }
 }
 
-// The best of the endings that come before the winner's stretch starts.
-fn Tidier.best_before(
+// The first of the endings that have the fewest errors.
+fn best_of(endings: [Ending]) -> Ending? {
+  proved require are_in_order(endings)
+  claim never panics
+  claim is_best_up_to(result, endings, 1 << 56)
+
+  endings.min_by(ending => ending.errors)
+}
+
+// The best of the endings that come before the winner's stretch starts. This search and the next
+// are written out, since `partition_point` promises nothing about a test that could run out of
+// memory.
+fn Tidier.best_before(self, endings: [Ending], winner: Ending, starts: any Starts) -> Ending? {
+  proved require @pattern_size == starts.search().masks.size
+  proved require are_in_order(endings) and can_start(starts, [winner])
+  claim never panics except [hit_is_too_large]
+  claim terminates
+  claim is_best_up_to(result, endings, starts.search().start_of(winner.end))
+
+  var low: Size = 0, high = endings.size
+  while low < high {
+    invariant low <= high <= endings.size and every index, ending in endings {
+      if ending.end <= starts.search().start_of(winner.end) { index < high } else { index >= low }
+    }
+
+    middle = (low + high) / 2
+    if @starts_before(winner, endings[middle].end, starts) {
+      high = middle
+    } else {
+      low = middle + 1
+    }
+  }
+
+  best_of(endings[..low])
+}
+
+fn Tidier.count_starting_before(
   self,
   endings: [Ending],
-  winner: Ending,
-  start_of: fn(Ending) -> Size,
-) -> Ending? {
-  count = endings.partition_point(ending => not @starts_before(winner, ending.end, start_of))
-  endings[..count].min_by(ending => ending.errors)
+  position: Size,
+  starts: any Starts,
+) -> Size {
+  proved require @pattern_size == starts.search().masks.size
+  proved require are_in_order(endings) and can_start(starts, endings)
+  claim never panics except [hit_is_too_large]
+  claim terminates
+  claim start_before(starts.search(), endings, result, position)
+
+  proof starts_are_sorted(starts.search(), endings)
+  var low: Size = 0, high = endings.size
+  while low < high {
+    invariant low <= high <= endings.size and every index, ending in endings {
+      if starts.search().start_of(ending.end) < position { index < high } else { index >= low }
+    }
+
+    middle = (low + high) / 2
+    if @starts_before(endings[middle], position, starts) { low = middle + 1 } else { high = middle }
+  }
+
+  low
 }
 
 // A hit's length is within its errors of the pattern's, which usually answers this without its
 // start.
-fn Tidier.starts_before(
-  self,
-  ending: Ending,
-  position: Size,
-  start_of: fn(Ending) -> Size,
-) -> Bool {
+fn Tidier.starts_before(self, ending: Ending, position: Size, starts: any Starts) -> Bool {
+  proved require @pattern_size == starts.search().masks.size and can_start(starts, [ending])
+  claim never panics except [hit_is_too_large]
+  claim terminates
+  claim result == (starts.search().start_of(ending.end) < position)
+
+  proof hit_is_best(starts.search(), ending.end)
   room = ending.end - position
   if room < @pattern_size - ending.errors { return true }
   if room >= @pattern_size + ending.errors { return false }
-  start_of(ending) < position
+  starts.start_of(ending) < position
 }
