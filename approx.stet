@@ -6,7 +6,7 @@
 pub module
 
 part pattern, scanner, sweep, openers, window, hit, finder
-part proofs/openers, proofs/sweep
+part proofs/openers, proofs/sweep, proofs/finder
 
 import ./core/alignment { Alignment, Target, hit_is_too_large }
 import ./core/column { Column }
@@ -17,6 +17,7 @@ import ./core/planner { Planner, plan_is_done, plan_is_enough, range_is_enough, 
 import ./core/search { Occurrence, Search, fresh_starts, join_endings, no_hit_before }
 import ./core/search { origin_loses_nothing, starts_from_later, starts_from_zero }
 import ./core/search { endings_stay, hit_is_best, longest_stream, peel_front, shorter_is_no_worse }
+import ./core/search { endings_are_all, hit_stays, known_starts }
 import ./core/seeds
 import ./core/tidy { Starts, Tidier }
 

@@ -15,16 +15,21 @@ pub type Finder<T: Key + Copy + Owned> {
   // This is none if all hits are kept.
   tidier: Tidier?,
 }
-  claim @sweep.is_ready()
+  claim @sweep.is_ready() and keeps_enough(@tidier, @search(), @sweep.window.start)
+  claim @sweep.window.symbols.size <= 2 * tidy.furthest_back(@search())
 
 pub fn Finder.new(
   take pattern: Pattern<T>,
   max_errors: Size,
   overlaps: Overlaps = :tidy,
 ) -> Finder<T> {
-  claim result.stream().size == 0 and identical(result.sweep.pattern, old pattern)
+  claim never panics
+  claim terminates
+  claim result.sweep.is_for(old pattern, max_errors) and result.overlaps() == overlaps
+  claim result.stream().size == 0 and result.given().size == 0
 
   sweep = Sweep(pattern, max_errors)
+  proof starts_from_zero(sweep.search(), 0)
   tidier = match overlaps {
     :tidy => some(Tidier(sweep.pattern.symbols.size, sweep.longest_hit, sweep.column.search))
     :keep_all => none
@@ -36,60 +41,102 @@ pub fn Finder.new(
 // Searches the next chunk of the stream, and returns the hits that are now certain, in order. A hit
 // is held back while a better one might still displace it, so call `finish` after the last chunk.
 pub fn Finder.push(edit self, chunk: [T]) -> List<Hit<T>> {
-  claim @stream() == (old self).stream() + chunk and identical(@sweep.pattern, old @sweep.pattern)
-  claim every hit in result { hit.is_true_of(@sweep.pattern, @stream()) }
+  claim never panics except [stream_is_too_long, hit_is_too_large]
+  claim terminates
+  claim @stream() == (old self).stream() + chunk and @is_like(old self)
+  claim every hit in result {
+    hit.is_true_of(@sweep.pattern, @stream()) and hit.is_best_in(@search())
+  }
+
+  claim @given() == (old self).given() + endings_of(result)
+  claim if @overlaps() is :tidy { tidy.are_apart(@search(), @given()) }
 
   @sweep.check_room_for(chunk)
   var hits = List<Hit<T>>(), from: Size = 0
   while from < chunk.size {
-    invariant from <= chunk.size and @sweep.is_ready() and @sweep.is_like(old @sweep)
-    invariant @sweep.window.stream() == (old self).stream() + chunk[..from]
-    invariant every hit in hits { hit.is_true_of(@sweep.pattern, @sweep.window.stream()) }
+    invariant from <= chunk.size and @is_like(old self)
+    invariant @stream() == (old self).stream() + chunk[..from]
+    invariant @sweep.window.are_hits(hits, [], @sweep.pattern, @search())
+    invariant @given() == (old self).given() + endings_of(hits)
 
     piece = chunk[from..].first_items(piece_size)
-    var endings = List<Ending>()
-    @sweep.scan(piece, edit endings)
-    end = @sweep.window.end() + piece.size
-    var needed = @sweep.earliest_start(end)
-    if not endings.is_empty() or @tidier?.oldest() is not none {
-      Sweep { pattern, column, window, .. } = @sweep
-      if edit @tidier is some(tidier) {
-        endings = tidier.push(
-          endings,
-          end,
-          Recent { window, chunk: piece, pattern, whole: column.search },
-          proof_only(window.end()),
-        )
-        if tidier.oldest() is some(oldest) { needed = min(needed, oldest.end - @sweep.longest_hit) }
-      }
-
-      window.add_hits(piece, pattern, endings, edit hits, column.search)
-    }
-
-    @sweep.window.advance(piece, needed)
+    @push_piece(piece, edit hits)
     from += piece.size
   }
 
+  proof if @tidier is some(tidier) { tidy.given_is_tidy(tidier, @search()) }
   hits
+}
+
+inline fn Finder.push_piece(edit self, piece: [T], edit hits: List<Hit<T>>) {
+  proved require @stream().size + piece.size <= longest_stream
+  proved require @sweep.window.are_hits(hits, [], @sweep.pattern, @search())
+  claim never panics except [hit_is_too_large]
+  claim terminates
+  claim @stream() == (old self).stream() + piece and @is_like(old self)
+  claim @sweep.window.are_hits(hits, [], @sweep.pattern, @search())
+  claim (old hits).size <= hits.size
+    and endings_of(hits) == endings_of(old hits) + @given()[(old self).given().size..]
+  claim (old self).given().is_prefix_of(@given())
+
+  spec earlier = @sweep.search()
+  var endings = List<Ending>()
+  @sweep.scan(piece, edit endings)
+  proof piece_is_scanned(@tidier, earlier, @sweep.search(), @sweep.window.start)
+  proof hits_stay(hits, earlier, @sweep.search())
+
+  start = @sweep.window.end()
+  end = start + piece.size
+  var needed = @sweep.earliest_start(end)
+  if not endings.is_empty() or @tidier?.oldest() is not none {
+    Sweep { pattern, column, window, .. } = @sweep
+    if edit @tidier is some(tidier) {
+      recent = Recent { window, chunk: piece, pattern, whole: column.search }
+      endings = tidier.push(endings, end, recent, proof_only(start))
+      if tidier.oldest() is some(oldest) { needed = min(needed, oldest.end - @sweep.longest_hit) }
+    }
+
+    window.add_hits(piece, pattern, endings, edit hits, column.search)
+  }
+
+  proof if @tidier is some(tidier) { tidy.oldest_is_recent(tidier, @sweep.search(), end) }
+  prove given_by(@tidier, @sweep.search()) == given_by(old @tidier, earlier) + endings
+  prove keeps_enough(@tidier, @sweep.search(), max(@sweep.window.start, needed))
+  @sweep.window.advance(piece, needed)
 }
 
 // Ends the stream, and returns the hits that were held back.
 pub fn Finder.finish(take self) -> List<Hit<T>> {
-  claim every hit in result { hit.is_true_of(old @sweep.pattern, (old self).stream()) }
+  spec search = (old self).search()
+  claim never panics except [hit_is_too_large]
+  claim terminates
+  claim every hit in result {
+    hit.is_true_of(old @sweep.pattern, (old self).stream()) and hit.is_best_in(search)
+  }
 
-  tidier = @tidier else return []
-  endings = tidier.finish(Recent {
-    window: @sweep.window,
-    chunk: [],
-    pattern: @sweep.pattern,
-    whole: @sweep.column.search,
-  })
+  claim is_answer(search, (old self).overlaps(), (old self).given() + endings_of(result))
 
-  endings.map(ending => @sweep.window.hit([], @sweep.pattern, ending, @sweep.column.search))
+  var hits = List<Hit<T>>()
+  tidier = @tidier else return hits
+  Sweep { pattern, column, window, .. } = @sweep
+  endings = tidier.finish(Recent { window, chunk: [], pattern, whole: column.search })
+  window.add_hits([], pattern, endings, edit hits, column.search)
+  hits
 }
 
 // All the symbols that have been pushed.
 pub spec fn Finder.stream(self) -> [T] { @sweep.window.stream() }
+
+// The endings of all the hits that `push` has returned.
+pub spec fn Finder.given(self) -> [Ending] { given_by(@tidier, @search()) }
+
+// Whether these are the endings of just the hits that a whole search should give.
+spec fn is_answer(search: Search, overlaps: Overlaps, endings: [Ending]) -> Bool {
+  match overlaps {
+    :tidy => tidy.is_tidy(search, endings)
+    :keep_all => endings == search.endings(0, 0, search.stream.size)
+  }
+}
 
 // Returns the hits in a sequence that's all in memory.
 pub fn Pattern.find_in(
@@ -98,9 +145,14 @@ pub fn Pattern.find_in(
   max_errors: Size,
   overlaps: Overlaps = :tidy,
 ) -> List<Hit<T>> {
-  claim every hit in result { hit.is_true_of(self, sequence) }
+  spec search = @search(sequence, max_errors)
+  claim never panics except [stream_is_too_long, hit_is_too_large]
+  claim terminates
+  claim every hit in result { hit.is_true_of(self, sequence) and hit.is_best_in(search) }
+  claim is_answer(search, overlaps, endings_of(result))
 
   var finder = Finder(self, max_errors, overlaps)
   hits = finder.push(sequence)
+  prove identical(finder.search(), @search(sequence, max_errors))
   hits + finder.finish()
 }

@@ -124,6 +124,10 @@ spec fn Pattern.fits(self, steps: [Edit<T>]) -> Bool {
   }
 }
 
+spec fn endings_of<T: Copy + Owned>(hits: [Hit<T>]) -> [Ending] {
+  hits.map(hit => Ending { end: hit.end, errors: hit.errors })
+}
+
 spec fn errors_in<T: Copy + Owned>(edits: [Edit<T>]) -> Int {
   edits.count(step => step is not :keep(_))
 }

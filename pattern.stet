@@ -49,6 +49,13 @@ spec fn Pattern.classes_in_map(self, symbols: [T]) -> [Class] {
   symbols.map(symbol => @class_in_map(symbol))
 }
 
+// The search for this pattern in a stream. core/search.stet says what that should find.
+spec fn Pattern.search(self, stream: [T], max_errors: Size) -> Search {
+  require stream.size <= longest_stream
+
+  Search { masks: @masks, stream: @classes_in_map(stream), allowance: max_errors }
+}
+
 // Whether a search is for this pattern, and has these symbols from a position on.
 spec fn Pattern.spells(self, search: Search, position: Int, symbols: [T]) -> Bool {
   identical(search.masks, @masks)

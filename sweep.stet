@@ -48,6 +48,12 @@ fn stream_is_too_long() -> never {
 
 // No hit that ends after the symbols that have been scanned starts before this position.
 fn Sweep.earliest_start(self, end: Size) -> Int {
+  proved require @is_scanned() and end == @search().stream.size
+  claim never panics
+  claim end - @longest_hit <= result <= end and @search().starts_from(result, end)
+  claim if @shortcut is :by_seeds(_) { result == max(end - @longest_hit, 0) }
+
+  proof starts_from_zero(@search(), end)
   max(end - @longest_hit, if @shortcut is :by_openers(_) { @column.origin } else { 0 })
 }
 

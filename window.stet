@@ -127,7 +127,19 @@ fn Window.add_hits(
   edit hits: List<Hit<T>>,
   search: ProofOnly<Search>,
 ) {
-  for ending in endings { hits.push(@hit(chunk, pattern, ending, search)) }
+  proved require @is_part_of(search, chunk, pattern) and @are_hits(hits, chunk, pattern, search)
+  proved require every ending in endings { @has_hit(search, ending) }
+  claim never panics except [hit_is_too_large]
+  claim terminates
+  claim @are_hits(hits, chunk, pattern, search)
+    and endings_of(hits) == endings_of(old hits) + endings
+
+  for done, ending in endings {
+    invariant @are_hits(hits, chunk, pattern, search)
+    invariant endings_of(hits) == endings_of(old hits) + endings[..done]
+
+    hits.push(@hit(chunk, pattern, ending, search))
+  }
 }
 
 fn Window.hit(

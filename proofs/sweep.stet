@@ -12,21 +12,21 @@ spec fn Sweep.is_like(self, earlier: Sweep<T>) -> Bool {
   @is_for(earlier.pattern, earlier.search().allowance) and @longest_hit == earlier.longest_hit
 }
 
-// Whether all of this stream has been scanned, and no hit that may still end has been lost.
 spec fn Sweep.has_scanned(self, stream: [T]) -> Bool {
+  @search().stream == @pattern.classes_in_map(stream) and @is_scanned()
+}
+
+// Whether all of the search's stream has been scanned, and no hit that may still end has been lost.
+spec fn Sweep.is_scanned(self) -> Bool {
   search = @search()
-  search.stream == @pattern.classes_in_map(stream)
-    and @column.is_valid(@pattern.masks)
-    and @longest_hit == search.longest_hit()
-    and match @shortcut {
-      :no_shortcut => @column.is_up_to_date()
-      :by_openers(openers) =>
-        @column.is_up_to_date() and openers.are_for(@pattern, search.allowance)
-      :by_seeds(planner) => planner.is_at(search, stream.size)
-        and planner.is_followed_by(@column, stream.size)
-        and @pattern.has_codes()
-        and @pattern.is_coded_by(planner.sets())
-    }
+  @column.is_valid(@pattern.masks) and @longest_hit == search.longest_hit() and match @shortcut {
+    :no_shortcut => @column.is_up_to_date()
+    :by_openers(openers) => @column.is_up_to_date() and openers.are_for(@pattern, search.allowance)
+    :by_seeds(planner) => planner.is_at(search, search.stream.size)
+      and planner.is_followed_by(@column, search.stream.size)
+      and @pattern.has_codes()
+      and @pattern.is_coded_by(planner.sets())
+  }
 }
 
 // A scan by seeds may have to go back by the length of a hit.

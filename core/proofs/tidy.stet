@@ -47,6 +47,15 @@ pub proof fn reach_grows(search: Search, errors: Int, fewer: Int) {
   }
 }
 
+// No hit that's held back starts further than this before the end of the stream.
+pub spec fn furthest_back(search: Search) -> Int {
+  opaque
+
+  claim result == reach(search, 0) + 2 * search.longest_hit() and result >= search.longest_hit()
+
+  (min(search.allowance, search.masks.size) + 3) * search.longest_hit()
+}
+
 // The tidier has taken the endings up to a position.
 pub spec fn Tidier.has_taken(self, search: Search, position: Int) -> Bool {
   @pattern_size == search.masks.size
@@ -130,7 +139,7 @@ pub proof fn oldest_is_recent(tidier: Tidier, search: Search, position: Int) {
   require tidier.is_at(search, position)
   claim if tidier.oldest() is some(oldest) {
     tidier.starts_from(search, oldest.end - search.longest_hit())
-      and position - search.longest_hit() - reach(search, 0) <= oldest.end <= position
+      and position + search.longest_hit() - furthest_back(search) <= oldest.end <= position
   } else {
     tidier.starts_from(search, position)
   }

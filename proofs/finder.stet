@@ -1,0 +1,76 @@
+// What's true of a Finder between two pieces of the stream.
+
+part of approx
+
+spec fn Finder.search(self) -> Search { @sweep.search() }
+
+spec fn Finder.overlaps(self) -> Overlaps {
+  if @tidier is none { :keep_all } else { :tidy }
+}
+
+spec fn Finder.is_like(self, earlier: Finder<T>) -> Bool {
+  @sweep.is_like(earlier.sweep) and @overlaps() == earlier.overlaps()
+}
+
+// The window has all of each hit that's held back, or that's still to end.
+spec fn keeps_enough(tidier: Tidier?, search: Search, earliest: Int) -> Bool {
+  search.starts_from(earliest, search.stream.size) and match tidier {
+    none => true
+    some(held) => held.is_at(search, search.stream.size) and held.starts_from(search, earliest)
+  }
+}
+
+// The endings of all the hits that have been returned.
+spec fn given_by(tidier: Tidier?, search: Search) -> [Ending] {
+  if tidier is some(held) { held.given } else { search.endings(0, 0, search.stream.size) }
+}
+
+spec fn Window.are_hits(
+  self,
+  hits: [Hit<T>],
+  chunk: [T],
+  pattern: Pattern<T>,
+  search: Search,
+) -> Bool {
+  every hit in hits {
+    hit.is_true_of(pattern, @stream() + chunk) and hit.is_best_in(search)
+  }
+}
+
+proof fn hits_stay<T: Key + Copy + Owned>(hits: [Hit<T>], search: Search, longer: Search) {
+  require longer.extends(search), every hit in hits { hit.is_best_in(search) }
+  claim every hit in hits { hit.is_best_in(longer) } by { hit_stays(search, longer, hit.end) }
+}
+
+// What's known once a piece has been scanned, about its endings and the hits that are held back.
+proof fn piece_is_scanned(tidier: Tidier?, search: Search, longer: Search, earliest: Int) {
+  spec (start, end) = (search.stream.size, longer.stream.size)
+  spec endings = longer.endings(0, start, end)
+
+  require keeps_enough(tidier, search, earliest), longer.extends(search)
+
+  claim longer.starts_from(earliest, end)
+  claim every ending in endings {
+    longer.has_ending(ending) and earliest <= longer.start_of(ending.end)
+  }
+
+  claim match tidier {
+    none => given_by(none, longer) == given_by(none, search) + endings
+    some(held) => held.is_at(longer, start)
+      and held.starts_from(longer, earliest)
+      and (endings.size > 0 or held.oldest() is not none or held.is_at(longer, end))
+  }
+
+  starts_from_later(search, longer, earliest, start, start)
+  known_starts(longer, earliest, start)
+  endings_are_all(longer, 0, start, end)
+  endings_stay(search, longer, 0, start)
+  join_endings(longer, 0, 0, start, end)
+  if tidier is some(held) {
+    tidy.still_tidied(held, search, longer, earliest)
+    if endings.size == 0 {
+      tidy.gap_before(longer, start, end, 0)
+      tidy.passes_gap(held, longer, start, end)
+    }
+  }
+}
