@@ -43,26 +43,39 @@ inline fn Window.advance(edit self, chunk: [T], needed: Int) {
   @history = proof_only(@history + chunk.map(symbol => Seen { symbol }))
 }
 
-// Lends the symbols between two positions, which may be in the window or in the chunk after it.
-fn Window.read<T: Key + Copy + Owned, R: Owned>(
-  self,
-  chunk: [T],
-  from: Size,
-  to: Size,
-  use: fn([T]) -> R,
-) -> R {
+// Lends the symbols between two positions, if they're all in the window or all in the chunk after
+// it.
+inline fn Window.lend(self, chunk: [T], from: Size, to: Size) -> [T]? {
+  proved require @start <= from <= to <= @history.size + chunk.size
+  claim never panics
+  claim if result is some(symbols) {
+    symbols == (@stream() + chunk)[from..to]
+  } else {
+    from < @history.size < to
+  }
+
   end = @end()
-  if from >= end { return use(chunk[from - end..to - end]) }
-  if to <= end { return use(@symbols[from - @start..to - @start]) }
-  use(@symbols[from - @start..] + chunk[..to - end])
+  if from >= end { return chunk[from - end..to - end] }
+  if to <= end { return @symbols[from - @start..to - @start] }
+  none
+}
+
+// Copies them if they're in both.
+fn Window.join(self, chunk: [T], from: Size, to: Size) -> List<T> {
+  proved require @start <= from < @history.size < to <= @history.size + chunk.size
+  claim never panics
+  claim result == (@stream() + chunk)[from..to]
+
+  @symbols[from - @start..] + chunk[..to - @end()]
 }
 
 fn Window.classes(self, chunk: [T], pattern: Pattern<T>, from: Size, to: Size) -> List<Class> {
-  require @start <= from <= to <= @start + @symbols.size + chunk.size
+  proved require @start <= from <= to <= @history.size + chunk.size
   claim never panics
   claim result == pattern.classes_in_map(@stream() + chunk)[from..to]
 
-  @read(chunk, from, to, symbols => pattern.classes_of(symbols))
+  if @lend(chunk, from, to) is some(symbols) { return pattern.classes_of(symbols) }
+  pattern.classes_of(@join(chunk, from, to))
 }
 
 // Whether a search is for the stream up to the end of the chunk.
@@ -158,6 +171,11 @@ fn Window.hit(
   proof hit_is_best(search, ending.end)
   alignment = @align(chunk, pattern, ending, search)
   start = ending.end - alignment.length
-  edits = @read(chunk, start, ending.end, stretch => pattern.edits_into(stretch, alignment))
+  prove pattern.spells(search, start, (@stream() + chunk)[start..ending.end])
+  edits = match @lend(chunk, start, ending.end) {
+    some(stretch) => pattern.edits_into(stretch, alignment)
+    none => pattern.edits_into(@join(chunk, start, ending.end), alignment)
+  }
+
   Hit { start, end: ending.end, errors: ending.errors, edits }
 }

@@ -55,6 +55,8 @@ pub trait Starts {
 
   start_of(self, ending: Ending) -> Size
     proved require @search().has_ending(ending) and @earliest() <= @search().start_of(ending.end)
+    claim never panics except [hit_is_too_large]
+    claim terminates
     claim result == @search().start_of(ending.end)
 }
 
