@@ -5,7 +5,7 @@
 
 pub module
 
-part pattern, scanner, sweep, openers, window, hit, finder
+part pattern, scanner, sweep, openers, window, hit, finder, laws
 part proofs/openers, proofs/sweep, proofs/finder
 
 import ./core/alignment { Alignment, Target, hit_is_too_large }
@@ -17,7 +17,7 @@ import ./core/planner { Planner, plan_is_done, plan_is_enough, range_is_enough, 
 import ./core/search { Occurrence, Search, fresh_starts, join_endings, no_hit_before }
 import ./core/search { origin_loses_nothing, starts_from_later, starts_from_zero }
 import ./core/search { endings_stay, hit_is_best, longest_stream, peel_front, shorter_is_no_worse }
-import ./core/search { endings_are_all, hit_stays, known_starts }
+import ./core/search { cell_is_least, endings_are_all, hit_stays, known_starts }
 import ./core/seeds
 import ./core/tidy { Starts, Tidier }
 

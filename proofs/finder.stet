@@ -74,3 +74,28 @@ proof fn piece_is_scanned(tidier: Tidier?, search: Search, longer: Search, earli
     }
   }
 }
+
+// Edits that deal with the first positions, and leave the stream's symbols from `start` on, have at
+// least as many errors as the table says.
+proof fn edits_bound_distance<T: Key + Copy + Owned>(
+  pattern: Pattern<T>,
+  search: Search,
+  start: Int,
+  edits: [Edit<T>],
+) {
+  spec (steps, found) = (on_positions(edits), found_by(edits))
+
+  require pattern.fits(steps), pattern.spells(search, start, found)
+  decreases edits.size
+
+  claim search.distance(0, start, steps.size, start + found.size) <= errors_in(edits)
+
+  if edits.size == 0 { return }
+  (before, last) = (edits[..edits.size - 1], edits[edits.size - 1])
+  prove edits == before + [last]
+  prove steps == on_positions(before) + on_positions([last])
+    and found == found_by(before) + found_by([last])
+  prove errors_in(edits) == errors_in(before) + errors_in([last])
+  edits_bound_distance(pattern, search, start, before)
+  unfold search.distance(0, start, steps.size, start + found.size)
+}

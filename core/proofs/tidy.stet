@@ -368,3 +368,62 @@ pub proof fn given_is_tidy(tidier: Tidier, search: Search) {
 
   unfold is_accounted(search, search.stream.size, tidier.given, tidier.pending, [])
 }
+
+// A hit that one tidy answer has is in any other. Otherwise a better one would overlap it there,
+// and by induction that one would be in the first answer too.
+proof fn is_in_both(search: Search, first: [Ending], second: [Ending], ending: Ending) {
+  require is_tidy(search, first), is_tidy(search, second), first.has(ending)
+  decreases (ending.errors, ending.end)
+  claim second.has(ending)
+
+  prove search.has_ending(ending) and is_settled(search, second, ending.end)
+  prove every winner in second {
+    if overlap(search, winner.end, ending.end) { not beats(winner, ending) }
+  } by {
+    if beats(winner, ending) { is_in_both(search, second, first, winner) }
+  }
+}
+
+proof fn apart_are_in_order(search: Search, chosen: [Ending]) {
+  require are_apart(search, chosen)
+  claim are_in_order(chosen)
+
+  prove every ending in chosen { search.start_of(ending.end) < ending.end } by {
+    hit_is_best(search, ending.end)
+  }
+}
+
+proof fn same_in_order(first: [Ending], second: [Ending]) {
+  require are_in_order(first), are_in_order(second)
+  require every ending in first { second.has(ending) }, every ending in second { first.has(ending) }
+  decreases first.size
+  claim first == second
+
+  if first.size == 0 or second.size == 0 {
+    prove if first.size > 0 { second.has(first[0]) }
+    prove if second.size > 0 { first.has(second[0]) }
+    return
+  }
+
+  (last, other) = (first.size - 1, second.size - 1)
+  prove second.has(first[last]) and first.has(second[other])
+  prove first[last] == second[other]
+  same_in_order(first[..last], second[..other])
+}
+
+pub proof fn only_one_is_tidy(search: Search, first: [Ending], second: [Ending]) {
+  require is_tidy(search, first), is_tidy(search, second)
+  claim first == second
+
+  prove every ending in first { second.has(ending) } by {
+    is_in_both(search, first, second, ending)
+  }
+
+  prove every ending in second { first.has(ending) } by {
+    is_in_both(search, second, first, ending)
+  }
+
+  apart_are_in_order(search, first)
+  apart_are_in_order(search, second)
+  same_in_order(first, second)
+}
