@@ -12,7 +12,7 @@ import ./core/alignment { Alignment, Target, hit_is_too_large }
 import ./core/column { Column }
 import ./core/gram { CodeSet, has_code }
 import ./core/marker { Coded }
-import ./core/masks { Class, Masks }
+import ./core/masks { Class, Masks, too_many_symbols }
 import ./core/planner { Planner, plan_is_done, plan_is_enough, range_is_enough, still_planned }
 import ./core/search { Occurrence, Search, fresh_starts, join_endings, no_hit_before }
 import ./core/search { origin_loses_nothing, starts_from_later, starts_from_zero }

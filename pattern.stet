@@ -80,6 +80,8 @@ EmptyPattern is Shown {
 // Makes a pattern of any symbols that can be a Map's keys, such as words, numbers or your own
 // cases.
 pub fn Pattern.of(symbols: [T]) -> Pattern<T> fails EmptyPattern {
+  claim never panics except [too_many_symbols]
+  claim terminates
   claim if symbols.is_empty() { fails } else { succeeds and result.is_exactly(symbols) }
 
   build(symbols, no_byte, no_codes)
@@ -87,6 +89,8 @@ pub fn Pattern.of(symbols: [T]) -> Pattern<T> fails EmptyPattern {
 
 // Makes a pattern for searching bytes. It finds the same as one from `Pattern.of`, but much faster.
 pub fn byte_pattern(bytes: [u8]) -> Pattern<u8> fails EmptyPattern {
+  claim never panics except [too_many_symbols]
+  claim terminates
   claim if bytes.is_empty() { fails } else { succeeds and result.is_exactly(bytes) }
 
   build(bytes, same_byte, byte_codes)
@@ -95,6 +99,8 @@ pub fn byte_pattern(bytes: [u8]) -> Pattern<u8> fails EmptyPattern {
 // Makes a pattern for searching Chars, so that an accented letter counts as one symbol and not as
 // two or three bytes.
 pub fn text_pattern(text: Str) -> Pattern<Char> fails EmptyPattern {
+  claim never panics except [too_many_symbols]
+  claim terminates
   claim if text.is_empty() { fails } else { succeeds and result.is_exactly(text.char_list()) }
 
   build(text.char_list(), latin_byte, char_codes)
@@ -114,6 +120,8 @@ fn build<T: Key + Copy + Owned>(
   take coded: fn([T]) -> Coded?,
 ) -> Pattern<T> {
   proved require tells_apart(byte_of) and codes_each_symbol(coded)
+  claim never panics except [too_many_symbols]
+  claim terminates
   claim if symbols.is_empty() { fails } else { succeeds and result.is_exactly(symbols) }
 
   if symbols.is_empty() { fail EmptyPattern {} }
@@ -145,6 +153,8 @@ fn build<T: Key + Copy + Owned>(
 // Lets a position accept these symbols too, at no cost in errors. The first position is 0.
 pub fn Pattern.allow(edit self, position: Size, symbols: [T]) {
   require position < @symbols.size
+  claim never panics except [too_many_symbols]
+  claim terminates
   claim @symbols == old @symbols
   claim every at in 0..@symbols.size {
     every symbol: T {
@@ -183,6 +193,8 @@ fn Pattern.add_class(edit self, symbol: T) -> Class {
 // Lets a position accept every symbol.
 pub fn Pattern.allow_any(edit self, position: Size) {
   require position < @symbols.size
+  claim never panics
+  claim terminates
   claim @symbols == old @symbols
   claim every at in 0..@symbols.size {
     every symbol: T {
@@ -195,6 +207,8 @@ pub fn Pattern.allow_any(edit self, position: Size) {
 
 pub fn Pattern.accepts(self, position: Size, symbol: T) -> Bool {
   require position < @symbols.size
+  claim never panics
+  claim terminates
   claim result == @masks.has(position, @class_in_map(symbol))
 
   @masks.accepts(position, @class_of(symbol))

@@ -53,7 +53,7 @@ pub fn Masks.add_class(edit self) -> Class {
     }
   }
 
-  class = Class(@class_count)
+  class = Class.of(@class_count) else too_many_symbols()
   proof copy_keeps_bits(@words, @block_count, @class_count)
   proof copy_keeps_bits(@backward_words, @block_count, @class_count)
   @words.append(copy @words[..@block_count])
@@ -61,6 +61,8 @@ pub fn Masks.add_class(edit self) -> Class {
   @class_count += 1
   class
 }
+
+pub fn too_many_symbols() -> never { panic("a pattern can't name 2^32 different symbols") }
 
 pub fn Masks.allow(edit self, position: Size, class: Class) {
   require position < @size, class < @class_count
@@ -71,12 +73,15 @@ pub fn Masks.allow(edit self, position: Size, class: Class) {
     }
   }
 
+  proof classes_lie_apart(@block_count, class, @class_count)
   set_bit(edit @words, @block_count, class, position)
   set_bit(edit @backward_words, @block_count, class, @size - 1 - position)
 }
 
 fn set_bit(edit words: [u64], block_count: Size, class: Class, position: Size) {
   proved require position < block_count * block_size
+    and class * block_count + block_count <= words.size
+  claim never panics
   claim every other in 0..1 << 32 {
     every at in 0..block_count * block_size {
       bit_of(words, block_count, other, at)
