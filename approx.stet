@@ -13,13 +13,16 @@ import ./core/column { Column }
 import ./core/gram { CodeSet, has_code }
 import ./core/marker { Coded }
 import ./core/masks { Class, Masks, too_many_symbols }
-import ./core/planner { Planner, plan_is_done, plan_is_enough, range_is_enough, still_planned }
-import ./core/search { Occurrence, Search, fresh_starts, join_endings, no_hit_before }
-import ./core/search { origin_loses_nothing, starts_from_later, starts_from_zero }
-import ./core/search { endings_stay, hit_is_best, longest_stream, peel_front, shorter_is_no_worse }
-import ./core/search { cell_is_least, endings_are_all, hit_stays, known_starts }
+import ./core/planner { Planner }
+import ./core/search { Occurrence, Search, longest_stream }
 import ./core/seeds
 import ./core/tidy { Starts, Tidier }
+
+// These are lemmas.
+import ./core/planner { plan_is_done, plan_is_enough, range_is_enough, still_planned }
+import ./core/search { cell_is_least, endings_are_all, endings_stay, fresh_starts, hit_is_best }
+import ./core/search { hit_stays, join_endings, known_starts, no_hit_before, origin_loses_nothing }
+import ./core/search { peel_front, shorter_is_no_worse, starts_from_later, starts_from_zero }
 
 // A position `end` where the pattern can end, and the fewest `errors` that it takes.
 pub type Ending = search.Ending

@@ -29,7 +29,6 @@ pub fn Finder.new(
   claim result.stream().size == 0 and result.given().size == 0
 
   sweep = Sweep(pattern, max_errors)
-  proof starts_from_zero(sweep.search(), 0)
   tidier = match overlaps {
     :tidy => some(Tidier(sweep.pattern.symbols.size, sweep.longest_hit, sweep.column.search))
     :keep_all => none
@@ -54,17 +53,13 @@ pub fn Finder.push(edit self, chunk: [T]) -> List<Hit<T>> {
   @sweep.check_room_for(chunk)
   var hits = List<Hit<T>>(), from: Size = 0
   while from < chunk.size {
-    invariant from <= chunk.size and @is_like(old self)
     invariant @stream() == (old self).stream() + chunk[..from]
-    invariant @sweep.window.are_hits(hits, [], @sweep.pattern, @search())
-    invariant @given() == (old self).given() + endings_of(hits)
 
     piece = chunk[from..].first_items(piece_size)
     @push_piece(piece, edit hits)
     from += piece.size
   }
 
-  proof if @tidier is some(tidier) { tidy.given_is_tidy(tidier, @search()) }
   hits
 }
 
@@ -101,7 +96,6 @@ inline fn Finder.push_piece(edit self, piece: [T], edit hits: List<Hit<T>>) {
 
   proof if @tidier is some(tidier) { tidy.oldest_is_recent(tidier, @sweep.search(), end) }
   prove given_by(@tidier, @sweep.search()) == given_by(old @tidier, earlier) + endings
-  prove keeps_enough(@tidier, @sweep.search(), max(@sweep.window.start, needed))
   @sweep.window.advance(piece, needed)
 }
 

@@ -65,12 +65,9 @@ pub proof fn no_copy_is_tidied_away<T: Key + Copy + Owned>(
     hit.errors == 0 and hit.start < start + size and start < hit.end
   }
 
-  prove every rows in 0..size + 1 { search.distance(0, start, rows, start + rows) == 0 } by {
-    if rows > 0 { prove pattern.accepts(rows - 1, stream[start + rows - 1]) }
-  }
+  prove every rows in 0..size + 1 { search.distance(0, start, rows, start + rows) == 0 }
 
   hit_is_best(search, start + size)
-  prove tidy.is_settled(search, endings_of(hits), start + size)
 }
 
 // However a stream is cut, a Scanner reports the endings of the whole of it.

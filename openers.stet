@@ -27,13 +27,11 @@ fn Pattern.openers(self, max_errors: Size) -> Openers<T>? {
   var accepted = List<Accepted<T>>(), count: Size = 0
   for position in 0..=max_errors + 1 {
     invariant are_by_position(accepted, position - 1) and @is_listed(accepted, position)
-    invariant accepted.size <= 2 * most_openers
 
     if @masks.accepts(position, masks.unmentioned) { return none }
     count = accepted.size
     for symbol, class in @classes {
       invariant are_by_position(accepted, position) and @is_listed(accepted, position)
-      invariant count <= accepted.size <= 2 * most_openers
       invariant every index, entry in accepted { (index < count) == (entry.position < position) }
       invariant every known, its_class in @classes {
         _rest.has(known) or not @masks.has(position, its_class) or lists(accepted, position, known)
@@ -73,7 +71,6 @@ fn Openers.scan(
   var at: Size = 0, steps: Size = 0
   loop {
     invariant steps <= at <= symbols.size and column.position == start + at
-    invariant column.is_valid(pattern.masks) and identical(column.search, search)
     invariant search.starts_from(column.origin, column.position)
     invariant endings == old endings + search.endings(0, start, column.position)
     decreases symbols.size - at
@@ -107,8 +104,6 @@ inline fn Openers.find(self, symbols: [T], from: Size) -> Size {
 
   var at = from
   loop {
-    invariant from <= at <= symbols.size
-      and every passed in from..at { @passes_over(symbols, passed) }
     decreases symbols.size - at
 
     at = match @count {
@@ -138,8 +133,6 @@ inline fn Openers.next_opener<T: Key + Copy + Owned, count>(
 
   openers = @accepted[..count]
   for at in from..symbols.size {
-    invariant every passed in from..at { not @opens(symbols[passed]) }
-
     symbol = symbols[at]
     if symbol == openers[0].symbol
         or (count > 1 and symbol == openers[1].symbol)
@@ -178,14 +171,7 @@ inline fn Openers.may_go_on(self, symbols: [T], at: Size) -> Bool {
       every later in at + 1..=at + reach { symbols[later] != @accepted[index].symbol }
     }
 
-    spec was_matched = is_matched
-    for offset, symbol in opened[1..=reach] {
-      invariant is_matched
-        or (not was_matched
-          and every later in at + 1..=at + offset { symbols[later] != next.symbol })
-
-      is_matched = is_matched | (symbol == next.symbol)
-    }
+    for symbol in opened[1..=reach] { is_matched = is_matched | (symbol == next.symbol) }
   }
 
   is_matched

@@ -164,7 +164,6 @@ pub fn Pattern.allow(edit self, position: Size, symbols: [T]) {
   }
 
   for done, symbol in symbols {
-    invariant @symbols == old @symbols
     invariant every at in 0..@symbols.size {
       every other: T {
         @accepts(at, other)
@@ -247,7 +246,6 @@ fn Pattern.codes_at(self, position: Size) -> CodeSet {
     if @masks.has(position, @class_in_map(symbol)) { has_code(result, @code_of(symbol)) }
   }
 
-  proof gram.full_set_has_all()
   if @masks.accepts(position, masks.unmentioned) { return [u64.max_value(); 4] }
   var set = [u64(0); 4]
   for symbol, class in @classes {

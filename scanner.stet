@@ -25,9 +25,7 @@ pub fn Scanner.push(edit self, chunk: [T]) -> List<Ending> {
   spec start = @sweep.window.end()
   var endings = List<Ending>(), from: Size = 0
   while from < chunk.size {
-    invariant from <= chunk.size and @sweep.is_ready() and @sweep.is_like(old @sweep)
     invariant @sweep.window.stream() == (old self).stream() + chunk[..from]
-    invariant @sweep.window.symbols.size <= 2 * @sweep.longest_hit
     invariant endings == @sweep.search().endings(0, start, start + from)
 
     spec earlier = @sweep.search()

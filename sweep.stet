@@ -34,7 +34,6 @@ fn Sweep.new(take pattern: Pattern<T>, max_errors: Size) -> Sweep<T> {
   }
 
   proof starts_from_zero(column.search, 0)
-  proof no_sets_rule_out_nothing(pattern.masks)
   Sweep { pattern, longest_hit, column, shortcut }
 }
 
@@ -182,7 +181,6 @@ fn Window.scan_planned(
   start = @end()
   longest_hit = pattern.symbols.size + min(column.allowance, pattern.symbols.size)
   for done, range in planner.ranges {
-    invariant column.is_valid(pattern.masks) and planner.has_led(old column, column, start, done)
     invariant endings
       == old endings
         + column.search.endings(0, start, planner.scanned_to(start, start + piece.size, done))

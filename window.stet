@@ -127,7 +127,6 @@ Recent<T> is Starts {
   spec fn earliest(self) -> Int { @window.start }
 
   fn start_of(self, ending: Ending) -> Size {
-    proof hit_is_best(@whole, ending.end)
     ending.end - @window.align(@chunk, @pattern, ending, @whole).length
   }
 }
@@ -147,12 +146,7 @@ fn Window.add_hits(
   claim @are_hits(hits, chunk, pattern, search)
     and endings_of(hits) == endings_of(old hits) + endings
 
-  for done, ending in endings {
-    invariant @are_hits(hits, chunk, pattern, search)
-    invariant endings_of(hits) == endings_of(old hits) + endings[..done]
-
-    hits.push(@hit(chunk, pattern, ending, search))
-  }
+  for ending in endings { hits.push(@hit(chunk, pattern, ending, search)) }
 }
 
 fn Window.hit(
@@ -168,10 +162,8 @@ fn Window.hit(
   claim result.is_true_of(pattern, @stream() + chunk)
   claim result.end == ending.end and result.is_best_in(search)
 
-  proof hit_is_best(search, ending.end)
   alignment = @align(chunk, pattern, ending, search)
   start = ending.end - alignment.length
-  prove pattern.spells(search, start, (@stream() + chunk)[start..ending.end])
   edits = match @lend(chunk, start, ending.end) {
     some(stretch) => pattern.edits_into(stretch, alignment)
     none => pattern.edits_into(@join(chunk, start, ending.end), alignment)

@@ -60,7 +60,6 @@ pub simd fn Alignment.new(
   proof {
     hit_is_best(target.search, target.end)
     offsets_rise(band_size, 0, before.size)
-    offsets_rise(band_size, before.size + 1, before.size + 1)
     first_column(target, blocks)
   }
 
@@ -183,7 +182,6 @@ inline fn Alignment.add_column(edit self, accepting: [u64], room: ProofOnly<Size
       _carries,
     )
     columns_stay(@target, old @blocks, old @passed, @blocks, @passed, column)
-    unfold @target.has_column(@blocks, @passed, column + 1)
   }
 }
 
@@ -250,8 +248,6 @@ inline fn Alignment.is_within(self, positions: Size, symbols: Size, errors: Int)
   spec (top, band) = (cell, band_in(@blocks, @band_size, symbols))
   proof {
     offsets_rise(@band_size, symbols, @length)
-    column_at(@target, @blocks, @passed, symbols)
-    prove skipped == @target.skipped(symbols) and 0 <= rows <= block_size * @band_size
     cell_at(@target, symbols, skipped, top, band, positions)
   }
 

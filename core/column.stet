@@ -3,11 +3,10 @@
 part proofs/column
 
 import ./block { Deltas, level, rising }
-import ./block { agrees, agrees_at, are_alike, constant_slopes, first_agrees, height, height_below }
-import ./block { height_in_block, same_height }
+import ./block { agrees, are_alike, constant_slopes, first_agrees, height }
+import ./block { height_below, height_in_block }
 import ./masks { Class, Masks, block_size }
-import ./search { Ending, Search, cell_stays, join_endings, later_origin, no_endings }
-import ./search { split_endings }
+import ./search { Ending, Search, cell_stays, join_endings, later_origin, split_endings }
 import ./sieve { Place, Range }
 
 // The table's latest column. Every call has to be given the masks that it was made with.
@@ -64,7 +63,6 @@ pub fn Column.restart(edit self, masks: Masks, position: Size) {
   @blocks.truncate(1)
   @blocks[0] = rising
   @bottom = masks.rows_in(0)
-  prove @blocks == [rising]
   proof block.rising_agrees(@search, position, masks.size)
 }
 
@@ -120,7 +118,6 @@ pub fn Column.scan_again(
   @scan(masks, classes, edit endings)
   if from >= reported { return }
   proof split_endings(@search, @origin, from, reported, @position)
-  prove endings[known..] == @endings_since(from)
   repeated = endings[known..].partition_point(ending => ending.end <= reported)
   prove repeated == @search.endings(@origin, from, reported).size
   endings.remove_range(known, known + repeated)
@@ -140,11 +137,9 @@ fn Column.scan_quiet(edit self, masks: Masks, classes: [Class], edit endings: Li
   warm_up_size = sieve.warm_up_size(masks, @allowance)
   var at: Size = 0
   while at < classes.size and not @is_idle() {
-    invariant at <= classes.size
     invariant @is_past(old self, at) and endings == old endings + @endings_since(start)
 
     @scan_each(masks, classes[at..=at], edit endings)
-    proof join_endings(@search, @origin, start, start + at, @position)
     at += 1
   }
 
@@ -172,9 +167,6 @@ fn Column.scan_each(edit self, masks: Masks, classes: [Class], edit endings: Lis
   if masks.block_count == 1 { return @scan_one_block(masks, classes, edit endings) }
   var rest = classes
   while not rest.is_empty() {
-    invariant rest.size <= classes.size and rest == classes[classes.size - rest.size..]
-    invariant @is_past(old self, classes.size - rest.size)
-    invariant endings == old endings + @endings_since(old @position)
     decreases rest.size
 
     spec from = @position
@@ -204,7 +196,6 @@ simd fn Column.scan_one_block(
 
   last_row = masks.rows_in(0) - 1
   var vertical = @blocks[0], bottom = @bottom
-  proof first_of(self)
   for at, class in classes {
     invariant first_agrees(@search, @origin, @position + at, vertical, bottom, masks.size)
     invariant endings == old endings + @search.endings(@origin, @position, @position + at)
@@ -213,7 +204,6 @@ simd fn Column.scan_one_block(
     word = masks.word(class, 0)
     horizontal = block.advance(edit vertical, word, level)
     proof {
-      constant_slopes()
       block.first_moves(
         @search,
         @origin,
@@ -237,7 +227,6 @@ simd fn Column.scan_one_block(
   @blocks[0] = vertical
   @bottom = bottom
   @position += classes.size
-  prove @blocks == [vertical]
 }
 
 // Moves past one symbol.
@@ -253,7 +242,6 @@ pub inline fn Column.step(edit self, masks: Masks, class: Class, edit endings: L
     spec before = @blocks[0]
     word = masks.word(class, 0)
     horizontal = block.advance(edit @blocks[0], word, level)
-    proof constant_slopes()
     proof block.first_moves(
       @search,
       @origin,
@@ -264,7 +252,6 @@ pub inline fn Column.step(edit self, masks: Masks, class: Class, edit endings: L
       horizontal,
       masks.size,
     )
-    prove @blocks == [@blocks[0]]
     @bottom += horizontal.at(masks.size - 1)
     @position += 1
   } else {
@@ -302,7 +289,6 @@ pub inline fn Column.is_fresh(self, masks: Masks) -> Bool {
 
   // Further down, the lowest cells are in rows that fall.
   var falling = first.minus & (u64.max_value() >> (block_size - masks.rows_in(0)))
-  proof low_bits(first, masks.rows_in(0))
   while falling != 0 {
     invariant every row in 0..masks.rows_in(0) {
       if has_bit(first.minus, row) { has_bit(falling, row) or first.climb(row + 1) > @allowance }
@@ -315,17 +301,10 @@ pub inline fn Column.is_fresh(self, masks: Masks) -> Bool {
     falling &= falling - 1
   }
 
-  proof {
-    zero_has_no_bits()
-    first_of(self)
-    first_rises(first)
-  }
-
   prove every row in 0..=masks.size {
     are_alike(@search.cell(@origin, row, @position), row, @allowance)
   } by {
     fresh_height(first, @allowance, masks.rows_in(0), row)
-    agrees_at(@search, @origin, @position, [first], masks.size, row)
   }
 
   true
@@ -345,9 +324,7 @@ fn Column.advance_while_idle(edit self, masks: Masks, classes: [Class]) -> Size 
 
   last_row = masks.rows_in(0) - 1
   var vertical = @blocks[0], bottom = @bottom, count: Size = 0
-  proof first_of(self)
   while count < classes.size and bottom > @allowance {
-    invariant count <= classes.size and (count > 0 or bottom > @allowance)
     invariant first_agrees(@search, @origin, @position + count, vertical, bottom, masks.size)
     invariant @search.endings(@origin, @position, @position + count).size == 0
 
@@ -390,8 +367,6 @@ fn Column.grow(edit self, masks: Masks) {
   claim @is_past(old self, 0) and (@bottom > @allowance or @blocks.size == masks.block_count)
 
   while @bottom <= @allowance and @blocks.size < masks.block_count {
-    invariant @is_past(old self, 0)
-
     proof one_more_block(@search, @origin, @position, @blocks)
     @bottom += masks.rows_in(@blocks.size)
     @blocks.push(rising)
@@ -405,8 +380,6 @@ fn Column.advance(edit self, masks: Masks, class: Class) {
   claim @is_past(old self, 1) and @is_deep_enough()
 
   spec before = @blocks
-  proof agrees_at(@search, @origin, @position, before, masks.size, 0)
-  proof constant_slopes()
   accepting = masks.of_class(class)
   var horizontal = level  // The top row is all 0, because a hit may start anywhere.
   spec var carries: List<Deltas> = [level]

@@ -13,7 +13,6 @@ pub fn add_code(edit set: CodeSet, code: u8) {
     has_code(set, other) == (has_code(old set, other) or other == code)
   }
 
-  proof set_bit_if(set[code / 64], code % 64, true)
   set[code / 64] |= u64(1) << (code % 64)
 }
 

@@ -139,9 +139,7 @@ inline fn Marker.mark_rows<T, width>(edit self, chunk: [T], code_of: fn(T) -> u8
   edit rows = @rows[..]
   store(previous, edit codes)
   while at + row_size <= chunk.size {
-    invariant at % row_size == 0 and at <= chunk.size and count <= at / row_size
     invariant codes[..row_size + at] == all[..row_size + at] and previous == all[at..][..row_size]
-    invariant are_marked(tables, all, rows[..count], at)
 
     for quarter in 0..4 { chunk.prefetch(at + fetch_distance + 16 * quarter) }
     current = row_of(chunk[at..], code_of)
@@ -165,11 +163,7 @@ inline fn Marker.mark_rows<T, width>(edit self, chunk: [T], code_of: fn(T) -> u8
 
   if at < chunk.size {
     edit last_codes = codes[row_size + at..][..chunk.size - at]
-    for k, symbol in chunk[at..] {
-      invariant last_codes[..k] == all[row_size + at..][..k]
-
-      last_codes[k] = code_of(symbol)
-    }
+    for k, symbol in chunk[at..] { last_codes[k] = code_of(symbol) }
 
     current = row_of(codes[row_size + at..], code => code)
     marks = marks_of<width>(tables, previous, current)
@@ -200,7 +194,6 @@ inline fn marks_of<width>(
   claim never panics
   claim are_marks(tables, previous, current, result)
 
-  proof bits_of_bytes()
   var buckets = [u8(255); row_size]
   for back in 0..width {
     invariant every lane in 0..row_size {
@@ -214,15 +207,7 @@ inline fn marks_of<width>(
       moved[k] = if k < back { previous[row_size - back + k] } else { current[k - back] }
     }
 
-    for k in 0..row_size {
-      invariant every lane in 0..row_size {
-        every bucket in 0..8 {
-          if passes_lane(tables, previous, current, lane, bucket) { has_bit(buckets[lane], bucket) }
-        }
-      }
-
-      buckets[k] &= tables[back][moved[k] & 63]
-    }
+    for k in 0..row_size { buckets[k] &= tables[back][moved[k] & 63] }
   }
 
   bits.bitmask_x64(k => buckets[k] != 0)

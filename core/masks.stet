@@ -40,7 +40,6 @@ pub fn Masks.new(size: Size) -> Masks {
 
   block_count = (size + block_size - 1) / block_size
   words = List.filled(block_count, u64(0))
-  proof zeros_have_no_bits(words)
   Masks { size, block_count, class_count: 1, words, backward_words: words }
 }
 
@@ -54,7 +53,6 @@ pub fn Masks.add_class(edit self) -> Class {
   }
 
   class = Class.of(@class_count) else too_many_symbols()
-  proof copy_keeps_bits(@words, @block_count, @class_count)
   proof copy_keeps_bits(@backward_words, @block_count, @class_count)
   @words.append(copy @words[..@block_count])
   @backward_words.append(copy @backward_words[..@block_count])
@@ -73,7 +71,6 @@ pub fn Masks.allow(edit self, position: Size, class: Class) {
     }
   }
 
-  proof classes_lie_apart(@block_count, class, @class_count)
   set_bit(edit @words, @block_count, class, position)
   set_bit(edit @backward_words, @block_count, class, @size - 1 - position)
 }
@@ -87,8 +84,6 @@ fn set_bit(edit words: [u64], block_count: Size, class: Class, position: Size) {
       bit_of(words, block_count, other, at)
         == (bit_of(old words, block_count, other, at) or (at == position and other == class))
     }
-  } by {
-    one_bit_is_set(old words, words, block_count, class, position)
   }
 
   words[class * block_count + position / block_size] |= u64(1) << (position % block_size)
@@ -104,7 +99,6 @@ pub fn Masks.allow_any(edit self, position: Size) {
   }
 
   for class in 0..@class_count {
-    invariant @size == old @size and @class_count == old @class_count
     invariant every other in 0..@class_count {
       every at in 0..@size {
         @has(at, other) == ((old self).has(at, other) or (at == position and other < class))
@@ -149,7 +143,6 @@ pub fn Masks.word(self, class: Class, block: Size) -> u64 {
   claim never panics
   claim @is_word(result, class, block)
 
-  proof words_of_class(self, class)
   @words[class * @block_count + block]
 }
 
@@ -159,7 +152,6 @@ pub fn Masks.backward_word(self, class: Class) -> u64 {
   claim never panics
   claim @is_backward_word(result, class, 0)
 
-  proof words_of_class(self, class)
   @backward_words[class]
 }
 
@@ -169,7 +161,6 @@ pub fn Masks.of_class(self, class: Class) -> [u64] {
   claim result.size == @block_count
   claim every block in 0..@block_count { @is_word(result[block], class, block) }
 
-  proof words_of_class(self, class)
   @words[class * @block_count..][..@block_count]
 }
 
@@ -179,6 +170,5 @@ pub fn Masks.backward_of_class(self, class: Class) -> [u64] {
   claim result.size == @block_count
   claim every block in 0..@block_count { @is_backward_word(result[block], class, block) }
 
-  proof words_of_class(self, class)
   @backward_words[class * @block_count..][..@block_count]
 }

@@ -49,17 +49,7 @@ proof fn top_by_formula(cuts: Cuts, index: Int) {
   if index == 0 { return }
   top_by_formula(cuts, index - 1)
   prove cuts.size_of(index - 1)
-      == cuts.rows / cuts.count + Int(index > cuts.count - cuts.rows % cuts.count) by {
-    unfold cuts.size_of(index - 1)
-  }
-}
-
-proof fn tops_rise(cuts: Cuts, first: Int, past: Int) {
-  require cuts.are_usable(), 0 <= first <= past <= cuts.count
-  decreases past
-  claim 2 * (past - first) <= cuts.top(past) - cuts.top(first) <= 8 * (past - first)
-
-  if past > first { tops_rise(cuts, first, past - 1) }
+    == cuts.rows / cuts.count + Int(index > cuts.count - cuts.rows % cuts.count)
 }
 
 // These pieces lie among the rows, and each has from two to eight of them.
@@ -69,9 +59,6 @@ pub proof fn pieces_fit(cuts: Cuts, first: Int, past: Int) {
   claim 2 * (past - first) <= cuts.top(past) - cuts.top(first) <= 8 * (past - first)
 
   top_by_formula(cuts, cuts.count)
-  tops_rise(cuts, 0, first)
-  tops_rise(cuts, first, past)
-  tops_rise(cuts, past, cuts.count)
 }
 
 // Where the fewest edits for some rows have got to before they deal with the last of them.
@@ -107,11 +94,7 @@ proof fn is_inside(hit: Occurrence, row: Int) {
   decreases hit.search.masks.size - row
   claim hit.start() <= reached(hit, row) <= hit.end
 
-  if row < hit.search.masks.size {
-    is_inside(hit, row + 1)
-  } else {
-    hit_is_best(hit.search, hit.end)
-  }
+  if row < hit.search.masks.size { is_inside(hit, row + 1) }
 }
 
 // Any rows fit their part of the hit with the errors that were made there.
@@ -125,7 +108,6 @@ pub proof fn part_fits(hit: Occurrence, top: Int, row: Int) {
   is_inside(hit, row)
   if row == top { return }
   part_fits(hit, top, row - 1)
-  unfold reached(hit, row - 1)
   join(hit.search, top, reached(hit, top), row - 1, reached(hit, row - 1), row, reached(hit, row))
 }
 
@@ -251,8 +233,6 @@ pub proof fn hit_has_seed(hit: Occurrence) {
   errors_add_up(hit, 0, cuts_for(hit).count)
   good = good_section(hit, 0)
   piece_is_good(hit, 4 * good, cuts_for(hit).past(good))
-  unfold seed_of(hit)
-  unfold seed_end(hit)
 }
 
 pub proof fn seed_is_inside(hit: Occurrence) {
@@ -262,7 +242,6 @@ pub proof fn seed_is_inside(hit: Occurrence) {
   hit_has_seed(hit)
   hit_is_best(hit.search, hit.end)
   pieces_fit(cuts_for(hit), 0, seed_of(hit) + 1)
-  pieces_fit(cuts_for(hit), seed_of(hit), seed_of(hit) + 1)
   part_fits(hit, cuts_for(hit).top(seed_of(hit)), cuts_for(hit).top(seed_of(hit) + 1))
 }
 

@@ -7,7 +7,7 @@ import ./column { Column }
 import ./gram { CodeSet }
 import ./marker { Coded }
 import ./pieces { seed_end }
-import ./search { Occurrence, Search, join_endings, no_endings, same_endings, starts_from_zero }
+import ./search { Occurrence, Search, join_endings, same_endings }
 import ./seeds { Seeds }
 import ./sieve { Range, are_apart, covers }
 

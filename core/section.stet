@@ -32,15 +32,7 @@ pub fn Section.new(from: Size, sets: [CodeSet], errors: Size) -> Section {
     invariant accepts_all(accepting, sets[..position])
 
     low_codes = gram.low_codes(set)
-    for code in 0..64 {
-      invariant accepts_all(accepting, sets[..position])
-      invariant every low in 0..code {
-        if has_bit(low_codes, low) { has_bit(accepting[low], position) }
-      }
-
-      proof one_more_bit(accepting[code], low_codes, code, position)
-      accepting[code] |= ((low_codes >> code) & 1) << position
-    }
+    for code in 0..64 { accepting[code] |= ((low_codes >> code) & 1) << position }
   }
 
   Section { from, to: from + sets.size, errors, accepting }
@@ -59,7 +51,6 @@ pub simd fn Section.may_match(self, codes: [u8], origin: Int) -> Bool {
   var vertical = rising, bottom = last_row + 1, lowest = bottom
   proof first_column(self, codes, from)
   for done, code in around {
-    invariant vertical.is_valid() and @is_column(codes, from, from + done, vertical)
     invariant bottom == @cell(codes, from, last_row + 1, from + done)
     invariant every end in from..=from + done { lowest <= @cell(codes, from, last_row + 1, end) }
 

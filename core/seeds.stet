@@ -83,7 +83,7 @@ pub fn Seeds.new(pattern_size: Size, allowance: Size, sets: [CodeSet]) -> Seeds 
 
   // Pieces of the same size are neighbors, so they tend to share a bucket.
   sizes = List.filled_by(count, index => (sets.size + index) / count)
-  prove every index, size in sizes { size == cuts.size_of(index) } by { unfold cuts.size_of(index) }
+  prove every index, size in sizes { size == cuts.size_of(index) }
   for index, size in sizes {
     invariant pieces.size == index and end == cuts.top(index)
     invariant are_pieces(cuts, sets, pieces, wanted, care)
@@ -101,7 +101,6 @@ pub fn Seeds.new(pattern_size: Size, allowance: Size, sets: [CodeSet]) -> Seeds 
     (wanted[index], care[index]) = (exact.wanted << unused_bits, exact.care << unused_bits)
 
     flank = flank_of(index, sizes, sets, end, proof_only(cuts))
-    prove is_piece(cuts, sets, index, Piece { end, flank }, wanted[index], care[index])
     pieces.push(Piece { end, flank })
   }
 
@@ -163,7 +162,6 @@ fn add_to_bucket(edit tables: Tables, bucket: Size, piece: [CodeSet]) {
         }
       }
 
-      proof one_more_bucket(tables[back][code], low_codes, code, bucket)
       tables[back][code] |= u8((low_codes >> code) & 1) << bucket
     }
   }
@@ -178,11 +176,7 @@ fn flank_of(index: Size, sizes: [Int], sets: [CodeSet], end: Size, cuts: ProofOn
   claim terminates
   claim result.is_for(cuts, sets, index)
 
-  proof {
-    pieces_fit(cuts, index, min(index + 2, cuts.count))
-    pieces_fit(cuts, max(index - 1, 0), index + 1)
-    pieces_fit(cuts, max(index - 2, 0), index)
-  }
+  proof { pieces_fit(cuts, index, min(index + 2, cuts.count)) }
 
   (before, after) = (sets[..end - sizes[index]], sets[end..])
   backward = -sizes[index] - 8
@@ -230,7 +224,6 @@ pub inline fn Seeds.find(
   }
 
   @marker.mark(chunk)
-  prove @have_seen(search, since, start + chunk.size())
   if @marker.marked().is_empty() {
     proof hits_are_covered(self, ranges, search, since, start)
     return 0
@@ -261,9 +254,7 @@ simd fn Seeds.check_marks(
 
   codes = @marker.codes()
   var checks: Size = 0, false_marks: Size = 0
-  proof zero_has_no_bits()
   for done, row in @marker.marked() {
-    invariant @fit(ranges, start) and keeps_covered(old ranges, ranges)
     invariant false_marks <= checks <= 1 << 33
       and @are_checked(ranges, start, @marker.marked()[..done])
 
@@ -271,7 +262,6 @@ simd fn Seeds.check_marks(
     var marks = row.marks
     while marks != 0 {
       invariant @fit(ranges, start) and keeps_covered(before_row, ranges)
-      invariant false_marks <= checks <= 1 << 33
       invariant every place in row.at..row.at + row_size {
         if row.has(place) {
           has_bit(marks, place - row.at) or @is_checked(ranges, start, place)
@@ -314,9 +304,7 @@ inline fn Seeds.check_pieces(
   claim @is_checked(ranges, start, end - 1)
 
   var found = matching, sections: Size = 0
-  proof zero_has_no_bits()
   while found != 0 {
-    invariant @fit(ranges, start) and keeps_covered(old ranges, ranges)
     invariant sections <= bits.first_set_bit(found)
     invariant every index in @pieces.size..most_pieces { not has_bit(found, index) }
     invariant every index in 0..@pieces.size {
@@ -372,7 +360,6 @@ inline fn Seeds.pieces_matching(self, codes: u64) -> u64 {
   claim @are_matching(result, codes)
 
   var found: u64 = 0
-  proof zero_has_no_bits()
   for first in 0..most_pieces by 16 {
     invariant every index in 0..most_pieces {
       has_bit(found, index)
@@ -381,7 +368,6 @@ inline fn Seeds.pieces_matching(self, codes: u64) -> u64 {
 
     if first >= @pieces.size { break }
     matching = bits.bitmask_x16(k => codes & @care[first + k] == @wanted[first + k])
-    proof next_sixteen(found, matching, first)
     found |= u64(matching) << first
   }
 

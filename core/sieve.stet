@@ -53,7 +53,6 @@ pub fn suspects(
 
   var ranges: List<Range> = [Range { from: 0, to: head }]
   for done, from in groups {
-    invariant are_apart(ranges) and every range in ranges { range.to <= classes.size }
     invariant every at in 0..head + lanes * stripe_size {
       covers(ranges, at, at + 1) or place.is_quiet(at) or groups[done..].has(at - at % group_size)
     }
@@ -85,15 +84,6 @@ pub fn add_range(edit ranges: List<Range>, range: Range) {
 
   var joined = range
   while ranges.last() is some(last) and last.to >= joined.from {
-    invariant ranges.is_prefix_of(old ranges)
-    invariant joined.from <= range.from and range.to <= joined.to
-    invariant every index in ranges.size..(old ranges).size {
-      joined.from <= (old ranges)[index].from and (old ranges)[index].to <= joined.to
-    }
-
-    invariant joined.from == range.from or any known in old ranges { known.from == joined.from }
-    invariant joined.to == range.to or any known in old ranges { known.to == joined.to }
-
     joined = Range { from: min(joined.from, last.from), to: max(joined.to, last.to) }
     _ = ranges.pop()
   }

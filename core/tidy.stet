@@ -10,8 +10,7 @@
 part proofs/tidy
 
 import ./alignment { hit_is_too_large }
-import ./search { Ending, Search, are_in_order, endings_are_all, hit_is_best, hit_stays }
-import ./search { starts_are_in_order }
+import ./search { Ending, Search, are_in_order, hit_is_best, hit_stays, starts_are_in_order }
 
 // The rule, as what's true of its answer: the hits don't overlap, and every other one overlaps one
 // of them that beats it.
@@ -76,7 +75,6 @@ pub fn Tidier.new(pattern_size: Size, longest_hit: Size, search: ProofOnly<Searc
   proved require pattern_size == search.masks.size and longest_hit == search.longest_hit()
   claim result.is_at(search, 0) and result.given.size == 0 and result.oldest() is none
 
-  prove is_accounted(search, 0, [], [], [])
   Tidier { pattern_size, longest_hit }
 }
 
@@ -154,7 +152,6 @@ pub fn Tidier.finish(take self, starts: any Starts) -> List<Ending> {
     @choose_up_to(leader, starts, edit chosen, proof_only(end))
   }
 
-  proof given_is_tidy(self, starts.search())
   chosen
 }
 
@@ -167,8 +164,6 @@ fn Tidier.settle(edit self, position: Int, starts: any Starts, edit chosen: List
   claim @is_at(starts.search(), position) and @has_given(old self, old chosen, chosen, starts)
 
   while @leader is some(leader) and position + 1 - leader.end >= @longest_hit {
-    invariant @has_taken(starts.search(), position) and @is_final(position)
-    invariant @has_given(old self, old chosen, chosen, starts)
     decreases @pending.size
 
     @choose_up_to(leader, starts, edit chosen, proof_only(position))
@@ -202,9 +197,7 @@ fn Tidier.choose_up_to(
     invariant done <= @pending.size
       and (old chosen).is_prefix_of(chosen)
       and can_start(starts, chosen)
-    invariant are_winners(search, winners, @pending[done..])
     invariant is_accounted(search, position, given, @pending[done..], winners)
-    invariant every ending in given { ending.end <= leader.end }
     invariant if winners.is_empty() {
       done >= 1 and every ending in @pending[done..] { ending.end > leader.end }
     } else {
@@ -215,7 +208,6 @@ fn Tidier.choose_up_to(
 
     rest = @pending[done..]
     spec so_far = @given + chosen[known..]
-    prove are_endings(search, rest) and can_start(starts, rest)
     proof last_winner(search, winners, rest)
     if @best_before(rest, winner, starts) is some(next) {
       proof next_winner(search, position, so_far, rest, winners, next)
@@ -228,7 +220,6 @@ fn Tidier.choose_up_to(
     _ = winners.pop()
     chosen.push(winner)
     done += count
-    prove @given + chosen[known..] == so_far + [winner] and @pending[done..] == rest[count..]
   }
 
   @given = proof_only(@given + chosen[known..])

@@ -42,9 +42,3 @@ spec fn Pattern.is_coded_by(self, sets: [CodeSet]) -> Bool {
     seeds.stands_for(@code_of(symbol), @class_in_map(symbol), @masks, sets)
   }
 }
-
-proof fn no_sets_rule_out_nothing(masks: Masks) {
-  claim every code: u8 {
-    every class: Class { seeds.stands_for(code, class, masks, []) }
-  }
-}

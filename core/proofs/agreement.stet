@@ -33,18 +33,12 @@ pub proof fn agrees_at(
   require agrees(search, origin, position, blocks, rows), 0 <= row <= rows
   claim are_valid(blocks)
   claim are_alike(height(blocks, row), search.cell(origin, row, position), search.allowance)
-
-  unfold agrees(search, origin, position, blocks, rows)
 }
 
 pub proof fn rising_agrees(search: Search, origin: Int, rows: Int) {
   require rows >= 0
   claim agrees(search, origin, origin, [rising], rows)
   claim every row in 0..=rows { height([rising], row) == row } by { rising_height([rising], row) }
-
-  constant_slopes()
-  prove every row in 0..=rows { height([rising], row) == row } by { rising_height([rising], row) }
-  unfold agrees(search, origin, origin, [rising], rows)
 }
 
 // The blocks were moved past the symbol at a position. Any rows below them had no need to be.
@@ -86,21 +80,13 @@ proof fn row_moves(
 
   if row == 0 { return }
   kept = block_size * before.size
-  constant_slopes()
   row_moves(search, origin, position, before, after, words, carries, rows, row - 1)
   agrees_at(search, origin, position, before, rows, row)
   agrees_at(search, origin, position, before, rows, row - 1)
-  unfold search.cell(origin, row, position + 1)
   if row <= kept {
     steps_follow_rule(before, after, words, carries, row - 1)
-    prove has_bit(words[(row - 1) / block_size], (row - 1) % block_size)
-      == search.matches(row - 1, position)
   } else {
-    steps_follow_rule(before, after, words, carries, kept - 1)
     height_below(before, row - 1)
-    height_below(before, row)
-    height_below(after, row - 1)
-    height_below(after, row)
   }
 }
 
@@ -124,15 +110,12 @@ pub proof fn move_agrees(
   claim height(after, last)
     == height(before, last) + carries[before.size].slope(last - 1 - block_size * (before.size - 1))
 
-  constant_slopes()
   steps_follow_rule(before, after, words, carries, last - 1)
   prove every row in 0..=rows {
     are_alike(height(after, row), search.cell(origin, row, position + 1), search.allowance)
   } by {
     row_moves(search, origin, position, before, after, words, carries, rows, row)
   }
-
-  unfold agrees(search, origin, position + 1, after, rows)
 }
 
 // The same for a first block on its own, whose last row's cell is `bottom`.

@@ -87,15 +87,6 @@ proof fn offsets_rise(band_size: Int, column: Int, later: Int) {
 proof fn first_column(target: Target, blocks: [Deltas]) {
   require blocks.size >= target.band_size(), every deltas in blocks { deltas == rising }
   claim target.has_column(blocks, [], 0)
-
-  band = blocks[..target.band_size()]
-  offsets_rise(target.band_size(), 0, 0)
-  block.constant_slopes()
-  prove every row in 0..=target.search.masks.size { height(band, row) == row } by {
-    block.rising_height(band, row)
-  }
-
-  prove target.is_band(0, 0, 0, band)
 }
 
 proof fn height_without_first(band: [Deltas], rows: Int) {
@@ -175,14 +166,8 @@ proof fn row_moves(
   row_moves(target, column, top, before, after, words, carries, rows - 1)
   if rows <= block_size * before.size {
     block.constant_slopes()
-    prove are_alike(top + height(before, rows - 1), target.cell(row - 1, column), target.errors())
     block.steps_follow_rule(before, after, words, carries, rows - 1)
     peel_front(target.search, size - row, target.end - column - 1, size, target.end)
-    prove has_bit(words[(rows - 1) / block_size], (rows - 1) % block_size)
-      == target.search.matches(size - row, target.end - column - 1)
-  } else {
-    prove row - 1 - (column + 1) >= target.errors()
-    prove height(after, rows) == height(after, rows - 1) + 1
   }
 }
 
@@ -229,13 +214,7 @@ proof fn columns_stay(
   require 0 <= used <= blocks.size == new_blocks.size, blocks[..used] == new_blocks[..used]
   require every column in 0..=length { target.has_column(blocks, passed, column) }
 
-  claim every column in 0..=length { target.has_column(new_blocks, new_passed, column) } by {
-    offsets_rise(target.band_size(), column, length)
-    unfold target.has_column(blocks, passed, column)
-    prove band_in(new_blocks, target.band_size(), column)
-      == band_in(blocks, target.band_size(), column)
-    unfold target.has_column(new_blocks, new_passed, column)
-  }
+  claim every column in 0..=length { target.has_column(new_blocks, new_passed, column) }
 }
 
 proof fn column_at(target: Target, blocks: [Deltas], passed: [Int], column: Int) {
@@ -246,9 +225,6 @@ proof fn column_at(target: Target, blocks: [Deltas], passed: [Int], column: Int)
 
   claim band.size == target.band_size() and are_valid(band)
   claim target.is_band(column, skipped, top_of(passed, skipped, column), band)
-
-  unfold target.has_column(blocks, passed, column)
-  unfold target.is_band(column, skipped, top_of(passed, skipped, column), band)
 }
 
 proof fn cell_at(target: Target, column: Int, skipped: Int, top: Int, band: [Deltas], row: Int) {
@@ -259,6 +235,4 @@ proof fn cell_at(target: Target, column: Int, skipped: Int, top: Int, band: [Del
     target.cell(row, column),
     target.errors(),
   )
-
-  unfold target.is_band(column, skipped, top, band)
 }

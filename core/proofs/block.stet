@@ -69,7 +69,6 @@ proof fn counts_are_climb(deltas: Deltas, rows: Int) {
   claim deltas.climb(rows) == low_rows(deltas.plus, rows) - low_rows(deltas.minus, rows)
 
   one_more_row(deltas.plus, rows)
-  one_more_row(deltas.minus, rows)
   if rows > 1 { counts_are_climb(deltas, rows - 1) }
 }
 
@@ -93,14 +92,6 @@ pub proof fn height_below(blocks: [Deltas], rows: Int) {
   claim height(blocks, rows) == height(blocks, kept) + rows - kept
 
   if rows > kept { height_below(blocks, rows - 1) }
-}
-
-pub proof fn same_height(blocks: [Deltas], others: [Deltas], rows: Int) {
-  require every row in 0..rows { slope_in(blocks, row) == slope_in(others, row) }
-  decreases max(rows, 0)
-  claim height(blocks, rows) == height(others, rows)
-
-  if rows > 0 { same_height(blocks, others, rows - 1) }
 }
 
 pub proof fn rising_height(blocks: [Deltas], rows: Int) {
@@ -155,6 +146,4 @@ proof fn step_at(before: Deltas, after: Deltas, word: u64, above: Deltas, carry:
     carry.slope(row),
     after.slope(row),
   )
-
-  unfold is_step(before, after, word, above, carry)
 }

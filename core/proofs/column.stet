@@ -50,14 +50,11 @@ proof fn still_agrees(
 
   claim agrees(longer, origin, position, blocks, size)
 
-  unfold agrees(search, origin, position, blocks, size)
   prove every row in 0..=size {
     longer.cell(origin, row, position) == search.cell(origin, row, position)
   } by {
     cell_stays(search, longer, origin, row, position)
   }
-
-  unfold agrees(longer, origin, position, blocks, size)
 }
 
 // Only the last row decides whether there's an ending.
@@ -76,9 +73,7 @@ proof fn ending_here(search: Search, origin: Int, position: Int, blocks: [Deltas
     found.size == 0
   }
 
-  agrees_at(search, origin, position, blocks, size, size)
   if kept < size { height_below(blocks, size) }
-  unfold search.endings(origin, position - 1, position) 2
 }
 
 proof fn one_more_block(search: Search, origin: Int, position: Int, blocks: [Deltas]) {
@@ -93,25 +88,9 @@ proof fn one_more_block(search: Search, origin: Int, position: Int, blocks: [Del
   claim height(more, last) == height(blocks, kept) + last - kept
 
   constant_slopes()
-  prove every row in 0..=size { height(more, row) == height(blocks, row) } by {
-    same_height(more, blocks, row)
-  }
+  prove every row in 0..=size { height(more, row) == height(blocks, row) }
 
   height_below(blocks, last)
-  unfold agrees(search, origin, position, blocks, size)
-  unfold agrees(search, origin, position, more, size)
-}
-
-proof fn rises_bound_climb(deltas: Deltas, row: Int, rows: Int) {
-  spec rises = Deltas { ..deltas, minus: 0 }
-
-  require 0 <= row <= rows
-  decreases rows
-
-  claim deltas.climb(rows) - deltas.climb(row) <= rises.climb(rows) and rises.climb(rows) >= 0
-
-  zero_has_no_bits()
-  if rows > 0 { rises_bound_climb(deltas, min(row, rows - 1), rows - 1) }
 }
 
 proof fn one_block_fewer(search: Search, origin: Int, position: Int, blocks: [Deltas]) {
@@ -130,27 +109,11 @@ proof fn one_block_fewer(search: Search, origin: Int, position: Int, blocks: [De
   height_in_block(blocks, last, rows)
   prove every row in 0..=rows { height(blocks, top + row) > search.allowance } by {
     height_in_block(blocks, last, row)
-    rises_bound_climb(blocks[last], row, rows)
   }
 
-  prove every row in top..=size { height(blocks, row) > search.allowance } by {
-    if row > top + rows {
-      height_below(blocks, row)
-    } else {
-      prove height(blocks, top + (row - top)) > search.allowance
-    }
-  }
+  prove every row in top..=size { height(blocks, row) > search.allowance }
 
-  prove every row in 0..=top { height(blocks[..last], row) == height(blocks, row) } by {
-    same_height(blocks[..last], blocks, row)
-  }
-
-  prove every row in top..=size { height(blocks[..last], row) > search.allowance } by {
-    height_below(blocks[..last], row)
-  }
-
-  unfold agrees(search, origin, position, blocks, size)
-  unfold agrees(search, origin, position, blocks[..last], size)
+  prove every row in 0..=top { height(blocks[..last], row) == height(blocks, row) }
 }
 
 // No row from the first block's last on is within the allowance.
@@ -177,9 +140,6 @@ proof fn idle_column(column: Column) {
   claim is_idle_at(column.search, column.origin, column.position) by {
     prove every row in column.kept()..=size {
       column.search.cell(column.origin, row, column.position) > column.allowance
-    } by {
-      agrees_at(column.search, column.origin, column.position, column.blocks, size, row)
-      if row > column.kept() { height_below(column.blocks, row) }
     }
   }
 }
@@ -231,34 +191,11 @@ proof fn warm_up_suffices(
     later_origin(search, origin, restart, size, end)
   }
 
-  no_endings(search, origin, from, to)
-  no_endings(search, restart, restart, to)
   prove every row in 0..=size {
     are_alike(search.cell(origin, row, to), search.cell(restart, row, to), search.allowance)
   } by {
     later_origin(search, origin, restart, row, to)
-    if row >= first { stays_idle(search, origin, from, row, to) }
   }
-
-  unfold agrees(search, restart, to, blocks, size)
-  unfold agrees(search, origin, to, blocks, size)
-}
-
-proof fn low_bits(first: Deltas, rows: Int) {
-  spec falling = first.minus & (u64.max_value() >> (block_size - rows))
-
-  require 1 <= rows <= block_size
-
-  claim every row in 0..64 {
-    has_bit(falling, row) == (row < rows and has_bit(first.minus, row))
-  } by bits
-}
-
-proof fn first_rises(first: Deltas) {
-  require first.is_valid()
-  claim every row in 0..64 {
-    row >= (~first.plus).trailing_zeros() or first.slope(row) == 1
-  } by bits
 }
 
 proof fn lowest_bit(word: u64) {
@@ -300,9 +237,6 @@ proof fn first_of(column: Column) {
     column.bottom,
     size,
   )
-
-  prove column.blocks == [column.blocks[0]]
-  agrees_at(column.search, column.origin, column.position, column.blocks, size, 0)
 }
 
 // The sieve has cleared the symbols before each of its ranges, and those after the last.
@@ -315,9 +249,4 @@ proof fn gap_is_cleared(place: Place, ranges: [Range], index: Int, size: Int) {
   require every at in 0..size { sieve.covers(ranges, at, at + 1) or place.is_quiet(at) }
 
   claim from <= to <= size and is_cleared(place.search, place.start + from, place.start + to)
-
-  prove every at in from..to { place.is_quiet(at) }
-  prove every end in place.start + from + 1..=place.start + to {
-    place.is_quiet(end - place.start - 1)
-  }
 }

@@ -16,10 +16,6 @@ pub proof fn still_planned(planner: Planner, earlier: Column, column: Column, po
   require column.search.extends(earlier.search)
   require column.origin == earlier.origin, column.position == earlier.position
   claim planner.is_at(column.search, position) and planner.is_followed_by(column, position)
-
-  prove every hit: Occurrence {
-    if hit.is_after(column.search, position) { hit.is_after(earlier.search, position) }
-  }
 }
 
 // The range has all of the hit, or else all that the column hasn't scanned yet.
@@ -100,12 +96,6 @@ pub proof fn gap_has_no_endings(planner: Planner, first: Column, start: Int, don
   require planner.reaches_all(first, start), 0 <= done <= planner.ranges.size
 
   claim start <= from <= to and search.endings(0, from, to).size == 0
-
-  prove every end in from + 1..=to { not search.ends_at(end) } by {
-    prove if search.ends_at(end) { Occurrence { search, end }.is_after(search, start) }
-  }
-
-  no_endings(search, 0, from, to)
 }
 
 // `column` is `before`, restarted if the range calls for that.
@@ -139,16 +129,6 @@ pub proof fn range_is_enough(
     == search.endings(0, start, planner.scanned_to(start, search.stream.size, done))
       + search.endings(column.origin, from, to)
 
-  starts_from_zero(search, start)
-  prove planner.is_early_enough(first, column.origin, start, done)
-  prove from == max(range.from, start)
-  prove every end in from + 1..=to {
-    if search.ends_at(end) { column.origin <= search.start_of(end) }
-  } by {
-    prove Occurrence { search, end }.is_after(search, start)
-    prove reaches(range, Occurrence { search, end }, first, start)
-  }
-
   same_endings(search, column.origin, from, to)
   gap_has_no_endings(planner, first, start, done)
   join_endings(search, 0, start, planner.scanned_to(start, search.stream.size, done), from)
@@ -168,7 +148,4 @@ pub proof fn plan_is_done(planner: Planner, first: Column, column: Column, start
 
   gap_has_no_endings(planner, first, start, planner.ranges.size)
   join_endings(search, 0, start, scanned, end)
-  prove every hit: Occurrence {
-    if hit.is_after(search, end) { hit.is_after(search, start) }
-  }
 }

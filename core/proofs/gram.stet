@@ -8,12 +8,6 @@ pub spec fn has_code(set: CodeSet, code: u8) -> Bool {
   has_bit(set[code / 64], code % 64)
 }
 
-pub proof fn full_set_has_all() {
-  claim every code: u8 { has_code([u64.max_value(); 4], code) }
-
-  prove every bit in 0..64 { has_bit(u64.max_value(), bit) } by bits
-}
-
 // A word without its first bytes.
 spec fn drop(word: u64, bytes: Int) -> u64 {
   if 0 <= bytes < 8 { word >> (8 * bytes) } else { 0 }
@@ -111,10 +105,7 @@ proof fn mends_after_matches(gram: Gram, codes: u64, errors: Int) {
 
   require 1 <= errors <= 2
 
-  claim gram.is_within(errors, codes)
-      == gram.without(matched).is_mended(errors, codes >> matched) by {
-    cases errors
-  }
+  claim gram.is_within(errors, codes) == gram.without(matched).is_mended(errors, codes >> matched)
 }
 
 proof fn skips_first_match(mismatches: u64) {
@@ -152,15 +143,11 @@ proof fn first_step(gram: Gram, codes: u64, errors: Int) {
   mends_after_matches(gram, codes, errors)
   if gram.mismatches(codes) == 0 {
     first_step(rest, codes >> 8, errors - 1)
-    prove gram.without(0) == gram
   } else if gram.mismatches(codes) & 255 == 0 {
     mends_after_matches(rest, codes >> 8, errors)
     shifts_add(gram.wanted, rest.matched(codes >> 8))
     shifts_add(gram.care, rest.matched(codes >> 8))
     shifts_add(codes, rest.matched(codes >> 8))
-    prove rest.without(rest.matched(codes >> 8)) == gram.without(gram.matched(codes))
-  } else {
-    prove gram.without(0) == gram
   }
 }
 
@@ -173,7 +160,7 @@ spec fn Gram.fits_from(self, codes: u64, row: Int, column: Int, errors: Int) -> 
 
 proof fn drop_one_more(word: u64, bytes: Int) {
   require bytes >= 0
-  claim drop(word, bytes + 1) == drop(word, bytes) >> 8 by { cases min(bytes, 8) }
+  claim drop(word, bytes + 1) == drop(word, bytes) >> 8
 }
 
 // The test passes over codes that match, and otherwise tries each kind of error.
@@ -190,13 +177,10 @@ proof fn any_step(gram: Gram, codes: u64, row: Int, column: Int, errors: Int) {
   }
 
   claim if gram.accepts(row, byte_at(codes, column)) { gram.passes(codes, row, column) } by {
-    unfold gram.accepts(row, byte_at(codes, column))
     low_byte_matches(drop(gram.wanted, row), drop(gram.care, row), drop(codes, column))
   }
 
   drop_one_more(gram.wanted, row)
-  drop_one_more(gram.care, row)
-  drop_one_more(codes, column)
   rest = Gram { wanted: drop(gram.wanted, row), care: drop(gram.care, row) }
   first_step(rest, drop(codes, column), errors)
 }
@@ -284,7 +268,6 @@ pub proof fn side_is_within(gram: Gram, sets: [CodeSet], codes: u64, side: Side,
   claim gram.is_within(errors, codes)
 
   rest_fits(gram, sets, codes, side, 0, 0, errors)
-  unfold gram.fits_from(codes, 0, 0, errors)
 }
 
 // Whether the last of eight codes are in these sets.
@@ -299,9 +282,7 @@ pub proof fn last_codes_match(gram: Gram, sets: [CodeSet]) {
   require gram.is_of(sets), sets.size >= 1
 
   claim gram.care << unused == gram.care <<% unused
-      and gram.wanted << unused == gram.wanted <<% unused by {
-    cases sets.size
-  }
+    and gram.wanted << unused == gram.wanted <<% unused
 
   claim every codes: u64 {
     if ends_with(codes, sets) { codes & (gram.care <<% unused) == gram.wanted <<% unused }
@@ -321,9 +302,7 @@ proof fn all_bytes_match(gram: Gram, unused: Int, codes: u64) {
 
 pub proof fn bytes_of_word(codes: [u8], at: Int) {
   require 0 <= at <= codes.size - 8
-  claim every index in 0..8 { byte_at(codes.load_le64(at), index) == codes[at + index] } by {
-    cases index
-  }
+  claim every index in 0..8 { byte_at(codes.load_le64(at), index) == codes[at + index] }
 }
 
 pub proof fn bytes_of_swapped(word: u64) {

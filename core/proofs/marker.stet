@@ -67,7 +67,6 @@ proof fn one_more_row(
     current[..size] == codes[row_size + row.at..][..size]
   claim are_marked(tables, codes, if row.marks == 0 { rows } else { rows + [row] }, row.at + size)
 
-  zero_has_no_bits()
   prove every place in row.at..row.at + size {
     every bucket in 0..8 {
       if passes(tables, codes, place, bucket) {
@@ -75,15 +74,4 @@ proof fn one_more_row(
       }
     }
   }
-}
-
-proof fn bits_of_bytes() {
-  claim every bucket in 0..8 { has_bit(255, bucket) and not has_bit(0, bucket) } by bits
-  claim every first: u8 {
-    every second: u8 {
-      every bucket in 0..8 {
-        has_bit(first & second, bucket) == (has_bit(first, bucket) and has_bit(second, bucket))
-      }
-    }
-  } by bits
 }

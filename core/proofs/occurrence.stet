@@ -22,18 +22,12 @@ pub proof fn starts_from_later(
 ) {
   require search.starts_from(origin, position), longer.extends(search), position <= later
   claim longer.starts_from(origin, later)
-
-  prove every hit: Occurrence {
-    if hit.is_after(longer, later) { hit.is_after(search, position) }
-  }
 }
 
 pub proof fn known_starts(search: Search, origin: Int, position: Int) {
   require search.starts_from(origin, position)
   claim every end in position + 1..=search.stream.size {
     if search.ends_at(end) { origin <= search.start_of(end) }
-  } by {
-    prove Occurrence { search, end }.is_after(search, position)
   }
 }
 
@@ -43,7 +37,6 @@ pub proof fn origin_loses_nothing(search: Search, origin: Int, from: Int, to: In
   claim search.endings(origin, from, to) == search.endings(0, from, to)
   claim search.starts_from(origin, to)
 
-  known_starts(search, origin, from)
   same_endings(search, origin, from, to)
 }
 
@@ -51,9 +44,7 @@ pub proof fn no_hit_before(search: Search, from: Int, to: Int) {
   require search.starts_from(to, from), 0 <= from, to <= search.stream.size
   claim search.endings(0, from, to).size == 0
 
-  known_starts(search, to, from)
   prove every end in from + 1..=to { not search.ends_at(end) } by { hit_is_best(search, end) }
-  no_endings(search, 0, from, to)
 }
 
 // The only cells that are within the allowance here are those that deletions reach.

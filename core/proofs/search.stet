@@ -16,10 +16,6 @@ pub proof fn peel_front(search: Search, top: Int, start: Int, row: Int, end: Int
   if row > top + 1 { peel_front(search, top, start, row - 1, end) }
   if end > start + 1 { peel_front(search, top, start, row, end - 1) }
   if row > top + 1 and end > start + 1 { peel_front(search, top, start, row - 1, end - 1) }
-  unfold search.distance(top, start, row, end)
-  unfold search.distance(top + 1, start + 1, row, end)
-  unfold search.distance(top, start + 1, row, end)
-  unfold search.distance(top + 1, start, row, end)
 }
 
 // Leaving off the first symbol of both never costs an error.
@@ -57,8 +53,6 @@ pub proof fn join(search: Search, top: Int, start: Int, middle: Int, at: Int, ro
   if row > middle { join(search, top, start, middle, at, row - 1, end) }
   if end > at { join(search, top, start, middle, at, row, end - 1) }
   if row > middle and end > at { join(search, top, start, middle, at, row - 1, end - 1) }
-  unfold search.distance(top, start, row, end)
-  unfold search.distance(middle, at, row, end)
 }
 
 // No stretch takes fewer errors than the cell at its end.
@@ -95,10 +89,6 @@ pub proof fn later_origin(search: Search, origin: Int, later: Int, row: Int, end
 
   claim cell <= search.cell(later, row, end)
   claim if later <= end - row - cell { search.cell(later, row, end) == cell }
-
-  cell_is_least(search, origin, search.best_start(later, row, end), row, end)
-  start = search.best_start(origin, row, end)
-  if later <= start { cell_is_least(search, later, start, row, end) }
 }
 
 proof fn latest_start_is_latest(search: Search, end: Int, from: Int) {
@@ -131,7 +121,6 @@ pub proof fn hit_is_best(search: Search, end: Int) {
   claim every later in start + 1..end { search.distance(0, later, size, end) > errors }
   claim size - errors <= end - start <= size + errors
 
-  unfold search.start_of(end)
   latest_start_is_latest(search, end, end - 1)
   prove every other in 0..=end { search.distance(0, other, size, end) >= errors } by {
     cell_is_least(search, 0, other, size, end)
@@ -173,9 +162,6 @@ proof fn handicap_shrinks(search: Search, start: Int, later: Int, row: Int, end:
     handicap_shrinks(search, start, later, row - 1, end)
     handicap_shrinks(search, start, later, row, end - 1)
   }
-
-  unfold search.distance(0, start, row, end)
-  unfold search.distance(0, later, row, end)
 }
 
 // A later ending never has an earlier start.
@@ -192,8 +178,6 @@ pub proof fn starts_are_in_order(search: Search, end: Int, later_end: Int) {
     } by {
       handicap_shrinks(search, outer, inner, size, at)
     }
-
-    prove search.handicap(outer, inner, size, later_end) <= 0
   }
 }
 
@@ -248,10 +232,6 @@ pub proof fn split_endings(search: Search, origin: Int, from: Int, middle: Int, 
 
   claim count <= endings.size and endings[count..] == search.endings(origin, middle, to)
   claim every index, ending in endings { (ending.end <= middle) == (index < count) }
-
-  join_endings(search, origin, from, middle, to)
-  endings_are_all(search, origin, from, middle)
-  endings_are_all(search, origin, middle, to)
 }
 
 pub spec fn are_in_order(endings: [Ending]) -> Bool {
@@ -313,7 +293,6 @@ pub proof fn hit_stays(search: Search, longer: Search, end: Int) {
   claim longer.errors_at(end) == search.errors_at(end)
   claim longer.start_of(end) == search.start_of(end)
 
-  cell_stays(search, longer, 0, search.masks.size, end)
   hit_is_best(search, end)
   hit_is_best(longer, end)
   distance_stays(search, longer, 0, search.start_of(end), search.masks.size, end)

@@ -15,15 +15,6 @@ spec fn accepts_all(accepting: [u64; 64], sets: [CodeSet]) -> Bool {
   }
 }
 
-proof fn one_more_bit(word: u64, low_codes: u64, code: Int, position: Int) {
-  spec next = word | (((low_codes >> code) & 1) <<% position)
-
-  require 0 <= code < 64, 0 <= position < 64
-
-  claim has_bit(next, position) or not has_bit(low_codes, code) by bits
-  claim every other in 0..64 { has_bit(next, other) or not has_bit(word, other) } by bits
-}
-
 // The textbook table for the section's own rows.
 spec fn Section.cell(self, codes: [u8], from: Int, row: Int, end: Int) -> Int {
   require 0 <= from, end <= codes.size
@@ -61,9 +52,6 @@ proof fn first_column(section: Section, codes: [u8], from: Int) {
   claim section.is_column(codes, from, from, rising) and rising.is_valid() and level.is_valid()
 
   block.constant_slopes()
-  prove every row in 0..=64 { height([rising], row) == row } by {
-    block.rising_height([rising], row)
-  }
 }
 
 proof fn next_column(
@@ -85,8 +73,6 @@ proof fn next_column(
     == section.cell(codes, from, rows, at) + carry.slope(rows - 1)
 
   word = section.accepting[codes[at] % 64]
-  block.constant_slopes()
-  unfold section.is_column(codes, from, at, before)
   prove every row in 0..rows + 1 {
     height([after], row) == section.cell(codes, from, row, at + 1)
   } by {
@@ -170,7 +156,6 @@ pub proof fn is_found(
 
   claim not section.is_absent(codes, origin)
 
-  unfold section.is_absent(codes, origin)
   from = origin + top - errors
   if from >= 0 and end <= codes.size {
     cell_is_no_higher(section, sets, search, base, codes, from, start, sets.size, end)

@@ -100,18 +100,6 @@ spec fn Seeds.are_matching(self, found: u64, codes: u64) -> Bool {
   }
 }
 
-proof fn next_sixteen(found: u64, mask: u16, first: Int) {
-  require 0 <= first <= 48
-  claim every index in 0..64 {
-    has_bit(found | (u64(mask) <<% first), index)
-      == (has_bit(found, index) or (first <= index and has_bit(mask, index - first)))
-  } by {
-    cases first
-  }
-
-  claim every index in 16..64 { not has_bit(mask, index) } by bits
-}
-
 // The marker has the codes of a hit whose seed ends in its chunk, which begins at `start`.
 spec fn Seeds.can_see(self, hit: Occurrence, start: Int) -> Bool {
   @are_for(hit.search)
@@ -144,7 +132,6 @@ proof fn seed_matches(seeds: Seeds, hit: Occurrence, start: Int) {
   (top, bottom) = (seeds.cuts().top(seed_of(hit)), seeds.cuts().top(seed_of(hit) + 1))
   part_fits(hit, top, bottom)
   pieces.exact_matches(hit.search, top, reached(hit, top), bottom, seed_end(hit))
-  prove every at in 0..bottom - top { hit.search.matches(top + at, reached(hit, top) + at) }
 }
 
 proof fn seed_is_marked(seeds: Seeds, hit: Occurrence, start: Int) {
@@ -167,14 +154,6 @@ proof fn seed_is_marked(seeds: Seeds, hit: Occurrence, start: Int) {
 
   gram.bytes_of_word(codes, row_size + place - 7)
   prove gram.ends_with(codes.load_le64(row_size + place - 7), own)
-  unfold is_piece(
-    seeds.cuts(),
-    seeds.sets,
-    index,
-    seeds.pieces[index],
-    seeds.wanted[index],
-    seeds.care[index],
-  )
 }
 
 // The rows of a seed's flank, and the part of the hit that they're edited into.
@@ -208,13 +187,11 @@ proof fn flank_is_near(hit: Occurrence) {
   part_fits(hit, cuts.top(index), cuts.top(index + 1))
   if side.is_backward {
     first = max(index - flank_errors(cuts, index), 0)
-    pieces_fit(cuts, first, index)
     part_fits(hit, cuts.top(first), side.row - side.rows)
     part_fits(hit, side.row - side.rows, side.row)
   } else {
     pieces_fit(cuts, index + 1, index + 2)
     part_fits(hit, side.row, side.row + side.rows)
-    part_fits(hit, side.row + side.rows, cuts.top(index + 2))
   }
 }
 
@@ -274,7 +251,6 @@ proof fn flank_matches(seeds: Seeds, hit: Occurrence, start: Int) {
   prove every row in 0..side.rows { sets[row] == seeds.sets[side.pattern_row(row)] }
   side_is_coded(seeds, hit, start, side, sets, nearest_first)
   gram.side_is_within(flank.gram, sets, nearest_first, side, flank.errors)
-  unfold flank.gram.is_within(flank.errors, nearest_first)
 }
 
 proof fn section_matches(seeds: Seeds, hit: Occurrence, start: Int) {
@@ -332,7 +308,6 @@ proof fn hit_is_covered(
 
   claim covers(ranges, hit.start(), hit.end)
 
-  prove seeds.can_see(hit, start)
   hit_has_seed(hit)
   (index, place) = (seed_of(hit), seed_end(hit) - start - 1)
   seed_is_marked(seeds, hit, start)
@@ -340,7 +315,6 @@ proof fn hit_is_covered(
   if seeds.sections.size > 0 { section_matches(seeds, hit, start) }
   prove seeds.is_seed(place, index)
   prove seeds.is_checked(ranges, start, place)
-  pieces_fit(seeds.cuts(), 0, index + 1)
   pieces.hit_is_near(hit, seeds.cuts().top(index + 1))
 }
 

@@ -55,16 +55,6 @@ spec fn keeps_bits(before: Tables, after: Tables) -> Bool {
   }
 }
 
-proof fn one_more_bucket(byte: u8, low_codes: u64, code: Int, bucket: Int) {
-  spec next = byte | (u8((low_codes >> code) & 1) <<% bucket)
-
-  require 0 <= code < 64, 0 <= bucket < 8
-
-  claim has_bit(next, bucket) or not has_bit(low_codes, code) by bits
-  claim every other in 0..8 { has_bit(next, other) or not has_bit(byte, other) } by bits
-  claim has_bit(u64.max_value(), code) by bits
-}
-
 // Only the first piece of a pair has its flank after it.
 spec fn looks_ahead(cuts: Cuts, index: Int) -> Bool { index % 2 == 0 and index + 1 < cuts.count }
 

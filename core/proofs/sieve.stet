@@ -102,7 +102,6 @@ proof fn lane_moves(
   claim place.is_lane(stripe, at + 1, after.plus, after.minus, next) and -128 <= next <= 64
   claim if at >= rows + place.search.allowance and next >= 0 { place.is_quiet(stripe + at) }
 
-  unfold place.is_lane(stripe, at, before.plus, before.minus, excess)
   block.first_moves(place.search, origin, origin + at, before, after, word, carry, rows)
   agrees_at(place.search, origin, origin + at + 1, [after], rows, rows)
   later_origin(place.search, 0, origin, rows, origin + at + 1)
@@ -114,10 +113,4 @@ proof fn stripes_fill(place: Place, groups: [Size], head: Int, size: Int) {
   }
 
   claim place.is_sieved(groups, 0, head, head + lanes * size)
-
-  prove every lane in 0..lanes {
-    place.is_sieved(groups, 0, head, head + stripe(lane, size) + size)
-  }
-
-  prove place.is_sieved(groups, 0, head, head + stripe(7, size) + size)
 }

@@ -130,8 +130,6 @@ pub proof fn still_tidied(tidier: Tidier, search: Search, longer: Search, earlie
   }
 
   unfold is_accounted(search, position, tidier.given, tidier.pending, [])
-  prove is_accounted(longer, position, tidier.given, tidier.pending, [])
-  prove every errors in 0..=1 << 56 { reach(longer, errors) == reach(search, errors) }
 }
 
 // What the oldest pending ending says about the rest.
@@ -149,8 +147,6 @@ pub proof fn oldest_is_recent(tidier: Tidier, search: Search, position: Int) {
   } by {
     hit_is_best(search, ending.end)
   }
-
-  if tidier.leader is some(leader) { reach_grows(search, leader.errors, 0) }
 }
 
 // There are no endings between two positions.
@@ -162,9 +158,6 @@ pub proof fn passes_gap(tidier: Tidier, search: Search, from: Int, to: Int) {
   require tidier.has_taken(search, from), is_gap(search, from, to)
   claim tidier.has_taken(search, to)
   claim if tidier.is_at(search, from) and tidier.oldest() is none { tidier.is_at(search, to) }
-
-  unfold is_accounted(search, from, tidier.given, tidier.pending, [])
-  unfold is_accounted(search, to, tidier.given, tidier.pending, [])
 }
 
 // There's a gap before each ending in a range, and after the last.
@@ -177,8 +170,6 @@ pub proof fn gap_before(search: Search, from: Int, to: Int, index: Int) {
   claim from <= last
     and is_gap(search, last, if index == endings.size { to } else { endings[index].end - 1 })
   claim index == endings.size or (search.has_ending(endings[index]) and endings[index].end <= to)
-
-  endings_are_all(search, 0, from, to)
 }
 
 proof fn one_more_pending(search: Search, given: [Ending], pending: [Ending], ending: Ending) {
@@ -187,8 +178,6 @@ proof fn one_more_pending(search: Search, given: [Ending], pending: [Ending], en
   claim is_accounted(search, ending.end, given, pending + [ending], [])
 
   hit_is_best(search, ending.end)
-  unfold is_accounted(search, ending.end - 1, given, pending, [])
-  unfold is_accounted(search, ending.end, given, pending + [ending], [])
 }
 
 // Each winner lies to the left of those before it, and is the best of the rest that do.
@@ -230,9 +219,6 @@ proof fn first_winner(
   claim every earlier in given { earlier.end <= leader.end }
 
   hit_is_best(search, leader.end)
-  unfold is_accounted(search, position, given, rest, [])
-  unfold is_accounted(search, position, given, rest, [leader])
-  unfold are_winners(search, [leader], rest)
 }
 
 proof fn last_winner(search: Search, winners: [Ending], rest: [Ending]) {
@@ -242,10 +228,6 @@ proof fn last_winner(search: Search, winners: [Ending], rest: [Ending]) {
 
   claim rest.has(winner) and search.has_ending(winner)
   claim search.start_of(winner.end) < winner.end <= winners[0].end
-
-  unfold are_winners(search, winners, rest)
-  hit_is_best(search, winner.end)
-  hit_is_best(search, winners[0].end)
 }
 
 proof fn next_winner(
@@ -266,10 +248,6 @@ proof fn next_winner(
   claim is_accounted(search, position, given, rest, winners + [next])
 
   last_winner(search, winners, rest)
-  unfold are_winners(search, winners, rest)
-  unfold are_winners(search, winners + [next], rest)
-  unfold is_accounted(search, position, given, rest, winners)
-  unfold is_accounted(search, position, given, rest, winners + [next])
 }
 
 // A hit that overlaps a winner is settled by that one, or by one further out.
@@ -285,7 +263,6 @@ proof fn winner_settles(
   decreases index
   claim is_settled(search, winners, ending.end)
 
-  unfold are_winners(search, winners, rest)
   if index > 0 and ending.end > search.start_of(winners[index - 1].end) {
     hit_is_best(search, winners[index - 1].end)
     winner_settles(search, winners, rest, ending, index - 1)
@@ -331,42 +308,14 @@ proof fn winner_is_given(
   claim are_winners(search, winners[..last], rest[count..])
   claim is_accounted(search, position, given + [winner], rest[count..], winners[..last])
 
-  last_winner(search, winners, rest)
   prove every ending in rest { search.start_of(ending.end) < ending.end } by {
     hit_is_best(search, ending.end)
   }
 
-  prove every ending in rest {
-    if search.start_of(ending.end) >= winner.end { rest[count..].has(ending) }
-  }
-
-  prove are_winners(search, winners[..last], rest[count..]) by {
-    unfold are_winners(search, winners, rest)
-    unfold are_winners(search, winners[..last], rest[count..])
-  }
-
+  // Each hit that's dropped overlaps the winner, so one of the winners beats it.
   prove every ending in rest[..count] { is_settled(search, winners, ending.end) } by {
     winner_settles(search, winners, rest, ending, last)
   }
-
-  prove every end in 1..=position {
-    if is_settled(search, given, end) or is_settled(search, winners, end) {
-      is_settled(search, given + [winner], end) or is_settled(search, winners[..last], end)
-    }
-  }
-
-  unfold is_accounted(search, position, given, rest, winners)
-  prove are_apart(search, given + [winner])
-  unfold is_accounted(search, position, given + [winner], rest[count..], winners[..last])
-}
-
-// What has been given so far never overlaps, and is the whole answer once nothing is pending.
-pub proof fn given_is_tidy(tidier: Tidier, search: Search) {
-  require tidier.has_taken(search, search.stream.size)
-  claim are_apart(search, tidier.given)
-  claim if tidier.oldest() is none { is_tidy(search, tidier.given) }
-
-  unfold is_accounted(search, search.stream.size, tidier.given, tidier.pending, [])
 }
 
 // A hit that one tidy answer has is in any other. Otherwise a better one would overlap it there,
@@ -376,7 +325,6 @@ proof fn is_in_both(search: Search, first: [Ending], second: [Ending], ending: E
   decreases (ending.errors, ending.end)
   claim second.has(ending)
 
-  prove search.has_ending(ending) and is_settled(search, second, ending.end)
   prove every winner in second {
     if overlap(search, winner.end, ending.end) { not beats(winner, ending) }
   } by {
@@ -388,27 +336,7 @@ proof fn apart_are_in_order(search: Search, chosen: [Ending]) {
   require are_apart(search, chosen)
   claim are_in_order(chosen)
 
-  prove every ending in chosen { search.start_of(ending.end) < ending.end } by {
-    hit_is_best(search, ending.end)
-  }
-}
-
-proof fn same_in_order(first: [Ending], second: [Ending]) {
-  require are_in_order(first), are_in_order(second)
-  require every ending in first { second.has(ending) }, every ending in second { first.has(ending) }
-  decreases first.size
-  claim first == second
-
-  if first.size == 0 or second.size == 0 {
-    prove if first.size > 0 { second.has(first[0]) }
-    prove if second.size > 0 { first.has(second[0]) }
-    return
-  }
-
-  (last, other) = (first.size - 1, second.size - 1)
-  prove second.has(first[last]) and first.has(second[other])
-  prove first[last] == second[other]
-  same_in_order(first[..last], second[..other])
+  prove every ending in chosen { search.start_of(ending.end) < ending.end }
 }
 
 pub proof fn only_one_is_tidy(search: Search, first: [Ending], second: [Ending]) {
@@ -419,11 +347,11 @@ pub proof fn only_one_is_tidy(search: Search, first: [Ending], second: [Ending])
     is_in_both(search, first, second, ending)
   }
 
+  // The same goes the other way, so they have the same hits, and both are in the stream's order.
   prove every ending in second { first.has(ending) } by {
     is_in_both(search, second, first, ending)
   }
 
   apart_are_in_order(search, first)
   apart_are_in_order(search, second)
-  same_in_order(first, second)
 }
