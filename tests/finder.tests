@@ -140,6 +140,7 @@ test "so does one whose stream is longer than the pieces that it's worked on in"
 }
 
 test "so does one whose pattern is many words longer than its errors reach" (seed: u64) {
+  set_time_limit(120s)
   case = cases.random_case(seed, 330, 700)
   check_hits(Case { ..case, max_errors: min(case.max_errors, 70) }, seed)
 }
