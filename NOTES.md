@@ -19,6 +19,8 @@
 5. Among overlapping hits, the one with the fewest errors is chosen first. A hit is only dropped if
    it overlaps one that I was given, which has no more errors.
 6. A longer stream doesn't need more memory.
+7. A position accepts its own symbol and those that I allowed there, and no others.
+8. A search always returns, short of the limits that README.md gives.
 
 ## Other rules
 - Hits that only touch, where one ends just as the next starts, don't overlap.

@@ -88,20 +88,46 @@ distinct symbol, and recovering a hit that has errors briefly takes about 40 byt
 plus half a byte there for each of its errors.
 
 ## What's proved, and what's only tested
-Proved, for calls that return, with Ints as symbols (and for a Finder, bytes and Chars too):
-- Every hit from `push`, `finish` or `find_in` lies within the symbols that you gave, and its edits
-  turn the pattern into exactly that stretch, however the stream was chunked. `stretch()` returns those
-  symbols. This takes `accepts` at its word, which is only tested, and doesn't say that any hit is found.
-- The word operations that move 64 positions on by one symbol agree with the textbook rule for edit
-  distance. Joining those words, and skipping the parts that can't match, is only tested.
+These are proved for any pattern, allowance, stream and chunks. They cover the code that runs, with its
+bit vectors, vector lanes and shortcuts.
+- **A position accepts just what you said:** its own symbol, those that you allowed there, or after
+  `allow_any` all of them.
+- **The raw scan misses nothing and makes nothing up.** Each `push` returns exactly the endings in its
+  chunk that are within the allowance, in order, each with the fewest errors that it takes.
+- **A hit is true of the stream.** Its edits turn the pattern into exactly its stretch, and `errors` is
+  the number of errors in them. No stretch with that end takes fewer, and no shorter one takes as few.
+  `stretch()` returns its symbols.
+- **Tidied hits are in order and never overlap, and the fewest errors win.** By the time that `finish`
+  returns, every other hit overlaps one that you were given, which has fewer errors, or as many and an
+  earlier end. With `:keep_all` you get one hit for each ending.
+- **Chunks change nothing** about the endings, or about which hits you get and their starts and errors.
+- **Only recent symbols are kept.** Call the pattern's length plus the allowance a hit's length. Between
+  pushes, a Scanner has at most 2 such lengths of the stream, and a Finder 2 × (allowance + 3).
+- **Making a pattern and searching always end, and don't panic,** unless a pattern names 2^32 symbols, a
+  stream passes 15 × 2^52, or one hit would need 4 PiB to work out. Those three are checked at run time,
+  and so is a position that you give `allow`, `allow_any` or `accepts`. Memory can still run out.
 
-Only tested, against a slow and plain search (tests/model.tests), on every tiny binary case and on
-generated ones with sets, long patterns and random chunks:
-- The raw scan reports exactly the endings within the allowance, and chunking changes no result. That
-  includes that no hit lies in a part of the stream that's skipped.
-- A hit's `errors` is the fewest possible and the number in its edits, and its stretch is the shortest.
-  Of several equal ways to edit it, the model and the package choose the same.
-- Tidied hits follow the rule above and never overlap, and each dropped hit overlaps one that's no worse.
+"Fewest errors" means the textbook rule for edit distance, in core/search.stet. laws.stet proves that no
+list of edits does better than that rule, and that tidying only drops a flawless copy of the pattern for
+another that overlaps it.
 
-That a Finder lets go of old symbols is tested on a few streams. Indexes and sums that the compiler
-couldn't prove safe are checked at run time.
+All of that is proved with Ints as symbols, and the claims on a Scanner and a Finder with bytes, Chars and
+Texts too. Your own release proves what the package's calls ask of each other again at your types, which
+can add a minute to the first one.
+
+`stet add` counts 5 calls of `panic`, about 100 guards and 4 loops, because it doesn't run the proofs.
+Three of those panics are the limits above. The claims rule out the other two, and show that the loops
+end and that the guards hold. Those guards are still checked at run time.
+
+Only tested:
+- Which edits a hit shows when several lists have as few errors, and that chunks don't change that.
+- That `show` marks the edits as described above.
+- That a Finder gives a hit as early as it can. The proof only says that it's given by `finish`, and
+  limits how far back the Finder looks.
+- That the rest of a Scanner or a Finder, such as its tables and scratch lists, doesn't grow with the
+  stream. tests/memory.tests weighs the whole of each over 300,000 symbols.
+- That the three limits above don't stop a search early. The claims allow those panics wherever they are.
+- That the shortcuts skip anything. Scanning every symbol would meet the claims too.
+
+The tests also compare whole searches with a slow and plain one (tests/model.tests), on every tiny binary
+case, and on generated ones with sets, long patterns, bursts of errors and random chunks.

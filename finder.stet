@@ -16,6 +16,7 @@ pub type Finder<T: Key + Copy + Owned> {
   tidier: Tidier?,
 }
   claim @sweep.is_ready() and keeps_enough(@tidier, @search(), @sweep.window.start)
+  // However long the stream is, it keeps no more of it than this.
   claim @sweep.window.symbols.size <= 2 * tidy.furthest_back(@search())
 
 pub fn Finder.new(
@@ -48,6 +49,8 @@ pub fn Finder.push(edit self, chunk: [T]) -> List<Hit<T>> {
   }
 
   claim @given() == (old self).given() + endings_of(result)
+
+  // Tidied hits are in order and never overlap, even if the stream is never finished.
   claim if @overlaps() is :tidy { tidy.are_apart(@search(), @given()) }
 
   @sweep.check_room_for(chunk)
@@ -108,6 +111,7 @@ pub fn Finder.finish(take self) -> List<Hit<T>> {
     hit.is_true_of(old @sweep.pattern, (old self).stream()) and hit.is_best_in(search)
   }
 
+  // With those that were returned before, these are all the hits that the stream should give.
   claim is_answer(search, (old self).overlaps(), (old self).given() + endings_of(result))
 
   var hits = List<Hit<T>>()

@@ -13,6 +13,7 @@ pub type Pattern<T: Key + Copy + Owned> {
   coded: fn([T]) -> Coded?,
   masks: Masks,
 } where symbols.size == masks.size
+  // Each symbol that's mentioned has a class of its own, and the table agrees with the Map.
   claim every _, class in @classes { masks.unmentioned < class < @masks.class_count }
   claim every first, class in @classes {
     every second, other in @classes { class != other or first == second }

@@ -1,9 +1,10 @@
 part of approx
 
 // The raw scan. It reports every position where the pattern can end with at most `max_errors`
-// errors, and keeps no more of the stream than a hit could cover.
+// errors, and only keeps the last symbols of the stream.
 pub type Scanner<T: Key + Copy + Owned> { sweep: Sweep<T> }
   claim @sweep.is_ready()
+  // However long the stream is, it keeps no more of it than this.
   claim @sweep.window.symbols.size <= 2 * @sweep.longest_hit
 
 pub fn Scanner.new(take pattern: Pattern<T>, max_errors: Size) -> Scanner<T> {
@@ -19,6 +20,8 @@ pub fn Scanner.push(edit self, chunk: [T]) -> List<Ending> {
   claim never panics except [stream_is_too_long]
   claim terminates
   claim @stream() == (old self).stream() + chunk and @sweep.is_like(old @sweep)
+
+  // These are the endings that the whole stream has in this chunk, whatever the chunks before it.
   claim result == @sweep.search().endings(0, (old self).stream().size, @stream().size)
 
   @sweep.check_room_for(chunk)

@@ -64,7 +64,7 @@ pub fn suspects(
   ranges
 }
 
-// Adds a range that doesn't end before the last one starts, and joins it to those that it reaches.
+// Adds a range, and joins it to those that reach its start.
 pub fn add_range(edit ranges: List<Range>, range: Range) {
   proved require are_apart(ranges) and range.from <= range.to
   claim never panics

@@ -1,3 +1,5 @@
+// Why a column holds every cell that's within the allowance, despite its shortcuts.
+
 part of column
 
 // The number of rows that the kept blocks have.

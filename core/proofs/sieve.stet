@@ -1,3 +1,5 @@
+// Why no hit passes through the symbols that the lanes clear.
+
 part of sieve
 
 // The ranges are in order, and no two of them touch.
