@@ -1,0 +1,60 @@
+#!/bin/sh
+# Releases a program and a package that import this one, and make no claims of their own. Run this
+# from the project's top.
+set -eu
+
+package=$PWD
+folder=$(mktemp -d)
+trap 'rm -rf "$folder"' EXIT
+mkdir "$folder/program" "$folder/wrapper"
+
+cd "$folder/program"
+stet new . tool empty
+stet add "$package" search/approx
+rm -f src/main.tests
+cat > src/main.stet <<'END'
+import search/approx { Pattern }
+
+// Comparing two of these recurses, and comparing two of the next does nothing.
+type Tree = leaf | node(List<Tree>)
+type Tick = tick
+
+// This has nothing to do with the search, and may panic.
+type Reader { value_of: fn(Char) -> u8? }
+
+fn digit(char: Char) -> u8? { u8(Int(char) - Int('0')) }
+
+fn main() {
+  trees: List<Tree> = [:leaf, :node([:leaf])]
+  Console.print("{Pattern.of(trees).find_in(trees + trees, 0).size}")
+
+  ticks: List<Tick> = [:tick, :tick]
+  Console.print("{Pattern.of(ticks).find_in(ticks + ticks + ticks, 0).size}")
+
+  reader = Reader { value_of: digit }
+  for hit in approx.text_pattern("1234").find_in("0124".char_list(), 1) {
+    Console.print("{hit.show()} {hit.stretch().count(char => reader.value_of(char) is not none)}")
+  }
+}
+END
+
+stet release
+test "$(out/main)" = "2
+3
+12[-3]4 3"
+
+# This one is only given patterns, and never makes one.
+cd "$folder/wrapper"
+stet new . package empty --name wrapper
+stet add "$package" search/approx
+cat > wrapper.stet <<'END'
+pub module
+
+import search/approx { Pattern }
+
+pub fn occurs_in(pattern: Pattern<Char>, text: Str) -> Bool {
+  not pattern.find_in(text.char_list(), 1).is_empty()
+}
+END
+
+stet release
