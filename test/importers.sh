@@ -1,5 +1,5 @@
 #!/bin/sh
-# Releases a program and a package that import this one, and make no claims of their own. Run this
+# Releases programs and a package that import this one, and make no claims of their own. Run this
 # from the project's top.
 set -eu
 
@@ -12,6 +12,36 @@ cd "$folder/program"
 stet new . tool empty
 stet add "$package" search/approx
 rm -f src/main.tests
+
+# Such a program has nothing to prove, whichever calls it makes. If it had, that proof would be tried
+# at each importer's own types, and could fail where nobody has seen it.
+cat > src/main.stet <<'END'
+import search/approx { Finder, Pattern, Scanner }
+
+fn use_every_call<T: Key + Copy + Owned + Shown>(take pattern: Pattern<T>) {
+  symbols = copy pattern.symbols
+  pattern.allow(0, symbols)
+  pattern.allow_any(1)
+  var scanner = Scanner(pattern, 1), finder = Finder(pattern, 1)
+  Console.print("{pattern.accepts(0, symbols[1])} {scanner.push(symbols).size}")
+  for hit in finder.push(symbols) + finder.finish() + pattern.find_in(symbols, 1) {
+    Console.print("{hit.stretch().size} {hit.show()} {hit.show_by(_ => "?")}")
+  }
+}
+
+fn main() {
+  use_every_call(approx.byte_pattern("abc"))
+  use_every_call(approx.text_pattern("abc"))
+  use_every_call(Pattern<Text>.of(["a", "b", "c"]))
+}
+END
+
+stet release > release.log 2>&1 || { cat release.log; exit 1; }
+if grep '^Proved' release.log; then
+  echo "a program with no claims had to prove the package's"
+  exit 1
+fi
+
 cat > src/main.stet <<'END'
 import search/approx { Pattern }
 
