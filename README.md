@@ -107,12 +107,12 @@ bit vectors, vector lanes and shortcuts.
   stream passes 15 × 2^52, or one hit would need 4 PiB to work out. Those three are checked at run time,
   and so is a position that you give `allow`, `allow_any` or `accepts`. Memory can still run out.
 
-"Fewest errors" means the textbook rule for edit distance, in core/search.stet. laws.stet proves that no
+"Fewest errors" means the textbook rule for edit distance, in search.stet. laws.stet proves that no
 list of edits does better than that rule, and that tidying only drops a flawless copy of the pattern for
 another that overlaps it.
 
 All of that is proved with Ints as symbols, and the claims on a Scanner and a Finder with bytes, Chars and
-Texts too. Your own release proves what the package's calls ask of each other again at your types, which
+Texts too. Your own release only proves them again, at your types, if a claim of yours relies on them. That
 can add a minute to the first one.
 
 `stet add` counts 5 calls of `panic`, about 100 guards and 4 loops, because it doesn't run the proofs.

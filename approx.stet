@@ -8,21 +8,21 @@ pub module
 part pattern, scanner, sweep, openers, window, hit, finder, laws
 part proofs/openers, proofs/sweep, proofs/finder
 
-import ./core/alignment { Alignment, Target, hit_is_too_large }
-import ./core/column { Column }
-import ./core/gram { CodeSet, has_code }
-import ./core/marker { Coded }
-import ./core/masks { Class, Masks, too_many_symbols }
-import ./core/planner { Planner }
-import ./core/search { Occurrence, Search, longest_stream }
-import ./core/seeds
-import ./core/tidy { Starts, Tidier }
+import ./alignment { Alignment, Target, hit_is_too_large }
+import ./column { Column }
+import ./gram { CodeSet, has_code }
+import ./marker { Coded }
+import ./masks { Class, Masks, too_many_symbols }
+import ./planner { Planner }
+import ./search { Occurrence, Search, longest_stream }
+import ./seeds
+import ./tidy { Starts, Tidier }
 
 // These are lemmas.
-import ./core/planner { plan_is_done, plan_is_enough, range_is_enough, still_planned }
-import ./core/search { cell_is_least, endings_are_all, endings_stay, fresh_starts, hit_is_best }
-import ./core/search { hit_stays, join_endings, known_starts, no_hit_before, origin_loses_nothing }
-import ./core/search { peel_front, shorter_is_no_worse, starts_from_later, starts_from_zero }
+import ./planner { plan_is_done, plan_is_enough, range_is_enough, still_planned }
+import ./search { cell_is_least, endings_are_all, endings_stay, fresh_starts, hit_is_best }
+import ./search { hit_stays, join_endings, known_starts, no_hit_before, origin_loses_nothing }
+import ./search { peel_front, shorter_is_no_worse, starts_from_later, starts_from_zero }
 
 // A position `end` where the pattern can end, and the fewest `errors` that it takes.
 pub type Ending = search.Ending

@@ -50,7 +50,7 @@ spec fn Pattern.classes_in_map(self, symbols: [T]) -> [Class] {
   symbols.map(symbol => @class_in_map(symbol))
 }
 
-// The search for this pattern in a stream. core/search.stet says what that should find.
+// The search for this pattern in a stream. search.stet says what that should find.
 spec fn Pattern.search(self, stream: [T], max_errors: Size) -> Search {
   require stream.size <= longest_stream
 

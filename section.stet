@@ -10,9 +10,9 @@ import ./block { Deltas, height, level, rising }
 import ./gram { CodeSet }
 import ./search { Search, next_cell }
 
-pub const pieces_in_section = 4
+internal const pieces_in_section = 4
 
-pub type Section {
+internal type Section {
   // Its place in the pattern.
   from: Size,
   to: Size,
@@ -22,7 +22,7 @@ pub type Section {
 } where 1 <= to - from <= 64
 
 // The sets are those of the positions from `from` on.
-pub fn Section.new(from: Size, sets: [CodeSet], errors: Size) -> Section {
+internal fn Section.new(from: Size, sets: [CodeSet], errors: Size) -> Section {
   require 1 <= sets.size <= 64, from <= 1 << 48
   claim never panics
   claim result.is_of(from, sets, errors)
@@ -40,7 +40,7 @@ pub fn Section.new(from: Size, sets: [CodeSet], errors: Size) -> Section {
 
 // Whether the section may lie among the codes, given a seed that would put the pattern's start at
 // `origin`. It may, if some of the codes that it could cover aren't there.
-pub simd fn Section.may_match(self, codes: [u8], origin: Int) -> Bool {
+internal simd fn Section.may_match(self, codes: [u8], origin: Int) -> Bool {
   proved require origin.abs() <= 1 << 56
   claim never panics
   claim result or @is_absent(codes, origin)

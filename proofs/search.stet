@@ -3,7 +3,7 @@
 part of search
 
 // The rule works from the front too.
-pub proof fn peel_front(search: Search, top: Int, start: Int, row: Int, end: Int) {
+internal proof fn peel_front(search: Search, top: Int, start: Int, row: Int, end: Int) {
   require top < row, start < end
   decreases row - top + end - start
   claim search.distance(top, start, row, end) == next_cell(
@@ -19,7 +19,7 @@ pub proof fn peel_front(search: Search, top: Int, start: Int, row: Int, end: Int
 }
 
 // Leaving off the first symbol of both never costs an error.
-pub proof fn shorter_is_no_worse(search: Search, top: Int, start: Int, row: Int, end: Int) {
+internal proof fn shorter_is_no_worse(search: Search, top: Int, start: Int, row: Int, end: Int) {
   require top < row, start < end
   decreases row - top + end - start
   claim search.distance(top + 1, start + 1, row, end) <= search.distance(top, start, row, end)
@@ -32,7 +32,7 @@ pub proof fn shorter_is_no_worse(search: Search, top: Int, start: Int, row: Int,
 }
 
 // Nor does leaving off the last.
-pub proof fn earlier_is_no_worse(search: Search, top: Int, start: Int, row: Int, end: Int) {
+internal proof fn earlier_is_no_worse(search: Search, top: Int, start: Int, row: Int, end: Int) {
   require top < row, start < end
   decreases row - top + end - start
   claim search.distance(top, start, row - 1, end - 1) <= search.distance(top, start, row, end)
@@ -44,7 +44,15 @@ pub proof fn earlier_is_no_worse(search: Search, top: Int, start: Int, row: Int,
 }
 
 // The edits for two parts in a row are edits for the whole.
-pub proof fn join(search: Search, top: Int, start: Int, middle: Int, at: Int, row: Int, end: Int) {
+internal proof fn join(
+  search: Search,
+  top: Int,
+  start: Int,
+  middle: Int,
+  at: Int,
+  row: Int,
+  end: Int,
+) {
   require top <= middle <= row, start <= at <= end
   decreases row - middle + end - at
   claim search.distance(top, start, row, end)
@@ -56,7 +64,7 @@ pub proof fn join(search: Search, top: Int, start: Int, middle: Int, at: Int, ro
 }
 
 // No stretch takes fewer errors than the cell at its end.
-pub proof fn cell_is_least(search: Search, origin: Int, start: Int, row: Int, end: Int) {
+internal proof fn cell_is_least(search: Search, origin: Int, start: Int, row: Int, end: Int) {
   require origin <= start <= end, row >= 0
   decreases row + end - start
   claim search.cell(origin, row, end) <= search.distance(0, start, row, end)
@@ -82,7 +90,7 @@ spec fn Search.best_start(self, origin: Int, row: Int, end: Int) -> Int {
 }
 
 // A later origin only makes a cell higher, and only if its stretch could reach back past it.
-pub proof fn later_origin(search: Search, origin: Int, later: Int, row: Int, end: Int) {
+internal proof fn later_origin(search: Search, origin: Int, later: Int, row: Int, end: Int) {
   spec cell = search.cell(origin, row, end)
 
   require origin <= later <= end, row >= 0
@@ -109,7 +117,7 @@ proof fn latest_start_is_latest(search: Search, end: Int, from: Int) {
 
 // What `start_of` and `errors_at` mean: the hit's stretch takes that many errors, no stretch with
 // that end takes fewer, and no shorter one takes as few.
-pub proof fn hit_is_best(search: Search, end: Int) {
+internal proof fn hit_is_best(search: Search, end: Int) {
   spec start = search.start_of(end)
   spec errors = search.errors_at(end)
   spec size = search.masks.size
@@ -130,7 +138,7 @@ pub proof fn hit_is_best(search: Search, end: Int) {
 }
 
 // An origin that's no later than a hit's start loses nothing of that hit.
-pub proof fn origin_before_start(search: Search, origin: Int, end: Int) {
+internal proof fn origin_before_start(search: Search, origin: Int, end: Int) {
   require 0 <= origin < end
   claim search.cell(origin, search.masks.size, end) >= search.errors_at(end)
   claim if origin <= search.start_of(end) {
@@ -165,7 +173,7 @@ proof fn handicap_shrinks(search: Search, start: Int, later: Int, row: Int, end:
 }
 
 // A later ending never has an earlier start.
-pub proof fn starts_are_in_order(search: Search, end: Int, later_end: Int) {
+internal proof fn starts_are_in_order(search: Search, end: Int, later_end: Int) {
   require 1 <= end <= later_end
   claim search.start_of(end) <= search.start_of(later_end)
 
@@ -181,7 +189,7 @@ pub proof fn starts_are_in_order(search: Search, end: Int, later_end: Int) {
   }
 }
 
-pub proof fn join_endings(search: Search, origin: Int, from: Int, middle: Int, to: Int) {
+internal proof fn join_endings(search: Search, origin: Int, from: Int, middle: Int, to: Int) {
   require from <= middle <= to
   decreases to - middle
   claim search.endings(origin, from, to)
@@ -190,7 +198,7 @@ pub proof fn join_endings(search: Search, origin: Int, from: Int, middle: Int, t
   if to > middle { join_endings(search, origin, from, middle, to - 1) }
 }
 
-pub proof fn no_endings(search: Search, origin: Int, from: Int, to: Int) {
+internal proof fn no_endings(search: Search, origin: Int, from: Int, to: Int) {
   require every end in from + 1..=to {
     search.cell(origin, search.masks.size, end) > search.allowance
   }
@@ -202,7 +210,7 @@ pub proof fn no_endings(search: Search, origin: Int, from: Int, to: Int) {
 }
 
 // The list has each ending in the range just once, in order, and nothing else.
-pub proof fn endings_are_all(search: Search, origin: Int, from: Int, to: Int) {
+internal proof fn endings_are_all(search: Search, origin: Int, from: Int, to: Int) {
   spec endings = search.endings(origin, from, to)
   spec size = search.masks.size
 
@@ -224,7 +232,7 @@ pub proof fn endings_are_all(search: Search, origin: Int, from: Int, to: Int) {
   if to > from { endings_are_all(search, origin, from, to - 1) }
 }
 
-pub proof fn split_endings(search: Search, origin: Int, from: Int, middle: Int, to: Int) {
+internal proof fn split_endings(search: Search, origin: Int, from: Int, middle: Int, to: Int) {
   spec endings = search.endings(origin, from, to)
   spec count = search.endings(origin, from, middle).size
 
@@ -234,14 +242,14 @@ pub proof fn split_endings(search: Search, origin: Int, from: Int, middle: Int, 
   claim every index, ending in endings { (ending.end <= middle) == (index < count) }
 }
 
-pub spec fn are_in_order(endings: [Ending]) -> Bool {
+internal spec fn are_in_order(endings: [Ending]) -> Bool {
   every later in 0..endings.size {
     every index in 0..later { endings[index].end < endings[later].end }
   }
 }
 
 // An origin that's before the start of every hit in a range finds the same endings there.
-pub proof fn same_endings(search: Search, origin: Int, from: Int, to: Int) {
+internal proof fn same_endings(search: Search, origin: Int, from: Int, to: Int) {
   require 0 <= origin <= from, to <= search.stream.size
   require every end in from + 1..=to {
     if search.ends_at(end) { origin <= search.start_of(end) }
@@ -257,7 +265,7 @@ pub proof fn same_endings(search: Search, origin: Int, from: Int, to: Int) {
 }
 
 // Later symbols change nothing about the earlier part of a stream.
-pub proof fn distance_stays(
+internal proof fn distance_stays(
   search: Search,
   longer: Search,
   top: Int,
@@ -276,7 +284,7 @@ pub proof fn distance_stays(
   }
 }
 
-pub proof fn cell_stays(search: Search, longer: Search, origin: Int, row: Int, end: Int) {
+internal proof fn cell_stays(search: Search, longer: Search, origin: Int, row: Int, end: Int) {
   require longer.extends(search), end <= search.stream.size
   decreases max(row, 0) + max(end - origin, 0)
   claim longer.cell(origin, row, end) == search.cell(origin, row, end)
@@ -288,7 +296,7 @@ pub proof fn cell_stays(search: Search, longer: Search, origin: Int, row: Int, e
   }
 }
 
-pub proof fn hit_stays(search: Search, longer: Search, end: Int) {
+internal proof fn hit_stays(search: Search, longer: Search, end: Int) {
   require longer.extends(search), 1 <= end <= search.stream.size
   claim longer.errors_at(end) == search.errors_at(end)
   claim longer.start_of(end) == search.start_of(end)
@@ -299,7 +307,7 @@ pub proof fn hit_stays(search: Search, longer: Search, end: Int) {
   distance_stays(search, longer, 0, longer.start_of(end), search.masks.size, end)
 }
 
-pub proof fn endings_stay(search: Search, longer: Search, from: Int, to: Int) {
+internal proof fn endings_stay(search: Search, longer: Search, from: Int, to: Int) {
   require longer.extends(search), to <= search.stream.size
   decreases max(to, 0)
   claim longer.endings(0, from, to) == search.endings(0, from, to)

@@ -14,14 +14,14 @@ import ./search { Ending, Search, are_in_order, hit_is_best, hit_stays, starts_a
 
 // The rule, as what's true of its answer: the hits don't overlap, and every other one overlaps one
 // of them that beats it.
-pub spec fn is_tidy(search: Search, chosen: [Ending]) -> Bool {
+internal spec fn is_tidy(search: Search, chosen: [Ending]) -> Bool {
   are_apart(search, chosen) and every end in 1..=search.stream.size {
     if search.ends_at(end) { is_settled(search, chosen, end) }
   }
 }
 
 // These are the search's hits, and each ends before the next starts.
-pub spec fn are_apart(search: Search, chosen: [Ending]) -> Bool {
+internal spec fn are_apart(search: Search, chosen: [Ending]) -> Bool {
   every later, ending in chosen {
     search.has_ending(ending)
       and every index in 0..later { chosen[index].end <= search.start_of(ending.end) }
@@ -29,7 +29,7 @@ pub spec fn are_apart(search: Search, chosen: [Ending]) -> Bool {
 }
 
 // The hit with this end is one of those chosen, or overlaps one that beats it.
-pub spec fn is_settled(search: Search, chosen: [Ending], end: Int) -> Bool {
+internal spec fn is_settled(search: Search, chosen: [Ending], end: Int) -> Bool {
   errors = search.errors_at(end)
   any winner in chosen {
     overlap(search, winner.end, end)
@@ -37,7 +37,7 @@ pub spec fn is_settled(search: Search, chosen: [Ending], end: Int) -> Bool {
   }
 }
 
-pub spec fn overlap(search: Search, end: Int, other_end: Int) -> Bool {
+internal spec fn overlap(search: Search, end: Int, other_end: Int) -> Bool {
   search.start_of(end) < other_end and search.start_of(other_end) < end
 }
 
@@ -46,7 +46,7 @@ spec fn beats(ending: Ending, other: Ending) -> Bool {
 }
 
 // Something that has the stream's latest symbols, and can work out where a hit among them starts.
-pub trait Starts {
+internal trait Starts {
   spec search(self) -> Search
 
   // It can do so for the hits that start at this position or later.
@@ -59,7 +59,7 @@ pub trait Starts {
     claim result == @search().start_of(ending.end)
 }
 
-pub type Tidier {
+internal type Tidier {
   pattern_size: Size,
   // No hit is longer than this.
   longest_hit: Size,
@@ -68,10 +68,10 @@ pub type Tidier {
   // The first of those that have the fewest errors.
   leader: Ending? = none,
   // All the endings that have been chosen.
-  pub readonly given: ProofOnly<List<Ending>> = proof_only([]),
+  internal readonly given: ProofOnly<List<Ending>> = proof_only([]),
 }
 
-pub fn Tidier.new(pattern_size: Size, longest_hit: Size, search: ProofOnly<Search>) -> Tidier {
+internal fn Tidier.new(pattern_size: Size, longest_hit: Size, search: ProofOnly<Search>) -> Tidier {
   proved require pattern_size == search.masks.size and longest_hit == search.longest_hit()
   claim result.is_at(search, 0) and result.given.size == 0 and result.oldest() is none
 
@@ -79,10 +79,10 @@ pub fn Tidier.new(pattern_size: Size, longest_hit: Size, search: ProofOnly<Searc
 }
 
 // The first ending that may still be chosen, or have its start asked for.
-pub fn Tidier.oldest(self) -> Ending? { @pending.first() }
+internal fn Tidier.oldest(self) -> Ending? { @pending.first() }
 
 // Takes all the new endings up to `position`, and returns those that are now sure to be chosen.
-pub fn Tidier.push(
+internal fn Tidier.push(
   edit self,
   endings: [Ending],
   position: Size,
@@ -136,7 +136,7 @@ inline fn Tidier.add(edit self, ending: Ending, search: ProofOnly<Search>) {
 }
 
 // Returns the rest of the chosen endings, once the stream has ended.
-pub fn Tidier.finish(take self, starts: any Starts) -> List<Ending> {
+internal fn Tidier.finish(take self, starts: any Starts) -> List<Ending> {
   spec search = starts.search()
   proved require @has_taken(search, search.stream.size) and @starts_from(search, starts.earliest())
   claim never panics except [hit_is_too_large]

@@ -2,7 +2,7 @@
 
 part of gram
 
-pub spec fn has_code(set: CodeSet, code: u8) -> Bool {
+internal spec fn has_code(set: CodeSet, code: u8) -> Bool {
   opaque
 
   has_bit(set[code / 64], code % 64)
@@ -13,7 +13,7 @@ spec fn drop(word: u64, bytes: Int) -> u64 {
   if 0 <= bytes < 8 { word >> (8 * bytes) } else { 0 }
 }
 
-pub spec fn byte_at(word: u64, index: Int) -> u8 {
+internal spec fn byte_at(word: u64, index: Int) -> u8 {
   opaque
 
   u8.wrap(drop(word, index))
@@ -26,7 +26,7 @@ spec fn Gram.accepts(self, index: Int, code: u8) -> Bool {
 }
 
 // Whether each position accepts all of its set, and there are no others.
-pub spec fn Gram.is_of(self, sets: [CodeSet]) -> Bool {
+internal spec fn Gram.is_of(self, sets: [CodeSet]) -> Bool {
   sets.size <= 8
     and drop(@care, sets.size) == 0
     and drop(@wanted, sets.size) == 0
@@ -75,12 +75,12 @@ proof fn one_more_position(gram: Gram, position: Int, in_all: u64, in_any: u64) 
   } by bits
 }
 
-pub proof fn low_code_is_set(set: CodeSet, code: u8) {
+internal proof fn low_code_is_set(set: CodeSet, code: u8) {
   require has_code(set, code)
   claim has_bit(low_codes(set), code % 64)
 }
 
-pub spec fn Gram.is_within(self, errors: Int, codes: u64) -> Bool {
+internal spec fn Gram.is_within(self, errors: Int, codes: u64) -> Bool {
   opaque
 
   match errors {
@@ -196,13 +196,20 @@ proof fn low_byte_matches(wanted: u64, care: u64, codes: u64) {
 }
 
 // Some rows of the pattern and symbols of the stream, counted forward or backward from a corner.
-pub spec data Side { search: Search, row: Int, at: Int, rows: Int, size: Int, is_backward: Bool }
+internal spec data Side {
+  search: Search,
+  row: Int,
+  at: Int,
+  rows: Int,
+  size: Int,
+  is_backward: Bool,
+}
 
-pub spec fn Side.pattern_row(self, row: Int) -> Int {
+internal spec fn Side.pattern_row(self, row: Int) -> Int {
   if @is_backward { @row - 1 - row } else { @row + row }
 }
 
-pub spec fn Side.position(self, column: Int) -> Int {
+internal spec fn Side.position(self, column: Int) -> Int {
   if @is_backward { @at - 1 - column } else { @at + column }
 }
 
@@ -210,7 +217,7 @@ spec fn Side.matches(self, row: Int, column: Int) -> Bool {
   @search.matches(@pattern_row(row), @position(column))
 }
 
-pub spec fn Side.errors_from(self, row: Int, column: Int) -> Int {
+internal spec fn Side.errors_from(self, row: Int, column: Int) -> Int {
   if @is_backward {
     @search.distance(@row - @rows, @at - @size, @row - row, @at - column)
   } else {
@@ -219,7 +226,7 @@ pub spec fn Side.errors_from(self, row: Int, column: Int) -> Int {
 }
 
 // Whether each match in the stream is one between the sets and the codes too.
-pub spec fn Side.is_coded(self, sets: [CodeSet], codes: u64) -> Bool {
+internal spec fn Side.is_coded(self, sets: [CodeSet], codes: u64) -> Bool {
   sets.size == @rows and 0 <= @size <= 8 and every row in 0..@rows {
     every column in 0..@size {
       if @matches(row, column) { has_code(sets[row], byte_at(codes, column)) }
@@ -263,7 +270,7 @@ proof fn rest_fits(
   }
 }
 
-pub proof fn side_is_within(gram: Gram, sets: [CodeSet], codes: u64, side: Side, errors: Int) {
+internal proof fn side_is_within(gram: Gram, sets: [CodeSet], codes: u64, side: Side, errors: Int) {
   require gram.is_of(sets), side.is_coded(sets, codes), side.errors_from(0, 0) <= errors <= 2
   claim gram.is_within(errors, codes)
 
@@ -271,12 +278,12 @@ pub proof fn side_is_within(gram: Gram, sets: [CodeSet], codes: u64, side: Side,
 }
 
 // Whether the last of eight codes are in these sets.
-pub spec fn ends_with(codes: u64, sets: [CodeSet]) -> Bool {
+internal spec fn ends_with(codes: u64, sets: [CodeSet]) -> Bool {
   every index in 0..sets.size { has_code(sets[index], byte_at(codes, 8 - sets.size + index)) }
 }
 
 // A gram that has been moved to the top of its words matches those.
-pub proof fn last_codes_match(gram: Gram, sets: [CodeSet]) {
+internal proof fn last_codes_match(gram: Gram, sets: [CodeSet]) {
   spec unused = 8 * (8 - sets.size)
 
   require gram.is_of(sets), sets.size >= 1
@@ -300,12 +307,12 @@ proof fn all_bytes_match(gram: Gram, unused: Int, codes: u64) {
   claim codes & (gram.care <<% (8 * unused)) == gram.wanted <<% (8 * unused) by bits
 }
 
-pub proof fn bytes_of_word(codes: [u8], at: Int) {
+internal proof fn bytes_of_word(codes: [u8], at: Int) {
   require 0 <= at <= codes.size - 8
   claim every index in 0..8 { byte_at(codes.load_le64(at), index) == codes[at + index] }
 }
 
-pub proof fn bytes_of_swapped(word: u64) {
+internal proof fn bytes_of_swapped(word: u64) {
   claim every index in 0..8 {
     byte_at(word.swap_bytes(), index) == byte_at(word, 7 - index)
   } by bits

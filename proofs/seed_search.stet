@@ -3,7 +3,7 @@
 part of seeds
 
 // Each position of the pieces that accepts the class has the code in its set.
-pub spec fn stands_for(code: u8, class: Int, masks: Masks, sets: [CodeSet]) -> Bool {
+internal spec fn stands_for(code: u8, class: Int, masks: Masks, sets: [CodeSet]) -> Bool {
   opaque
 
   every row in 0..sets.size {
@@ -12,7 +12,7 @@ pub spec fn stands_for(code: u8, class: Int, masks: Masks, sets: [CodeSet]) -> B
 }
 
 // The codes stand for the stream's symbols up to `end`, apart from any before `since`.
-pub spec fn are_codes_of(
+internal spec fn are_codes_of(
   codes: [u8],
   search: Search,
   sets: [CodeSet],
@@ -28,16 +28,16 @@ pub spec fn are_codes_of(
 }
 
 // The marker has been given the stream from `since` up to `end`.
-pub spec fn Seeds.have_seen(self, search: Search, since: Int, end: Int) -> Bool {
+internal spec fn Seeds.have_seen(self, search: Search, since: Int, end: Int) -> Bool {
   are_codes_of(@marker.codes(), search, @sets, since, end)
 }
 
-pub spec fn Seeds.are_for(self, search: Search) -> Bool {
+internal spec fn Seeds.are_for(self, search: Search) -> Bool {
   @pattern_size == search.masks.size and @allowance == search.allowance
 }
 
 // The ranges for a chunk are in order, and reach no further from it than a hit could.
-pub spec fn are_around(ranges: [Range], start: Int, end: Int, longest_hit: Int) -> Bool {
+internal spec fn are_around(ranges: [Range], start: Int, end: Int, longest_hit: Int) -> Bool {
   are_apart(ranges) and every range in ranges {
     start - longest_hit <= range.from <= end and start < range.to <= end + longest_hit
   }
@@ -47,7 +47,7 @@ spec fn Seeds.fit(self, ranges: [Range], start: Int) -> Bool {
   are_around(ranges, start, start + @marker.size, @pattern_size + @allowance)
 }
 
-pub spec fn keeps_covered(before: [Range], after: [Range]) -> Bool {
+internal spec fn keeps_covered(before: [Range], after: [Range]) -> Bool {
   every from: Size {
     every to: Size {
       if covers(before, from, to) { covers(after, from, to) }

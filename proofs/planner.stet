@@ -3,18 +3,18 @@
 part of planner
 
 // The codes that the pieces' positions accept, once the seeds have been made.
-pub spec fn Planner.sets(self) -> [CodeSet] {
+internal spec fn Planner.sets(self) -> [CodeSet] {
   if @seeds is some(finder) { finder.sets } else { [] }
 }
 
 // A hit is due once its seed has gone by, or if it began while seeds weren't being looked for.
-pub spec fn Planner.is_due(self, hit: Occurrence, position: Int) -> Bool {
+internal spec fn Planner.is_due(self, hit: Occurrence, position: Int) -> Bool {
   hit.start() < @since or seed_end(hit) <= position
 }
 
 // Whether the planner has dealt with the stream up to a position. Its last range runs on as far as
 // any hit that's due.
-pub spec fn Planner.is_at(self, search: Search, position: Int) -> Bool {
+internal spec fn Planner.is_at(self, search: Search, position: Int) -> Bool {
   @pattern_size == search.masks.size <= 1 << 48
     and @allowance == search.allowance
     and pieces.cuts_of(@pattern_size, @allowance).are_usable()
@@ -31,7 +31,7 @@ pub spec fn Planner.is_at(self, search: Search, position: Int) -> Bool {
 
 // Whether this is an earlier planner, once it has planned for the rest of the stream from `start`.
 // A hit that was due already is only covered from there.
-pub spec fn Planner.follows(self, earlier: Planner, search: Search, start: Int) -> Bool {
+internal spec fn Planner.follows(self, earlier: Planner, search: Search, start: Int) -> Bool {
   end = search.stream.size
   @is_at(search, end)
     and seeds.are_around(@ranges, start, end, search.longest_hit())

@@ -3,16 +3,16 @@
 part of marker
 
 // Whether a bucket accepts the codes up to a place in the chunk, by all of the tables.
-pub spec fn passes(tables: Tables, codes: [u8], place: Int, bucket: Int) -> Bool {
+internal spec fn passes(tables: Tables, codes: [u8], place: Int, bucket: Int) -> Bool {
   0 <= place < codes.size - row_size and every back in 0..table_count {
     has_bit(tables[back][codes[row_size + place - back] % 64], bucket)
   }
 }
 
-pub spec fn Marked.has(self, place: Int) -> Bool { has_bit(@marks, place - @at) }
+internal spec fn Marked.has(self, place: Int) -> Bool { has_bit(@marks, place - @at) }
 
 // The rows mark each of the first places that some bucket passes.
-pub spec fn are_marked(tables: Tables, codes: [u8], rows: [Marked], places: Int) -> Bool {
+internal spec fn are_marked(tables: Tables, codes: [u8], rows: [Marked], places: Int) -> Bool {
   (every row in rows { row.at < places }) and every place in 0..places {
     every bucket in 0..8 {
       if passes(tables, codes, place, bucket) {
@@ -23,7 +23,7 @@ pub spec fn are_marked(tables: Tables, codes: [u8], rows: [Marked], places: Int)
 }
 
 // Whether this is an earlier marker, after a chunk of this size whose codes are left unsaid.
-pub spec fn Marker.follows(self, earlier: Marker, size: Int) -> Bool {
+internal spec fn Marker.follows(self, earlier: Marker, size: Int) -> Bool {
   @tables == earlier.tables
     and @size == size
     and @codes()[..row_size] == earlier.codes()[earlier.size..]

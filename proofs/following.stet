@@ -3,7 +3,7 @@
 part of planner
 
 // The column has scanned all of each hit that's due, so far as the stream goes.
-pub spec fn Planner.is_followed_by(self, column: Column, position: Int) -> Bool {
+internal spec fn Planner.is_followed_by(self, column: Column, position: Int) -> Bool {
   column.position <= position and every hit: Occurrence {
     if hit.is_after(column.search, position) and @is_due(hit, position) {
       column.position == position and column.origin <= hit.start()
@@ -11,7 +11,7 @@ pub spec fn Planner.is_followed_by(self, column: Column, position: Int) -> Bool 
   }
 }
 
-pub proof fn still_planned(planner: Planner, earlier: Column, column: Column, position: Int) {
+internal proof fn still_planned(planner: Planner, earlier: Column, column: Column, position: Int) {
   require planner.is_at(earlier.search, position), planner.is_followed_by(earlier, position)
   require column.search.extends(earlier.search)
   require column.origin == earlier.origin, column.position == earlier.position
@@ -27,7 +27,7 @@ spec fn reaches(range: Range, hit: Occurrence, column: Column, start: Int) -> Bo
 
 // The plan for the chunk from `start` on reaches each hit that's due, and every hit in the chunk
 // is.
-pub spec fn Planner.reaches_all(self, column: Column, start: Int) -> Bool {
+internal spec fn Planner.reaches_all(self, column: Column, start: Int) -> Bool {
   (search, end) = (column.search, column.search.stream.size)
   column.origin <= column.position <= start <= end
     and search.masks.size <= 1 << 48
@@ -43,7 +43,7 @@ pub spec fn Planner.reaches_all(self, column: Column, start: Int) -> Bool {
     }
 }
 
-pub proof fn plan_is_enough(earlier: Planner, planner: Planner, column: Column, start: Int) {
+internal proof fn plan_is_enough(earlier: Planner, planner: Planner, column: Column, start: Int) {
   require earlier.is_followed_by(column, start), planner.follows(earlier, column.search, start)
   require column.origin <= column.position, start <= column.search.stream.size
   claim planner.reaches_all(column, start)
@@ -52,12 +52,18 @@ pub proof fn plan_is_enough(earlier: Planner, planner: Planner, column: Column, 
 }
 
 // Where the scan has got to after some of the ranges.
-pub spec fn Planner.scanned_to(self, start: Int, end: Int, done: Int) -> Int {
+internal spec fn Planner.scanned_to(self, start: Int, end: Int, done: Int) -> Int {
   if 1 <= done <= @ranges.size { min(@ranges[done - 1].to, end) } else { start }
 }
 
 // Whether scanning the first ranges has turned one column into the other.
-pub spec fn Planner.has_led(self, first: Column, column: Column, start: Int, done: Int) -> Bool {
+internal spec fn Planner.has_led(
+  self,
+  first: Column,
+  column: Column,
+  start: Int,
+  done: Int,
+) -> Bool {
   identical(column.search, first.search)
     and 0 <= done <= @ranges.size
     and if done == 0 {
@@ -69,7 +75,7 @@ pub spec fn Planner.has_led(self, first: Column, column: Column, start: Int, don
 }
 
 // No hit that a range reaches starts before this origin.
-pub spec fn Planner.is_early_enough(
+internal spec fn Planner.is_early_enough(
   self,
   first: Column,
   origin: Int,
@@ -84,7 +90,7 @@ pub spec fn Planner.is_early_enough(
 }
 
 // No hit ends between two ranges, before the first or after the last.
-pub proof fn gap_has_no_endings(planner: Planner, first: Column, start: Int, done: Int) {
+internal proof fn gap_has_no_endings(planner: Planner, first: Column, start: Int, done: Int) {
   spec search = first.search
   spec from = planner.scanned_to(start, search.stream.size, done)
   spec to = if done < planner.ranges.size {
@@ -99,7 +105,7 @@ pub proof fn gap_has_no_endings(planner: Planner, first: Column, start: Int, don
 }
 
 // `column` is `before`, restarted if the range calls for that.
-pub proof fn range_is_enough(
+internal proof fn range_is_enough(
   planner: Planner,
   first: Column,
   before: Column,
@@ -135,7 +141,7 @@ pub proof fn range_is_enough(
   join_endings(search, 0, start, from, to)
 }
 
-pub proof fn plan_is_done(planner: Planner, first: Column, column: Column, start: Int) {
+internal proof fn plan_is_done(planner: Planner, first: Column, column: Column, start: Int) {
   spec search = first.search
   spec end = search.stream.size
   spec scanned = planner.scanned_to(start, end, planner.ranges.size)

@@ -18,21 +18,21 @@ const group_size = 16
 // With fewer symbols than this, warming up the lanes costs more than they save.
 const fewest_symbols = 512
 
-pub data Range { from: Size, to: Size }
+internal data Range { from: Size, to: Size }
 
 // A first block that starts afresh knows nothing of the symbols before it. After this many, all of
 // its cells that are within the allowance are exact, since they can't reach back any further.
-pub fn warm_up_size(masks: Masks, allowance: Size) -> Size {
+internal fn warm_up_size(masks: Masks, allowance: Size) -> Size {
   masks.rows_in(0) + min(allowance, masks.rows_in(0))
 }
 
-pub fn is_worthwhile(masks: Masks, allowance: Size, symbols: Size) -> Bool {
+internal fn is_worthwhile(masks: Masks, allowance: Size, symbols: Size) -> Bool {
   symbols >= fewest_symbols and allowance < masks.rows_in(0)
 }
 
 // Returns ranges of the symbols, in order and apart. After any symbol that's outside them, the
 // first block's last row is over the allowance, whatever came before these symbols.
-pub fn suspects(
+internal fn suspects(
   masks: Masks,
   allowance: Size,
   classes: [Class],
@@ -65,7 +65,7 @@ pub fn suspects(
 }
 
 // Adds a range, and joins it to those that reach its start.
-pub fn add_range(edit ranges: List<Range>, range: Range) {
+internal fn add_range(edit ranges: List<Range>, range: Range) {
   proved require are_apart(ranges) and range.from <= range.to
   claim never panics
   claim terminates
@@ -93,7 +93,7 @@ pub fn add_range(edit ranges: List<Range>, range: Range) {
 
 // Roughly the nanoseconds that scanning takes for each symbol, in chunks of this size. The lanes
 // don't help with small ones, or if the first block is nearly always within the allowance.
-pub fn cost_of_symbol(allowance: Size, chunk_size: Size) -> Size {
+internal fn cost_of_symbol(allowance: Size, chunk_size: Size) -> Size {
   if chunk_size >= fewest_symbols and allowance < block_size / 2 { 2 } else { 6 }
 }
 

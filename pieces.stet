@@ -4,17 +4,17 @@
 import ./search { Occurrence, Search, hit_is_best, join }
 
 // The pattern's first `rows` positions, cut into `count` pieces. The longer ones come last.
-pub spec data Cuts { rows: Int, count: Int }
+internal spec data Cuts { rows: Int, count: Int }
 
-pub spec fn cuts_of(pattern_size: Int, allowance: Int) -> Cuts {
+internal spec fn cuts_of(pattern_size: Int, allowance: Int) -> Cuts {
   Cuts { rows: min(pattern_size, 8 * (allowance + 1)), count: allowance + 1 }
 }
 
-pub spec fn Cuts.are_usable(self) -> Bool {
+internal spec fn Cuts.are_usable(self) -> Bool {
   1 <= @count <= 64 and 2 * @count <= @rows <= 8 * @count
 }
 
-pub spec fn Cuts.size_of(self, index: Int) -> Int {
+internal spec fn Cuts.size_of(self, index: Int) -> Int {
   opaque
 
   claim if @are_usable() and 0 <= index < @count { 2 <= result <= 8 }
@@ -23,18 +23,18 @@ pub spec fn Cuts.size_of(self, index: Int) -> Int {
 }
 
 // The row at which a piece starts.
-pub spec fn Cuts.top(self, index: Int) -> Int {
+internal spec fn Cuts.top(self, index: Int) -> Int {
   decreases max(index, 0)
 
   if index <= 0 { 0 } else { @top(index - 1) + @size_of(index - 1) }
 }
 
 // If there are too few pieces for two sections, they all count as one.
-pub spec fn Cuts.last_section(self) -> Int { max(@count / 4 - 1, 0) }
-pub spec fn Cuts.section_of(self, index: Int) -> Int { min(index / 4, @last_section()) }
+internal spec fn Cuts.last_section(self) -> Int { max(@count / 4 - 1, 0) }
+internal spec fn Cuts.section_of(self, index: Int) -> Int { min(index / 4, @last_section()) }
 
 // The first piece that's after a section.
-pub spec fn Cuts.past(self, section: Int) -> Int {
+internal spec fn Cuts.past(self, section: Int) -> Int {
   if section < @last_section() { 4 * section + 4 } else { @count }
 }
 
@@ -53,7 +53,7 @@ proof fn top_by_formula(cuts: Cuts, index: Int) {
 }
 
 // These pieces lie among the rows, and each has from two to eight of them.
-pub proof fn pieces_fit(cuts: Cuts, first: Int, past: Int) {
+internal proof fn pieces_fit(cuts: Cuts, first: Int, past: Int) {
   require cuts.are_usable(), 0 <= first <= past <= cuts.count
   claim 0 <= cuts.top(first) <= cuts.top(past) <= cuts.rows
   claim 2 * (past - first) <= cuts.top(past) - cuts.top(first) <= 8 * (past - first)
@@ -77,7 +77,7 @@ spec fn before_last_row(search: Search, start: Int, row: Int, end: Int) -> Int {
 }
 
 // Where one best way of editing the pattern into a hit has got to after some rows.
-pub spec fn reached(hit: Occurrence, row: Int) -> Int {
+internal spec fn reached(hit: Occurrence, row: Int) -> Int {
   decreases max(hit.search.masks.size - row, 0)
 
   if row >= hit.search.masks.size { return hit.end }
@@ -85,7 +85,7 @@ pub spec fn reached(hit: Occurrence, row: Int) -> Int {
 }
 
 // The errors that it has made by then.
-pub spec fn spent(hit: Occurrence, row: Int) -> Int {
+internal spec fn spent(hit: Occurrence, row: Int) -> Int {
   hit.search.distance(0, hit.start(), row, reached(hit, row))
 }
 
@@ -98,7 +98,7 @@ proof fn is_inside(hit: Occurrence, row: Int) {
 }
 
 // Any rows fit their part of the hit with the errors that were made there.
-pub proof fn part_fits(hit: Occurrence, top: Int, row: Int) {
+internal proof fn part_fits(hit: Occurrence, top: Int, row: Int) {
   require hit.search.ends_at(hit.end), 0 <= top <= row <= hit.search.masks.size
   decreases row
   claim hit.start() <= reached(hit, top) <= reached(hit, row) <= hit.end
@@ -112,7 +112,7 @@ pub proof fn part_fits(hit: Occurrence, top: Int, row: Int) {
 }
 
 // So a hit starts and ends within the allowance of where any of its rows would put it.
-pub proof fn hit_is_near(hit: Occurrence, row: Int) {
+internal proof fn hit_is_near(hit: Occurrence, row: Int) {
   spec origin = reached(hit, row) - row
 
   require hit.search.ends_at(hit.end), 0 <= row <= hit.search.masks.size
@@ -125,12 +125,12 @@ pub proof fn hit_is_near(hit: Occurrence, row: Int) {
   part_fits(hit, row, hit.search.masks.size)
 }
 
-pub spec fn cuts_for(hit: Occurrence) -> Cuts {
+internal spec fn cuts_for(hit: Occurrence) -> Cuts {
   cuts_of(hit.search.masks.size, hit.search.allowance)
 }
 
 // The errors that are made before a piece.
-pub spec fn spent_before(hit: Occurrence, index: Int) -> Int {
+internal spec fn spent_before(hit: Occurrence, index: Int) -> Int {
   spent(hit, cuts_for(hit).top(index))
 }
 
@@ -151,7 +151,7 @@ spec fn good_section(hit: Occurrence, section: Int) -> Int {
   good_section(hit, section + 1)
 }
 
-pub spec fn has_few_errors(hit: Occurrence, first: Int, past: Int) -> Bool {
+internal spec fn has_few_errors(hit: Occurrence, first: Int, past: Int) -> Bool {
   spent_before(hit, past) - spent_before(hit, first) < past - first
 }
 
@@ -166,7 +166,7 @@ spec fn good_piece(hit: Occurrence, first: Int, past: Int) -> Int {
 }
 
 // The piece has no errors, and the pieces that its flank is taken from have few.
-pub spec fn is_good_piece(hit: Occurrence, index: Int) -> Bool {
+internal spec fn is_good_piece(hit: Occurrence, index: Int) -> Bool {
   has_few_errors(hit, index, index + 1)
     and if index % 2 == 1 {
       has_few_errors(hit, index - 1, index + 1)
@@ -177,11 +177,11 @@ pub spec fn is_good_piece(hit: Occurrence, index: Int) -> Bool {
     }
 }
 
-pub spec fn is_seeded(hit: Occurrence) -> Bool {
+internal spec fn is_seeded(hit: Occurrence) -> Bool {
   hit.search.ends_at(hit.end) and cuts_for(hit).are_usable()
 }
 
-pub proof fn errors_add_up(hit: Occurrence, first: Int, past: Int) {
+internal proof fn errors_add_up(hit: Occurrence, first: Int, past: Int) {
   require is_seeded(hit), 0 <= first <= past <= cuts_for(hit).count
   claim 0 <= spent_before(hit, first) <= spent_before(hit, past) <= hit.search.allowance
 
@@ -206,7 +206,7 @@ proof fn piece_is_good(hit: Occurrence, first: Int, past: Int) {
 }
 
 // The piece that's the hit's seed.
-pub spec fn seed_of(hit: Occurrence) -> Int {
+internal spec fn seed_of(hit: Occurrence) -> Int {
   opaque
 
   section = good_section(hit, 0)
@@ -214,13 +214,13 @@ pub spec fn seed_of(hit: Occurrence) -> Int {
 }
 
 // Where that seed ends in the stream.
-pub spec fn seed_end(hit: Occurrence) -> Int {
+internal spec fn seed_end(hit: Occurrence) -> Int {
   opaque
 
   reached(hit, cuts_for(hit).top(seed_of(hit) + 1))
 }
 
-pub proof fn hit_has_seed(hit: Occurrence) {
+internal proof fn hit_has_seed(hit: Occurrence) {
   spec cuts = cuts_for(hit)
   spec section = cuts.section_of(seed_of(hit))
 
@@ -235,7 +235,7 @@ pub proof fn hit_has_seed(hit: Occurrence) {
   piece_is_good(hit, 4 * good, cuts_for(hit).past(good))
 }
 
-pub proof fn seed_is_inside(hit: Occurrence) {
+internal proof fn seed_is_inside(hit: Occurrence) {
   require is_seeded(hit)
   claim 0 <= hit.start() < seed_end(hit) <= hit.end <= hit.start() + hit.search.longest_hit()
 
@@ -246,7 +246,7 @@ pub proof fn seed_is_inside(hit: Occurrence) {
 }
 
 // Rows that fit a stretch with no errors match it symbol for symbol.
-pub proof fn exact_matches(search: Search, top: Int, start: Int, row: Int, end: Int) {
+internal proof fn exact_matches(search: Search, top: Int, start: Int, row: Int, end: Int) {
   require top <= row, start <= end, search.distance(top, start, row, end) == 0
   decreases row - top
   claim end - start == row - top and every at in top..row { search.matches(at, start + at - top) }

@@ -3,21 +3,21 @@
 part of sieve
 
 // The ranges are in order, and no two of them touch.
-pub spec fn are_apart(ranges: [Range]) -> Bool {
+internal spec fn are_apart(ranges: [Range]) -> Bool {
   (every range in ranges { range.from <= range.to }) and every later in 0..ranges.size {
     every index in 0..later { ranges[index].to < ranges[later].from }
   }
 }
 
 // One of the ranges has all of this stretch.
-pub spec fn covers(ranges: [Range], from: Int, to: Int) -> Bool {
+internal spec fn covers(ranges: [Range], from: Int, to: Int) -> Bool {
   any range in ranges { range.from <= from and to <= range.to }
 }
 
 // Where the symbols that are being sieved start in the search's stream.
-pub spec data Place { search: Search, start: Int }
+internal spec data Place { search: Search, start: Int }
 
-pub spec fn Place.holds(self, masks: Masks, allowance: Int, classes: [Class]) -> Bool {
+internal spec fn Place.holds(self, masks: Masks, allowance: Int, classes: [Class]) -> Bool {
   identical(@search.masks, masks)
     and @search.allowance == allowance
     and @search.has_at(@start, classes)
@@ -26,7 +26,7 @@ pub spec fn Place.holds(self, masks: Masks, allowance: Int, classes: [Class]) ->
 spec fn Place.rows(self) -> Int { min(@search.masks.size, block_size) }
 
 // After this symbol, the first block's last row is over the allowance.
-pub spec fn Place.is_quiet(self, at: Int) -> Bool {
+internal spec fn Place.is_quiet(self, at: Int) -> Bool {
   @search.cell(0, @rows(), @start + at + 1) > @search.allowance
 }
 

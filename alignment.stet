@@ -11,23 +11,23 @@ import ./block { Deltas, are_alike, are_valid, height, height_in_block, rising }
 import ./masks { Class, Masks, block_size }
 import ./search { Search, hit_is_best, peel_front }
 
-pub type Repair = substitute | insert | delete
+internal type Repair = substitute | insert | delete
 
-pub type Alignment {
-  pub readonly errors: Size,
+internal type Alignment {
+  internal readonly errors: Size,
   // The length of the stretch.
-  pub readonly length: Size,
+  internal readonly length: Size,
   // The number of blocks that each column has in the band.
   band_size: Size = 0,
   // Those blocks, for each column in turn.
   blocks: List<Deltas> = [],
   // Each time that the band has moved down, the sum of the differences in the rows above it.
   passed: List<Int> = [],
-  pub readonly target: ProofOnly<Target>,
+  internal readonly target: ProofOnly<Target>,
 }
 
 // A hit with no errors has the pattern's length, and nothing to repair.
-pub fn Alignment.exact(masks: Masks, target: ProofOnly<Target>) -> Alignment {
+internal fn Alignment.exact(masks: Masks, target: ProofOnly<Target>) -> Alignment {
   proved require identical(target.search.masks, masks) and masks.size <= 1 << 48
   proved require target.end >= 1 and target.errors() == 0
   claim result.is_of(target.search, target.end)
@@ -38,7 +38,7 @@ pub fn Alignment.exact(masks: Masks, target: ProofOnly<Target>) -> Alignment {
 
 // Finds the shortest stretch at the end of `before` that the pattern fits with this many errors,
 // which have to be the fewest that any such stretch takes.
-pub simd fn Alignment.new(
+internal simd fn Alignment.new(
   masks: Masks,
   before: [Class],
   errors: Size,
@@ -84,7 +84,9 @@ pub simd fn Alignment.new(
 }
 
 // No machine has the memory for such a band, so this only takes the place of running out.
-pub fn hit_is_too_large() -> never { panic("working out this hit would take over 2^48 blocks") }
+internal fn hit_is_too_large() -> never {
+  panic("working out this hit would take over 2^48 blocks")
+}
 
 // Adds the first columns for a pattern of one block, which can stay in registers.
 inline fn Alignment.start_one_block(
@@ -264,7 +266,7 @@ inline fn Alignment.is_within(self, positions: Size, symbols: Size, errors: Int)
 
 // Chooses what to do about a mismatch, with this many positions of the pattern and symbols of the
 // stretch to go, so that the rest can still be done with the errors that are left.
-pub fn Alignment.repair(self, positions: Size, symbols: Size, errors: Int) -> Repair {
+internal fn Alignment.repair(self, positions: Size, symbols: Size, errors: Int) -> Repair {
   require positions >= 1, symbols >= 1
   spec size = @target.search.masks.size
   proved require @is_of(@target.search, @target.end) and positions <= size and symbols <= @length

@@ -4,19 +4,19 @@ part proofs/masks
 
 // Symbols are numbered, so that the search is the same code for every type of symbol. Each symbol
 // that the pattern mentions has a class of its own, and all the rest share one.
-pub type Class = u32
+internal type Class = u32
 
-pub const unmentioned: Class = 0
+internal const unmentioned: Class = 0
 
 // The number of pattern positions in one machine word.
-pub const block_size = 64
+internal const block_size = 64
 
 // Each class has a word for each block of the pattern, with a bit for each position that accepts
 // it.
-pub type Masks {
-  pub readonly size: Size,
-  pub readonly block_count: Size,
-  pub readonly class_count: Size,
+internal type Masks {
+  internal readonly size: Size,
+  internal readonly block_count: Size,
+  internal readonly class_count: Size,
   words: List<u64>,
   // The same for the pattern read backward, which is how a hit's start is found.
   backward_words: List<u64>,
@@ -26,14 +26,14 @@ pub type Masks {
   claim are_mirrored(@words, @backward_words, @size, @block_count, @class_count)
 
 // Whether a position accepts a class, for claims to use.
-pub spec fn Masks.has(self, position: Int, class: Int) -> Bool {
+internal spec fn Masks.has(self, position: Int, class: Int) -> Bool {
   opaque
 
   bit_of(@words, @block_count, class, position)
 }
 
 // Makes the masks for a pattern of `size` positions, which accept nothing yet.
-pub fn Masks.new(size: Size) -> Masks {
+internal fn Masks.new(size: Size) -> Masks {
   require size >= 1
   claim result.size == size and result.class_count == 1
   claim every position in 0..size { not result.has(position, unmentioned) }
@@ -44,7 +44,7 @@ pub fn Masks.new(size: Size) -> Masks {
 }
 
 // Splits a class off from the unmentioned symbols. It's accepted wherever they are.
-pub fn Masks.add_class(edit self) -> Class {
+internal fn Masks.add_class(edit self) -> Class {
   claim result == old @class_count and @class_count == result + 1 and @size == old @size
   claim every class in 0..@class_count {
     every position in 0..@size {
@@ -60,9 +60,9 @@ pub fn Masks.add_class(edit self) -> Class {
   class
 }
 
-pub fn too_many_symbols() -> never { panic("a pattern can't name 2^32 different symbols") }
+internal fn too_many_symbols() -> never { panic("a pattern can't name 2^32 different symbols") }
 
-pub fn Masks.allow(edit self, position: Size, class: Class) {
+internal fn Masks.allow(edit self, position: Size, class: Class) {
   require position < @size, class < @class_count
   claim @size == old @size and @class_count == old @class_count
   claim every other in 0..@class_count {
@@ -89,7 +89,7 @@ fn set_bit(edit words: [u64], block_count: Size, class: Class, position: Size) {
   words[class * block_count + position / block_size] |= u64(1) << (position % block_size)
 }
 
-pub fn Masks.allow_any(edit self, position: Size) {
+internal fn Masks.allow_any(edit self, position: Size) {
   require position < @size
   claim @size == old @size and @class_count == old @class_count
   claim every class in 0..@class_count {
@@ -109,7 +109,7 @@ pub fn Masks.allow_any(edit self, position: Size) {
   }
 }
 
-pub fn Masks.accepts(self, position: Size, class: Class) -> Bool {
+internal fn Masks.accepts(self, position: Size, class: Class) -> Bool {
   require position < @size
   proved require class < @class_count
   claim never panics
@@ -119,7 +119,7 @@ pub fn Masks.accepts(self, position: Size, class: Class) -> Bool {
 }
 
 // The number of positions in a block. Only the last block can be short.
-pub fn Masks.rows_in(self, block: Size) -> Size {
+internal fn Masks.rows_in(self, block: Size) -> Size {
   require block < @block_count
   claim 1 <= result <= block_size
 
@@ -127,18 +127,18 @@ pub fn Masks.rows_in(self, block: Size) -> Size {
 }
 
 // Whether a word says which of a block's rows accept a class.
-pub spec fn Masks.is_word(self, word: u64, class: Int, block: Int) -> Bool {
+internal spec fn Masks.is_word(self, word: u64, class: Int, block: Int) -> Bool {
   every row in 0..block_size { has_bit(word, row) == @has(block * block_size + row, class) }
 }
 
 // The same for the pattern read backward.
-pub spec fn Masks.is_backward_word(self, word: u64, class: Int, block: Int) -> Bool {
+internal spec fn Masks.is_backward_word(self, word: u64, class: Int, block: Int) -> Bool {
   every row in 0..min(block_size, @size - block * block_size) {
     has_bit(word, row) == @has(@size - 1 - block * block_size - row, class)
   }
 }
 
-pub fn Masks.word(self, class: Class, block: Size) -> u64 {
+internal fn Masks.word(self, class: Class, block: Size) -> u64 {
   proved require class < @class_count and block < @block_count
   claim never panics
   claim @is_word(result, class, block)
@@ -147,7 +147,7 @@ pub fn Masks.word(self, class: Class, block: Size) -> u64 {
 }
 
 // For a pattern of one block.
-pub fn Masks.backward_word(self, class: Class) -> u64 {
+internal fn Masks.backward_word(self, class: Class) -> u64 {
   proved require class < @class_count and @block_count == 1
   claim never panics
   claim @is_backward_word(result, class, 0)
@@ -155,7 +155,7 @@ pub fn Masks.backward_word(self, class: Class) -> u64 {
   @backward_words[class]
 }
 
-pub fn Masks.of_class(self, class: Class) -> [u64] {
+internal fn Masks.of_class(self, class: Class) -> [u64] {
   proved require class < @class_count
   claim never panics
   claim result.size == @block_count
@@ -164,7 +164,7 @@ pub fn Masks.of_class(self, class: Class) -> [u64] {
   @words[class * @block_count..][..@block_count]
 }
 
-pub fn Masks.backward_of_class(self, class: Class) -> [u64] {
+internal fn Masks.backward_of_class(self, class: Class) -> [u64] {
   proved require class < @class_count
   claim never panics
   claim result.size == @block_count

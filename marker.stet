@@ -9,23 +9,23 @@ part proofs/marker
 import masks as bits
 
 // The tables only look at a code's low six bits, so that each is the size of a row.
-pub const row_size = 64
-pub const table_count = 8
+internal const row_size = 64
+internal const table_count = 8
 
-pub type Tables = [[u8; row_size]; table_count]
+internal type Tables = [[u8; row_size]; table_count]
 
 // A chunk whose symbols each have a byte as their code, which lets the scan look for seeds. Chars
 // may share one.
-pub type Coded = bytes([u8]) | chars([Char])
+internal type Coded = bytes([u8]) | chars([Char])
 
-pub fn Coded.size(self) -> Size {
+internal fn Coded.size(self) -> Size {
   match self {
     :bytes(bytes) => bytes.size
     :chars(chars) => chars.size
   }
 }
 
-pub fn Coded.code_at(self, at: Size) -> u8 {
+internal fn Coded.code_at(self, at: Size) -> u8 {
   require at < @size()
 
   match self {
@@ -37,7 +37,7 @@ pub fn Coded.code_at(self, at: Size) -> u8 {
 fn char_code(char: Char) -> u8 { u8.wrap(Int(char)) }
 
 // The row that starts at `at` in the chunk, and a bit for each place that's marked in it.
-pub data Marked { at: Size, marks: u64 }
+internal data Marked { at: Size, marks: u64 }
 
 // A false mark takes as long to check as one more table takes for this many symbols.
 const waste_of_mark = 1_000
@@ -47,8 +47,8 @@ const most_wasted = 32 * waste_of_mark
 // the end of a chunk.
 const fetch_distance = 512
 
-pub type Marker {
-  pub readonly tables: Tables,
+internal type Marker {
+  internal readonly tables: Tables,
   // The number of tables that are in use. Another is added whenever false marks have cost more than
   // it would, up to the number that rule anything out.
   width: Size = 4,
@@ -56,7 +56,7 @@ pub type Marker {
   wasted: Int = 0,
   // The last row of codes before the chunk, then the chunk's, and then room to fill its last row.
   buffer: List<u8>,
-  pub readonly size: Size = 0,
+  internal readonly size: Size = 0,
   rows: List<Marked> = [],
   row_count: Size = 0,
 }
@@ -64,7 +64,7 @@ pub type Marker {
   claim @rows.size >= @buffer.size / row_size - 1
   claim 0 <= @wasted <= most_wasted + 1
 
-pub fn Marker.new(tables: Tables, widest: Size) -> Marker {
+internal fn Marker.new(tables: Tables, widest: Size) -> Marker {
   claim never panics
   claim result.tables == tables and result.size == 0
 
@@ -72,12 +72,12 @@ pub fn Marker.new(tables: Tables, widest: Size) -> Marker {
 }
 
 // The chunk's codes, after a row of those that came before it.
-pub fn Marker.codes(self) -> [u8] { @buffer[..row_size + @size] }
+internal fn Marker.codes(self) -> [u8] { @buffer[..row_size + @size] }
 
 // The rows that have any marks. The last may have some past the end of the chunk.
-pub fn Marker.marked(self) -> [Marked] { @rows[..@row_count] }
+internal fn Marker.marked(self) -> [Marked] { @rows[..@row_count] }
 
-pub fn Marker.count_false_marks(edit self, count: Size) {
+internal fn Marker.count_false_marks(edit self, count: Size) {
   proved require count <= 1 << 48
   claim never panics
   claim @tables == old @tables and @size == old @size and @codes() == (old self).codes()
@@ -87,7 +87,7 @@ pub fn Marker.count_false_marks(edit self, count: Size) {
 }
 
 // Moves on to the next chunk.
-pub inline fn Marker.mark(edit self, chunk: Coded) {
+internal inline fn Marker.mark(edit self, chunk: Coded) {
   claim never panics
   claim terminates
   claim @follows(old self, chunk.size())

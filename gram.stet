@@ -6,9 +6,9 @@ import masks as bits
 import ./search { Search, earlier_is_no_worse, peel_front, shorter_is_no_worse }
 
 // Each code that a position accepts, as a set of 256 bits.
-pub type CodeSet = [u64; 4]
+internal type CodeSet = [u64; 4]
 
-pub fn add_code(edit set: CodeSet, code: u8) {
+internal fn add_code(edit set: CodeSet, code: u8) {
   claim every other: u8 {
     has_code(set, other) == (has_code(old set, other) or other == code)
   }
@@ -17,14 +17,14 @@ pub fn add_code(edit set: CodeSet, code: u8) {
 }
 
 // Returns a bit for the low six bits of each code in the set.
-pub fn low_codes(set: CodeSet) -> u64 { set[0] | set[1] | set[2] | set[3] }
+internal fn low_codes(set: CodeSet) -> u64 { set[0] | set[1] | set[2] | set[3] }
 
 // A byte for each position, of which only the bits in `care` have to match. A position that accepts
 // several codes cares about the bits on which they agree, so it may seem to accept a few more.
-pub data Gram { wanted: u64 = 0, care: u64 = 0 }
+internal data Gram { wanted: u64 = 0, care: u64 = 0 }
 
 // The first position goes in the lowest byte.
-pub fn Gram.new(sets: [CodeSet]) -> Gram {
+internal fn Gram.new(sets: [CodeSet]) -> Gram {
   require sets.size <= 8
   claim never panics
   claim terminates
@@ -72,12 +72,12 @@ pub fn Gram.new(sets: [CodeSet]) -> Gram {
 
 // Whether the codes begin with the gram, give or take an error. It can have seven positions, which
 // leaves room for an insertion.
-pub inline fn Gram.is_within_one(self, codes: u64) -> Bool {
+internal inline fn Gram.is_within_one(self, codes: u64) -> Bool {
   @can_mend(codes, (rest, found) => rest.mismatches(found) == 0)
 }
 
 // The same for two errors, and six positions.
-pub inline fn Gram.is_within_two(self, codes: u64) -> Bool {
+internal inline fn Gram.is_within_two(self, codes: u64) -> Bool {
   @can_mend(codes, (rest, found) => rest.is_within_one(found))
 }
 

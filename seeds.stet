@@ -35,11 +35,11 @@ data Piece { end: Size, flank: Flank }
 // they lie in the eight codes that begin `offset` after the seed's end.
 data Flank { gram: Gram, errors: Size, offset: Int }
 
-pub type Seeds {
-  pub readonly pattern_size: Size,
-  pub readonly allowance: Size,
+internal type Seeds {
+  internal readonly pattern_size: Size,
+  internal readonly allowance: Size,
   // The codes that each position of the pieces accepts.
-  pub readonly sets: ProofOnly<List<CodeSet>>,
+  internal readonly sets: ProofOnly<List<CodeSet>>,
   pieces: List<Piece>,
   // This is empty unless there are enough pieces for two.
   sections: List<Section>,
@@ -55,19 +55,19 @@ pub type Seeds {
   claim are_in_buckets(@cuts(), @sets, @marker.tables, @pieces.size)
 
 // Shorter pieces would be found nearly everywhere.
-pub fn is_suited(pattern_size: Size, allowance: Size) -> Bool {
+internal fn is_suited(pattern_size: Size, allowance: Size) -> Bool {
   allowance < most_pieces and pattern_size >= 2 * (allowance + 1)
 }
 
 // The number of the pattern's first positions that are cut into pieces.
-pub fn span(pattern_size: Size, allowance: Size) -> Size {
+internal fn span(pattern_size: Size, allowance: Size) -> Size {
   require is_suited(pattern_size, allowance)
 
   min(pattern_size, (allowance + 1) * longest_piece)
 }
 
 // `sets` has the codes that each of those positions accepts.
-pub fn Seeds.new(pattern_size: Size, allowance: Size, sets: [CodeSet]) -> Seeds {
+internal fn Seeds.new(pattern_size: Size, allowance: Size, sets: [CodeSet]) -> Seeds {
   require is_suited(pattern_size, allowance), sets.size == span(pattern_size, allowance)
   proved require pattern_size <= 1 << 48
   claim never panics
@@ -195,7 +195,7 @@ fn flank_of(index: Size, sizes: [Int], sets: [CodeSet], end: Size, cuts: ProofOn
 // Takes the chunk that begins at position `start`. For each seed that ends in it, this adds the
 // range that a hit could cover to `ranges`, which are in order and apart. It returns the number of
 // checks that took, or gives up if it's more than `most_checks`.
-pub inline fn Seeds.find(
+internal inline fn Seeds.find(
   edit self,
   start: Size,
   chunk: Coded,

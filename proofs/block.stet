@@ -2,12 +2,12 @@
 
 part of block
 
-pub spec fn Deltas.slope(self, row: Int) -> Int {
+internal spec fn Deltas.slope(self, row: Int) -> Int {
   Int(has_bit(@plus, row)) - Int(has_bit(@minus, row))
 }
 
 // How much higher the cell after this many rows is than the one above the block.
-pub spec fn Deltas.climb(self, rows: Int) -> Int {
+internal spec fn Deltas.climb(self, rows: Int) -> Int {
   decreases max(rows, 0)
   claim result.abs() <= max(rows, 0)
 
@@ -15,14 +15,14 @@ pub spec fn Deltas.climb(self, rows: Int) -> Int {
 }
 
 // The same down a column of blocks. The rows below the last one count as rising.
-pub spec fn height(blocks: [Deltas], rows: Int) -> Int {
+internal spec fn height(blocks: [Deltas], rows: Int) -> Int {
   decreases max(rows, 0)
   claim result.abs() <= max(rows, 0)
 
   if rows <= 0 { 0 } else { height(blocks, rows - 1) + slope_in(blocks, rows - 1) }
 }
 
-pub spec fn slope_in(blocks: [Deltas], row: Int) -> Int {
+internal spec fn slope_in(blocks: [Deltas], row: Int) -> Int {
   if 0 <= row < block_size * blocks.size {
     blocks[row / block_size].slope(row % block_size)
   } else {
@@ -30,13 +30,18 @@ pub spec fn slope_in(blocks: [Deltas], row: Int) -> Int {
   }
 }
 
-pub spec fn are_valid(blocks: [Deltas]) -> Bool {
+internal spec fn are_valid(blocks: [Deltas]) -> Bool {
   every deltas in blocks { deltas.is_valid() }
 }
 
 // Whether each block was moved on, and passed its result to the next. The first of the carries came
 // from above.
-pub spec fn are_steps(before: [Deltas], after: [Deltas], words: [u64], carries: [Deltas]) -> Bool {
+internal spec fn are_steps(
+  before: [Deltas],
+  after: [Deltas],
+  words: [u64],
+  carries: [Deltas],
+) -> Bool {
   before.size == after.size <= words.size
     and carries.size == before.size + 1
     and every index in 0..before.size {
@@ -44,7 +49,7 @@ pub spec fn are_steps(before: [Deltas], after: [Deltas], words: [u64], carries: 
     }
 }
 
-pub proof fn constant_slopes() {
+internal proof fn constant_slopes() {
   claim rising.is_valid() and level.is_valid()
   claim every row in 0..64 { rising.slope(row) == 1 and level.slope(row) == 0 } by bits
 }
@@ -72,7 +77,7 @@ proof fn counts_are_climb(deltas: Deltas, rows: Int) {
   if rows > 1 { counts_are_climb(deltas, rows - 1) }
 }
 
-pub proof fn height_in_block(blocks: [Deltas], index: Int, rows: Int) {
+internal proof fn height_in_block(blocks: [Deltas], index: Int, rows: Int) {
   spec top = block_size * index
 
   require 0 <= index < blocks.size, 0 <= rows <= block_size
@@ -83,7 +88,7 @@ pub proof fn height_in_block(blocks: [Deltas], index: Int, rows: Int) {
   if rows > 0 { height_in_block(blocks, index, rows - 1) }
 }
 
-pub proof fn height_below(blocks: [Deltas], rows: Int) {
+internal proof fn height_below(blocks: [Deltas], rows: Int) {
   spec kept = block_size * blocks.size
 
   require rows >= kept
@@ -94,7 +99,7 @@ pub proof fn height_below(blocks: [Deltas], rows: Int) {
   if rows > kept { height_below(blocks, rows - 1) }
 }
 
-pub proof fn rising_height(blocks: [Deltas], rows: Int) {
+internal proof fn rising_height(blocks: [Deltas], rows: Int) {
   require rows >= 0, every deltas in blocks { deltas == rising }
   decreases rows
   claim height(blocks, rows) == rows
@@ -104,7 +109,7 @@ pub proof fn rising_height(blocks: [Deltas], rows: Int) {
 }
 
 // Blocks that are moved on in turn follow the textbook rule down the whole column.
-pub proof fn steps_follow_rule(
+internal proof fn steps_follow_rule(
   before: [Deltas],
   after: [Deltas],
   words: [u64],

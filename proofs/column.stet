@@ -6,7 +6,7 @@ part of column
 spec fn Column.kept(self) -> Int { min(block_size * @blocks.size, @search.masks.size) }
 
 // Whether this is the table's column at `position`, for the stretches that start from `origin` on.
-pub spec fn Column.is_valid(self, masks: Masks) -> Bool {
+internal spec fn Column.is_valid(self, masks: Masks) -> Bool {
   identical(@search.masks, masks)
     and @search.allowance == @allowance
     and @origin <= @position <= @search.stream.size
@@ -16,7 +16,7 @@ pub spec fn Column.is_valid(self, masks: Masks) -> Bool {
 }
 
 // Whether this is an earlier column, moved past this many symbols.
-pub spec fn Column.is_past(self, earlier: Column, count: Int) -> Bool {
+internal spec fn Column.is_past(self, earlier: Column, count: Int) -> Bool {
   identical(@search, earlier.search)
     and @origin == earlier.origin
     and @position == earlier.position + count
@@ -24,12 +24,12 @@ pub spec fn Column.is_past(self, earlier: Column, count: Int) -> Bool {
 }
 
 // The column is at the end of the stream, and its origin is before any hit that's still to end.
-pub spec fn Column.is_up_to_date(self) -> Bool {
+internal spec fn Column.is_up_to_date(self) -> Bool {
   @position == @search.stream.size and @search.starts_from(@origin, @position)
 }
 
 // The endings from an earlier position up to this one.
-pub spec fn Column.endings_since(self, from: Int) -> [Ending] {
+internal spec fn Column.endings_since(self, from: Int) -> [Ending] {
   @search.endings(@origin, from, @position)
 }
 

@@ -3,12 +3,12 @@
 part of block
 
 // Two cells are equal, or both are over the allowance.
-pub spec fn are_alike(cell: Int, other: Int, allowance: Int) -> Bool {
+internal spec fn are_alike(cell: Int, other: Int, allowance: Int) -> Bool {
   min(cell, allowance + 1) == min(other, allowance + 1)
 }
 
 // Whether the blocks hold the first rows of the table's column at a position.
-pub spec fn agrees(
+internal spec fn agrees(
   search: Search,
   origin: Int,
   position: Int,
@@ -22,7 +22,7 @@ pub spec fn agrees(
   }
 }
 
-pub proof fn agrees_at(
+internal proof fn agrees_at(
   search: Search,
   origin: Int,
   position: Int,
@@ -35,14 +35,14 @@ pub proof fn agrees_at(
   claim are_alike(height(blocks, row), search.cell(origin, row, position), search.allowance)
 }
 
-pub proof fn rising_agrees(search: Search, origin: Int, rows: Int) {
+internal proof fn rising_agrees(search: Search, origin: Int, rows: Int) {
   require rows >= 0
   claim agrees(search, origin, origin, [rising], rows)
   claim every row in 0..=rows { height([rising], row) == row } by { rising_height([rising], row) }
 }
 
 // The blocks were moved past the symbol at a position. Any rows below them had no need to be.
-pub spec fn is_move(
+internal spec fn is_move(
   search: Search,
   position: Int,
   before: [Deltas],
@@ -90,7 +90,7 @@ proof fn row_moves(
   }
 }
 
-pub proof fn move_agrees(
+internal proof fn move_agrees(
   search: Search,
   origin: Int,
   position: Int,
@@ -119,7 +119,7 @@ pub proof fn move_agrees(
 }
 
 // The same for a first block on its own, whose last row's cell is `bottom`.
-pub spec fn first_agrees(
+internal spec fn first_agrees(
   search: Search,
   origin: Int,
   position: Int,
@@ -133,7 +133,7 @@ pub spec fn first_agrees(
     and agrees(search, origin, position, [first], rows)
 }
 
-pub proof fn first_moves(
+internal proof fn first_moves(
   search: Search,
   origin: Int,
   position: Int,

@@ -2,7 +2,7 @@
 
 part of search
 
-pub proof fn starts_from_zero(search: Search, position: Int) {
+internal proof fn starts_from_zero(search: Search, position: Int) {
   claim search.starts_from(0, position)
   claim search.starts_from(position + 1 - search.longest_hit(), position)
 
@@ -13,7 +13,7 @@ pub proof fn starts_from_zero(search: Search, position: Int) {
   }
 }
 
-pub proof fn starts_from_later(
+internal proof fn starts_from_later(
   search: Search,
   longer: Search,
   origin: Int,
@@ -24,7 +24,7 @@ pub proof fn starts_from_later(
   claim longer.starts_from(origin, later)
 }
 
-pub proof fn known_starts(search: Search, origin: Int, position: Int) {
+internal proof fn known_starts(search: Search, origin: Int, position: Int) {
   require search.starts_from(origin, position)
   claim every end in position + 1..=search.stream.size {
     if search.ends_at(end) { origin <= search.start_of(end) }
@@ -32,7 +32,7 @@ pub proof fn known_starts(search: Search, origin: Int, position: Int) {
 }
 
 // A scan from such an origin finds every ending.
-pub proof fn origin_loses_nothing(search: Search, origin: Int, from: Int, to: Int) {
+internal proof fn origin_loses_nothing(search: Search, origin: Int, from: Int, to: Int) {
   require search.starts_from(origin, from), 0 <= origin <= from <= to <= search.stream.size
   claim search.endings(origin, from, to) == search.endings(0, from, to)
   claim search.starts_from(origin, to)
@@ -40,7 +40,7 @@ pub proof fn origin_loses_nothing(search: Search, origin: Int, from: Int, to: In
   same_endings(search, origin, from, to)
 }
 
-pub proof fn no_hit_before(search: Search, from: Int, to: Int) {
+internal proof fn no_hit_before(search: Search, from: Int, to: Int) {
   require search.starts_from(to, from), 0 <= from, to <= search.stream.size
   claim search.endings(0, from, to).size == 0
 
@@ -48,7 +48,7 @@ pub proof fn no_hit_before(search: Search, from: Int, to: Int) {
 }
 
 // The only cells that are within the allowance here are those that deletions reach.
-pub spec fn Search.is_fresh(self, origin: Int, position: Int) -> Bool {
+internal spec fn Search.is_fresh(self, origin: Int, position: Int) -> Bool {
   every row in 0..=@masks.size { @cell(origin, row, position) >= min(row, @allowance + 1) }
 }
 
@@ -67,7 +67,7 @@ proof fn fresh_is_no_worse(search: Search, origin: Int, start: Int, at: Int, row
 }
 
 // So no hit is under way there.
-pub proof fn fresh_starts(search: Search, origin: Int, at: Int) {
+internal proof fn fresh_starts(search: Search, origin: Int, at: Int) {
   require search.is_fresh(origin, at), search.starts_from(origin, at), at <= search.stream.size
   claim search.starts_from(at, at)
 
@@ -138,7 +138,7 @@ spec fn Search.next_match(self, top: Int, start: Int, end: Int, errors: Int) -> 
 }
 
 // The row that accepts a hit's first symbol, and the row and position of its next match.
-pub spec fn Search.opening(self, end: Int) -> (Int, Int, Int) {
+internal spec fn Search.opening(self, end: Int) -> (Int, Int, Int) {
   opaque
   spec start = @start_of(end)
 

@@ -9,25 +9,25 @@ import ./masks { Class, Masks }
 pub data Ending { end: Size, errors: Size }
 
 // A position is a Size, and this leaves room to add a few hits' lengths to one.
-pub const longest_stream = 15 << 52
+internal const longest_stream = 15 << 52
 
 // A pattern, the symbols that have been given so far, and the errors that are allowed.
-pub spec data Search { masks: Masks, stream: List<Class>, allowance: Size }
+internal spec data Search { masks: Masks, stream: List<Class>, allowance: Size }
   where stream.size <= longest_stream and every class in stream { class < masks.class_count }
 
 // Whether a row of the pattern accepts the stream's symbol at a position.
-pub spec fn Search.matches(self, row: Int, at: Int) -> Bool {
+internal spec fn Search.matches(self, row: Int, at: Int) -> Bool {
   0 <= at < @stream.size and @masks.has(row, @stream[at])
 }
 
 // The fewest errors for a pair of prefixes, from those that it takes without the last symbol of
 // both, of just one, and of just the other.
-pub spec fn next_cell(matches: Bool, without_both: Int, left: Int, up: Int) -> Int {
+internal spec fn next_cell(matches: Bool, without_both: Int, left: Int, up: Int) -> Int {
   min(if matches { without_both } else { without_both + 1 }, min(left, up) + 1)
 }
 
 // The fewest edits that turn the pattern's rows `top..row` into the stretch `start..end`.
-pub spec fn Search.distance(self, top: Int, start: Int, row: Int, end: Int) -> Int {
+internal spec fn Search.distance(self, top: Int, start: Int, row: Int, end: Int) -> Int {
   decreases max(row - top, 0) + max(end - start, 0)
   claim result >= 0
   claim if top <= row and start <= end {
@@ -44,7 +44,7 @@ pub spec fn Search.distance(self, top: Int, start: Int, row: Int, end: Int) -> I
 }
 
 // The same for the pattern's first rows, and the best stretch that starts at `origin` or later.
-pub spec fn Search.cell(self, origin: Int, row: Int, end: Int) -> Int {
+internal spec fn Search.cell(self, origin: Int, row: Int, end: Int) -> Int {
   decreases max(row, 0) + max(end - origin, 0)
   claim 0 <= result <= max(row, 0)
 
@@ -58,19 +58,19 @@ pub spec fn Search.cell(self, origin: Int, row: Int, end: Int) -> Int {
 }
 
 // The fewest errors with which the whole pattern can end at a position.
-pub spec fn Search.errors_at(self, end: Int) -> Int { @cell(0, @masks.size, end) }
+internal spec fn Search.errors_at(self, end: Int) -> Int { @cell(0, @masks.size, end) }
 
-pub spec fn Search.ends_at(self, end: Int) -> Bool {
+internal spec fn Search.ends_at(self, end: Int) -> Bool {
   1 <= end <= @stream.size and @errors_at(end) <= @allowance
 }
 
-pub spec fn Search.has_ending(self, ending: Ending) -> Bool {
+internal spec fn Search.has_ending(self, ending: Ending) -> Bool {
   @ends_at(ending.end) and ending.errors == @errors_at(ending.end)
 }
 
 // Every ending after `from` and up to `to` that's within the allowance, in order. Stretches that
 // start before `origin` aren't counted.
-pub spec fn Search.endings(self, origin: Int, from: Int, to: Int) -> [Ending] {
+internal spec fn Search.endings(self, origin: Int, from: Int, to: Int) -> [Ending] {
   decreases max(to, 0)
 
   if to <= max(from, 0) { return [] }
@@ -82,7 +82,7 @@ pub spec fn Search.endings(self, origin: Int, from: Int, to: Int) -> [Ending] {
 
 // Where the hit with this end starts: as late as it can, with one symbol or more and no more
 // errors.
-pub spec fn Search.start_of(self, end: Int) -> Int {
+internal spec fn Search.start_of(self, end: Int) -> Int {
   opaque
 
   @latest_start(end, end - 1)
@@ -96,34 +96,34 @@ spec fn Search.latest_start(self, end: Int, start: Int) -> Int {
 }
 
 // No hit is longer than this. Any ending can be reached with an error for each row.
-pub spec fn Search.longest_hit(self) -> Int { @masks.size + min(@allowance, @masks.size) }
+internal spec fn Search.longest_hit(self) -> Int { @masks.size + min(@allowance, @masks.size) }
 
 // Whether this is the same search as an earlier one, perhaps with more symbols.
-pub spec fn Search.extends(self, earlier: Search) -> Bool {
+internal spec fn Search.extends(self, earlier: Search) -> Bool {
   identical(@masks, earlier.masks)
     and @allowance == earlier.allowance
     and earlier.stream.is_prefix_of(@stream)
 }
 
 // Whether these are the stream's symbols from a position on.
-pub spec fn Search.has_at(self, position: Int, classes: [Class]) -> Bool {
+internal spec fn Search.has_at(self, position: Int, classes: [Class]) -> Bool {
   0 <= position
     and position + classes.size <= @stream.size
     and classes == @stream[position..position + classes.size]
 }
 
 // A hit in a stream that may go on past the symbols that have been given so far.
-pub spec data Occurrence { search: Search, end: Int }
+internal spec data Occurrence { search: Search, end: Int }
 
-pub spec fn Occurrence.start(self) -> Int { @search.start_of(@end) }
+internal spec fn Occurrence.start(self) -> Int { @search.start_of(@end) }
 
 // Whether a search may yet come upon this hit after a position.
-pub spec fn Occurrence.is_after(self, search: Search, position: Int) -> Bool {
+internal spec fn Occurrence.is_after(self, search: Search, position: Int) -> Bool {
   @search.extends(search) and @search.ends_at(@end) and @end > position
 }
 
 // Whatever symbols come next, no hit that ends after `position` starts before `origin`.
-pub spec fn Search.starts_from(self, origin: Int, position: Int) -> Bool {
+internal spec fn Search.starts_from(self, origin: Int, position: Int) -> Bool {
   every hit: Occurrence {
     if hit.is_after(self, position) { origin <= hit.start() }
   }

@@ -3,7 +3,7 @@
 part of section
 
 // Whether the section is for these positions, and accepts all of their sets.
-pub spec fn Section.is_of(self, from: Int, sets: [CodeSet], errors: Int) -> Bool {
+internal spec fn Section.is_of(self, from: Int, sets: [CodeSet], errors: Int) -> Bool {
   @from == from and @to == from + sets.size and @errors == errors and accepts_all(@accepting, sets)
 }
 
@@ -38,7 +38,7 @@ spec fn Section.is_column(self, codes: [u8], from: Int, end: Int, vertical: Delt
 }
 
 // All of the codes that the section could cover are there, and it's over its errors at each.
-pub spec fn Section.is_absent(self, codes: [u8], origin: Int) -> Bool {
+internal spec fn Section.is_absent(self, codes: [u8], origin: Int) -> Bool {
   opaque
 
   (from, to) = (origin + @from - @errors, origin + @to + @errors)
@@ -86,7 +86,7 @@ proof fn next_column(
 
 // Whether each match of the section's rows, in a stretch of the codes, is in their sets too. The
 // codes begin at position `base` of the stream.
-pub spec fn are_coded(
+internal spec fn are_coded(
   search: Search,
   top: Int,
   sets: [CodeSet],
@@ -133,7 +133,7 @@ proof fn cell_is_no_higher(
 
 // The section isn't absent if its rows fit a stretch that's no further than its errors from their
 // place.
-pub proof fn is_found(
+internal proof fn is_found(
   section: Section,
   top: Int,
   sets: [CodeSet],

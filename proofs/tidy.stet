@@ -33,13 +33,13 @@ spec fn is_accounted(
 
 // The furthest that a pending ending can lie behind a leader with this many errors. Each leader
 // ends less than a hit's length after the one that it displaced, and has fewer errors.
-pub spec fn reach(search: Search, errors: Int) -> Int {
+internal spec fn reach(search: Search, errors: Int) -> Int {
   opaque
 
   (min(search.allowance, search.masks.size) - errors + 1) * search.longest_hit()
 }
 
-pub proof fn reach_grows(search: Search, errors: Int, fewer: Int) {
+internal proof fn reach_grows(search: Search, errors: Int, fewer: Int) {
   require 0 <= fewer <= errors <= min(search.allowance, search.masks.size)
   claim search.longest_hit() <= reach(search, errors) <= reach(search, fewer) <= reach(search, 0)
   claim if fewer < errors {
@@ -48,7 +48,7 @@ pub proof fn reach_grows(search: Search, errors: Int, fewer: Int) {
 }
 
 // No hit that's held back starts further than this before the end of the stream.
-pub spec fn furthest_back(search: Search) -> Int {
+internal spec fn furthest_back(search: Search) -> Int {
   opaque
 
   claim result == reach(search, 0) + 2 * search.longest_hit() and result >= search.longest_hit()
@@ -57,7 +57,7 @@ pub spec fn furthest_back(search: Search) -> Int {
 }
 
 // The tidier has taken the endings up to a position.
-pub spec fn Tidier.has_taken(self, search: Search, position: Int) -> Bool {
+internal spec fn Tidier.has_taken(self, search: Search, position: Int) -> Bool {
   @pattern_size == search.masks.size
     and @longest_hit == search.longest_hit()
     and 0 <= position <= search.stream.size
@@ -79,29 +79,29 @@ spec fn Tidier.is_final(self, position: Int) -> Bool {
 }
 
 // It has also given all that it can by then.
-pub spec fn Tidier.is_at(self, search: Search, position: Int) -> Bool {
+internal spec fn Tidier.is_at(self, search: Search, position: Int) -> Bool {
   @has_taken(search, position)
     and @is_final(position)
     and (@leader is not some(leader) or position + 1 < leader.end + @longest_hit)
 }
 
 // None of the hits that it holds back starts before this position.
-pub spec fn Tidier.starts_from(self, search: Search, earliest: Int) -> Bool {
+internal spec fn Tidier.starts_from(self, search: Search, earliest: Int) -> Bool {
   all_start_from(search, @pending, earliest)
 }
 
-pub spec fn all_start_from(search: Search, endings: [Ending], earliest: Int) -> Bool {
+internal spec fn all_start_from(search: Search, endings: [Ending], earliest: Int) -> Bool {
   every ending in endings { earliest <= search.start_of(ending.end) }
 }
 
-pub spec fn can_start(starts: any Starts, endings: [Ending]) -> Bool {
+internal spec fn can_start(starts: any Starts, endings: [Ending]) -> Bool {
   every ending in endings {
     starts.search().has_ending(ending) and starts.earliest() <= starts.search().start_of(ending.end)
   }
 }
 
 // What it has given since it was an earlier tidier has been added to a list.
-pub spec fn Tidier.has_given(
+internal spec fn Tidier.has_given(
   self,
   earlier: Tidier,
   before: [Ending],
@@ -114,7 +114,7 @@ pub spec fn Tidier.has_given(
     and @starts_from(starts.search(), starts.earliest())
 }
 
-pub proof fn still_tidied(tidier: Tidier, search: Search, longer: Search, earliest: Int) {
+internal proof fn still_tidied(tidier: Tidier, search: Search, longer: Search, earliest: Int) {
   spec position = search.stream.size
 
   require tidier.is_at(search, position),
@@ -133,7 +133,7 @@ pub proof fn still_tidied(tidier: Tidier, search: Search, longer: Search, earlie
 }
 
 // What the oldest pending ending says about the rest.
-pub proof fn oldest_is_recent(tidier: Tidier, search: Search, position: Int) {
+internal proof fn oldest_is_recent(tidier: Tidier, search: Search, position: Int) {
   require tidier.is_at(search, position)
   claim if tidier.oldest() is some(oldest) {
     tidier.starts_from(search, oldest.end - search.longest_hit())
@@ -150,18 +150,18 @@ pub proof fn oldest_is_recent(tidier: Tidier, search: Search, position: Int) {
 }
 
 // There are no endings between two positions.
-pub spec fn is_gap(search: Search, from: Int, to: Int) -> Bool {
+internal spec fn is_gap(search: Search, from: Int, to: Int) -> Bool {
   from <= to <= search.stream.size and every end in from + 1..=to { not search.ends_at(end) }
 }
 
-pub proof fn passes_gap(tidier: Tidier, search: Search, from: Int, to: Int) {
+internal proof fn passes_gap(tidier: Tidier, search: Search, from: Int, to: Int) {
   require tidier.has_taken(search, from), is_gap(search, from, to)
   claim tidier.has_taken(search, to)
   claim if tidier.is_at(search, from) and tidier.oldest() is none { tidier.is_at(search, to) }
 }
 
 // There's a gap before each ending in a range, and after the last.
-pub proof fn gap_before(search: Search, from: Int, to: Int, index: Int) {
+internal proof fn gap_before(search: Search, from: Int, to: Int, index: Int) {
   spec endings = search.endings(0, from, to)
   spec last = if index == 0 { from } else { endings[index - 1].end }
 
@@ -339,7 +339,7 @@ proof fn apart_are_in_order(search: Search, chosen: [Ending]) {
   prove every ending in chosen { search.start_of(ending.end) < ending.end }
 }
 
-pub proof fn only_one_is_tidy(search: Search, first: [Ending], second: [Ending]) {
+internal proof fn only_one_is_tidy(search: Search, first: [Ending], second: [Ending]) {
   require is_tidy(search, first), is_tidy(search, second)
   claim first == second
 

@@ -14,19 +14,19 @@ import ./sieve { Place, Range }
 // Only the blocks down to the last cell within the allowance are kept (Ukkonen's cutoff), so away
 // from its hits a long pattern costs no more than a short one. A cell that's over the allowance may
 // then be too high, but the rest are exact.
-pub type Column {
+internal type Column {
   // Stretches that start before this position aren't counted.
-  pub readonly origin: Size,
-  pub readonly position: Size,
-  pub readonly allowance: Size,
+  internal readonly origin: Size,
+  internal readonly position: Size,
+  internal readonly allowance: Size,
   blocks: List<Deltas>,
   // The cell in the last row that's kept.
   bottom: Int,
   // What the column is a part of. Its stream may go on past the column.
-  pub readonly search: ProofOnly<Search>,
+  internal readonly search: ProofOnly<Search>,
 }
 
-pub fn Column.new(masks: Masks, allowance: Size) -> Column {
+internal fn Column.new(masks: Masks, allowance: Size) -> Column {
   claim never panics
   claim result.is_valid(masks) and result.position == 0
   claim result.search.allowance == allowance and result.search.stream.size == 0
@@ -43,7 +43,7 @@ pub fn Column.new(masks: Masks, allowance: Size) -> Column {
 }
 
 // Tells the proofs about the symbols that are to come.
-pub inline fn Column.follow(edit self, search: ProofOnly<Search>) {
+internal inline fn Column.follow(edit self, search: ProofOnly<Search>) {
   proved require @is_valid(search.masks) and search.extends(@search)
   claim @is_valid(search.masks) and identical(@search, search)
   claim @origin == old @origin and @position == old @position
@@ -53,7 +53,7 @@ pub inline fn Column.follow(edit self, search: ProofOnly<Search>) {
 }
 
 // Carries on as if the stream began at this position.
-pub fn Column.restart(edit self, masks: Masks, position: Size) {
+internal fn Column.restart(edit self, masks: Masks, position: Size) {
   proved require @is_valid(masks) and position <= @search.stream.size
   claim never panics
   claim @is_valid(masks) and identical(@search, old @search)
@@ -67,7 +67,7 @@ pub fn Column.restart(edit self, masks: Masks, position: Size) {
 }
 
 // Moves past these symbols, and adds each ending that's within the allowance.
-pub fn Column.scan(edit self, masks: Masks, classes: [Class], edit endings: List<Ending>) {
+internal fn Column.scan(edit self, masks: Masks, classes: [Class], edit endings: List<Ending>) {
   proved require @is_valid(masks) and @search.has_at(@position, classes)
   claim never panics
   claim terminates
@@ -100,7 +100,7 @@ pub fn Column.scan(edit self, masks: Masks, classes: [Class], edit endings: List
 }
 
 // The same for a column that may have gone back. The endings up to `reported` aren't added again.
-pub fn Column.scan_again(
+internal fn Column.scan_again(
   edit self,
   masks: Masks,
   classes: [Class],
@@ -230,7 +230,7 @@ simd fn Column.scan_one_block(
 }
 
 // Moves past one symbol.
-pub inline fn Column.step(edit self, masks: Masks, class: Class, edit endings: List<Ending>) {
+internal inline fn Column.step(edit self, masks: Masks, class: Class, edit endings: List<Ending>) {
   proved require @is_valid(masks) and @position < @search.stream.size
   proved require class == @search.stream[@position]
   claim never panics
@@ -276,7 +276,7 @@ inline fn Column.report(self, masks: Masks, edit endings: List<Ending>) {
 
 // Whether no hit is under way, so that a column that restarted here would find the same. A cell is
 // then only within the allowance if it's reached by deletions alone.
-pub inline fn Column.is_fresh(self, masks: Masks) -> Bool {
+internal inline fn Column.is_fresh(self, masks: Masks) -> Bool {
   require @allowance < masks.rows_in(0)
   proved require @is_valid(masks)
   claim never panics

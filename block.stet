@@ -13,15 +13,15 @@ import ./search { Search, next_cell }
 
 // The rows of a block whose cell is 1 more, and those whose cell is 1 less, than a neighboring
 // cell. Myers calls these P and M.
-pub data Deltas { plus: u64, minus: u64 }
+internal data Deltas { plus: u64, minus: u64 }
 
-pub const level = Deltas { plus: 0, minus: 0 }
-pub const rising = Deltas { plus: u64.max_value(), minus: 0 }
+internal const level = Deltas { plus: 0, minus: 0 }
+internal const rising = Deltas { plus: u64.max_value(), minus: 0 }
 
 // Moves a block on by one symbol, which the rows in `accepting` accept. `vertical` compares each
 // cell with the one above it, and the result compares each new cell with the one to its left.
 // `above` is that result for the block above, of which only the last row matters.
-pub inline fn advance(edit vertical: Deltas, accepting: u64, above: Deltas) -> Deltas {
+internal inline fn advance(edit vertical: Deltas, accepting: u64, above: Deltas) -> Deltas {
   claim if (old vertical).is_valid() and above.is_valid() {
     vertical.is_valid()
       and result.is_valid()
@@ -49,7 +49,7 @@ pub inline fn advance(edit vertical: Deltas, accepting: u64, above: Deltas) -> D
   horizontal
 }
 
-pub inline fn Deltas.at(self, row: Size) -> Int {
+internal inline fn Deltas.at(self, row: Size) -> Int {
   require row < block_size
   claim result == @slope(row)
 
@@ -57,7 +57,7 @@ pub inline fn Deltas.at(self, row: Size) -> Int {
 }
 
 // The sum of the differences in the block's first rows.
-pub fn Deltas.rise(self, rows: Size) -> Int {
+internal fn Deltas.rise(self, rows: Size) -> Int {
   require 1 <= rows <= block_size
   claim result == @climb(rows) by { counts_are_climb(self, rows) }
 
@@ -66,10 +66,10 @@ pub fn Deltas.rise(self, rows: Size) -> Int {
 }
 
 // No row both rises and falls.
-pub spec fn Deltas.is_valid(self) -> Bool { @plus & @minus == 0 }
+internal spec fn Deltas.is_valid(self) -> Bool { @plus & @minus == 0 }
 
 // Whether every row of a block was moved on by the textbook rule.
-pub spec fn is_step(
+internal spec fn is_step(
   before: Deltas,
   after: Deltas,
   word: u64,

@@ -3,12 +3,12 @@
 part of alignment
 
 // A hit that's being worked out, from its end.
-pub spec data Target { search: Search, end: Int }
+internal spec data Target { search: Search, end: Int }
 
-pub spec fn Target.errors(self) -> Int { @search.errors_at(@end) }
+internal spec fn Target.errors(self) -> Int { @search.errors_at(@end) }
 
 // The fewest edits that turn the pattern's last rows into the symbols just before the end.
-pub spec fn Target.cell(self, rows: Int, column: Int) -> Int {
+internal spec fn Target.cell(self, rows: Int, column: Int) -> Int {
   @search.distance(@search.masks.size - rows, @end - column, @search.masks.size, @end)
 }
 
@@ -69,7 +69,7 @@ spec fn Alignment.has_columns(self, room: Int) -> Bool {
 }
 
 // Whether this is the alignment of the hit with this end.
-pub spec fn Alignment.is_of(self, search: Search, end: Int) -> Bool {
+internal spec fn Alignment.is_of(self, search: Search, end: Int) -> Bool {
   identical(@target, Target { search, end })
     and search.masks.size <= 1 << 48
     and @errors == search.errors_at(end) == @target.cell(search.masks.size, @length)

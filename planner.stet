@@ -23,10 +23,10 @@ const most_credit = 32_768
 // Once the credit has run out, this many symbols are scanned before seeds get another try.
 const rest_size = 262_144
 
-pub type Planner {
+internal type Planner {
   // What to scan for the latest chunk, in order and apart. The first range may begin before the
   // chunk, and the last may end after it.
-  pub readonly ranges: List<Range> = [],
+  internal readonly ranges: List<Range> = [],
   pattern_size: Size,
   allowance: Size,
   seeds: Box<Seeds>? = none,
@@ -34,11 +34,11 @@ pub type Planner {
   resume_at: Size,
   credit: Int = most_credit,
   // The seeds have been looked for in all of the stream from this position on.
-  pub readonly since: ProofOnly<Size> = proof_only(0),
+  internal readonly since: ProofOnly<Size> = proof_only(0),
 }
   claim @credit <= most_credit
 
-pub fn Planner.new(pattern_size: Size, allowance: Size, search: ProofOnly<Search>) -> Planner {
+internal fn Planner.new(pattern_size: Size, allowance: Size, search: ProofOnly<Search>) -> Planner {
   require seeds.is_suited(pattern_size, allowance)
   proved require pattern_size == search.masks.size <= 1 << 48 and allowance == search.allowance
   claim never panics
@@ -52,13 +52,13 @@ pub fn Planner.new(pattern_size: Size, allowance: Size, search: ProofOnly<Search
 }
 
 // Whether to call `make_seeds` before planning for the chunk that ends at this position.
-pub fn Planner.lacks_seeds(self, end: Size) -> Bool { end >= @resume_at and @seeds is none }
+internal fn Planner.lacks_seeds(self, end: Size) -> Bool { end >= @resume_at and @seeds is none }
 
 // The number of the pattern's first positions that seeds are taken from.
-pub fn Planner.span(self) -> Size { seeds.span(@pattern_size, @allowance) }
+internal fn Planner.span(self) -> Size { seeds.span(@pattern_size, @allowance) }
 
 // `sets` has the codes that each of those positions accepts.
-pub fn Planner.make_seeds(
+internal fn Planner.make_seeds(
   edit self,
   sets: [CodeSet],
   search: ProofOnly<Search>,
@@ -77,7 +77,7 @@ fn Planner.unfinished_to(self) -> Size { @ranges.last()?.to else 0 }
 
 // Sets `ranges` for the next chunk, so that they cover every hit that ends in it. The chunk begins
 // at position `start`.
-pub inline fn Planner.plan(edit self, start: Size, chunk: Coded, search: ProofOnly<Search>) {
+internal inline fn Planner.plan(edit self, start: Size, chunk: Coded, search: ProofOnly<Search>) {
   proved require @is_at(search, start) and start + chunk.size() == search.stream.size
   proved require every at in 0..chunk.size() {
     seeds.stands_for(chunk.code_at(at), search.stream[start + at], search.masks, @sets())
