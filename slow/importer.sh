@@ -36,3 +36,24 @@ END
 stet release
 test "$(out/main)" = "harbo[-u]r master
 1 1"
+
+# The same claim, about symbols that hold symbols.
+cat > src/main.stet <<'END'
+import search/approx { Hit, Pattern }
+
+type Symbol = leaf | node(List<Symbol>)
+
+fn hits_in(pattern: Pattern<Symbol>, text: [Symbol]) -> List<Hit<Symbol>> {
+  claim every hit in result { hit.end <= text.size and hit.errors <= 2 }
+
+  pattern.find_in(text, 2)
+}
+
+fn main() {
+  symbols: List<Symbol> = [:leaf, :node([:leaf]), :leaf]
+  Console.print("{hits_in(Pattern.of(symbols), symbols + symbols).size}")
+}
+END
+
+stet release
+test "$(out/main)" = 2
