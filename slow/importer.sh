@@ -1,5 +1,5 @@
 #!/bin/sh
-# Releases a program that imports the package, with symbols of its own and a claim that rests on the
+# Releases programs that import the package, with symbols of their own and a claim that rests on the
 # package's. Such a release proves the generic code again at its types, so it can fail even though
 # the package's own proofs pass. Run this from the project's top.
 set -eu
@@ -12,36 +12,14 @@ cd "$folder"
 stet new . tool empty
 stet add "$package" search/approx
 rm -f src/main.tests
-cat > src/main.stet <<'END'
+
+# Takes the declaration of Symbol, two values of it, and the call that makes a pattern of `symbols`.
+release_with() {
+  echo "Releasing with: $1"
+  cat > src/main.stet <<END
 import search/approx { Hit, Pattern, Scanner }
 
-data Word { text: Text, tag: Int }
-
-fn hits_in(pattern: Pattern<Char>, text: [Char]) -> List<Hit<Char>> {
-  claim every hit in result { hit.end <= text.size and hit.errors <= 2 }
-
-  pattern.find_in(text, 2)
-}
-
-fn main() {
-  pattern = approx.text_pattern("harbour master")
-  for hit in hits_in(pattern, "the harbor master".char_list()) { Console.print(hit.show()) }
-
-  words: List<Word> = [Word { text: "a", tag: 1 }, Word { text: "a", tag: 2 }]
-  var scanner = Scanner(Pattern.of(words), 0)
-  Console.print("{scanner.push(words).size} {Pattern.of(words).find_in(words, 1).size}")
-}
-END
-
-stet release
-test "$(out/main)" = "harbo[-u]r master
-1 1"
-
-# The same claim, about symbols that hold symbols.
-cat > src/main.stet <<'END'
-import search/approx { Hit, Pattern }
-
-type Symbol = leaf | node(List<Symbol>)
+$1
 
 fn hits_in(pattern: Pattern<Symbol>, text: [Symbol]) -> List<Hit<Symbol>> {
   claim every hit in result { hit.end <= text.size and hit.errors <= 2 }
@@ -50,10 +28,25 @@ fn hits_in(pattern: Pattern<Symbol>, text: [Symbol]) -> List<Hit<Symbol>> {
 }
 
 fn main() {
-  symbols: List<Symbol> = [:leaf, :node([:leaf]), :leaf]
-  Console.print("{hits_in(Pattern.of(symbols), symbols + symbols).size}")
+  symbols: List<Symbol> = [$2, $2]
+  pattern = ${3:-Pattern.of(symbols)}
+  var scanner = Scanner(pattern, 0)
+  Console.print("{scanner.push(symbols).size} {hits_in(pattern, symbols + symbols).size}")
 }
 END
+  stet release
+  test "$(out/main)" = "1 2"
+}
 
-stet release
-test "$(out/main)" = 2
+# There's one for each way of making a type that can be a Map's key.
+release_with 'type Symbol = Char' "'a', 'b'" 'approx.text_pattern("abab")'
+release_with 'type Symbol = u8' '1, 2' 'approx.byte_pattern(symbols)'
+release_with 'type Symbol = Text where it.size > 0' '"a", "b"'
+release_with 'type Symbol = distinct i128' '1, 2'
+release_with 'type Symbol = (Bool, Int?)' '(true, none), (false, 1)'
+release_with 'type Symbol = List<[u8; 2]>' '[], [[1, 2]]'
+release_with 'type Symbol = Frozen<Box<Int>>' 'Frozen.of(Box.of(1)), Frozen.of(Box.of(2))'
+release_with 'data Symbol { text: Text, tag: Int }' \
+  'Symbol { text: "a", tag: 1 }, Symbol { text: "a", tag: 2 }'
+release_with 'type Symbol = idle | pulse(Int)' ':idle, :pulse(1)'
+release_with 'type Symbol = leaf | node(List<Symbol>)' ':leaf, :node([:leaf])'
