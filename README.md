@@ -105,7 +105,8 @@ bit vectors, vector lanes and shortcuts.
   pushes, a Scanner has at most 2 such lengths of the stream, and a Finder 2 × (allowance + 3).
 - **Making a pattern and searching always end, and don't panic,** unless a pattern names 2^32 symbols, a
   stream passes 15 × 2^52, or one hit would need 4 PiB to work out. Those three are checked at run time,
-  and so is a position that you give `allow`, `allow_any` or `accepts`. Memory can still run out.
+  and so is a position that you give `allow`, `allow_any` or `accepts`. Memory can still run out,
+  and so can the stack, if your symbols are very deep trees.
 
 "Fewest errors" means the textbook rule for edit distance, in search.stet. laws.stet proves that no
 list of edits does better than that rule, and that tidying only drops a flawless copy of the pattern for

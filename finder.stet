@@ -41,7 +41,7 @@ pub fn Finder.new(
 // Searches the next chunk of the stream, and returns the hits that are now certain, in order. A hit
 // is held back while a better one might still displace it, so call `finish` after the last chunk.
 pub fn Finder.push(edit self, chunk: [T]) -> List<Hit<T>> {
-  claim never panics except [stream_is_too_long, hit_is_too_large]
+  claim never panics except [stream_is_too_long, hit_is_too_large, "deep values"]
   claim terminates
   claim @stream() == (old self).stream() + chunk and @is_like(old self)
   claim every hit in result {
@@ -69,7 +69,7 @@ pub fn Finder.push(edit self, chunk: [T]) -> List<Hit<T>> {
 inline fn Finder.push_piece(edit self, piece: [T], edit hits: List<Hit<T>>) {
   proved require @stream().size + piece.size <= longest_stream
   proved require @sweep.window.are_hits(hits, [], @sweep.pattern, @search())
-  claim never panics except [hit_is_too_large]
+  claim never panics except [hit_is_too_large, "deep values"]
   claim terminates
   claim @stream() == (old self).stream() + piece and @is_like(old self)
   claim @sweep.window.are_hits(hits, [], @sweep.pattern, @search())
@@ -105,7 +105,7 @@ inline fn Finder.push_piece(edit self, piece: [T], edit hits: List<Hit<T>>) {
 // Ends the stream, and returns the hits that were held back.
 pub fn Finder.finish(take self) -> List<Hit<T>> {
   spec search = (old self).search()
-  claim never panics except [hit_is_too_large]
+  claim never panics except [hit_is_too_large, "deep values"]
   claim terminates
   claim every hit in result {
     hit.is_true_of(old @sweep.pattern, (old self).stream()) and hit.is_best_in(search)
@@ -144,7 +144,7 @@ pub fn Pattern.find_in(
   overlaps: Overlaps = :tidy,
 ) -> List<Hit<T>> {
   spec search = @search(sequence, max_errors)
-  claim never panics except [stream_is_too_long, hit_is_too_large]
+  claim never panics except [stream_is_too_long, hit_is_too_large, "deep values"]
   claim terminates
   claim every hit in result { hit.is_true_of(self, sequence) and hit.is_best_in(search) }
   claim is_answer(search, overlaps, endings_of(result))

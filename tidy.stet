@@ -52,9 +52,11 @@ internal trait Starts {
   // It can do so for the hits that start at this position or later.
   spec earliest(self) -> Int
 
+  // An importer that relies on any claim about hits has to prove all of these at its own symbols.
+  // Those may be trees, so this and its callers allow "deep values", though our own don't need it.
   start_of(self, ending: Ending) -> Size
     proved require @search().has_ending(ending) and @earliest() <= @search().start_of(ending.end)
-    claim never panics except [hit_is_too_large]
+    claim never panics except [hit_is_too_large, "deep values"]
     claim terminates
     claim result == @search().start_of(ending.end)
 }
@@ -94,7 +96,7 @@ internal fn Tidier.push(
   proved require endings == search.endings(0, from, position)
   proved require @starts_from(search, starts.earliest())
     and all_start_from(search, endings, starts.earliest())
-  claim never panics except [hit_is_too_large]
+  claim never panics except [hit_is_too_large, "deep values"]
   claim terminates
   claim @is_at(search, position) and @has_given(old self, [], result, starts)
 
@@ -139,7 +141,7 @@ inline fn Tidier.add(edit self, ending: Ending, search: ProofOnly<Search>) {
 internal fn Tidier.finish(take self, starts: any Starts) -> List<Ending> {
   spec search = starts.search()
   proved require @has_taken(search, search.stream.size) and @starts_from(search, starts.earliest())
-  claim never panics except [hit_is_too_large]
+  claim never panics except [hit_is_too_large, "deep values"]
   claim terminates
   claim is_tidy(search, old @given + result) and can_start(starts, result)
 
@@ -159,7 +161,7 @@ internal fn Tidier.finish(take self, starts: any Starts) -> List<Ending> {
 fn Tidier.settle(edit self, position: Int, starts: any Starts, edit chosen: List<Ending>) {
   proved require @has_taken(starts.search(), position) and @is_final(position)
   proved require @starts_from(starts.search(), starts.earliest()) and can_start(starts, chosen)
-  claim never panics except [hit_is_too_large]
+  claim never panics except [hit_is_too_large, "deep values"]
   claim terminates
   claim @is_at(starts.search(), position) and @has_given(old self, old chosen, chosen, starts)
 
@@ -180,7 +182,7 @@ fn Tidier.choose_up_to(
 ) {
   proved require @has_taken(starts.search(), position) and @leader == leader
   proved require @starts_from(starts.search(), starts.earliest()) and can_start(starts, chosen)
-  claim never panics except [hit_is_too_large]
+  claim never panics except [hit_is_too_large, "deep values"]
   claim terminates
   claim @has_taken(starts.search(), position) and @has_given(old self, old chosen, chosen, starts)
   claim @pending.size < old @pending.size and every ending in @given { ending.end <= leader.end }
@@ -244,7 +246,7 @@ fn best_of(endings: [Ending]) -> Ending? {
 fn Tidier.best_before(self, endings: [Ending], winner: Ending, starts: any Starts) -> Ending? {
   proved require @pattern_size == starts.search().masks.size
   proved require are_in_order(endings) and can_start(starts, [winner])
-  claim never panics except [hit_is_too_large]
+  claim never panics except [hit_is_too_large, "deep values"]
   claim terminates
   claim is_best_up_to(result, endings, starts.search().start_of(winner.end))
 
@@ -273,7 +275,7 @@ fn Tidier.count_starting_before(
 ) -> Size {
   proved require @pattern_size == starts.search().masks.size
   proved require are_in_order(endings) and can_start(starts, endings)
-  claim never panics except [hit_is_too_large]
+  claim never panics except [hit_is_too_large, "deep values"]
   claim terminates
   claim start_before(starts.search(), endings, result, position)
 
@@ -295,7 +297,7 @@ fn Tidier.count_starting_before(
 // start.
 fn Tidier.starts_before(self, ending: Ending, position: Size, starts: any Starts) -> Bool {
   proved require @pattern_size == starts.search().masks.size and can_start(starts, [ending])
-  claim never panics except [hit_is_too_large]
+  claim never panics except [hit_is_too_large, "deep values"]
   claim terminates
   claim result == (starts.search().start_of(ending.end) < position)
 
