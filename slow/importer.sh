@@ -50,3 +50,17 @@ release_with 'data Symbol { text: Text, tag: Int }' \
   'Symbol { text: "a", tag: 1 }, Symbol { text: "a", tag: 2 }'
 release_with 'type Symbol = idle | pulse(Int)' ':idle, :pulse(1)'
 release_with 'type Symbol = leaf | node(List<Symbol>)' ':leaf, :node([:leaf])'
+
+# A proof about a stored function has to hold for every one of its type in the program, so the
+# importer's own mustn't be taken for a pattern's.
+release_with 'type Symbol = Char
+
+type Reader { value_of: fn(Char) -> u8? }
+
+fn digit(char: Char) -> u8? { u8(Int(char) - 48) }
+
+fn digit_pattern(text: Str) -> Pattern<Char> {
+  reader = Reader { value_of: digit }
+  for char in text.chars { _ = reader.value_of(char) }
+  approx.text_pattern(text)
+}' "'1', '2'" 'digit_pattern("1212")'
