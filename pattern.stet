@@ -7,7 +7,7 @@ pub type Pattern<T: Key + Copy + Owned> {
   classes: Map<T, Class>,
   // A symbol that fits in a byte finds its class in this table, which is ten times as fast as the
   // Map. No two symbols may have the same byte.
-  byte_of: fn(T) -> u8?,
+  byte_of: fn(T) -> Byte?,
   byte_classes: [Class; 256],
   // Bytes and Chars have codes, and other symbols have none.
   coded: fn([T]) -> Coded?,
@@ -20,10 +20,10 @@ pub type Pattern<T: Key + Copy + Owned> {
   }
   claim tells_apart(@byte_of) and codes_each_symbol(@coded)
   claim every symbol: T {
-    if @byte_of(symbol) is some(byte) { @byte_classes[byte] == @class_in_map(symbol) }
+    if @byte_of(symbol) is some(byte) { @byte_classes[Int(byte)] == @class_in_map(symbol) }
   }
 
-spec fn tells_apart<T: Key + Copy + Owned>(byte_of: fn(T) -> u8?) -> Bool {
+spec fn tells_apart<T: Key + Copy + Owned>(byte_of: fn(T) -> Byte?) -> Bool {
   every first: T {
     every second: T {
       byte_of(first) is none or byte_of(first) != byte_of(second) or first == second
@@ -107,9 +107,13 @@ pub fn text_pattern(text: Str) -> Pattern<Char> fails EmptyPattern {
   build(text.char_list(), latin_byte, char_codes)
 }
 
-fn no_byte<T>(_symbol: T) -> u8? { none }
-fn same_byte(byte: u8) -> u8? { byte }
-fn latin_byte(char: Char) -> u8? { u8.of(Int(char)) }
+// A proof about a stored function has to hold for every one of its type in the program. This type
+// is private, as Coded is, so that none of an importer's can count as a pattern's.
+type Byte = distinct u8
+
+fn no_byte<T>(_symbol: T) -> Byte? { none }
+fn same_byte(byte: u8) -> Byte? { Byte(byte) }
+fn latin_byte(char: Char) -> Byte? { Byte.of(Int(char)) }
 
 fn no_codes<T>(_symbols: [T]) -> Coded? { none }
 fn byte_codes(bytes: [u8]) -> Coded? { :bytes(bytes) }
@@ -117,7 +121,7 @@ fn char_codes(chars: [Char]) -> Coded? { :chars(chars) }
 
 fn build<T: Key + Copy + Owned>(
   symbols: [T],
-  take byte_of: fn(T) -> u8?,
+  take byte_of: fn(T) -> Byte?,
   take coded: fn([T]) -> Coded?,
 ) -> Pattern<T> {
   proved require tells_apart(byte_of) and codes_each_symbol(coded)
@@ -186,7 +190,7 @@ fn Pattern.add_class(edit self, symbol: T) -> Class {
 
   class = @masks.add_class()
   @classes[symbol] = class
-  if @byte_of(symbol) is some(byte) { @byte_classes[byte] = class }
+  if @byte_of(symbol) is some(byte) { @byte_classes[Int(byte)] = class }
   class
 }
 
@@ -218,7 +222,7 @@ fn Pattern.class_of(self, symbol: T) -> Class {
   claim never panics
   claim result == @class_in_map(symbol) < @masks.class_count
 
-  if @byte_of(symbol) is some(byte) { return @byte_classes[byte] }
+  if @byte_of(symbol) is some(byte) { return @byte_classes[Int(byte)] }
   @classes.get(symbol) else masks.unmentioned
 }
 
