@@ -1,14 +1,15 @@
 #!/bin/sh
-# Releases programs that import the package, with symbols of their own and a claim that rests on the
-# package's. Such a release proves the generic code again at its types, so it can fail even though
-# the package's own proofs pass. Run this from the project's top.
+# Releases programs and libraries that import the package, with a claim that rests on the package's.
+# Such a release proves the generic code again at its types, so it can fail even though the
+# package's own proofs pass. Run this from the project's top.
 set -eu
 
 package=$PWD
 folder=$(mktemp -d)
 trap 'rm -rf "$folder"' EXIT
-cd "$folder"
+mkdir "$folder/program" "$folder/library"
 
+cd "$folder/program"
 stet new . tool empty
 stet add "$package" search/approx
 rm -f src/main.tests
@@ -64,3 +65,26 @@ fn digit_pattern(text: Str) -> Pattern<Char> {
   for char in text.chars { _ = reader.value_of(char) }
   approx.text_pattern(text)
 }' "'1', '2'" 'digit_pattern("1212")'
+
+cd "$folder/library"
+stet new . package empty --name library
+stet add "$package" search/approx
+
+# Takes the parameter and the body of a library's only function. Nothing in it makes a pattern.
+release_library() {
+  echo "Releasing a library with: $2"
+  cat > library.stet <<END
+pub module
+
+import search/approx
+
+pub fn search($1, text: [Char]) -> List<approx.Hit<Char>> {
+  claim every hit in result { hit.start <= hit.end }
+
+  $2
+}
+END
+  stet release
+}
+
+release_library 'pattern: approx.Pattern<Char>' 'pattern.find_in(text, 2)'
