@@ -88,3 +88,9 @@ END
 }
 
 release_library 'pattern: approx.Pattern<Char>' 'pattern.find_in(text, 2)'
+release_library 'pattern: approx.Pattern<Char>' 'var finder = approx.Finder(pattern, 2)
+  finder.push(text)'
+release_library 'pattern: approx.Pattern<Char>' 'var scanner = approx.Scanner(pattern, 2)
+  if scanner.push(text).is_empty() { [] } else { pattern.find_in(text, 2) }'
+release_library 'edit finder: approx.Finder<Char>' 'finder.push(text)'
+release_library 'take finder: approx.Finder<Char>' 'finder.push(text) + finder.finish()'
