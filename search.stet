@@ -15,6 +15,10 @@ internal const longest_stream = 15 << 52
 internal spec data Search { masks: Masks, stream: List<Class>, allowance: Size }
   where stream.size <= longest_stream and every class in stream { class < masks.class_count }
 
+// Nothing calls this. The prover needs some Search to stand in for a proof-only one, and would find
+// none in an importer that's given patterns and never makes one.
+internal spec fn some_search() -> Search { Search { masks: Masks(1), stream: [], allowance: 0 } }
+
 // Whether a row of the pattern accepts the stream's symbol at a position.
 internal spec fn Search.matches(self, row: Int, at: Int) -> Bool {
   0 <= at < @stream.size and @masks.has(row, @stream[at])
