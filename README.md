@@ -104,9 +104,10 @@ bit vectors, vector lanes and shortcuts.
 - **Only recent symbols are kept.** Call the pattern's length plus the allowance a hit's length. Between
   pushes, a Scanner has at most 2 such lengths of the stream, and a Finder 2 × (allowance + 3).
 - **Making a pattern and searching always end, and don't panic,** unless a pattern names 2^32 symbols, a
-  stream passes 15 × 2^52, or one hit would need 4 PiB to work out. Those three are checked at run time,
-  and so is a position that you give `allow`, `allow_any` or `accepts`. Memory can still run out,
-  and so can the stack, if your symbols are very deep trees.
+  stream passes 15 × 2^52, or a hit of a pattern longer than 2^26 is too large to work out. Those three
+  are checked at run time, and are proved not to stop you any sooner. A position that you give `allow`,
+  `allow_any` or `accepts` is checked too. Memory can still run out, and so can the stack, if your
+  symbols are very deep trees.
 
 "Fewest errors" means the textbook rule for edit distance, in search.stet. laws.stet proves that no
 list of edits does better than that rule, and that tidying only drops a flawless copy of the pattern for
@@ -127,7 +128,6 @@ Only tested:
   limits how far back the Finder looks.
 - That the rest of a Scanner or a Finder, such as its tables and scratch lists, doesn't grow with the
   stream. tests/memory.tests weighs the whole of each over 300,000 symbols.
-- That the three limits above don't stop a search early. The claims allow those panics wherever they are.
 - That the shortcuts skip anything. Scanning every symbol would meet the claims too.
 
 The tests also compare whole searches with a slow and plain one (tests/model.tests), on every tiny binary

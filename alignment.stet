@@ -48,7 +48,9 @@ internal simd fn Alignment.new(
   proved require target.end >= 1 and errors == target.errors()
   proved require target.search.has_at(target.end - before.size, before)
   proved require target.end - before.size <= target.search.start_of(target.end)
+  proved require before.size <= 2 * masks.size
   claim never panics except [hit_is_too_large]
+  claim before hit_is_too_large() { masks.size > 1 << 26 }
   claim terminates
   claim result.is_of(target.search, target.end)
 

@@ -42,6 +42,7 @@ pub fn Finder.new(
 // is held back while a better one might still displace it, so call `finish` after the last chunk.
 pub fn Finder.push(edit self, chunk: [T]) -> List<Hit<T>> {
   claim never panics except [stream_is_too_long, hit_is_too_large, "deep values"]
+  claim before stream_is_too_long() { (old self).stream().size + chunk.size > 15 << 52 }
   claim terminates
   claim @stream() == (old self).stream() + chunk and @is_like(old self)
   claim every hit in result {

@@ -14,6 +14,7 @@ pub type Pattern<T: Key + Copy + Owned> {
   masks: Masks,
 } where symbols.size == masks.size
   // Each symbol that's mentioned has a class of its own, and the table agrees with the Map.
+  claim @masks.class_count == @classes.size + 1
   claim every _, class in @classes { masks.unmentioned < class < @masks.class_count }
   claim every first, class in @classes {
     every second, other in @classes { class != other or first == second }
@@ -183,6 +184,7 @@ pub fn Pattern.allow(edit self, position: Size, symbols: [T]) {
 
 fn Pattern.add_class(edit self, symbol: T) -> Class {
   proved require not @classes.has(symbol)
+  claim before too_many_symbols() { (old @classes).size + 1 >= 1 << 32 }
   claim @symbols == old @symbols and @classes.get(symbol) == result
   claim every at in 0..@symbols.size {
     every other: T { @accepts(at, other) == (old self).accepts(at, other) }

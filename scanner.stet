@@ -18,6 +18,7 @@ pub fn Scanner.new(take pattern: Pattern<T>, max_errors: Size) -> Scanner<T> {
 // Scans the next chunk of the stream, and returns the endings that are in it, in order.
 pub fn Scanner.push(edit self, chunk: [T]) -> List<Ending> {
   claim never panics except [stream_is_too_long]
+  claim before stream_is_too_long() { (old self).stream().size + chunk.size > 15 << 52 }
   claim terminates
   claim @stream() == (old self).stream() + chunk and @sweep.is_like(old @sweep)
 
