@@ -82,10 +82,10 @@ The second is from test/large_streams.stet, which pushes random symbols 65,536 a
 | Bytes, of four kinds | 1,000 | 100 | 40 |
 | Bytes, with a hit in every million | 100,000 | 1,000 | 2 |
 
-Memory doesn't grow with the stream. A Finder for a phrase holds about 10 KB, and of each chunk it only
-copies the last symbols, which a hit could still cover. A pattern takes two bits for each position and
-distinct symbol, and recovering a hit that has errors briefly takes about 40 bytes for each position,
-plus half a byte there for each of its errors.
+Memory doesn't grow with the stream. A Finder for a phrase holds about 5 KB, or up to 25 KB if it's given
+large chunks of bytes or Chars. A pattern takes two bits for each position and distinct symbol, and
+`find_in` copies it on each call. Recovering a hit that has errors briefly takes about 40 bytes for each
+position, plus half a byte there for each of its errors.
 
 ## What's proved, and what's only tested
 These are proved for any pattern, allowance, stream and chunks. They cover the code that runs, with its
@@ -101,8 +101,8 @@ bit vectors, vector lanes and shortcuts.
   returns, every other hit overlaps one that you were given, which has fewer errors, or as many and an
   earlier end. With `:keep_all` you get one hit for each ending.
 - **Chunks change nothing** about the endings, or about which hits you get and their starts and errors.
-- **Only recent symbols are kept.** Call the pattern's length plus the allowance a hit's length. Between
-  pushes, a Scanner has at most 2 such lengths of the stream, and a Finder 2 × (allowance + 3).
+- **A search only looks back at recent symbols.** Call the pattern's length plus the allowance a hit's
+  length. Between pushes, a Scanner keeps at most 2 such lengths for that, and a Finder 2 × (allowance + 3).
 - **Making a pattern and searching always end, and don't panic,** unless a pattern names 2^32 symbols, a
   stream passes 15 × 2^52, or a hit of a pattern longer than 2^26 is too large to work out. Those three
   are checked at run time, and are proved not to stop you any sooner. A position that you give `allow`,
@@ -127,7 +127,8 @@ Only tested:
 - That a Finder gives a hit as early as it can. The proof only says that it's given by `finish`, and
   limits how far back the Finder looks.
 - That the rest of a Scanner or a Finder, such as its tables and scratch lists, doesn't grow with the
-  stream. tests/memory.tests weighs the whole of each over 300,000 symbols.
+  stream. With `text_pattern` or `byte_pattern`, that includes a copy of the low bytes of about the last
+  16,384 symbols. tests/memory.tests weighs the whole of each over 300,000 symbols.
 - That the shortcuts skip anything. Scanning every symbol would meet the claims too.
 
 The tests also compare whole searches with a slow and plain one (tests/model.tests), on every tiny binary

@@ -56,3 +56,14 @@ test "nor does a finder's" {
     expect bytes_held(finder) <= most_bytes
   }
 }
+
+// A scan by seeds keeps a byte for each symbol of the last piece, and 16 for each row of 64.
+test "nor does either grow with the chunks, once they're larger than a piece" {
+  case = case_of(each(Stream.quiet, :scattered))
+  pattern = case.patterns()[each(0, 1)]
+  chunk = case.stream.repeat(stream_size / case.stream.size)
+  var scanner = Scanner(pattern, case.max_errors), finder = Finder(pattern, case.max_errors)
+  _ = scanner.push(chunk)
+  _ = finder.push(chunk)
+  expect max(bytes_held(scanner), bytes_held(finder)) <= most_bytes + 16_384 + 4_096
+}
