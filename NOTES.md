@@ -8,6 +8,14 @@
   the most room for the next. So "hello" is found in "hellx" as "hell".
 - **Is 0 an ending position?** It would only be within an allowance as large as the pattern. We say
   that a hit covers at least one symbol, so endings run from 1 to the length of the stream.
+- **Should a flawless hit come out at once?** Nothing can displace it, but it waits like any other:
+  "alarm" with no errors allowed is given four symbols later, or by `finish`. That's late if the
+  stream goes quiet. Giving it at once would change no hit, but needs more state in the tidier.
+- **Should using a Finder after `finish` be refused?** It compiles, and gives the held-back hits
+  twice. A `unique type` would refuse it, but then nobody could copy a Finder, or a record that
+  holds one.
+- **Should an ending whose hit is tidied away get a second try?** It doesn't. With one error
+  allowed, "stats" is found once in "statstats", though "tats" would fit beside it.
 
 ## Rules that must always hold
 1. The raw scan reports every position where the pattern ends within my allowance, with the fewest
@@ -25,3 +33,4 @@
 ## Other rules
 - Hits that only touch, where one ends just as the next starts, don't overlap.
 - Each ending has one hit. If tidying drops it, no shorter or worse stretch is tried in its place.
+- A program that makes no claims can be released with any symbols, and has nothing to prove.

@@ -40,7 +40,7 @@ and not bytes. `start..end` leaves out `end`, as a slice does.
 | `pattern.allow(position, symbols)`, `pattern.allow_any(position)` | Lets a position accept more symbols, or all of them, without an error. The position has to be in the pattern. |
 | `pattern.accepts(position, symbol)` | Says whether it does. |
 | `pattern.find_in(sequence, max_errors)` | Returns the hits in a sequence that's all in memory. |
-| `Finder(pattern, max_errors)` | Finds the same hits in a stream. `push(chunk)` returns those that are now certain, and `finish()` the rest. |
+| `Finder(pattern, max_errors)` | Finds the same hits in a stream. `push(chunk)` returns those that the stream is far enough past, and `finish()` the rest. |
 | `Scanner(pattern, max_errors)` | The raw scan. `push(chunk)` returns an `Ending { end, errors }` for every position in the chunk where the pattern can end. |
 | `hit.start`, `hit.end`, `hit.errors` | The shortest stretch that reaches this end with the fewest errors. |
 | `hit.edits` | Each step from the pattern to that stretch: `:keep(found)`, `:substitute(wanted, found)`, `:insert(found)` or `:delete(wanted)`. |
@@ -48,9 +48,12 @@ and not bytes. `start..end` leaves out `end`, as a slice does.
 | `hit.show(separator)`, `hit.show_by(name, separator)` | Marks the edits for a person to read. The separator is optional. |
 
 Hits are tidied: the one with the fewest errors is chosen, or on a tie the one that ends first, those
-that overlap it are dropped, and so on with the rest. So a Finder holds a hit back until the stream is
-about a pattern's length past it, or longer if better hits keep turning up. To get a hit for every
-ending at once, pass `overlaps: :keep_all` to `Finder` or `find_in`.
+that overlap it are dropped, and so on with the rest. So a Finder holds a hit back, even a flawless one,
+until the stream is about a pattern's length past it, or longer if better hits keep turning up. To get a
+hit for every ending at once, pass `overlaps: :keep_all` to `Finder` or `find_in`.
+
+`finish` isn't a flush. If you use the Finder afterward, Stet finishes a copy of it, and you get the hits
+that were held back a second time. Make a new Finder for each stream.
 
 ## Speed and memory
 Myers' scan decides every ending, but it's spared the parts of the stream where no hit can be:
@@ -115,7 +118,7 @@ another that overlaps it.
 
 All of that is proved with Ints as symbols, and the claims on a Scanner and a Finder with bytes, Chars and
 Texts too. Your own release only proves them again, at your types, if a claim of yours relies on them. That
-can add a minute to the first one.
+can add a minute to the first one, and is known to fail for a type that has only one value.
 
 `stet add` counts 5 calls of `panic`, about 100 guards and 4 loops, because it doesn't run the proofs.
 Three of those panics are the limits above. The claims rule out the other two, and show that the loops
@@ -124,7 +127,7 @@ end and that the guards hold. Those guards are still checked at run time.
 Only tested:
 - Which edits a hit shows when several lists have as few errors, and that chunks don't change that.
 - That `show` marks the edits as described above.
-- That a Finder gives a hit as early as it can. The proof only says that it's given by `finish`, and
+- That a Finder gives a hit as early as is described above. The proof only says that it's given by `finish`, and
   limits how far back the Finder looks.
 - That the rest of a Scanner or a Finder, such as its tables and scratch lists, doesn't grow with the
   stream. With `text_pattern` or `byte_pattern`, that includes a copy of the low bytes of about the last

@@ -38,8 +38,8 @@ pub fn Finder.new(
   Finder { sweep, tidier }
 }
 
-// Searches the next chunk of the stream, and returns the hits that are now certain, in order. A hit
-// is held back while a better one might still displace it, so call `finish` after the last chunk.
+// Searches the next chunk of the stream, and returns hits in order. Tidying holds back even a
+// flawless one while a later one could reach it, so call `finish` after the last chunk.
 pub fn Finder.push(edit self, chunk: [T]) -> List<Hit<T>> {
   claim never panics except [stream_is_too_long, hit_is_too_large, "deep values"]
   claim before stream_is_too_long() { (old self).stream().size + chunk.size > 15 << 52 }
@@ -103,7 +103,8 @@ inline fn Finder.push_piece(edit self, piece: [T], edit hits: List<Hit<T>>) {
   @sweep.window.advance(piece, needed)
 }
 
-// Ends the stream, and returns the hits that were held back.
+// Ends the stream, and returns the hits that were held back. Don't use the Finder afterward, or
+// this is given a copy, and those hits come out again.
 pub fn Finder.finish(take self) -> List<Hit<T>> {
   spec search = (old self).search()
   claim never panics except [hit_is_too_large, "deep values"]
