@@ -140,3 +140,17 @@ pub proof fn answer_is_unique<T: Key + Copy + Owned>(
 
   if overlaps is :tidy { tidy.only_one_is_tidy(search, first, second) }
 }
+
+// Whatever a Finder was given before `finish`, it gives the answer for the next stream alone.
+fn Finder.find_after_finish(edit self, stream: [T]) -> List<Hit<T>> {
+  spec pattern = old @sweep.pattern
+  spec search = pattern.search(stream, (old self).search().allowance)
+  claim every hit in result { hit.is_true_of(pattern, stream) and hit.is_best_in(search) }
+  claim is_answer(search, (old self).overlaps(), endings_of(result))
+
+  spec next = @sweep.pattern.search(stream, @search().allowance)
+  _ = @finish()
+  hits = @push(stream)
+  prove identical(@search(), next)
+  hits + @finish()
+}

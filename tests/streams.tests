@@ -1,6 +1,8 @@
 // One Finder can search many streams, if it's finished after each.
 
-import approx { Finder, Hit }
+import approx { Finder, Hit, Overlaps }
+import random
+import ./cases { Case }
 
 fn shown(hits: [Hit<Char>]) -> List<Text> { hits.map(hit => "{hit.start}..{hit.end} {hit.show()}") }
 
@@ -13,4 +15,41 @@ test "a hit isn't given again after `finish`" {
   expect reader.finder.finish().is_empty()
   expect reader.finder.push("no more today".char_list()).is_empty()
   expect reader.finder.finish().is_empty()
+}
+
+// Cuts the case's stream into documents, often in the middle of a hit. One Finder searches them
+// all, and has to answer each call as one does that's new for that document.
+fn check_documents(case: Case, seed: u64, overlaps: Overlaps) {
+  for pattern in case.patterns() {
+    var used = Finder(pattern, case.max_errors, overlaps)
+    var rng = random.new(seed), rest = case.stream[..]
+    while not rest.is_empty() {
+      longest = [2 * case.positions.size, case.stream.size / 2][rng.below(2)]
+      document = Case { ..case, stream: rest.first_items(rng.below(longest + 1)) }
+      rest = rest[document.stream.size..]
+
+      var fresh = Finder(pattern, case.max_errors, overlaps)
+      for chunk in document.chunks(u64(rng.below(1_000))) {
+        expect used.push(chunk) == fresh.push(chunk)
+      }
+
+      expect used.finish() == fresh.finish()
+    }
+  }
+}
+
+test "a finished finder answers every call as a new one would" (
+  seed: u64,
+  size: u8,
+  overlaps: Overlaps,
+) {
+  pattern_size = if size > 240 { 130 } else { Int(size) % 20 + 1 }
+  check_documents(cases.random_case(seed, pattern_size, 400), seed, overlaps)
+}
+
+test "so does one whose streams are long enough to look for seeds in" {
+  (size, overlaps) = (each(4, 14, 70), each(Overlaps.all))
+  for seed in u64(0)..4 {
+    check_documents(cases.sparse_case(seed, size, 30_000), seed, overlaps)
+  }
 }
