@@ -11,9 +11,6 @@
 - **Should a flawless hit come out at once?** Nothing can displace it, but it waits like any other:
   "alarm" with no errors allowed is given four symbols later, or by `finish`. That's late if the
   stream goes quiet. Giving it at once would change no hit, but needs more state in the tidier.
-- **Should using a Finder after `finish` be refused?** It compiles, and gives the held-back hits
-  twice. A `unique type` would refuse it, but then nobody could copy a Finder, or a record that
-  holds one.
 - **Should an ending whose hit is tidied away get a second try?** It doesn't. With one error
   allowed, "stats" is found once in "statstats", though "tats" would fit beside it.
 
@@ -29,6 +26,8 @@
 6. A longer stream doesn't need more memory.
 7. A position accepts its own symbol and those that I allowed there, and no others.
 8. A search always returns, short of the limits that README.md gives.
+9. After `finish`, a Finder answers every call just as a new one would, so I'm never given a hit
+   twice.
 
 ## Other rules
 - Hits that only touch, where one ends just as the next starts, don't overlap.

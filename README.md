@@ -52,8 +52,8 @@ that overlap it are dropped, and so on with the rest. So a Finder holds a hit ba
 until the stream is about a pattern's length past it, or longer if better hits keep turning up. To get a
 hit for every ending at once, pass `overlaps: :keep_all` to `Finder` or `find_in`.
 
-`finish` isn't a flush. If you use the Finder afterward, Stet finishes a copy of it, and you get the hits
-that were held back a second time. Make a new Finder for each stream.
+`finish` ends the stream, and leaves the Finder ready for a new one. Positions count from 0 again, and no
+hit lies across two streams.
 
 ## Speed and memory
 Myers' scan decides every ending, but it's spared the parts of the stream where no hit can be:

@@ -103,9 +103,9 @@ inline fn Finder.push_piece(edit self, piece: [T], edit hits: List<Hit<T>>) {
   @sweep.window.advance(piece, needed)
 }
 
-// Ends the stream, and returns the hits that were held back. Don't use the Finder afterward, or
-// this is given a copy, and those hits come out again.
-pub fn Finder.finish(take self) -> List<Hit<T>> {
+// Ends the stream, and returns the hits that were held back. The Finder is then ready for a new
+// stream, whose positions count from 0.
+pub fn Finder.finish(edit self) -> List<Hit<T>> {
   spec search = (old self).search()
   claim never panics except [hit_is_too_large, "deep values"]
   claim terminates
@@ -116,18 +116,24 @@ pub fn Finder.finish(take self) -> List<Hit<T>> {
   // With those that were returned before, these are all the hits that the stream should give.
   claim is_answer(search, (old self).overlaps(), (old self).given() + endings_of(result))
 
+  // This is all that `new` claims, so whatever is proved of a first stream holds for the next.
+  claim @is_like(old self) and @stream().size == 0 and @given().size == 0
+
   var hits = List<Hit<T>>()
-  tidier = @tidier else return hits
-  Sweep { pattern, column, window, .. } = @sweep
-  endings = tidier.finish(Recent { window, chunk: [], pattern, whole: column.search })
-  window.add_hits([], pattern, endings, edit hits, column.search)
+  if edit @tidier is some(tidier) {
+    Sweep { pattern, column, window, .. } = @sweep
+    endings = tidier.finish(Recent { window, chunk: [], pattern, whole: column.search })
+    window.add_hits([], pattern, endings, edit hits, column.search)
+  }
+
+  @sweep.reset()
   hits
 }
 
-// All the symbols that have been pushed.
+// All the symbols that have been pushed since the Finder was made or last finished.
 pub spec fn Finder.stream(self) -> [T] { @sweep.window.stream() }
 
-// The endings of all the hits that `push` has returned.
+// The endings of all the hits that `push` has returned for that stream.
 pub spec fn Finder.given(self) -> [Ending] { given_by(@tidier, @search()) }
 
 // Whether these are the endings of just the hits that a whole search should give.
@@ -138,7 +144,8 @@ spec fn is_answer(search: Search, overlaps: Overlaps, endings: [Ending]) -> Bool
   }
 }
 
-// Returns the hits in a sequence that's all in memory.
+// Returns the hits in a sequence that's all in memory. This copies the pattern, so to search many
+// sequences, keep one Finder and finish it after each.
 pub fn Pattern.find_in(
   self,
   sequence: [T],

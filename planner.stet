@@ -48,7 +48,25 @@ internal fn Planner.new(pattern_size: Size, allowance: Size, search: ProofOnly<S
   }
 
   proof seeds_are_inside(search, 0)
-  Planner { pattern_size, allowance, resume_at: symbols_for_tables * (allowance + 2) }
+  Planner { pattern_size, allowance, resume_at: first_try_at(allowance) }
+}
+
+fn first_try_at(allowance: Size) -> Size { symbols_for_tables * (allowance + 2) }
+
+// Gets ready for a new stream, and keeps any seeds that it has made. Those still have the old
+// stream's last codes, which may make a false seed but can't hide a true one.
+internal fn Planner.reset(edit self, search: ProofOnly<Search>) {
+  proved require @is_for(search)
+  claim never panics
+  claim @is_at(search, 0) and @sets() == (old self).sets()
+  claim every hit: Occurrence {
+    if hit.is_after(search, 0) { not @is_due(hit, 0) }
+  }
+
+  proof seeds_are_inside(search, 0)
+  @ranges.clear()
+  (@resume_at, @credit) = (first_try_at(@allowance), most_credit)
+  @since = proof_only(0)
 }
 
 // Whether to call `make_seeds` before planning for the chunk that ends at this position.

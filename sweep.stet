@@ -37,6 +37,20 @@ fn Sweep.new(take pattern: Pattern<T>, max_errors: Size) -> Sweep<T> {
   Sweep { pattern, longest_hit, column, shortcut }
 }
 
+// Forgets the stream. It keeps the shortcut's tables, since making those goes through all the
+// symbols that the pattern names.
+fn Sweep.reset(edit self) {
+  proved require @is_scanned()
+  claim never panics
+  claim terminates
+  claim @is_ready() and @is_like(old self) and @window.stream().size == 0
+
+  @column = Column(@pattern.masks, @column.allowance)
+  @window = Window {}
+  if edit @shortcut is :by_seeds(planner) { planner.reset(@column.search) }
+  proof starts_from_zero(@column.search, 0)
+}
+
 inline fn Sweep.check_room_for(self, chunk: [T]) {
   if chunk.size > longest_stream - @window.start - @window.symbols.size { stream_is_too_long() }
 }

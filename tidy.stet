@@ -137,13 +137,14 @@ inline fn Tidier.add(edit self, ending: Ending, search: ProofOnly<Search>) {
   @leader = if @leader is some(leader) and leader.errors <= ending.errors { leader } else { ending }
 }
 
-// Returns the rest of the chosen endings, once the stream has ended.
-internal fn Tidier.finish(take self, starts: any Starts) -> List<Ending> {
+// Returns the rest of the chosen endings, once the stream has ended, and gets ready for a new one.
+internal fn Tidier.finish(edit self, starts: any Starts) -> List<Ending> {
   spec search = starts.search()
   proved require @has_taken(search, search.stream.size) and @starts_from(search, starts.earliest())
   claim never panics except [hit_is_too_large, "deep values"]
   claim terminates
   claim is_tidy(search, old @given + result) and can_start(starts, result)
+  claim identical(self, Tidier { pattern_size: old @pattern_size, longest_hit: old @longest_hit })
 
   spec end = starts.search().stream.size
   var chosen = List<Ending>()
@@ -154,6 +155,7 @@ internal fn Tidier.finish(take self, starts: any Starts) -> List<Ending> {
     @choose_up_to(leader, starts, edit chosen, proof_only(end))
   }
 
+  @given = proof_only([])
   chosen
 }
 

@@ -12,17 +12,23 @@ internal spec fn Planner.is_due(self, hit: Occurrence, position: Int) -> Bool {
   hit.start() < @since or seed_end(hit) <= position
 }
 
-// Whether the planner has dealt with the stream up to a position. Its last range runs on as far as
-// any hit that's due.
-internal spec fn Planner.is_at(self, search: Search, position: Int) -> Bool {
+// Whether the planner was made for this search's pattern and allowance.
+internal spec fn Planner.is_for(self, search: Search) -> Bool {
   @pattern_size == search.masks.size <= 1 << 48
     and @allowance == search.allowance
     and pieces.cuts_of(@pattern_size, @allowance).are_usable()
+    and (@seeds is not some(finder) or finder.are_for(search))
+}
+
+// Whether the planner has dealt with the stream up to a position. Its last range runs on as far as
+// any hit that's due.
+internal spec fn Planner.is_at(self, search: Search, position: Int) -> Bool {
+  @is_for(search)
     and @since <= position <= search.stream.size
     and @unfinished_to() <= position + search.longest_hit()
     and (match @seeds {
       none => @since == position
-      some(finder) => finder.are_for(search) and finder.have_seen(search, @since, position)
+      some(finder) => finder.have_seen(search, @since, position)
     })
     and every hit: Occurrence {
       if hit.is_after(search, position) and @is_due(hit, position) { hit.end <= @unfinished_to() }

@@ -17,6 +17,39 @@ test "a hit isn't given again after `finish`" {
   expect reader.finder.finish().is_empty()
 }
 
+test "the next stream has the same sets and overlaps, and none of the old symbols" {
+  overlaps = each(Overlaps.all)
+  var pattern = approx.text_pattern("alarm")
+  pattern.allow(0, ['A'])
+  var finder = Finder(pattern, 1, overlaps)
+  expect finder.push("..ala".char_list()).is_empty()
+  expect finder.finish().is_empty()
+
+  hits = finder.push("rm Alarm".char_list()) + finder.finish()
+  match overlaps {
+    :tidy => expect shown(hits) == ["3..8 Alarm"]
+    :keep_all => expect shown(hits) == ["3..7 Alar[-m]", "3..8 Alarm"]
+  }
+}
+
+test "finishing a copy leaves the original as it was" {
+  var finder = Finder(approx.text_pattern("alarm"), 1)
+  expect finder.push("an alar".char_list()).is_empty()
+  var copied = copy finder
+  expect shown(copied.finish()) == ["3..7 alar[-m]"]
+  expect shown(finder.push(['m']) + finder.finish()) == ["3..8 alarm"]
+}
+
+test "a seed at the end of a long stream makes no hit in the next" {
+  dots = ".".repeat(100_000)
+  var finder = Finder(approx.byte_pattern("harbour master"), 2)
+  expect finder.push("{dots}harbour".bytes).is_empty()
+  expect finder.finish().is_empty()
+
+  hits = finder.push(" master{dots}harbor master".bytes) + finder.finish()
+  expect hits.map(hit => (hit.start, hit.end, hit.errors)) == [(100_007, 100_020, 1)]
+}
+
 // Cuts the case's stream into documents, often in the middle of a hit. One Finder searches them
 // all, and has to answer each call as one does that's new for that document.
 fn check_documents(case: Case, seed: u64, overlaps: Overlaps) {
