@@ -52,8 +52,23 @@ that overlap it are dropped, and so on with the rest. So a Finder holds a hit ba
 until the stream is about a pattern's length past it, or longer if better hits keep turning up. To get a
 hit for every ending at once, pass `overlaps: :keep_all` to `Finder` or `find_in`.
 
-`finish` ends the stream, and leaves the Finder ready for a new one. Positions count from 0 again, and no
-hit lies across two streams.
+## Searching many documents
+Keep one Finder, and finish it after each document. That doesn't copy the pattern, as each call of `find_in`
+does, which matters if the pattern has large sets.
+
+```stet
+var finder = Finder(approx.text_pattern("alarm"), max_errors: 1)
+for document in ["an alxrm", "no more today", "alarm over"] {
+  for hit in finder.push(document.char_list()) + finder.finish() { report(hit) }
+}
+```
+```text
+3..8 al[a>x]rm
+0..5 alarm
+```
+After `finish`, a Finder answers every call as a new one would, with the same pattern, sets, allowance and
+`overlaps`. Positions count from 0 again, and no hit lies across two documents. A Finder can be copied at
+any point, and finishing one copy leaves the other as it was.
 
 ## Speed and memory
 Myers' scan decides every ending, but it's spared the parts of the stream where no hit can be:
