@@ -1,18 +1,9 @@
 # Notes
 
 ## Open questions about the spec
-- **Where does a hit start, if several starts cost the same?** The spec doesn't say. We take the
-  shortest stretch, so "hello" is found in "jello" as "ello". A hit then never takes a symbol that it
-  could do without, which might have made it overlap its neighbor and be tidied away.
-- **Which of two overlapping hits wins a tie?** We take the one that ends first, since that leaves
-  the most room for the next. So "hello" is found in "hellx" as "hell".
-- **Is 0 an ending position?** It would only be within an allowance as large as the pattern. We say
-  that a hit covers at least one symbol, so endings run from 1 to the length of the stream.
 - **Should a flawless hit come out at once?** Nothing can displace it, but it waits like any other:
   "alarm" with no errors allowed is given four symbols later, or by `finish`. That's late if the
   stream goes quiet. Giving it at once would change no hit, but needs more state in the tidier.
-- **Should an ending whose hit is tidied away get a second try?** It doesn't. With one error
-  allowed, "stats" is found once in "statstats", though "tats" would fit beside it.
 
 ## Rules that must always hold
 1. The raw scan reports every position where the pattern ends within my allowance, with the fewest
@@ -28,8 +19,11 @@
 8. A search always returns, short of the limits that README.md gives.
 9. After `finish`, a Finder answers every call just as a new one would, so I'm never given a hit
    twice.
+10. A hit takes the shortest stretch that reaches its end with the fewest errors. Of overlapping
+    hits with as many errors, the one that ends first wins.
+11. Position 0 is never an ending, since a hit covers at least one symbol.
+12. Each ending has one hit. If tidying drops it, no shorter or worse stretch is tried in its place.
 
 ## Other rules
 - Hits that only touch, where one ends just as the next starts, don't overlap.
-- Each ending has one hit. If tidying drops it, no shorter or worse stretch is tried in its place.
 - A program that makes no claims can be released with any symbols, and has nothing to prove.

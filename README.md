@@ -52,6 +52,13 @@ that overlap it are dropped, and so on with the rest. So a Finder holds a hit ba
 until the stream is about a pattern's length past it, or longer if better hits keep turning up. To get a
 hit for every ending at once, pass `overlaps: :keep_all` to `Finder` or `find_in`.
 
+Each ending has just one hit, which takes the shortest stretch, and gets no second try if it's tidied away.
+Two limits follow, shown here with one error allowed:
+- **A misread first or last symbol is left out of a tidied hit, and shown as deleted.** "hello" is found in
+  "jello" as 1..5, `[-h]ello`, and in "hellx" as 0..4, `hell[-o]`.
+- **Of two occurrences that run together, tidying may keep only one.** "stats" is found in "statstats" just
+  at 0..5, though "tats" would fit beside it. `:keep_all` shows both 0..5 and 4..9, among their neighbors.
+
 ## Searching many documents
 Keep one Finder, and finish it after each document. That doesn't copy the pattern, as each call of `find_in`
 does, which matters if the pattern has large sets.

@@ -85,6 +85,14 @@ test tidied {
   "abcdefab", 2, "abxxefabcxefabcdefab" => [(0, 8, 2), (12, 20, 0)]
   // An allowance that covers the whole pattern is fine. The first y's hit is "aby", which loses.
   "ab", 1 << 56, "xabyy"                => [(0, 1, 2), (1, 3, 0), (4, 5, 2)]
+  // Even then, position 0 is no ending.
+  "ab", 2, ""                           => []
+}
+
+test "tidying may keep only one of two occurrences that run together" {
+  expect tidied("stats", 1, "statstats") == [(0, 5, 0)]
+  all = approx.byte_pattern("stats").find_in("statstats".bytes, 1, :keep_all)
+  expect all.filter(hit => hit.errors == 0).map(hit => (hit.start, hit.end)) == [(0, 5), (4, 9)]
 }
 
 test "a hit is reported as soon as no later one could overlap it" {

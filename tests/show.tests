@@ -18,6 +18,12 @@ test "a symbol from a set is shown as it was found, by the caller's name for it"
   expect hits.map(hit => hit.show_by(byte => byte.hex(2), " ")) == ["10 ff [-30] 40"]
 }
 
+test "a misread first or last symbol is left out of a tidied hit, and shown as deleted" {
+  (text, expected) = each(("jello", "1..5 [-h]ello"), ("hellx", "0..4 hell[-o]"))
+  hits = approx.text_pattern("hello").find_in(text.char_list(), 1)
+  expect hits.map(hit => "{hit.start}..{hit.end} {hit.show()}") == [expected]
+}
+
 fn last_hit(pattern: Str, max_errors: Size, text: Str) -> Text? {
   hits = approx.text_pattern(pattern).find_in(text.char_list(), max_errors, :keep_all)
   (try hits.last()).show()
