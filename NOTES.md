@@ -1,9 +1,7 @@
 # Notes
 
 ## Open questions about the spec
-- **Should a flawless hit come out at once?** Nothing can displace it, but it waits like any other:
-  "alarm" with no errors allowed is given four symbols later, or by `finish`. That's late if the
-  stream goes quiet. Giving it at once would change no hit, but needs more state in the tidier.
+None.
 
 ## Rules that must always hold
 1. The raw scan reports every position where the pattern ends within my allowance, with the fewest
@@ -23,6 +21,8 @@
     hits with as many errors, the one that ends first wins.
 11. Position 0 is never an ending, since a hit covers at least one symbol.
 12. Each ending has one hit. If tidying drops it, no shorter or worse stretch is tried in its place.
+13. When a `push` returns, I have every flawless hit that tidying keeps in the stream so far, and
+    every kept hit before it.
 
 ## Other rules
 - Hits that only touch, where one ends just as the next starts, don't overlap.
