@@ -12,7 +12,7 @@ data WrongCount { found: Size, documents: Size }
 data SlowedBySet { without_set: Duration, with_set: Duration }
 
 // The document has one hit.
-fn time_of(pattern: Pattern<Char>, document: [Char], documents: Size) -> Duration {
+fn time_of<T: Key + Copy + Owned>(pattern: Pattern<T>, document: [T], documents: Size) -> Duration {
   var finder = Finder(pattern, max_errors: 1), found = 0
   started = Clock.monotonic()
   for _ in 0..documents { found += finder.push(document).size + finder.finish().size }
@@ -20,12 +20,15 @@ fn time_of(pattern: Pattern<Char>, document: [Char], documents: Size) -> Duratio
   Clock.monotonic() - started
 }
 
-fn compare(title: Str, plain: Pattern<Char>, document: [Char], documents: Size) {
+fn compare<T: Key + Copy + Owned>(
+  title: Str,
+  plain: Pattern<T>,
+  set: [T],
+  document: [T],
+  documents: Size,
+) {
   var wide = copy plain
-  wide.allow(
-    3,
-    List.filled_by(set_size, index => Char.of(0x4e00 + index) else panic("no such Char")),
-  )
+  wide.allow(3, set)
 
   var without_set = 1h, with_set = 1h
   for _ in 0..5 {
@@ -38,10 +41,22 @@ fn compare(title: Str, plain: Pattern<Char>, document: [Char], documents: Size) 
 }
 
 fn main() {
+  pattern = approx.text_pattern("alarm")
+  set = List.filled_by(set_size, index => Char.of(0x4e00 + index) else panic("no such Char"))
   line = "there was an alxrm".char_list()
-  compare("lines", approx.text_pattern("alarm"), line, 100_000)
-  compare("lines, by openers", Pattern.of("alarm".char_list()), line, 100_000)
+  compare("lines", pattern, set, line, 100_000)
 
-  page = List.filled(3_000, Char('.')) + line
-  compare("pages, by seeds", approx.text_pattern("alarm"), page, 20_000)
+  // These are long enough to look for seeds in.
+  compare("pages", pattern, set, List.filled(3_000, Char('.')) + line, 20_000)
+
+  // These are searched by openers.
+  compare(
+    "lines of numbers",
+    Pattern.of(numbers(pattern.symbols)),
+    numbers(set),
+    numbers(line),
+    100_000,
+  )
 }
+
+fn numbers(chars: [Char]) -> List<Int> { chars.map(char => Int(char)) }
