@@ -38,8 +38,9 @@ pub fn Finder.new(
   Finder { sweep, tidier }
 }
 
-// Searches the next chunk of the stream, and returns hits in order. Tidying holds back even a
-// flawless one while a later one could reach it, so call `finish` after the last chunk.
+// Searches the next chunk of the stream, and returns hits in order. Tidying gives a flawless one at
+// once, but holds back another while a later one could beat it, so call `finish` after the last
+// chunk.
 pub fn Finder.push(edit self, chunk: [T]) -> List<Hit<T>> {
   claim never panics except [stream_is_too_long, hit_is_too_large, "deep values"]
   claim before stream_is_too_long() { (old self).stream().size + chunk.size > 15 << 52 }
@@ -54,6 +55,9 @@ pub fn Finder.push(edit self, chunk: [T]) -> List<Hit<T>> {
   // Tidied hits are in order and never overlap, even if the stream is never finished.
   claim if @overlaps() is :tidy { tidy.are_apart(@search(), @given()) }
 
+  // The caller now has each flawless hit that tidying keeps so far, and each kept hit before it.
+  claim if @overlaps() is :tidy { tidy.is_prompt(@search(), @given()) }
+
   @sweep.check_room_for(chunk)
   var hits = List<Hit<T>>(), from: Size = 0
   while from < chunk.size {
@@ -64,6 +68,7 @@ pub fn Finder.push(edit self, chunk: [T]) -> List<Hit<T>> {
     from += piece.size
   }
 
+  proof if @tidier is some(tidier) { tidy.gives_promptly(tidier, @search()) }
   hits
 }
 

@@ -7,7 +7,7 @@
 // Finding a start is costly, so it asks for as few as it can. It relies on a later ending never
 // having an earlier start, which `search.starts_are_in_order` proves.
 
-part proofs/tidy
+part proofs/tidy, proofs/flawless
 
 import ./alignment { hit_is_too_large }
 import ./search { Ending, Search, are_in_order, hit_is_best, hit_stays, starts_are_in_order }
@@ -17,6 +17,21 @@ import ./search { Ending, Search, are_in_order, hit_is_best, hit_stays, starts_a
 internal spec fn is_tidy(search: Search, chosen: [Ending]) -> Bool {
   are_apart(search, chosen) and every end in 1..=search.stream.size {
     if search.ends_at(end) { is_settled(search, chosen, end) }
+  }
+}
+
+// These endings include each flawless hit that tidying keeps, and each kept hit before it.
+internal spec fn is_prompt(search: Search, given: [Ending]) -> Bool {
+  opaque
+
+  every kept: List<Ending> {
+    if is_tidy(search, kept) {
+      every flawless in kept {
+        every ending in kept {
+          if flawless.errors == 0 and ending.end <= flawless.end { given.has(ending) }
+        }
+      }
+    }
   }
 }
 
@@ -69,6 +84,9 @@ internal type Tidier {
   pending: List<Ending> = [],
   // The first of those that have the fewest errors.
   leader: Ending? = none,
+  // Where the last chosen hit ends, if it's flawless and those that overlap it aren't dropped yet.
+  // They wait among the pending ones, since one search of them all asks for the fewest starts.
+  flawless_end: Size? = none,
   // All the endings that have been chosen.
   internal readonly given: ProofOnly<List<Ending>> = proof_only([]),
 }
@@ -106,6 +124,7 @@ internal fn Tidier.push(
 
     invariant @has_taken(starts.search(), last)
       and @is_final(last)
+      and @holds_no_unbeatable()
       and @has_given(old self, [], chosen, starts)
 
     proof gap_before(starts.search(), from, position, done)
@@ -117,6 +136,7 @@ internal fn Tidier.push(
     )
     @settle(ending.end - 1, starts, edit chosen)
     @add(ending, proof_only(starts.search()))
+    if @is_unbeatable(ending) { @choose_at_once(ending, starts, edit chosen) }
   }
 
   proof gap_before(starts.search(), from, position, endings.size)
@@ -130,11 +150,64 @@ inline fn Tidier.add(edit self, ending: Ending, search: ProofOnly<Search>) {
   claim never panics
   claim @has_taken(search, ending.end) and @is_final(ending.end)
   claim @pending == old @pending + [ending] and @given == old @given
+  claim @flawless_end == old @flawless_end
 
-  proof one_more_pending(search, @given, @pending, ending)
+  proof if @flawless_end is some(end) {
+    one_more_trailing(search, @given, @pending, end, ending)
+  } else {
+    one_more_pending(search, @given, @pending, ending)
+  }
+
   proof reach_grows(search, max(@leader?.errors else 0, ending.errors), ending.errors)
   @pending.push(ending)
   @leader = if @leader is some(leader) and leader.errors <= ending.errors { leader } else { ending }
+}
+
+// A flawless hit can only lose to an earlier one that's flawless too.
+fn Tidier.is_unbeatable(self, ending: Ending) -> Bool {
+  ending.errors == 0 and (@flawless_end is not some(end) or end <= ending.end - @pattern_size)
+}
+
+// Chooses the latest ending, which is unbeatable. That settles the hits before it too, since a
+// later one could only reach them by overlapping it.
+fn Tidier.choose_at_once(edit self, ending: Ending, starts: any Starts, edit chosen: List<Ending>) {
+  proved require @has_taken(starts.search(), ending.end) and @pending.has(ending)
+  proved require every other in @pending { @is_unbeatable(other) == (other == ending) }
+  proved require @starts_from(starts.search(), starts.earliest()) and can_start(starts, chosen)
+  claim never panics except [hit_is_too_large, "deep values"]
+  claim terminates
+  claim @is_at(starts.search(), ending.end) and @has_given(old self, old chosen, chosen, starts)
+
+  @drop_overlapping(starts, proof_only(ending.end))
+  @choose_up_to(ending, starts, edit chosen, proof_only(ending.end))
+  proof starts_trailing(starts.search(), @given, ending)
+  @flawless_end = ending.end
+}
+
+// Drops the pending endings whose hits overlap the one that was chosen at once.
+inline fn Tidier.drop_overlapping(edit self, starts: any Starts, position: ProofOnly<Int>) {
+  proved require @has_taken(starts.search(), position)
+  proved require @starts_from(starts.search(), starts.earliest())
+  claim never panics except [hit_is_too_large, "deep values"]
+  claim terminates
+  claim @has_taken(starts.search(), position) and @starts_from(starts.search(), starts.earliest())
+  claim @flawless_end is none and @given == old @given
+  claim every ending in @pending {
+    (old @pending).has(ending) and (ending.errors > 0 or (old self).is_unbeatable(ending))
+  }
+
+  claim every ending in old @pending {
+    if (old self).is_unbeatable(ending) { @pending.has(ending) }
+  }
+
+  end = @flawless_end else return
+  count = @count_starting_before(@pending, end, starts)
+  proof trailing_are_dropped(starts.search(), position, @given, @pending, end, count)
+  @flawless_end = none
+  @pending.remove_range(0, count)
+  prove @pending == (old @pending)[count..]
+  @leader = best_of(@pending)
+  proof if @leader is some(next) { reach_grows(starts.search(), next.errors, next.errors) }
 }
 
 // Returns the rest of the chosen endings, once the stream has ended, and gets ready for a new one.
@@ -147,6 +220,7 @@ internal fn Tidier.finish(edit self, starts: any Starts) -> List<Ending> {
   claim identical(self, Tidier { pattern_size: old @pattern_size, longest_hit: old @longest_hit })
 
   spec end = starts.search().stream.size
+  @drop_overlapping(starts, proof_only(end))
   var chosen = List<Ending>()
   while @leader is some(leader) {
     invariant @has_taken(starts.search(), end) and @has_given(old self, [], chosen, starts)
@@ -159,15 +233,31 @@ internal fn Tidier.finish(edit self, starts: any Starts) -> List<Ending> {
   chosen
 }
 
-// Nothing can beat the leader once the scan is so far past it that no later hit can overlap it.
+// The leader, once the scan is so far past it that no later hit can overlap it.
+fn Tidier.due_leader(self, position: Int) -> Ending? {
+  leader = try @leader
+  if position >= leader.end + @longest_hit - 1 { leader } else { none }
+}
+
+// Chooses leaders for as long as nothing that ends after this position could beat them.
 fn Tidier.settle(edit self, position: Int, starts: any Starts, edit chosen: List<Ending>) {
   proved require @has_taken(starts.search(), position) and @is_final(position)
+  proved require @holds_no_unbeatable()
   proved require @starts_from(starts.search(), starts.earliest()) and can_start(starts, chosen)
   claim never panics except [hit_is_too_large, "deep values"]
   claim terminates
   claim @is_at(starts.search(), position) and @has_given(old self, old chosen, chosen, starts)
 
-  while @leader is some(leader) and position + 1 - leader.end >= @longest_hit {
+  if @due_leader(position) is none { return }
+
+  prove every ending in @given { ending.end + @longest_hit <= position + 1 }
+
+  // If this drops the leader, it has held up no other hit, since those that are left end after it.
+  @drop_overlapping(starts, proof_only(position))
+  while @due_leader(position) is some(leader) {
+    invariant @has_taken(starts.search(), position) and @flawless_end is none
+    invariant @is_final(position) and @holds_no_unbeatable()
+    invariant @has_given(old self, old chosen, chosen, starts)
     decreases @pending.size
 
     @choose_up_to(leader, starts, edit chosen, proof_only(position))
@@ -183,11 +273,14 @@ fn Tidier.choose_up_to(
   position: ProofOnly<Int>,
 ) {
   proved require @has_taken(starts.search(), position) and @leader == leader
+  proved require @flawless_end is none
   proved require @starts_from(starts.search(), starts.earliest()) and can_start(starts, chosen)
   claim never panics except [hit_is_too_large, "deep values"]
   claim terminates
   claim @has_taken(starts.search(), position) and @has_given(old self, old chosen, chosen, starts)
   claim @pending.size < old @pending.size and every ending in @given { ending.end <= leader.end }
+  claim @given.has(leader)
+  claim every ending in @pending { (old @pending).has(ending) and ending.end > leader.end }
 
   spec search = starts.search()
   spec known = chosen.size

@@ -63,7 +63,10 @@ internal spec fn Tidier.has_taken(self, search: Search, position: Int) -> Bool {
     and 0 <= position <= search.stream.size
     and are_endings(search, @pending)
     and (every ending in @pending { ending.end <= position })
-    and is_accounted(search, position, @given, @pending, [])
+    and (match @flawless_end {
+      none => is_accounted(search, position, @given, @pending, [])
+      some(end) => are_trailing(search, position, @given, @pending, end)
+    })
     and match @leader {
       none => @pending.is_empty()
       some(leader) => @pending.has(leader) and every ending in @pending {
@@ -73,15 +76,21 @@ internal spec fn Tidier.has_taken(self, search: Search, position: Int) -> Bool {
     }
 }
 
-// No hit that ends after the position could overlap one that's been given.
+// No hit that ends after the position could overlap one that's been given, unless it's sure to be
+// dropped for that.
 spec fn Tidier.is_final(self, position: Int) -> Bool {
-  every ending in @given { ending.end + @longest_hit <= position + 1 }
+  @flawless_end is not none or every ending in @given { ending.end + @longest_hit <= position + 1 }
+}
+
+spec fn Tidier.holds_no_unbeatable(self) -> Bool {
+  every ending in @pending { not @is_unbeatable(ending) }
 }
 
 // It has also given all that it can by then.
 internal spec fn Tidier.is_at(self, search: Search, position: Int) -> Bool {
   @has_taken(search, position)
     and @is_final(position)
+    and @holds_no_unbeatable()
     and (@leader is not some(leader) or position + 1 < leader.end + @longest_hit)
 }
 
@@ -130,6 +139,11 @@ internal proof fn still_tidied(tidier: Tidier, search: Search, longer: Search, e
   }
 
   unfold is_accounted(search, position, tidier.given, tidier.pending, [])
+  if tidier.flawless_end is some(end) {
+    unfold are_trailing(search, position, tidier.given, tidier.pending, end)
+    unfold is_accounted(search, end, tidier.given, [], [])
+    prove is_accounted(longer, end, tidier.given, [], [])
+  }
 }
 
 // What the oldest pending ending says about the rest.

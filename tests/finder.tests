@@ -102,12 +102,6 @@ test "a hit is reported as soon as no later one could overlap it" {
   expect finder.finish().is_empty()
 }
 
-test "a flawless hit waits as long, though nothing could displace it" {
-  var finder = Finder(Pattern.of("hello".bytes), 1)
-  expect finder.push("hello....".bytes).is_empty()
-  expect finder.push(".".bytes).map(span_of) == [Span { start: 0, end: 5, errors: 0 }]
-}
-
 test "a chain of ever better hits is settled from its far end" (seed: u64) {
   // Each copy shares its last two symbols with the next, which has one error fewer.
   pattern = "abcdefghijklmnopqrstab"

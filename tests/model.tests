@@ -104,3 +104,22 @@ pub fn tidy(hits: [Span]) -> List<Span> {
 
   kept.sorted_by(hit => hit.start)
 }
+
+// For each tidied hit, how many symbols have been pushed when it's given. Those that are left for
+// `finish` aren't listed. The best of the waiting hits is given, with those kept before it, once
+// it's flawless or no later hit could be long enough to overlap it.
+pub fn moments(hits: [Span], longest_hit: Int, stream_size: Int) -> List<Int> {
+  kept = tidy(hits)
+  var found = List<Int>(), given_to = 0
+  for now in 1..=stream_size {
+    loop {
+      waiting = hits.filter(hit => given_to <= hit.start and hit.end <= now)
+      best = waiting.min_by(hit => (hit.errors, hit.end)) else break
+      if best.errors > 0 and now + 1 - longest_hit < best.end { break }
+      given_to = best.end
+      found.grow_to(kept.count(hit => hit.end <= given_to), now)
+    }
+  }
+
+  found
+}

@@ -25,11 +25,13 @@ test "the next stream has the same sets and overlaps, and none of the old symbol
   expect finder.push("..ala".char_list()).is_empty()
   expect finder.finish().is_empty()
 
-  hits = finder.push("rm Alarm".char_list()) + finder.finish()
+  hits = finder.push("rm Alarm".char_list())
   match overlaps {
     :tidy => expect shown(hits) == ["3..8 Alarm"]
     :keep_all => expect shown(hits) == ["3..7 Alar[-m]", "3..8 Alarm"]
   }
+
+  expect finder.finish().is_empty()
 }
 
 test "finishing a copy leaves the original as it was" {
@@ -37,7 +39,7 @@ test "finishing a copy leaves the original as it was" {
   expect finder.push("an alar".char_list()).is_empty()
   var copied = copy finder
   expect shown(copied.finish()) == ["3..7 alar[-m]"]
-  expect shown(finder.push(['m']) + finder.finish()) == ["3..8 alarm"]
+  expect shown(finder.push(['m'])) == ["3..8 alarm"]
 }
 
 test "a seed at the end of a long stream makes no hit in the next" {
