@@ -152,12 +152,7 @@ inline fn Tidier.add(edit self, ending: Ending, search: ProofOnly<Search>) {
   claim @pending == old @pending + [ending] and @given == old @given
   claim @flawless_end == old @flawless_end
 
-  proof if @flawless_end is some(end) {
-    one_more_trailing(search, @given, @pending, end, ending)
-  } else {
-    one_more_pending(search, @given, @pending, ending)
-  }
-
+  proof if @flawless_end is none { one_more_pending(search, @given, @pending, ending) }
   proof reach_grows(search, max(@leader?.errors else 0, ending.errors), ending.errors)
   @pending.push(ending)
   @leader = if @leader is some(leader) and leader.errors <= ending.errors { leader } else { ending }
@@ -180,7 +175,6 @@ fn Tidier.choose_at_once(edit self, ending: Ending, starts: any Starts, edit cho
 
   @drop_overlapping(starts, proof_only(ending.end))
   @choose_up_to(ending, starts, edit chosen, proof_only(ending.end))
-  proof starts_trailing(starts.search(), @given, ending)
   @flawless_end = ending.end
 }
 
@@ -250,14 +244,10 @@ fn Tidier.settle(edit self, position: Int, starts: any Starts, edit chosen: List
 
   if @due_leader(position) is none { return }
 
-  prove every ending in @given { ending.end + @longest_hit <= position + 1 }
-
   // If this drops the leader, it has held up no other hit, since those that are left end after it.
   @drop_overlapping(starts, proof_only(position))
   while @due_leader(position) is some(leader) {
-    invariant @has_taken(starts.search(), position) and @flawless_end is none
     invariant @is_final(position) and @holds_no_unbeatable()
-    invariant @has_given(old self, old chosen, chosen, starts)
     decreases @pending.size
 
     @choose_up_to(leader, starts, edit chosen, proof_only(position))

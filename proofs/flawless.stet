@@ -25,23 +25,6 @@ spec fn are_trailing(
     }
 }
 
-proof fn starts_trailing(search: Search, given: [Ending], flawless: Ending) {
-  require is_accounted(search, flawless.end, given, [], []), flawless.errors == 0
-  require given.has(flawless), every ending in given { ending.end <= flawless.end }
-  claim are_trailing(search, flawless.end, given, [], flawless.end)
-}
-
-proof fn one_more_trailing(
-  search: Search,
-  given: [Ending],
-  pending: [Ending],
-  flawless_end: Int,
-  ending: Ending,
-) {
-  require are_trailing(search, ending.end - 1, given, pending, flawless_end)
-  claim are_trailing(search, ending.end, given, pending + [ending], flawless_end)
-}
-
 // The flawless hit beats each later one that overlaps it.
 proof fn trailing_are_dropped(
   search: Search,
@@ -62,11 +45,6 @@ proof fn trailing_are_dropped(
   } by {
     hit_is_best(search, ending.end)
   }
-
-  unfold are_trailing(search, position, given, pending, flawless_end)
-  unfold is_accounted(search, flawless_end, given, [], [])
-  hit_is_best(search, flawless_end)
-  prove every ending in pending[..count] { is_settled(search, given, ending.end) }
 }
 
 // Each hit that ends up to a position has been given, or has lost to one that has.
@@ -91,7 +69,6 @@ proof fn given_are_kept(
   decreases (ending.errors, ending.end)
   claim given.has(ending) == kept.has(ending)
 
-  prove is_settled(search, given, ending.end) and is_settled(search, kept, ending.end)
   prove every winner in given {
     if beats(winner, ending) and winner.end <= flawless.end { kept.has(winner) }
   } by {
@@ -102,23 +79,6 @@ proof fn given_are_kept(
     if beats(winner, ending) and winner.end <= flawless.end { given.has(winner) }
   } by {
     given_are_kept(search, given, kept, flawless, winner)
-  }
-
-  others_are_clear(search, given, flawless)
-  if beats(flawless, ending) { others_are_clear(search, kept, flawless) }
-  if given.has(ending) { others_are_clear(search, given, ending) }
-  if kept.has(ending) { others_are_clear(search, kept, ending) }
-}
-
-proof fn others_are_clear(search: Search, chosen: [Ending], ending: Ending) {
-  require are_apart(search, chosen), chosen.has(ending)
-  claim every other in chosen {
-    other == ending
-      or other.end <= search.start_of(ending.end) < ending.end
-      or ending.end <= search.start_of(other.end) < other.end
-  } by {
-    hit_is_best(search, ending.end)
-    hit_is_best(search, other.end)
   }
 }
 
@@ -137,14 +97,6 @@ proof fn settled_so_far(tidier: Tidier, search: Search) {
       and (ending.errors > 0 or search.start_of(ending.end) == ending.end - search.masks.size)
   } by {
     hit_is_best(search, ending.end)
-  }
-
-  if tidier.flawless_end is some(end) {
-    unfold are_trailing(search, search.stream.size, tidier.given, tidier.pending, end)
-    unfold is_accounted(search, end, tidier.given, [], [])
-    hit_is_best(search, end)
-  } else {
-    unfold is_accounted(search, search.stream.size, tidier.given, tidier.pending, [])
   }
 }
 
@@ -192,7 +144,8 @@ proof fn kept_is_given(
     given_are_kept(search, given, kept, winner, winner)
   }
 
-  others_are_clear(search, kept, flawless)
   prove given.has(flawless)
+
+  // So the two lists agree up to there.
   given_are_kept(search, given, kept, flawless, ending)
 }

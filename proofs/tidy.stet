@@ -139,11 +139,7 @@ internal proof fn still_tidied(tidier: Tidier, search: Search, longer: Search, e
   }
 
   unfold is_accounted(search, position, tidier.given, tidier.pending, [])
-  if tidier.flawless_end is some(end) {
-    unfold are_trailing(search, position, tidier.given, tidier.pending, end)
-    unfold is_accounted(search, end, tidier.given, [], [])
-    prove is_accounted(longer, end, tidier.given, [], [])
-  }
+  if tidier.flawless_end is some(end) { prove is_accounted(longer, end, tidier.given, [], []) }
 }
 
 // What the oldest pending ending says about the rest.
