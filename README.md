@@ -18,7 +18,7 @@ fn main() {
     for hit in finder.push(chunk.char_list()) { report(hit) }
   }
 
-  for hit in finder.finish() { report(hit) }  // The last hits only come out here.
+  for hit in finder.finish() { report(hit) }  // Hits that were held back come out here.
 }
 
 fn report(hit: approx.Hit<Char>) { Console.print("{hit.start}..{hit.end} {hit.show()}") }
@@ -40,7 +40,7 @@ and not bytes. `start..end` leaves out `end`, as a slice does.
 | `pattern.allow(position, symbols)`, `pattern.allow_any(position)` | Lets a position accept more symbols, or all of them, without an error. The position has to be in the pattern. |
 | `pattern.accepts(position, symbol)` | Says whether it does. |
 | `pattern.find_in(sequence, max_errors)` | Returns the hits in a sequence that's all in memory. |
-| `Finder(pattern, max_errors)` | Finds the same hits in a stream. `push(chunk)` returns those that the stream is far enough past, and `finish()` the rest. |
+| `Finder(pattern, max_errors)` | Finds the same hits in a stream. `push(chunk)` returns those that are settled. `finish()` returns the rest, and starts a new stream. |
 | `Scanner(pattern, max_errors)` | The raw scan. `push(chunk)` returns an `Ending { end, errors }` for every position in the chunk where the pattern can end. |
 | `hit.start`, `hit.end`, `hit.errors` | The shortest stretch that reaches this end with the fewest errors. |
 | `hit.edits` | Each step from the pattern to that stretch: `:keep(found)`, `:substitute(wanted, found)`, `:insert(found)` or `:delete(wanted)`. |
@@ -48,9 +48,10 @@ and not bytes. `start..end` leaves out `end`, as a slice does.
 | `hit.show(separator)`, `hit.show_by(name, separator)` | Marks the edits for a person to read. The separator is optional. |
 
 Hits are tidied: the one with the fewest errors is chosen, or on a tie the one that ends first, those
-that overlap it are dropped, and so on with the rest. So a Finder holds a hit back, even a flawless one,
-until the stream is about a pattern's length past it, or longer if better hits keep turning up. To get a
-hit for every ending at once, pass `overlaps: :keep_all` to `Finder` or `find_in`.
+that overlap it are dropped, and so on with the rest. A flawless hit is returned by the very `push` that
+brings its last symbol, after any kept hits before it that were still held back. Otherwise a Finder holds a
+hit back until the stream is about a pattern's length past it, or longer if better hits keep turning up. To
+get a hit for every ending at once, pass `overlaps: :keep_all` to `Finder` or `find_in`.
 
 Each ending has just one hit, which takes the shortest stretch, and gets no second try if it's tidied away.
 Two limits follow, shown here with one error allowed:
@@ -113,8 +114,8 @@ large chunks of bytes or Chars. A pattern takes two bits for each position and d
 position, plus half a byte there for each of its errors.
 
 ## What's proved, and what's only tested
-These are proved for any pattern, allowance, stream and chunks. They cover the code that runs, with its
-bit vectors, vector lanes and shortcuts.
+These are proved for any pattern, allowance, stream and chunks, and for each stream of a Finder. They cover
+the code that runs, with its bit vectors, vector lanes and shortcuts.
 - **A position accepts just what you said:** its own symbol, those that you allowed there, or after
   `allow_any` all of them.
 - **The raw scan misses nothing and makes nothing up.** Each `push` returns exactly the endings in its
@@ -125,6 +126,10 @@ bit vectors, vector lanes and shortcuts.
 - **Tidied hits are in order and never overlap, and the fewest errors win.** By the time that `finish`
   returns, every other hit overlaps one that you were given, which has fewer errors, or as many and an
   earlier end. With `:keep_all` you get one hit for each ending.
+- **A flawless hit comes out at once.** When a `push` returns, you have every flawless hit that tidying
+  keeps in the stream so far, and every kept hit before it.
+- **`finish` forgets the stream.** The next one gives the hits that a new Finder would, with the same
+  starts, ends and errors, so no hit is given twice.
 - **Chunks change nothing** about the endings, or about which hits you get and their starts and errors.
 - **A search only looks back at recent symbols.** Call the pattern's length plus the allowance a hit's
   length. Between pushes, a Scanner keeps at most 2 such lengths for that, and a Finder 2 × (allowance + 3).
@@ -147,10 +152,13 @@ Three of those panics are the limits above. The claims rule out the other two, a
 end and that the guards hold. Those guards are still checked at run time.
 
 Only tested:
-- Which edits a hit shows when several lists have as few errors, and that chunks don't change that.
+- Which edits a hit shows when several lists have as few errors, and that neither chunks nor earlier
+  streams change that.
 - That `show` marks the edits as described above.
-- That a Finder gives a hit as early as is described above. The proof only says that it's given by `finish`, and
-  limits how far back the Finder looks.
+- That a Finder gives a tidied hit that has errors as early as is described above, in a first stream or a
+  later one. The proof only says that it's given by the next flawless hit or by `finish`, and limits how
+  far back the Finder looks.
+- That large sets don't slow `finish` down. test/many_documents.stet times it with one of 20,000 symbols.
 - That the rest of a Scanner or a Finder, such as its tables and scratch lists, doesn't grow with the
   stream. With `text_pattern` or `byte_pattern`, that includes a copy of the low bytes of about the last
   16,384 symbols. tests/memory.tests weighs the whole of each over 300,000 symbols.
