@@ -5,12 +5,13 @@
 
 pub module
 
-part pattern, scanner, sweep, openers, window, hit, finder, laws
+part pattern, scanner, sweep, openers, window, hit, finder, list_finder, laws
 part proofs/openers, proofs/sweep, proofs/finder
 
 import ./alignment { Alignment, Target, hit_is_too_large }
 import ./column { Column }
 import ./gram { CodeSet, has_code }
+import ./list_search { Span }
 import ./marker { Coded }
 import ./masks { Class, Masks, too_many_symbols }
 import ./planner { Planner }

@@ -58,7 +58,7 @@ pub fn Finder.push(edit self, chunk: [T]) -> List<Hit<T>> {
   // The caller now has each flawless hit that tidying keeps so far, and each kept hit before it.
   claim if @overlaps() is :tidy { tidy.is_prompt(@search(), @given()) }
 
-  @sweep.check_room_for(chunk)
+  @sweep.window.check_room_for(chunk)
   var hits = List<Hit<T>>(), from: Size = 0
   while from < chunk.size {
     invariant @stream() == (old self).stream() + chunk[..from]

@@ -25,7 +25,7 @@ pub fn Scanner.push(edit self, chunk: [T]) -> List<Ending> {
   // These are the endings that the whole stream has in this chunk, whatever the chunks before it.
   claim result == @sweep.search().endings(0, (old self).stream().size, @stream().size)
 
-  @sweep.check_room_for(chunk)
+  @sweep.window.check_room_for(chunk)
   spec start = @sweep.window.end()
   var endings = List<Ending>(), from: Size = 0
   while from < chunk.size {

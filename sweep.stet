@@ -51,14 +51,6 @@ fn Sweep.reset(edit self) {
   proof starts_from_zero(@column.search, 0)
 }
 
-inline fn Sweep.check_room_for(self, chunk: [T]) {
-  if chunk.size > longest_stream - @window.start - @window.symbols.size { stream_is_too_long() }
-}
-
-fn stream_is_too_long() -> never {
-  panic("the stream has more symbols than a position can count")
-}
-
 // No hit that ends after the symbols that have been scanned starts before this position.
 fn Sweep.earliest_start(self, end: Size) -> Int {
   proved require @is_scanned() and end == @search().stream.size

@@ -17,6 +17,14 @@ spec fn Window.stream(self) -> [T] { @history.map(seen => seen.symbol) }
 
 fn Window.end(self) -> Size { @start + @symbols.size }
 
+inline fn Window.check_room_for(self, chunk: [T]) {
+  if chunk.size > longest_stream - @start - @symbols.size { stream_is_too_long() }
+}
+
+fn stream_is_too_long() -> never {
+  panic("the stream has more symbols than a position can count")
+}
+
 // Moves past a chunk. It may let go of the symbols before position `needed`.
 inline fn Window.advance(edit self, chunk: [T], needed: Int) {
   proved require -(1 << 62) <= needed <= @history.size + chunk.size <= longest_stream

@@ -1,8 +1,8 @@
 // Searches for the tests to try.
 
-import approx { Pattern }
+import approx { Entry, Pattern }
 import random
-import ./model { Position }
+import ./model { Listed, Position }
 
 pub data Case { positions: List<Position>, max_errors: Size, stream: List<u8> }
 
@@ -21,12 +21,14 @@ pub fn Case.patterns(self) -> List<Pattern<u8>> {
   patterns
 }
 
+pub fn Case.chunks(self, seed: u64) -> List<[u8]> { chunks_of(@stream, seed) }
+
 // Cuts the stream into chunks of mixed sizes, some of them empty.
-pub fn Case.chunks(self, seed: u64) -> List<[u8]> {
+fn chunks_of(stream: [u8], seed: u64) -> List<[u8]> {
   var rng = random.new(seed), chunks = List<[u8]>(), at = 0
-  longest = [1, 3, 70, @stream.size + 1][rng.below(4)]
-  while at < @stream.size {
-    chunk = @stream[at..].first_items(rng.below(longest + 1))
+  longest = [1, 3, 70, stream.size + 1][rng.below(4)]
+  while at < stream.size {
+    chunk = stream[at..].first_items(rng.below(longest + 1))
     chunks.push(chunk)
     at += chunk.size
   }
@@ -153,4 +155,68 @@ pub fn burst_case(seed: u64, max_errors: Size, stream_size: Size) -> Case {
   }
 
   Case { positions: symbols.map(symbol => Position { symbol }), max_errors, stream }
+}
+
+pub data ListCase { list: List<Listed>, stream: List<u8> }
+
+// The search for just the pattern at one place.
+pub fn ListCase.alone(self, place: Size) -> Case {
+  Case { positions: @list[place].positions, max_errors: @list[place].max_errors, stream: @stream }
+}
+
+// The seed decides which patterns are of bytes, and which are general ones.
+pub fn ListCase.entries(self, seed: u64) -> List<Entry<u8>> {
+  var rng = random.new(seed)
+  List.filled_by(@list.size, place => {
+    Entry { pattern: @alone(place).patterns()[rng.below(2)], max_errors: @list[place].max_errors }
+  })
+}
+
+pub fn ListCase.chunks(self, seed: u64) -> List<[u8]> { chunks_of(@stream, seed) }
+
+// Makes a list of parts of one phrase, so that they often repeat, overlap or contain each other.
+// The stream is noise and copies of them, some of which are damaged or cut short.
+pub fn random_list(seed: u64, phrase_size: Size, stream_size: Size) -> ListCase {
+  var rng = random.new(seed), stream = List<u8>()
+  phrase = random_case(seed, phrase_size, 0).positions
+  list = List.filled_by(1 + rng.below(6), _ => {
+    from = [0, rng.below(phrase_size)][rng.below(2)]
+    var positions = copy phrase[from..=from + rng.below(phrase_size - from)]
+    if rng.below(4) == 0 {
+      positions[rng.below(positions.size)].symbol = u8(rng.below(4))
+    }
+
+    limit = [1, 3, positions.size / 3 + 1, positions.size + 2][rng.below(4)]
+    Listed { positions, max_errors: rng.below(limit) }
+  })
+
+  while stream.size < stream_size {
+    for _ in 0..rng.below([1, 4, 2 * phrase_size][rng.below(3)]) { stream.push(u8(rng.below(27))) }
+    positions = list[rng.below(list.size)].positions
+    var copied = positions.map(position => position.others.first() else position.symbol)
+    if rng.below(4) == 0 { copied.truncate(rng.below(copied.size)) }
+    for _ in 0..rng.below(3) { damage(edit copied, u8(rng.below(4)), edit rng) }
+    stream.extend(copied)
+  }
+
+  stream.truncate(stream_size)
+  ListCase { list, stream }
+}
+
+// Every list of two patterns of up to three binary symbols, with up to one error each, in every
+// stream of `stream_size`.
+pub fn small_lists(stream_size: Size) -> List<ListCase> {
+  var patterns = List<Listed>(), lists = List<ListCase>()
+  for symbols in binary_rows(1) + binary_rows(2) + binary_rows(3) {
+    positions = symbols.map(symbol => Position { symbol })
+    for max_errors in 0..=1 { patterns.push(Listed { positions, max_errors }) }
+  }
+
+  for stream in binary_rows(stream_size) {
+    for first in patterns {
+      for second in patterns { lists.push(ListCase { list: [first, second], stream }) }
+    }
+  }
+
+  lists
 }

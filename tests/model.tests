@@ -123,3 +123,20 @@ pub fn moments(hits: [Span], longest_hit: Int, stream_size: Int) -> List<Int> {
 
   found
 }
+
+// One pattern of a list.
+pub data Listed { positions: List<Position>, max_errors: Size }
+
+// A hit of the pattern at `place`, which has `size` positions.
+pub data ListSpan { place: Int, size: Int, span: Span }
+
+pub fn all_list_hits(list: [Listed], stream: [u8]) -> List<ListSpan> {
+  var hits = List<ListSpan>()
+  for place, Listed { positions, max_errors } in list {
+    for span in all_hits(positions, max_errors, stream) {
+      hits.push(ListSpan { place, size: positions.size, span })
+    }
+  }
+
+  hits.sorted_by(hit => (hit.span.end, hit.place))
+}
