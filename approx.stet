@@ -12,6 +12,7 @@ import ./alignment { Alignment, Target, hit_is_too_large }
 import ./column { Column }
 import ./gram { CodeSet, has_code }
 import ./list_search { Span }
+import ./list_tidy { ListTidier, SpanStarts }
 import ./marker { Coded }
 import ./masks { Class, Masks, too_many_symbols }
 import ./planner { Planner }

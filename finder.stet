@@ -4,7 +4,7 @@ part of approx
 // symbol more or less at its end is only one error.
 pub type Overlaps =
   // Choose the hit with the fewest errors, or on a tie the one that ends first. Drop those that
-  // overlap it, and repeat that with the rest.
+  // overlap it, and repeat that with the rest. A ListFinder has its own order for ties.
   | tidy
   // Report a hit for every ending.
   | keep_all

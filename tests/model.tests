@@ -140,3 +140,17 @@ pub fn all_list_hits(list: [Listed], stream: [u8]) -> List<ListSpan> {
 
   hits.sorted_by(hit => (hit.span.end, hit.place))
 }
+
+// The lower of two ranks is the better hit's.
+fn ListSpan.rank(self) -> (Int, Int, Int, Int, Int) {
+  (@span.errors, @span.start, -@size, @span.end, @place)
+}
+
+pub fn tidy_list(hits: [ListSpan]) -> List<ListSpan> {
+  var kept = List<ListSpan>()
+  for hit in hits.sorted_by(hit => hit.rank()) {
+    if not kept.any(other => other.span.overlaps(hit.span)) { kept.push(hit) }
+  }
+
+  kept.sorted_by(hit => hit.span.start)
+}
