@@ -38,7 +38,8 @@ pub fn ListFinder.new(take entries: List<Entry<T>>, overlaps: Overlaps = :tidy) 
 }
 
 // Searches the next chunk of the stream, and returns hits in order. Tidying holds a hit back while
-// a later one could beat it, so call `finish` after the last chunk.
+// a later one could beat it, so call `finish` after the last chunk. A flawless hit only waits while
+// it lies inside an exact but unfinished copy of a longer pattern.
 pub fn ListFinder.push(edit self, chunk: [T]) -> List<ListHit<T>> {
   @window.check_room_for(chunk)
   var hits = List<ListHit<T>>(), from: Size = 0
@@ -56,7 +57,15 @@ fn ListFinder.push_piece(edit self, piece: [T], edit hits: List<ListHit<T>>) {
   @window.advance(piece, oldest_end - @longest_hit)
   var spans = scan_each(edit @scanners, piece)
   recent = ListRecent { window: @window, scanners: @scanners }
-  if edit @tidier is some(tidier) { spans = tidier.push(spans, @window.end(), recent) }
+  if edit @tidier is some(tidier) {
+    end = @window.end()
+    spans = tidier.push(spans, end, recent)
+    if tidier.holds_flawless() {
+      from = max(tidier.copies_from, end - tidier.longest_pattern)
+      spans.append(tidier.rule_out_copies(recent.first_unfinished_copy(from), end, recent))
+    }
+  }
+
   recent.add_hits(spans, edit hits)
 }
 
@@ -109,6 +118,27 @@ ListRecent<T> is SpanStarts {
     ending = Ending { end: span.end, errors: span.errors }
     span.end - @window.align([], pattern, ending, column.search).length
   }
+}
+
+// The first position from `from` on where an exact copy of a pattern begins, and runs unfinished to
+// the end of the window. If there's none, this is that end.
+fn ListRecent.first_unfinished_copy(self, from: Size) -> Size {
+  for start in from..@window.end() {
+    symbols = @window.symbols[start - @window.start..]
+    if @scanners.any(scanner => scanner.sweep.pattern.goes_on_after(symbols)) { return start }
+  }
+
+  @window.end()
+}
+
+// Whether the pattern's first positions accept these symbols, and it has more.
+fn Pattern.goes_on_after(self, symbols: [T]) -> Bool {
+  if symbols.size >= @symbols.size { return false }
+  for position, symbol in symbols {
+    if not @accepts(position, symbol) { return false }
+  }
+
+  true
 }
 
 fn ListRecent.add_hits(self, spans: [Span], edit hits: List<ListHit<T>>) {

@@ -21,6 +21,8 @@ internal type ListTidier {
   leader: Span? = none,
   // Where the last chosen hit ends.
   chosen_to: Size = 0,
+  // No flawless hit that's still to end starts before this position.
+  internal readonly copies_from: Size = 0,
 }
 
 internal fn ListTidier.new(longest_pattern: Size) -> ListTidier { ListTidier { longest_pattern } }
@@ -45,11 +47,27 @@ internal fn ListTidier.push(
   chosen
 }
 
+internal fn ListTidier.holds_flawless(self) -> Bool { @leader?.errors == 0 }
+
+// Learns that no exact copy of a pattern is under way from before a position, and returns the hits
+// that are now sure to be chosen.
+internal fn ListTidier.rule_out_copies(
+  edit self,
+  copies_from: Size,
+  position: Size,
+  starts: any SpanStarts,
+) -> List<Span> {
+  @copies_from = copies_from
+  var chosen = List<Span>()
+  @settle(position + 1, starts, edit chosen)
+  chosen
+}
+
 // Returns the rest of the chosen hits, once the stream has ended, and gets ready for a new one.
 internal fn ListTidier.finish(edit self, starts: any SpanStarts) -> List<Span> {
   var chosen = List<Span>()
   while @leader is some(leader) { @choose_up_to(leader, starts, edit chosen) }
-  @chosen_to = 0
+  (@chosen_to, @copies_from) = (0, 0)
   chosen
 }
 
@@ -61,9 +79,11 @@ fn ListTidier.add(edit self, span: Span, starts: any SpanStarts) {
 }
 
 // The leader, once no hit that ends at `next_end` or later could overlap it and beat it. Such a hit
-// has no more errors, which limits its length.
+// has no more errors, which limits its length. Only a flawless one that starts no later can beat a
+// flawless leader.
 fn ListTidier.due_leader(self, next_end: Int) -> Span? {
   leader = try @leader
+  if leader.errors == 0 and leader.end - leader.size < @copies_from { return leader }
   if next_end - @longest_pattern - leader.errors >= leader.end { leader } else { none }
 }
 

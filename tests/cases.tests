@@ -1,6 +1,6 @@
 // Searches for the tests to try.
 
-import approx { Entry, Pattern }
+import approx { Entry, ListHit, Pattern }
 import random
 import ./model { Listed, Position }
 
@@ -155,6 +155,15 @@ pub fn burst_case(seed: u64, max_errors: Size, stream_size: Size) -> Case {
   }
 
   Case { positions: symbols.map(symbol => Position { symbol }), max_errors, stream }
+}
+
+// Takes each pattern's text and allowance.
+pub fn entries_of(list: [(Str, Int)]) -> List<Entry<Char>> {
+  list.map(((text, max_errors)) => Entry { pattern: approx.text_pattern(text), max_errors })
+}
+
+pub fn shown(hits: [ListHit<Char>]) -> List<Text> {
+  hits.map(ListHit { place, hit } => "#{place} {hit.start}..{hit.end} {hit.show()}")
 }
 
 pub data ListCase { list: List<Listed>, stream: List<u8> }

@@ -1,16 +1,8 @@
 // Which hits a search for a list of patterns gives.
 
 import approx { Entry, ListFinder, ListHit, Overlaps }
-import ./cases { ListCase }
+import ./cases { ListCase, entries_of, shown }
 import ./model { ListSpan, Span }
-
-fn entries_of(list: [(Str, Int)]) -> List<Entry<Char>> {
-  list.map(((text, max_errors)) => Entry { pattern: approx.text_pattern(text), max_errors })
-}
-
-fn shown(hits: [ListHit<Char>]) -> List<Text> {
-  hits.map(ListHit { place, hit } => "#{place} {hit.start}..{hit.end} {hit.show()}")
-}
 
 test "all hits come with their last symbol, by end and then by place" {
   var finder = ListFinder(entries_of([("bc", 0), ("abc", 1)]), :keep_all)

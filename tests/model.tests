@@ -154,3 +154,41 @@ pub fn tidy_list(hits: [ListSpan]) -> List<ListSpan> {
 
   kept.sorted_by(hit => hit.span.start)
 }
+
+// Whether a hit lies inside an exact but unfinished copy of a longer pattern, which runs up to the
+// stream's last symbol.
+pub fn is_in_unfinished_copy(hit: ListSpan, list: [Listed], stream: [u8]) -> Bool {
+  for Listed { positions, .. } in list {
+    for start in max(stream.size - positions.size + 1, 0)..=hit.span.start {
+      is_exact = distance(positions[..stream.size - start], stream[start..]) == 0
+      if is_exact and positions.size > hit.size { return true }
+    }
+  }
+
+  false
+}
+
+// The same as `moments`, for a list. The best of the waiting hits is given once it's flawless and
+// in no unfinished copy, or no later hit with as few errors could be long enough to overlap it.
+pub fn list_moments(list: [Listed], stream: [u8]) -> List<Int> {
+  hits = all_list_hits(list, stream)
+  kept = tidy_list(hits)
+  longest = list.map(listed => listed.positions.size).max() else 0
+  var found = List<Int>(), given_to = 0
+  for now in 1..=stream.size {
+    loop {
+      waiting = hits.filter(hit => given_to <= hit.span.start and hit.span.end <= now)
+      best = waiting.min_by(hit => hit.rank()) else break
+      must_wait = match best.span.errors {
+        0 => is_in_unfinished_copy(best, list, stream[..now])
+        else => now + 1 - longest - best.span.errors < best.span.end
+      }
+
+      if must_wait { break }
+      given_to = best.span.end
+      found.grow_to(kept.count(hit => hit.span.end <= given_to), now)
+    }
+  }
+
+  found
+}
