@@ -20,6 +20,9 @@ pub type ListFinder<T: Key + Copy + Owned> {
   tidier: ListTidier?,
 }
 
+// Each pattern needs scratch space for a piece, so a list's pieces are smaller than a Finder's.
+const list_piece_size = 4_096
+
 pub fn ListFinder.new(take entries: List<Entry<T>>, overlaps: Overlaps = :tidy) -> ListFinder<T> {
   var scanners = List<Scanner<T>>(), longest_pattern: Size = 0, longest_hit: Size = 0
   for entry in take entries {
@@ -44,7 +47,7 @@ pub fn ListFinder.push(edit self, chunk: [T]) -> List<ListHit<T>> {
   @window.check_room_for(chunk)
   var hits = List<ListHit<T>>(), from: Size = 0
   while from < chunk.size {
-    piece = chunk[from..].first_items(piece_size)
+    piece = chunk[from..].first_items(list_piece_size)
     @push_piece(piece, edit hits)
     from += piece.size
   }

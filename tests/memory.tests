@@ -1,9 +1,9 @@
-// A longer stream mustn't need more memory, in any part of a Scanner or a Finder.
+// A longer stream mustn't need more memory, in any part of a Scanner, a Finder or a ListFinder.
 
-import approx { Finder, Overlaps, Scanner }
+import approx { Finder, ListFinder, Overlaps, Scanner }
 import sim
-import ./cases { Case }
-import ./model { Position }
+import ./cases { Case, ListCase }
+import ./model { Listed, Position }
 
 // A copy allocates all that the value holds, whichever field that's in.
 fn bytes_held<T: Copy + Owned>(value: T) -> Int {
@@ -66,4 +66,37 @@ test "nor does either grow with the chunks, once they're larger than a piece" {
   _ = scanner.push(chunk)
   _ = finder.push(chunk)
   expect max(bytes_held(scanner), bytes_held(finder)) <= most_bytes + 16_384 + 4_096
+}
+
+// The first two patterns lie inside the stream's own. The last goes on past it, so in one clump
+// there's always an unfinished copy for flawless hits to wait in.
+fn list_of(stream: Stream) -> ListCase {
+  Case { positions, max_errors, stream: symbols } = case_of(stream)
+  list: List<Listed> = [
+    Listed { positions: positions[..2], max_errors: 0 },
+    Listed { positions: positions[8..16], max_errors: 1 },
+    Listed { positions, max_errors },
+    Listed { positions: positions + [Position { symbol: '!' }], max_errors },
+  ]
+
+  ListCase { list, stream: symbols }
+}
+
+test "nor does a list's memory grow with the stream" {
+  set_time_limit(120s)
+  case = list_of(each(Stream.all))
+  (chunk_size, overlaps) = each((7, Overlaps.tidy), (1_000, :tidy), (100, :keep_all))
+  var finder = ListFinder(case.entries(0), overlaps)
+  for _ in 0..stream_size / case.stream.size {
+    for chunk in case.stream.chunks(chunk_size) { _ = finder.push(chunk) }
+    expect bytes_held(finder) <= case.list.size * most_bytes / 2
+  }
+}
+
+// Its window has the last piece too.
+test "nor with the chunks" {
+  case = list_of(each(Stream.quiet, :scattered))
+  var finder = ListFinder(case.entries(0))
+  _ = finder.push(case.stream.repeat(stream_size / case.stream.size))
+  expect bytes_held(finder) <= case.list.size * most_bytes + 2 * 4_096
 }

@@ -1,8 +1,8 @@
-// One Finder can search many streams, if it's finished after each.
+// One Finder or ListFinder can search many streams, if it's finished after each.
 
-import approx { Finder, Hit, Overlaps }
+import approx { Entry, Finder, Hit, ListFinder, ListHit, Overlaps, Pattern }
 import random
-import ./cases { Case }
+import ./cases { Case, ListCase }
 
 fn shown(hits: [Hit<Char>]) -> List<Text> { hits.map(hit => "{hit.start}..{hit.end} {hit.show()}") }
 
@@ -86,5 +86,48 @@ test "so does one whose streams are long enough to look for seeds in" {
   (size, overlaps) = (each(4, 14, 70), each(Overlaps.all))
   for seed in u64(0)..4 {
     check_documents(cases.sparse_case(seed, size, 30_000), seed, overlaps)
+  }
+}
+
+fn words(text: Str) -> List<Text> { text.words().map(word => "{word}") }
+
+fn summed_up(hits: [ListHit<Text>]) -> List<Text> {
+  hits.map(ListHit { place, hit } => "#{place} {hit.start}..{hit.end} with {hit.errors}")
+}
+
+test "one list of phrases searches several transcripts" {
+  var call = Pattern.of(words("call the harbour master"))
+  call.allow(0, ["ring"])
+  var finder = ListFinder([
+    Entry { pattern: call, max_errors: 1 },
+    Entry { pattern: Pattern.of(words("ring the bell")), max_errors: 1 },
+  ])
+
+  expect summed_up(finder.push(words("please ring the harbour master"))) == ["#0 1..5 with 0"]
+  expect finder.finish().is_empty()
+  expect finder.push(words("call the harbour")).is_empty()
+  expect summed_up(finder.finish()) == ["#0 0..3 with 1"]
+  expect summed_up(finder.push(words("master ring a bell")) + finder.finish()) == ["#1 1..4 with 1"]
+}
+
+test "a finished search for a list answers every call as a new one would" (
+  seed: u64,
+  size: u8,
+  overlaps: Overlaps,
+) {
+  case = cases.random_list(seed, Int(size) % 20 + 1, if size > 240 { 8_000 } else { 400 })
+  entries = case.entries(seed)
+  var used = ListFinder(entries, overlaps), rng = random.new(seed), rest = case.stream[..]
+  while not rest.is_empty() {
+    longest = [20, case.stream.size / 2][rng.below(2)]
+    document = ListCase { ..case, stream: rest.first_items(rng.below(longest + 1)) }
+    rest = rest[document.stream.size..]
+
+    var fresh = ListFinder(entries, overlaps)
+    for chunk in document.chunks(u64(rng.below(1_000))) {
+      expect used.push(chunk) == fresh.push(chunk)
+    }
+
+    expect used.finish() == fresh.finish()
   }
 }
