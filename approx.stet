@@ -6,15 +6,16 @@
 pub module
 
 part pattern, scanner, sweep, openers, window, hit, finder, list_finder, laws
-part proofs/openers, proofs/sweep, proofs/finder
+part proofs/openers, proofs/sweep, proofs/finder, proofs/list_finder
 
 import ./alignment { Alignment, Target, hit_is_too_large }
 import ./column { Column }
 import ./gram { CodeSet, has_code }
-import ./list_search { Span }
-import ./list_tidy { ListTidier, SpanStarts }
+import ./list_search { Span, are_hits_after, has_copy_before, has_unfinished_copy }
+import ./list_tidy { ListTidier, SpanStarts, can_start }
 import ./marker { Coded }
 import ./masks { Class, Masks, too_many_symbols }
+import ./merge
 import ./planner { Planner }
 import ./search { Occurrence, Search, longest_stream }
 import ./seeds

@@ -18,14 +18,32 @@ pub type ListFinder<T: Key + Copy + Owned> {
   window: Window<T> = Window {},
   // This is none if all hits are kept.
   tidier: ListTidier?,
+  entries: ProofOnly<List<Entry<T>>>,
+  // All the hits that `push` has returned for this stream.
+  given: ProofOnly<List<Span>> = proof_only([]),
 }
+  claim are_scanning(@scanners, @entries, @stream())
+  claim every scanner in @scanners { scanner.sweep.longest_hit <= @longest_hit }
+  claim @window.start <= max(@stream().size - @longest_hit, 0)
+  claim @is_up_to_date()
 
 // Each pattern needs scratch space for a piece, so a list's pieces are smaller than a Finder's.
 const list_piece_size = 4_096
 
 pub fn ListFinder.new(take entries: List<Entry<T>>, overlaps: Overlaps = :tidy) -> ListFinder<T> {
+  claim never panics
+  claim terminates
+  claim result.is_for(old entries, overlaps) and result.stream().size == 0 == result.given.size
+
+  spec list = entries
   var scanners = List<Scanner<T>>(), longest_pattern: Size = 0, longest_hit: Size = 0
-  for entry in take entries {
+  for place, entry in take entries {
+    invariant are_scanning(scanners, list[..place], []) and longest_pattern <= longest_hit
+    invariant every earlier in scanners {
+      earlier.sweep.pattern.symbols.size <= longest_pattern
+        and earlier.sweep.longest_hit <= longest_hit
+    }
+
     scanner = Scanner(entry.pattern, entry.max_errors)
     longest_pattern = max(longest_pattern, scanner.sweep.pattern.symbols.size)
     longest_hit = max(longest_hit, scanner.sweep.longest_hit)
@@ -37,52 +55,110 @@ pub fn ListFinder.new(take entries: List<Entry<T>>, overlaps: Overlaps = :tidy) 
     :keep_all => none
   }
 
-  ListFinder { scanners, longest_hit, tidier }
+  proof searches_are_scanned(scanners, list, [])
+  ListFinder { scanners, longest_hit, tidier, entries: proof_only(list) }
 }
 
 // Searches the next chunk of the stream, and returns hits in order. Tidying holds a hit back while
 // a later one could beat it, so call `finish` after the last chunk. A flawless hit only waits while
 // it lies inside an exact but unfinished copy of a longer pattern.
 pub fn ListFinder.push(edit self, chunk: [T]) -> List<ListHit<T>> {
+  claim never panics except [stream_is_too_long, hit_is_too_large, "deep values"]
+  claim before stream_is_too_long() { (old self).stream().size + chunk.size > 15 << 52 }
+  claim terminates
+  claim @stream() == (old self).stream() + chunk and @is_for(old @entries, (old self).overlaps())
+  claim every found in result { found.is_true_of(@entries, @stream()) }
+  claim @given == old @given + spans_of(result, @entries)
+  claim every span in @given { span.is_hit_of(@searches()) }
+
+  // Tidied hits are in order and never overlap, even if the stream is never finished. Otherwise the
+  // caller now has every hit so far.
+  claim match @overlaps() {
+    :tidy => list_search.are_apart(@given) and list_search.is_prompt(@searches(), @given)
+    :keep_all => is_list_answer(@searches(), :keep_all, @given)
+  }
+
   @window.check_room_for(chunk)
   var hits = List<ListHit<T>>(), from: Size = 0
   while from < chunk.size {
+    invariant @stream() == (old self).stream() + chunk[..from]
+    invariant @is_for(old @entries, (old self).overlaps())
+    invariant every found in hits { found.is_true_of(@entries, @stream()) }
+    invariant @given == old @given + spans_of(hits, @entries)
+
     piece = chunk[from..].first_items(list_piece_size)
-    @push_piece(piece, edit hits)
+    spec (earlier, stream) = (hits, @stream())
+    found = @push_piece(piece)
+    proof stay_true(earlier, @entries, stream, @stream())
+    hits.append(found)
     from += piece.size
+  }
+
+  proof if @tidier is some(tidier) {
+    list_tidy.gives_promptly(tidier, @searches(), @stream().size)
   }
 
   hits
 }
 
-fn ListFinder.push_piece(edit self, piece: [T], edit hits: List<ListHit<T>>) {
-  oldest_end = @tidier?.oldest()?.end else @window.end()
+fn ListFinder.push_piece(edit self, piece: [T]) -> List<ListHit<T>> {
+  proved require @stream().size + piece.size <= longest_stream
+  claim never panics except [stream_is_too_long, hit_is_too_large, "deep values"]
+  claim terminates
+  claim @stream() == (old self).stream() + piece and @is_for(old @entries, (old self).overlaps())
+  claim every found in result { found.is_true_of(@entries, @stream()) }
+  claim @given == old @given + spans_of(result, @entries)
+
+  spec (earlier, stream) = (@searches(), @stream())
+  start = @window.end()
+  oldest_end = @tidier?.oldest()?.end else start
   @window.advance(piece, oldest_end - @longest_hit)
-  var spans = scan_each(edit @scanners, piece)
-  recent = ListRecent { window: @window, scanners: @scanners }
+  var spans = scan_each(edit @scanners, piece, @entries, proof_only(stream))
+  recent = ListRecent { window: @window, scanners: @scanners, entries: @entries }
+  proof searches_grow(@entries, stream, piece)
+  proof are_in_window(recent, @longest_hit)
   if edit @tidier is some(tidier) {
-    end = @window.end()
-    spans = tidier.push(spans, end, recent)
-    if tidier.holds_flawless() {
-      from = max(tidier.copies_from, end - tidier.longest_pattern)
-      spans.append(tidier.rule_out_copies(recent.first_unfinished_copy(from), end, recent))
-    }
+    proof list_tidy.may_get_next(
+      tidier,
+      earlier,
+      recent.searches(),
+      start,
+      start + piece.size,
+      spans,
+    )
+    spans = recent.tidy(spans, edit tidier, proof_only(start))
+  } else {
+    proof list_search.join_hits(earlier, recent.searches(), start, @given, spans)
   }
 
-  recent.add_hits(spans, edit hits)
+  @given = proof_only(@given + spans)
+  recent.hits(spans)
 }
 
 // Ends the stream, and returns the hits that were held back. The ListFinder is then ready for a new
 // stream, whose positions count from 0.
 pub fn ListFinder.finish(edit self) -> List<ListHit<T>> {
+  spec overlaps = (old self).overlaps()
+  claim never panics except [hit_is_too_large, "deep values"]
+  claim terminates
+  claim every found in result { found.is_true_of(@entries, (old self).stream()) }
+
+  // With those that were returned before, these are all the hits that the stream should give.
+  claim is_list_answer((old self).searches(), overlaps, old @given + spans_of(result, @entries))
+
+  // This is all that `new` claims, so whatever is proved of a first stream holds for the next.
+  claim @is_for(old @entries, overlaps) and @stream().size == 0 == @given.size
+
   var hits = List<ListHit<T>>()
   if edit @tidier is some(tidier) {
-    recent = ListRecent { window: @window, scanners: @scanners }
-    recent.add_hits(tidier.finish(recent), edit hits)
+    recent = ListRecent { window: @window, scanners: @scanners, entries: @entries }
+    hits = recent.hits(tidier.finish(recent))
   }
 
-  for edit scanner in @scanners { scanner.sweep.reset() }
+  reset_each(edit @scanners, @entries, proof_only(@window.stream()))
   @window = Window {}
+  @given = proof_only([])
+  proof searches_are_scanned(@scanners, @entries, [])
   hits
 }
 
@@ -93,61 +169,240 @@ pub fn find_list_in<T: Key + Copy + Owned>(
   sequence: [T],
   overlaps: Overlaps = :tidy,
 ) -> List<ListHit<T>> {
+  claim never panics except [stream_is_too_long, hit_is_too_large, "deep values"]
+  claim terminates
+  claim every found in result { found.is_true_of(entries, sequence) }
+  claim is_list_answer(searches_for(entries, sequence), overlaps, spans_of(result, entries))
+
   var finder = ListFinder(entries, overlaps)
   finder.push(sequence) + finder.finish()
 }
 
+// All the symbols that have been pushed since the ListFinder was made or last finished.
+pub spec fn ListFinder.stream(self) -> [T] { @window.stream() }
+
+// The hit is true of the pattern that it names, and within that pattern's allowance.
+pub spec fn ListHit.is_true_of<T: Key + Copy + Owned>(
+  self,
+  entries: [Entry<T>],
+  stream: [T],
+) -> Bool {
+  entry = entries.get(@place) else return false
+  @hit.is_true_of(entry.pattern, stream) and @hit.errors <= entry.max_errors
+}
+
+// Whether these are just the hits that a whole search for a list should give.
+spec fn is_list_answer(searches: [Search], overlaps: Overlaps, spans: [Span]) -> Bool {
+  match overlaps {
+    :tidy => list_search.is_tidy(searches, spans)
+    :keep_all => are_hits_after(searches, 0, spans) and list_search.are_in_order(spans)
+  }
+}
+
+spec fn searches_for<T: Key + Copy + Owned>(entries: [Entry<T>], stream: [T]) -> [Search] {
+  require stream.size <= longest_stream
+
+  entries.map(entry => entry.pattern.search(stream, entry.max_errors))
+}
+
+spec fn spans_of<T: Key + Copy + Owned>(hits: [ListHit<T>], entries: [Entry<T>]) -> [Span] {
+  hits.map(ListHit { place, hit } => {
+    size = entries.get(place)?.pattern.masks.size else 0
+    Span { place, size, start: proof_only(hit.start), end: hit.end, errors: hit.errors }
+  })
+}
+
 // Returns every pattern's hits in the piece, by end and then by place.
-fn scan_each<T: Key + Copy + Owned>(edit scanners: [Scanner<T>], piece: [T]) -> List<Span> {
-  var spans = List<Span>()
-  for place in 0..scanners.size {
-    size = scanners[place].sweep.pattern.symbols.size
-    for Ending { end, errors } in scanners[place].push(piece) {
-      spec start = scanners[place].sweep.search().start_of(end)
-      spans.push(Span { place, size, start: proof_only(start), end, errors })
-    }
+fn scan_each<T: Key + Copy + Owned>(
+  edit scanners: [Scanner<T>],
+  piece: [T],
+  entries: ProofOnly<List<Entry<T>>>,
+  stream: ProofOnly<List<T>>,
+) -> List<Span> {
+  proved require are_scanning(scanners, entries, stream)
+  proved require stream.size + piece.size <= longest_stream
+  claim never panics except [stream_is_too_long]
+  claim terminates
+  claim are_scanning(scanners, entries, stream + piece)
+  claim every place, scanner in scanners {
+    scanner.sweep.longest_hit == (old scanners)[place].sweep.longest_hit
   }
 
-  spans.sort_by_int(span => span.end)
+  claim are_hits_after(searches_for(entries, stream + piece), stream.size, result)
+  claim list_search.are_in_order(result)
+
+  spec searches = searches_for(entries, stream + piece)
+  var spans = List<Span>()
+  for place in 0..scanners.size {
+    invariant every at, scanner in scanners {
+      scanner.is_scanning(entries[at], if at < place { stream + piece } else { stream })
+        and scanner.sweep.longest_hit == (old scanners)[at].sweep.longest_hit
+    }
+
+    invariant merge.has_places(searches, stream.size, spans, place)
+
+    endings = scanners[place].push(piece)
+    size = scanners[place].sweep.pattern.symbols.size
+    prove identical(scanners[place].sweep.search(), searches[place])
+    merge.add_place(edit spans, place, size, endings, proof_only(searches), proof_only(stream.size))
+  }
+
+  merge.sort(edit spans, proof_only(searches), proof_only(stream.size))
   spans
 }
 
+fn reset_each<T: Key + Copy + Owned>(
+  edit scanners: [Scanner<T>],
+  entries: ProofOnly<List<Entry<T>>>,
+  stream: ProofOnly<List<T>>,
+) {
+  proved require are_scanning(scanners, entries, stream)
+  claim never panics
+  claim terminates
+  claim are_scanning(scanners, entries, [])
+  claim every place, scanner in scanners {
+    scanner.sweep.longest_hit == (old scanners)[place].sweep.longest_hit
+  }
+
+  for place in 0..scanners.size {
+    invariant every at, scanner in scanners {
+      scanner.is_scanning(entries[at], if at < place { [] } else { stream })
+        and scanner.sweep.longest_hit == (old scanners)[at].sweep.longest_hit
+    }
+
+    scanners[place].reset()
+  }
+}
+
 // The patterns, and a window that has the latest symbols that they've been scanned for.
-type ListRecent<T: Key + Copy + Owned> { window: read Window<T>, scanners: [Scanner<T>] }
+type ListRecent<T: Key + Copy + Owned> {
+  window: read Window<T>,
+  scanners: [Scanner<T>],
+  entries: ProofOnly<List<Entry<T>>>,
+}
+  claim are_scanning(@scanners, @entries, @window.stream())
 
 ListRecent<T> is SpanStarts {
+  spec fn knows(self, span: Span) -> Bool {
+    span.is_hit_of(@searches()) and @window.start <= span.start
+  }
+
   fn start_of(self, span: Span) -> Size {
+    proof window_has_hit(self, span)
     Sweep { pattern, column, .. } = @scanners[span.place].sweep
     ending = Ending { end: span.end, errors: span.errors }
     span.end - @window.align([], pattern, ending, column.search).length
   }
 }
 
+fn ListRecent.hits(self, spans: [Span]) -> List<ListHit<T>> {
+  proved require every span in spans { @knows(span) }
+  claim never panics except [hit_is_too_large]
+  claim terminates
+  claim every found in result { found.is_true_of(@entries, @window.stream()) }
+  claim spans_of(result, @entries) == spans
+
+  var hits = List<ListHit<T>>()
+  for done, span in spans {
+    invariant every found in hits { found.is_true_of(@entries, @window.stream()) }
+    invariant spans_of(hits, @entries) == spans[..done]
+
+    hits.push(@hit(span))
+  }
+
+  hits
+}
+
+fn ListRecent.hit(self, span: Span) -> ListHit<T> {
+  proved require @knows(span)
+  claim never panics except [hit_is_too_large]
+  claim terminates
+  claim result.is_true_of(@entries, @window.stream()) and spans_of([result], @entries) == [span]
+
+  proof window_has_hit(self, span)
+  Sweep { pattern, column, .. } = @scanners[span.place].sweep
+  ending = Ending { end: span.end, errors: span.errors }
+  ListHit { place: span.place, hit: @window.hit([], pattern, ending, column.search) }
+}
+
+// Gives the tidier the latest hits, and returns those that are now sure to be chosen.
+fn ListRecent.tidy(
+  self,
+  spans: [Span],
+  edit tidier: ListTidier,
+  from: ProofOnly<Size>,
+) -> List<Span> {
+  spec position = @window.stream().size
+  proved require tidier.can_take(@searches(), spans, from, position)
+  proved require can_start(self, tidier.pending) and can_start(self, spans)
+  proved require @window.start <= max(position - tidier.longest_pattern, 0)
+  claim never panics except [hit_is_too_large, "deep values"]
+  claim terminates
+  claim tidier.follows(@searches(), position) and tidier.has_asked(@searches(), position)
+  claim tidier.given == (old tidier).given + result
+  claim tidier.longest_pattern == (old tidier).longest_pattern
+  claim can_start(self, tidier.pending) and can_start(self, result)
+
+  end = @window.end()
+  var chosen = tidier.push(spans, end, self, from)
+  if tidier.holds_flawless() {
+    copies_from = @first_unfinished_copy(max(tidier.copies_from, end - tidier.longest_pattern))
+    chosen.append(tidier.rule_out_copies(copies_from, end, self))
+  }
+
+  chosen
+}
+
 // The first position from `from` on where an exact copy of a pattern begins, and runs unfinished to
 // the end of the window. If there's none, this is that end.
 fn ListRecent.first_unfinished_copy(self, from: Size) -> Size {
+  proved require @window.start <= from <= @window.end() and not has_copy_before(@searches(), from)
+  claim never panics
+  claim terminates
+  claim from <= result <= @window.end() and not has_copy_before(@searches(), result)
+  claim result == @window.end() or has_copy_before(@searches(), result + 1)
+
   for start in from..@window.end() {
-    symbols = @window.symbols[start - @window.start..]
-    if @scanners.any(scanner => scanner.sweep.pattern.goes_on_after(symbols)) { return start }
+    invariant not has_copy_before(@searches(), start)
+
+    if @has_unfinished_copy(start) { return start }
   }
 
   @window.end()
 }
 
-// Whether the pattern's first positions accept these symbols, and it has more.
-fn Pattern.goes_on_after(self, symbols: [T]) -> Bool {
+fn ListRecent.has_unfinished_copy(self, start: Size) -> Bool {
+  proved require @window.start <= start <= @window.end()
+  claim never panics
+  claim terminates
+  claim result == any search in @searches() { has_unfinished_copy(search, start) }
+
+  symbols = @window.symbols[start - @window.start..]
+  for place, scanner in @scanners {
+    invariant every at in 0..place { not has_unfinished_copy(@searches()[at], start) }
+
+    proof window_spells(self, place, start)
+    if scanner.sweep.pattern.goes_on_after(symbols, proof_only(@searches()[place])) { return true }
+  }
+
+  false
+}
+
+// Whether the pattern's first positions accept the stream's last symbols, and it has more.
+fn Pattern.goes_on_after(self, symbols: [T], search: ProofOnly<Search>) -> Bool {
+  proved require @spells(search, search.stream.size - symbols.size, symbols)
+  claim never panics
+  claim terminates
+  claim result == has_unfinished_copy(search, search.stream.size - symbols.size)
+
   if symbols.size >= @symbols.size { return false }
+  spec start = search.stream.size - symbols.size
   for position, symbol in symbols {
+    invariant every at in start..start + position { search.matches(at - start, at) }
+
+    prove @accepts(position, symbol) == search.matches(position, start + position)
     if not @accepts(position, symbol) { return false }
   }
 
   true
-}
-
-fn ListRecent.add_hits(self, spans: [Span], edit hits: List<ListHit<T>>) {
-  for Span { place, end, errors, .. } in spans {
-    Sweep { pattern, column, .. } = @scanners[place].sweep
-    hit = @window.hit([], pattern, Ending { end, errors }, column.search)
-    hits.push(ListHit { place, hit })
-  }
 }

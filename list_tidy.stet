@@ -7,25 +7,53 @@
 // Finding a start is costly, so it asks for as few as it can. Unlike a Tidier, it can't rely on the
 // starts being in the order of the ends.
 
-import ./list_search { Span }
+part proofs/list_tidy
+
+import ./alignment { hit_is_too_large }
+import ./list_search { Span, all_extend, are_apart, are_hits_after, are_in_order }
+import ./list_search { has_copy_before, is_prompt, is_settled, is_sound }
+import ./search { Search }
+
+// These are lemmas.
+import ./list_search { copies_stay_ruled_out, hits_are_sound, join_hits, spans_stay }
 
 // Something that has the stream's latest symbols, and can work out where a hit among them starts.
-internal trait SpanStarts { start_of(self, span: Span) -> Size }
+internal trait SpanStarts {
+  // Whether it can do so for this hit.
+  spec knows(self, span: Span) -> Bool
+
+  start_of(self, span: Span) -> Size
+    proved require @knows(span)
+    claim never panics except [hit_is_too_large, "deep values"]
+    claim terminates
+    claim result == span.start
+}
 
 internal type ListTidier {
   // The most positions that any of the patterns has.
   internal readonly longest_pattern: Size,
   // The hits that are neither chosen nor dropped yet, by end.
-  pending: List<Span> = [],
+  internal readonly pending: List<Span> = [],
   // The best of those.
   leader: Span? = none,
   // Where the last chosen hit ends.
   chosen_to: Size = 0,
   // No flawless hit that's still to end starts before this position.
   internal readonly copies_from: Size = 0,
+  // All the hits that it has taken, and those of them that have been chosen.
+  internal readonly seen: ProofOnly<List<Span>> = proof_only([]),
+  internal readonly given: ProofOnly<List<Span>> = proof_only([]),
 }
 
-internal fn ListTidier.new(longest_pattern: Size) -> ListTidier { ListTidier { longest_pattern } }
+internal fn ListTidier.new(longest_pattern: Size) -> ListTidier {
+  claim result.is_new() and result.longest_pattern == longest_pattern
+
+  ListTidier { longest_pattern }
+}
+
+internal spec fn ListTidier.is_new(self) -> Bool {
+  @is_at(0) and @seen.size == 0 and @given.size == 0 and @pending.size == 0 and @copies_from == 0
+}
 
 // The first hit that may still be chosen, or have its start asked for.
 internal fn ListTidier.oldest(self) -> Span? { @pending.first() }
@@ -36,9 +64,25 @@ internal fn ListTidier.push(
   spans: [Span],
   position: Size,
   starts: any SpanStarts,
+  from: ProofOnly<Size>,
 ) -> List<Span> {
+  proved require @is_at(from) and from <= position and are_by_end(spans)
+  proved require every span in spans { @may_get(span, from + 1) and span.end <= position }
+  proved require can_start(starts, @pending) and can_start(starts, spans)
+  claim never panics except [hit_is_too_large, "deep values"]
+  claim terminates
+  claim @is_at(position) and @seen == old @seen + spans and @given == old @given + result
+  claim @longest_pattern == old @longest_pattern and @copies_from == old @copies_from
+  claim can_start(starts, @pending) and can_start(starts, result)
+
   var chosen = List<Span>()
-  for span in spans {
+  for done, span in spans {
+    invariant @awaits(if done == 0 { from + 1 } else { spans[done - 1].end })
+    invariant @seen == old @seen + spans[..done] and @given == old @given + chosen
+    invariant @longest_pattern == old @longest_pattern and @copies_from == old @copies_from
+    invariant can_start(starts, @pending) and can_start(starts, chosen)
+    invariant every held in @pending { held.end <= position }
+
     @settle(span.end, starts, edit chosen)
     @add(span, starts)
   }
@@ -57,6 +101,13 @@ internal fn ListTidier.rule_out_copies(
   position: Size,
   starts: any SpanStarts,
 ) -> List<Span> {
+  proved require @is_at(position) and @copies_from <= copies_from and can_start(starts, @pending)
+  claim never panics except [hit_is_too_large, "deep values"]
+  claim terminates
+  claim @is_at(position) and @seen == old @seen and @given == old @given + result
+  claim @longest_pattern == old @longest_pattern and @copies_from == copies_from
+  claim can_start(starts, @pending) and can_start(starts, result)
+
   @copies_from = copies_from
   var chosen = List<Span>()
   @settle(position + 1, starts, edit chosen)
@@ -65,14 +116,38 @@ internal fn ListTidier.rule_out_copies(
 
 // Returns the rest of the chosen hits, once the stream has ended, and gets ready for a new one.
 internal fn ListTidier.finish(edit self, starts: any SpanStarts) -> List<Span> {
+  proved require @has_taken(Size.largest()) and can_start(starts, @pending)
+  claim never panics except [hit_is_too_large, "deep values"]
+  claim terminates
+  claim are_apart(old @given + result) and can_start(starts, result)
+  claim every span in old @seen { is_settled(old @given + result, span) }
+  claim @is_new() and @longest_pattern == old @longest_pattern
+
   var chosen = List<Span>()
-  while @leader is some(leader) { @choose_up_to(leader, starts, edit chosen) }
-  (@chosen_to, @copies_from) = (0, 0)
+  while @leader is some(leader) {
+    invariant @has_taken(Size.largest()) and @knows_the_same(old self)
+    invariant @given == old @given + chosen
+    invariant can_start(starts, @pending) and can_start(starts, chosen)
+    decreases @pending.size
+
+    @choose_up_to(leader, starts, edit chosen, proof_only(Size.largest()))
+  }
+
+  self = ListTidier(@longest_pattern)
   chosen
 }
 
 // Holds a hit, unless it overlaps the last one that was chosen.
 fn ListTidier.add(edit self, span: Span, starts: any SpanStarts) {
+  proved require @awaits(span.end) and @may_get(span, span.end)
+  proved require can_start(starts, @pending) and starts.knows(span)
+  claim never panics except [hit_is_too_large, "deep values"]
+  claim terminates
+  claim @awaits(span.end) and @seen == old @seen + [span] and @given == old @given
+  claim @longest_pattern == old @longest_pattern and @copies_from == old @copies_from
+  claim @pending == old @pending or @pending == old @pending + [span]
+
+  @seen = proof_only(@seen + [span])
   if starts_before(span, @chosen_to, starts) { return }
   @pending.push(span)
   @leader = better_of(@leader, span, starts)
@@ -84,11 +159,25 @@ fn ListTidier.add(edit self, span: Span, starts: any SpanStarts) {
 fn ListTidier.due_leader(self, next_end: Int) -> Span? {
   leader = try @leader
   if leader.errors == 0 and leader.end - leader.size < @copies_from { return leader }
-  if next_end - @longest_pattern - leader.errors >= leader.end { leader } else { none }
+  if leader.end + @longest_pattern + leader.errors <= next_end { leader } else { none }
 }
 
 fn ListTidier.settle(edit self, next_end: Int, starts: any SpanStarts, edit chosen: List<Span>) {
-  while @due_leader(next_end) is some(leader) { @choose_up_to(leader, starts, edit chosen) }
+  proved require @has_taken(next_end) and @is_final(next_end)
+  proved require can_start(starts, @pending) and can_start(starts, chosen)
+  claim never panics except [hit_is_too_large, "deep values"]
+  claim terminates
+  claim @awaits(next_end) and @knows_the_same(old self) and @has_given(old self, old chosen, chosen)
+  claim can_start(starts, chosen) and every span in @pending { (old @pending).has(span) }
+
+  while @due_leader(next_end) is some(leader) {
+    invariant @has_taken(next_end) and @is_final(next_end)
+    invariant @knows_the_same(old self) and @has_given(old self, old chosen, chosen)
+    invariant can_start(starts, chosen) and every span in @pending { (old @pending).has(span) }
+    decreases @pending.size
+
+    @choose_up_to(leader, starts, edit chosen, proof_only(next_end))
+  }
 }
 
 // Chooses the leader, and before it the best of the hits that fit into the gap on its left.
@@ -97,19 +186,51 @@ fn ListTidier.choose_up_to(
   leader: Span,
   starts: any SpanStarts,
   edit chosen: List<Span>,
+  position: ProofOnly<Int>,
 ) {
+  proved require @has_taken(position) and @leader == leader
+  proved require can_start(starts, @pending) and can_start(starts, chosen)
+  claim never panics except [hit_is_too_large, "deep values"]
+  claim terminates
+  claim @has_taken(position) and @knows_the_same(old self)
+  claim @has_given(old self, old chosen, chosen) and can_start(starts, chosen)
+  claim @given.has(leader) and @chosen_to == leader.end
+  claim @pending.size < old @pending.size and every span in @pending { (old @pending).has(span) }
+
   // Each of these is sure to be chosen, and lies to the left of the one before it.
   var winners: List<Winner> = [win(leader, edit @pending, starts)]
+  proof one_more_winner(@seen, @given, old @pending, @pending, [], winners[0])
   while winners.last() is some(winner) {
-    if best_up_to(@pending, winner.start, starts) is some(next) {
-      winners.push(win(next, edit @pending, starts))
+    invariant @is_divided() and is_accounted(@seen, @given, @pending, winners)
+    invariant are_winners(winners, @pending)
+      and every sure in winners { (old @pending).has(sure.span) and @chosen_to <= sure.start }
+
+    invariant @knows_the_same(old self)
+    invariant @has_given(old self, old chosen, chosen) and can_start(starts, chosen)
+    invariant @pending.size < old @pending.size
+    invariant every span in @pending { (old @pending).has(span) }
+    invariant if winners.is_empty() {
+      @given.has(leader) and @chosen_to == leader.end
     } else {
+      winners[0].span == leader
+    }
+
+    decreases 2 * @pending.size + winners.size
+
+    if best_up_to(@pending, winner.start, starts) is some(next) {
+      spec before = @pending
+      inner = win(next, edit @pending, starts)
+      proof one_more_winner(@seen, @given, before, @pending, winners, inner)
+      winners.push(inner)
+    } else {
+      proof winner_is_given(@seen, @given, @pending, winners)
       chosen.push(winner.span)
+      @given = proof_only(@given + [winner.span])
+      @chosen_to = winner.span.end
       _ = winners.pop()
     }
   }
 
-  @chosen_to = leader.end
   @leader = best_up_to(@pending, Size.largest(), starts)
 }
 
@@ -118,15 +239,43 @@ data Winner { span: Span, start: Size }
 
 // Takes a hit out of the pending ones, and drops those that overlap it.
 fn win(span: Span, edit pending: List<Span>, starts: any SpanStarts) -> Winner {
+  proved require pending.has(span) and are_by_end(pending) and can_start(starts, pending)
+  claim never panics except [hit_is_too_large, "deep values"]
+  claim terminates
+  claim result.span == span and result.start == span.start
+  claim are_left(pending, old pending, span) and are_by_end(pending)
+  claim pending.size < (old pending).size
+
   start = starts.start_of(span)
-  pending.retain(other => other.end <= start or not starts_before(other, span.end, starts))
+  spec before = pending
+  var count: Size = 0
+  for at in 0..pending.size {
+    invariant count <= at and pending.size == before.size and pending[at..] == before[at..]
+    invariant pending[..count] == before[..at].filter(other => not other.overlaps(span))
+
+    other = pending[at]
+    prove other == before[at]
+    if other.end > start and starts_before(other, span.end, starts) { continue }
+    pending[count] = other
+    count += 1
+  }
+
+  pending.truncate(count)
+  proof clear_ones_are_left(before, span)
   Winner { span, start }
 }
 
 // The best of the hits that end no later than a position.
 fn best_up_to(spans: [Span], position: Size, starts: any SpanStarts) -> Span? {
+  proved require are_by_end(spans) and can_start(starts, spans)
+  claim never panics except [hit_is_too_large, "deep values"]
+  claim terminates
+  claim is_best_up_to(result, spans, position)
+
   var best: Span? = none
-  for span in spans {
+  for done, span in spans {
+    invariant is_best_up_to(best, spans[..done], position)
+
     if span.end > position { break }
     best = better_of(best, span, starts)
   }
@@ -135,10 +284,17 @@ fn best_up_to(spans: [Span], position: Size, starts: any SpanStarts) -> Span? {
 }
 
 fn better_of(best: Span?, span: Span, starts: any SpanStarts) -> Span {
+  proved require can_start(starts, [span]) and (best is not some(held) or can_start(starts, [held]))
+
   if best is some(other) and not is_better(span, other, starts) { other } else { span }
 }
 
 fn is_better(span: Span, other: Span, starts: any SpanStarts) -> Bool {
+  proved require can_start(starts, [span, other])
+  claim never panics except [hit_is_too_large, "deep values"]
+  claim terminates
+  claim result == span.beats(other)
+
   if span.errors != other.errors { return span.errors < other.errors }
   if earliest_start(span) > latest_start(other) { return false }
   (start, other_start) = (starts.start_of(span), starts.start_of(other))
@@ -146,6 +302,11 @@ fn is_better(span: Span, other: Span, starts: any SpanStarts) -> Bool {
 }
 
 fn starts_before(span: Span, position: Size, starts: any SpanStarts) -> Bool {
+  proved require starts.knows(span) and is_sound(span)
+  claim never panics except [hit_is_too_large, "deep values"]
+  claim terminates
+  claim result == (span.start < position)
+
   if latest_start(span) < position { return true }
   earliest_start(span) < position and starts.start_of(span) < position
 }

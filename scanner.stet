@@ -48,5 +48,14 @@ pub fn Scanner.push(edit self, chunk: [T]) -> List<Ending> {
   endings
 }
 
+// Forgets the stream.
+fn Scanner.reset(edit self) {
+  claim never panics
+  claim terminates
+  claim @stream().size == 0 and @sweep.is_like(old @sweep)
+
+  @sweep.reset()
+}
+
 // All the symbols that have been pushed.
 pub spec fn Scanner.stream(self) -> [T] { @sweep.window.stream() }

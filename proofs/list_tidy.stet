@@ -1,0 +1,217 @@
+// Why choosing from a list's latest hits gives the same as tidying all of them.
+
+part of list_tidy
+
+internal spec fn can_start(starts: any SpanStarts, spans: [Span]) -> Bool {
+  every span in spans { starts.knows(span) and is_sound(span) }
+}
+
+internal spec fn are_by_end(spans: [Span]) -> Bool {
+  every later, span in spans {
+    every index in 0..later { spans[index].end <= span.end }
+  }
+}
+
+// Whether this is the best of the hits that end no later than a position.
+spec fn is_best_up_to(best: Span?, spans: [Span], position: Int) -> Bool {
+  match best {
+    none => every span in spans { span.end > position }
+    some(first) => spans.has(first) and first.end <= position and every span in spans {
+      if span.end <= position { not span.beats(first) }
+    }
+  }
+}
+
+// Each hit that's been seen is pending, or else it has been settled by one that's been given or
+// soon will be.
+spec fn is_accounted(seen: [Span], given: [Span], pending: [Span], winners: [Winner]) -> Bool {
+  opaque
+
+  every span in seen {
+    pending.has(span)
+      or is_settled(given, span)
+      or any winner in winners { winner.span.settles(span) }
+  }
+}
+
+// Each winner lies to the left of those before it, and clear of the pending hits.
+spec fn are_winners(winners: [Winner], pending: [Span]) -> Bool {
+  every index, winner in winners {
+    winner.start == winner.span.start
+      and (every outer in 0..index { winner.span.end <= winners[outer].start })
+      and every span in pending { not span.overlaps(winner.span) }
+  }
+}
+
+// The given hits lie before `chosen_to`, and the pending ones after it.
+spec fn ListTidier.is_divided(self) -> Bool {
+  are_apart(@given)
+    and (every span in @given { @seen.has(span) and span.end <= @chosen_to })
+    and are_by_end(@pending)
+    and every span in @pending { @seen.has(span) and @chosen_to <= span.start }
+}
+
+// The tidier has taken its hits, of which none ends after a position.
+internal spec fn ListTidier.has_taken(self, position: Int) -> Bool {
+  @is_divided()
+    and is_accounted(@seen, @given, @pending, [])
+    and (every span in @seen {
+      is_sound(span) and span.size <= @longest_pattern and span.end <= position
+    })
+    and is_best_up_to(@leader, @pending, Size.largest())
+}
+
+// The tidier may yet be given this hit, if it's given none that ends before `next_end`.
+internal spec fn ListTidier.may_get(self, span: Span, next_end: Int) -> Bool {
+  is_sound(span)
+    and span.size <= @longest_pattern
+    and span.end >= next_end
+    and (span.errors > 0 or span.start >= @copies_from)
+}
+
+// This one would beat any such hit that overlaps it.
+spec fn ListTidier.is_safe(self, span: Span, next_end: Int) -> Bool {
+  (span.errors == 0 and span.start < @copies_from)
+    or span.end + @longest_pattern + span.errors <= next_end
+}
+
+// No hit that's still to come could undo the last choice.
+spec fn ListTidier.is_final(self, next_end: Int) -> Bool {
+  @chosen_to == 0 or any span in @given { span.end == @chosen_to and @is_safe(span, next_end) }
+}
+
+// It has given all that it can, when the next hit is to end at `next_end` or later.
+spec fn ListTidier.awaits(self, next_end: Int) -> Bool {
+  @has_taken(next_end)
+    and @is_final(next_end)
+    and (@leader is not some(leader) or not @is_safe(leader, next_end))
+}
+
+internal spec fn ListTidier.is_at(self, position: Int) -> Bool {
+  @awaits(position + 1) and every span in @pending { span.end <= position }
+}
+
+// What it has given since it was an earlier tidier has been added to a list.
+spec fn ListTidier.has_given(self, earlier: ListTidier, before: [Span], chosen: [Span]) -> Bool {
+  before.is_prefix_of(chosen) and @given == earlier.given + chosen[before.size..]
+}
+
+// It has been told nothing new since then.
+spec fn ListTidier.knows_the_same(self, earlier: ListTidier) -> Bool {
+  @longest_pattern == earlier.longest_pattern
+    and @copies_from == earlier.copies_from
+    and @seen == earlier.seen
+}
+
+// These are the hits from before that don't overlap a winner.
+spec fn are_left(left: [Span], before: [Span], winner: Span) -> Bool {
+  (every span in left { before.has(span) and not span.overlaps(winner) })
+    and every span in before { span.overlaps(winner) or left.has(span) }
+}
+
+proof fn clear_ones_are_left(spans: [Span], winner: Span) {
+  spec left = spans.filter(span => not span.overlaps(winner))
+
+  require are_by_end(spans), is_sound(winner)
+  decreases spans.size
+
+  claim are_left(left, spans, winner) and are_by_end(left)
+  claim left.size <= spans.size and (left.size < spans.size or not spans.has(winner))
+
+  if spans.size > 0 { clear_ones_are_left(spans[..spans.size - 1], winner) }
+}
+
+// A hit that overlaps the new winner is on the same side of the last one, so it's no better.
+proof fn one_more_winner(
+  seen: [Span],
+  given: [Span],
+  before: [Span],
+  left: [Span],
+  winners: [Winner],
+  next: Winner,
+) {
+  require is_accounted(seen, given, before, winners), are_winners(winners, before)
+  require is_best_up_to(next.span, before, winners.last()?.start else Size.largest())
+  require next.start == next.span.start, are_left(left, before, next.span)
+  require every winner in winners { is_sound(winner.span) }
+
+  claim is_accounted(seen, given, left, winners + [next]) and are_winners(winners + [next], left)
+
+  prove every span in before {
+    if span.overlaps(next.span) { next.span.settles(span) }
+  }
+}
+
+proof fn winner_is_given(seen: [Span], given: [Span], pending: [Span], winners: [Winner]) {
+  spec last = winners.size - 1
+
+  require winners.size >= 1, is_accounted(seen, given, pending, winners)
+
+  claim is_accounted(seen, given + [winners[last].span], pending, winners[..last])
+}
+
+// The tidier has taken all of the searches' hits, and knows of no more copies than are ruled out.
+internal spec fn ListTidier.follows(self, searches: [Search], position: Int) -> Bool {
+  @is_at(position)
+    and are_hits_after(searches, 0, @seen)
+    and @copies_from <= position
+    and not has_copy_before(searches, @copies_from)
+    and every search in searches { search.masks.size <= @longest_pattern }
+}
+
+// A flawless hit is only held back if no copy has been ruled out from its start, and one is under
+// way from there or before.
+internal spec fn ListTidier.has_asked(self, searches: [Search], position: Int) -> Bool {
+  not @holds_flawless() or @copies_from == position or has_copy_before(searches, @copies_from + 1)
+}
+
+internal proof fn gives_promptly(tidier: ListTidier, searches: [Search], position: Int) {
+  require tidier.follows(searches, position), tidier.has_asked(searches, position)
+  claim are_apart(tidier.given) and every span in tidier.given { span.is_hit_of(searches) }
+  claim is_prompt(searches, tidier.given)
+
+  prove every span in tidier.seen { tidier.pending.has(span) or is_settled(tidier.given, span) }
+  prove every span in tidier.pending {
+    if span.errors == 0 { has_copy_before(searches, span.start + 1) }
+  }
+}
+
+// What the tidier needs to know of the hits between two positions, before it takes them.
+internal spec fn ListTidier.can_take(
+  self,
+  searches: [Search],
+  spans: [Span],
+  from: Int,
+  position: Int,
+) -> Bool {
+  @is_at(from)
+    and @copies_from <= from <= position
+    and are_by_end(spans)
+    and (every span in spans { @may_get(span, from + 1) and span.end <= position })
+    and are_hits_after(searches, 0, @seen + spans)
+    and not has_copy_before(searches, @copies_from)
+    and every search in searches {
+      search.masks.size <= @longest_pattern and search.stream.size == position
+    }
+}
+
+internal proof fn may_get_next(
+  tidier: ListTidier,
+  searches: [Search],
+  longer: [Search],
+  position: Int,
+  end: Int,
+  spans: [Span],
+) {
+  require tidier.follows(searches, position), all_extend(longer, searches, position)
+  require are_hits_after(longer, position, spans), are_in_order(spans)
+  require position <= end, every search in longer { search.stream.size == end }
+
+  claim tidier.can_take(longer, spans, position, end)
+  claim every span in tidier.pending { span.is_hit_of(longer) and is_sound(span) }
+
+  hits_are_sound(longer)
+  spans_stay(searches, longer, position)
+  join_hits(searches, longer, position, tidier.seen, spans)
+  copies_stay_ruled_out(searches, longer, position, tidier.copies_from)
+}
