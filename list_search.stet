@@ -3,7 +3,8 @@
 
 part proofs/list_search
 
-import ./search { Search, hit_is_best, hit_stays }
+import ./search { Ending, Search, hit_is_best, hit_stays, starts_are_in_order }
+import ./tidy
 
 // A hit of the pattern at `place` in the list, which has `size` positions. Working out a start is
 // costly, so only the proofs know it.

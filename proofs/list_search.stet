@@ -88,3 +88,104 @@ internal proof fn copies_stay_ruled_out(
     }
   }
 }
+
+// A hit that one tidy answer has is in any other. Otherwise a better one would overlap it there,
+// and by induction that one would be in the first answer too.
+proof fn is_in_both(searches: [Search], first: [Span], second: [Span], span: Span) {
+  require is_tidy(searches, first), is_tidy(searches, second), first.has(span)
+  decreases (span.errors, max(span.start, 0), Size.largest() - span.size, span.end, span.place)
+  claim second.has(span)
+
+  hits_are_sound(searches)
+  prove every winner in second {
+    if winner.overlaps(span) { not winner.beats(span) }
+  } by {
+    if winner.beats(span) { is_in_both(searches, second, first, winner) }
+  }
+}
+
+internal proof fn same_members(first: [Span], second: [Span]) {
+  require are_in_order(first), are_in_order(second)
+  require every span in first { second.has(span) }
+  require every span in second { first.has(span) }
+  decreases first.size
+  claim first == second
+
+  if first.size > 0 and second.size > 0 {
+    prove first[0] == second[0]
+    same_members(first[1..], second[1..])
+  }
+}
+
+internal proof fn only_one_is_tidy(searches: [Search], first: [Span], second: [Span]) {
+  require is_tidy(searches, first), is_tidy(searches, second)
+  claim first == second
+
+  prove every span in first { second.has(span) } by { is_in_both(searches, first, second, span) }
+  prove every span in second { first.has(span) } by { is_in_both(searches, second, first, span) }
+
+  hits_are_sound(searches)
+  same_members(first, second)
+}
+
+// The hit that the pattern at a place has for an ending is settled by one of a tidy answer's.
+proof fn ending_is_settled(searches: [Search], chosen: [Span], place: Size, end: Size) {
+  spec search = searches[place]
+
+  require is_tidy(searches, chosen), place < searches.size, search.ends_at(end)
+
+  claim any winner in chosen {
+    winner.settles(Span {
+      place,
+      size: search.masks.size,
+      start: proof_only(search.start_of(end)),
+      end,
+      errors: search.errors_at(end),
+    })
+  }
+
+  hit_is_best(search, end)
+}
+
+internal proof fn copy_is_covered(searches: [Search], chosen: [Span], place: Size, start: Int) {
+  spec search = searches[place]
+  spec end = start + search.masks.size
+
+  require is_tidy(searches, chosen), place < searches.size, 0 <= start, end <= search.stream.size
+  require every at in start..end { search.matches(at - start, at) }
+
+  claim any span in chosen {
+    span.errors == 0 and span.start <= start < span.end and (span.start < start or end <= span.end)
+  }
+
+  prove every rows in 0..search.masks.size + 1 {
+    search.distance(0, start, rows, start + rows) == 0
+  }
+
+  hit_is_best(search, end)
+  hits_are_sound(searches)
+  ending_is_settled(searches, chosen, place, end)
+}
+
+// One pattern's starts are in the order of its ends, so the hit that starts first also ends first.
+internal proof fn one_is_tidy(search: Search, spans: [Span], endings: [Ending]) {
+  require is_tidy([search], spans), endings.size == spans.size
+  require every index, ending in endings {
+    ending.end == spans[index].end and ending.errors == spans[index].errors
+  }
+
+  claim tidy.is_tidy(search, endings)
+
+  prove tidy.are_apart(search, endings)
+  prove every end in 1..=search.stream.size {
+    if search.ends_at(end) { tidy.is_settled(search, endings, end) }
+  } by {
+    hit_is_best(search, end)
+    ending_is_settled([search], spans, 0, end)
+    prove every winner in spans {
+      if end <= winner.end { search.start_of(end) <= winner.start }
+    } by {
+      starts_are_in_order(search, end, winner.end)
+    }
+  }
+}
