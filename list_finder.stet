@@ -24,8 +24,12 @@ pub type ListFinder<T: Key + Copy + Owned> {
 }
   claim are_scanning(@scanners, @entries, @stream())
   claim every scanner in @scanners { scanner.sweep.longest_hit <= @longest_hit }
+  claim @longest_hit == 0
+    or any entry in @entries { @longest_hit <= 2 * entry.pattern.symbols.size }
   claim @window.start <= max(@stream().size - @longest_hit, 0)
   claim @is_up_to_date()
+  // However long the stream is, it keeps no more of it than this.
+  claim @window.symbols.size <= 2 * (list_piece_size + @longest_hit + @furthest_back())
 
 // Each pattern needs scratch space for a piece, so a list's pieces are smaller than a Finder's.
 const list_piece_size = 4_096
@@ -39,6 +43,8 @@ pub fn ListFinder.new(take entries: List<Entry<T>>, overlaps: Overlaps = :tidy) 
   var scanners = List<Scanner<T>>(), longest_pattern: Size = 0, longest_hit: Size = 0
   for place, entry in take entries {
     invariant are_scanning(scanners, list[..place], []) and longest_pattern <= longest_hit
+    invariant longest_hit == 0
+      or any listed in list { longest_hit <= 2 * listed.pattern.symbols.size }
     invariant every earlier in scanners {
       earlier.sweep.pattern.symbols.size <= longest_pattern
         and earlier.sweep.longest_hit <= longest_hit
@@ -102,7 +108,7 @@ pub fn ListFinder.push(edit self, chunk: [T]) -> List<ListHit<T>> {
 }
 
 fn ListFinder.push_piece(edit self, piece: [T]) -> List<ListHit<T>> {
-  proved require @stream().size + piece.size <= longest_stream
+  proved require @stream().size + piece.size <= longest_stream and piece.size <= list_piece_size
   claim never panics except [stream_is_too_long, hit_is_too_large, "deep values"]
   claim terminates
   claim @stream() == (old self).stream() + piece and @is_for(old @entries, (old self).overlaps())
@@ -111,6 +117,7 @@ fn ListFinder.push_piece(edit self, piece: [T]) -> List<ListHit<T>> {
 
   spec (earlier, stream) = (@searches(), @stream())
   start = @window.end()
+  proof if @tidier is some(held) { list_tidy.oldest_is_recent(held, start) }
   oldest_end = @tidier?.oldest()?.end else start
   @window.advance(piece, oldest_end - @longest_hit)
   var spans = scan_each(edit @scanners, piece, @entries, proof_only(stream))

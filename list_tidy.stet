@@ -149,6 +149,7 @@ fn ListTidier.add(edit self, span: Span, starts: any SpanStarts) {
 
   @seen = proof_only(@seen + [span])
   if starts_before(span, @chosen_to, starts) { return }
+  proof reach_grows(@longest_pattern, max(@leader?.errors else 0, span.errors), span.errors)
   @pending.push(span)
   @leader = better_of(@leader, span, starts)
 }
@@ -232,6 +233,7 @@ fn ListTidier.choose_up_to(
   }
 
   @leader = best_up_to(@pending, Size.largest(), starts)
+  proof if @leader is some(next) { reach_grows(@longest_pattern, next.errors, next.errors) }
 }
 
 // A hit that's sure to be chosen, and its start.

@@ -10,6 +10,10 @@ spec fn ListFinder.overlaps(self) -> Overlaps {
   if @tidier is none { :keep_all } else { :tidy }
 }
 
+spec fn ListFinder.furthest_back(self) -> Int {
+  if @tidier is some(tidier) { tidier.furthest_back() } else { 0 }
+}
+
 spec fn ListFinder.is_for(self, entries: [Entry<T>], overlaps: Overlaps) -> Bool {
   identical(@entries, entries) and @overlaps() == overlaps
 }

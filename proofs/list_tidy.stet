@@ -51,6 +51,43 @@ spec fn ListTidier.is_divided(self) -> Bool {
     and every span in @pending { @seen.has(span) and @chosen_to <= span.start }
 }
 
+// The furthest that a pending hit can end before the start of a leader with this many errors. A
+// leader only starts later than the one that it displaced if it has fewer errors, and then by less
+// than four times the longest pattern.
+spec fn reach(longest_pattern: Int, errors: Int) -> Int {
+  opaque
+
+  (longest_pattern - errors + 1) * 4 * longest_pattern
+}
+
+proof fn reach_grows(longest: Int, errors: Int, fewer: Int) {
+  require 0 <= fewer <= errors <= longest
+  claim 4 * longest <= reach(longest, errors) <= reach(longest, fewer) <= reach(longest, 0)
+  claim if fewer < errors {
+    reach(longest, errors) + 4 * longest <= reach(longest, fewer)
+  }
+}
+
+// No hit that's held back ends further than this before the end of the stream.
+internal spec fn ListTidier.furthest_back(self) -> Int {
+  reach(@longest_pattern, 0) + 4 * @longest_pattern
+}
+
+spec fn ListTidier.are_near_leader(self) -> Bool {
+  @leader is not some(leader) or every span in @pending {
+    span.end < leader.end + 2 * @longest_pattern
+      and leader.start - span.end <= reach(@longest_pattern, leader.errors)
+  }
+}
+
+internal proof fn oldest_is_recent(tidier: ListTidier, position: Int) {
+  require tidier.is_at(position)
+  claim tidier.furthest_back() >= 0
+  claim every span in tidier.pending { position - span.end <= tidier.furthest_back() }
+
+  reach_grows(tidier.longest_pattern, tidier.leader?.errors else 0, 0)
+}
+
 // The tidier has taken its hits, of which none ends after a position.
 internal spec fn ListTidier.has_taken(self, position: Int) -> Bool {
   @is_divided()
@@ -59,6 +96,7 @@ internal spec fn ListTidier.has_taken(self, position: Int) -> Bool {
       is_sound(span) and span.size <= @longest_pattern and span.end <= position
     })
     and is_best_up_to(@leader, @pending, Size.largest())
+    and @are_near_leader()
 }
 
 // The tidier may yet be given this hit, if it's given none that ends before `next_end`.
