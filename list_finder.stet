@@ -115,14 +115,14 @@ fn ListFinder.push_piece(edit self, piece: [T]) -> List<ListHit<T>> {
   claim every found in result { found.is_true_of(@entries, @stream()) }
   claim @given == old @given + spans_of(result, @entries)
 
-  spec (earlier, stream) = (@searches(), @stream())
+  spec (earlier, before) = (@searches(), @window)
   start = @window.end()
   proof if @tidier is some(held) { list_tidy.oldest_is_recent(held, start) }
   oldest_end = @tidier?.oldest()?.end else start
   @window.advance(piece, oldest_end - @longest_hit)
-  var spans = scan_each(edit @scanners, piece, @entries, proof_only(stream))
+  var spans = scan_each(edit @scanners, piece, @entries, proof_only(before))
   recent = ListRecent { window: @window, scanners: @scanners, entries: @entries }
-  proof searches_grow(@entries, stream, piece)
+  proof searches_grow(@entries, before.stream(), piece)
   proof are_in_window(recent, @longest_hit)
   if edit @tidier is some(tidier) {
     proof list_tidy.may_get_next(
@@ -162,7 +162,7 @@ pub fn ListFinder.finish(edit self) -> List<ListHit<T>> {
     hits = recent.hits(tidier.finish(recent))
   }
 
-  reset_each(edit @scanners, @entries, proof_only(@window.stream()))
+  reset_each(edit @scanners)
   @window = Window {}
   @given = proof_only([])
   proof searches_are_scanned(@scanners, @entries, [])
@@ -219,13 +219,14 @@ spec fn spans_of<T: Key + Copy + Owned>(hits: [ListHit<T>], entries: [Entry<T>])
   })
 }
 
-// Returns every pattern's hits in the piece, by end and then by place.
+// Returns every pattern's hits in the piece that follows a window, by end and then by place.
 fn scan_each<T: Key + Copy + Owned>(
   edit scanners: [Scanner<T>],
   piece: [T],
   entries: ProofOnly<List<Entry<T>>>,
-  stream: ProofOnly<List<T>>,
+  before: ProofOnly<Window<T>>,
 ) -> List<Span> {
+  spec stream = before.stream()
   proved require are_scanning(scanners, entries, stream)
   proved require stream.size + piece.size <= longest_stream
   claim never panics except [stream_is_too_long]
@@ -258,23 +259,17 @@ fn scan_each<T: Key + Copy + Owned>(
   spans
 }
 
-fn reset_each<T: Key + Copy + Owned>(
-  edit scanners: [Scanner<T>],
-  entries: ProofOnly<List<Entry<T>>>,
-  stream: ProofOnly<List<T>>,
-) {
-  proved require are_scanning(scanners, entries, stream)
+fn reset_each<T: Key + Copy + Owned>(edit scanners: [Scanner<T>]) {
   claim never panics
   claim terminates
-  claim are_scanning(scanners, entries, [])
   claim every place, scanner in scanners {
-    scanner.sweep.longest_hit == (old scanners)[place].sweep.longest_hit
+    scanner.stream().size == 0 and scanner.sweep.is_like((old scanners)[place].sweep)
   }
 
   for place in 0..scanners.size {
     invariant every at, scanner in scanners {
-      scanner.is_scanning(entries[at], if at < place { [] } else { stream })
-        and scanner.sweep.longest_hit == (old scanners)[at].sweep.longest_hit
+      (at >= place or scanner.stream().size == 0)
+        and scanner.sweep.is_like((old scanners)[at].sweep)
     }
 
     scanners[place].reset()

@@ -18,7 +18,7 @@ rm -f src/main.tests
 release_with() {
   echo "Releasing with: $1"
   cat > src/main.stet <<END
-import search/approx { Hit, Pattern, Scanner }
+import search/approx { Entry, Hit, ListHit, Pattern, Scanner }
 
 $1
 
@@ -28,15 +28,24 @@ fn hits_in(pattern: Pattern<Symbol>, text: [Symbol]) -> List<Hit<Symbol>> {
   pattern.find_in(text, 2)
 }
 
+fn list_hits_in(entries: [Entry<Symbol>], text: [Symbol]) -> List<ListHit<Symbol>> {
+  claim every found in result { found.place < entries.size and found.hit.end <= text.size }
+
+  approx.find_list_in(entries, text)
+}
+
 fn main() {
   symbols: List<Symbol> = [$2, $2]
   pattern = ${3:-Pattern.of(symbols)}
   var scanner = Scanner(pattern, 0)
   Console.print("{scanner.push(symbols).size} {hits_in(pattern, symbols + symbols).size}")
+  entry = Entry { pattern, max_errors: 1 }
+  Console.print("{list_hits_in([entry, entry], symbols + symbols).size}")
 }
 END
   stet release
-  test "$(out/main)" = "1 2"
+  test "$(out/main)" = "1 2
+2"
 }
 
 # There's one for each way of making a type that can be a Map's key.
@@ -94,3 +103,7 @@ release_library 'pattern: approx.Pattern<Char>' 'var scanner = approx.Scanner(pa
   if scanner.push(text).is_empty() { [] } else { pattern.find_in(text, 2) }'
 release_library 'edit finder: approx.Finder<Char>' 'finder.push(text)'
 release_library 'take finder: approx.Finder<Char>' 'finder.push(text) + finder.finish()'
+release_library 'entries: [approx.Entry<Char>]' \
+  'approx.find_list_in(entries, text).map(found => found.hit)'
+release_library 'edit finder: approx.ListFinder<Char>' \
+  '(finder.push(text) + finder.finish()).map(found => found.hit)'

@@ -16,7 +16,7 @@ rm -f src/main.tests
 # Such a program has nothing to prove, whichever calls it makes. If it had, that proof would be tried
 # at each importer's own types, and could fail where nobody has seen it.
 cat > src/main.stet <<'END'
-import search/approx { Finder, Pattern, Scanner }
+import search/approx { Entry, Finder, ListFinder, Pattern, Scanner }
 
 fn use_every_call<T: Key + Copy + Owned + Shown>(take pattern: Pattern<T>) {
   symbols = copy pattern.symbols
@@ -26,6 +26,12 @@ fn use_every_call<T: Key + Copy + Owned + Shown>(take pattern: Pattern<T>) {
   Console.print("{pattern.accepts(0, symbols[1])} {scanner.push(symbols).size}")
   for hit in finder.push(symbols) + finder.finish() + pattern.find_in(symbols, 1) {
     Console.print("{hit.stretch().size} {hit.show()} {hit.show_by(_ => "?")}")
+  }
+
+  entries: List<Entry<T>> = [Entry { pattern, max_errors: 1 }]
+  var listed = ListFinder(entries)
+  for found in listed.push(symbols) + listed.finish() + approx.find_list_in(entries, symbols) {
+    Console.print("{found.place} {found.hit.show()}")
   }
 }
 
@@ -84,6 +90,10 @@ import search/approx { Pattern }
 
 pub fn occurs_in(pattern: Pattern<Char>, text: Str) -> Bool {
   not pattern.find_in(text.char_list(), 1).is_empty()
+}
+
+pub fn any_occurs_in(entries: [approx.Entry<Char>], text: Str) -> Bool {
+  not approx.find_list_in(entries, text.char_list()).is_empty()
 }
 END
 
