@@ -1,6 +1,6 @@
 // A longer stream mustn't need more memory, in any part of a Scanner, a Finder or a ListFinder.
 
-import approx { Finder, ListFinder, Overlaps, Scanner }
+import approx { Entry, Finder, ListFinder, Overlaps, Pattern, Scanner }
 import sim
 import ./cases { Case, ListCase }
 import ./model { Listed, Position }
@@ -99,4 +99,19 @@ test "nor with the chunks" {
   var finder = ListFinder(case.entries(0))
   _ = finder.push(case.stream.repeat(stream_size / case.stream.size))
   expect bytes_held(finder) <= case.list.size * most_bytes + 2 * 4_096
+}
+
+// Returns the bytes that a second document takes, with `finish`.
+fn bytes_for_document(pattern: Pattern<Char>, document: [Char]) -> Int {
+  var finder = ListFinder(List.filled(3, Entry { pattern, max_errors: 1 }))
+  _ = finder.push(document) + finder.finish()
+  sim.bytes_allocated(() => expect finder.push(document).size + finder.finish().size == 1)
+}
+
+test "finishing a search for a list doesn't copy its patterns" {
+  document = ".".repeat(each(0, 3_000)).char_list() + "an alxrm".char_list()
+  var pattern = approx.text_pattern("alarm")
+  without_set = bytes_for_document(pattern, document)
+  pattern.allow(3, List.filled_by(20_000, at => Char.of(0x4e00 + at) else panic("no such Char")))
+  expect bytes_for_document(pattern, document) <= without_set + 1_000
 }
