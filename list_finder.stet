@@ -305,13 +305,7 @@ fn ListRecent.hits(self, spans: [Span]) -> List<ListHit<T>> {
   claim spans_of(result, @entries) == spans
 
   var hits = List<ListHit<T>>()
-  for done, span in spans {
-    invariant every found in hits { found.is_true_of(@entries, @window.stream()) }
-    invariant spans_of(hits, @entries) == spans[..done]
-
-    hits.push(@hit(span))
-  }
-
+  for span in spans { hits.push(@hit(span)) }
   hits
 }
 
@@ -365,8 +359,6 @@ fn ListRecent.first_unfinished_copy(self, from: Size) -> Size {
   claim result == @window.end() or has_copy_before(@searches(), result + 1)
 
   for start in from..@window.end() {
-    invariant not has_copy_before(@searches(), start)
-
     if @has_unfinished_copy(start) { return start }
   }
 
@@ -381,8 +373,6 @@ fn ListRecent.has_unfinished_copy(self, start: Size) -> Bool {
 
   symbols = @window.symbols[start - @window.start..]
   for place, scanner in @scanners {
-    invariant every at in 0..place { not has_unfinished_copy(@searches()[at], start) }
-
     proof window_spells(self, place, start)
     if scanner.sweep.pattern.goes_on_after(symbols, proof_only(@searches()[place])) { return true }
   }
@@ -398,11 +388,7 @@ fn Pattern.goes_on_after(self, symbols: [T], search: ProofOnly<Search>) -> Bool 
   claim result == has_unfinished_copy(search, search.stream.size - symbols.size)
 
   if symbols.size >= @symbols.size { return false }
-  spec start = search.stream.size - symbols.size
   for position, symbol in symbols {
-    invariant every at in start..start + position { search.matches(at - start, at) }
-
-    prove @accepts(position, symbol) == search.matches(position, start + position)
     if not @accepts(position, symbol) { return false }
   }
 

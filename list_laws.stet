@@ -21,13 +21,10 @@ fn find_list_in_chunks<T: Key + Copy + Owned>(
     invariant every found in hits { found.is_true_of(entries, stream) }
 
     chunk = stream[at..].first_items(sizes.get(index) else stream.size)
-    given = finder.push(chunk)
-    proof stay_true(given, entries, finder.stream(), stream)
-    hits.append(given)
+    hits.append(finder.push(chunk))
     at += chunk.size
   }
 
-  prove identical(finder.searches(), searches_for(entries, stream))
   hits + finder.finish()
 }
 
@@ -67,7 +64,6 @@ fn ListFinder.find_after_finish(edit self, stream: [T]) -> List<ListHit<T>> {
 
   _ = @finish()
   hits = @push(stream)
-  prove identical(@searches(), searches_for(@entries, stream))
   hits + @finish()
 }
 
@@ -94,7 +90,6 @@ pub proof fn no_listed_copy_is_tidied_away<T: Key + Copy + Owned>(
   }
 
   searches = searches_for(entries, stream)
-  prove every at in start..end { searches[place].matches(at - start, at) }
   list_search.copy_is_covered(searches, spans_of(hits, entries), place, start)
 }
 
@@ -114,10 +109,5 @@ pub proof fn list_of_one_is_the_same<T: Key + Copy + Owned>(
     and every hit in alone { hit.is_best_in(search) }
 
   spans = spans_of(hits, [entry])
-  prove identical(searches_for([entry], stream), [search])
-  prove every index, ending in endings_of(alone) {
-    ending.end == spans[index].end and ending.errors == spans[index].errors
-  }
-
   list_search.one_is_tidy(search, spans, endings_of(alone))
 }

@@ -15,7 +15,7 @@ import ./list_search { has_copy_before, is_prompt, is_settled, is_sound }
 import ./search { Search }
 
 // These are lemmas.
-import ./list_search { copies_stay_ruled_out, hits_are_sound, join_hits, spans_stay }
+import ./list_search { copies_stay_ruled_out, hits_are_sound, spans_stay }
 
 // Something that has the stream's latest symbols, and can work out where a hit among them starts.
 internal trait SpanStarts {
@@ -79,8 +79,6 @@ internal fn ListTidier.push(
   for done, span in spans {
     invariant @awaits(if done == 0 { from + 1 } else { spans[done - 1].end })
     invariant @seen == old @seen + spans[..done] and @given == old @given + chosen
-    invariant @longest_pattern == old @longest_pattern and @copies_from == old @copies_from
-    invariant can_start(starts, @pending) and can_start(starts, chosen)
     invariant every held in @pending { held.end <= position }
 
     @settle(span.end, starts, edit chosen)
@@ -125,9 +123,7 @@ internal fn ListTidier.finish(edit self, starts: any SpanStarts) -> List<Span> {
 
   var chosen = List<Span>()
   while @leader is some(leader) {
-    invariant @has_taken(Size.largest()) and @knows_the_same(old self)
     invariant @given == old @given + chosen
-    invariant can_start(starts, @pending) and can_start(starts, chosen)
     decreases @pending.size
 
     @choose_up_to(leader, starts, edit chosen, proof_only(Size.largest()))
@@ -173,8 +169,6 @@ fn ListTidier.settle(edit self, next_end: Int, starts: any SpanStarts, edit chos
 
   while @due_leader(next_end) is some(leader) {
     invariant @has_taken(next_end) and @is_final(next_end)
-    invariant @knows_the_same(old self) and @has_given(old self, old chosen, chosen)
-    invariant can_start(starts, chosen) and every span in @pending { (old @pending).has(span) }
     decreases @pending.size
 
     @choose_up_to(leader, starts, edit chosen, proof_only(next_end))
@@ -206,9 +200,7 @@ fn ListTidier.choose_up_to(
     invariant are_winners(winners, @pending)
       and every sure in winners { (old @pending).has(sure.span) and @chosen_to <= sure.start }
 
-    invariant @knows_the_same(old self)
     invariant @has_given(old self, old chosen, chosen) and can_start(starts, chosen)
-    invariant @pending.size < old @pending.size
     invariant every span in @pending { (old @pending).has(span) }
     invariant if winners.is_empty() {
       @given.has(leader) and @chosen_to == leader.end
@@ -224,7 +216,6 @@ fn ListTidier.choose_up_to(
       proof one_more_winner(@seen, @given, before, @pending, winners, inner)
       winners.push(inner)
     } else {
-      proof winner_is_given(@seen, @given, @pending, winners)
       chosen.push(winner.span)
       @given = proof_only(@given + [winner.span])
       @chosen_to = winner.span.end
@@ -256,14 +247,12 @@ fn win(span: Span, edit pending: List<Span>, starts: any SpanStarts) -> Winner {
     invariant pending[..count] == before[..at].filter(other => not other.overlaps(span))
 
     other = pending[at]
-    prove other == before[at]
     if other.end > start and starts_before(other, span.end, starts) { continue }
     pending[count] = other
     count += 1
   }
 
   pending.truncate(count)
-  proof clear_ones_are_left(before, span)
   Winner { span, start }
 }
 
@@ -275,9 +264,7 @@ fn best_up_to(spans: [Span], position: Size, starts: any SpanStarts) -> Span? {
   claim is_best_up_to(result, spans, position)
 
   var best: Span? = none
-  for done, span in spans {
-    invariant is_best_up_to(best, spans[..done], position)
-
+  for span in spans {
     if span.end > position { break }
     best = better_of(best, span, starts)
   }

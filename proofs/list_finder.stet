@@ -75,7 +75,6 @@ proof fn are_in_window<T: Key + Copy + Owned>(recent: ListRecent<T>, longest_hit
     }
   }
 
-  searches_are_scanned(recent.scanners, recent.entries, recent.window.stream())
   list_search.hits_are_sound(recent.searches())
 }
 
@@ -88,8 +87,6 @@ proof fn window_has_hit<T: Key + Copy + Owned>(recent: ListRecent<T>, span: Span
   claim identical(sweep.search(), recent.searches()[span.place])
   claim recent.window.is_part_of(sweep.search(), [], sweep.pattern)
   claim recent.window.has_hit(sweep.search(), Ending { end: span.end, errors: span.errors })
-
-  searches_are_scanned(recent.scanners, recent.entries, recent.window.stream())
 }
 
 proof fn window_spells<T: Key + Copy + Owned>(recent: ListRecent<T>, place: Int, start: Int) {

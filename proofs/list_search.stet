@@ -81,12 +81,6 @@ internal proof fn copies_stay_ruled_out(
   }
 
   claim not has_copy_before(longer, copies_from)
-
-  prove every place in 0..longer.size {
-    every start in 0..copies_from {
-      if has_unfinished_copy(longer[place], start) { has_unfinished_copy(searches[place], start) }
-    }
-  }
 }
 
 // A hit that one tidy answer has is in any other. Otherwise a better one would overlap it there,
@@ -111,10 +105,7 @@ internal proof fn same_members(first: [Span], second: [Span]) {
   decreases first.size
   claim first == second
 
-  if first.size > 0 and second.size > 0 {
-    prove first[0] == second[0]
-    same_members(first[1..], second[1..])
-  }
+  if first.size > 0 and second.size > 0 { same_members(first[1..], second[1..]) }
 }
 
 internal proof fn only_one_is_tidy(searches: [Search], first: [Span], second: [Span]) {
@@ -122,6 +113,8 @@ internal proof fn only_one_is_tidy(searches: [Search], first: [Span], second: [S
   claim first == second
 
   prove every span in first { second.has(span) } by { is_in_both(searches, first, second, span) }
+
+  // The same goes the other way, so they have the same hits, and both are in the stream's order.
   prove every span in second { first.has(span) } by { is_in_both(searches, second, first, span) }
 
   hits_are_sound(searches)
@@ -176,7 +169,6 @@ internal proof fn one_is_tidy(search: Search, spans: [Span], endings: [Ending]) 
 
   claim tidy.is_tidy(search, endings)
 
-  prove tidy.are_apart(search, endings)
   prove every end in 1..=search.stream.size {
     if search.ends_at(end) { tidy.is_settled(search, endings, end) }
   } by {

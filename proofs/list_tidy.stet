@@ -84,8 +84,6 @@ internal proof fn oldest_is_recent(tidier: ListTidier, position: Int) {
   require tidier.is_at(position)
   claim tidier.furthest_back() >= 0
   claim every span in tidier.pending { position - span.end <= tidier.furthest_back() }
-
-  reach_grows(tidier.longest_pattern, tidier.leader?.errors else 0, 0)
 }
 
 // The tidier has taken its hits, of which none ends after a position.
@@ -147,18 +145,6 @@ spec fn are_left(left: [Span], before: [Span], winner: Span) -> Bool {
     and every span in before { span.overlaps(winner) or left.has(span) }
 }
 
-proof fn clear_ones_are_left(spans: [Span], winner: Span) {
-  spec left = spans.filter(span => not span.overlaps(winner))
-
-  require are_by_end(spans), is_sound(winner)
-  decreases spans.size
-
-  claim are_left(left, spans, winner) and are_by_end(left)
-  claim left.size <= spans.size and (left.size < spans.size or not spans.has(winner))
-
-  if spans.size > 0 { clear_ones_are_left(spans[..spans.size - 1], winner) }
-}
-
 // A hit that overlaps the new winner is on the same side of the last one, so it's no better.
 proof fn one_more_winner(
   seen: [Span],
@@ -174,21 +160,9 @@ proof fn one_more_winner(
   require every winner in winners { is_sound(winner.span) }
 
   claim is_accounted(seen, given, left, winners + [next]) and are_winners(winners + [next], left)
-
-  prove every span in before {
-    if span.overlaps(next.span) { next.span.settles(span) }
-  }
 }
 
-proof fn winner_is_given(seen: [Span], given: [Span], pending: [Span], winners: [Winner]) {
-  spec last = winners.size - 1
-
-  require winners.size >= 1, is_accounted(seen, given, pending, winners)
-
-  claim is_accounted(seen, given + [winners[last].span], pending, winners[..last])
-}
-
-// The tidier has taken all of the searches' hits, and knows of no more copies than are ruled out.
+// The tidier has taken all of the searches' hits, and no copy that it has ruled out is under way.
 internal spec fn ListTidier.follows(self, searches: [Search], position: Int) -> Bool {
   @is_at(position)
     and are_hits_after(searches, 0, @seen)
@@ -197,8 +171,7 @@ internal spec fn ListTidier.follows(self, searches: [Search], position: Int) -> 
     and every search in searches { search.masks.size <= @longest_pattern }
 }
 
-// A flawless hit is only held back if no copy has been ruled out from its start, and one is under
-// way from there or before.
+// If it holds a flawless hit, then `copies_from` is as late as it can be.
 internal spec fn ListTidier.has_asked(self, searches: [Search], position: Int) -> Bool {
   not @holds_flawless() or @copies_from == position or has_copy_before(searches, @copies_from + 1)
 }
@@ -208,7 +181,7 @@ internal proof fn gives_promptly(tidier: ListTidier, searches: [Search], positio
   claim are_apart(tidier.given) and every span in tidier.given { span.is_hit_of(searches) }
   claim is_prompt(searches, tidier.given)
 
-  prove every span in tidier.seen { tidier.pending.has(span) or is_settled(tidier.given, span) }
+  // No pending flawless hit starts before the leader, so the copy that it waits in holds them all.
   prove every span in tidier.pending {
     if span.errors == 0 { has_copy_before(searches, span.start + 1) }
   }
@@ -250,6 +223,5 @@ internal proof fn may_get_next(
 
   hits_are_sound(longer)
   spans_stay(searches, longer, position)
-  join_hits(searches, longer, position, tidier.seen, spans)
   copies_stay_ruled_out(searches, longer, position, tidier.copies_from)
 }
