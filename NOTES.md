@@ -38,4 +38,5 @@ None.
 - Hits that only touch, where one ends just as the next starts, don't overlap.
 - A copy of a pattern is exact if each of its symbols is accepted, whether by a set or as the
   position's own.
+- A list's flawless hit waits inside an unfinished copy even if that copy is sure to be dropped.
 - A program that makes no claims can be released with any symbols, and has nothing to prove.

@@ -2,7 +2,7 @@
 Finds where a pattern occurs, with a few errors, in a long stream of any symbols: characters, bytes,
 words or cases of your own. An error is one symbol that's substituted, inserted or deleted. It scans
 with Myers' bit vectors, for patterns of any length, and gives you the best hit from each clump of
-overlapping ones, with its start and its edits.
+overlapping ones, with its start and its edits. It can also search for a list of patterns at once.
 
 Add it to a Stet program with `stet add PATH_TO_THIS_FOLDER search/approx`.
 
@@ -41,6 +41,7 @@ and not bytes. `start..end` leaves out `end`, as a slice does.
 | `pattern.accepts(position, symbol)` | Says whether it does. |
 | `pattern.find_in(sequence, max_errors)` | Returns the hits in a sequence that's all in memory. |
 | `Finder(pattern, max_errors)` | Finds the same hits in a stream. `push(chunk)` returns those that are settled. `finish()` returns the rest, and starts a new stream. |
+| `ListFinder(entries)`, `find_list_in(entries, sequence)` | The same two for a list of `Entry { pattern, max_errors }`. They return each hit as a `ListHit { place, hit }`. |
 | `Scanner(pattern, max_errors)` | The raw scan. `push(chunk)` returns an `Ending { end, errors }` for every position in the chunk where the pattern can end. |
 | `hit.start`, `hit.end`, `hit.errors` | The shortest stretch that reaches this end with the fewest errors. |
 | `hit.edits` | Each step from the pattern to that stretch: `:keep(found)`, `:substitute(wanted, found)`, `:insert(found)` or `:delete(wanted)`. |
@@ -78,6 +79,62 @@ After `finish`, a Finder answers every call as a new one would, with the same pa
 `overlaps`. Positions count from 0 again, and no hit lies across two documents. A Finder can be copied at
 any point, and finishing one copy leaves the other as it was.
 
+## Searching for a list of patterns
+A ListFinder says which entry of a glossary or a table each place holds. Each pattern has its own sets and
+allowance. They may differ in length and may repeat, and an empty list finds nothing.
+
+```stet
+import search/approx { Entry, ListFinder, ListHit }
+
+const glossary: List<Text> = ["Free Software", "Free Software Foundation", "Software"]
+
+fn main() {
+  entries = glossary.map(term => {
+    Entry { pattern: approx.text_pattern(term), max_errors: term.char_count() / 6 }
+  })
+
+  var finder = ListFinder(entries)
+  for chunk in ["The Free Software Foun", "dation, Free Sofware."] {
+    for found in finder.push(chunk.char_list()) { report(found) }
+  }
+
+  for found in finder.finish() { report(found) }
+}
+
+fn report(found: ListHit<Char>) {
+  ListHit { place, hit } = found
+  Console.print("{glossary[place]} at {hit.start}..{hit.end}: {hit.show()}")
+}
+```
+```text
+Free Software Foundation at 4..28: Free Software Foundation
+Free Software at 30..42: Free Sof[-t]ware
+```
+`place` counts from 0, and `hit` is just what that pattern alone has for that ending. Like a Finder, a
+ListFinder can be copied at any point, and `finish` starts a new stream without copying the patterns.
+
+All the patterns' hits are tidied together. The best is chosen, those of any pattern that overlap it are
+dropped, and so on with the rest. The best is the one that:
+1. has the fewest errors;
+2. then starts first;
+3. then has the longer pattern;
+4. then ends first;
+5. then is earlier in the list.
+
+Tidied hits come in the order of the stream. A flawless one comes with its last symbol, after the kept hits
+before it, unless it lies inside an exact but unfinished copy of a longer pattern. So if "alarm off" is in
+the list too, "alarm" waits through " o", and comes with an "n" or with `finish`. A hit with errors is held
+until the stream is about the longest pattern's length past it, or longer if better hits keep turning up.
+With `overlaps: :keep_all`, each `push` returns every pattern's hit for every ending in its chunk, by end
+and then by place.
+
+Two limits follow from that order:
+- **A clean short phrase beats a misread longer one that contains it.** With "License" and "Public License"
+  in one list, "Pub1ic License" gives just "License", at 7..14. So phrases that shouldn't compete belong in
+  separate searches.
+- **When two patterns tie on all else, list order decides, with no sign of the tie.** With "cot" and then
+  "cat", and one error allowed for each, "cut" gives just `c[o>u]t`. `:keep_all` shows both.
+
 ## Speed and memory
 Myers' scan decides every ending, but it's spared the parts of the stream where no hit can be:
 - With `text_pattern` and `byte_pattern`, vector instructions look for exact pieces of the pattern, and
@@ -108,10 +165,23 @@ The second is from test/large_streams.stet, which pushes random symbols 65,536 a
 | Bytes, of four kinds | 1,000 | 100 | 40 |
 | Bytes, with a hit in every million | 100,000 | 1,000 | 2 |
 
+A list scans for each of its patterns in turn. These are from bench/lists.stet, with pages of 3,000
+characters, phrases of 8 to 40, and one error in six allowed.
+
+| Phrases | Copies on a page | Time for a page | The same as separate searches |
+|-:|-:|-:|-:|
+| 100 | 3 | 0.03 ms | 0.05 ms |
+| 100 | 60 | 0.11 ms | 0.09 ms |
+| 5,000 | 25 | 5 ms | 2 ms |
+
+Choosing a hit goes through all those that are held back. So a list is slow if it has both a pattern of many
+thousands of symbols and a short one that's found every few symbols. Search for those two separately.
+
 Memory doesn't grow with the stream. A Finder for a phrase holds about 5 KB, or up to 25 KB if it's given
-large chunks of bytes or Chars. A pattern takes two bits for each position and distinct symbol, and
-`find_in` copies it on each call. Recovering a hit that has errors briefly takes about 40 bytes for each
-position, plus half a byte there for each of its errors.
+large chunks of bytes or Chars. A ListFinder holds about 10 KB for each phrase. A pattern takes two bits
+for each position and distinct symbol, and `find_in` and `find_list_in` copy it on each call. Recovering a
+hit that has errors briefly takes about 40 bytes for each position, plus half a byte there for each of its
+errors.
 
 ## What's proved, and what's only tested
 These are proved for any pattern, allowance, stream and chunks, and for each stream of a Finder. They cover
@@ -139,15 +209,32 @@ the code that runs, with its bit vectors, vector lanes and shortcuts.
   `allow_any` or `accepts` is checked too. Memory can still run out, and so can the stack, if your
   symbols are very deep trees.
 
+These are proved for any list too, and for each stream of a ListFinder:
+- **A hit is its own pattern's.** It has the start, end and errors that the pattern at its place has alone.
+  Its edits turn that pattern into exactly its stretch, within that pattern's allowance.
+- **Tidied hits are in order and never overlap, whatever their patterns.** By the time that `finish`
+  returns, every other hit overlaps a better one that you were given, by the five rules above. With
+  `:keep_all`, you have every hit so far when a `push` returns, each once, by end and then by place.
+- **A flawless hit only waits inside an unfinished copy.** When a `push` returns, any other has been given,
+  or has lost to one that has. So has every hit before one that you were given.
+- **A flawless copy of a pattern is never reported as just a part of it.** It's only dropped for a flawless
+  hit that starts earlier and overlaps it, or that covers all of it.
+- **Neither chunks nor earlier streams change** which hits you get, or their order, starts and errors.
+- **A list of one is tidied to the same starts, ends and errors** as its pattern is alone.
+- **A search only looks back at recent symbols.** The limit on how many depends on the longest pattern's
+  length, and not on the stream's. It's a loose one, which grows as that length's square.
+- **Searching always ends, and doesn't panic,** short of the same limits.
+
 "Fewest errors" means the textbook rule for edit distance, in search.stet. laws.stet proves that no
 list of edits does better than that rule, and that tidying only drops a flawless copy of the pattern for
 another that overlaps it.
 
-All of that is proved with Ints as symbols, and the claims on a Scanner and a Finder with bytes, Chars and
-Texts too. Your own release only proves them again, at your types, if a claim of yours relies on them. That
-can add a minute to the first one, and is known to fail for a type that has only one value.
+All of that is proved with Ints as symbols, the claims on a Scanner and a Finder with bytes, Chars and Texts
+too, and those on a ListFinder with Chars. Your own release only proves them again, at your types, if a
+claim of yours relies on them. That can add a minute to the first one, and is known to fail for a type that
+has only one value.
 
-`stet add` counts 5 calls of `panic`, about 100 guards and 4 loops, because it doesn't run the proofs.
+`stet add` counts 5 calls of `panic`, about 110 guards and 7 loops, because it doesn't run the proofs.
 Three of those panics are the limits above. The claims rule out the other two, and show that the loops
 end and that the guards hold. Those guards are still checked at run time.
 
@@ -158,10 +245,15 @@ Only tested:
 - That a Finder gives a tidied hit that has errors as early as is described above, in a first stream or a
   later one. The proof only says that it's given by the next flawless hit or by `finish`, and limits how
   far back the Finder looks.
-- That large sets don't slow `finish` down. test/many_documents.stet times it with one of 20,000 symbols.
-- That the rest of a Scanner or a Finder, such as its tables and scratch lists, doesn't grow with the
-  stream. With `text_pattern` or `byte_pattern`, that includes a copy of the low bytes of about the last
-  16,384 symbols. tests/memory.tests weighs the whole of each over 300,000 symbols.
+- The same for a ListFinder's hits that have errors, that its hits show the same edits as their patterns do
+  alone, and that a list of one gives no hit later than a Finder does.
+- That large sets don't slow `finish` down. test/many_documents.stet times a Finder with one of 20,000
+  symbols, and tests/memory.tests weighs what a ListFinder allocates with one.
+- That a list of 100 takes about as long as its separate searches, and that one of 5,000 works.
+  test/long_lists.sh runs both, and fails if the first takes twice as long.
+- That the rest of a Scanner, a Finder or a ListFinder, such as its tables and scratch lists, doesn't grow
+  with the stream. With `text_pattern` or `byte_pattern`, that includes a copy of the low bytes of about the
+  last 16,384 symbols, or 4,096 in a list. tests/memory.tests weighs the whole of each over 300,000 symbols.
 - That the shortcuts skip anything. Scanning every symbol would meet the claims too.
 
 The tests also compare whole searches with a slow and plain one (tests/model.tests), on every tiny binary

@@ -1,6 +1,6 @@
 // A program that uses the package, on a scanned page, a transcript and a sensor's readings.
 
-import approx { Finder, Pattern, Scanner }
+import approx { Entry, Finder, ListFinder, ListHit, Pattern, Scanner }
 
 // The page arrives in pieces, and a phrase may lie across two of them.
 const page = [
@@ -23,6 +23,27 @@ fn search_page() {
 
 fn print_hit(hit: approx.Hit<Char>) {
   Console.print("{hit.start}..{hit.end}, {hit.errors.with_noun("error", "errors")}: {hit.show()}")
+}
+
+const glossary: List<Text> = ["Free Software", "Free Software Foundation", "Software"]
+
+// Each place is given to just one term, though all three are found in the first.
+fn search_glossary() {
+  entries = glossary.map(term => {
+    Entry { pattern: approx.text_pattern(term), max_errors: term.char_count() / 6 }
+  })
+
+  var finder = ListFinder(entries)
+  for chunk in ["The Free Software Foun", "dation, Free Sofware."] {
+    for found in finder.push(chunk.char_list()) { print_term(found) }
+  }
+
+  for found in finder.finish() { print_term(found) }
+}
+
+fn print_term(found: ListHit<Char>) {
+  ListHit { place, hit } = found
+  Console.print("{glossary[place]} at {hit.start}..{hit.end}: {hit.show()}")
 }
 
 // Here each word is one symbol.
@@ -51,6 +72,7 @@ fn search_codes() {
 
 fn main() {
   search_page()
+  search_glossary()
   search_transcript()
   watch_sensor()
   search_codes()
