@@ -1,7 +1,11 @@
 # Notes
 
 ## Open questions about the spec
-None.
+- **May widening make two hits overlap?** Read alone, the ticket would let a hit take in a symbol of
+  the hit beside it. Rules 4 and 15 forbid that, and the ticket doesn't lift them, so they win: that
+  deletion gets no symbol. With "hello" and one error, "hellhello" still gives `hell[-o]` and `hello`.
+- **Which of two hits gets a symbol that both want?** The ticket doesn't say. The earlier one does, so
+  "hellxello" gives `hell[o>x]` and `[-h]ello`.
 
 ## Rules that must always hold
 1. The raw scan reports every position where the pattern ends within my allowance, with the fewest
@@ -9,7 +13,7 @@ None.
 2. How I cut the stream into chunks never changes what's found.
 3. A hit's edits turn the pattern into exactly the stretch that the hit names, and as many of them
    are errors as the hit says.
-4. Tidied hits never overlap, and come in the order of the stream.
+4. Tidied hits never overlap, even once they're widened, and come in the order of the stream.
 5. Among overlapping hits, the one with the fewest errors is chosen first. A hit is only dropped if
    it overlaps one that I was given, which has no more errors.
 6. A longer stream doesn't need more memory.
@@ -33,10 +37,18 @@ None.
     longer pattern, then ends first, and then is earlier in the list.
 16. How I cut the stream never changes which of a list's hits I get, or their order.
 17. A list of one gives the hits that its pattern gives alone, and none later.
+18. Widening adds no hit, drops none, and keeps their order. Hits are chosen first and then widened,
+    so what rules 5, 10, 12, 14 and 15 say of a hit's ending, its shortest stretch and the order of
+    choosing describes it before that.
+19. A widened hit's edits turn its pattern into exactly its stretch, with as many errors as before.
 
 ## Other rules
 - Hits that only touch, where one ends just as the next starts, don't overlap.
 - A copy of a pattern is exact if each of its symbols is accepted, whether by a set or as the
   position's own.
 - A list's flawless hit waits inside an unfinished copy even if that copy is sure to be dropped.
+- Widening turns each deletion at the start or the end of a hit's edits into a substitution by one more
+  symbol on that side. Those nearest the rest of the hit go first, and one that gets no symbol stays.
+- Widening never delays a flawless hit. One that ends with a deletion may wait until the stream is a few
+  times the longest pattern's length past it, or longer if other hits keep turning up.
 - A program that makes no claims can be released with any symbols, and has nothing to prove.
