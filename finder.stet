@@ -8,12 +8,17 @@ pub type Overlaps =
   | tidy
   // Report a hit for every ending.
   | keep_all
+  // Tidy them, and then widen each over its misread first and last symbols: a deletion at either
+  // end of its edits becomes a substitution by the symbol beside it, unless another hit has that.
+  | tidy_and_widen
 
 // Finds hits, with their starts and edits, in a stream that comes in chunks.
 pub type Finder<T: Key + Copy + Owned> {
   sweep: Sweep<T>,
   // This is none if all hits are kept.
   tidier: Tidier?,
+  // This is none unless hits are widened.
+  widener: Widener<T>?,
 }
   claim @sweep.is_ready() and keeps_enough(@tidier, @search(), @sweep.window.start)
   // However long the stream is, it keeps no more of it than this.
@@ -31,11 +36,13 @@ pub fn Finder.new(
 
   sweep = Sweep(pattern, max_errors)
   tidier = match overlaps {
-    :tidy => some(Tidier(sweep.pattern.symbols.size, sweep.longest_hit, sweep.column.search))
+    :tidy | :tidy_and_widen =>
+      some(Tidier(sweep.pattern.symbols.size, sweep.longest_hit, sweep.column.search))
     :keep_all => none
   }
 
-  Finder { sweep, tidier }
+  widener = Widener<T>.new(overlaps, sweep.longest_hit)
+  Finder { sweep, tidier, widener }
 }
 
 // Searches the next chunk of the stream, and returns hits in order. Tidying gives a flawless one at
@@ -100,12 +107,34 @@ inline fn Finder.push_piece(edit self, piece: [T], edit hits: List<Hit<T>>) {
       if tidier.oldest() is some(oldest) { needed = min(needed, oldest.end - @sweep.longest_hit) }
     }
 
-    window.add_hits(piece, pattern, endings, edit hits, column.search)
+    if @widener is none {
+      window.add_hits(piece, pattern, endings, edit hits, column.search)
+    }
+  }
+
+  if edit @widener is some(widener) {
+    next_end = @tidier?.oldest()?.end else end + 1
+    widener.push_endings(endings, next_end, @sweep, piece, edit hits)
+    needed = min(needed, widener.earliest_needed(next_end))
   }
 
   proof if @tidier is some(tidier) { tidy.oldest_is_recent(tidier, @sweep.search(), end) }
   prove given_by(@tidier, @sweep.search()) == given_by(old @tidier, earlier) + endings
   @sweep.window.advance(piece, needed)
+}
+
+fn Widener.push_endings(
+  edit self,
+  endings: [Ending],
+  next_end: Size,
+  sweep: Sweep<T>,
+  piece: [T],
+  edit hits: List<Hit<T>>,
+) {
+  Sweep { pattern, column, window, .. } = sweep
+  var chosen = List<Hit<T>>()
+  window.add_hits(piece, pattern, endings, edit chosen, column.search)
+  hits.append(unlisted(@push(listed(chosen), next_end, window, piece)))
 }
 
 // Ends the stream, and returns the hits that were held back. The Finder is then ready for a new
@@ -131,6 +160,7 @@ pub fn Finder.finish(edit self) -> List<Hit<T>> {
     window.add_hits([], pattern, endings, edit hits, column.search)
   }
 
+  if edit @widener is some(widener) { hits = unlisted(widener.finish(listed(hits), @sweep.window)) }
   @sweep.reset()
   hits
 }
@@ -144,7 +174,7 @@ pub spec fn Finder.given(self) -> [Ending] { given_by(@tidier, @search()) }
 // Whether these are the endings of just the hits that a whole search should give.
 spec fn is_answer(search: Search, overlaps: Overlaps, endings: [Ending]) -> Bool {
   match overlaps {
-    :tidy => tidy.is_tidy(search, endings)
+    :tidy | :tidy_and_widen => tidy.is_tidy(search, endings)
     :keep_all => endings == search.endings(0, 0, search.stream.size)
   }
 }

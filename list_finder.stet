@@ -18,6 +18,8 @@ pub type ListFinder<T: Key + Copy + Owned> {
   window: Window<T> = Window {},
   // This is none if all hits are kept.
   tidier: ListTidier?,
+  // This is none unless hits are widened.
+  widener: Widener<T>?,
   entries: ProofOnly<List<Entry<T>>>,
   // All the hits that `push` has returned for this stream.
   given: ProofOnly<List<Span>> = proof_only([]),
@@ -57,12 +59,13 @@ pub fn ListFinder.new(take entries: List<Entry<T>>, overlaps: Overlaps = :tidy) 
   }
 
   tidier = match overlaps {
-    :tidy => some(ListTidier(longest_pattern))
+    :tidy | :tidy_and_widen => some(ListTidier(longest_pattern))
     :keep_all => none
   }
 
   proof searches_are_scanned(scanners, list, [])
-  ListFinder { scanners, longest_hit, tidier, entries: proof_only(list) }
+  widener = Widener<T>.new(overlaps, longest_hit)
+  ListFinder { scanners, longest_hit, tidier, widener, entries: proof_only(list) }
 }
 
 // Searches the next chunk of the stream, and returns hits in order. Tidying holds a hit back while
@@ -80,7 +83,8 @@ pub fn ListFinder.push(edit self, chunk: [T]) -> List<ListHit<T>> {
   // Tidied hits are in order and never overlap, even if the stream is never finished. Otherwise the
   // caller now has every hit so far.
   claim match @overlaps() {
-    :tidy => list_search.are_apart(@given) and list_search.is_prompt(@searches(), @given)
+    :tidy | :tidy_and_widen =>
+      list_search.are_apart(@given) and list_search.is_prompt(@searches(), @given)
     :keep_all => is_list_answer(@searches(), :keep_all, @given)
   }
 
@@ -119,7 +123,8 @@ fn ListFinder.push_piece(edit self, piece: [T]) -> List<ListHit<T>> {
   start = @window.end()
   proof if @tidier is some(held) { list_tidy.oldest_is_recent(held, start) }
   oldest_end = @tidier?.oldest()?.end else start
-  @window.advance(piece, oldest_end - @longest_hit)
+  needed = @widener?.earliest_needed(oldest_end) else oldest_end - @longest_hit
+  @window.advance(piece, needed)
   var spans = scan_each(edit @scanners, piece, @entries, proof_only(before))
   recent = ListRecent { window: @window, scanners: @scanners, entries: @entries }
   proof searches_grow(@entries, before.stream(), piece)
@@ -139,7 +144,9 @@ fn ListFinder.push_piece(edit self, piece: [T]) -> List<ListHit<T>> {
   }
 
   @given = proof_only(@given + spans)
-  recent.hits(spans)
+  hits = recent.hits(spans)
+  edit widener = @widener else return hits
+  widener.push(hits, @tidier?.oldest()?.end else @window.end() + 1, @window, [])
 }
 
 // Ends the stream, and returns the hits that were held back. The ListFinder is then ready for a new
@@ -162,6 +169,7 @@ pub fn ListFinder.finish(edit self) -> List<ListHit<T>> {
     hits = recent.hits(tidier.finish(recent))
   }
 
+  if edit @widener is some(widener) { hits = widener.finish(hits, @window) }
   reset_each(edit @scanners)
   @window = Window {}
   @given = proof_only([])
@@ -201,7 +209,7 @@ pub spec fn ListHit.is_true_of<T: Key + Copy + Owned>(
 // Whether these are just the hits that a whole search for a list should give.
 spec fn is_list_answer(searches: [Search], overlaps: Overlaps, spans: [Span]) -> Bool {
   match overlaps {
-    :tidy => list_search.is_tidy(searches, spans)
+    :tidy | :tidy_and_widen => list_search.is_tidy(searches, spans)
     :keep_all => are_hits_after(searches, 0, spans) and list_search.are_in_order(spans)
   }
 }

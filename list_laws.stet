@@ -46,7 +46,7 @@ pub proof fn list_answer_is_unique<T: Key + Copy + Owned>(
   claim spans_of(first, entries) == spans_of(second, entries)
 
   match overlaps {
-    :tidy =>
+    :tidy | :tidy_and_widen =>
       list_search.only_one_is_tidy(searches, spans_of(first, entries), spans_of(second, entries))
     :keep_all => list_search.same_members(spans_of(first, entries), spans_of(second, entries))
   }

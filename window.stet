@@ -51,6 +51,10 @@ inline fn Window.advance(edit self, chunk: [T], needed: Int) {
   @history = proof_only(@history + chunk.map(symbol => Seen { symbol }))
 }
 
+fn Window.symbol_at(self, chunk: [T], position: Size) -> T {
+  if position < @end() { @symbols[position - @start] } else { chunk[position - @end()] }
+}
+
 // Lends the symbols between two positions, if they're all in the window or all in the chunk after
 // it.
 inline fn Window.lend(self, chunk: [T], from: Size, to: Size) -> [T]? {

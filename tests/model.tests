@@ -1,7 +1,7 @@
 // A slow, plain search to compare the package with. It's written from the spec, and calls nothing
 // of the package's.
 
-import approx { Edit, Ending }
+import approx { Edit, Ending, Hit }
 
 // One position of a pattern.
 pub data Position { symbol: u8, others: List<u8> = [], is_wild: Bool = false }
@@ -103,6 +103,40 @@ pub fn tidy(hits: [Span]) -> List<Span> {
   }
 
   kept.sorted_by(hit => hit.start)
+}
+
+pub fn Span.hit(self, pattern: [Position], stream: [u8]) -> Hit<u8> {
+  Hit { start: @start, end: @end, errors: @errors, edits: edits(pattern, stream[@start..@end]) }
+}
+
+// Each hit in turn takes the symbols beside it that no hit has yet, one for each deletion there.
+pub fn widen(hits: [Hit<u8>], stream: [u8]) -> List<Hit<u8>> {
+  var is_free = List.filled(stream.size, true), wide = copy hits
+  for hit in hits {
+    for at in hit.start..hit.end { is_free[at] = false }
+  }
+
+  for edit hit in wide {
+    for index in reverse 0..hit.edits.size {
+      :delete(wanted) = hit.edits[index] else continue
+      if hit.edits[..index].any(step => step is not :delete(_)) { continue }
+      if is_free.get(hit.start - 1) != true { break }
+      hit.start -= 1
+      hit.edits[index] = :substitute(wanted, stream[hit.start])
+      is_free[hit.start] = false
+    }
+
+    for index in 0..hit.edits.size {
+      :delete(wanted) = hit.edits[index] else continue
+      if hit.edits[index..].any(step => step is not :delete(_)) { continue }
+      if is_free.get(hit.end) != true { break }
+      hit.edits[index] = :substitute(wanted, stream[hit.end])
+      is_free[hit.end] = false
+      hit.end += 1
+    }
+  }
+
+  wide
 }
 
 // For each tidied hit, how many symbols have been pushed when it's given. Those that are left for

@@ -1,6 +1,6 @@
 // Searches that skip to a hit's first symbol have to find all that the model does.
 
-import approx { Finder, Overlaps, Pattern }
+import approx { Finder, Hit, Overlaps, Pattern }
 import ./cases { Case }
 import ./model { Position, Span }
 
@@ -19,7 +19,16 @@ test "words are found as the model finds them, however they're chunked" (seed: u
     var finder = Finder(pattern, case.max_errors, overlaps)
     hits = case.chunks(seed).flat_map(chunk => finder.push(chunk.map(word_of))) + finder.finish()
     spans = hits.map(hit => Span { start: hit.start, end: hit.end, errors: hit.errors })
-    expect spans == if overlaps is :tidy { model.tidy(all) } else { all }
+    expect spans == match overlaps {
+      :tidy => model.tidy(all)
+      :keep_all => all
+      :tidy_and_widen => {
+        kept = model.tidy(all).map(span => span.hit(case.positions, case.stream))
+        model.widen(kept, case.stream)
+          .map(Hit { start, end, errors, .. } => Span { start, end, errors })
+      }
+    }
+
     for hit in hits {
       expect hit.stretch() == case.stream[hit.start..hit.end].map(word_of)
     }

@@ -27,7 +27,7 @@ test "the next stream has the same sets and overlaps, and none of the old symbol
 
   hits = finder.push("rm Alarm".char_list())
   match overlaps {
-    :tidy => expect shown(hits) == ["3..8 Alarm"]
+    :tidy | :tidy_and_widen => expect shown(hits) == ["3..8 Alarm"]
     :keep_all => expect shown(hits) == ["3..7 Alar[-m]", "3..8 Alarm"]
   }
 

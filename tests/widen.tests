@@ -1,0 +1,103 @@
+// How tidied hits are widened over their misread first and last symbols.
+
+import approx { Finder, Hit, ListFinder, Pattern }
+import ./cases { entries_of }
+
+fn shown(hits: [Hit<Char>]) -> Text {
+  hits.map(hit => "{hit.start}..{hit.end} {hit.show()}").join(", ")
+}
+
+// Returns the hits, which are the same all in memory, in one push and a symbol at a time.
+fn widened(phrase: Str, max_errors: Size, text: Str) -> Text {
+  (pattern, symbols) = (approx.text_pattern(phrase), text.char_list())
+  hits = pattern.find_in(symbols, max_errors, :tidy_and_widen)
+  for chunk_size in [symbols.size, 1] {
+    var finder = Finder(pattern, max_errors, :tidy_and_widen)
+    pushed = symbols.chunks(chunk_size).list().flat_map(chunk => finder.push(chunk))
+    expect pushed + finder.finish() == hits
+  }
+
+  plain = pattern.find_in(symbols, max_errors)
+  expect hits.map(hit => hit.errors) == plain.map(hit => hit.errors)
+  shown(hits)
+}
+
+test widened {
+  "hello", 1, "say jello now"        => "4..9 [h>j]ello"
+  "hello", 1, "say hellx now"        => "4..9 hell[o>x]"
+  "hello", 1, "say helo now"         => "4..8 hel[-l]o"
+  "hello", 1, "say hello now"        => "4..9 hello"
+  "warranty", 2, "no Warrantv given" => "3..11 [w>W]arrant[y>v]"
+  "warranty", 2, "no WArranty given" => "3..11 [w>W][a>A]rranty"
+  "warranty", 2, "no Warrxnty given" => "3..11 [w>W]arr[a>x]nty"
+  // At either end of the stream, the nearest deletion gets the only symbol.
+  "warranty", 2, "Arranty"           => "0..7 [-w][a>A]rranty"
+  "warranty", 2, "no warranT"        => "3..10 warran[t>T][-y]"
+  // These are the two limits in README.md.
+  "hello", 1, "say hell now"         => "4..9 hell[o> ]"
+  "0042", 1, "id 8042 ok"            => "4..7 0[-0]42"
+  // No hit takes a symbol that another has.
+  "hello", 1, "hellhello"            => "0..4 hell[-o], 4..9 hello"
+  "hello", 1, "helloello"            => "0..5 hello, 5..9 [-h]ello"
+  "hello", 1, "hellhxllo......"      => "0..4 hell[-o], 4..9 h[e>x]llo"
+  "warranty", 2, "warranTwarranty"   => "0..7 warran[t>T][-y], 7..15 warranty"
+  // If both want it, the earlier one gets it.
+  "hello", 1, "hellxello"            => "0..5 hell[o>x], 5..9 [-h]ello"
+  "hello", 1, "hellxyello"           => "0..5 hell[o>x], 5..10 [h>y]ello"
+}
+
+test "hits aren't widened unless I ask" {
+  hits = approx.text_pattern("hello").find_in("say jello now".char_list(), 1)
+  expect shown(hits) == "5..9 [-h]ello"
+}
+
+test "finishing a copy widens its hit no further than its own stream" {
+  var finder = Finder(approx.text_pattern("hello"), 1, :tidy_and_widen)
+  expect finder.push("say hell".char_list()).is_empty()
+  var copied = copy finder
+  expect shown(copied.finish()) == "4..8 hell[-o]"
+  expect shown(copied.push("ello there".char_list()) + copied.finish()) == "0..4 [-h]ello"
+  expect shown(finder.push("x now".char_list()) + finder.finish()) == "4..9 hell[o>x]"
+}
+
+test "a widened hit comes once the stream is well past it, or with a flawless one after it" {
+  var finder = Finder(approx.text_pattern("alarm"), 1, :tidy_and_widen)
+  expect shown(finder.push("an alarx{".".repeat(100)}".char_list())) == "3..8 alar[m>x]"
+  expect finder.finish().is_empty()
+  expect shown(finder.push("an alarx, then alarm".char_list())) == "3..8 alar[m>x], 15..20 alarm"
+}
+
+fn widened_list(list: [(Str, Int)], text: Str) -> List<Text> {
+  (entries, symbols) = (entries_of(list), text.char_list())
+  hits = approx.find_list_in(entries, symbols, :tidy_and_widen)
+  for chunk_size in [symbols.size, 1] {
+    var finder = ListFinder(entries, :tidy_and_widen)
+    pushed = symbols.chunks(chunk_size).list().flat_map(chunk => finder.push(chunk))
+    expect pushed + finder.finish() == hits
+  }
+
+  cases.shown(hits)
+}
+
+test "a list's hits are widened, and keep their places" {
+  text = "a contributor made modificationz here"
+  hits = widened_list([("Contributor", 1), ("Modifications", 2)], text)
+  expect hits == ["#0 2..13 [C>c]ontributor", "#1 19..32 [M>m]odification[s>z]"]
+  expect widened_list([], text).is_empty()
+}
+
+test "none takes a symbol of another pattern's hit, even one that would fit" {
+  expect widened_list([("scat", 2), ("tin", 0)], "xcatin") == ["#0 0..3 [s>x]ca[-t]", "#1 3..6 tin"]
+}
+
+test "a misheard first word is taken in, unless its position accepts it" {
+  var pattern = Pattern<Text>.of(["call", "the", "harbour", "master"])
+  heard: List<Text> = ["please", "ring", "the", "harbour", "master", "now"]
+  misheard = pattern.find_in(heard, 1, :tidy_and_widen)
+  expect misheard.map(hit => (hit.start, hit.end, hit.errors)) == [(1, 5, 1)]
+  expect misheard[0].show(" ") == "[call>ring] the harbour master"
+
+  pattern.allow(0, ["ring"])
+  accepted = pattern.find_in(heard, 1, :tidy_and_widen)
+  expect accepted.map(hit => (hit.start, hit.end, hit.errors)) == [(1, 5, 0)]
+}
