@@ -3,7 +3,7 @@ import ./cases { Case }
 import ./model { Position, Span }
 
 // Applies a hit's edits to the pattern, one by one.
-fn check_edits(case: Case, hit: Hit<u8>) {
+pub fn check_edits(case: Case, hit: Hit<u8>) {
   var rest = case.positions[..], made = List<u8>(), errors = 0
   for step in hit.edits {
     match step {

@@ -158,6 +158,14 @@ pub fn moments(hits: [Span], longest_hit: Int, stream_size: Int) -> List<Int> {
   found
 }
 
+// Whether the last hit that tidying has given still waits to be widened. It does if it ends with a
+// deletion, and a later hit could yet start within as many symbols of it as it has errors.
+pub fn waits_to_widen(hit: Hit<u8>, all: [Span], longest_hit: Int, pushed: Int) -> Bool {
+  clear_at = hit.end + hit.errors + longest_hit - 1
+  is_crowded = all.any(later => hit.end <= later.start and later.end <= clear_at)
+  hit.edits.last() is some(:delete(_)) and (pushed < clear_at or is_crowded)
+}
+
 // One pattern of a list.
 pub data Listed { positions: List<Position>, max_errors: Size }
 
