@@ -87,7 +87,7 @@ fn Hit.widen_start<T: Key + Copy + Owned>(edit self, from: Size, window: Window<
   while @start > from and at > 0 and @edits[at - 1] is :delete(wanted) {
     at -= 1
     @start -= 1
-    @edits[at] = :substitute(wanted, window.symbol_at(chunk, @start))
+    @edits[at] = :substitute(copy wanted, window.symbol_at(chunk, @start))
   }
 }
 
@@ -95,7 +95,7 @@ fn Hit.widen_start<T: Key + Copy + Owned>(edit self, from: Size, window: Window<
 fn Hit.widen_end<T: Key + Copy + Owned>(edit self, to: Size, window: Window<T>, chunk: [T]) {
   var at = (@edits.find_last_where(step => step is not :delete(_)) else -1) + 1
   while @end < to and at < @edits.size and @edits[at] is :delete(wanted) {
-    @edits[at] = :substitute(wanted, window.symbol_at(chunk, @end))
+    @edits[at] = :substitute(copy wanted, window.symbol_at(chunk, @end))
     at += 1
     @end += 1
   }

@@ -33,6 +33,9 @@ fn use_every_call<T: Key + Copy + Owned + Shown>(take pattern: Pattern<T>) {
   for found in listed.push(symbols) + listed.finish() + approx.find_list_in(entries, symbols) {
     Console.print("{found.place} {found.hit.show()}")
   }
+
+  Console.print("{pattern.find_in(symbols[1..], 1, :tidy_and_widen).size}")
+  Console.print("{approx.find_list_in(entries, symbols[1..], :tidy_and_widen).size}")
 }
 
 fn main() {

@@ -13,7 +13,7 @@ fn bytes_held<T: Copy + Owned>(value: T) -> Int {
   bytes
 }
 
-type Stream = quiet | scattered | one_clump | ever_better
+type Stream = quiet | scattered | one_clump | ever_better | cut_short
 
 // The stream is this case's, over and over.
 fn case_of(stream: Stream) -> Case {
@@ -24,6 +24,8 @@ fn case_of(stream: Stream) -> Case {
     :one_clump => "ab"
     // Each copy overlaps a better one, so the tidier has to hold all of them back.
     :ever_better => "abxxxfghijklmnopqrstabxxefghijklmnopqrstabxdefghijklmnopqrst{pattern}"
+    // Each hit ends with deletions, and has to wait for the next before it's widened.
+    :cut_short => "abcdefghijklmnopqrs."
   }
 
   positions = pattern.bytes.map(symbol => Position { symbol })
@@ -49,7 +51,8 @@ test "a scanner's memory doesn't grow with the stream" {
 test "nor does a finder's" {
   set_time_limit(120s)
   case = case_of(each(Stream.all))
-  (chunk_size, overlaps) = each((7, Overlaps.tidy), (1_000, :tidy), (100, :keep_all))
+  (chunk_size, overlaps) =
+    each((7, Overlaps.tidy), (1_000, :tidy), (100, :keep_all), (7, :tidy_and_widen))
   var finder = Finder(case.patterns()[each(0, 1)], case.max_errors, overlaps)
   for _ in 0..stream_size / case.stream.size {
     for chunk in case.stream.chunks(chunk_size) { _ = finder.push(chunk) }
@@ -85,7 +88,8 @@ fn list_of(stream: Stream) -> ListCase {
 test "nor does a list's memory grow with the stream" {
   set_time_limit(120s)
   case = list_of(each(Stream.all))
-  (chunk_size, overlaps) = each((7, Overlaps.tidy), (1_000, :tidy), (100, :keep_all))
+  (chunk_size, overlaps) =
+    each((7, Overlaps.tidy), (1_000, :tidy), (100, :keep_all), (7, :tidy_and_widen))
   var finder = ListFinder(case.entries(0), overlaps)
   for _ in 0..stream_size / case.stream.size {
     for chunk in case.stream.chunks(chunk_size) { _ = finder.push(chunk) }
