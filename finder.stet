@@ -99,7 +99,7 @@ inline fn Finder.push_piece(edit self, piece: [T], edit hits: List<Hit<T>>) {
   start = @sweep.window.end()
   end = start + piece.size
   var needed = @sweep.earliest_start(end)
-  if not endings.is_empty() or @tidier?.oldest() is not none {
+  if not endings.is_empty() or @tidier?.oldest() is not none or @widener is not none {
     Sweep { pattern, column, window, .. } = @sweep
     if edit @tidier is some(tidier) {
       recent = Recent { window, chunk: piece, pattern, whole: column.search }
@@ -107,15 +107,13 @@ inline fn Finder.push_piece(edit self, piece: [T], edit hits: List<Hit<T>>) {
       if tidier.oldest() is some(oldest) { needed = min(needed, oldest.end - @sweep.longest_hit) }
     }
 
-    if @widener is none {
+    if edit @widener is some(widener) {
+      next_end = @tidier?.oldest()?.end else end + 1
+      widener.push_endings(endings, next_end, @sweep, piece, edit hits)
+      needed = min(needed, widener.earliest_needed(next_end))
+    } else {
       window.add_hits(piece, pattern, endings, edit hits, column.search)
     }
-  }
-
-  if edit @widener is some(widener) {
-    next_end = @tidier?.oldest()?.end else end + 1
-    widener.push_endings(endings, next_end, @sweep, piece, edit hits)
-    needed = min(needed, widener.earliest_needed(next_end))
   }
 
   proof if @tidier is some(tidier) { tidy.oldest_is_recent(tidier, @sweep.search(), end) }
