@@ -6,12 +6,14 @@
 pub module
 
 part pattern, scanner, sweep, openers, window, hit, widener, finder, laws, list_finder, list_laws
-part proofs/openers, proofs/sweep, proofs/finder, proofs/list_finder
+part proofs/openers, proofs/sweep, proofs/widener, proofs/finder, proofs/list_finder
 
 import ./alignment { Alignment, Target, hit_is_too_large }
 import ./column { Column }
 import ./gram { CodeSet, has_code }
-import ./list_search { Span, are_hits_after, has_copy_before, has_unfinished_copy }
+import ./list_search {
+  Kept, Span, are_hits_after, endings_in, has_copy_before, has_unfinished_copy,
+}
 import ./list_tidy { ListTidier, SpanStarts, can_start }
 import ./marker { Coded }
 import ./masks { Class, Masks, too_many_symbols }

@@ -21,8 +21,9 @@ pub type Finder<T: Key + Copy + Owned> {
   widener: Widener<T>?,
 }
   claim @sweep.is_ready() and keeps_enough(@tidier, @search(), @sweep.window.start)
+  claim @widener is not some(widener) or widener.keeps_up_with(@tidier, @sweep)
   // However long the stream is, it keeps no more of it than this.
-  claim @sweep.window.symbols.size <= 2 * tidy.furthest_back(@search())
+  claim @sweep.window.symbols.size <= 2 * (tidy.furthest_back(@search()) + @wait_to_widen())
 
 pub fn Finder.new(
   take pattern: Pattern<T>,
@@ -32,7 +33,7 @@ pub fn Finder.new(
   claim never panics
   claim terminates
   claim result.sweep.is_for(old pattern, max_errors) and result.overlaps() == overlaps
-  claim result.stream().size == 0 and result.given().size == 0
+  claim result.stream().size == 0 and result.given().size == 0 == result.widened().size
 
   sweep = Sweep(pattern, max_errors)
   tidier = match overlaps {
@@ -41,7 +42,8 @@ pub fn Finder.new(
     :keep_all => none
   }
 
-  widener = Widener<T>.new(overlaps, sweep.longest_hit)
+  widener = Widener<T>.new(overlaps, sweep.longest_hit, proof_only(sweep.entries()))
+  proof if widener is some(new) { new_widener_follows(new) }
   Finder { sweep, tidier, widener }
 }
 
@@ -53,22 +55,31 @@ pub fn Finder.push(edit self, chunk: [T]) -> List<Hit<T>> {
   claim before stream_is_too_long() { (old self).stream().size + chunk.size > 15 << 52 }
   claim terminates
   claim @stream() == (old self).stream() + chunk and @is_like(old self)
-  claim every hit in result {
-    hit.is_true_of(@sweep.pattern, @stream()) and hit.is_best_in(@search())
+  claim every hit in result { hit.is_true_of(@sweep.pattern, @stream()) }
+  claim if @overlaps() is :tidy_and_widen {
+    @widened() == (old self).widened() + spans_alone(result, @sweep.pattern)
+  } else {
+    (every hit in result { hit.is_best_in(@search()) })
+      and @given() == (old self).given() + endings_of(result)
   }
 
-  claim @given() == (old self).given() + endings_of(result)
-
   // Tidied hits are in order and never overlap, even if the stream is never finished.
-  claim if @overlaps() is :tidy { tidy.are_apart(@search(), @given()) }
+  claim if @overlaps() is not :keep_all { tidy.are_apart(@search(), @given()) }
 
   // The caller now has each flawless hit that tidying keeps so far, and each kept hit before it.
-  claim if @overlaps() is :tidy { tidy.is_prompt(@search(), @given()) }
+  claim if @overlaps() is not :keep_all { tidy.is_prompt(@search(), @given()) }
+
+  // Widening keeps both of those true, and adds no hit and drops none.
+  claim if @widener is some(widener) {
+    are_hits_for(widener.chosen, @search(), @given())
+      and list_search.are_promptly_widened(@widened(), widener.chosen)
+  }
 
   @sweep.window.check_room_for(chunk)
   var hits = List<Hit<T>>(), from: Size = 0
   while from < chunk.size {
-    invariant @stream() == (old self).stream() + chunk[..from]
+    invariant @stream() == (old self).stream() + chunk[..from] and @is_like(old self)
+    invariant @has_given(old self, [], hits) and @can_give(hits)
 
     piece = chunk[from..].first_items(piece_size)
     @push_piece(piece, edit hits)
@@ -81,20 +92,17 @@ pub fn Finder.push(edit self, chunk: [T]) -> List<Hit<T>> {
 
 inline fn Finder.push_piece(edit self, piece: [T], edit hits: List<Hit<T>>) {
   proved require @stream().size + piece.size <= longest_stream
-  proved require @sweep.window.are_hits(hits, [], @sweep.pattern, @search())
+  proved require @can_give(hits)
   claim never panics except [hit_is_too_large, "deep values"]
   claim terminates
   claim @stream() == (old self).stream() + piece and @is_like(old self)
-  claim @sweep.window.are_hits(hits, [], @sweep.pattern, @search())
-  claim (old hits).size <= hits.size
-    and endings_of(hits) == endings_of(old hits) + @given()[(old self).given().size..]
-  claim (old self).given().is_prefix_of(@given())
+  claim @can_give(hits) and @has_given(old self, old hits, hits)
 
   spec earlier = @sweep.search()
   var endings = List<Ending>()
   @sweep.scan(piece, edit endings)
   proof piece_is_scanned(@tidier, earlier, @sweep.search(), @sweep.window.start)
-  proof hits_stay(hits, earlier, @sweep.search())
+  proof if @widener is none { hits_stay(hits, earlier, @sweep.search()) }
 
   start = @sweep.window.end()
   end = start + piece.size
@@ -109,7 +117,8 @@ inline fn Finder.push_piece(edit self, piece: [T], edit hits: List<Hit<T>>) {
 
     if edit @widener is some(widener) {
       next_end = @tidier?.oldest()?.end else end + 1
-      widener.push_endings(endings, next_end, @sweep, piece, edit hits)
+      proof if @tidier is some(tidier) { tidy.is_settled_before_oldest(tidier, @sweep.search()) }
+      hits.append(widener.push_endings(endings, next_end, @sweep, piece))
       needed = min(needed, widener.earliest_needed(next_end))
     } else {
       window.add_hits(piece, pattern, endings, edit hits, column.search)
@@ -127,12 +136,49 @@ fn Widener.push_endings(
   next_end: Size,
   sweep: Sweep<T>,
   piece: [T],
-  edit hits: List<Hit<T>>,
-) {
+) -> List<Hit<T>> {
+  spec stream = sweep.window.stream() + piece
+  proved require @is_for(sweep) and @follows(sweep.window.stream()) and @has_symbols(sweep.window)
+  proved require sweep.window.is_part_of(sweep.search(), piece, sweep.pattern)
+  proved require every ending in endings { sweep.window.has_hit(sweep.search(), ending) }
+  proved require tidy.is_tidy_before(sweep.search(), endings_in(@chosen) + endings, next_end)
+  claim never panics except [hit_is_too_large, "deep values"]
+  claim terminates
+  claim @is_like(old self)
+    and @follows(stream)
+    and @has_symbols(sweep.window)
+    and @next_end >= next_end
+  claim endings_in(@chosen) == endings_in(old @chosen) + endings
+  claim @given == old @given + spans_alone(result, sweep.pattern)
+  claim every hit in result { hit.is_true_of(sweep.pattern, stream) }
+
   Sweep { pattern, column, window, .. } = sweep
-  var chosen = List<Hit<T>>()
-  window.add_hits(piece, pattern, endings, edit chosen, column.search)
-  hits.append(unlisted(@push(listed(chosen), next_end, window, piece)))
+  var hits = List<Hit<T>>()
+  window.add_hits(piece, pattern, endings, edit hits, column.search)
+  chosen = listed(hits)
+  proof still_follows(self, window.stream(), piece)
+  proof can_take_alone(self, sweep, stream, hits, chosen, next_end)
+  unlisted(@push(chosen, next_end, window, piece))
+}
+
+// Takes the last hits of a Finder's stream.
+fn Widener.finish_alone(edit self, hits: [Hit<T>], sweep: Sweep<T>) -> List<Hit<T>> {
+  spec stream = sweep.window.stream()
+  proved require @is_for(sweep) and @follows(stream) and @has_symbols(sweep.window)
+  proved require sweep.window.is_part_of(sweep.search(), [], sweep.pattern)
+  proved require sweep.window.are_hits(hits, [], sweep.pattern, sweep.search())
+  proved require tidy.is_tidy(sweep.search(), endings_in(@chosen) + endings_of(hits))
+  claim never panics except ["deep values"]
+  claim terminates
+  claim @is_like(old self) and @is_new()
+  claim every hit in result { hit.is_true_of(sweep.pattern, stream) }
+  claim is_wide_answer(sweep.search(), old @given + spans_alone(result, sweep.pattern))
+
+  chosen = listed(hits)
+  proof can_take_alone(self, sweep, stream, hits, chosen, stream.size + 1)
+  spec kept = Kept { spans: @chosen + spans_of(chosen, @entries) }
+  prove tidy.is_tidy(sweep.search(), endings_in(kept.spans))
+  unlisted(@finish(chosen, sweep.window))
 }
 
 // Ends the stream, and returns the hits that were held back. The Finder is then ready for a new
@@ -141,15 +187,18 @@ pub fn Finder.finish(edit self) -> List<Hit<T>> {
   spec search = (old self).search()
   claim never panics except [hit_is_too_large, "deep values"]
   claim terminates
-  claim every hit in result {
-    hit.is_true_of(old @sweep.pattern, (old self).stream()) and hit.is_best_in(search)
-  }
+  claim every hit in result { hit.is_true_of(old @sweep.pattern, (old self).stream()) }
 
   // With those that were returned before, these are all the hits that the stream should give.
-  claim is_answer(search, (old self).overlaps(), (old self).given() + endings_of(result))
+  claim if (old self).overlaps() is :tidy_and_widen {
+    is_wide_answer(search, (old self).widened() + spans_alone(result, old @sweep.pattern))
+  } else {
+    (every hit in result { hit.is_best_in(search) })
+      and is_answer(search, (old self).overlaps(), (old self).given() + endings_of(result))
+  }
 
   // This is all that `new` claims, so whatever is proved of a first stream holds for the next.
-  claim @is_like(old self) and @stream().size == 0 and @given().size == 0
+  claim @is_like(old self) and @stream().size == 0 and @given().size == 0 == @widened().size
 
   var hits = List<Hit<T>>()
   if edit @tidier is some(tidier) {
@@ -158,23 +207,45 @@ pub fn Finder.finish(edit self) -> List<Hit<T>> {
     window.add_hits([], pattern, endings, edit hits, column.search)
   }
 
-  if edit @widener is some(widener) { hits = unlisted(widener.finish(listed(hits), @sweep.window)) }
+  if edit @widener is some(widener) { hits = widener.finish_alone(hits, @sweep) }
   @sweep.reset()
+  proof if @widener is some(widener) { new_widener_follows(widener) }
   hits
 }
 
 // All the symbols that have been pushed since the Finder was made or last finished.
 pub spec fn Finder.stream(self) -> [T] { @sweep.window.stream() }
 
-// The endings of all the hits that `push` has returned for that stream.
+// The endings of all the hits that `push` has returned for that stream. If hits are widened, these
+// are from before that, and the last one may still be waiting for it.
 pub spec fn Finder.given(self) -> [Ending] { given_by(@tidier, @search()) }
 
-// Whether these are the endings of just the hits that a whole search should give.
+// All the widened hits that `push` has returned for that stream.
+spec fn Finder.widened(self) -> [Span] {
+  if @widener is some(widener) { widener.given } else { [] }
+}
+
+// Whether these are the endings of just the hits that a whole search should choose.
 spec fn is_answer(search: Search, overlaps: Overlaps, endings: [Ending]) -> Bool {
   match overlaps {
     :tidy | :tidy_and_widen => tidy.is_tidy(search, endings)
     :keep_all => endings == search.endings(0, 0, search.stream.size)
   }
+}
+
+// Whether these are just tidying's hits, each of them widened, and still apart.
+spec fn is_wide_answer(search: Search, wide: [Span]) -> Bool {
+  any kept: Kept {
+    (every span in kept.spans { span.is_hit_of([search]) })
+      and tidy.is_tidy(search, endings_in(kept.spans))
+      and list_search.are_all_widened(wide, kept.spans)
+  }
+}
+
+// Whether these are just the hits that a whole search should give.
+spec fn Pattern.finds(self, search: Search, overlaps: Overlaps, hits: [Hit<T>]) -> Bool {
+  if overlaps is :tidy_and_widen { return is_wide_answer(search, spans_alone(hits, self)) }
+  (every hit in hits { hit.is_best_in(search) }) and is_answer(search, overlaps, endings_of(hits))
 }
 
 // Returns the hits in a sequence that's all in memory. This copies the pattern, so to search many
@@ -188,8 +259,8 @@ pub fn Pattern.find_in(
   spec search = @search(sequence, max_errors)
   claim never panics except [stream_is_too_long, hit_is_too_large, "deep values"]
   claim terminates
-  claim every hit in result { hit.is_true_of(self, sequence) and hit.is_best_in(search) }
-  claim is_answer(search, overlaps, endings_of(result))
+  claim every hit in result { hit.is_true_of(self, sequence) and hit.errors <= max_errors }
+  claim @finds(search, overlaps, result)
 
   var finder = Finder(self, max_errors, overlaps)
   hits = finder.push(sequence)

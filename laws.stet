@@ -100,20 +100,24 @@ fn Pattern.find_in_chunks(
   sizes: [Size],
 ) -> List<Hit<T>> {
   spec search = @search(stream, max_errors)
-  claim every hit in result { hit.is_true_of(self, stream) and hit.is_best_in(search) }
-  claim is_answer(search, overlaps, endings_of(result))
+  claim every hit in result { hit.is_true_of(self, stream) }
+  claim @finds(search, overlaps, result)
 
   spec whole = @search(stream, max_errors)
   var finder = Finder(self, max_errors, overlaps), hits = List<Hit<T>>(), at: Size = 0
   for index in 0..sizes.size + 1 {
     invariant at <= stream.size and (index <= sizes.size or at == stream.size)
     invariant finder.sweep.is_for(self, max_errors) and finder.overlaps() == overlaps
-    invariant finder.stream() == stream[..at] and finder.given() == endings_of(hits)
-    invariant every hit in hits { hit.is_true_of(self, stream) and hit.is_best_in(whole) }
+    invariant finder.stream() == stream[..at] and every hit in hits { hit.is_true_of(self, stream) }
+    invariant if overlaps is :tidy_and_widen {
+      finder.widened() == spans_alone(hits, self)
+    } else {
+      finder.given() == endings_of(hits) and every hit in hits { hit.is_best_in(whole) }
+    }
 
     chunk = stream[at..].first_items(sizes.get(index) else stream.size)
     found = finder.push(chunk)
-    proof hits_stay(found, finder.search(), whole)
+    proof if overlaps is not :tidy_and_widen { hits_stay(found, finder.search(), whole) }
     hits.append(found)
     at += chunk.size
   }
@@ -122,7 +126,8 @@ fn Pattern.find_in_chunks(
   hits + finder.finish()
 }
 
-// There's only one such answer, so the cuts change no hit's start, end or errors.
+// There's only one such answer, so the cuts change no hit's start, end or errors, before any
+// widening.
 pub proof fn answer_is_unique<T: Key + Copy + Owned>(
   pattern: Pattern<T>,
   stream: List<T>,
@@ -138,15 +143,15 @@ pub proof fn answer_is_unique<T: Key + Copy + Owned>(
 
   claim first == second
 
-  if overlaps is :tidy { tidy.only_one_is_tidy(search, first, second) }
+  if overlaps is not :keep_all { tidy.only_one_is_tidy(search, first, second) }
 }
 
 // Whatever a Finder was given before `finish`, it gives the answer for the next stream alone.
 fn Finder.find_after_finish(edit self, stream: [T]) -> List<Hit<T>> {
   spec pattern = old @sweep.pattern
   spec search = pattern.search(stream, (old self).search().allowance)
-  claim every hit in result { hit.is_true_of(pattern, stream) and hit.is_best_in(search) }
-  claim is_answer(search, (old self).overlaps(), endings_of(result))
+  claim every hit in result { hit.is_true_of(pattern, stream) }
+  claim pattern.finds(search, (old self).overlaps(), result)
 
   spec next = @sweep.pattern.search(stream, @search().allowance)
   _ = @finish()

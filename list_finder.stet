@@ -29,9 +29,10 @@ pub type ListFinder<T: Key + Copy + Owned> {
   claim @longest_hit == 0
     or any entry in @entries { @longest_hit <= 2 * entry.pattern.symbols.size }
   claim @window.start <= max(@stream().size - @longest_hit, 0)
-  claim @is_up_to_date()
+  claim @is_up_to_date() and @widener_keeps_up()
   // However long the stream is, it keeps no more of it than this.
-  claim @window.symbols.size <= 2 * (list_piece_size + @longest_hit + @furthest_back())
+  claim @window.symbols.size
+    <= 2 * (list_piece_size + @longest_hit + @furthest_back() + @wait_to_widen())
 
 // Each pattern needs scratch space for a piece, so a list's pieces are smaller than a Finder's.
 const list_piece_size = 4_096
@@ -64,7 +65,8 @@ pub fn ListFinder.new(take entries: List<Entry<T>>, overlaps: Overlaps = :tidy) 
   }
 
   proof searches_are_scanned(scanners, list, [])
-  widener = Widener<T>.new(overlaps, longest_hit)
+  widener = Widener<T>.new(overlaps, longest_hit, proof_only(list))
+  proof if widener is some(new) { new_widener_follows(new) }
   ListFinder { scanners, longest_hit, tidier, widener, entries: proof_only(list) }
 }
 
@@ -78,13 +80,15 @@ pub fn ListFinder.push(edit self, chunk: [T]) -> List<ListHit<T>> {
   claim @stream() == (old self).stream() + chunk and @is_for(old @entries, (old self).overlaps())
   claim every found in result { found.is_true_of(@entries, @stream()) }
   claim @given == old @given + spans_of(result, @entries)
-  claim every span in @given { span.is_hit_of(@searches()) }
+  claim every span in @chosen() { span.is_hit_of(@searches()) }
 
   // Tidied hits are in order and never overlap, even if the stream is never finished. Otherwise the
   // caller now has every hit so far.
   claim match @overlaps() {
-    :tidy | :tidy_and_widen =>
-      list_search.are_apart(@given) and list_search.is_prompt(@searches(), @given)
+    :tidy => list_search.are_apart(@given) and list_search.is_prompt(@searches(), @given)
+    :tidy_and_widen => list_search.are_apart(@chosen())
+      and list_search.is_prompt(@searches(), @chosen())
+      and list_search.are_promptly_widened(@given, @chosen())
     :keep_all => is_list_answer(@searches(), :keep_all, @given)
   }
 
@@ -123,7 +127,8 @@ fn ListFinder.push_piece(edit self, piece: [T]) -> List<ListHit<T>> {
   start = @window.end()
   proof if @tidier is some(held) { list_tidy.oldest_is_recent(held, start) }
   oldest_end = @tidier?.oldest()?.end else start
-  needed = @widener?.earliest_needed(oldest_end) else oldest_end - @longest_hit
+  var needed = oldest_end - @longest_hit
+  if @widener is some(widener) { needed = min(needed, widener.earliest_needed(oldest_end)) }
   @window.advance(piece, needed)
   var spans = scan_each(edit @scanners, piece, @entries, proof_only(before))
   recent = ListRecent { window: @window, scanners: @scanners, entries: @entries }
@@ -143,10 +148,18 @@ fn ListFinder.push_piece(edit self, piece: [T]) -> List<ListHit<T>> {
     proof list_search.join_hits(earlier, recent.searches(), start, @given, spans)
   }
 
-  @given = proof_only(@given + spans)
-  hits = recent.hits(spans)
-  edit widener = @widener else return hits
-  widener.push(hits, @tidier?.oldest()?.end else @window.end() + 1, @window, [])
+  var hits = recent.hits(spans)
+  if edit @widener is some(widener) {
+    proof still_follows(widener, before.stream(), piece)
+    proof if @tidier is some(tidier) {
+      list_tidy.is_settled_before_oldest(tidier, recent.searches(), start + piece.size)
+    }
+
+    hits = widener.push(hits, @tidier?.oldest()?.end else @window.end() + 1, @window, [])
+  }
+
+  @given = proof_only(@given + spans_of(hits, @entries))
+  hits
 }
 
 // Ends the stream, and returns the hits that were held back. The ListFinder is then ready for a new
@@ -169,11 +182,17 @@ pub fn ListFinder.finish(edit self) -> List<ListHit<T>> {
     hits = recent.hits(tidier.finish(recent))
   }
 
-  if edit @widener is some(widener) { hits = widener.finish(hits, @window) }
+  if edit @widener is some(widener) {
+    spec kept = Kept { spans: widener.chosen + spans_of(hits, @entries) }
+    prove list_search.is_tidy((old self).searches(), kept.spans)
+    hits = widener.finish(hits, @window)
+  }
+
   reset_each(edit @scanners)
   @window = Window {}
   @given = proof_only([])
   proof searches_are_scanned(@scanners, @entries, [])
+  proof if @widener is some(widener) { new_widener_follows(widener) }
   hits
 }
 
@@ -209,7 +228,10 @@ pub spec fn ListHit.is_true_of<T: Key + Copy + Owned>(
 // Whether these are just the hits that a whole search for a list should give.
 spec fn is_list_answer(searches: [Search], overlaps: Overlaps, spans: [Span]) -> Bool {
   match overlaps {
-    :tidy | :tidy_and_widen => list_search.is_tidy(searches, spans)
+    :tidy => list_search.is_tidy(searches, spans)
+    :tidy_and_widen => any kept: Kept {
+      list_search.is_tidy(searches, kept.spans) and list_search.are_all_widened(spans, kept.spans)
+    }
     :keep_all => are_hits_after(searches, 0, spans) and list_search.are_in_order(spans)
   }
 }

@@ -29,7 +29,7 @@ fn find_list_in_chunks<T: Key + Copy + Owned>(
 }
 
 // There's only one such answer, so the cuts change no hit's place, start, end or errors, or their
-// order.
+// order. How far a hit is widened depends on its edits, so this only says what's chosen to widen.
 pub proof fn list_answer_is_unique<T: Key + Copy + Owned>(
   entries: [Entry<T>],
   stream: List<T>,
@@ -39,7 +39,7 @@ pub proof fn list_answer_is_unique<T: Key + Copy + Owned>(
 ) {
   spec searches = searches_for(entries, stream)
 
-  require stream.size <= longest_stream
+  require stream.size <= longest_stream, overlaps is not :tidy_and_widen
   require is_list_answer(searches, overlaps, spans_of(first, entries))
   require is_list_answer(searches, overlaps, spans_of(second, entries))
 

@@ -95,3 +95,38 @@ internal spec fn is_prompt(searches: [Search], given: [Span]) -> Bool {
     }
   }
 }
+
+// Whether this is still the hit that was chosen, and covers at least its stretch.
+internal spec fn Span.widens(self, chosen: Span) -> Bool {
+  @place == chosen.place
+    and @errors == chosen.errors
+    and @start <= chosen.start
+    and chosen.end <= @end
+    and (@errors > 0 or self == chosen)
+}
+
+// These are the first of the chosen hits, one for one, and they still don't overlap.
+internal spec fn are_widened(wide: [Span], chosen: [Span]) -> Bool {
+  wide.size <= chosen.size
+    and are_apart(wide)
+    and every index, span in wide { span.widens(chosen[index]) }
+}
+
+// They're all of them.
+internal spec fn are_all_widened(wide: [Span], chosen: [Span]) -> Bool {
+  are_widened(wide, chosen) and wide.size == chosen.size
+}
+
+// Or all but the last, if that has errors. So no flawless hit waits, nor any hit before one.
+internal spec fn are_promptly_widened(wide: [Span], chosen: [Span]) -> Bool {
+  are_widened(wide, chosen) and every index in wide.size..chosen.size {
+    index == chosen.size - 1 and chosen[index].errors > 0
+  }
+}
+
+// The hits that tidying keeps. A claim about any List would only cover those that code can hold.
+internal spec data Kept { spans: List<Span> }
+
+internal spec fn endings_in(spans: [Span]) -> [Ending] {
+  spans.map(span => Ending { end: span.end, errors: span.errors })
+}

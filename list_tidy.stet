@@ -11,7 +11,7 @@ part proofs/list_tidy
 
 import ./alignment { hit_is_too_large }
 import ./list_search { Span, all_extend, are_apart, are_hits_after, are_in_order }
-import ./list_search { has_copy_before, is_prompt, is_settled, is_sound }
+import ./list_search { has_copy_before, is_prompt, is_settled, is_sound, is_tidy_before }
 import ./search { Search }
 
 // These are lemmas.

@@ -52,6 +52,10 @@ inline fn Window.advance(edit self, chunk: [T], needed: Int) {
 }
 
 fn Window.symbol_at(self, chunk: [T], position: Size) -> T {
+  proved require @start <= position < @history.size + chunk.size
+  claim never panics except ["deep values"]
+  claim result == (@stream() + chunk)[position]
+
   if position < @end() { @symbols[position - @start] } else { chunk[position - @end()] }
 }
 

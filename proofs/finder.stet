@@ -5,6 +5,7 @@ part of approx
 spec fn Finder.search(self) -> Search { @sweep.search() }
 
 spec fn Finder.overlaps(self) -> Overlaps {
+  if @widener is not none { return :tidy_and_widen }
   if @tidier is none { :keep_all } else { :tidy }
 }
 
@@ -23,6 +24,91 @@ spec fn keeps_enough(tidier: Tidier?, search: Search, earliest: Int) -> Bool {
 // The endings of all the hits that have been returned.
 spec fn given_by(tidier: Tidier?, search: Search) -> [Ending] {
   if tidier is some(held) { held.given } else { search.endings(0, 0, search.stream.size) }
+}
+
+// How much further back a Finder may have to look, for a hit that waits to be widened.
+spec fn Finder.wait_to_widen(self) -> Int {
+  if @widener is none { 0 } else { 2 * @sweep.longest_hit }
+}
+
+spec fn Widener.is_for(self, sweep: Sweep<T>) -> Bool {
+  identical(@entries, sweep.entries()) and @longest_hit == sweep.longest_hit
+}
+
+// It has taken all that the tidier has chosen, and the window has the symbols that it needs.
+spec fn Widener.keeps_up_with(self, tidier: Tidier?, sweep: Sweep<T>) -> Bool {
+  tidier is some(held)
+    and endings_in(@chosen) == held.given
+    and @is_for(sweep)
+    and @follows(sweep.window.stream())
+    and @has_symbols(sweep.window)
+}
+
+spec fn spans_alone<T: Key + Copy + Owned>(hits: [Hit<T>], pattern: Pattern<T>) -> [Span] {
+  hits.map(hit => Span {
+    place: 0,
+    size: pattern.masks.size,
+    start: proof_only(hit.start),
+    end: hit.end,
+    errors: hit.errors,
+  })
+}
+
+// These are one pattern's hits for those endings.
+spec fn are_hits_for(spans: [Span], search: Search, endings: [Ending]) -> Bool {
+  endings_in(spans) == endings and every span in spans { span.is_hit_of([search]) }
+}
+
+// The hits are true of the stream, and unless they're widened, each is the best for its ending.
+spec fn Finder.can_give(self, hits: [Hit<T>]) -> Bool {
+  every hit in hits {
+    hit.is_true_of(@sweep.pattern, @stream())
+      and (@widener is not none or hit.is_best_in(@search()))
+  }
+}
+
+// What it has given since it was an earlier Finder has been added to a list.
+spec fn Finder.has_given(self, earlier: Finder<T>, before: [Hit<T>], hits: [Hit<T>]) -> Bool {
+  if @widener is none {
+    earlier.given().is_prefix_of(@given())
+      and endings_of(hits) == endings_of(before) + @given()[earlier.given().size..]
+  } else {
+    earlier.widened().is_prefix_of(@widened())
+      and spans_alone(hits, @sweep.pattern)
+        == spans_alone(before, @sweep.pattern) + @widened()[earlier.widened().size..]
+  }
+}
+
+// A Widener can take a Finder's latest hits, as those of a list of one.
+proof fn can_take_alone<T: Key + Copy + Owned>(
+  widener: Widener<T>,
+  sweep: Sweep<T>,
+  stream: [T],
+  hits: [Hit<T>],
+  chosen: [ListHit<T>],
+  next_end: Int,
+) {
+  spec search = sweep.search()
+  spec (endings, spans) = (
+    endings_in(widener.chosen) + endings_of(hits),
+    widener.chosen + spans_of(chosen, widener.entries),
+  )
+
+  require widener.is_for(sweep), widener.follows(stream)
+  require identical(search.masks, sweep.pattern.masks),
+    search.stream == sweep.pattern.classes_in_map(stream)
+  require every hit in hits {
+    hit.is_true_of(sweep.pattern, stream) and hit.is_best_in(search)
+  }
+
+  require chosen.size == hits.size,
+    every index, found in chosen { found.place == 0 and found.hit == hits[index] }
+  require tidy.is_tidy_before(search, endings, next_end)
+
+  claim widener.can_take(chosen, next_end, stream) and are_hits_for(spans, search, endings)
+
+  prove identical(widener.searches(stream), [search])
+  list_search.alone_is_tidy_before(search, spans, next_end)
 }
 
 spec fn Window.are_hits(

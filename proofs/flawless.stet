@@ -149,3 +149,22 @@ proof fn kept_is_given(
   // So the two lists agree up to there.
   given_are_kept(search, given, kept, flawless, ending)
 }
+
+// The given hits are apart, and settle each hit that ends before `next_end`.
+internal spec fn is_tidy_before(search: Search, given: [Ending], next_end: Int) -> Bool {
+  1 <= next_end <= search.stream.size + 1
+    and are_apart(search, given)
+    and is_settled_up_to(search, given, next_end - 1)
+    and every ending in given { ending.end <= next_end }
+}
+
+// Tidying has decided each hit that ends before the oldest pending one.
+internal proof fn is_settled_before_oldest(tidier: Tidier, search: Search) {
+  spec next_end = tidier.oldest()?.end else search.stream.size + 1
+
+  require tidier.is_at(search, search.stream.size)
+
+  claim is_tidy_before(search, tidier.given, next_end)
+
+  if tidier.oldest() is some(oldest) { hit_is_best(search, oldest.end) }
+}

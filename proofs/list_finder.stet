@@ -7,11 +7,34 @@ spec fn ListFinder.searches(self) -> [Search] { searches_for(@entries, @stream()
 spec fn ListRecent.searches(self) -> [Search] { searches_for(@entries, @window.stream()) }
 
 spec fn ListFinder.overlaps(self) -> Overlaps {
+  if @widener is not none { return :tidy_and_widen }
   if @tidier is none { :keep_all } else { :tidy }
 }
 
 spec fn ListFinder.furthest_back(self) -> Int {
   if @tidier is some(tidier) { tidier.furthest_back() } else { 0 }
+}
+
+// How much further back it may have to look, for a hit that waits to be widened.
+spec fn ListFinder.wait_to_widen(self) -> Int {
+  if @widener is none { 0 } else { 2 * @longest_hit }
+}
+
+// All the hits that have been chosen in this stream, as they were before any widening.
+spec fn ListFinder.chosen(self) -> [Span] {
+  if @widener is some(widener) { widener.chosen } else { @given }
+}
+
+// Any Widener has taken all of those, and the window has the symbols that it needs.
+spec fn ListFinder.widener_keeps_up(self) -> Bool {
+  widener = @widener else return true
+  @tidier is some(tidier)
+    and identical(widener.entries, @entries)
+    and widener.longest_hit == @longest_hit
+    and widener.given == @given
+    and widener.follows(@stream())
+    and widener.has_symbols(@window)
+    and widener.next_end >= (tidier.oldest()?.end else @stream().size)
 }
 
 spec fn ListFinder.is_for(self, entries: [Entry<T>], overlaps: Overlaps) -> Bool {
@@ -37,7 +60,7 @@ spec fn ListFinder.is_up_to_date(self) -> Bool {
     none => is_list_answer(@searches(), :keep_all, @given)
     some(tidier) => tidier.follows(@searches(), @stream().size)
       and tidier.has_asked(@searches(), @stream().size)
-      and tidier.given == @given
+      and tidier.given == @chosen()
       and tidier.longest_pattern <= @longest_hit
       and every span in tidier.pending { @window.start <= span.start }
   }

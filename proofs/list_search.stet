@@ -181,3 +181,83 @@ internal proof fn one_is_tidy(search: Search, spans: [Span], endings: [Ending]) 
     }
   }
 }
+
+// These hits are apart, and each hit that ends before `next_end` overlaps one with no more errors.
+// That's all that widening needs of either way of tidying.
+internal spec fn is_tidy_before(searches: [Search], chosen: [Span], next_end: Int) -> Bool {
+  are_apart(chosen)
+    and (every span in chosen { span.is_hit_of(searches) and span.end <= next_end })
+    and every span: Span {
+      if span.is_hit_of(searches) and span.end < next_end { is_outdone(chosen, span) }
+    }
+}
+
+spec fn is_outdone(chosen: [Span], span: Span) -> Bool {
+  any winner in chosen { winner.overlaps(span) and winner.errors <= span.errors }
+}
+
+// The hit's pattern takes no fewer errors to end anywhere from the hit's end up to a position.
+internal spec fn has_no_better_ending(searches: [Search], span: Span, to: Int) -> Bool {
+  search = searches.get(span.place) else return false
+  every end in span.end..=to { span.errors <= search.errors_at(end) }
+}
+
+// The hit for a better ending in the gap would start no earlier than the chosen one before it, so
+// no chosen hit could have outdone it.
+internal proof fn gap_has_no_better_ending(
+  searches: [Search],
+  chosen: [Span],
+  next_end: Int,
+  index: Int,
+  to: Int,
+) {
+  spec span = chosen[index]
+  spec search = searches[span.place]
+
+  require is_tidy_before(searches, chosen, next_end), 0 <= index < chosen.size
+  require to <= search.stream.size, to < next_end or to == span.end
+  require index + 1 == chosen.size or to <= chosen[index + 1].start
+
+  claim has_no_better_ending(searches, span, to)
+
+  hits_are_sound(searches)
+  prove every end in span.end + 1..=to { span.errors <= search.errors_at(end) } by {
+    hit_is_best(search, end)
+    starts_are_in_order(search, span.end, end)
+    prove not is_outdone(chosen, hit_at(search, span.place, end))
+      or span.errors <= search.errors_at(end)
+  }
+}
+
+spec fn hit_at(search: Search, place: Size, end: Size) -> Span {
+  require 0 <= search.start_of(end) < end
+
+  start = proof_only(search.start_of(end))
+  Span { place, size: search.masks.size, start, end, errors: search.errors_at(end) }
+}
+
+internal proof fn later_hits_end_later(
+  searches: [Search],
+  first: [Span],
+  second: [Span],
+  next_end: Int,
+  later_end: Int,
+) {
+  require is_tidy_before(searches, first, next_end)
+  require is_tidy_before(searches, first + second, later_end)
+
+  claim every index, span in second { span.end >= next_end } by {
+    prove (first + second)[first.size + index] == span
+    prove every at, winner in first { (first + second)[at] == winner and winner.end <= span.start }
+  }
+
+  claim is_tidy_before(searches, first + second, max(next_end, later_end))
+}
+
+// One pattern's tidying gives widening what it needs.
+internal proof fn alone_is_tidy_before(search: Search, spans: [Span], next_end: Int) {
+  require tidy.is_tidy_before(search, endings_in(spans), next_end)
+  require every span in spans { span.is_hit_of([search]) }
+
+  claim is_tidy_before([search], spans, next_end)
+}

@@ -225,3 +225,15 @@ internal proof fn may_get_next(
   spans_stay(searches, longer, position)
   copies_stay_ruled_out(searches, longer, position, tidier.copies_from)
 }
+
+// Tidying has decided each hit that ends before the oldest pending one.
+internal proof fn is_settled_before_oldest(tidier: ListTidier, searches: [Search], position: Int) {
+  spec next_end = tidier.oldest()?.end else position + 1
+
+  require tidier.follows(searches, position), position >= 0
+  require every search in searches { search.stream.size == position }
+
+  claim 1 <= next_end <= position + 1 and is_tidy_before(searches, tidier.given, next_end)
+
+  hits_are_sound(searches)
+}

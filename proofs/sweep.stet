@@ -4,6 +4,11 @@ part of approx
 
 spec fn Sweep.search(self) -> Search { @column.search }
 
+// Its pattern and allowance, as a list of one.
+spec fn Sweep.entries(self) -> [Entry<T>] {
+  [Entry { pattern: @pattern, max_errors: @search().allowance }]
+}
+
 spec fn Sweep.is_for(self, pattern: Pattern<T>, max_errors: Int) -> Bool {
   identical(@pattern, pattern) and @search().allowance == max_errors
 }
