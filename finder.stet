@@ -43,7 +43,6 @@ pub fn Finder.new(
   }
 
   widener = Widener<T>.new(overlaps, sweep.longest_hit, proof_only(sweep.entries()))
-  proof if widener is some(new) { new_widener_follows(new) }
   Finder { sweep, tidier, widener }
 }
 

@@ -220,7 +220,6 @@ internal proof fn gap_has_no_better_ending(
 
   claim has_no_better_ending(searches, span, to)
 
-  hits_are_sound(searches)
   prove every end in span.end + 1..=to { span.errors <= search.errors_at(end) } by {
     hit_is_best(search, end)
     starts_are_in_order(search, span.end, end)
@@ -234,24 +233,6 @@ spec fn hit_at(search: Search, place: Size, end: Size) -> Span {
 
   start = proof_only(search.start_of(end))
   Span { place, size: search.masks.size, start, end, errors: search.errors_at(end) }
-}
-
-internal proof fn later_hits_end_later(
-  searches: [Search],
-  first: [Span],
-  second: [Span],
-  next_end: Int,
-  later_end: Int,
-) {
-  require is_tidy_before(searches, first, next_end)
-  require is_tidy_before(searches, first + second, later_end)
-
-  claim every index, span in second { span.end >= next_end } by {
-    prove (first + second)[first.size + index] == span
-    prove every at, winner in first { (first + second)[at] == winner and winner.end <= span.start }
-  }
-
-  claim is_tidy_before(searches, first + second, max(next_end, later_end))
 }
 
 // One pattern's tidying gives widening what it needs.

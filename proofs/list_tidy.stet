@@ -234,6 +234,4 @@ internal proof fn is_settled_before_oldest(tidier: ListTidier, searches: [Search
   require every search in searches { search.stream.size == position }
 
   claim 1 <= next_end <= position + 1 and is_tidy_before(searches, tidier.given, next_end)
-
-  hits_are_sound(searches)
 }

@@ -93,7 +93,6 @@ proof fn still_follows<T: Key + Copy + Owned>(widener: Widener<T>, stream: [T], 
   require widener.follows(stream), stream.size + piece.size <= longest_stream
   claim widener.follows(stream + piece)
 
-  searches_grow(widener.entries, stream, piece)
   list_search.spans_stay(widener.searches(stream), widener.searches(stream + piece), stream.size)
 }
 
@@ -115,14 +114,12 @@ proof fn next_is_clear<T: Key + Copy + Owned>(
     all[index - 1].end <= all[index].start <= stream.size
       and list_search.has_no_better_ending(searches, all[index - 1], all[index].start)
   } by {
-    list_search.hits_are_sound(searches)
     list_search.gap_has_no_better_ending(searches, all, next_end, index - 1, all[index].start)
   }
 
   claim list_search.is_tidy_before(searches, all, max(widener.next_end, next_end))
 
   list_search.hits_are_sound(searches)
-  list_search.later_hits_end_later(searches, widener.chosen, spans, widener.next_end, next_end)
 }
 
 // The same for the last hit, up to where another could end.
@@ -171,7 +168,6 @@ proof fn edits_are_counted<T: Key + Copy + Owned>(edits: [Edit<T>]) {
   claim if every step in edits { step is :delete(_) } { found_by(edits).size == 0 }
 
   if edits.size == 0 { return }
-  edits_split(edits, edits.size - 1)
   edits_are_counted(edits[..edits.size - 1])
 }
 
@@ -183,8 +179,6 @@ proof fn edits_split<T: Key + Copy + Owned>(edits: [Edit<T>], at: Int) {
   claim on_positions(edits) == on_positions(before) + on_positions([step]) + on_positions(after)
   claim found_by(edits) == found_by(before) + found_by([step]) + found_by(after)
   claim errors_in(edits) == errors_in(before) + errors_in([step]) + errors_in(after)
-
-  prove edits == before + [step] + after
 }
 
 // Puts another step in the place of a deletion. If that fits the position, so do the new edits.
@@ -211,11 +205,6 @@ proof fn deletion_is_replaced<T: Key + Copy + Owned>(
 
   edits_split(edits, at)
   edits_split(changed, at)
-  prove on_positions(edits)[position] == edits[at]
-    and on_positions(changed)[position] == changed[at]
-  prove every other, step in on_positions(changed) {
-    other == position or step == on_positions(edits)[other]
-  }
 }
 
 // A deletion that takes in a symbol is still an error, if no stretch with the new end takes fewer.
