@@ -176,8 +176,9 @@ fn Widener.finish_alone(edit self, hits: [Hit<T>], sweep: Sweep<T>) -> List<Hit<
   chosen = listed(hits)
   proof can_take_alone(self, sweep, stream, hits, chosen, stream.size + 1)
   spec kept = Kept { spans: @chosen + spans_of(chosen, @entries) }
-  prove tidy.is_tidy(sweep.search(), endings_in(kept.spans))
-  unlisted(@finish(chosen, sweep.window))
+  wide = unlisted(@finish(chosen, sweep.window))
+  proof answer_is_wide(sweep.search(), old @given + spans_alone(wide, sweep.pattern), kept)
+  wide
 }
 
 // Ends the stream, and returns the hits that were held back. The Finder is then ready for a new

@@ -141,10 +141,10 @@ fn Widener.release(
   claim (old @given).size <= @given.size and (old @given).is_prefix_of(@given)
   claim spans_of(hits, @entries) == spans_of(old hits, @entries) + @given[(old @given).size..]
 
+  proof if @held is some(held) { held_has_room(self, held, to, window, chunk) }
   var found = @held.take() else return
-  spec entry = @entries[found.place]
-  found.hit.widen_start(@given_to, window, chunk, proof_only(entry))
-  found.hit.widen_end(to, window, chunk, proof_only(entry))
+  found.hit.widen_start(@given_to, window, chunk, @entries, proof_only(found.place))
+  found.hit.widen_end(to, window, chunk, @entries, proof_only(found.place))
   @given_to = found.hit.end
   @given = proof_only(@given + spans_of([found], @entries))
   hits.push(found)
@@ -156,9 +156,12 @@ fn Hit.widen_start<T: Key + Copy + Owned>(
   from: Size,
   window: Window<T>,
   chunk: [T],
-  entry: ProofOnly<Entry<T>>,
+  entries: ProofOnly<List<Entry<T>>>,
+  place: ProofOnly<Size>,
 ) {
+  spec entry = entries[place]
   spec stream = window.stream() + chunk
+  proved require place < entries.size
   proved require stream.size <= longest_stream and @is_true_of(entry.pattern, stream)
   proved require from <= @start
     and window.start <= max(@end - entry.pattern.symbols.size - @errors, 0)
@@ -190,9 +193,12 @@ fn Hit.widen_end<T: Key + Copy + Owned>(
   to: Size,
   window: Window<T>,
   chunk: [T],
-  entry: ProofOnly<Entry<T>>,
+  entries: ProofOnly<List<Entry<T>>>,
+  place: ProofOnly<Size>,
 ) {
+  spec entry = entries[place]
   spec stream = window.stream() + chunk
+  proved require place < entries.size
   proved require window.start <= @end <= to <= stream.size <= longest_stream
   proved require @is_true_of(entry.pattern, stream) and every end in @end..=to {
     @errors <= entry.pattern.search(stream, entry.max_errors).errors_at(end)

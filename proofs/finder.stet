@@ -111,6 +111,14 @@ proof fn can_take_alone<T: Key + Copy + Owned>(
   list_search.alone_is_tidy_before(search, spans, next_end)
 }
 
+// This names the kept hits for `is_wide_answer`. An importer's proof is slow without it.
+proof fn answer_is_wide(search: Search, wide: [Span], kept: Kept) {
+  require every span in kept.spans { span.is_hit_of([search]) }
+  require tidy.is_tidy(search, endings_in(kept.spans)),
+    list_search.are_all_widened(wide, kept.spans)
+  claim is_wide_answer(search, wide)
+}
+
 spec fn Window.are_hits(
   self,
   hits: [Hit<T>],

@@ -145,6 +145,27 @@ proof fn last_is_clear<T: Key + Copy + Owned>(
   )
 }
 
+// This spells out `can_release` for the hit's own pattern. An importer's proof is slow without it.
+proof fn held_has_room<T: Key + Copy + Owned>(
+  widener: Widener<T>,
+  found: ListHit<T>,
+  to: Int,
+  window: Window<T>,
+  chunk: [T],
+) {
+  spec (hit, entry) = (found.hit, widener.entries[found.place])
+  spec search = entry.pattern.search(window.stream() + chunk, entry.max_errors)
+
+  require widener.held == found, widener.can_release(to, window, chunk)
+
+  claim every end in hit.end..=to { hit.errors <= search.errors_at(end) }
+  claim hit.errors <= search.errors_at(hit.end)
+  claim window.start <= max(hit.end - entry.pattern.symbols.size - hit.errors, 0)
+
+  prove identical(widener.searches(window.stream() + chunk)[found.place], search)
+  prove hit.errors <= search.errors_at(hit.end) <= entry.pattern.symbols.size
+}
+
 // What's known of edits that have a deletion at some point.
 proof fn deletions_find_nothing<T: Key + Copy + Owned>(edits: [Edit<T>], at: Int) {
   spec (before, after) = (edits[..at], edits[at + 1..])

@@ -34,6 +34,12 @@ fn list_hits_in(entries: [Entry<Symbol>], text: [Symbol]) -> List<ListHit<Symbol
   approx.find_list_in(entries, text)
 }
 
+fn wide_hits_in(pattern: Pattern<Symbol>, text: [Symbol]) -> List<Hit<Symbol>> {
+  claim every hit in result { hit.end <= text.size and hit.errors <= 1 }
+
+  pattern.find_in(text, 1, :tidy_and_widen)
+}
+
 fn main() {
   symbols: List<Symbol> = [$2, $2]
   pattern = ${3:-Pattern.of(symbols)}
@@ -41,11 +47,13 @@ fn main() {
   Console.print("{scanner.push(symbols).size} {hits_in(pattern, symbols + symbols).size}")
   entry = Entry { pattern, max_errors: 1 }
   Console.print("{list_hits_in([entry, entry], symbols + symbols).size}")
+  for hit in wide_hits_in(pattern, symbols[..3] + symbols[..1]) { Console.print("{hit.end}") }
 }
 END
   stet release
   test "$(out/main)" = "1 2
-2"
+2
+4"
 }
 
 # There's one for each way of making a type that can be a Map's key.
