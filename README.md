@@ -2,7 +2,8 @@
 Finds where a pattern occurs, with a few errors, in a long stream of any symbols: characters, bytes,
 words or cases of your own. An error is one symbol that's substituted, inserted or deleted. It scans
 with Myers' bit vectors, for patterns of any length, and gives you the best hit from each clump of
-overlapping ones, with its start and its edits. It can also search for a list of patterns at once.
+overlapping ones, with its start and its edits. It can also search for a list of patterns at once, and
+widen a hit over its misread first and last symbols.
 
 Add it to a Stet program with `stet add PATH_TO_THIS_FOLDER search/approx`.
 
@@ -43,7 +44,7 @@ and not bytes. `start..end` leaves out `end`, as a slice does.
 | `Finder(pattern, max_errors)` | Finds the same hits in a stream. `push(chunk)` returns those that are settled. `finish()` returns the rest, and starts a new stream. |
 | `ListFinder(entries)`, `find_list_in(entries, sequence)` | The same two for a list of `Entry { pattern, max_errors }`. They return each hit as a `ListHit { place, hit }`. |
 | `Scanner(pattern, max_errors)` | The raw scan. `push(chunk)` returns an `Ending { end, errors }` for every position in the chunk where the pattern can end. |
-| `hit.start`, `hit.end`, `hit.errors` | The shortest stretch that reaches this end with the fewest errors. |
+| `hit.start`, `hit.end`, `hit.errors` | The shortest stretch that reaches this end with the fewest errors, unless you asked to widen it. |
 | `hit.edits` | Each step from the pattern to that stretch: `:keep(found)`, `:substitute(wanted, found)`, `:insert(found)` or `:delete(wanted)`. |
 | `hit.stretch()` | Returns the symbols that were found. |
 | `hit.show(separator)`, `hit.show_by(name, separator)` | Marks the edits for a person to read. The separator is optional. |
@@ -57,9 +58,41 @@ get a hit for every ending at once, pass `overlaps: :keep_all` to `Finder` or `f
 Each ending has just one hit, which takes the shortest stretch, and gets no second try if it's tidied away.
 Two limits follow, shown here with one error allowed:
 - **A misread first or last symbol is left out of a tidied hit, and shown as deleted.** "hello" is found in
-  "jello" as 1..5, `[-h]ello`, and in "hellx" as 0..4, `hell[-o]`.
+  "jello" as 1..5, `[-h]ello`, and in "hellx" as 0..4, `hell[-o]`. Widening, below, takes it in.
 - **Of two occurrences that run together, tidying may keep only one.** "stats" is found in "statstats" just
   at 0..5, though "tats" would fit beside it. `:keep_all` shows both 0..5 and 4..9, among their neighbors.
+
+## Widening hits
+To highlight a whole word though its first or last letter was misread, pass `overlaps: :tidy_and_widen` to
+`Finder`, `find_in`, `ListFinder` or `find_list_in`.
+
+```stet
+var finder = Finder(approx.text_pattern("warranty"), max_errors: 2, overlaps: :tidy_and_widen)
+for hit in finder.push("no Warrantv given".char_list()) + finder.finish() { report(hit) }
+```
+```text
+3..11 [w>W]arrant[y>v]
+```
+Without widening, that's 4..10, `[-w]arrant[-y]`. Hits are chosen just as tidying chooses them, so what this
+page says of endings, shortest stretches and the order of choosing describes them before they're widened.
+- Each deletion at the start of a hit's edits takes in one more symbol before the stretch, and becomes a
+  substitution by it. Each at the end does so with a symbol after it. The start and end move to match, and
+  the other edits, the number of errors and the place in a list stay the same.
+- The deletions nearest the rest of the hit go first, and one that gets no symbol stays a deletion. A stream
+  that's just "Arranty" gives `[-w][a>A]rranty`.
+- Hits still never overlap. None takes a symbol that another has, and if two want the same one, the earlier
+  gets it. With "hello" and one error, "hellhello" gives `hell[-o]` and `hello`, and "hellxello" gives
+  `hell[o>x]` and `[-h]ello`.
+
+A hit that ends with a deletion waits for the next hit, or until the stream is past it by up to three times
+the longest pattern's length, or longer if other hits keep turning up. Any other comes just when it would
+without widening, so a flawless hit is never delayed.
+
+There are two limits, shown here with one error allowed:
+- **A symbol that's really missing looks like a misread one, so the hit takes in the symbol beside it.**
+  "hello" is found in "say hell now" as 4..9, `hell[o> ]`, with the space.
+- **A misread first symbol that the pattern doubles may be shown inside the hit, which then isn't widened.**
+  "0042" is found in "id 8042 ok" as 4..7, `0[-0]42`, without the 8.
 
 ## Searching many documents
 Keep one Finder, and finish it after each document. That doesn't copy the pattern, as each call of `find_in`
@@ -176,6 +209,11 @@ characters, phrases of 8 to 40, and one error in six allowed.
 
 Choosing a hit goes through all those that are held back. So a list is slow if it has both a pattern of many
 thousands of symbols and a short one that's found every few symbols. Search for those two separately.
+A list also works out the start of each hit that ties, so a copy of a pattern of 100,000 whose last 500
+symbols are misread takes it 44 seconds, where a Finder takes half of one.
+
+Widening adds about a tenth to the time for pages, a third for codes, and four fifths for words
+as Texts, since it has to keep a copy of the last few.
 
 Memory doesn't grow with the stream. A Finder for a phrase holds about 5 KB, or up to 25 KB if it's given
 large chunks of bytes or Chars. A ListFinder holds about 10 KB for each phrase. A pattern takes two bits
@@ -185,7 +223,8 @@ errors.
 
 ## What's proved, and what's only tested
 These are proved for any pattern, allowance, stream and chunks, and for each stream of a Finder. They cover
-the code that runs, with its bit vectors, vector lanes and shortcuts.
+the code that runs, with its bit vectors, vector lanes and shortcuts. If you widen hits, what they say of a
+hit's start and end, and of which hits you get, describes the hits before that.
 - **A position accepts just what you said:** its own symbol, those that you allowed there, or after
   `allow_any` all of them.
 - **The raw scan misses nothing and makes nothing up.** Each `push` returns exactly the endings in its
@@ -202,7 +241,8 @@ the code that runs, with its bit vectors, vector lanes and shortcuts.
   starts, ends and errors, so no hit is given twice.
 - **Chunks change nothing** about the endings, or about which hits you get and their starts and errors.
 - **A search only looks back at recent symbols.** Call the pattern's length plus the allowance a hit's
-  length. Between pushes, a Scanner keeps at most 2 such lengths for that, and a Finder 2 × (allowance + 3).
+  length. Between pushes, a Scanner keeps at most 2 such lengths for that, and a Finder 2 × (allowance + 3),
+  or 2 × (allowance + 5) if it widens.
 - **Making a pattern and searching always end, and don't panic,** unless a pattern names 2^32 symbols, a
   stream passes 15 × 2^52, or a hit of a pattern longer than 2^26 is too large to work out. Those three
   are checked at run time, and are proved not to stop you any sooner. A position that you give `allow`,
@@ -225,6 +265,15 @@ These are proved for any list too, and for each stream of a ListFinder:
   length, and not on the stream's. It's a loose one, which grows as that length's square.
 - **Searching always ends, and doesn't panic,** short of the same limits.
 
+These are proved of widened hits, for one pattern or a list, in a stream or in memory:
+- **Widening adds no hit, drops none, and keeps their order.** By the time that `finish` returns, you have one
+  for each hit that tidying keeps. It has the same place and errors, and covers at least the same stretch.
+- **A widened hit's edits turn its pattern into exactly its stretch,** with as many errors as it says. So no
+  symbol that's taken in is one that its position would accept.
+- **Widened hits never overlap.**
+- **A flawless hit is neither changed nor delayed.** When a `push` returns, you have all that tidying has
+  chosen, but for at most the last hit, and only if that has errors.
+
 "Fewest errors" means the textbook rule for edit distance, in search.stet. laws.stet proves that no
 list of edits does better than that rule, and that tidying only drops a flawless copy of the pattern for
 another that overlaps it.
@@ -241,6 +290,9 @@ end and that the guards hold. Those guards are still checked at run time.
 Only tested:
 - Which edits a hit shows when several lists have as few errors, and that neither chunks nor earlier
   streams change that.
+- How far a hit is widened, that its other edits stay the same, and that neither chunks nor earlier streams
+  change that. Leaving every hit as it was would meet the claims too.
+- When a widened hit that has errors comes, and that it's no later for a list of one.
 - That `show` marks the edits as described above.
 - That a Finder gives a tidied hit that has errors as early as is described above, in a first stream or a
   later one. The proof only says that it's given by the next flawless hit or by `finish`, and limits how

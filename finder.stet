@@ -129,6 +129,7 @@ inline fn Finder.push_piece(edit self, piece: [T], edit hits: List<Hit<T>>) {
   @sweep.window.advance(piece, needed)
 }
 
+// Takes the endings that a Finder's tidier has just chosen, and widens their hits as `push` does.
 fn Widener.push_endings(
   edit self,
   endings: [Ending],

@@ -25,6 +25,12 @@ fn print_hit(hit: approx.Hit<Char>) {
   Console.print("{hit.start}..{hit.end}, {hit.errors.with_noun("error", "errors")}: {hit.show()}")
 }
 
+// A highlight should cover a misread first or last letter too.
+fn highlight() {
+  var finder = Finder(approx.text_pattern("warranty"), max_errors: 2, overlaps: :tidy_and_widen)
+  for hit in finder.push("no Warrantv given".char_list()) + finder.finish() { print_hit(hit) }
+}
+
 const glossary: List<Text> = ["Free Software", "Free Software Foundation", "Software"]
 
 // Each place is given to just one term, though all three are found in the first.
@@ -72,6 +78,7 @@ fn search_codes() {
 
 fn main() {
   search_page()
+  highlight()
   search_glossary()
   search_transcript()
   watch_sensor()

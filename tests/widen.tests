@@ -49,6 +49,8 @@ test widened {
 test "hits aren't widened unless I ask" {
   hits = approx.text_pattern("hello").find_in("say jello now".char_list(), 1)
   expect shown(hits) == "5..9 [-h]ello"
+  both_ends = approx.text_pattern("warranty").find_in("no Warrantv given".char_list(), 2)
+  expect shown(both_ends) == "4..10 [-w]arrant[-y]"
 }
 
 test "finishing a copy widens its hit no further than its own stream" {
