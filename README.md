@@ -268,8 +268,7 @@ These are proved for any list too, and for each stream of a ListFinder:
 These are proved of widened hits, for one pattern or a list, in a stream or in memory:
 - **Widening adds no hit, drops none, and keeps their order.** By the time that `finish` returns, you have one
   for each hit that tidying keeps. It has the same place and errors, and covers at least the same stretch.
-- **A widened hit's edits turn its pattern into exactly its stretch,** with as many errors as it says. So no
-  symbol that's taken in is one that its position would accept.
+- **A widened hit's edits turn its pattern into exactly its stretch,** with as many errors as it says.
 - **Widened hits never overlap.**
 - **A flawless hit is neither changed nor delayed.** When a `push` returns, you have all that tidying has
   chosen, but for at most the last hit, and only if that has errors.
