@@ -222,9 +222,11 @@ hit that has errors briefly takes about 40 bytes for each position, plus half a 
 errors.
 
 ## What's proved, and what's only tested
-These are proved for any pattern, allowance, stream and chunks, and for each stream of a Finder. They cover
-the code that runs, with its bit vectors, vector lanes and shortcuts. If you widen hits, what they say of a
-hit's start and end, and of which hits you get, describes the hits before that.
+The proofs cover the code that runs, with its bit vectors, vector lanes and shortcuts. They say nothing of how
+long a search takes. If you widen hits, the first two groups below describe them before they're widened, and
+the third says what you then get.
+
+These are proved for any pattern, allowance, stream and chunks, and for each stream of a Finder:
 - **A position accepts just what you said:** its own symbol, those that you allowed there, or after
   `allow_any` all of them.
 - **The raw scan misses nothing and makes nothing up.** Each `push` returns exactly the endings in its
@@ -240,9 +242,9 @@ hit's start and end, and of which hits you get, describes the hits before that.
 - **`finish` forgets the stream.** The next one gives the hits that a new Finder would, with the same
   starts, ends and errors, so no hit is given twice.
 - **Chunks change nothing** about the endings, or about which hits you get and their starts and errors.
-- **A search only looks back at recent symbols.** Call the pattern's length plus the allowance a hit's
-  length. Between pushes, a Scanner keeps at most 2 such lengths for that, and a Finder 2 × (allowance + 3),
-  or 2 × (allowance + 5) if it widens.
+- **A search only looks back at recent symbols.** Let L be the pattern's length plus the allowance. Between
+  pushes, a Scanner keeps at most 2 × L symbols to look back at. A Finder keeps at most
+  2 × (allowance + 3) × L, or 2 × (allowance + 5) × L if it widens.
 - **Making a pattern and searching always end, and don't panic,** unless a pattern names 2^32 symbols, a
   stream passes 15 × 2^52, or a hit of a pattern longer than 2^26 is too large to work out. Those three
   are checked at run time, and are proved not to stop you any sooner. A position that you give `allow`,
@@ -255,10 +257,13 @@ These are proved for any list too, and for each stream of a ListFinder:
 - **Tidied hits are in order and never overlap, whatever their patterns.** By the time that `finish`
   returns, every other hit overlaps a better one that you were given, by the five rules above. With
   `:keep_all`, you have every hit so far when a `push` returns, each once, by end and then by place.
-- **A flawless hit only waits inside an unfinished copy.** When a `push` returns, any other has been given,
-  or has lost to one that has. So has every hit before one that you were given.
-- **A flawless copy of a pattern is never reported as just a part of it.** It's only dropped for a flawless
-  hit that starts earlier and overlaps it, or that covers all of it.
+- **A flawless hit only waits inside an unfinished copy.** When a `push` returns, each flawless hit that
+  isn't inside one has been given, or dropped for a hit that has. Once you're given a hit, you have every kept
+  hit before it.
+- **A flawless copy of a pattern never loses to a part of itself.** It's only dropped for a flawless hit that
+  starts earlier and overlaps it, or that covers all of it. But once it's dropped, a part of it may be kept.
+  With "the Free", "Free Software Foundation" and "Software" in a list, "the Free Software Foundation" gives
+  "the Free" and "Software".
 - **Neither chunks nor earlier streams change** which hits you get, or their order, starts and errors.
 - **A list of one is tidied to the same starts, ends and errors** as its pattern is alone.
 - **A search only looks back at recent symbols.** The limit on how many depends on the longest pattern's
@@ -270,25 +275,25 @@ These are proved of widened hits, for one pattern or a list, in a stream or in m
   for each hit that tidying keeps. It has the same place and errors, and covers at least the same stretch.
 - **A widened hit's edits turn its pattern into exactly its stretch,** with as many errors as it says.
 - **Widened hits never overlap.**
-- **A flawless hit is neither changed nor delayed.** When a `push` returns, you have all that tidying has
-  chosen, but for at most the last hit, and only if that has errors.
+- **A flawless hit isn't changed, and doesn't wait to be widened.** The rules above on when it comes still
+  hold. Widening holds back at most one hit at a time, and only one that has errors.
 
 "Fewest errors" means the textbook rule for edit distance, in search.stet. laws.stet proves that no
 list of edits does better than that rule, and that tidying only drops a flawless copy of the pattern for
 another that overlaps it.
 
-All of that is proved with Ints as symbols, the claims on a Scanner and a Finder with bytes, Chars and Texts
-too, and those on a ListFinder with Chars. Your own release only proves them again, at your types, if a
-claim of yours relies on them. That can add a minute to the first one, and is known to fail for a type that
-has only one value.
+All of that is proved with Ints as symbols. The claims on a Scanner, a Finder and a ListFinder are also proved
+with bytes and Chars, and those on a Finder with Texts. Your own release only proves them again, at your types,
+if a claim of yours relies on them. That can add a minute to your first release, and is known to fail for a
+type that has only one value.
 
 `stet add` counts 5 calls of `panic`, about 110 guards and 7 loops, because it doesn't run the proofs.
 Three of those panics are the limits above. The claims rule out the other two, and show that the loops
 end and that the guards hold. Those guards are still checked at run time.
 
 Only tested:
-- Which edits a hit shows when several lists have as few errors, and that neither chunks nor earlier
-  streams change that.
+- Which edits a hit shows when there are several ways to edit it with as few errors, and that neither chunks
+  nor earlier streams change that.
 - How far a hit is widened, that its other edits stay the same, and that neither chunks nor earlier streams
   change that. Leaving every hit as it was would meet the claims too.
 - When a widened hit that has errors comes, and that it's no later for a list of one.
