@@ -1,11 +1,7 @@
 # Notes
 
 ## Open questions about the spec
-- **May widening make two hits overlap?** Read alone, the ticket would let a hit take in a symbol of
-  the hit beside it. Rules 4 and 15 forbid that, and the ticket doesn't lift them, so they win: that
-  deletion gets no symbol. With "hello" and one error, "hellhello" still gives `hell[-o]` and `hello`.
-- **Which of two hits gets a symbol that both want?** The ticket doesn't say. The earlier one does, so
-  "hellxello" gives `hell[o>x]` and `[-h]ello`.
+There are none.
 
 ## Rules that must always hold
 1. The raw scan reports every position where the pattern ends within my allowance, with the fewest
@@ -41,6 +37,7 @@
     so what rules 5, 10, 12, 14 and 15 say of a hit's ending, its shortest stretch and the order of
     choosing describes it before that.
 19. A widened hit's edits turn its pattern into exactly its stretch, with as many errors as before.
+20. A list of one long pattern takes at most a few times as long as that pattern alone.
 
 ## Other rules
 - Hits that only touch, where one ends just as the next starts, don't overlap.
