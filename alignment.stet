@@ -55,7 +55,7 @@ internal simd fn Alignment.new(
   claim result.is_of(target.search, target.end)
 
   spec length = target.end - target.search.start_of(target.end)
-  band_size = min(2 * errors / block_size + 2, masks.block_count)
+  band_size = band_size_for(masks, errors)
   count = (before.size + 1).checked_mul(band_size) else hit_is_too_large()
   if count > 1 << 48 { hit_is_too_large() }
   blocks = List.filled(count, rising)
@@ -83,6 +83,65 @@ internal simd fn Alignment.new(
   }
 
   panic("the scan reported an ending that no stretch has")
+}
+
+// The length of the stretch that `Alignment.new` finds. This only keeps the band's latest column,
+// so a hit that may yet be dropped takes little memory, however many errors it has.
+internal simd fn hit_length(
+  masks: Masks,
+  before: [Class],
+  errors: Size,
+  target: ProofOnly<Target>,
+) -> Size {
+  proved require identical(target.search.masks, masks) and masks.size <= 1 << 48
+  proved require target.end >= 1 and errors == target.errors()
+  proved require target.search.has_at(target.end - before.size, before)
+  proved require target.end - before.size <= target.search.start_of(target.end)
+  claim never panics
+  claim terminates
+  claim result == target.end - target.search.start_of(target.end)
+
+  // The band is in the first half of these blocks, and the next column's is made in the second.
+  band_size = band_size_for(masks, errors)
+  var blocks = List.filled(2 * band_size, rising), skipped: Size = 0, top = 0
+  proof hit_is_best(target.search, target.end)
+  proof first_band(target, blocks[..band_size])
+  for at, class in reverse before {
+    spec column = before.size - at
+
+    invariant blocks.size == 2 * band_size and skipped == target.skipped(column)
+    invariant target.is_band(column, skipped, top, blocks[..band_size])
+    invariant are_valid(blocks[..band_size]) and top.abs() <= column + block_size * skipped
+    invariant column < target.end - target.search.start_of(target.end)
+
+    length = before.size - at
+    var from: Size = 0
+    if blocks_above(length, errors) > skipped and skipped + band_size < masks.block_count {
+      proof band_moves_down(target, length - 1, skipped, top, blocks[..band_size])
+      top += blocks[0].rise(block_size)
+      (skipped, from) = (skipped + 1, 1)
+    }
+
+    spec band = extended(blocks[from..band_size], band_size)
+    proof block.constant_slopes()
+    words = masks.backward_of_class(class)[skipped..]
+    _carries = advance_band(edit blocks, from, band_size, words, band_size)
+    blocks.copy_items(band_size, 0, band_size)
+    proof band_moves_on(target, length - 1, top, band, blocks[..band_size], words, _carries)
+    top += 1
+
+    if length < masks.size - errors { continue }
+    proof cell_at(target, length, skipped, top, blocks[..band_size], masks.size)
+    if top + rise_of(blocks[..band_size], masks.size - skipped * block_size) <= errors {
+      return length
+    }
+  }
+
+  panic("the scan reported an ending that no stretch has")
+}
+
+fn band_size_for(masks: Masks, errors: Size) -> Size {
+  min(2 * errors / block_size + 2, masks.block_count)
 }
 
 // No machine has the memory for such a band, so this only takes the place of running out.
@@ -156,7 +215,7 @@ inline fn Alignment.add_column(edit self, accepting: [u64], room: ProofOnly<Size
   @length += 1
 
   // The band moves down once its first block is wholly above the rows that matter.
-  if @blocks_above(@length) > @passed.size and @passed.size + @band_size < accepting.size {
+  if blocks_above(@length, @errors) > @passed.size and @passed.size + @band_size < accepting.size {
     proof band_moves_down(
       @target,
       column,
@@ -235,7 +294,7 @@ inline fn advance_band(
 }
 
 // The number of blocks whose cells in a column are all too far above the diagonal to matter.
-fn Alignment.blocks_above(self, column: Size) -> Size { max(column - @errors - 1, 0) / block_size }
+fn blocks_above(column: Size, errors: Size) -> Size { max(column - errors - 1, 0) / block_size }
 
 // Whether the pattern's last `positions` turn into the last `symbols` with at most `errors` edits.
 inline fn Alignment.is_within(self, positions: Size, symbols: Size, errors: Int) -> Bool {
@@ -246,24 +305,32 @@ inline fn Alignment.is_within(self, positions: Size, symbols: Size, errors: Int)
   claim result == (@target.cell(positions, symbols) <= errors)
 
   if (positions - symbols).abs() > errors { return false }
-  skipped = min(@blocks_above(symbols), @passed.size)
-  rows = positions - skipped * block_size
-  var cell = symbols + if skipped > 0 { @passed[skipped - 1] } else { 0 }
-  spec (top, band) = (cell, band_in(@blocks, @band_size, symbols))
+  skipped = min(blocks_above(symbols, @errors), @passed.size)
+  top = symbols + if skipped > 0 { @passed[skipped - 1] } else { 0 }
   proof {
     offsets_rise(@band_size, symbols, @length)
-    cell_at(@target, symbols, skipped, top, band, positions)
+    cell_at(@target, symbols, skipped, top, band_in(@blocks, @band_size, symbols), positions)
   }
 
-  first = symbols * @band_size
+  band = @blocks[symbols * @band_size..][..@band_size]
+  top + rise_of(band, positions - skipped * block_size) <= errors
+}
+
+// The sum of the differences in a band's first rows.
+inline fn rise_of(band: [Deltas], rows: Size) -> Int {
+  proved require rows <= block_size * band.size
+  claim never panics
+  claim result == height(band, rows)
+
+  var sum = 0
   for index in 0..rows.ceil_div(block_size) {
-    invariant cell == top + height(band, min(index * block_size, rows))
+    invariant sum == height(band, min(index * block_size, rows))
 
     proof height_in_block(band, index, min(rows - index * block_size, block_size))
-    cell += @blocks[first + index].rise(min(rows - index * block_size, block_size))
+    sum += band[index].rise(min(rows - index * block_size, block_size))
   }
 
-  cell <= errors
+  sum
 }
 
 // Chooses what to do about a mismatch, with this many positions of the pattern and symbols of the

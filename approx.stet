@@ -8,7 +8,7 @@ pub module
 part pattern, scanner, sweep, openers, window, hit, widener, finder, laws, list_finder, list_laws
 part proofs/openers, proofs/sweep, proofs/widener, proofs/finder, proofs/list_finder
 
-import ./alignment { Alignment, Target, hit_is_too_large }
+import ./alignment { Alignment, Target, hit_is_too_large, hit_length }
 import ./column { Column }
 import ./gram { CodeSet, has_code }
 import ./list_search {

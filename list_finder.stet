@@ -323,7 +323,7 @@ ListRecent<T> is SpanStarts {
     proof window_has_hit(self, span)
     Sweep { pattern, column, .. } = @scanners[span.place].sweep
     ending = Ending { end: span.end, errors: span.errors }
-    span.end - @window.align([], pattern, ending, column.search).length
+    @window.start_of([], pattern, ending, column.search)
   }
 }
 

@@ -129,6 +129,27 @@ fn Window.align(
   )
 }
 
+// Where a hit starts. Unlike aligning it, this takes no more memory if it has many errors.
+fn Window.start_of(
+  self,
+  chunk: [T],
+  pattern: Pattern<T>,
+  ending: Ending,
+  search: ProofOnly<Search>,
+) -> Size {
+  proved require @is_part_of(search, chunk, pattern) and @has_hit(search, ending)
+  claim never panics
+  claim terminates
+  claim result == search.start_of(ending.end)
+
+  proof hit_is_best(search, ending.end)
+  if ending.errors == 0 { return ending.end - pattern.symbols.size }
+  from = max(ending.end - pattern.symbols.size - ending.errors, @start)
+  before = @classes(chunk, pattern, from, ending.end)
+  spec target = Target { search, end: ending.end }
+  ending.end - hit_length(pattern.masks, before, ending.errors, proof_only(target))
+}
+
 // A window and the chunk after it, as a tidier sees them.
 type Recent<T: Key + Copy + Owned> {
   window: read Window<T>,
@@ -142,9 +163,7 @@ Recent<T> is Starts {
   spec fn search(self) -> Search { @whole }
   spec fn earliest(self) -> Int { @window.start }
 
-  fn start_of(self, ending: Ending) -> Size {
-    ending.end - @window.align(@chunk, @pattern, ending, @whole).length
-  }
+  fn start_of(self, ending: Ending) -> Size { @window.start_of(@chunk, @pattern, ending, @whole) }
 }
 
 fn Window.add_hits(

@@ -84,6 +84,11 @@ proof fn offsets_rise(band_size: Int, column: Int, later: Int) {
   claim offset(column + 1, band_size) <= offset(later + 1, band_size)
 }
 
+proof fn first_band(target: Target, band: [Deltas]) {
+  require every deltas in band { deltas == rising }
+  claim target.is_band(0, 0, 0, band) and are_valid(band)
+}
+
 proof fn first_column(target: Target, blocks: [Deltas]) {
   require blocks.size >= target.band_size(), every deltas in blocks { deltas == rising }
   claim target.has_column(blocks, [], 0)
