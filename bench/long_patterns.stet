@@ -96,4 +96,19 @@ fn closest_stretches() {
   if (hits.size, digest(hits)) != (38, 258_017_596) { fail WrongHits { title: load.title } }
 }
 
-fn main() { closest_stretches() }
+// With nearly all of its positions allowed to be errors, a pattern ends almost anywhere. The stream
+// may be of other symbols than most of the pattern's, which makes its hits short.
+fn drawn_allowances(seed: u64) {
+  var rng = random.new(seed)
+  letters = alphabet[..[2, 4, 26][rng.below(3)]]
+  var symbols = draw(rng.between(3_000, 6_000), edit rng, letters)
+  for _ in 0..symbols.size / 20 { symbols[rng.below(symbols.size)] = '.' }
+  stream = draw(10 * symbols.size, edit rng, [letters, letters, "."][seed % 3])
+  max_errors = [symbols.size, symbols.size * 19 / 20][seed % 2]
+  _ = check(Load { title: "allowance {seed}", entries: [entry_of(symbols, max_errors)], stream })
+}
+
+fn main() {
+  for seed in u64(0)..6 { drawn_allowances(seed) }
+  closest_stretches()
+}
