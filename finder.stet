@@ -109,7 +109,14 @@ inline fn Finder.push_piece(edit self, piece: [T], edit hits: List<Hit<T>>) {
   if not endings.is_empty() or @tidier?.oldest() is not none or @widener is not none {
     Sweep { pattern, column, window, .. } = @sweep
     if edit @tidier is some(tidier) {
-      recent = Recent { window, chunk: piece, pattern, whole: column.search }
+      recent = Recent {
+        window,
+        chunk: piece,
+        pattern,
+        max_errors: column.allowance,
+        whole: column.search,
+      }
+
       endings = tidier.push(endings, end, recent, proof_only(start))
       if tidier.oldest() is some(oldest) { needed = min(needed, oldest.end - @sweep.longest_hit) }
     }
@@ -204,7 +211,15 @@ pub fn Finder.finish(edit self) -> List<Hit<T>> {
   var hits = List<Hit<T>>()
   if edit @tidier is some(tidier) {
     Sweep { pattern, column, window, .. } = @sweep
-    endings = tidier.finish(Recent { window, chunk: [], pattern, whole: column.search })
+    recent = Recent {
+      window,
+      chunk: [],
+      pattern,
+      max_errors: column.allowance,
+      whole: column.search,
+    }
+
+    endings = tidier.finish(recent)
     window.add_hits([], pattern, endings, edit hits, column.search)
   }
 

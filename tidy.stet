@@ -74,6 +74,15 @@ internal trait Starts {
     claim never panics except [hit_is_too_large, "deep values"]
     claim terminates
     claim result == @search().start_of(ending.end)
+
+  // Counts the hits that start before a position. It takes about as long as scanning one of them.
+  count_by_scan(self, endings: [Ending], position: Size) -> Size
+    proved require are_in_order(endings) and every ending in endings {
+      @search().has_ending(ending) and @earliest() <= @search().start_of(ending.end)
+    }
+    claim never panics except ["deep values"]
+    claim terminates
+    claim start_before(@search(), endings, result, position)
 }
 
 internal type Tidier {
@@ -195,7 +204,7 @@ inline fn Tidier.drop_overlapping(edit self, starts: any Starts, position: Proof
   }
 
   end = @flawless_end else return
-  count = @count_starting_before(@pending, end, starts)
+  count = count_starting_before(@pending, end, @pattern_size, starts)
   proof trailing_are_dropped(starts.search(), position, @given, @pending, end, count)
   @flawless_end = none
   @pending.remove_range(0, count)
@@ -302,7 +311,7 @@ fn Tidier.choose_up_to(
       continue
     }
 
-    count = @count_starting_before(rest, winner.end, starts)
+    count = count_starting_before(rest, winner.end, @pattern_size, starts)
     proof winner_is_given(search, position, so_far, rest, winners, count)
     _ = winners.pop()
     chosen.push(winner)
@@ -335,30 +344,39 @@ fn Tidier.best_before(self, endings: [Ending], winner: Ending, starts: any Start
   claim terminates
   claim is_best_up_to(result, endings, starts.search().start_of(winner.end))
 
+  // A hit's length is within its errors of the pattern's, which usually saves asking for its start.
+  proof hit_is_best(starts.search(), winner.end)
+  var earliest = winner.end - @pattern_size - winner.errors, latest = earliest + 2 * winner.errors
   var low: Size = 0, high = endings.size
   while low < high {
+    invariant earliest <= starts.search().start_of(winner.end) <= latest
     invariant low <= high <= endings.size and every index, ending in endings {
       if ending.end <= starts.search().start_of(winner.end) { index < high } else { index >= low }
     }
 
     middle = (low + high) / 2
-    if @starts_before(winner, endings[middle].end, starts) {
-      high = middle
-    } else {
-      low = middle + 1
+    if earliest < endings[middle].end <= latest {
+      earliest = starts.start_of(winner)
+      latest = earliest
     }
+
+    if latest < endings[middle].end { high = middle } else { low = middle + 1 }
   }
 
   best_of(endings[..low])
 }
 
-fn Tidier.count_starting_before(
-  self,
+// A start's cost goes by its hit's errors. With more than one in this many positions, a scan is
+// quicker than the starts that a binary search asks for.
+const positions_per_error = 64
+
+internal fn count_starting_before(
   endings: [Ending],
   position: Size,
+  pattern_size: Size,
   starts: any Starts,
 ) -> Size {
-  proved require @pattern_size == starts.search().masks.size
+  proved require pattern_size == starts.search().masks.size
   proved require are_in_order(endings) and can_start(starts, endings)
   claim never panics except [hit_is_too_large, "deep values"]
   claim terminates
@@ -372,23 +390,21 @@ fn Tidier.count_starting_before(
     }
 
     middle = (low + high) / 2
-    if @starts_before(endings[middle], position, starts) { low = middle + 1 } else { high = middle }
+    ending = endings[middle]
+    proof hit_is_best(starts.search(), ending.end)
+    room = ending.end - position
+    starts_before = if room < pattern_size - ending.errors {
+      true
+    } else if room >= pattern_size + ending.errors {
+      false
+    } else if ending.errors > pattern_size / positions_per_error {
+      return low + starts.count_by_scan(endings[low..high], position)
+    } else {
+      starts.start_of(ending) < position
+    }
+
+    if starts_before { low = middle + 1 } else { high = middle }
   }
 
   low
-}
-
-// A hit's length is within its errors of the pattern's, which usually answers this without its
-// start.
-fn Tidier.starts_before(self, ending: Ending, position: Size, starts: any Starts) -> Bool {
-  proved require @pattern_size == starts.search().masks.size and can_start(starts, [ending])
-  claim never panics except [hit_is_too_large, "deep values"]
-  claim terminates
-  claim result == (starts.search().start_of(ending.end) < position)
-
-  proof hit_is_best(starts.search(), ending.end)
-  room = ending.end - position
-  if room < @pattern_size - ending.errors { return true }
-  if room >= @pattern_size + ending.errors { return false }
-  starts.start_of(ending) < position
 }

@@ -120,7 +120,15 @@ fn Window.align(
   proof hit_is_best(search, ending.end)
   spec target = Target { search, end: ending.end }
   if ending.errors == 0 { return Alignment.exact(pattern.masks, proof_only(target)) }
-  from = max(ending.end - pattern.symbols.size - ending.errors, @start)
+
+  // An alignment makes room for all the symbols that it's given, and a hit that's mostly errors may
+  // only cover a few.
+  from = if ending.errors > max(pattern.symbols.size / 2, masks.block_size) {
+    @start_of(chunk, pattern, ending, search)
+  } else {
+    max(ending.end - pattern.symbols.size - ending.errors, @start)
+  }
+
   Alignment(
     pattern.masks,
     @classes(chunk, pattern, from, ending.end),
@@ -155,15 +163,47 @@ type Recent<T: Key + Copy + Owned> {
   window: read Window<T>,
   chunk: [T],
   pattern: read Pattern<T>,
+  max_errors: Size,
   whole: ProofOnly<Search>,
 }
-  claim @window.is_part_of(@whole, @chunk, @pattern)
+  claim @window.is_part_of(@whole, @chunk, @pattern) and @max_errors == @whole.allowance
 
 Recent<T> is Starts {
   spec fn search(self) -> Search { @whole }
   spec fn earliest(self) -> Int { @window.start }
 
   fn start_of(self, ending: Ending) -> Size { @window.start_of(@chunk, @pattern, ending, @whole) }
+
+  // A hit starts at the position or later just if a scan from there finds it with as few errors.
+  fn count_by_scan(self, endings: [Ending], position: Size) -> Size {
+    proof tidy.starts_are_sorted(@whole, endings)
+    if position <= @window.start { return 0 }
+    if position >= @window.end() + @chunk.size { return endings.size }
+
+    var column = Column(@pattern.masks, @max_errors), found = List<Ending>()
+    column.follow(@whole)
+    column.restart(@pattern.masks, position)
+    for count, ending in endings {
+      invariant column.is_valid(@pattern.masks) and identical(column.search, @whole)
+      invariant column.origin == position
+      invariant column.position == position
+        or (count > 0 and column.position <= endings[count - 1].end)
+      invariant every earlier in endings[..count] { @whole.start_of(earlier.end) < position }
+
+      proof hit_is_best(@whole, ending.end)
+      room = ending.end - position
+      if room < max(@pattern.symbols.size - ending.errors, 1) { continue }
+      if room >= @pattern.symbols.size + ending.errors { return count }
+
+      proof origin_before_start(@whole, position, ending.end)
+      found.clear()
+      classes = @window.classes(@chunk, @pattern, column.position, ending.end)
+      column.scan(@pattern.masks, classes, edit found)
+      if found.last() == ending { return count }
+    }
+
+    endings.size
+  }
 }
 
 fn Window.add_hits(

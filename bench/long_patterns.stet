@@ -104,7 +104,7 @@ fn drawn_allowances(seed: u64) {
   var symbols = draw(rng.between(3_000, 6_000), edit rng, letters)
   for _ in 0..symbols.size / 20 { symbols[rng.below(symbols.size)] = '.' }
   stream = draw(10 * symbols.size, edit rng, [letters, letters, "."][seed % 3])
-  max_errors = [symbols.size, symbols.size * 19 / 20][seed % 2]
+  max_errors = [symbols.size, symbols.size * 97 / 100][seed % 2]
   _ = check(Load { title: "allowance {seed}", entries: [entry_of(symbols, max_errors)], stream })
 }
 

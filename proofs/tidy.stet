@@ -3,7 +3,7 @@
 part of tidy
 
 // Each ending is one of the search's, and they're in order.
-spec fn are_endings(search: Search, endings: [Ending]) -> Bool {
+internal spec fn are_endings(search: Search, endings: [Ending]) -> Bool {
   are_in_order(endings) and every ending in endings { search.has_ending(ending) }
 }
 
@@ -280,13 +280,18 @@ proof fn winner_settles(
 }
 
 // The first `count` of the endings start before a position, and the others don't.
-spec fn start_before(search: Search, endings: [Ending], count: Int, position: Int) -> Bool {
+internal spec fn start_before(
+  search: Search,
+  endings: [Ending],
+  count: Int,
+  position: Int,
+) -> Bool {
   0 <= count <= endings.size and every index, ending in endings {
     (index < count) == (search.start_of(ending.end) < position)
   }
 }
 
-proof fn starts_are_sorted(search: Search, endings: [Ending]) {
+internal proof fn starts_are_sorted(search: Search, endings: [Ending]) {
   require are_endings(search, endings)
   claim every later in 0..endings.size {
     every index in 0..later {
