@@ -1,7 +1,8 @@
 // Times searches for long patterns. Each may take a few times as long as scanning its stream and
-// then working out just the hits that it gives.
+// then working out just the hits that it gives. A list of one may take a few times as long as its
+// pattern does alone.
 
-import approx { Entry, Finder, ListHit, Overlaps, Scanner }
+import approx { Entry, Finder, ListFinder, ListHit, Overlaps, Scanner }
 import random { Rng }
 
 // The searches take up to about twice as long, so this leaves room for noise.
@@ -18,16 +19,41 @@ data Load<T: Key + Copy + Owned> {
 data TooSlow { title: Text, time: Duration, needed: Duration }
 data WrongHits { title: Text }
 
+type Searcher = alone | listed
+
 fn search<T: Key + Copy + Owned>(
   load: Load<T>,
+  searcher: Searcher,
   chunk_size: Size,
   overlaps: Overlaps,
 ) -> (List<ListHit<T>>, Duration) {
   started = Clock.monotonic()
   chunks = load.stream.chunks(chunk_size).list()
-  var finder = Finder(load.entries[0].pattern, load.entries[0].max_errors, overlaps)
-  hits = chunks.flat_map(chunk => finder.push(chunk)) + finder.finish()
-  (hits.map(hit => ListHit { place: 0, hit }), Clock.monotonic() - started)
+  hits = match searcher {
+    :alone => {
+      var finder = Finder(load.entries[0].pattern, load.entries[0].max_errors, overlaps)
+      found = chunks.flat_map(chunk => finder.push(chunk)) + finder.finish()
+      found.map(hit => ListHit { place: 0, hit })
+    }
+    :listed => {
+      var finder = ListFinder(load.entries, overlaps)
+      chunks.flat_map(chunk => finder.push(chunk)) + finder.finish()
+    }
+  }
+
+  (hits, Clock.monotonic() - started)
+}
+
+// Searches in memory, in chunks and with widening. Returns the tidied hits and the longest time.
+fn search_each_way<T: Key + Copy + Owned>(
+  load: Load<T>,
+  searcher: Searcher,
+) -> (List<ListHit<T>>, Duration) {
+  (hits, in_memory) = search(load, searcher, load.stream.size, :tidy)
+  (chunked, in_chunks) = search(load, searcher, load.chunk_size, :tidy)
+  (wide, widening) = search(load, searcher, load.chunk_size, :tidy_and_widen)
+  if chunked != hits or wide.size != hits.size { fail WrongHits { title: load.title } }
+  (hits, max(in_memory, max(in_chunks, widening)))
 }
 
 // Scans for each pattern, and then finds each hit again in its own stretch.
@@ -45,21 +71,37 @@ fn time_needed<T: Key + Copy + Owned>(load: Load<T>, hits: [ListHit<T>]) -> Dura
   Clock.monotonic() - started
 }
 
-// Times the search in memory, in chunks and with widening, and returns its tidied hits.
-fn check<T: Key + Copy + Owned>(load: Load<T>) -> List<ListHit<T>> {
+// Times a search, and returns its tidied hits.
+fn check<T: Key + Copy + Owned>(load: Load<T>, searcher: Searcher) -> List<ListHit<T>> {
   var tried = 0
   loop {
-    (hits, in_memory) = search(load, load.stream.size, :tidy)
-    (chunked, in_chunks) = search(load, load.chunk_size, :tidy)
-    (wide, widening) = search(load, load.chunk_size, :tidy_and_widen)
-    if chunked != hits or wide.size != hits.size { fail WrongHits { title: load.title } }
+    (hits, time) = search_each_way(load, searcher)
+    needed = if searcher is :listed and load.entries.size == 1 {
+      (alone, time_alone) = search(load, :alone, load.chunk_size, :tidy_and_widen)
+      if alone.size != hits.size { fail WrongHits { title: load.title } }
+      time_alone
+    } else {
+      time_needed(load, hits)
+    }
 
-    (time, needed) = (max(in_memory, max(in_chunks, widening)), time_needed(load, hits))
-    Console.print("{load.title}: {hits.size} hits in {time.ms()} ms, against {needed.ms()} ms")
+    Console.print("{load.title}, {searcher}: {hits.size} hits in {time.ms()} ms, for {needed.ms()}")
     if time <= needed * most_slowdown { return hits }
     tried += 1
     if tried == tries { fail TooSlow { title: load.title, time, needed } }
   }
+}
+
+// Times a list, which has to give hits with these places, starts, ends and errors.
+fn check_list<T: Key + Copy + Owned>(
+  load: Load<T>,
+  wanted: [(Int, Int, Int, Int)],
+) -> List<ListHit<T>> {
+  hits = check(load, :listed)
+  found: List<(Int, Int, Int, Int)> =
+    hits.map(ListHit { place, hit } => (place, hit.start, hit.end, hit.errors))
+  if found != wanted { fail WrongHits { title: load.title } }
+
+  hits
 }
 
 const alphabet = "abcdefghijklmnopqrstuvwxyz"
@@ -90,7 +132,7 @@ fn closest_stretches() {
     stream: draw(400_000, edit rng, "acgt"),
   }
 
-  hits = check(load)
+  hits = check(load, :alone)
 
   // These are the hits and edits that aligning every hit in question gave.
   if (hits.size, digest(hits)) != (38, 258_017_596) { fail WrongHits { title: load.title } }
@@ -105,10 +147,55 @@ fn drawn_allowances(seed: u64) {
   for _ in 0..symbols.size / 20 { symbols[rng.below(symbols.size)] = '.' }
   stream = draw(10 * symbols.size, edit rng, [letters, letters, "."][seed % 3])
   max_errors = [symbols.size, symbols.size * 97 / 100][seed % 2]
-  _ = check(Load { title: "allowance {seed}", entries: [entry_of(symbols, max_errors)], stream })
+  load = Load { title: "allowance {seed}", entries: [entry_of(symbols, max_errors)], stream }
+  _ = check(load, :alone)
+}
+
+fn five_in_a_row() {
+  var rng = random.new(1)
+  patterns = [11_000, 18_000, 26_000, 17_000, 35_000].map(size => draw(size, edit rng))
+  var load = Load {
+    title: "five in a row",
+    entries: patterns.map(symbols => entry_of(symbols)),
+    stream: patterns.join([]),
+  }
+
+  starts = [0, 11_000, 29_000, 55_000, 72_000, 107_000]
+  _ = check_list(load, List.filled_by(5, place => (place, starts[place], starts[place + 1], 0)))
+
+  load.title = "five misread"
+  for at in 50..load.stream.size by 100 { load.stream[at] = '?' }
+  errors = [110, 180, 260, 170, 350]
+  wanted = List.filled_by(5, place => (place, starts[place], starts[place + 1], errors[place]))
+  for ListHit { hit, .. } in check_list(load, wanted) {
+    substitutions = hit.edits.count(step => step is :substitute(_, _))
+    if substitutions != hit.errors { fail WrongHits { title: load.title } }
+  }
+}
+
+fn after_a_heading() {
+  var rng = random.new(1)
+  symbols = draw(35_000, edit rng)
+  load = Load {
+    title: "after a heading",
+    entries: [entry_of("Exhibit A"), entry_of(symbols)],
+    stream: concat([".".repeat(12_000), "Exhibit A\n", symbols]),
+  }
+
+  _ = check_list(load, [(0, 12_000, 12_009, 0), (1, 12_010, 47_010, 0)])
+}
+
+fn two_copies() {
+  var rng = random.new(1)
+  symbols = draw(100_000, edit rng)
+  load = Load { title: "two copies", entries: [entry_of(symbols)], stream: symbols + symbols }
+  _ = check_list(load, [(0, 0, 100_000, 0), (0, 100_000, 200_000, 0)])
 }
 
 fn main() {
+  after_a_heading()
+  five_in_a_row()
+  two_copies()
   for seed in u64(0)..6 { drawn_allowances(seed) }
   closest_stretches()
 }
