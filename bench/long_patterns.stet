@@ -192,7 +192,25 @@ fn two_copies() {
   _ = check_list(load, [(0, 0, 100_000, 0), (0, 100_000, 200_000, 0)])
 }
 
+// Copies of a few long patterns, which may be misread, and may touch each other or a short phrase.
+fn drawn_copies(seed: u64) {
+  var rng = random.new(seed), stream = List<u8>()
+  patterns = List.filled_by(1 + Int(seed % 3), _ => draw(rng.between(4_000, 8_000), edit rng))
+  phrase = draw(12, edit rng)
+  for _ in 0..8 {
+    var copied = copy patterns[rng.below(patterns.size)]
+    for _ in 0..[0, 5, 100][rng.below(3)] { copied[rng.below(copied.size)] = '?' }
+    gap = draw(rng.below([1, 20, 2_000][rng.below(3)]), edit rng)
+    stream.extend(concat([gap, phrase[..[0, 11, 12][rng.below(3)]], copied]))
+  }
+
+  var entries = patterns.map(symbols => entry_of(symbols, symbols.size / [3, 6, 30][rng.below(3)]))
+  if seed % 2 == 1 { entries.push(entry_of(phrase)) }
+  _ = check(Load { title: "copies {seed}", entries, stream }, :listed)
+}
+
 fn main() {
+  for seed in u64(0)..6 { drawn_copies(seed) }
   after_a_heading()
   five_in_a_row()
   two_copies()
