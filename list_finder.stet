@@ -60,7 +60,7 @@ pub fn ListFinder.new(take entries: List<Entry<T>>, overlaps: Overlaps = :tidy) 
   }
 
   tidier = match overlaps {
-    :tidy | :tidy_and_widen => some(ListTidier(longest_pattern))
+    :tidy | :tidy_and_widen => some(ListTidier(longest_pattern, longest_hit))
     :keep_all => none
   }
 
@@ -324,6 +324,21 @@ ListRecent<T> is SpanStarts {
     Sweep { pattern, column, .. } = @scanners[span.place].sweep
     ending = Ending { end: span.end, errors: span.errors }
     @window.start_of([], pattern, ending, column.search)
+  }
+
+  fn count_starting_before(self, spans: [Span], position: Size) -> Size {
+    proof window_has_hit(self, spans[0])
+    Sweep { pattern, column, .. } = @scanners[spans[0].place].sweep
+    alone = Recent {
+      window: @window,
+      chunk: [],
+      pattern,
+      max_errors: column.allowance,
+      whole: column.search,
+    }
+
+    endings = spans.map(span => Ending { end: span.end, errors: span.errors })
+    tidy.count_starting_before(endings, position, pattern.symbols.size, alone)
   }
 }
 

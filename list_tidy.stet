@@ -4,8 +4,9 @@
 // that with the rest. This module gets the same answer as that would on the whole stream, while it
 // only holds the latest hits.
 //
-// Finding a start is costly, so it asks for as few as it can. Unlike a Tidier, it can't rely on the
-// starts being in the order of the ends.
+// Finding a start is costly, and a long pattern has thousands of hits around each copy. So it asks
+// nothing about a hit as that comes, and only reviews them all once one may be due. Unlike a
+// Tidier, it can only rely on the starts being in the order of the ends for one pattern at a time.
 
 part proofs/list_tidy
 
@@ -27,17 +28,32 @@ internal trait SpanStarts {
     claim never panics except [hit_is_too_large, "deep values"]
     claim terminates
     claim result == span.start
+
+  // Counts those of one pattern's hits that start before a position.
+  count_starting_before(self, spans: [Span], position: Size) -> Size
+    proved require spans.size >= 1 and are_in_order(spans)
+    proved require every span in spans { @knows(span) and span.place == spans[0].place }
+    claim never panics except [hit_is_too_large, "deep values"]
+    claim terminates
+    claim result <= spans.size
+    claim every index, span in spans { (index < result) == (span.start < position) }
 }
 
 internal type ListTidier {
   // The most positions that any of the patterns has.
   internal readonly longest_pattern: Size,
+  // No hit is longer than this.
+  longest_hit: Size,
   // The hits that are neither chosen nor dropped yet, by end.
   internal readonly pending: List<Span> = [],
-  // The best of those.
+  // The best of those at the last review, or a better flawless one that has come since.
   leader: Span? = none,
+  // No other hit that has come since could be chosen until the next ends here or later.
+  review_at: Int = no_review,
   // Where the last chosen hit ends.
   chosen_to: Size = 0,
+  // Whether some pending hits may start before that. They can't be chosen.
+  may_overlap: Bool = false,
   // No flawless hit that's still to end starts before this position.
   internal readonly copies_from: Size = 0,
   // All the hits that it has taken, and those of them that have been chosen.
@@ -45,10 +61,12 @@ internal type ListTidier {
   internal readonly given: ProofOnly<List<Span>> = proof_only([]),
 }
 
-internal fn ListTidier.new(longest_pattern: Size) -> ListTidier {
+const no_review = Int.max_value()
+
+internal fn ListTidier.new(longest_pattern: Size, longest_hit: Size) -> ListTidier {
   claim result.is_new() and result.longest_pattern == longest_pattern
 
-  ListTidier { longest_pattern }
+  ListTidier { longest_pattern, longest_hit }
 }
 
 internal spec fn ListTidier.is_new(self) -> Bool {
@@ -66,7 +84,7 @@ internal fn ListTidier.push(
   starts: any SpanStarts,
   from: ProofOnly<Size>,
 ) -> List<Span> {
-  proved require @is_at(from) and from <= position and are_by_end(spans)
+  proved require @is_at(from) and from <= position and are_in_order(spans)
   proved require every span in spans { @may_get(span, from + 1) and span.end <= position }
   proved require can_start(starts, @pending) and can_start(starts, spans)
   claim never panics except [hit_is_too_large, "deep values"]
@@ -79,7 +97,7 @@ internal fn ListTidier.push(
   for done, span in spans {
     invariant @awaits(if done == 0 { from + 1 } else { spans[done - 1].end })
     invariant @seen == old @seen + spans[..done] and @given == old @given + chosen
-    invariant every held in @pending { held.end <= position }
+    invariant every held in @pending { held.end <= from or spans[..done].has(held) }
 
     @settle(span.end, starts, edit chosen)
     @add(span, starts)
@@ -122,20 +140,22 @@ internal fn ListTidier.finish(edit self, starts: any SpanStarts) -> List<Span> {
   claim @is_new() and @longest_pattern == old @longest_pattern
 
   var chosen = List<Span>()
+  @review(starts, proof_only(Size.largest()))
   while @leader is some(leader) {
+    invariant @has_taken(Size.largest()) and @review_at == no_review
     invariant @given == old @given + chosen
-    decreases @pending.size
+    decreases Size.largest() - @chosen_to
 
     @choose_up_to(leader, starts, edit chosen, proof_only(Size.largest()))
   }
 
-  self = ListTidier(@longest_pattern)
+  self = ListTidier(@longest_pattern, @longest_hit)
   chosen
 }
 
-// Holds a hit, unless it overlaps the last one that was chosen.
+// Holds a hit, unless it's sure to overlap the last one that was chosen.
 fn ListTidier.add(edit self, span: Span, starts: any SpanStarts) {
-  proved require @awaits(span.end) and @may_get(span, span.end)
+  proved require @awaits(span.end) and @may_get(span, span.end) and are_in_order(@pending + [span])
   proved require can_start(starts, @pending) and starts.knows(span)
   claim never panics except [hit_is_too_large, "deep values"]
   claim terminates
@@ -144,19 +164,29 @@ fn ListTidier.add(edit self, span: Span, starts: any SpanStarts) {
   claim @pending == old @pending or @pending == old @pending + [span]
 
   @seen = proof_only(@seen + [span])
-  if starts_before(span, @chosen_to, starts) { return }
+  if latest_start(span) < @chosen_to { return }
   proof reach_grows(@longest_pattern, max(@leader?.errors else 0, span.errors), span.errors)
   @pending.push(span)
-  @leader = better_of(@leader, span, starts)
+  if earliest_start(span) < @chosen_to { @may_overlap = true }
+
+  // A flawless hit's start is known, and it may be due at once.
+  if span.errors == 0 {
+    @leader = better_of(@leader, span, starts)
+  } else {
+    @review_at = min(@review_at, @due_at(span))
+  }
 }
 
-// The leader, once no hit that ends at `next_end` or later could overlap it and beat it. Such a hit
-// has no more errors, which limits its length. Only a flawless one that starts no later can beat a
-// flawless leader.
+// No hit that ends here or later could overlap this one and beat it. Such a hit has no more errors,
+// which limits its length.
+fn ListTidier.due_at(self, span: Span) -> Int { span.end + @longest_pattern + span.errors }
+
+// The leader, once no hit that ends at `next_end` or later could undo its choice. Only a flawless
+// one that starts no later can beat a flawless leader.
 fn ListTidier.due_leader(self, next_end: Int) -> Span? {
   leader = try @leader
   if leader.errors == 0 and leader.end - leader.size < @copies_from { return leader }
-  if leader.end + @longest_pattern + leader.errors <= next_end { leader } else { none }
+  if @due_at(leader) <= next_end { leader } else { none }
 }
 
 fn ListTidier.settle(edit self, next_end: Int, starts: any SpanStarts, edit chosen: List<Span>) {
@@ -167,12 +197,35 @@ fn ListTidier.settle(edit self, next_end: Int, starts: any SpanStarts, edit chos
   claim @awaits(next_end) and @knows_the_same(old self) and @has_given(old self, old chosen, chosen)
   claim can_start(starts, chosen) and every span in @pending { (old @pending).has(span) }
 
-  while @due_leader(next_end) is some(leader) {
-    invariant @has_taken(next_end) and @is_final(next_end)
-    decreases @pending.size
+  if @review_at <= next_end or @due_leader(next_end) is not none {
+    @review(starts, proof_only(next_end))
+    while @due_leader(next_end) is some(leader) {
+      invariant @has_taken(next_end) and @is_final(next_end) and @review_at == no_review
+      decreases Size.largest() - @chosen_to
 
-    @choose_up_to(leader, starts, edit chosen, proof_only(next_end))
+      @choose_up_to(leader, starts, edit chosen, proof_only(next_end))
+    }
   }
+
+  // No later hit can overlap the last chosen one, and those that do mustn't delay its widening.
+  if @may_overlap and @chosen_to + @longest_hit <= next_end {
+    @pending = starting_from(@pending, @chosen_to, starts)
+    @may_overlap = false
+  }
+}
+
+// Makes the best of the pending hits the leader.
+fn ListTidier.review(edit self, starts: any SpanStarts, position: ProofOnly<Int>) {
+  proved require @can_review(position) and can_start(starts, @pending)
+  claim never panics except [hit_is_too_large, "deep values"]
+  claim terminates
+  claim @has_taken(position) and @review_at == no_review and @knows_the_same(old self)
+  claim @given == old @given and @chosen_to == old @chosen_to
+  claim @pending == old @pending or @pending.size == 0
+
+  @leader = @best_up_to(Size.largest(), starts)
+  @review_at = no_review
+  if @leader is none { @pending.clear() }
 }
 
 // Chooses the leader, and before it the best of the hits that fit into the gap on its left.
@@ -183,23 +236,22 @@ fn ListTidier.choose_up_to(
   edit chosen: List<Span>,
   position: ProofOnly<Int>,
 ) {
-  proved require @has_taken(position) and @leader == leader
+  proved require @has_taken(position) and @leader == leader and @review_at == no_review
   proved require can_start(starts, @pending) and can_start(starts, chosen)
   claim never panics except [hit_is_too_large, "deep values"]
   claim terminates
-  claim @has_taken(position) and @knows_the_same(old self)
+  claim @has_taken(position) and @review_at == no_review and @knows_the_same(old self)
   claim @has_given(old self, old chosen, chosen) and can_start(starts, chosen)
-  claim @given.has(leader) and @chosen_to == leader.end
-  claim @pending.size < old @pending.size and every span in @pending { (old @pending).has(span) }
+  claim @given.has(leader) and @chosen_to == leader.end > old @chosen_to
+  claim every span in @pending { (old @pending).has(span) }
 
   // Each of these is sure to be chosen, and lies to the left of the one before it.
-  var winners: List<Winner> = [win(leader, edit @pending, starts)]
-  proof one_more_winner(@seen, @given, old @pending, @pending, [], winners[0])
+  var winners: List<Winner> = [Winner { span: leader, start: starts.start_of(leader) }]
+  proof one_more_winner(self, [], winners[0])
   while winners.last() is some(winner) {
-    invariant @is_divided() and is_accounted(@seen, @given, @pending, winners)
-    invariant are_winners(winners, @pending)
-      and every sure in winners { (old @pending).has(sure.span) and @chosen_to <= sure.start }
-
+    invariant @is_divided() and is_accounted(@seen, @given, @pending, @chosen_to, winners)
+    invariant are_winners(winners, @chosen_to) and @knows_the_same(old self)
+    invariant every sure in winners { (old @pending).has(sure.span) }
     invariant @has_given(old self, old chosen, chosen) and can_start(starts, chosen)
     invariant every span in @pending { (old @pending).has(span) }
     invariant if winners.is_empty() {
@@ -208,65 +260,96 @@ fn ListTidier.choose_up_to(
       winners[0].span == leader
     }
 
-    decreases 2 * @pending.size + winners.size
+    decreases (Size.largest() - @chosen_to, winners.last()?.start else 0)
 
-    if best_up_to(@pending, winner.start, starts) is some(next) {
-      spec before = @pending
-      inner = win(next, edit @pending, starts)
-      proof one_more_winner(@seen, @given, before, @pending, winners, inner)
+    if @best_up_to(winner.start, starts) is some(next) {
+      inner = Winner { span: next, start: starts.start_of(next) }
+      proof one_more_winner(self, winners, inner)
       winners.push(inner)
     } else {
       chosen.push(winner.span)
-      @given = proof_only(@given + [winner.span])
-      @chosen_to = winner.span.end
+      @give(winner.span, proof_only(winners))
       _ = winners.pop()
     }
   }
 
-  @leader = best_up_to(@pending, Size.largest(), starts)
-  proof if @leader is some(next) { reach_grows(@longest_pattern, next.errors, next.errors) }
+  @leader = none
+  @review(starts, position)
 }
 
 // A hit that's sure to be chosen, and its start.
 data Winner { span: Span, start: Size }
 
-// Takes a hit out of the pending ones, and drops those that overlap it.
-fn win(span: Span, edit pending: List<Span>, starts: any SpanStarts) -> Winner {
-  proved require pending.has(span) and are_by_end(pending) and can_start(starts, pending)
-  claim never panics except [hit_is_too_large, "deep values"]
-  claim terminates
-  claim result.span == span and result.start == span.start
-  claim are_left(pending, old pending, span) and are_by_end(pending)
-  claim pending.size < (old pending).size
+// Moves past the last of the winners, and drops the hits that are sure to start before its end.
+fn ListTidier.give(edit self, span: Span, winners: ProofOnly<List<Winner>>) {
+  proved require winners.last()?.span == span and @seen.has(span)
+  proved require @is_divided() and is_accounted(@seen, @given, @pending, @chosen_to, winners)
+  proved require are_winners(winners, @chosen_to) and @is_best_up_to(none, span.start)
+  claim never panics
+  claim @is_divided() and @knows_the_same(old self)
+  claim is_accounted(@seen, @given, @pending, @chosen_to, winners[..winners.size - 1])
+  claim @given == old @given + [span] and @chosen_to == span.end
+  claim every other in @pending { (old @pending).has(other) }
 
-  start = starts.start_of(span)
-  spec before = pending
-  var count: Size = 0
-  for at in 0..pending.size {
-    invariant count <= at and pending.size == before.size and pending[at..] == before[at..]
-    invariant pending[..count] == before[..at].filter(other => not other.overlaps(span))
-
-    other = pending[at]
-    if other.end > start and starts_before(other, span.end, starts) { continue }
-    pending[count] = other
-    count += 1
-  }
-
-  pending.truncate(count)
-  Winner { span, start }
+  @given = proof_only(@given + [span])
+  @chosen_to = span.end
+  @pending.retain(other => other.end > span.end and latest_start(other) >= span.end)
+  @may_overlap = @pending.any(other => earliest_start(other) < span.end)
 }
 
-// The best of the hits that end no later than a position.
-fn best_up_to(spans: [Span], position: Size, starts: any SpanStarts) -> Span? {
-  proved require are_by_end(spans) and can_start(starts, spans)
+// The best of the pending hits that lie between the last chosen one and a position.
+fn ListTidier.best_up_to(self, position: Size, starts: any SpanStarts) -> Span? {
+  proved require @is_divided() and can_start(starts, @pending)
   claim never panics except [hit_is_too_large, "deep values"]
   claim terminates
-  claim is_best_up_to(result, spans, position)
+  claim @is_best_up_to(result, position)
 
-  var best: Span? = none
+  spans = @pending[..@pending.partition_point(span => span.end <= position)]
+  if not @may_overlap { return best_of(spans, starts) }
+
+  // There's no need to ask about a hit that has more errors than one that's sure to be clear.
+  var most_errors = Size.largest()
+  for done, span in spans {
+    invariant most_errors == Size.largest()
+      or any clear in spans[..done] { clear.start >= @chosen_to and clear.errors == most_errors }
+
+    if earliest_start(span) >= @chosen_to { most_errors = min(most_errors, span.errors) }
+  }
+
+  rivals = spans.filter(span => span.errors <= most_errors)
+  best_of(starting_from(rivals, @chosen_to, starts), starts)
+}
+
+// Returns the hits that start at a position or later. Each pattern's are the last of its own.
+fn starting_from(spans: [Span], position: Size, starts: any SpanStarts) -> List<Span> {
+  proved require are_in_order(spans) and can_start(starts, spans)
+  claim never panics except [hit_is_too_large, "deep values"]
+  claim terminates
+  claim are_in_order(result)
+  claim every span: Span {
+    result.has(span) == (spans.has(span) and span.start >= position)
+  }
+
+  var dropped_to = Map<Size, Size>()
+  for place, group in spans.group_by(span => span.place) {
+    count = starts.count_starting_before(group, position)
+    if count > 0 { dropped_to[place] = group[count - 1].end }
+  }
+
+  spans.filter(span => span.end > (dropped_to.get(span.place) else 0))
+}
+
+fn best_of(spans: [Span], starts: any SpanStarts) -> Span? {
+  proved require are_in_order(spans) and can_start(starts, spans)
+  claim never panics except [hit_is_too_large, "deep values"]
+  claim terminates
+  claim is_best_of(result, spans)
+
+  var best = try spans.min_by(span => span.errors)
   for span in spans {
-    if span.end > position { break }
-    best = better_of(best, span, starts)
+    if (span.place, span.end) != (best.place, best.end) and is_better(span, best, starts) {
+      best = span
+    }
   }
 
   best
@@ -288,16 +371,6 @@ fn is_better(span: Span, other: Span, starts: any SpanStarts) -> Bool {
   if earliest_start(span) > latest_start(other) { return false }
   (start, other_start) = (starts.start_of(span), starts.start_of(other))
   (start, -span.size, span.end, span.place) < (other_start, -other.size, other.end, other.place)
-}
-
-fn starts_before(span: Span, position: Size, starts: any SpanStarts) -> Bool {
-  proved require starts.knows(span) and is_sound(span)
-  claim never panics except [hit_is_too_large, "deep values"]
-  claim terminates
-  claim result == (span.start < position)
-
-  if latest_start(span) < position { return true }
-  earliest_start(span) < position and starts.start_of(span) < position
 }
 
 // A hit's length is within its errors of its pattern's, which usually saves asking for its start.

@@ -6,49 +6,66 @@ internal spec fn can_start(starts: any SpanStarts, spans: [Span]) -> Bool {
   every span in spans { starts.knows(span) and is_sound(span) }
 }
 
-internal spec fn are_by_end(spans: [Span]) -> Bool {
-  every later, span in spans {
-    every index in 0..later { spans[index].end <= span.end }
+spec fn is_best_of(best: Span?, spans: [Span]) -> Bool {
+  match best {
+    none => spans.size == 0
+    some(first) => spans.has(first) and every span in spans { not span.beats(first) }
   }
 }
 
-// Whether this is the best of the hits that end no later than a position.
-spec fn is_best_up_to(best: Span?, spans: [Span], position: Int) -> Bool {
+// Whether this hit is pending, and lies between the last chosen one and a position.
+spec fn ListTidier.may_choose(self, span: Span, position: Int) -> Bool {
+  @pending.has(span) and @chosen_to <= span.start and span.end <= position
+}
+
+// Whether this is the best of those.
+spec fn ListTidier.is_best_up_to(self, best: Span?, position: Int) -> Bool {
   match best {
-    none => every span in spans { span.end > position }
-    some(first) => spans.has(first) and first.end <= position and every span in spans {
-      if span.end <= position { not span.beats(first) }
+    none => every span in @pending { not @may_choose(span, position) }
+    some(first) => @may_choose(first, position) and every span in @pending {
+      if @may_choose(span, position) { not span.beats(first) }
     }
   }
 }
 
-// Each hit that's been seen is pending, or else it has been settled by one that's been given or
-// soon will be.
-spec fn is_accounted(seen: [Span], given: [Span], pending: [Span], winners: [Winner]) -> Bool {
+// Each hit that's been seen has been settled by one that's been given or soon will be, or else it's
+// pending and clear of them all.
+spec fn is_accounted(
+  seen: [Span],
+  given: [Span],
+  pending: [Span],
+  chosen_to: Int,
+  winners: [Winner],
+) -> Bool {
   opaque
 
   every span in seen {
-    pending.has(span)
-      or is_settled(given, span)
-      or any winner in winners { winner.span.settles(span) }
+    is_settled(given, span)
+      or (any winner in winners { winner.span.settles(span) })
+      or (pending.has(span)
+        and chosen_to <= span.start
+        and every winner in winners { not span.overlaps(winner.span) })
   }
 }
 
-// Each winner lies to the left of those before it, and clear of the pending hits.
-spec fn are_winners(winners: [Winner], pending: [Span]) -> Bool {
+// Each winner lies to the left of those before it, and after the last chosen hit.
+spec fn are_winners(winners: [Winner], chosen_to: Int) -> Bool {
   every index, winner in winners {
     winner.start == winner.span.start
-      and (every outer in 0..index { winner.span.end <= winners[outer].start })
-      and every span in pending { not span.overlaps(winner.span) }
+      and chosen_to <= winner.start < winner.span.end
+      and every outer in 0..index { winner.span.end <= winners[outer].start }
   }
 }
 
-// The given hits lie before `chosen_to`, and the pending ones after it.
+// The given hits lie before `chosen_to`, and the pending ones end after it.
 spec fn ListTidier.is_divided(self) -> Bool {
   are_apart(@given)
     and (every span in @given { @seen.has(span) and span.end <= @chosen_to })
-    and are_by_end(@pending)
-    and every span in @pending { @seen.has(span) and @chosen_to <= span.start }
+    and (every span in @seen { is_sound(span) })
+    and are_in_order(@pending)
+    and every span in @pending {
+      @seen.has(span) and @chosen_to < span.end and (@may_overlap or @chosen_to <= span.start)
+    }
 }
 
 // The furthest that a pending hit can end before the start of a leader with this many errors. A
@@ -73,10 +90,15 @@ internal spec fn ListTidier.furthest_back(self) -> Int {
   reach(@longest_pattern, 0) + 4 * @longest_pattern
 }
 
+// The pending hits are all near any of them that a review might make the leader.
 spec fn ListTidier.are_near_leader(self) -> Bool {
-  @leader is not some(leader) or every span in @pending {
-    span.end < leader.end + 2 * @longest_pattern
-      and leader.start - span.end <= reach(@longest_pattern, leader.errors)
+  every next in @pending {
+    if @chosen_to <= next.start and (@leader is not some(leader) or not leader.beats(next)) {
+      every span in @pending {
+        span.end < next.end + 2 * @longest_pattern
+          and next.start - span.end <= reach(@longest_pattern, next.errors)
+      }
+    }
   }
 }
 
@@ -87,14 +109,22 @@ internal proof fn oldest_is_recent(tidier: ListTidier, position: Int) {
 }
 
 // The tidier has taken its hits, of which none ends after a position.
-internal spec fn ListTidier.has_taken(self, position: Int) -> Bool {
+spec fn ListTidier.can_review(self, position: Int) -> Bool {
   @is_divided()
-    and is_accounted(@seen, @given, @pending, [])
-    and (every span in @seen {
-      is_sound(span) and span.size <= @longest_pattern and span.end <= position
-    })
-    and is_best_up_to(@leader, @pending, Size.largest())
+    and is_accounted(@seen, @given, @pending, @chosen_to, [])
+    and (every span in @seen { span.size <= @longest_pattern and span.end <= position })
+    and (@leader is not some(leader) or @may_choose(leader, Size.largest()))
     and @are_near_leader()
+}
+
+// Also, any hit that could take the lead has errors, and will be reviewed by the time that it's
+// due.
+internal spec fn ListTidier.has_taken(self, position: Int) -> Bool {
+  @can_review(position) and every span in @pending {
+    if @leader is not some(leader) or (@chosen_to <= span.start and span.beats(leader)) {
+      span.errors > 0 and @review_at <= span.end + @longest_pattern + span.errors
+    }
+  }
 }
 
 // The tidier may yet be given this hit, if it's given none that ends before `next_end`.
@@ -120,6 +150,7 @@ spec fn ListTidier.is_final(self, next_end: Int) -> Bool {
 spec fn ListTidier.awaits(self, next_end: Int) -> Bool {
   @has_taken(next_end)
     and @is_final(next_end)
+    and next_end < @review_at
     and (@leader is not some(leader) or not @is_safe(leader, next_end))
 }
 
@@ -139,27 +170,16 @@ spec fn ListTidier.knows_the_same(self, earlier: ListTidier) -> Bool {
     and @seen == earlier.seen
 }
 
-// These are the hits from before that don't overlap a winner.
-spec fn are_left(left: [Span], before: [Span], winner: Span) -> Bool {
-  (every span in left { before.has(span) and not span.overlaps(winner) })
-    and every span in before { span.overlaps(winner) or left.has(span) }
-}
+// A hit that overlaps the new winner and no other is on the same side of the last one, so it's no
+// better.
+proof fn one_more_winner(tidier: ListTidier, winners: [Winner], next: Winner) {
+  require tidier.is_divided(), are_winners(winners, tidier.chosen_to)
+  require is_accounted(tidier.seen, tidier.given, tidier.pending, tidier.chosen_to, winners)
+  require tidier.is_best_up_to(next.span, winners.last()?.start else Size.largest())
+  require next.start == next.span.start
 
-// A hit that overlaps the new winner is on the same side of the last one, so it's no better.
-proof fn one_more_winner(
-  seen: [Span],
-  given: [Span],
-  before: [Span],
-  left: [Span],
-  winners: [Winner],
-  next: Winner,
-) {
-  require is_accounted(seen, given, before, winners), are_winners(winners, before)
-  require is_best_up_to(next.span, before, winners.last()?.start else Size.largest())
-  require next.start == next.span.start, are_left(left, before, next.span)
-  require every winner in winners { is_sound(winner.span) }
-
-  claim is_accounted(seen, given, left, winners + [next]) and are_winners(winners + [next], left)
+  claim is_accounted(tidier.seen, tidier.given, tidier.pending, tidier.chosen_to, winners + [next])
+  claim are_winners(winners + [next], tidier.chosen_to)
 }
 
 // The tidier has taken all of the searches' hits, and no copy that it has ruled out is under way.
@@ -183,7 +203,9 @@ internal proof fn gives_promptly(tidier: ListTidier, searches: [Search], positio
 
   // No pending flawless hit starts before the leader, so the copy that it waits in holds them all.
   prove every span in tidier.pending {
-    if span.errors == 0 { has_copy_before(searches, span.start + 1) }
+    if span.errors == 0 and tidier.chosen_to <= span.start {
+      has_copy_before(searches, span.start + 1)
+    }
   }
 }
 
@@ -197,7 +219,7 @@ internal spec fn ListTidier.can_take(
 ) -> Bool {
   @is_at(from)
     and @copies_from <= from <= position
-    and are_by_end(spans)
+    and are_in_order(spans)
     and (every span in spans { @may_get(span, from + 1) and span.end <= position })
     and are_hits_after(searches, 0, @seen + spans)
     and not has_copy_before(searches, @copies_from)

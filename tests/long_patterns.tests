@@ -1,6 +1,6 @@
 // The memory that a search takes goes by the hits that it gives, and not by those that it drops.
 
-import approx { Finder, Hit, Overlaps }
+import approx { Entry, Finder, Hit, ListFinder, ListHit, Overlaps }
 import random { Rng }
 import sim
 
@@ -18,6 +18,12 @@ test "two flawless copies of a pattern of 100,000 take under 100 MB" {
   expect hits.map(hit => (hit.start, hit.end, hit.errors))
     == [(0, 100_000, 0), (100_000, 200_000, 0)]
   expect bytes < 100_000_000
+
+  var listed = List<ListHit<u8>>()
+  entries: List<Entry<u8>> = [Entry { pattern, max_errors: symbols.size / 6 }]
+  expect sim.bytes_allocated(() => listed = approx.find_list_in(entries, symbols + symbols))
+    < 100_000_000
+  expect listed.map(found => found.hit) == hits
 }
 
 // Makes three copies of the symbols, which may touch or be apart, and may have a few misread.
@@ -46,11 +52,22 @@ test "a search allocates no more than its stream and its own hits call for" {
   overlaps = [Overlaps.tidy, :tidy_and_widen][rng.below(2)]
   chunks = stream.chunks([3_000, stream.size][rng.below(2)]).list()
 
-  var finder = Finder(approx.byte_pattern(symbols), max_errors, overlaps)
+  pattern = approx.byte_pattern(symbols)
+  var finder = Finder(pattern, max_errors, overlaps)
   bytes = sim.bytes_allocated(() => {
     hits = chunks.flat_map(chunk => finder.push(chunk)) + finder.finish()
   })
 
   expect hits.size == 3
   expect bytes <= most_bytes(stream, hits)
+
+  // A list holds more about each ending.
+  entries = List.filled(1, Entry { pattern, max_errors })
+  var list_finder = ListFinder(entries, overlaps), listed = List<ListHit<u8>>()
+  list_bytes = sim.bytes_allocated(() => {
+    listed = chunks.flat_map(chunk => list_finder.push(chunk)) + list_finder.finish()
+  })
+
+  expect listed.map(found => found.hit) == hits
+  expect list_bytes <= 3 * entries.size * most_bytes(stream, hits)
 }
