@@ -209,7 +209,25 @@ fn drawn_copies(seed: u64) {
   _ = check(Load { title: "copies {seed}", entries, stream }, :listed)
 }
 
+fn cut_short() {
+  var rng = random.new(1)
+  (symbols, stops) = (draw(35_000, edit rng), ".".repeat(12_000))
+  stream = concat([stops, symbols[..30_000], stops])
+  load = Load { title: "cut short", entries: [entry_of(symbols)], stream }
+  hit = check_list(load, [(0, 12_000, 42_000, 5_000)])[0].hit
+  if hit.edits.count(step => step is :delete(_)) != 5_000 { fail WrongHits { title: load.title } }
+}
+
+fn all_tied() {
+  zeros = List.filled(1_350, u8(0))
+  entry = entry_of(zeros + List.filled(300, u8(7)) + zeros, 300)
+  load = Load { title: "all tied", entries: [entry], stream: List.filled(1_000_000, u8(0)) }
+  _ = check_list(load, List.filled_by(370, index => (0, 2_700 * index, 2_700 * (index + 1), 300)))
+}
+
 fn main() {
+  cut_short()
+  all_tied()
   for seed in u64(0)..6 { drawn_copies(seed) }
   after_a_heading()
   five_in_a_row()
