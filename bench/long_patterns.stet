@@ -149,6 +149,7 @@ fn drawn_allowances(seed: u64) {
   max_errors = [symbols.size, symbols.size * 97 / 100][seed % 2]
   load = Load { title: "allowance {seed}", entries: [entry_of(symbols, max_errors)], stream }
   _ = check(load, :alone)
+  _ = check(load, :listed)
 }
 
 fn five_in_a_row() {
@@ -225,7 +226,29 @@ fn all_tied() {
   _ = check_list(load, List.filled_by(370, index => (0, 2_700 * index, 2_700 * (index + 1), 300)))
 }
 
+// One pattern's hits tie if a copy lacks its end, or if the stream repeats. Those of several tie if
+// the patterns only differ in a few symbols, or not at all.
+fn drawn_ties(seed: u64) {
+  var rng = random.new(seed), stream = List<u8>()
+  size = rng.between(3_000, 6_000)
+  period = if seed % 2 == 0 { size } else { rng.between(1, 10) }
+  symbols = draw(period, edit rng).repeat(size / period)
+  for _ in 0..8 {
+    stream.extend(symbols[..symbols.size - [0, rng.below(size / 8)][rng.below(2)]])
+    stream.grow_by([0, rng.below(size / 2)][rng.below(2)], '.')
+  }
+
+  entries = List.filled_by(1 + Int(seed % 3), _ => {
+    var own = copy symbols
+    for _ in 0..[0, 2][rng.below(2)] { own[rng.below(own.size)] = '!' }
+    entry_of(own)
+  })
+
+  _ = check(Load { title: "ties {seed}", entries, stream }, :listed)
+}
+
 fn main() {
+  for seed in u64(0)..6 { drawn_ties(seed) }
   cut_short()
   all_tied()
   for seed in u64(0)..6 { drawn_copies(seed) }
