@@ -339,17 +339,25 @@ fn starting_from(spans: [Span], position: Size, starts: any SpanStarts) -> List<
   spans.filter(span => span.end > (dropped_to.get(span.place) else 0))
 }
 
+// Of one pattern's hits that tie on errors, the first is the best, so only that one is compared.
 fn best_of(spans: [Span], starts: any SpanStarts) -> Span? {
   proved require are_in_order(spans) and can_start(starts, spans)
   claim never panics except [hit_is_too_large, "deep values"]
   claim terminates
   claim is_best_of(result, spans)
 
-  var best = try spans.min_by(span => span.errors)
-  for span in spans {
-    if (span.place, span.end) != (best.place, best.end) and is_better(span, best, starts) {
-      best = span
+  var best = try spans.min_by(span => span.errors), compared = Set<Size>()
+  for done, span in spans {
+    invariant spans.has(best) and every at, other in spans {
+      other.errors >= best.errors
+        and if at < done or other.place == best.place or compared.has(other.place) {
+          not other.beats(best)
+        }
     }
+
+    if span.errors > best.errors or span.place == best.place { continue }
+    if earliest_start(span) > latest_start(best) { continue }
+    if compared.add(span.place) and is_better(span, best, starts) { best = span }
   }
 
   best

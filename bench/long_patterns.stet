@@ -7,7 +7,7 @@ import random { Rng }
 
 // The searches take up to about twice as long, so this leaves room for noise.
 const most_slowdown = 4
-const tries = 3
+const tries = 5
 
 data Load<T: Key + Copy + Owned> {
   title: Text,

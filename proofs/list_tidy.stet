@@ -3,7 +3,20 @@
 part of list_tidy
 
 internal spec fn can_start(starts: any SpanStarts, spans: [Span]) -> Bool {
-  every span in spans { starts.knows(span) and is_sound(span) }
+  keeps_order(starts) and every span in spans { starts.knows(span) and is_sound(span) }
+}
+
+// Of one pattern's hits, a later one never has an earlier start.
+internal spec fn keeps_order(starts: any SpanStarts) -> Bool {
+  opaque
+
+  every span: Span {
+    every later: Span {
+      if starts.knows(span) and starts.knows(later) and span.place == later.place {
+        span.size == later.size and (span.end > later.end or span.start <= later.start)
+      }
+    }
+  }
 }
 
 spec fn is_best_of(best: Span?, spans: [Span]) -> Bool {

@@ -61,8 +61,8 @@ test "a search allocates no more than its stream and its own hits call for" {
   expect hits.size == 3
   expect bytes <= most_bytes(stream, hits)
 
-  // A list holds more about each ending.
-  entries = List.filled(1, Entry { pattern, max_errors })
+  // A list holds more about each ending. If it repeats the pattern, all of its hits tie.
+  entries = List.filled(rng.between(1, 2), Entry { pattern, max_errors })
   var list_finder = ListFinder(entries, overlaps), listed = List<ListHit<u8>>()
   list_bytes = sim.bytes_allocated(() => {
     listed = chunks.flat_map(chunk => list_finder.push(chunk)) + list_finder.finish()
