@@ -2,7 +2,7 @@
 // then working out just the hits that it gives. A list of one may take a few times as long as its
 // pattern does alone.
 
-import approx { Entry, Finder, ListFinder, ListHit, Overlaps, Scanner }
+import approx { Entry, Finder, ListFinder, ListHit, Overlaps, Pattern, Scanner }
 import random { Rng }
 
 // The searches take up to about twice as long, so this leaves room for noise.
@@ -247,7 +247,23 @@ fn drawn_ties(seed: u64) {
   _ = check(Load { title: "ties {seed}", entries, stream }, :listed)
 }
 
+fn after_a_rest() {
+  event = List.filled(30_000, 0) + [1, 2, 3, 4, 5]
+  entry = Entry { pattern: Pattern<Int>.of(event), max_errors: 0 }
+  load = Load { title: "after a rest", entries: [entry], stream: event.repeat(20) }
+  _ = check_list(load, List.filled_by(20, index => (0, 30_005 * index, 30_005 * (index + 1), 0)))
+
+  // Each hit comes with its last symbol.
+  var finder = ListFinder(load.entries), pushed = 0, given = 0
+  for chunk in load.stream.chunks(load.chunk_size) {
+    given += finder.push(chunk).size
+    pushed += chunk.size
+    if given != pushed / event.size { fail WrongHits { title: load.title } }
+  }
+}
+
 fn main() {
+  after_a_rest()
   for seed in u64(0)..6 { drawn_ties(seed) }
   cut_short()
   all_tied()
