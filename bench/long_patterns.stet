@@ -262,7 +262,24 @@ fn after_a_rest() {
   }
 }
 
+// The pattern begins with a few symbols over and over, so many copies of it are under way at once.
+// Beside it is a phrase that breaks those off, or the first half of its run, which waits in them.
+fn drawn_runs(seed: u64) {
+  var rng = random.new(seed), stream = List<u8>()
+  period = draw(rng.between(1, 4), edit rng)
+  run = period.repeat(rng.between(6_000, 12_000) / period.size)
+  for _ in 0..8 {
+    stream.extend(concat([run, run[..rng.below(run.size)], ["12345", "stop"][rng.below(2)]]))
+  }
+
+  other = if seed % 2 == 0 { entry_of("stop", 0) } else { entry_of(run[..run.size / 2], 0) }
+  entries: List<Entry<u8>> = [entry_of(concat([run, "12345"]), rng.below(3)), other]
+  chunk_size = [3_000, 100, 1][seed % 3]
+  _ = check(Load { title: "runs {seed}", entries, stream, chunk_size }, :listed)
+}
+
 fn main() {
+  for seed in u64(0)..6 { drawn_runs(seed) }
   after_a_rest()
   for seed in u64(0)..6 { drawn_ties(seed) }
   cut_short()
