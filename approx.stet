@@ -10,6 +10,7 @@ part proofs/openers, proofs/sweep, proofs/widener, proofs/finder, proofs/list_fi
 
 import ./alignment { Alignment, Target, hit_is_too_large, hit_length }
 import ./column { Column }
+import ./copies { Copies }
 import ./gram { CodeSet, has_code }
 import ./list_search {
   Kept, Span, are_hits_after, endings_in, has_copy_before, has_unfinished_copy,

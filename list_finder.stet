@@ -18,6 +18,8 @@ pub type ListFinder<T: Key + Copy + Owned> {
   window: Window<T> = Window {},
   // This is none if all hits are kept.
   tidier: ListTidier?,
+  // Each long pattern's unfinished copies, as of the last time that a flawless hit was held.
+  copies: Map<Size, Copies> = Map(),
   // This is none unless hits are widened.
   widener: Widener<T>?,
   entries: ProofOnly<List<Entry<T>>>,
@@ -29,7 +31,7 @@ pub type ListFinder<T: Key + Copy + Owned> {
   claim @longest_hit == 0
     or any entry in @entries { @longest_hit <= 2 * entry.pattern.symbols.size }
   claim @window.start <= max(@stream().size - @longest_hit, 0)
-  claim @is_up_to_date() and @widener_keeps_up()
+  claim @is_up_to_date() and @widener_keeps_up() and are_followed(@copies, @searches())
   // However long the stream is, it keeps no more of it than this.
   claim @window.symbols.size
     <= 2 * (list_piece_size + @longest_hit + @furthest_back() + @wait_to_widen())
@@ -143,7 +145,7 @@ fn ListFinder.push_piece(edit self, piece: [T]) -> List<ListHit<T>> {
       start + piece.size,
       spans,
     )
-    spans = recent.tidy(spans, edit tidier, proof_only(start))
+    spans = recent.tidy(spans, edit tidier, edit @copies, proof_only(start))
   } else {
     proof list_search.join_hits(earlier, recent.searches(), start, @given, spans)
   }
@@ -190,6 +192,7 @@ pub fn ListFinder.finish(edit self) -> List<ListHit<T>> {
 
   reset_each(edit @scanners)
   @window = Window {}
+  @copies = Map()
   @given = proof_only([])
   proof searches_are_scanned(@scanners, @entries, [])
   proof if @widener is some(widener) { new_widener_follows(widener) }
@@ -371,68 +374,115 @@ fn ListRecent.tidy(
   self,
   spans: [Span],
   edit tidier: ListTidier,
+  edit copies: Map<Size, Copies>,
   from: ProofOnly<Size>,
 ) -> List<Span> {
   spec position = @window.stream().size
   proved require tidier.can_take(@searches(), spans, from, position)
   proved require can_start(self, tidier.pending) and can_start(self, spans)
   proved require @window.start <= max(position - tidier.longest_pattern, 0)
+  proved require are_followed(copies, @searches())
   claim never panics except [hit_is_too_large, "deep values"]
   claim terminates
   claim tidier.follows(@searches(), position) and tidier.has_asked(@searches(), position)
   claim tidier.given == (old tidier).given + result
   claim tidier.longest_pattern == (old tidier).longest_pattern
   claim can_start(self, tidier.pending) and can_start(self, result)
+  claim are_followed(copies, @searches())
 
   end = @window.end()
   var chosen = tidier.push(spans, end, self, from)
   if tidier.holds_flawless() {
-    copies_from = @first_unfinished_copy(max(tidier.copies_from, end - tidier.longest_pattern))
+    copies_from = @first_unfinished_copy(tidier.copies_from, edit copies)
     chosen.append(tidier.rule_out_copies(copies_from, end, self))
   }
 
   chosen
 }
 
-// The first position from `from` on where an exact copy of a pattern begins, and runs unfinished to
-// the end of the window. If there's none, this is that end.
-fn ListRecent.first_unfinished_copy(self, from: Size) -> Size {
-  proved require @window.start <= from <= @window.end() and not has_copy_before(@searches(), from)
+// The first position where an exact copy of a pattern begins, and runs unfinished to the end of the
+// window. If there's none, this is that end. It's known not to be before `from`.
+fn ListRecent.first_unfinished_copy(self, from: Size, edit copies: Map<Size, Copies>) -> Size {
+  proved require from <= @window.end() and not has_copy_before(@searches(), from)
+  proved require are_followed(copies, @searches())
+  proved require every search in @searches() {
+    @window.start <= max(@window.end() - search.masks.size, 0)
+  }
+
   claim never panics
   claim terminates
   claim from <= result <= @window.end() and not has_copy_before(@searches(), result)
   claim result == @window.end() or has_copy_before(@searches(), result + 1)
+  claim are_followed(copies, @searches())
 
-  for start in from..@window.end() {
-    if @has_unfinished_copy(start) { return start }
+  var first = @window.end()
+  for place, scanner in @scanners {
+    invariant from <= first <= @window.end() and not has_copy_before(@searches()[..place], first)
+    invariant first == @window.end() or has_copy_before(@searches(), first + 1)
+    invariant are_followed(copies, @searches())
+
+    Sweep { pattern, column, .. } = scanner.sweep
+    proof window_is_part_of(self, place)
+    if pattern.masks.block_count == 1 {
+      first = @window.first_short_copy(pattern, from, first, column.search)
+    } else {
+      edit known = copies.get_or_insert_by(place, () => Copies(column.search))
+      first = min(first, @window.first_long_copy(pattern, edit known, column.search))
+    }
   }
 
-  @window.end()
+  first
 }
 
-fn ListRecent.has_unfinished_copy(self, start: Size) -> Bool {
-  proved require @window.start <= start <= @window.end()
+// The first start of an unfinished copy in `from..to`, or else `to`. A short pattern has so few
+// starts to try that nothing needs to be kept for it.
+fn Window.first_short_copy(
+  self,
+  pattern: Pattern<T>,
+  from: Size,
+  to: Size,
+  search: ProofOnly<Search>,
+) -> Size {
+  proved require @is_part_of(search, [], pattern) and from <= to <= @end()
+  proved require @start <= max(@end() - search.masks.size, 0)
   claim never panics
   claim terminates
-  claim result == any search in @searches() { has_unfinished_copy(search, start) }
+  claim from <= result <= to and (result == to or has_unfinished_copy(search, result))
+  claim every start in from..result { not has_unfinished_copy(search, start) }
 
-  symbols = @window.symbols[start - @window.start..]
-  for place, scanner in @scanners {
-    proof window_spells(self, place, start)
-    if scanner.sweep.pattern.goes_on_after(symbols, proof_only(@searches()[place])) { return true }
+  for start in max(from, @end() - pattern.symbols.size + 1)..to {
+    if pattern.goes_on_after(@symbols[start - @start..], search) { return start }
   }
 
-  false
+  to
+}
+
+fn Window.first_long_copy(
+  self,
+  pattern: Pattern<T>,
+  edit copies: Copies,
+  search: ProofOnly<Search>,
+) -> Size {
+  proved require @is_part_of(search, [], pattern) and search.extends(copies.search)
+  proved require @start <= max(@end() - search.masks.size, 0)
+  claim never panics
+  claim terminates
+  claim identical(copies.search, search) and has_unfinished_copy(search, result)
+  claim every start in 0..result { not has_unfinished_copy(search, start) }
+
+  from = max(copies.position, @end() - pattern.symbols.size + 1)
+  copies.catch_up(pattern.masks, from, @classes([], pattern, from, @end()), search)
+  copies.first_start()
 }
 
 // Whether the pattern's first positions accept the stream's last symbols, and it has more.
 fn Pattern.goes_on_after(self, symbols: [T], search: ProofOnly<Search>) -> Bool {
   proved require @spells(search, search.stream.size - symbols.size, symbols)
+  proved require symbols.size < @symbols.size
   claim never panics
   claim terminates
   claim result == has_unfinished_copy(search, search.stream.size - symbols.size)
 
-  if symbols.size >= @symbols.size { return false }
   for position, symbol in symbols {
     if not @accepts(position, symbol) { return false }
   }

@@ -66,6 +66,13 @@ spec fn ListFinder.is_up_to_date(self) -> Bool {
   }
 }
 
+// The copies at each place are of that place's pattern, in the stream so far or a part of it.
+spec fn are_followed(copies: Map<Size, Copies>, searches: [Search]) -> Bool {
+  every place, known in copies {
+    place < searches.size and searches[place].extends(known.search)
+  }
+}
+
 proof fn searches_are_scanned<T: Key + Copy + Owned>(
   scanners: [Scanner<T>],
   entries: [Entry<T>],
@@ -112,17 +119,13 @@ proof fn window_has_hit<T: Key + Copy + Owned>(recent: ListRecent<T>, span: Span
   claim recent.window.has_hit(sweep.search(), Ending { end: span.end, errors: span.errors })
 }
 
-proof fn window_spells<T: Key + Copy + Owned>(recent: ListRecent<T>, place: Int, start: Int) {
-  spec (window, search) = (recent.window, recent.searches()[place])
+proof fn window_is_part_of<T: Key + Copy + Owned>(recent: ListRecent<T>, place: Int) {
+  spec sweep = recent.scanners[place].sweep
 
-  require 0 <= place < recent.scanners.size, window.start <= start <= window.end()
+  require 0 <= place < recent.scanners.size
 
-  claim search.stream.size == window.end()
-  claim recent.scanners[place].sweep.pattern.spells(
-    search,
-    start,
-    window.symbols[start - window.start..],
-  )
+  claim identical(sweep.search(), recent.searches()[place])
+  claim recent.window.is_part_of(sweep.search(), [], sweep.pattern)
 }
 
 proof fn stay_true<T: Key + Copy + Owned>(

@@ -212,6 +212,25 @@ pub fn random_list(seed: u64, phrase_size: Size, stream_size: Size) -> ListCase 
   ListCase { list, stream }
 }
 
+// Makes a list whose first pattern is a run and then a few other symbols, and fills whole machine
+// words or nearly so. The others are parts of it. The stream is runs that may go on to its end.
+pub fn list_with_run(seed: u64) -> ListCase {
+  var rng = random.new(seed), stream = List<u8>()
+  size = 64 * rng.between(1, 3) + rng.between(-1, 1)
+  period = List.filled_by(rng.between(1, 3), _ => u8(rng.below(2)))
+  symbols = period.repeat(size)[..size - 3] + [7, 8, 9]
+  list = [symbols[..], symbols[..rng.between(1, size)], symbols[rng.below(size)..]].map(piece => {
+    Listed { positions: piece.map(symbol => Position { symbol }), max_errors: rng.below(2) }
+  })
+
+  for _ in 0..3 {
+    stream.extend(period.repeat(rng.below(size / period.size)))
+    stream.extend(symbols[..[size, size - 1, rng.below(size)][rng.below(3)]])
+  }
+
+  ListCase { list, stream }
+}
+
 // Every list of two patterns of up to three binary symbols, with up to one error each, in every
 // stream of `stream_size`.
 pub fn small_lists(stream_size: Size) -> List<ListCase> {

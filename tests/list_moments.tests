@@ -79,6 +79,13 @@ test "so does a larger one, however it's chunked" (seed: u64, size: u8) {
   check_moments(cases.random_list(seed, Int(size) % 20 + 1, 150), seed)
 }
 
+test "so does one whose patterns are longer than a machine word" {
+  set_time_limit(120s)
+  seed = u64(each(0..30))
+  check_moments(cases.random_list(seed, 200, 600), seed)
+  check_moments(cases.list_with_run(seed), seed)
+}
+
 fn check_list_of_one(case: Case, seed: u64) {
   for pattern in case.patterns() {
     var alone = Finder(pattern, case.max_errors)

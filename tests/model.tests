@@ -197,13 +197,20 @@ pub fn tidy_list(hits: [ListSpan]) -> List<ListSpan> {
   kept.sorted_by(hit => hit.span.start)
 }
 
+fn is_exact(pattern: [Position], symbols: [u8]) -> Bool {
+  for at, symbol in symbols {
+    if not pattern[at].accepts(symbol) { return false }
+  }
+
+  true
+}
+
 // Whether a hit lies inside an exact but unfinished copy of a longer pattern, which runs up to the
 // stream's last symbol.
 pub fn is_in_unfinished_copy(hit: ListSpan, list: [Listed], stream: [u8]) -> Bool {
   for Listed { positions, .. } in list {
     for start in max(stream.size - positions.size + 1, 0)..=hit.span.start {
-      is_exact = distance(positions[..stream.size - start], stream[start..]) == 0
-      if is_exact and positions.size > hit.size { return true }
+      if is_exact(positions, stream[start..]) and positions.size > hit.size { return true }
     }
   }
 
