@@ -48,7 +48,7 @@ internal type ListTidier {
   internal readonly pending: List<Span> = [],
   // The best of those at the last review, or a better flawless one that has come since.
   leader: Span? = none,
-  // No other hit that has come since could be chosen until the next ends here or later.
+  // If another has come that may be better, neither is due until the next hit ends here or later.
   review_at: Int = no_review,
   // Where the last chosen hit ends.
   chosen_to: Size = 0,
@@ -104,6 +104,16 @@ internal fn ListTidier.push(
   }
 
   @settle(position + 1, starts, edit chosen)
+
+  // A Widener waits for the oldest pending hit. Once no later one can overlap the last that was
+  // chosen, it mustn't wait for those that do.
+  if @may_overlap
+      and @chosen_to + @longest_hit <= position + 1
+      and @pending.first()?.end != @leader?.end {
+    @pending = starting_from(@pending, @chosen_to, starts)
+    @may_overlap = false
+  }
+
   chosen
 }
 
@@ -169,11 +179,13 @@ fn ListTidier.add(edit self, span: Span, starts: any SpanStarts) {
   @pending.push(span)
   if earliest_start(span) < @chosen_to { @may_overlap = true }
 
-  // A flawless hit's start is known, and it may be due at once.
-  if span.errors == 0 {
-    @leader = better_of(@leader, span, starts)
-  } else {
-    @review_at = min(@review_at, @due_at(span))
+  leader = @leader else span
+  if span.errors > leader.errors { return }
+  if span.errors > 0 {
+    @review_at = min(@review_at, min(@due_at(span), @due_at(leader)))
+  } else if leader.errors > 0 or rank(span, starts) <= rank(leader, starts) {
+    // A flawless hit's start is known, and it may be due at once.
+    (@leader, @review_at) = (span, no_review)
   }
 }
 
@@ -197,20 +209,12 @@ fn ListTidier.settle(edit self, next_end: Int, starts: any SpanStarts, edit chos
   claim @awaits(next_end) and @knows_the_same(old self) and @has_given(old self, old chosen, chosen)
   claim can_start(starts, chosen) and every span in @pending { (old @pending).has(span) }
 
-  if @review_at <= next_end or @due_leader(next_end) is not none {
-    @review(starts, proof_only(next_end))
-    while @due_leader(next_end) is some(leader) {
-      invariant @has_taken(next_end) and @is_final(next_end) and @review_at == no_review
-      decreases Size.largest() - @chosen_to
+  if @review_at <= next_end { @review(starts, proof_only(next_end)) }
+  while @due_leader(next_end) is some(leader) {
+    invariant @has_taken(next_end) and @is_final(next_end) and next_end < @review_at
+    decreases Size.largest() - @chosen_to
 
-      @choose_up_to(leader, starts, edit chosen, proof_only(next_end))
-    }
-  }
-
-  // No later hit can overlap the last chosen one, and those that do mustn't delay its widening.
-  if @may_overlap and @chosen_to + @longest_hit <= next_end {
-    @pending = starting_from(@pending, @chosen_to, starts)
-    @may_overlap = false
+    @choose_up_to(leader, starts, edit chosen, proof_only(next_end))
   }
 }
 
@@ -223,7 +227,7 @@ fn ListTidier.review(edit self, starts: any SpanStarts, position: ProofOnly<Int>
   claim @given == old @given and @chosen_to == old @chosen_to
   claim @pending == old @pending or @pending.size == 0
 
-  @leader = @best_up_to(Size.largest(), starts)
+  @leader = @best_clear(@pending, starts)
   @review_at = no_review
   if @leader is none { @pending.clear() }
 }
@@ -246,29 +250,28 @@ fn ListTidier.choose_up_to(
   claim every span in @pending { (old @pending).has(span) }
 
   // Each of these is sure to be chosen, and lies to the left of the one before it.
-  var winners: List<Winner> = [Winner { span: leader, start: starts.start_of(leader) }]
-  proof one_more_winner(self, [], winners[0])
+  var winners: List<Span> = [leader]
+  proof one_more_winner(self, [], leader)
   while winners.last() is some(winner) {
     invariant @is_divided() and is_accounted(@seen, @given, @pending, @chosen_to, winners)
     invariant are_winners(winners, @chosen_to) and @knows_the_same(old self)
-    invariant every sure in winners { (old @pending).has(sure.span) }
+    invariant every sure in winners { (old @pending).has(sure) }
     invariant @has_given(old self, old chosen, chosen) and can_start(starts, chosen)
     invariant every span in @pending { (old @pending).has(span) }
     invariant if winners.is_empty() {
       @given.has(leader) and @chosen_to == leader.end
     } else {
-      winners[0].span == leader
+      winners[0] == leader
     }
 
-    decreases (Size.largest() - @chosen_to, winners.last()?.start else 0)
+    decreases (Size.largest() - @chosen_to, winners.last()?.end else 0)
 
-    if @best_up_to(winner.start, starts) is some(next) {
-      inner = Winner { span: next, start: starts.start_of(next) }
-      proof one_more_winner(self, winners, inner)
-      winners.push(inner)
+    if @best_before(winner, starts) is some(next) {
+      proof one_more_winner(self, winners, next)
+      winners.push(next)
     } else {
-      chosen.push(winner.span)
-      @give(winner.span, proof_only(winners))
+      chosen.push(winner)
+      @give(winner, proof_only(winners))
       _ = winners.pop()
     }
   }
@@ -277,12 +280,9 @@ fn ListTidier.choose_up_to(
   @review(starts, position)
 }
 
-// A hit that's sure to be chosen, and its start.
-data Winner { span: Span, start: Size }
-
 // Moves past the last of the winners, and drops the hits that are sure to start before its end.
-fn ListTidier.give(edit self, span: Span, winners: ProofOnly<List<Winner>>) {
-  proved require winners.last()?.span == span and @seen.has(span)
+fn ListTidier.give(edit self, span: Span, winners: ProofOnly<List<Span>>) {
+  proved require winners.last() == span and @seen.has(span)
   proved require @is_divided() and is_accounted(@seen, @given, @pending, @chosen_to, winners)
   proved require are_winners(winners, @chosen_to) and @is_best_up_to(none, span.start)
   claim never panics
@@ -293,19 +293,62 @@ fn ListTidier.give(edit self, span: Span, winners: ProofOnly<List<Winner>>) {
 
   @given = proof_only(@given + [span])
   @chosen_to = span.end
-  @pending.retain(other => other.end > span.end and latest_start(other) >= span.end)
-  @may_overlap = @pending.any(other => earliest_start(other) < span.end)
+  @may_overlap = false
+  var count: Size = 0
+  for at in 0..@pending.size {
+    invariant count <= at and @pending.size == old @pending.size
+    invariant @pending[at..] == (old @pending)[at..]
+    invariant @pending[..count] == (old @pending)[..at].filter(other => may_follow(other, span))
+    invariant @may_overlap or every other in @pending[..count] { span.end <= other.start }
+
+    other = @pending[at]
+    if not may_follow(other, span) { continue }
+    if earliest_start(other) < span.end { @may_overlap = true }
+    @pending[count] = other
+    count += 1
+  }
+
+  @pending.truncate(count)
 }
 
-// The best of the pending hits that lie between the last chosen one and a position.
-fn ListTidier.best_up_to(self, position: Size, starts: any SpanStarts) -> Span? {
-  proved require @is_divided() and can_start(starts, @pending)
+fn may_follow(span: Span, other: Span) -> Bool {
+  span.end > other.end and latest_start(span) >= other.end
+}
+
+// The best of the pending hits that lie between the last chosen one and a winner.
+fn ListTidier.best_before(self, winner: Span, starts: any SpanStarts) -> Span? {
+  proved require @is_divided() and can_start(starts, @pending) and can_start(starts, [winner])
   claim never panics except [hit_is_too_large, "deep values"]
   claim terminates
-  claim @is_best_up_to(result, position)
+  claim @is_best_up_to(result, winner.start)
 
-  spans = @pending[..@pending.partition_point(span => span.end <= position)]
-  if not @may_overlap { return best_of(spans, starts) }
+  var spans = ending_by(@pending, latest_start(winner))
+  last = try spans.last()
+  if last.end > earliest_start(winner) { spans = ending_by(spans, starts.start_of(winner)) }
+  @best_clear(spans, starts)
+}
+
+fn ending_by(spans: [Span], position: Int) -> [Span] {
+  proved require are_in_order(spans)
+  claim never panics
+  claim are_in_order(result)
+  claim every span: Span {
+    result.has(span) == (spans.has(span) and span.end <= position)
+  }
+
+  spans[..spans.partition_point(span => span.end <= position)]
+}
+
+// The best of some pending hits, but for those that overlap the last chosen one.
+fn ListTidier.best_clear(self, spans: [Span], starts: any SpanStarts) -> Span? {
+  proved require are_in_order(spans) and can_start(starts, spans)
+  proved require @may_overlap or every span in spans { @chosen_to <= span.start }
+  claim never panics except [hit_is_too_large, "deep values"]
+  claim terminates
+  claim is_best_from(result, spans, @chosen_to)
+
+  best = try best_of(spans, starts)
+  if not @may_overlap or not starts_before(best, @chosen_to, starts) { return best }
 
   // There's no need to ask about a hit that has more errors than one that's sure to be clear.
   var most_errors = Size.largest()
@@ -346,39 +389,56 @@ fn best_of(spans: [Span], starts: any SpanStarts) -> Span? {
   claim terminates
   claim is_best_of(result, spans)
 
-  var best = try spans.min_by(span => span.errors), compared = Set<Size>()
+  var best = try spans.first(), tied = List<Span>()
   for done, span in spans {
-    invariant spans.has(best) and every at, other in spans {
-      other.errors >= best.errors
-        and if at < done or other.place == best.place or compared.has(other.place) {
-          not other.beats(best)
-        }
+    invariant spans.has(best) and (done == 0 and best == spans[0] or spans[..done].has(best))
+    invariant are_in_order(tied)
+      and every other in tied { spans[..done].has(other) and other.errors == best.errors }
+    invariant every other in spans[..done] {
+      other.errors >= best.errors and (tied.has(other) or not other.beats(best))
     }
 
-    if span.errors > best.errors or span.place == best.place { continue }
-    if earliest_start(span) > latest_start(best) { continue }
-    if compared.add(span.place) and is_better(span, best, starts) { best = span }
+    if span.errors < best.errors {
+      best = span
+      tied.clear()
+    } else if span.errors == best.errors
+        and span.place != best.place
+        and earliest_start(span) <= latest_start(best) {
+      tied.push(span)
+    }
+  }
+
+  if tied.is_empty() { return best }
+  var best_rank = rank(best, starts), compared = Set<Size>()
+  for done, span in tied {
+    invariant spans.has(best) and best_rank == (best.start, -best.size, best.end, best.place)
+
+    if not compared.add(span.place) { continue }
+    own_rank = rank(span, starts)
+    if own_rank < best_rank { (best, best_rank) = (span, own_rank) }
   }
 
   best
 }
 
-fn better_of(best: Span?, span: Span, starts: any SpanStarts) -> Span {
-  proved require can_start(starts, [span]) and (best is not some(held) or can_start(starts, [held]))
-
-  if best is some(other) and not is_better(span, other, starts) { other } else { span }
-}
-
-fn is_better(span: Span, other: Span, starts: any SpanStarts) -> Bool {
-  proved require can_start(starts, [span, other])
+// Of two hits with as many errors, the one with the lower rank is better.
+fn rank(span: Span, starts: any SpanStarts) -> (Int, Int, Int, Int) {
+  proved require starts.knows(span)
   claim never panics except [hit_is_too_large, "deep values"]
   claim terminates
-  claim result == span.beats(other)
+  claim result == (span.start, -span.size, span.end, span.place)
 
-  if span.errors != other.errors { return span.errors < other.errors }
-  if earliest_start(span) > latest_start(other) { return false }
-  (start, other_start) = (starts.start_of(span), starts.start_of(other))
-  (start, -span.size, span.end, span.place) < (other_start, -other.size, other.end, other.place)
+  (starts.start_of(span), -span.size, span.end, span.place)
+}
+
+fn starts_before(span: Span, position: Size, starts: any SpanStarts) -> Bool {
+  proved require starts.knows(span) and is_sound(span)
+  claim never panics except [hit_is_too_large, "deep values"]
+  claim terminates
+  claim result == (span.start < position)
+
+  if latest_start(span) < position { return true }
+  earliest_start(span) < position and starts.start_of(span) < position
 }
 
 // A hit's length is within its errors of its pattern's, which usually saves asking for its start.

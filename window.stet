@@ -120,21 +120,18 @@ fn Window.align(
   proof hit_is_best(search, ending.end)
   spec target = Target { search, end: ending.end }
   if ending.errors == 0 { return Alignment.exact(pattern.masks, proof_only(target)) }
+  from = max(ending.end - pattern.symbols.size - ending.errors, @start)
+  classes = @classes(chunk, pattern, from, ending.end)
 
   // An alignment makes room for all the symbols that it's given, and a hit that's mostly errors may
   // only cover a few.
-  from = if ending.errors > max(pattern.symbols.size / 2, masks.block_size) {
-    @start_of(chunk, pattern, ending, search)
+  length = if ending.errors > max(pattern.symbols.size / 2, masks.block_size) {
+    hit_length(pattern.masks, classes, ending.errors, proof_only(target))
   } else {
-    max(ending.end - pattern.symbols.size - ending.errors, @start)
+    classes.size
   }
 
-  Alignment(
-    pattern.masks,
-    @classes(chunk, pattern, from, ending.end),
-    ending.errors,
-    proof_only(target),
-  )
+  Alignment(pattern.masks, classes.last_items(length), ending.errors, proof_only(target))
 }
 
 // Where a hit starts. Unlike aligning it, this takes no more memory if it has many errors.
@@ -146,12 +143,18 @@ fn Window.start_of(
   search: ProofOnly<Search>,
 ) -> Size {
   proved require @is_part_of(search, chunk, pattern) and @has_hit(search, ending)
-  claim never panics
+  claim never panics except [hit_is_too_large]
   claim terminates
   claim result == search.start_of(ending.end)
 
   proof hit_is_best(search, ending.end)
   if ending.errors == 0 { return ending.end - pattern.symbols.size }
+
+  // A pattern of one block is quicker to align.
+  if pattern.masks.block_count == 1 {
+    return ending.end - @align(chunk, pattern, ending, search).length
+  }
+
   from = max(ending.end - pattern.symbols.size - ending.errors, @start)
   before = @classes(chunk, pattern, from, ending.end)
   spec target = Target { search, end: ending.end }

@@ -26,6 +26,16 @@ spec fn is_best_of(best: Span?, spans: [Span]) -> Bool {
   }
 }
 
+// Whether this is the best of those that start at a position or later.
+spec fn is_best_from(best: Span?, spans: [Span], position: Int) -> Bool {
+  match best {
+    none => every span in spans { span.start < position }
+    some(first) => spans.has(first) and position <= first.start and every span in spans {
+      if position <= span.start { not span.beats(first) }
+    }
+  }
+}
+
 // Whether this hit is pending, and lies between the last chosen one and a position.
 spec fn ListTidier.may_choose(self, span: Span, position: Int) -> Bool {
   @pending.has(span) and @chosen_to <= span.start and span.end <= position
@@ -48,25 +58,24 @@ spec fn is_accounted(
   given: [Span],
   pending: [Span],
   chosen_to: Int,
-  winners: [Winner],
+  winners: [Span],
 ) -> Bool {
   opaque
 
   every span in seen {
     is_settled(given, span)
-      or (any winner in winners { winner.span.settles(span) })
+      or (any winner in winners { winner.settles(span) })
       or (pending.has(span)
         and chosen_to <= span.start
-        and every winner in winners { not span.overlaps(winner.span) })
+        and every winner in winners { not span.overlaps(winner) })
   }
 }
 
 // Each winner lies to the left of those before it, and after the last chosen hit.
-spec fn are_winners(winners: [Winner], chosen_to: Int) -> Bool {
+spec fn are_winners(winners: [Span], chosen_to: Int) -> Bool {
   every index, winner in winners {
-    winner.start == winner.span.start
-      and chosen_to <= winner.start < winner.span.end
-      and every outer in 0..index { winner.span.end <= winners[outer].start }
+    chosen_to <= winner.start < winner.end
+      and every outer in 0..index { winner.end <= winners[outer].start }
   }
 }
 
@@ -133,11 +142,15 @@ spec fn ListTidier.can_review(self, position: Int) -> Bool {
 // Also, any hit that could take the lead has errors, and will be reviewed by the time that it's
 // due.
 internal spec fn ListTidier.has_taken(self, position: Int) -> Bool {
-  @can_review(position) and every span in @pending {
-    if @leader is not some(leader) or (@chosen_to <= span.start and span.beats(leader)) {
-      span.errors > 0 and @review_at <= span.end + @longest_pattern + span.errors
+  @can_review(position)
+    and (@leader is not some(leader)
+      or @review_at == no_review
+      or (leader.errors > 0 and @review_at <= leader.end + @longest_pattern + leader.errors))
+    and every span in @pending {
+      if @leader is not some(leader) or (@chosen_to <= span.start and span.beats(leader)) {
+        span.errors > 0 and @review_at <= span.end + @longest_pattern + span.errors
+      }
     }
-  }
 }
 
 // The tidier may yet be given this hit, if it's given none that ends before `next_end`.
@@ -185,11 +198,10 @@ spec fn ListTidier.knows_the_same(self, earlier: ListTidier) -> Bool {
 
 // A hit that overlaps the new winner and no other is on the same side of the last one, so it's no
 // better.
-proof fn one_more_winner(tidier: ListTidier, winners: [Winner], next: Winner) {
+proof fn one_more_winner(tidier: ListTidier, winners: [Span], next: Span) {
   require tidier.is_divided(), are_winners(winners, tidier.chosen_to)
   require is_accounted(tidier.seen, tidier.given, tidier.pending, tidier.chosen_to, winners)
-  require tidier.is_best_up_to(next.span, winners.last()?.start else Size.largest())
-  require next.start == next.span.start
+  require tidier.is_best_up_to(next, winners.last()?.start else Size.largest())
 
   claim is_accounted(tidier.seen, tidier.given, tidier.pending, tidier.chosen_to, winners + [next])
   claim are_winners(winners + [next], tidier.chosen_to)
