@@ -28,7 +28,7 @@ import ./tidy { Starts, Tidier }
 import ./planner { plan_is_done, plan_is_enough, range_is_enough, still_planned }
 import ./search { cell_is_least, endings_are_all, endings_stay, fresh_starts, hit_is_best }
 import ./search { hit_stays, join_endings, known_starts, no_hit_before, origin_loses_nothing }
-import ./search { origin_before_start, peel_front, shorter_is_no_worse, starts_from_later }
+import ./search { peel_front, scan_finds_later_hit, shorter_is_no_worse, starts_from_later }
 import ./search { starts_from_zero }
 
 // A position `end` where the pattern can end, and the fewest `errors` that it takes.

@@ -79,15 +79,29 @@ inline fn advance(edit words: List<u64>, masks: Masks, class: Class) {
   accepting = masks.of_class(class)
   var carry: u64 = 1
   for index in 0..words.size {
+    invariant words.size == (old words).size and words[index..] == (old words)[index..]
+    invariant carry == carry_into(old words, accepting, index)
+    invariant every done in 0..index { words[done] == next_word(old words, accepting, done) }
+
     accepted = words[index] & accepting[index]
     words[index] = (accepted <<% 1) | carry
     carry = accepted >> 63
   }
 
   if words.size < masks.block_count and carry != 0 { words.push(carry) }
+  proof words_move_on(old words, words, accepting, masks, class)
 
   // A copy that has reached the pattern's length is finished.
+  spec moved = words
   last = words.size - 1
   words[last] &= u64.max_value() >> (block_size - masks.rows_in(last))
-  while words.last() == 0 { _ = words.pop() }
+  proof finished_are_dropped(moved, words, masks)
+  while words.last() == 0 {
+    invariant words.size <= masks.block_count and is_step(old words, words, masks, class)
+    decreases words.size
+
+    _ = words.pop()
+  }
+
+  prove has_length(words, 0)
 }

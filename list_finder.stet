@@ -136,6 +136,7 @@ fn ListFinder.push_piece(edit self, piece: [T]) -> List<ListHit<T>> {
   recent = ListRecent { window: @window, scanners: @scanners, entries: @entries }
   proof searches_grow(@entries, before.stream(), piece)
   proof are_in_window(recent, @longest_hit)
+  proof starts_keep_order(recent)
   if edit @tidier is some(tidier) {
     proof list_tidy.may_get_next(
       tidier,
@@ -181,6 +182,7 @@ pub fn ListFinder.finish(edit self) -> List<ListHit<T>> {
   var hits = List<ListHit<T>>()
   if edit @tidier is some(tidier) {
     recent = ListRecent { window: @window, scanners: @scanners, entries: @entries }
+    proof starts_keep_order(recent)
     hits = recent.hits(tidier.finish(recent))
   }
 

@@ -104,17 +104,24 @@ internal fn ListTidier.push(
   }
 
   @settle(position + 1, starts, edit chosen)
-
-  // A Widener waits for the oldest pending hit. Once no later one can overlap the last that was
-  // chosen, it mustn't wait for those that do.
-  if @may_overlap
-      and @chosen_to + @longest_hit <= position + 1
-      and @pending.first()?.end != @leader?.end {
-    @pending = starting_from(@pending, @chosen_to, starts)
-    @may_overlap = false
-  }
-
+  @drop_overlapping(position, starts)
   chosen
+}
+
+// A Widener waits for the oldest pending hit. Once no later one can overlap the last that was
+// chosen, it mustn't wait for those that do.
+fn ListTidier.drop_overlapping(edit self, position: Size, starts: any SpanStarts) {
+  proved require @is_at(position) and can_start(starts, @pending)
+  claim never panics except [hit_is_too_large, "deep values"]
+  claim terminates
+  claim @is_at(position) and @knows_the_same(old self) and @given == old @given
+  claim every span in @pending { (old @pending).has(span) }
+
+  if not @may_overlap or position + 1 < @chosen_to + @longest_hit { return }
+  if @oldest()?.end == @leader?.end { return }
+  clear = starting_from(@pending, @chosen_to, starts)
+  proof overlapping_are_dropped(self, clear, position)
+  (@pending, @may_overlap) = (clear, false)
 }
 
 internal fn ListTidier.holds_flawless(self) -> Bool { @leader?.errors == 0 }
@@ -174,7 +181,7 @@ fn ListTidier.add(edit self, span: Span, starts: any SpanStarts) {
   claim @pending == old @pending or @pending == old @pending + [span]
 
   @seen = proof_only(@seen + [span])
-  if latest_start(span) < @chosen_to { return }
+  if not may_follow(span, @chosen_to) { return }
   proof reach_grows(@longest_pattern, max(@leader?.errors else 0, span.errors), span.errors)
   @pending.push(span)
   if earliest_start(span) < @chosen_to { @may_overlap = true }
@@ -202,7 +209,7 @@ fn ListTidier.due_leader(self, next_end: Int) -> Span? {
 }
 
 fn ListTidier.settle(edit self, next_end: Int, starts: any SpanStarts, edit chosen: List<Span>) {
-  proved require @has_taken(next_end) and @is_final(next_end)
+  proved require @has_taken(next_end) and @is_final(next_end) and next_end < no_review
   proved require can_start(starts, @pending) and can_start(starts, chosen)
   claim never panics except [hit_is_too_large, "deep values"]
   claim terminates
@@ -298,11 +305,11 @@ fn ListTidier.give(edit self, span: Span, winners: ProofOnly<List<Span>>) {
   for at in 0..@pending.size {
     invariant count <= at and @pending.size == old @pending.size
     invariant @pending[at..] == (old @pending)[at..]
-    invariant @pending[..count] == (old @pending)[..at].filter(other => may_follow(other, span))
+    invariant @pending[..count] == (old @pending)[..at].filter(other => may_follow(other, span.end))
     invariant @may_overlap or every other in @pending[..count] { span.end <= other.start }
 
     other = @pending[at]
-    if not may_follow(other, span) { continue }
+    if not may_follow(other, span.end) { continue }
     if earliest_start(other) < span.end { @may_overlap = true }
     @pending[count] = other
     count += 1
@@ -311,8 +318,9 @@ fn ListTidier.give(edit self, span: Span, winners: ProofOnly<List<Span>>) {
   @pending.truncate(count)
 }
 
-fn may_follow(span: Span, other: Span) -> Bool {
-  span.end > other.end and latest_start(span) >= other.end
+// Whether a hit may start at a position or later, going by its length alone.
+fn may_follow(span: Span, position: Size) -> Bool {
+  span.end > position and latest_start(span) >= position
 }
 
 // The best of the pending hits that lie between the last chosen one and a winner.
@@ -374,8 +382,24 @@ fn starting_from(spans: [Span], position: Size, starts: any SpanStarts) -> List<
   }
 
   var dropped_to = Map<Size, Size>()
-  for place, group in spans.group_by(span => span.place) {
+  groups = spans.group_by(span => span.place)
+  for place, group in groups {
+    invariant every span in spans {
+      if _rest.has(span.place) {
+        not dropped_to.has(span.place)
+      } else {
+        (span.end > (dropped_to.get(span.place) else 0)) == (span.start >= position)
+      }
+    }
+
+    prove are_in_order(group)
+      and every span: Span { group.has(span) == (spans.has(span) and span.place == place) }
+
     count = starts.count_starting_before(group, position)
+    prove every span in group {
+      (count > 0 and span.end <= group[count - 1].end) == (span.start < position)
+    }
+
     if count > 0 { dropped_to[place] = group[count - 1].end }
   }
 
@@ -391,7 +415,7 @@ fn best_of(spans: [Span], starts: any SpanStarts) -> Span? {
 
   var best = try spans.first(), tied = List<Span>()
   for done, span in spans {
-    invariant spans.has(best) and (done == 0 and best == spans[0] or spans[..done].has(best))
+    invariant spans[..max(done, 1)].has(best)
     invariant are_in_order(tied)
       and every other in tied { spans[..done].has(other) and other.errors == best.errors }
     invariant every other in spans[..done] {
@@ -412,7 +436,15 @@ fn best_of(spans: [Span], starts: any SpanStarts) -> Span? {
   var best_rank = rank(best, starts), compared = Set<Size>()
   for done, span in tied {
     invariant spans.has(best) and best_rank == (best.start, -best.size, best.end, best.place)
+    invariant every other in spans {
+      other.errors >= best.errors and (tied[done..].has(other) or not other.beats(best))
+    }
 
+    invariant every other in tied {
+      other.errors == best.errors and not (compared.has(other.place) and other.beats(best))
+    }
+
+    prove every other in tied[done..] { other.place != span.place or not other.beats(span) }
     if not compared.add(span.place) { continue }
     own_rank = rank(span, starts)
     if own_rank < best_rank { (best, best_rank) = (span, own_rank) }

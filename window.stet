@@ -198,7 +198,7 @@ Recent<T> is Starts {
       if room < max(@pattern.symbols.size - ending.errors, 1) { continue }
       if room >= @pattern.symbols.size + ending.errors { return count }
 
-      proof origin_before_start(@whole, position, ending.end)
+      proof scan_finds_later_hit(@whole, position, column.position, ending)
       found.clear()
       classes = @window.classes(@chunk, @pattern, column.position, ending.end)
       column.scan(@pattern.masks, classes, edit found)

@@ -35,6 +35,60 @@ spec fn is_step(before: [u64], after: [u64], masks: Masks, class: Int) -> Bool {
   }
 }
 
+spec fn carry_into(words: [u64], accepting: [u64], index: Int) -> u64 {
+  require 0 <= index <= words.size <= accepting.size
+
+  if index == 0 { 1 } else { (words[index - 1] & accepting[index - 1]) >> 63 }
+}
+
+spec fn next_word(words: [u64], accepting: [u64], index: Int) -> u64 {
+  require 0 <= index <= words.size <= accepting.size
+
+  carry = carry_into(words, accepting, index)
+  if index == words.size { carry } else { ((words[index] & accepting[index]) <<% 1) | carry }
+}
+
+// Each bit of a new word comes from the one below it, in that word or the one before.
+proof fn bit_moves_on(words: [u64], accepting: [u64], index: Int, row: Int) {
+  spec length = block_size * index + row
+
+  require 0 <= index <= words.size <= accepting.size, 0 <= row < block_size
+
+  claim has_bit(next_word(words, accepting, index), row)
+    == (length == 0 or (has_length(words, length - 1) and has_length(accepting, length - 1)))
+}
+
+proof fn words_move_on(before: [u64], after: [u64], accepting: [u64], masks: Masks, class: Int) {
+  require 1 <= before.size <= after.size <= min(before.size + 1, masks.block_count)
+  require accepting.size == masks.block_count
+  require every index, word in accepting { masks.is_word(word, class, index) }
+  require every index, word in after { word == next_word(before, accepting, index) }
+  require after.size > before.size
+    or after.size == masks.block_count
+    or carry_into(before, accepting, after.size) == 0
+
+  claim every length in 0..masks.size {
+    has_length(after, length)
+      == (length == 0 or (has_length(before, length - 1) and masks.has(length - 1, class)))
+  } by {
+    if length / block_size <= before.size {
+      bit_moves_on(before, accepting, length / block_size, length % block_size)
+    }
+  }
+}
+
+proof fn finished_are_dropped(before: [u64], after: [u64], masks: Masks) {
+  spec last = before.size - 1
+
+  require 1 <= before.size <= masks.block_count, after.size == before.size
+  require after[..last] == before[..last]
+  require after[last] == before[last] & (u64.max_value() >> (block_size - masks.rows_in(last)))
+
+  claim every length: Int {
+    has_length(after, length) == (length < masks.size and has_length(before, length))
+  }
+}
+
 proof fn only_empty_copy(search: Search, origin: Int) {
   claim are_copies([1], search, origin, origin)
 }
@@ -55,11 +109,23 @@ proof fn origin_is_far_enough(words: [u64], search: Search, origin: Int, end: In
   claim are_copies(words, search, 0, end)
 }
 
+proof fn highest_bit(word: u64) {
+  require word != 0
+  claim word.leading_zeros() < 64 and has_bit(word, 63 - word.leading_zeros()) by bits
+  claim every row in 0..64 { row <= 63 - word.leading_zeros() or not has_bit(word, row) } by bits
+}
+
 proof fn longest_is_last(words: [u64], search: Search, end: Int) {
   spec longest = block_size * words.size - 1 - words[words.size - 1].leading_zeros()
 
-  require are_copies(words, search, 0, end)
+  require are_copies(words, search, 0, end), end == search.stream.size
 
-  claim has_length(words, longest)
-    and every length: Int { length <= longest or not has_length(words, length) }
+  claim 0 <= longest <= end and has_unfinished_copy(search, end - longest)
+  claim every start in 0..end - longest { not has_unfinished_copy(search, start) } by {
+    highest_bit(words[words.size - 1])
+    prove not has_length(words, end - start)
+  }
+
+  highest_bit(words[words.size - 1])
+  prove has_length(words, longest)
 }

@@ -108,6 +108,12 @@ proof fn are_in_window<T: Key + Copy + Owned>(recent: ListRecent<T>, longest_hit
   list_search.hits_are_sound(recent.searches())
 }
 
+proof fn starts_keep_order<T: Key + Copy + Owned>(recent: ListRecent<T>) {
+  claim list_tidy.keeps_order(recent)
+
+  list_search.starts_are_by_end(recent.searches())
+}
+
 proof fn window_has_hit<T: Key + Copy + Owned>(recent: ListRecent<T>, span: Span) {
   spec sweep = recent.scanners[span.place].sweep
 

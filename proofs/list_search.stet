@@ -25,6 +25,21 @@ internal proof fn hits_are_sound(searches: [Search]) {
   }
 }
 
+// Of one pattern's hits, a later one never has an earlier start.
+internal proof fn starts_are_by_end(searches: [Search]) {
+  claim every span: Span {
+    every later: Span {
+      if span.is_hit_of(searches) and later.is_hit_of(searches) and span.place == later.place {
+        span.end > later.end or span.start <= later.start
+      }
+    }
+  } by {
+    if span.end <= later.end {
+      starts_are_in_order(searches[span.place], span.end, later.end)
+    }
+  }
+}
+
 internal proof fn spans_stay(searches: [Search], longer: [Search], position: Int) {
   require all_extend(longer, searches, position)
   claim every span: Span {

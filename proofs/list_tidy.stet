@@ -196,6 +196,19 @@ spec fn ListTidier.knows_the_same(self, earlier: ListTidier) -> Bool {
     and @seen == earlier.seen
 }
 
+// The hits that start before the last chosen one ends are settled already.
+proof fn overlapping_are_dropped(tidier: ListTidier, clear: List<Span>, position: Int) {
+  require tidier.is_at(position), are_in_order(clear)
+  require every span: Span {
+    clear.has(span) == (tidier.pending.has(span) and span.start >= tidier.chosen_to)
+  }
+
+  claim ListTidier { ..tidier, pending: clear, may_overlap: false }.is_at(position)
+
+  prove every span in clear { tidier.pending.has(span) }
+  prove ListTidier { ..tidier, pending: clear, may_overlap: false }.are_near_leader()
+}
+
 // A hit that overlaps the new winner and no other is on the same side of the last one, so it's no
 // better.
 proof fn one_more_winner(tidier: ListTidier, winners: [Span], next: Span) {

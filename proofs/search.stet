@@ -152,6 +152,20 @@ internal proof fn origin_before_start(search: Search, origin: Int, end: Int) {
   }
 }
 
+// A scan from an origin finds an ending with as few errors just if its hit starts there or later.
+internal proof fn scan_finds_later_hit(search: Search, origin: Int, from: Int, ending: Ending) {
+  require 0 <= origin <= from < ending.end, search.has_ending(ending)
+  claim (search.endings(origin, from, ending.end).last() == ending)
+    == (origin <= search.start_of(ending.end))
+
+  size = search.masks.size
+  hit_is_best(search, ending.end)
+  origin_before_start(search, origin, ending.end)
+  endings_are_all(search, origin, from, ending.end - 1)
+  start = min(search.best_start(origin, size, ending.end), ending.end - 1)
+  prove search.distance(0, start, size, ending.end) <= search.cell(origin, size, ending.end)
+}
+
 // How many more errors it takes to start at `later` than at `start`.
 spec fn Search.handicap(self, start: Int, later: Int, row: Int, end: Int) -> Int {
   @distance(0, later, row, end) - @distance(0, start, row, end)
