@@ -123,7 +123,6 @@ internal simd fn hit_length(
     }
 
     spec band = extended(blocks[from..band_size], band_size)
-    proof block.constant_slopes()
     words = masks.backward_of_class(class)[skipped..]
     _carries = advance_band(edit blocks, from, band_size, words, band_size)
     blocks.copy_items(band_size, 0, band_size)

@@ -22,7 +22,6 @@ internal fn Copies.new(search: ProofOnly<Search>) -> Copies {
   claim never panics
   claim result.position == 0 and identical(result.search, search)
 
-  proof only_empty_copy(search, 0)
   Copies { position: 0, words: [1], search }
 }
 
@@ -44,7 +43,6 @@ internal simd fn Copies.catch_up(
 
   spec origin = if from > @position { from } else { 0 }
   proof copies_stay(@words, @search, search, @position)
-  proof only_empty_copy(search, from)
   if from > @position { @words = [1] }
   for done, class in classes {
     invariant are_copies(@words, search, origin, from + done)
@@ -55,7 +53,6 @@ internal simd fn Copies.catch_up(
   }
 
   (@position, @search) = (from + classes.size, search)
-  proof origin_is_far_enough(@words, search, origin, @position)
 }
 
 // Where the longest of them starts. If there's none, this is the position itself.
@@ -79,9 +76,7 @@ inline fn advance(edit words: List<u64>, masks: Masks, class: Class) {
   accepting = masks.of_class(class)
   var carry: u64 = 1
   for index in 0..words.size {
-    invariant words.size == (old words).size and words[index..] == (old words)[index..]
     invariant carry == carry_into(old words, accepting, index)
-    invariant every done in 0..index { words[done] == next_word(old words, accepting, done) }
 
     accepted = words[index] & accepting[index]
     words[index] = (accepted <<% 1) | carry
@@ -97,7 +92,6 @@ inline fn advance(edit words: List<u64>, masks: Masks, class: Class) {
   words[last] &= u64.max_value() >> (block_size - masks.rows_in(last))
   proof finished_are_dropped(moved, words, masks)
   while words.last() == 0 {
-    invariant words.size <= masks.block_count and is_step(old words, words, masks, class)
     decreases words.size
 
     _ = words.pop()

@@ -159,7 +159,6 @@ internal fn ListTidier.finish(edit self, starts: any SpanStarts) -> List<Span> {
   var chosen = List<Span>()
   @review(starts, proof_only(Size.largest()))
   while @leader is some(leader) {
-    invariant @has_taken(Size.largest()) and @review_at == no_review
     invariant @given == old @given + chosen
     decreases Size.largest() - @chosen_to
 
@@ -261,6 +260,8 @@ fn ListTidier.choose_up_to(
   proof one_more_winner(self, [], leader)
   while winners.last() is some(winner) {
     invariant @is_divided() and is_accounted(@seen, @given, @pending, @chosen_to, winners)
+
+    // Each winner stays clear of the hits that are given before it.
     invariant are_winners(winners, @chosen_to) and @knows_the_same(old self)
     invariant every sure in winners { (old @pending).has(sure) }
     invariant @has_given(old self, old chosen, chosen) and can_start(starts, chosen)
@@ -303,7 +304,6 @@ fn ListTidier.give(edit self, span: Span, winners: ProofOnly<List<Span>>) {
   @may_overlap = false
   var count: Size = 0
   for at in 0..@pending.size {
-    invariant count <= at and @pending.size == old @pending.size
     invariant @pending[at..] == (old @pending)[at..]
     invariant @pending[..count] == (old @pending)[..at].filter(other => may_follow(other, span.end))
     invariant @may_overlap or every other in @pending[..count] { span.end <= other.start }
@@ -396,6 +396,8 @@ fn starting_from(spans: [Span], position: Size, starts: any SpanStarts) -> List<
       and every span: Span { group.has(span) == (spans.has(span) and span.place == place) }
 
     count = starts.count_starting_before(group, position)
+
+    // The group is by end, so the last end that's dropped tells its hits apart.
     prove every span in group {
       (count > 0 and span.end <= group[count - 1].end) == (span.start < position)
     }

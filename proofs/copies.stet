@@ -48,16 +48,6 @@ spec fn next_word(words: [u64], accepting: [u64], index: Int) -> u64 {
   if index == words.size { carry } else { ((words[index] & accepting[index]) <<% 1) | carry }
 }
 
-// Each bit of a new word comes from the one below it, in that word or the one before.
-proof fn bit_moves_on(words: [u64], accepting: [u64], index: Int, row: Int) {
-  spec length = block_size * index + row
-
-  require 0 <= index <= words.size <= accepting.size, 0 <= row < block_size
-
-  claim has_bit(next_word(words, accepting, index), row)
-    == (length == 0 or (has_length(words, length - 1) and has_length(accepting, length - 1)))
-}
-
 proof fn words_move_on(before: [u64], after: [u64], accepting: [u64], masks: Masks, class: Int) {
   require 1 <= before.size <= after.size <= min(before.size + 1, masks.block_count)
   require accepting.size == masks.block_count
@@ -70,10 +60,6 @@ proof fn words_move_on(before: [u64], after: [u64], accepting: [u64], masks: Mas
   claim every length in 0..masks.size {
     has_length(after, length)
       == (length == 0 or (has_length(before, length - 1) and masks.has(length - 1, class)))
-  } by {
-    if length / block_size <= before.size {
-      bit_moves_on(before, accepting, length / block_size, length % block_size)
-    }
   }
 }
 
@@ -89,10 +75,6 @@ proof fn finished_are_dropped(before: [u64], after: [u64], masks: Masks) {
   }
 }
 
-proof fn only_empty_copy(search: Search, origin: Int) {
-  claim are_copies([1], search, origin, origin)
-}
-
 proof fn copies_stay(words: [u64], search: Search, longer: Search, end: Int) {
   require longer.extends(search), end <= search.stream.size, are_copies(words, search, 0, end)
   claim are_copies(words, longer, 0, end)
@@ -102,11 +84,6 @@ proof fn copies_move_on(before: [u64], after: [u64], search: Search, origin: Int
   require 0 <= origin <= end < search.stream.size, are_copies(before, search, origin, end)
   require is_trimmed(after, search.masks), is_step(before, after, search.masks, search.stream[end])
   claim are_copies(after, search, origin, end + 1)
-}
-
-proof fn origin_is_far_enough(words: [u64], search: Search, origin: Int, end: Int) {
-  require are_copies(words, search, origin, end), 0 <= origin <= max(end - search.masks.size + 1, 0)
-  claim are_copies(words, search, 0, end)
 }
 
 proof fn highest_bit(word: u64) {
@@ -122,10 +99,8 @@ proof fn longest_is_last(words: [u64], search: Search, end: Int) {
 
   claim 0 <= longest <= end and has_unfinished_copy(search, end - longest)
   claim every start in 0..end - longest { not has_unfinished_copy(search, start) } by {
-    highest_bit(words[words.size - 1])
     prove not has_length(words, end - start)
   }
 
   highest_bit(words[words.size - 1])
-  prove has_length(words, longest)
 }

@@ -206,7 +206,6 @@ proof fn overlapping_are_dropped(tidier: ListTidier, clear: List<Span>, position
   claim ListTidier { ..tidier, pending: clear, may_overlap: false }.is_at(position)
 
   prove every span in clear { tidier.pending.has(span) }
-  prove ListTidier { ..tidier, pending: clear, may_overlap: false }.are_near_leader()
 }
 
 // A hit that overlaps the new winner and no other is on the same side of the last one, so it's no
