@@ -358,16 +358,16 @@ fn ListTidier.best_clear(self, spans: [Span], starts: any SpanStarts) -> Span? {
   best = try best_of(spans, starts)
   if not @may_overlap or not starts_before(best, @chosen_to, starts) { return best }
 
-  // There's no need to ask about a hit that has more errors than one that's sure to be clear.
-  var most_errors = Size.largest()
-  for done, span in spans {
-    invariant most_errors == Size.largest()
-      or any clear in spans[..done] { clear.start >= @chosen_to and clear.errors == most_errors }
+  // There's no need to ask about a hit that loses to one that's sure to be clear.
+  var sure: Span? = none
+  for span in spans {
+    invariant sure is not some(clear) or (spans.has(clear) and clear.start >= @chosen_to)
 
-    if earliest_start(span) >= @chosen_to { most_errors = min(most_errors, span.errors) }
+    if earliest_start(span) < @chosen_to { continue }
+    if sure is not some(clear) or span.errors < clear.errors { sure = span }
   }
 
-  rivals = spans.filter(span => span.errors <= most_errors)
+  rivals = spans.filter(span => sure is not some(clear) or may_beat(span, clear))
   best_of(starting_from(rivals, @chosen_to, starts), starts)
 }
 
@@ -427,9 +427,7 @@ fn best_of(spans: [Span], starts: any SpanStarts) -> Span? {
     if span.errors < best.errors {
       best = span
       tied.clear()
-    } else if span.errors == best.errors
-        and span.place != best.place
-        and earliest_start(span) <= latest_start(best) {
+    } else if span.place != best.place and may_beat(span, best) {
       tied.push(span)
     }
   }
@@ -453,6 +451,12 @@ fn best_of(spans: [Span], starts: any SpanStarts) -> Span? {
   }
 
   best
+}
+
+// If this is false, the other hit is the better one, wherever they start.
+fn may_beat(span: Span, other: Span) -> Bool {
+  if span.errors != other.errors { return span.errors < other.errors }
+  earliest_start(span) <= latest_start(other)
 }
 
 // Of two hits with as many errors, the one with the lower rank is better.
