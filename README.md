@@ -207,10 +207,14 @@ characters, phrases of 8 to 40, and one error in six allowed.
 | 100 | 60 | 0.11 ms | 0.09 ms |
 | 5,000 | 25 | 5 ms | 2 ms |
 
-Choosing a hit goes through all those that are held back. So a list is slow if it has both a pattern of many
-thousands of symbols and a short one that's found every few symbols. Search for those two separately.
-A list also works out the start of each hit that ties, so a copy of a pattern of 100,000 whose last 500
-symbols are misread takes it 44 seconds, where a Finder takes half of one.
+A search for long patterns takes about as long as scanning for them and working out the hits that you're
+given, or up to about twice that. A list of one takes about as long as its pattern does alone.
+
+| Search | Stream | Errors allowed | Time | The raw scan |
+|-|-|-:|-:|-:|
+| A list of five licenses | Those five in a row, 108,000 characters | 1 in 6 | 0.3 s | 0.3 s |
+| A list of 30,000 zeros and then 1 to 5 | 100 copies | 0 | 3 s | 3 s |
+| GPL 3 | 950,000 characters of licenses, with 33 hits | One for each position | 11 s | 2 s |
 
 Widening adds about a tenth to the time for pages, a third for codes, and four fifths for words
 as Texts, since it has to keep a copy of the last few.
@@ -219,7 +223,20 @@ Memory doesn't grow with the stream. A Finder for a phrase holds about 5 KB, or 
 large chunks of bytes or Chars. A ListFinder holds about 10 KB for each phrase. A pattern takes two bits
 for each position and distinct symbol, and `find_in` and `find_list_in` copy it on each call. Recovering a
 hit that has errors briefly takes about 40 bytes for each position, plus half a byte there for each of its
-errors.
+errors. That's only for the hits that you're given. Each ending that's held back takes about 16 bytes, or 32
+in a list.
+
+These searches are still slow or large:
+- **A list with a very long pattern, and a short one that's found every few symbols.** Choosing a hit goes
+  through all those that are held back. GPL 3 and "000" with one error take 9 s over "001" repeated 30,000
+  times, where separate searches take 0.04 s. So search for those two separately.
+- **A copy of a very long pattern** takes time by the square of its length, even in the raw scan. One of
+  237,000 symbols takes 3 s.
+- **A long hit with many errors** takes the memory above. A copy of 100,000 symbols with a tenth of them
+  misread takes 480 MB, and the closest stretches to GPL 3 take 280 MB.
+- **Many hits of a long pattern,** since each is worked out and has an edit for every position. With
+  `:keep_all` and one error in six, one copy of 10,000 symbols gives 1,667 hits in 2 s. With an error allowed
+  for each position, GPL 3 has a hit for each of 1,000 symbols that it doesn't contain, and they take 590 MB.
 
 ## What's proved, and what's only tested
 The proofs cover the code that runs, with its bit vectors, vector lanes and shortcuts. They say nothing of how
@@ -287,8 +304,8 @@ with bytes and Chars, and those on a Finder with Texts. Your own release only pr
 if a claim of yours relies on them. That can add a minute to your first release, and is known to fail for a
 type that has only one value.
 
-`stet add` counts 5 calls of `panic`, about 110 guards and 7 loops, because it doesn't run the proofs.
-Three of those panics are the limits above. The claims rule out the other two, and show that the loops
+`stet add` counts 6 calls of `panic`, about 130 guards and 7 loops, because it doesn't run the proofs.
+Three of those panics are the limits above. The claims rule out the other three, and show that the loops
 end and that the guards hold. Those guards are still checked at run time.
 
 Only tested:
@@ -307,6 +324,9 @@ Only tested:
   symbols, and tests/memory.tests weighs what a ListFinder allocates with one.
 - That a list of 100 takes about as long as its separate searches, and that one of 5,000 works.
   test/long_lists.sh runs both, and fails if the first takes twice as long.
+- How long a search for long patterns takes, and how much it allocates. test/long_patterns.sh fails if one
+  takes four times as long as its scan and its own hits, or a list of one four times as long as its pattern
+  alone. tests/long_patterns.tests weighs them.
 - That the rest of a Scanner, a Finder or a ListFinder, such as its tables and scratch lists, doesn't grow
   with the stream. With `text_pattern` or `byte_pattern`, that includes a copy of the low bytes of about the
   last 16,384 symbols, or 4,096 in a list. tests/memory.tests weighs the whole of each over 300,000 symbols.

@@ -4,8 +4,8 @@
 // drop those that overlap it, and to repeat that with the rest. This module gets the same answer as
 // that would on the whole stream, while it only holds the latest endings.
 //
-// Finding a start is costly, so it asks for as few as it can. It relies on a later ending never
-// having an earlier start, which `search.starts_are_in_order` proves.
+// Finding a start is costly, so it only asks for a few for each hit that it chooses. It relies on a
+// later ending never having an earlier start, which `search.starts_are_in_order` proves.
 
 part proofs/tidy, proofs/flawless
 
