@@ -105,6 +105,16 @@ test "so is a larger list, however it's chunked" (seed: u64, size: u8) {
   check_list(cases.random_list(seed, Int(size) % 20 + 1, 150), seed)
 }
 
+// The second pattern's hit starts inside "hell", and only ends once that has been chosen.
+test "a list's hit doesn't wait to be widened for a later one that overlaps it" {
+  list = [("hello", 1), ("labcdefg", 3)].map(((text, max_errors)) => {
+    Listed { positions: text.bytes.map(symbol => model.Position { symbol }), max_errors }
+  })
+
+  stream = "hellabc...defg{".".repeat(20)}".bytes.list()
+  check_list(ListCase { list, stream }, u64(each(0..8)))
+}
+
 test "so is a list whose stream is longer than the pieces that it's worked on in" {
   set_time_limit(120s)
   for seed in u64(0)..4 {
