@@ -198,7 +198,7 @@ spec fn ListTidier.knows_the_same(self, earlier: ListTidier) -> Bool {
 
 // The hits that start before the last chosen one ends are settled already.
 proof fn overlapping_are_dropped(tidier: ListTidier, clear: List<Span>, position: Int) {
-  require tidier.is_at(position), are_in_order(clear)
+  require tidier.is_at(position), are_in_order(clear), clear.size <= Size.max_items()
   require every span: Span {
     clear.has(span) == (tidier.pending.has(span) and span.start >= tidier.chosen_to)
   }
