@@ -1,6 +1,6 @@
 // Searches for the tests to try.
 
-import approx { Entry, ListHit, Pattern }
+import approx { Entry, Pattern }
 import random
 import ./model { Listed, Position }
 
@@ -10,15 +10,21 @@ pub data Case { positions: List<Position>, max_errors: Size, stream: List<u8> }
 // ways.
 pub fn Case.patterns(self) -> List<Pattern<u8>> {
   symbols = @positions.map(position => position.symbol)
-  var patterns: List<Pattern<u8>> = [approx.byte_pattern(symbols), Pattern.of(symbols)]
-  for edit pattern in patterns {
-    for at, position in @positions {
-      if position.is_wild { pattern.allow_any(at) }
-      pattern.allow(at, position.others)
-    }
+  [approx.byte_pattern(symbols), Pattern.of(symbols)].map(plain => @with_sets(plain, byte => byte))
+}
+
+// Gives a pattern this case's sets, with a symbol that stands for each of their bytes.
+pub fn Case.with_sets<T: Key + Copy + Owned>(
+  self,
+  take pattern: Pattern<T>,
+  symbol_of: fn(u8) -> T,
+) -> Pattern<T> {
+  for at, position in @positions {
+    if position.is_wild { pattern.allow_any(at) }
+    pattern.allow(at, position.others.map(symbol_of))
   }
 
-  patterns
+  pattern
 }
 
 pub fn Case.chunks(self, seed: u64) -> List<[u8]> { chunks_of(@stream, seed) }
@@ -160,10 +166,6 @@ pub fn burst_case(seed: u64, max_errors: Size, stream_size: Size) -> Case {
 // Takes each pattern's text and allowance.
 pub fn entries_of(list: [(Str, Int)]) -> List<Entry<Char>> {
   list.map(((text, max_errors)) => Entry { pattern: approx.text_pattern(text), max_errors })
-}
-
-pub fn shown(hits: [ListHit<Char>]) -> List<Text> {
-  hits.map(ListHit { place, hit } => "#{place} {hit.start}..{hit.end} {hit.show()}")
 }
 
 pub data ListCase { list: List<Listed>, stream: List<u8> }

@@ -1,34 +1,7 @@
-import approx { Finder, Hit, Overlaps, Pattern }
+import approx { Finder, Overlaps, Pattern }
 import ./cases { Case }
+import ./helpers { check_edits, span_of }
 import ./model { Position, Span }
-
-// Applies a hit's edits to the pattern, one by one.
-pub fn check_edits(case: Case, hit: Hit<u8>) {
-  var rest = case.positions[..], made = List<u8>(), errors = 0
-  for step in hit.edits {
-    match step {
-      :keep(found) => {
-        expect rest[0].accepts(found)
-        made.push(found)
-      }
-      :substitute(wanted, found) => {
-        expect wanted == rest[0].symbol and not rest[0].accepts(found)
-        made.push(found)
-      }
-      :insert(found) => made.push(found)
-      :delete(wanted) => expect wanted == rest[0].symbol
-    }
-
-    if step is not :insert(_) { rest = rest[1..] }
-    if step is not :keep(_) { errors += 1 }
-  }
-
-  expect rest.is_empty()
-  expect made == case.stream[hit.start..hit.end] and hit.stretch() == made
-  expect errors == hit.errors
-}
-
-fn span_of(hit: Hit<u8>) -> Span { Span { start: hit.start, end: hit.end, errors: hit.errors } }
 
 // Searches the stream in chunks, and checks that this finds the same as one call on all of it.
 fn search(case: Case, seed: u64, overlaps: Overlaps) -> List<Span> {

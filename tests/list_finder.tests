@@ -1,27 +1,19 @@
 // Which hits a search for a list of patterns gives.
 
 import approx { Entry, ListFinder, ListHit, Overlaps }
-import ./cases { ListCase, entries_of, shown }
-import ./model { ListSpan, Span }
+import ./cases { ListCase, entries_of }
+import ./helpers { find_each_way, shown_list, span_of }
+import ./model { ListSpan }
 
 test "all hits come with their last symbol, by end and then by place" {
   var finder = ListFinder(entries_of([("bc", 0), ("abc", 1)]), :keep_all)
-  expect shown(finder.push(['a', 'b'])) == ["#1 0..2 ab[-c]"]
-  expect shown(finder.push(['c'])) == ["#0 1..3 bc", "#1 0..3 abc"]
+  expect shown_list(finder.push(['a', 'b'])) == ["#1 0..2 ab[-c]"]
+  expect shown_list(finder.push(['c'])) == ["#0 1..3 bc", "#1 0..3 abc"]
   expect finder.finish().is_empty()
 }
 
-// Returns the tidied hits, which are the same all in memory, in one push and a symbol at a time.
 fn tidied(list: [(Str, Int)], text: Str) -> List<Text> {
-  (entries, symbols) = (entries_of(list), text.char_list())
-  hits = approx.find_list_in(entries, symbols)
-  for chunk_size in [symbols.size, 1] {
-    var finder = ListFinder(entries)
-    pushed = symbols.chunks(chunk_size).list().flat_map(chunk => finder.push(chunk))
-    expect pushed + finder.finish() == hits
-  }
-
-  shown(hits)
+  shown_list(find_each_way(entries_of(list), text, :tidy))
 }
 
 test "a clean phrase isn't reported as a shorter one inside it" {
@@ -68,8 +60,7 @@ test "an ending gets no second try" {
 
 fn spans_of(case: ListCase, hits: [ListHit<u8>]) -> List<ListSpan> {
   hits.map(ListHit { place, hit } => {
-    span = Span { start: hit.start, end: hit.end, errors: hit.errors }
-    ListSpan { place, size: case.list[place].positions.size, span }
+    ListSpan { place, size: case.list[place].positions.size, span: span_of(hit) }
   })
 }
 

@@ -1,27 +1,28 @@
 // Which `push` gives each tidied hit of a list.
 
 import approx { Entry, Finder, ListFinder }
-import ./cases { Case, ListCase, entries_of, shown }
+import ./cases { Case, ListCase, entries_of }
+import ./helpers { shown_list }
 import ./model
 
 // Returns what each push gives, and then what `finish` does. A bar ends each chunk but the last.
 fn answers(entries: [Entry<Char>], chunks: Str) -> List<Text> {
   var finder = ListFinder(entries)
   calls = chunks.split('|').map(chunk => finder.push(chunk.char_list())) + [finder.finish()]
-  calls.map(hits => shown(hits).join(", "))
+  calls.map(hits => shown_list(hits).join(", "))
 }
 
 test "a flawless hit waits while it may be part of a longer one" {
   var finder = ListFinder(entries_of([("alarm", 1), ("alarm off", 1), ("motor", 1)]))
   expect finder.push("alarm".char_list()).is_empty()
   expect finder.push(" o".char_list()).is_empty()
-  expect shown(finder.push(['n'])) == ["#0 0..5 alarm"]
-  expect shown(finder.push(" motor".char_list())) == ["#2 9..14 motor"]
+  expect shown_list(finder.push(['n'])) == ["#0 0..5 alarm"]
+  expect shown_list(finder.push(" motor".char_list())) == ["#2 9..14 motor"]
   expect finder.push(" alarm".char_list()).is_empty()
 
   var copied = copy finder
-  expect shown(copied.finish()) == ["#0 15..20 alarm"]
-  expect shown(finder.push(" off".char_list())) == ["#1 15..24 alarm off"]
+  expect shown_list(copied.finish()) == ["#0 15..20 alarm"]
+  expect shown_list(finder.push(" off".char_list())) == ["#1 15..24 alarm off"]
 }
 
 test "without the longer pattern, it comes at once" {

@@ -2,13 +2,14 @@
 
 import approx { Finder }
 import ./cases { Case }
+import ./helpers { shown }
 import ./model
 
 // Returns what each push gives, and then what `finish` does. A bar ends each chunk but the last.
 fn answers(pattern: Str, max_errors: Size, chunks: Str) -> List<Text> {
   var finder = Finder(approx.text_pattern(pattern), max_errors)
   calls = chunks.split('|').map(chunk => finder.push(chunk.char_list())) + [finder.finish()]
-  calls.map(hits => hits.map(hit => "{hit.start}..{hit.end} {hit.show()}").join(", "))
+  calls.map(hits => shown(hits))
 }
 
 test answers {

@@ -1,31 +1,26 @@
 // Searches that skip to a hit's first symbol have to find all that the model does.
 
-import approx { Finder, Hit, Overlaps, Pattern }
+import approx { Finder, Overlaps, Pattern }
 import ./cases { Case }
-import ./model { Position, Span }
+import ./helpers { span_of }
+import ./model
 
 test "words are found as the model finds them, however they're chunked" (seed: u64, size: u8) {
   // Only a small allowance has few enough openers.
   sparse = cases.sparse_case(seed, [Int(size) % 12 + 2, 70][Int(size > 240)], 600)
   case = Case { ..sparse, max_errors: Int(seed % 6) }
-  var pattern = Pattern.of(case.positions.map(position => word_of(position.symbol)))
-  for at, position in case.positions {
-    if position.is_wild { pattern.allow_any(at) }
-    pattern.allow(at, position.others.map(word_of))
-  }
-
+  plain = Pattern.of(case.positions.map(position => word_of(position.symbol)))
+  pattern = case.with_sets(plain, word_of)
   all = model.all_hits(case.positions, case.max_errors, case.stream)
   for overlaps in Overlaps.all {
     var finder = Finder(pattern, case.max_errors, overlaps)
     hits = case.chunks(seed).flat_map(chunk => finder.push(chunk.map(word_of))) + finder.finish()
-    spans = hits.map(hit => Span { start: hit.start, end: hit.end, errors: hit.errors })
-    expect spans == match overlaps {
+    expect hits.map(span_of) == match overlaps {
       :tidy => model.tidy(all)
       :keep_all => all
       :tidy_and_widen => {
         kept = model.tidy(all).map(span => span.hit(case.positions, case.stream))
-        model.widen(kept, case.stream)
-          .map(Hit { start, end, errors, .. } => Span { start, end, errors })
+        model.widen(kept, case.stream).map(span_of)
       }
     }
 

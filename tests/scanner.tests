@@ -1,5 +1,6 @@
 import approx { Ending, Pattern, Scanner }
-import ./cases { Case }
+import ./cases
+import ./helpers { check_scan }
 import ./model
 
 fn scan(pattern: Str, max_errors: Size, stream: Str) -> List<(Int, Int)> {
@@ -16,14 +17,6 @@ test scan {
   "abc", 1, ""            => []
   "ab", 2, "xay"          => [(1, 2), (2, 1), (3, 1)]
   "ab", 1 << 56, "xay"    => [(1, 2), (2, 1), (3, 1)]
-}
-
-fn check_scan(case: Case, seed: u64) {
-  expected = model.endings(case.positions, case.max_errors, case.stream)
-  for pattern in case.patterns() {
-    var scanner = Scanner(pattern, case.max_errors)
-    expect case.chunks(seed).flat_map(chunk => scanner.push(chunk)) == expected
-  }
 }
 
 test "the model's endings are the best of all the stretches that end there" (seed: u64) {

@@ -1,4 +1,5 @@
 import approx { Pattern }
+import ./helpers { shown }
 
 test "each kind of error has its own mark" {
   hits = Pattern.of("hello world".char_list()).find_in("oh, hal_lo wrld!".char_list(), 3)
@@ -21,7 +22,7 @@ test "a symbol from a set is shown as it was found, by the caller's name for it"
 test "a misread first or last symbol is left out of a tidied hit, and shown as deleted" {
   (text, expected) = each(("jello", "1..5 [-h]ello"), ("hellx", "0..4 hell[-o]"))
   hits = approx.text_pattern("hello").find_in(text.char_list(), 1)
-  expect hits.map(hit => "{hit.start}..{hit.end} {hit.show()}") == [expected]
+  expect shown(hits) == expected
 }
 
 fn last_hit(pattern: Str, max_errors: Size, text: Str) -> Text? {

@@ -1,17 +1,16 @@
 // One Finder or ListFinder can search many streams, if it's finished after each.
 
-import approx { Entry, Finder, Hit, ListFinder, ListHit, Overlaps, Pattern }
+import approx { Entry, Finder, ListFinder, ListHit, Overlaps, Pattern }
 import random
 import ./cases { Case, ListCase }
-
-fn shown(hits: [Hit<Char>]) -> List<Text> { hits.map(hit => "{hit.start}..{hit.end} {hit.show()}") }
+import ./helpers { shown }
 
 type Reader { finder: Finder<Char> }
 
 test "a hit isn't given again after `finish`" {
   var reader = Reader { finder: Finder(approx.text_pattern("alarm"), 1) }
   expect reader.finder.push("an alxrm".char_list()).is_empty()
-  expect shown(reader.finder.finish()) == ["3..8 al[a>x]rm"]
+  expect shown(reader.finder.finish()) == "3..8 al[a>x]rm"
   expect reader.finder.finish().is_empty()
   expect reader.finder.push("no more today".char_list()).is_empty()
   expect reader.finder.finish().is_empty()
@@ -27,8 +26,8 @@ test "the next stream has the same sets and overlaps, and none of the old symbol
 
   hits = finder.push("rm Alarm".char_list())
   match overlaps {
-    :tidy | :tidy_and_widen => expect shown(hits) == ["3..8 Alarm"]
-    :keep_all => expect shown(hits) == ["3..7 Alar[-m]", "3..8 Alarm"]
+    :tidy | :tidy_and_widen => expect shown(hits) == "3..8 Alarm"
+    :keep_all => expect shown(hits) == "3..7 Alar[-m], 3..8 Alarm"
   }
 
   expect finder.finish().is_empty()
@@ -38,8 +37,8 @@ test "finishing a copy leaves the original as it was" {
   var finder = Finder(approx.text_pattern("alarm"), 1)
   expect finder.push("an alar".char_list()).is_empty()
   var copied = copy finder
-  expect shown(copied.finish()) == ["3..7 alar[-m]"]
-  expect shown(finder.push(['m'])) == ["3..8 alarm"]
+  expect shown(copied.finish()) == "3..7 alar[-m]"
+  expect shown(finder.push(['m'])) == "3..8 alarm"
 }
 
 test "a seed at the end of a long stream makes no hit in the next" {

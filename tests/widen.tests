@@ -1,24 +1,14 @@
 // How tidied hits are widened over their misread first and last symbols.
 
-import approx { Finder, Hit, ListFinder, Pattern }
+import approx { Finder, Pattern }
 import ./cases { entries_of }
+import ./helpers { find_each_way, shown, shown_list }
 
-fn shown(hits: [Hit<Char>]) -> Text {
-  hits.map(hit => "{hit.start}..{hit.end} {hit.show()}").join(", ")
-}
-
-// Returns the hits, which are the same all in memory, in one push and a symbol at a time.
 fn widened(phrase: Str, max_errors: Size, text: Str) -> Text {
-  (pattern, symbols) = (approx.text_pattern(phrase), text.char_list())
-  hits = pattern.find_in(symbols, max_errors, :tidy_and_widen)
-  for chunk_size in [symbols.size, 1] {
-    var finder = Finder(pattern, max_errors, :tidy_and_widen)
-    pushed = symbols.chunks(chunk_size).list().flat_map(chunk => finder.push(chunk))
-    expect pushed + finder.finish() == hits
-  }
-
-  plain = pattern.find_in(symbols, max_errors)
-  expect hits.map(hit => hit.errors) == plain.map(hit => hit.errors)
+  entries = entries_of([(phrase, max_errors)])
+  hits = find_each_way(entries, text, :tidy_and_widen).map(found => found.hit)
+  plain = find_each_way(entries, text, :tidy)
+  expect hits.map(hit => hit.errors) == plain.map(found => found.hit.errors)
   shown(hits)
 }
 
@@ -70,15 +60,7 @@ test "a widened hit comes once the stream is well past it, or with a flawless on
 }
 
 fn widened_list(list: [(Str, Int)], text: Str) -> List<Text> {
-  (entries, symbols) = (entries_of(list), text.char_list())
-  hits = approx.find_list_in(entries, symbols, :tidy_and_widen)
-  for chunk_size in [symbols.size, 1] {
-    var finder = ListFinder(entries, :tidy_and_widen)
-    pushed = symbols.chunks(chunk_size).list().flat_map(chunk => finder.push(chunk))
-    expect pushed + finder.finish() == hits
-  }
-
-  cases.shown(hits)
+  shown_list(find_each_way(entries_of(list), text, :tidy_and_widen))
 }
 
 test "a list's hits are widened, and keep their places" {

@@ -2,7 +2,7 @@
 
 import approx { Entry, Finder, Hit, ListFinder, ListHit }
 import ./cases { Case, ListCase }
-import ./finder { check_edits }
+import ./helpers { check_edits }
 import ./model { Listed }
 
 // Returns the widened hits, which are the model's.
