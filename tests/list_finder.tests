@@ -52,6 +52,27 @@ test "a hit that was dropped drops no other" {
   expect tidied([("aa", 0)], "xaaa") == ["#0 1..3 aa"]
 }
 
+test "a part of a flawless phrase may be kept once the phrase is dropped" {
+  list = [("the Free", 0), ("Free Software Foundation", 0), ("Software", 0)]
+  expect tidied(list, "the Free Software Foundation") == ["#0 0..8 the Free", "#2 9..17 Software"]
+}
+
+test "a short pattern may tie with itself all through a longer one's wait" {
+  set_time_limit(120s)
+  var finder = ListFinder([
+    Entry { pattern: approx.byte_pattern("Free Software Foundation"), max_errors: 4 },
+    Entry { pattern: approx.byte_pattern("000"), max_errors: 1 },
+  ])
+
+  stream = "001".repeat(500_000)
+  hits = stream.bytes.chunks(3_000).list().flat_map(chunk => finder.push(chunk)) + finder.finish()
+  expect hits.size == 500_000
+  for index, ListHit { place, hit } in hits {
+    expect (place, hit.start, hit.end, hit.errors) == (1, 3 * index, 3 * index + 2, 1)
+    expect hit.edits == [:keep('0'), :keep('0'), :delete('0')]
+  }
+}
+
 test "an ending gets no second try" {
   list = [("abcd", 1), ("cdefgh", 1)]
   expect tidied(list, "abcdefgh") == ["#0 0..4 abcd"]

@@ -40,6 +40,19 @@ test "several hits may wait inside one copy, and go on waiting inside the next" 
   expect answers(entries, "abab|a|bc") == ["", "#0 1..2 b", "#1 2..7 ababc", ""]
 }
 
+test "hits that wait inside a long copy come with `finish`, which forgets that copy" {
+  run = "ab".repeat(40)
+  var finder = ListFinder(entries_of([("ab", 0), ("{run}!", 0)]))
+  expect finder.push(run.char_list()).is_empty()
+
+  var copied = copy finder
+  expect shown_list(copied.finish()) == List.filled_by(40, at => "#0 {2 * at}..{2 * at + 2} ab")
+  expect shown_list(finder.push(['!'])) == ["#1 0..81 {run}!"]
+
+  expect copied.push(['a', 'b']).is_empty()
+  expect shown_list(copied.push(['!'])) == ["#0 0..2 ab"]
+}
+
 test "a copy is exact if the longer pattern's sets accept it" {
   var entries = entries_of([("larm", 0), ("alarm off", 0)])
   entries[1].pattern.allow(0, ['A'])

@@ -1,6 +1,7 @@
 // How tidied hits are widened over their misread first and last symbols.
 
-import approx { Finder, Pattern }
+import approx { Edit, Finder, Pattern }
+import random
 import ./cases { entries_of }
 import ./helpers { find_each_way, shown, shown_list }
 
@@ -23,9 +24,16 @@ test widened {
   // At either end of the stream, the nearest deletion gets the only symbol.
   "warranty", 2, "Arranty"           => "0..7 [-w][a>A]rranty"
   "warranty", 2, "no warranT"        => "3..10 warran[t>T][-y]"
-  // These are the two limits in README.md.
+  // A symbol that's really missing looks like a misread one.
   "hello", 1, "say hell now"         => "4..9 hell[o> ]"
+  // A symbol that's read may be matched further out in the pattern, at either end.
   "0042", 1, "id 8042 ok"            => "4..7 0[-0]42"
+  "elephant", 2, "an ELephant here"  => "5..11 e[-l][-e]phant"
+  "until", 1, "valid untll May"      => "6..10 unt[-i]l"
+  "liable", 1, "not llable for"      => "5..10 l[-i]able"
+  // A letter that's misread as two is only half taken in.
+  "modify", 2, "to rnodify it"       => "4..10 [m>n]odify"
+  "alarm", 2, "an alarrn rang"       => "3..8 alar[m>r]"
   // No hit takes a symbol that another has.
   "hello", 1, "hellhello"            => "0..4 hell[-o], 4..9 hello"
   "hello", 1, "helloello"            => "0..5 hello, 5..9 [-h]ello"
@@ -34,6 +42,26 @@ test widened {
   // If both want it, the earlier one gets it.
   "hello", 1, "hellxello"            => "0..5 hell[o>x], 5..9 [-h]ello"
   "hello", 1, "hellxyello"           => "0..5 hell[o>x], 5..10 [h>y]ello"
+}
+
+test "a hit isn't widened if a set further out accepts its first symbol" {
+  var entries = entries_of([("1234-X", 1)])
+  for position in 0..4 { entries[0].pattern.allow(position, "0123456789".char_list()) }
+  hits = find_each_way(entries, "no Z234-X ok", :tidy_and_widen)
+  expect shown_list(hits) == ["#0 4..9 234[-4]-X"]
+}
+
+test "a long copy that's cut short takes in all the symbols that are left" {
+  var rng = random.new(1)
+  phrase = Text.from_chars(List.filled_by(3_000, _ => Char(u8('a' + rng.below(26)))))
+  text = "{phrase[..2_600]}{".".repeat(100)}"
+  hits = find_each_way(entries_of([(phrase, 500)]), text, :tidy_and_widen).map(found => found.hit)
+  expect hits.map(hit => (hit.start, hit.end, hit.errors)) == [(0, 2_700, 400)]
+
+  (wanted, edits) = (phrase.char_list(), hits[0].edits)
+  expect edits[..2_600] == wanted[..2_600].map(char => Edit<Char>.keep(char))
+  expect edits[2_600..2_700] == wanted[2_600..2_700].map(char => Edit<Char>.substitute(char, '.'))
+  expect edits[2_700..] == wanted[2_700..].map(char => Edit<Char>.delete(char))
 }
 
 test "hits aren't widened unless I ask" {
