@@ -323,8 +323,8 @@ Only tested:
 - That large sets don't slow `finish` down. test/many_documents.stet times a Finder with one of 20,000
   symbols, and tests/memory.tests weighs what a ListFinder allocates with one.
 - That a list of 100 takes about as long as its separate searches, and that one of 5,000 works.
-  test/long_lists.sh runs both, and fails if the first takes twice as long.
-- How long a search for long patterns takes, and how much it allocates. test/long_patterns.sh fails if one
+  test/timings.sh runs both, and fails if the first takes twice as long.
+- How long a search for long patterns takes, and how much it allocates. test/timings.sh fails if one
   takes four times as long as its scan and its own hits, or a list of one four times as long as its pattern
   alone. tests/long_patterns.tests weighs them.
 - That the rest of a Scanner, a Finder or a ListFinder, such as its tables and scratch lists, doesn't grow
