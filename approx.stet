@@ -9,13 +9,14 @@ part pattern, scanner, sweep, openers, window, hit, widener, finder, laws, list_
 part proofs/openers, proofs/sweep, proofs/widener, proofs/finder, proofs/list_finder
 
 import ./alignment { Alignment, Target, hit_is_too_large, hit_length }
+import ./bounds { earliest_start, latest_start }
 import ./column { Column }
 import ./copies { Copies }
 import ./gram { CodeSet, has_code }
 import ./list_search {
   Kept, Span, are_hits_after, endings_in, has_copy_before, has_unfinished_copy,
 }
-import ./list_tidy { ListTidier, SpanStarts, can_start }
+import ./list_tidy { ListTidier, SpanStarts, can_start, ending_of }
 import ./marker { Coded }
 import ./masks { Class, Masks, too_many_symbols }
 import ./merge

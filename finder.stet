@@ -105,7 +105,7 @@ inline fn Finder.push_piece(edit self, piece: [T], edit hits: List<Hit<T>>) {
 
   start = @sweep.window.end()
   end = start + piece.size
-  var needed = @sweep.earliest_start(end)
+  var needed = @sweep.earliest_needed(end)
   if not endings.is_empty() or @tidier?.oldest() is not none or @widener is not none {
     Sweep { pattern, column, window, .. } = @sweep
     if edit @tidier is some(tidier) {

@@ -327,7 +327,7 @@ ListRecent<T> is SpanStarts {
   fn start_of(self, span: Span) -> Size {
     proof window_has_hit(self, span)
     Sweep { pattern, column, .. } = @scanners[span.place].sweep
-    ending = Ending { end: span.end, errors: span.errors }
+    ending = ending_of(span)
     @window.start_of([], pattern, ending, column.search)
   }
 
@@ -342,7 +342,7 @@ ListRecent<T> is SpanStarts {
       whole: column.search,
     }
 
-    endings = spans.map(span => Ending { end: span.end, errors: span.errors })
+    endings = spans.map(ending_of)
     tidy.count_starting_before(endings, position, pattern.symbols.size, alone)
   }
 }
@@ -367,7 +367,7 @@ fn ListRecent.hit(self, span: Span) -> ListHit<T> {
 
   proof window_has_hit(self, span)
   Sweep { pattern, column, .. } = @scanners[span.place].sweep
-  ending = Ending { end: span.end, errors: span.errors }
+  ending = ending_of(span)
   ListHit { place: span.place, hit: @window.hit([], pattern, ending, column.search) }
 }
 

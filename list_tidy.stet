@@ -11,9 +11,10 @@
 part proofs/list_tidy
 
 import ./alignment { hit_is_too_large }
+import ./bounds
 import ./list_search { Span, all_extend, are_apart, are_hits_after, are_in_order }
 import ./list_search { has_copy_before, is_prompt, is_settled, is_sound, is_tidy_before }
-import ./search { Search }
+import ./search { Ending, Search }
 
 // These are lemmas.
 import ./list_search { copies_stay_ruled_out, hits_are_sound, spans_stay }
@@ -319,9 +320,7 @@ fn ListTidier.give(edit self, span: Span, winners: ProofOnly<List<Span>>) {
 }
 
 // Whether a hit may start at a position or later, going by its length alone.
-fn may_follow(span: Span, position: Size) -> Bool {
-  span.end > position and latest_start(span) >= position
-}
+fn may_follow(span: Span, position: Size) -> Bool { latest_start(span) >= position }
 
 // The best of the pending hits that lie between the last chosen one and a winner.
 fn ListTidier.best_before(self, winner: Span, starts: any SpanStarts) -> Span? {
@@ -479,6 +478,7 @@ fn starts_before(span: Span, position: Size, starts: any SpanStarts) -> Bool {
   earliest_start(span) < position and starts.start_of(span) < position
 }
 
-// A hit's length is within its errors of its pattern's, which usually saves asking for its start.
-fn earliest_start(span: Span) -> Int { span.end - span.size - span.errors }
-fn latest_start(span: Span) -> Int { span.end - span.size + span.errors }
+fn earliest_start(span: Span) -> Int { bounds.earliest_start(ending_of(span), span.size) }
+fn latest_start(span: Span) -> Int { bounds.latest_start(ending_of(span), span.size) }
+
+internal fn ending_of(span: Span) -> Ending { Ending { end: span.end, errors: span.errors } }

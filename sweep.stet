@@ -51,8 +51,8 @@ fn Sweep.reset(edit self) {
   proof starts_from_zero(@column.search, 0)
 }
 
-// No hit that ends after the symbols that have been scanned starts before this position.
-fn Sweep.earliest_start(self, end: Size) -> Int {
+// The window has to keep the symbols from this position on, for the hits that are still to end.
+fn Sweep.earliest_needed(self, end: Size) -> Int {
   proved require @is_scanned() and end == @search().stream.size
   claim never panics
   claim end - @longest_hit <= result <= end and @search().starts_from(result, end)

@@ -10,6 +10,7 @@
 part proofs/tidy, proofs/flawless
 
 import ./alignment { hit_is_too_large }
+import ./bounds { earliest_start, latest_start }
 import ./search { Ending, Search, are_in_order, hit_is_best, hit_stays, starts_are_in_order }
 
 // The rule, as what's true of its answer: the hits don't overlap, and every other one overlaps one
@@ -344,9 +345,8 @@ fn Tidier.best_before(self, endings: [Ending], winner: Ending, starts: any Start
   claim terminates
   claim is_best_up_to(result, endings, starts.search().start_of(winner.end))
 
-  // A hit's length is within its errors of the pattern's, which usually saves asking for its start.
   proof hit_is_best(starts.search(), winner.end)
-  var earliest = winner.end - @pattern_size - winner.errors, latest = earliest + 2 * winner.errors
+  var earliest = earliest_start(winner, @pattern_size), latest = latest_start(winner, @pattern_size)
   var low: Size = 0, high = endings.size
   while low < high {
     invariant earliest <= starts.search().start_of(winner.end) <= latest
@@ -392,10 +392,9 @@ internal fn count_starting_before(
     middle = (low + high) / 2
     ending = endings[middle]
     proof hit_is_best(starts.search(), ending.end)
-    room = ending.end - position
-    starts_before = if room < pattern_size - ending.errors {
+    starts_before = if latest_start(ending, pattern_size) < position {
       true
-    } else if room >= pattern_size + ending.errors {
+    } else if earliest_start(ending, pattern_size) >= position {
       false
     } else if ending.errors > pattern_size / positions_per_error {
       return low + starts.count_by_scan(endings[low..high], position)

@@ -120,7 +120,7 @@ fn Window.align(
   proof hit_is_best(search, ending.end)
   spec target = Target { search, end: ending.end }
   if ending.errors == 0 { return Alignment.exact(pattern.masks, proof_only(target)) }
-  from = max(ending.end - pattern.symbols.size - ending.errors, @start)
+  from = max(earliest_start(ending, pattern.symbols.size), @start)
   classes = @classes(chunk, pattern, from, ending.end)
 
   // An alignment makes room for all the symbols that it's given, and a hit that's mostly errors may
@@ -155,7 +155,7 @@ fn Window.start_of(
     return ending.end - @align(chunk, pattern, ending, search).length
   }
 
-  from = max(ending.end - pattern.symbols.size - ending.errors, @start)
+  from = max(earliest_start(ending, pattern.symbols.size), @start)
   before = @classes(chunk, pattern, from, ending.end)
   spec target = Target { search, end: ending.end }
   ending.end - hit_length(pattern.masks, before, ending.errors, proof_only(target))
@@ -194,9 +194,8 @@ Recent<T> is Starts {
       invariant every earlier in endings[..count] { @whole.start_of(earlier.end) < position }
 
       proof hit_is_best(@whole, ending.end)
-      room = ending.end - position
-      if room < max(@pattern.symbols.size - ending.errors, 1) { continue }
-      if room >= @pattern.symbols.size + ending.errors { return count }
+      if latest_start(ending, @pattern.symbols.size) < position { continue }
+      if earliest_start(ending, @pattern.symbols.size) >= position { return count }
 
       proof scan_finds_later_hit(@whole, position, column.position, ending)
       found.clear()

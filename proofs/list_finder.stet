@@ -122,7 +122,7 @@ proof fn window_has_hit<T: Key + Copy + Owned>(recent: ListRecent<T>, span: Span
   claim span.place < recent.scanners.size
   claim identical(sweep.search(), recent.searches()[span.place])
   claim recent.window.is_part_of(sweep.search(), [], sweep.pattern)
-  claim recent.window.has_hit(sweep.search(), Ending { end: span.end, errors: span.errors })
+  claim recent.window.has_hit(sweep.search(), ending_of(span))
 }
 
 proof fn window_is_part_of<T: Key + Copy + Owned>(recent: ListRecent<T>, place: Int) {
