@@ -5,7 +5,8 @@
 
 pub module
 
-part pattern, scanner, sweep, openers, window, hit, widener, finder, laws, list_finder, list_laws
+part pattern, scanner, sweep, openers, window, recent, hit, widener, finder, laws
+part list_finder, list_laws
 part proofs/openers, proofs/sweep, proofs/widener, proofs/finder, proofs/list_finder
 
 import ./alignment { Alignment, Target, hit_is_too_large, hit_length }

@@ -107,16 +107,8 @@ inline fn Finder.push_piece(edit self, piece: [T], edit hits: List<Hit<T>>) {
   end = start + piece.size
   var needed = @sweep.earliest_needed(end)
   if not endings.is_empty() or @tidier?.oldest() is not none or @widener is not none {
-    Sweep { pattern, column, window, .. } = @sweep
+    recent = Recent(@sweep, @sweep.window, piece)
     if edit @tidier is some(tidier) {
-      recent = Recent {
-        window,
-        chunk: piece,
-        pattern,
-        max_errors: column.allowance,
-        whole: column.search,
-      }
-
       endings = tidier.push(endings, end, recent, proof_only(start))
       if tidier.oldest() is some(oldest) { needed = min(needed, oldest.end - @sweep.longest_hit) }
     }
@@ -127,7 +119,7 @@ inline fn Finder.push_piece(edit self, piece: [T], edit hits: List<Hit<T>>) {
       hits.append(widener.push_endings(endings, next_end, @sweep, piece))
       needed = min(needed, widener.earliest_needed(next_end))
     } else {
-      window.add_hits(piece, pattern, endings, edit hits, column.search)
+      recent.add_hits(endings, edit hits)
     }
   }
 
@@ -147,7 +139,7 @@ fn Widener.push_endings(
   spec stream = sweep.window.stream() + piece
   proved require @is_for(sweep) and @follows(sweep.window.stream()) and @has_symbols(sweep.window)
   proved require sweep.window.is_part_of(sweep.search(), piece, sweep.pattern)
-  proved require every ending in endings { sweep.window.has_hit(sweep.search(), ending) }
+  proved require every ending in endings { Recent(sweep, sweep.window, piece).has_hit(ending) }
   proved require tidy.is_tidy_before(sweep.search(), endings_in(@chosen) + endings, next_end)
   claim never panics except [hit_is_too_large, "deep values"]
   claim terminates
@@ -159,9 +151,9 @@ fn Widener.push_endings(
   claim @given == old @given + spans_alone(result, sweep.pattern)
   claim every hit in result { hit.is_true_of(sweep.pattern, stream) }
 
-  Sweep { pattern, column, window, .. } = sweep
+  window = sweep.window
   var hits = List<Hit<T>>()
-  window.add_hits(piece, pattern, endings, edit hits, column.search)
+  Recent(sweep, window, piece).add_hits(endings, edit hits)
   chosen = listed(hits)
   proof still_follows(self, window.stream(), piece)
   proof can_take_alone(self, sweep, stream, hits, chosen, next_end)
@@ -173,7 +165,7 @@ fn Widener.finish_alone(edit self, hits: [Hit<T>], sweep: Sweep<T>) -> List<Hit<
   spec stream = sweep.window.stream()
   proved require @is_for(sweep) and @follows(stream) and @has_symbols(sweep.window)
   proved require sweep.window.is_part_of(sweep.search(), [], sweep.pattern)
-  proved require sweep.window.are_hits(hits, [], sweep.pattern, sweep.search())
+  proved require Recent(sweep, sweep.window, []).are_hits(hits)
   proved require tidy.is_tidy(sweep.search(), endings_in(@chosen) + endings_of(hits))
   claim never panics except ["deep values"]
   claim terminates
@@ -210,17 +202,8 @@ pub fn Finder.finish(edit self) -> List<Hit<T>> {
 
   var hits = List<Hit<T>>()
   if edit @tidier is some(tidier) {
-    Sweep { pattern, column, window, .. } = @sweep
-    recent = Recent {
-      window,
-      chunk: [],
-      pattern,
-      max_errors: column.allowance,
-      whole: column.search,
-    }
-
-    endings = tidier.finish(recent)
-    window.add_hits([], pattern, endings, edit hits, column.search)
+    recent = Recent(@sweep, @sweep.window, [])
+    recent.add_hits(tidier.finish(recent), edit hits)
   }
 
   if edit @widener is some(widener) { hits = widener.finish_alone(hits, @sweep) }

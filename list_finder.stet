@@ -324,27 +324,20 @@ ListRecent<T> is SpanStarts {
     span.is_hit_of(@searches()) and @window.start <= span.start
   }
 
-  fn start_of(self, span: Span) -> Size {
-    proof window_has_hit(self, span)
-    Sweep { pattern, column, .. } = @scanners[span.place].sweep
-    ending = ending_of(span)
-    @window.start_of([], pattern, ending, column.search)
-  }
+  fn start_of(self, span: Span) -> Size { @alone(span.place).start_of(ending_of(span)) }
 
   fn count_starting_before(self, spans: [Span], position: Size) -> Size {
-    proof window_has_hit(self, spans[0])
-    Sweep { pattern, column, .. } = @scanners[spans[0].place].sweep
-    alone = Recent {
-      window: @window,
-      chunk: [],
-      pattern,
-      max_errors: column.allowance,
-      whole: column.search,
-    }
-
-    endings = spans.map(ending_of)
-    tidy.count_starting_before(endings, position, pattern.symbols.size, alone)
+    alone = @alone(spans[0].place)
+    tidy.count_starting_before(spans.map(ending_of), position, alone.pattern.symbols.size, alone)
   }
+}
+
+// The same for just the pattern at one place.
+inline fn ListRecent.alone(self, place: Size) -> Recent<T> {
+  proved require place < @scanners.size
+
+  proof window_is_part_of(self, place)
+  Recent(@scanners[place].sweep, @window, [])
 }
 
 fn ListRecent.hits(self, spans: [Span]) -> List<ListHit<T>> {
@@ -365,10 +358,7 @@ fn ListRecent.hit(self, span: Span) -> ListHit<T> {
   claim terminates
   claim result.is_true_of(@entries, @window.stream()) and spans_of([result], @entries) == [span]
 
-  proof window_has_hit(self, span)
-  Sweep { pattern, column, .. } = @scanners[span.place].sweep
-  ending = ending_of(span)
-  ListHit { place: span.place, hit: @window.hit([], pattern, ending, column.search) }
+  ListHit { place: span.place, hit: @alone(span.place).hit(ending_of(span)) }
 }
 
 // Gives the tidier the latest hits, and returns those that are now sure to be chosen.

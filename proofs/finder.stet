@@ -119,18 +119,6 @@ proof fn answer_is_wide(search: Search, wide: [Span], kept: Kept) {
   claim is_wide_answer(search, wide)
 }
 
-spec fn Window.are_hits(
-  self,
-  hits: [Hit<T>],
-  chunk: [T],
-  pattern: Pattern<T>,
-  search: Search,
-) -> Bool {
-  every hit in hits {
-    hit.is_true_of(pattern, @stream() + chunk) and hit.is_best_in(search)
-  }
-}
-
 proof fn hits_stay<T: Key + Copy + Owned>(hits: [Hit<T>], search: Search, longer: Search) {
   require longer.extends(search), every hit in hits { hit.is_best_in(search) }
   claim every hit in hits { hit.is_best_in(longer) } by { hit_stays(search, longer, hit.end) }

@@ -114,17 +114,6 @@ proof fn starts_keep_order<T: Key + Copy + Owned>(recent: ListRecent<T>) {
   list_search.starts_are_by_end(recent.searches())
 }
 
-proof fn window_has_hit<T: Key + Copy + Owned>(recent: ListRecent<T>, span: Span) {
-  spec sweep = recent.scanners[span.place].sweep
-
-  require recent.knows(span)
-
-  claim span.place < recent.scanners.size
-  claim identical(sweep.search(), recent.searches()[span.place])
-  claim recent.window.is_part_of(sweep.search(), [], sweep.pattern)
-  claim recent.window.has_hit(sweep.search(), ending_of(span))
-}
-
 proof fn window_is_part_of<T: Key + Copy + Owned>(recent: ListRecent<T>, place: Int) {
   spec sweep = recent.scanners[place].sweep
 
