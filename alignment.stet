@@ -21,6 +21,9 @@ internal type Alignment {
   band_size: Size = 0,
   // Those blocks, for each column in turn.
   blocks: List<Deltas> = [],
+  // How far each column's blocks are from the last one's. This is the band's size, or 0 if each
+  // column takes the last one's place.
+  stride: Size = 0,
   // Each time that the band has moved down, the sum of the differences in the rows above it.
   passed: List<Int> = [],
   internal readonly target: ProofOnly<Target>,
@@ -44,45 +47,22 @@ internal simd fn Alignment.new(
   errors: Size,
   target: ProofOnly<Target>,
 ) -> Alignment {
-  proved require identical(target.search.masks, masks) and masks.size <= 1 << 48
-  proved require target.end >= 1 and errors == target.errors()
-  proved require target.search.has_at(target.end - before.size, before)
-  proved require target.end - before.size <= target.search.start_of(target.end)
-  proved require before.size <= 2 * masks.size
+  proved require target.lies_in(masks, before, errors) and before.size <= 2 * masks.size
   claim never panics except [hit_is_too_large]
   claim before hit_is_too_large() { masks.size > 1 << 26 }
   claim terminates
   claim result.is_of(target.search, target.end)
 
-  spec length = target.end - target.search.start_of(target.end)
+  // It takes room for a column for each symbol, and a hit that's mostly errors may only cover a
+  // few.
+  is_mostly_errors = errors > max(masks.size / 2, block_size)
+  room = if is_mostly_errors { hit_length(masks, before, errors, target) } else { before.size }
   band_size = band_size_for(masks, errors)
-  count = (before.size + 1).checked_mul(band_size) else hit_is_too_large()
+  count = (room + 1).checked_mul(band_size) else hit_is_too_large()
   if count > 1 << 48 { hit_is_too_large() }
-  blocks = List.filled(count, rising)
-  proof {
-    hit_is_best(target.search, target.end)
-    offsets_rise(band_size, 0, before.size)
-    first_column(target, blocks)
-  }
-
-  var alignment = Alignment { errors, length: 0, band_size, blocks, target }
-
-  // No stretch that's shorter than this can fit.
-  shortest = masks.size - errors
-  if band_size == 1 and shortest > 1 {
-    alignment.start_one_block(masks, before.last_items(shortest - 1), proof_only(before.size))
-  }
-
-  for at, class in reverse before[..before.size - alignment.length] {
-    invariant identical(alignment.target, target) and alignment.has_columns(before.size)
-    invariant alignment.length == before.size - at and alignment.length < length
-
-    alignment.add_column(masks.backward_of_class(class), proof_only(before.size))
-    proof offsets_rise(band_size, alignment.length, before.size)
-    if alignment.is_within(masks.size, alignment.length, errors) { return alignment }
-  }
-
-  panic("the scan reported an ending that no stretch has")
+  proof hit_is_best(target.search, target.end)
+  proof offsets_rise(band_size, room, room)
+  walk_band(masks, before.last_items(room), errors, band_size, target)
 }
 
 // The length of the stretch that `Alignment.new` finds. This only keeps the band's latest column,
@@ -93,47 +73,54 @@ internal simd fn hit_length(
   errors: Size,
   target: ProofOnly<Target>,
 ) -> Size {
-  proved require identical(target.search.masks, masks) and masks.size <= 1 << 48
-  proved require target.end >= 1 and errors == target.errors()
-  proved require target.search.has_at(target.end - before.size, before)
-  proved require target.end - before.size <= target.search.start_of(target.end)
+  proved require target.lies_in(masks, before, errors)
   claim never panics
   claim terminates
   claim result == target.end - target.search.start_of(target.end)
 
-  // The band is in the first half of these blocks, and the next column's is made in the second.
-  band_size = band_size_for(masks, errors)
-  var blocks = List.filled(2 * band_size, rising), skipped: Size = 0, top = 0
+  proof offsets_rise(0, before.size, before.size)
+  walk_band(masks, before, errors, 0, target).length
+}
+
+// Adds a column for each symbol, from the last back, until the whole pattern is within its errors.
+inline fn walk_band(
+  masks: Masks,
+  before: [Class],
+  errors: Size,
+  stride: Size,
+  target: ProofOnly<Target>,
+) -> Alignment {
+  spec length = target.end - target.search.start_of(target.end)
+  proved require target.lies_in(masks, before, errors)
+    and (stride == 0 or stride == target.band_size())
+  proved require offset(before.size, stride) + target.band_size() <= 1 << 48
+  claim never panics
+  claim terminates
+  claim identical(result.target, target) and result.stride == stride and result.length == length
+  claim result.has_columns(length)
+
   proof hit_is_best(target.search, target.end)
-  proof first_band(target, blocks[..band_size])
-  for at, class in reverse before {
-    spec column = before.size - at
+  proof offsets_rise(stride, 0, before.size)
+  proof offsets_rise(stride, before.size, before.size)
+  band_size = band_size_for(masks, errors)
+  blocks = List.filled(before.size * stride + band_size, rising)
+  proof first_column(target, blocks, stride)
+  var alignment = Alignment { errors, length: 0, band_size, blocks, stride, target }
 
-    invariant blocks.size == 2 * band_size and skipped == target.skipped(column)
-    invariant target.is_band(column, skipped, top, blocks[..band_size])
-    invariant are_valid(blocks[..band_size]) and top.abs() <= column + block_size * skipped
-    invariant column < target.end - target.search.start_of(target.end)
+  // No stretch that's shorter than this can fit.
+  shortest = masks.size - errors
+  if band_size == 1 and shortest > 1 {
+    alignment.start_one_block(masks, before.last_items(shortest - 1), proof_only(before.size))
+  }
 
-    length = before.size - at
-    var from: Size = 0
-    if blocks_above(length, errors) > skipped and skipped + band_size < masks.block_count {
-      proof band_moves_down(target, length - 1, skipped, top, blocks[..band_size])
-      top += blocks[0].rise(block_size)
-      (skipped, from) = (skipped + 1, 1)
-    }
+  for at, class in reverse before[..before.size - alignment.length] {
+    invariant identical(alignment.target, target) and alignment.has_columns(before.size)
+    invariant alignment.stride == stride
+    invariant alignment.length == before.size - at and alignment.length < length
 
-    spec band = extended(blocks[from..band_size], band_size)
-    words = masks.backward_of_class(class)[skipped..]
-    _carries = advance_band(edit blocks, from, band_size, words, band_size)
-    blocks.copy_items(band_size, 0, band_size)
-    proof band_moves_on(target, length - 1, top, band, blocks[..band_size], words, _carries)
-    top += 1
-
-    if length < masks.size - errors { continue }
-    proof cell_at(target, length, skipped, top, blocks[..band_size], masks.size)
-    if top + rise_of(blocks[..band_size], masks.size - skipped * block_size) <= errors {
-      return length
-    }
+    alignment.add_column(masks.backward_of_class(class), proof_only(before.size))
+    proof offsets_rise(stride, alignment.length, before.size)
+    if alignment.is_within(masks.size, alignment.length, errors) { return alignment }
   }
 
   panic("the scan reported an ending that no stretch has")
@@ -163,25 +150,31 @@ inline fn Alignment.start_one_block(
   proved require @target.search.has_at(@target.end - classes.size, classes)
   claim never panics
   claim identical(@target, old @target) and @has_columns(room) and @length == classes.size
+  claim @stride == old @stride
 
-  proof offsets_rise(1, room + 1, room + 1)
+  proof offsets_rise(@stride, 0, room)
   var vertical = rising
   for done in 0..classes.size {
-    invariant @blocks.size == old @blocks.size and @blocks[done] == vertical
-    invariant every column in 0..=done { @target.has_column(@blocks, @passed, column) }
+    invariant @blocks.size == old @blocks.size and @blocks[offset(done, @stride)] == vertical
+    invariant @target.has_columns(@blocks, @stride, @passed, done)
 
     spec (blocks, before) = (@blocks, vertical)
     word = masks.backward_word(classes[classes.size - 1 - done])
     _horizontal = block.advance(edit vertical, word, rising)
-    @blocks[done + 1] = vertical
+    proof offsets_rise(@stride, done + 1, room)
+    @blocks[(done + 1) * @stride] = vertical
     proof {
       block.constant_slopes()
-      offsets_rise(1, done, done)
-      column_at(@target, blocks, @passed, done)
-      prove band_in(blocks, 1, done) == [before] and band_in(@blocks, 1, done + 1) == [vertical]
+      offsets_rise(@stride, done, room)
+      column_at(@target, blocks, @stride, @passed, done)
+      prove band_in(blocks, @stride, 1, done) == [before]
+        and band_in(@blocks, @stride, 1, done + 1) == [vertical]
       band_moves_on(@target, done, done, [before], [vertical], [word], [rising, _horizontal])
-      columns_stay(@target, blocks, @passed, @blocks, @passed, done)
-      unfold @target.has_column(@blocks, @passed, done + 1)
+      if @stride > 0 {
+        columns_stay(@target, blocks, @passed, @blocks, @passed, done)
+      }
+
+      unfold @target.has_column(@blocks, @stride, @passed, done + 1)
     }
   }
 
@@ -199,18 +192,19 @@ inline fn Alignment.add_column(edit self, accepting: [u64], room: ProofOnly<Size
 
   claim never panics
   claim identical(@target, old @target) and @has_columns(room) and @length == old @length + 1
+  claim @stride == old @stride
 
   spec column = @length
-  spec band = band_in(@blocks, @band_size, column)
+  spec band = band_in(@blocks, @stride, @band_size, column)
   proof {
-    offsets_rise(@band_size, column, room)
-    offsets_rise(@band_size, column + 1, room)
-    column_at(@target, @blocks, @passed, column)
+    offsets_rise(@stride, column, room)
+    offsets_rise(@stride, column + 1, room)
+    column_at(@target, @blocks, @stride, @passed, column)
     block.constant_slopes()
   }
 
-  var from = @length * @band_size
-  end = from + @band_size
+  var from = @length * @stride
+  (end, to) = (from + @band_size, from + @stride)
   @length += 1
 
   // The band moves down once its first block is wholly above the rows that matter.
@@ -232,50 +226,56 @@ inline fn Alignment.add_column(edit self, accepting: [u64], room: ProofOnly<Size
     and @target.is_band(column, @passed.size, top, before)
   prove before == extended(@blocks[from..end], @band_size) and are_valid(before)
   words = accepting[@passed.size..]
-  _carries = advance_band(edit @blocks, from, end, words, @band_size)
+  _carries = advance_band(edit @blocks, from, end, to, words, @band_size)
   proof {
     band_moves_on(
       @target,
       column,
       top,
       before,
-      band_in(@blocks, @band_size, column + 1),
+      band_in(@blocks, @stride, @band_size, column + 1),
       words,
       _carries,
     )
-    columns_stay(@target, old @blocks, old @passed, @blocks, @passed, column)
+    if @stride > 0 {
+      columns_stay(@target, old @blocks, old @passed, @blocks, @passed, column)
+    }
   }
 }
 
-// Moves the blocks `from..end` on by a symbol, and puts the new band just after them. A block
-// that's new to the band is reached by deletions, and the cell above the band by insertions.
+// Moves the blocks `from..end` on by a symbol, and puts the new band at `to`, which is just after
+// the old one or in its place. A block that's new to the band is reached by deletions, and the cell
+// above the band by insertions.
 inline fn advance_band(
   edit blocks: [Deltas],
   from: Size,
   end: Size,
+  to: Size,
   words: [u64],
   band_size: Size,
 ) -> ProofOnly<List<Deltas>> {
   spec before = extended((old blocks)[from..end], band_size)
-  proved require from <= end <= blocks.size - band_size
+  proved require from <= end <= blocks.size
     and band_size - 1 <= end - from <= band_size <= words.size
+  proved require to <= blocks.size - band_size and (to == end or to == end - band_size)
   proved require are_valid(before)
   claim never panics
-  claim blocks[..end] == (old blocks)[..end] and are_valid(blocks[end..][..band_size])
-  claim block.are_steps(before, blocks[end..][..band_size], words, result) and result[0] == rising
+  claim blocks[..to] == (old blocks)[..to] and are_valid(blocks[to..][..band_size])
+  claim block.are_steps(before, blocks[to..][..band_size], words, result) and result[0] == rising
 
   spec band = extended(blocks[from..end], band_size)
   spec var carries: List<Deltas> = [rising]
   proof block.constant_slopes()
   var horizontal = rising
   for index in 0..band_size {
-    invariant blocks[..end] == (old blocks)[..end] and horizontal.is_valid()
+    invariant blocks[..to] == (old blocks)[..to] and horizontal.is_valid()
+    invariant every at in from + index..end { blocks[at] == (old blocks)[at] }
     invariant carries.size == index + 1 and carries[0] == rising and carries[index] == horizontal
     invariant every done in 0..index {
-      blocks[end + done].is_valid()
+      blocks[to + done].is_valid()
         and block.is_step(
           band[done],
-          blocks[end + done],
+          blocks[to + done],
           words[done],
           carries[done],
           carries[done + 1],
@@ -285,7 +285,7 @@ inline fn advance_band(
     var vertical = if from + index < end { blocks[from + index] } else { rising }
     prove vertical == band[index]
     horizontal = block.advance(edit vertical, words[index], horizontal)
-    blocks[end + index] = vertical
+    blocks[to + index] = vertical
     spec carries = carries + [horizontal]
   }
 
@@ -298,7 +298,9 @@ fn blocks_above(column: Size, errors: Size) -> Size { max(column - errors - 1, 0
 // Whether the pattern's last `positions` turn into the last `symbols` with at most `errors` edits.
 inline fn Alignment.is_within(self, positions: Size, symbols: Size, errors: Int) -> Bool {
   require errors <= @errors
-  proved require @has_columns(@length) and symbols <= @length
+  proved require @has_columns(@length)
+    and symbols <= @length
+    and (@stride > 0 or symbols == @length)
   proved require positions <= @target.search.masks.size <= 1 << 48
   claim never panics
   claim result == (@target.cell(positions, symbols) <= errors)
@@ -307,11 +309,18 @@ inline fn Alignment.is_within(self, positions: Size, symbols: Size, errors: Int)
   skipped = min(blocks_above(symbols, @errors), @passed.size)
   top = symbols + if skipped > 0 { @passed[skipped - 1] } else { 0 }
   proof {
-    offsets_rise(@band_size, symbols, @length)
-    cell_at(@target, symbols, skipped, top, band_in(@blocks, @band_size, symbols), positions)
+    offsets_rise(@stride, symbols, @length)
+    cell_at(
+      @target,
+      symbols,
+      skipped,
+      top,
+      band_in(@blocks, @stride, @band_size, symbols),
+      positions,
+    )
   }
 
-  band = @blocks[symbols * @band_size..][..@band_size]
+  band = @blocks[symbols * @stride..][..@band_size]
   top + rise_of(band, positions - skipped * block_size) <= errors
 }
 

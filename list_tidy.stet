@@ -10,7 +10,6 @@
 
 part proofs/list_tidy
 
-import ./alignment { hit_is_too_large }
 import ./bounds
 import ./list_search { Span, all_extend, are_apart, are_hits_after, are_in_order }
 import ./list_search { has_copy_before, is_prompt, is_settled, is_sound, is_tidy_before }
@@ -26,7 +25,7 @@ internal trait SpanStarts {
 
   start_of(self, span: Span) -> Size
     proved require @knows(span)
-    claim never panics except [hit_is_too_large, "deep values"]
+    claim never panics except ["deep values"]
     claim terminates
     claim result == span.start
 
@@ -34,7 +33,7 @@ internal trait SpanStarts {
   count_starting_before(self, spans: [Span], position: Size) -> Size
     proved require spans.size >= 1 and are_in_order(spans)
     proved require every span in spans { @knows(span) and span.place == spans[0].place }
-    claim never panics except [hit_is_too_large, "deep values"]
+    claim never panics except ["deep values"]
     claim terminates
     claim result <= spans.size
     claim every index, span in spans { (index < result) == (span.start < position) }
@@ -88,7 +87,7 @@ internal fn ListTidier.push(
   proved require @is_at(from) and from <= position and are_in_order(spans)
   proved require every span in spans { @may_get(span, from + 1) and span.end <= position }
   proved require can_start(starts, @pending) and can_start(starts, spans)
-  claim never panics except [hit_is_too_large, "deep values"]
+  claim never panics except ["deep values"]
   claim terminates
   claim @is_at(position) and @seen == old @seen + spans and @given == old @given + result
   claim @longest_pattern == old @longest_pattern and @copies_from == old @copies_from
@@ -113,7 +112,7 @@ internal fn ListTidier.push(
 // chosen, it mustn't wait for those that do.
 fn ListTidier.drop_overlapping(edit self, position: Size, starts: any SpanStarts) {
   proved require @is_at(position) and can_start(starts, @pending)
-  claim never panics except [hit_is_too_large, "deep values"]
+  claim never panics except ["deep values"]
   claim terminates
   claim @is_at(position) and @knows_the_same(old self) and @given == old @given
   claim every span in @pending { (old @pending).has(span) }
@@ -136,7 +135,7 @@ internal fn ListTidier.rule_out_copies(
   starts: any SpanStarts,
 ) -> List<Span> {
   proved require @is_at(position) and @copies_from <= copies_from and can_start(starts, @pending)
-  claim never panics except [hit_is_too_large, "deep values"]
+  claim never panics except ["deep values"]
   claim terminates
   claim @is_at(position) and @seen == old @seen and @given == old @given + result
   claim @longest_pattern == old @longest_pattern and @copies_from == copies_from
@@ -151,7 +150,7 @@ internal fn ListTidier.rule_out_copies(
 // Returns the rest of the chosen hits, once the stream has ended, and gets ready for a new one.
 internal fn ListTidier.finish(edit self, starts: any SpanStarts) -> List<Span> {
   proved require @has_taken(Size.largest()) and can_start(starts, @pending)
-  claim never panics except [hit_is_too_large, "deep values"]
+  claim never panics except ["deep values"]
   claim terminates
   claim are_apart(old @given + result) and can_start(starts, result)
   claim every span in old @seen { is_settled(old @given + result, span) }
@@ -174,7 +173,7 @@ internal fn ListTidier.finish(edit self, starts: any SpanStarts) -> List<Span> {
 fn ListTidier.add(edit self, span: Span, starts: any SpanStarts) {
   proved require @awaits(span.end) and @may_get(span, span.end) and are_in_order(@pending + [span])
   proved require can_start(starts, @pending) and starts.knows(span)
-  claim never panics except [hit_is_too_large, "deep values"]
+  claim never panics except ["deep values"]
   claim terminates
   claim @awaits(span.end) and @seen == old @seen + [span] and @given == old @given
   claim @longest_pattern == old @longest_pattern and @copies_from == old @copies_from
@@ -211,7 +210,7 @@ fn ListTidier.due_leader(self, next_end: Int) -> Span? {
 fn ListTidier.settle(edit self, next_end: Int, starts: any SpanStarts, edit chosen: List<Span>) {
   proved require @has_taken(next_end) and @is_final(next_end) and next_end < no_review
   proved require can_start(starts, @pending) and can_start(starts, chosen)
-  claim never panics except [hit_is_too_large, "deep values"]
+  claim never panics except ["deep values"]
   claim terminates
   claim @awaits(next_end) and @knows_the_same(old self) and @has_given(old self, old chosen, chosen)
   claim can_start(starts, chosen) and every span in @pending { (old @pending).has(span) }
@@ -228,7 +227,7 @@ fn ListTidier.settle(edit self, next_end: Int, starts: any SpanStarts, edit chos
 // Makes the best of the pending hits the leader.
 fn ListTidier.review(edit self, starts: any SpanStarts, position: ProofOnly<Int>) {
   proved require @can_review(position) and can_start(starts, @pending)
-  claim never panics except [hit_is_too_large, "deep values"]
+  claim never panics except ["deep values"]
   claim terminates
   claim @has_taken(position) and @review_at == no_review and @knows_the_same(old self)
   claim @given == old @given and @chosen_to == old @chosen_to
@@ -249,7 +248,7 @@ fn ListTidier.choose_up_to(
 ) {
   proved require @has_taken(position) and @leader == leader and @review_at == no_review
   proved require can_start(starts, @pending) and can_start(starts, chosen)
-  claim never panics except [hit_is_too_large, "deep values"]
+  claim never panics except ["deep values"]
   claim terminates
   claim @has_taken(position) and @review_at == no_review and @knows_the_same(old self)
   claim @has_given(old self, old chosen, chosen) and can_start(starts, chosen)
@@ -325,7 +324,7 @@ fn may_follow(span: Span, position: Size) -> Bool { latest_start(span) >= positi
 // The best of the pending hits that lie between the last chosen one and a winner.
 fn ListTidier.best_before(self, winner: Span, starts: any SpanStarts) -> Span? {
   proved require @is_divided() and can_start(starts, @pending) and can_start(starts, [winner])
-  claim never panics except [hit_is_too_large, "deep values"]
+  claim never panics except ["deep values"]
   claim terminates
   claim @is_best_up_to(result, winner.start)
 
@@ -350,7 +349,7 @@ fn ending_by(spans: [Span], position: Int) -> [Span] {
 fn ListTidier.best_clear(self, spans: [Span], starts: any SpanStarts) -> Span? {
   proved require are_in_order(spans) and can_start(starts, spans)
   proved require @may_overlap or every span in spans { @chosen_to <= span.start }
-  claim never panics except [hit_is_too_large, "deep values"]
+  claim never panics except ["deep values"]
   claim terminates
   claim is_best_from(result, spans, @chosen_to)
 
@@ -373,7 +372,7 @@ fn ListTidier.best_clear(self, spans: [Span], starts: any SpanStarts) -> Span? {
 // Returns the hits that start at a position or later. Each pattern's are the last of its own.
 fn starting_from(spans: [Span], position: Size, starts: any SpanStarts) -> List<Span> {
   proved require are_in_order(spans) and can_start(starts, spans)
-  claim never panics except [hit_is_too_large, "deep values"]
+  claim never panics except ["deep values"]
   claim terminates
   claim are_in_order(result)
   claim every span: Span {
@@ -410,7 +409,7 @@ fn starting_from(spans: [Span], position: Size, starts: any SpanStarts) -> List<
 // Of one pattern's hits that tie on errors, the first is the best, so only that one is compared.
 fn best_of(spans: [Span], starts: any SpanStarts) -> Span? {
   proved require are_in_order(spans) and can_start(starts, spans)
-  claim never panics except [hit_is_too_large, "deep values"]
+  claim never panics except ["deep values"]
   claim terminates
   claim is_best_of(result, spans)
 
@@ -461,7 +460,7 @@ fn may_beat(span: Span, other: Span) -> Bool {
 // Of two hits with as many errors, the one with the lower rank is better.
 fn rank(span: Span, starts: any SpanStarts) -> (Int, Int, Int, Int) {
   proved require starts.knows(span)
-  claim never panics except [hit_is_too_large, "deep values"]
+  claim never panics except ["deep values"]
   claim terminates
   claim result == (span.start, -span.size, span.end, span.place)
 
@@ -470,7 +469,7 @@ fn rank(span: Span, starts: any SpanStarts) -> (Int, Int, Int, Int) {
 
 fn starts_before(span: Span, position: Size, starts: any SpanStarts) -> Bool {
   proved require starts.knows(span) and is_sound(span)
-  claim never panics except [hit_is_too_large, "deep values"]
+  claim never panics except ["deep values"]
   claim terminates
   claim result == (span.start < position)
 

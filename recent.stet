@@ -67,17 +67,7 @@ fn Recent.align(self, ending: Ending) -> Alignment {
   proof hit_is_best(@whole, ending.end)
   spec target = Target { search: @whole, end: ending.end }
   if ending.errors == 0 { return Alignment.exact(@pattern.masks, proof_only(target)) }
-  classes = @classes_before(ending)
-
-  // An alignment makes room for all the symbols that it's given, and a hit that's mostly errors may
-  // only cover a few.
-  length = if ending.errors > max(@pattern.symbols.size / 2, masks.block_size) {
-    hit_length(@pattern.masks, classes, ending.errors, proof_only(target))
-  } else {
-    classes.size
-  }
-
-  Alignment(@pattern.masks, classes.last_items(length), ending.errors, proof_only(target))
+  Alignment(@pattern.masks, @classes_before(ending), ending.errors, proof_only(target))
 }
 
 // The classes of all the symbols that a hit could cover.
@@ -97,9 +87,6 @@ Recent<T> is Starts {
   fn start_of(self, ending: Ending) -> Size {
     proof hit_is_best(@whole, ending.end)
     if ending.errors == 0 { return ending.end - @pattern.symbols.size }
-
-    // A pattern of one block is quicker to align.
-    if @pattern.masks.block_count == 1 { return ending.end - @align(ending).length }
     spec target = Target { search: @whole, end: ending.end }
     classes = @classes_before(ending)
     ending.end - hit_length(@pattern.masks, classes, ending.errors, proof_only(target))

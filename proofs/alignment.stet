@@ -12,6 +12,16 @@ internal spec fn Target.cell(self, rows: Int, column: Int) -> Int {
   @search.distance(@search.masks.size - rows, @end - column, @search.masks.size, @end)
 }
 
+// These are the hit's pattern and errors, and the symbols before its end, which cover all of it.
+internal spec fn Target.lies_in(self, masks: Masks, before: [Class], errors: Int) -> Bool {
+  identical(@search.masks, masks)
+    and masks.size <= 1 << 48
+    and @end >= 1
+    and errors == @errors()
+    and @search.has_at(@end - before.size, before)
+    and @end - before.size <= @search.start_of(@end)
+}
+
 spec fn Target.band_size(self) -> Int {
   min(2 * @errors() / block_size + 2, @search.masks.block_count)
 }
@@ -31,14 +41,14 @@ spec fn Target.is_band(self, column: Int, skipped: Int, top: Int, band: [Deltas]
 }
 
 // Where a column's blocks start.
-spec fn offset(column: Int, band_size: Int) -> Int {
+spec fn offset(column: Int, stride: Int) -> Int {
   opaque
 
-  column * band_size
+  column * stride
 }
 
-spec fn band_in(blocks: [Deltas], band_size: Int, column: Int) -> [Deltas] {
-  from = offset(column, band_size)
+spec fn band_in(blocks: [Deltas], stride: Int, band_size: Int, column: Int) -> [Deltas] {
+  from = offset(column, stride)
   if 0 <= from <= from + band_size <= blocks.size { blocks[from..from + band_size] } else { [] }
 }
 
@@ -50,11 +60,23 @@ spec fn top_of(passed: [Int], skipped: Int, column: Int) -> Int {
   column + (passed.get(skipped - 1) else 0)
 }
 
-spec fn Target.has_column(self, blocks: [Deltas], passed: [Int], column: Int) -> Bool {
+spec fn Target.has_column(self, blocks: [Deltas], stride: Int, passed: [Int], column: Int) -> Bool {
   opaque
 
-  (skipped, band) = (@skipped(column), band_in(blocks, @band_size(), column))
+  (skipped, band) = (@skipped(column), band_in(blocks, stride, @band_size(), column))
   band.size == @band_size() and @is_band(column, skipped, top_of(passed, skipped, column), band)
+}
+
+// The blocks have the latest column, and unless the stride is 0, all of those before it.
+spec fn Target.has_columns(
+  self,
+  blocks: [Deltas],
+  stride: Int,
+  passed: [Int],
+  latest: Int,
+) -> Bool {
+  @has_column(blocks, stride, passed, latest)
+    and (stride == 0 or every column in 0..=latest { @has_column(blocks, stride, passed, column) })
 }
 
 // All the columns up to `length` have been worked out, and there's room for those up to `room`.
@@ -62,10 +84,11 @@ spec fn Alignment.has_columns(self, room: Int) -> Bool {
   @errors == @target.errors()
     and @band_size == @target.band_size()
     and @length <= room
-    and offset(room + 1, @band_size) <= @blocks.size
+    and (@stride == 0 or @stride == @band_size)
+    and offset(room, @stride) + @band_size <= @blocks.size
     and @passed.size == @target.skipped(@length)
     and (every index, sum in @passed { sum.abs() <= block_size * (index + 1) })
-    and every column in 0..=@length { @target.has_column(@blocks, @passed, column) }
+    and @target.has_columns(@blocks, @stride, @passed, @length)
 }
 
 // Whether this is the alignment of the hit with this end.
@@ -74,24 +97,19 @@ internal spec fn Alignment.is_of(self, search: Search, end: Int) -> Bool {
     and search.masks.size <= 1 << 48
     and @errors == search.errors_at(end) == @target.cell(search.masks.size, @length)
     and @length == end - search.start_of(end)
-    and (@errors == 0 or @has_columns(@length))
+    and (@errors == 0 or (@stride > 0 and @has_columns(@length)))
 }
 
-proof fn offsets_rise(band_size: Int, column: Int, later: Int) {
-  require band_size >= 0, 0 <= column <= later
-  claim offset(column, band_size) == column * band_size >= 0
-  claim offset(column + 1, band_size) == offset(column, band_size) + band_size
-  claim offset(column + 1, band_size) <= offset(later + 1, band_size)
+proof fn offsets_rise(stride: Int, column: Int, later: Int) {
+  require stride >= 0, 0 <= column <= later
+  claim offset(column, stride) == column * stride >= 0
+  claim offset(column + 1, stride) == offset(column, stride) + stride
+  claim offset(column, stride) <= offset(later, stride)
 }
 
-proof fn first_band(target: Target, band: [Deltas]) {
-  require every deltas in band { deltas == rising }
-  claim target.is_band(0, 0, 0, band) and are_valid(band)
-}
-
-proof fn first_column(target: Target, blocks: [Deltas]) {
+proof fn first_column(target: Target, blocks: [Deltas], stride: Int) {
   require blocks.size >= target.band_size(), every deltas in blocks { deltas == rising }
-  claim target.has_column(blocks, [], 0)
+  claim target.has_column(blocks, stride, [], 0)
 }
 
 proof fn height_without_first(band: [Deltas], rows: Int) {
@@ -204,7 +222,7 @@ proof fn band_moves_on(
   }
 }
 
-// Adding a column leaves the earlier ones alone.
+// Adding a column after the earlier ones leaves them alone.
 proof fn columns_stay(
   target: Target,
   blocks: [Deltas],
@@ -213,20 +231,21 @@ proof fn columns_stay(
   new_passed: [Int],
   length: Int,
 ) {
-  spec used = offset(length + 1, target.band_size())
+  spec stride = target.band_size()
+  spec used = offset(length + 1, stride)
 
   require length >= 0, passed.size == target.skipped(length), passed.is_prefix_of(new_passed)
   require 0 <= used <= blocks.size == new_blocks.size, blocks[..used] == new_blocks[..used]
-  require every column in 0..=length { target.has_column(blocks, passed, column) }
+  require every column in 0..=length { target.has_column(blocks, stride, passed, column) }
 
-  claim every column in 0..=length { target.has_column(new_blocks, new_passed, column) }
+  claim every column in 0..=length { target.has_column(new_blocks, stride, new_passed, column) }
 }
 
-proof fn column_at(target: Target, blocks: [Deltas], passed: [Int], column: Int) {
+proof fn column_at(target: Target, blocks: [Deltas], stride: Int, passed: [Int], column: Int) {
   spec skipped = target.skipped(column)
-  spec band = band_in(blocks, target.band_size(), column)
+  spec band = band_in(blocks, stride, target.band_size(), column)
 
-  require target.has_column(blocks, passed, column)
+  require target.has_column(blocks, stride, passed, column)
 
   claim band.size == target.band_size() and are_valid(band)
   claim target.is_band(column, skipped, top_of(passed, skipped, column), band)
