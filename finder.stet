@@ -103,82 +103,43 @@ inline fn Finder.push_piece(edit self, piece: [T], edit hits: List<Hit<T>>) {
   proof piece_is_scanned(@tidier, earlier, @sweep.search(), @sweep.window.start)
   proof if @widener is none { hits_stay(hits, earlier, @sweep.search()) }
 
-  start = @sweep.window.end()
-  end = start + piece.size
-  var needed = @sweep.earliest_needed(end)
-  if not endings.is_empty() or @tidier?.oldest() is not none or @widener is not none {
-    recent = Recent(@sweep, @sweep.window, piece)
-    if edit @tidier is some(tidier) {
-      endings = tidier.push(endings, end, recent, proof_only(start))
-      if tidier.oldest() is some(oldest) { needed = min(needed, oldest.end - @sweep.longest_hit) }
-    }
+  recent = Recent(@sweep, @sweep.window, piece)
+  if edit @tidier is some(tidier) { recent.tidy(edit endings, edit tidier) }
+  prove given_by(@tidier, @sweep.search()) == given_by(old @tidier, earlier) + endings
 
-    if edit @widener is some(widener) {
-      next_end = @tidier?.oldest()?.end else end + 1
-      proof if @tidier is some(tidier) { tidy.is_settled_before_oldest(tidier, @sweep.search()) }
-      hits.append(widener.push_endings(endings, next_end, @sweep, piece))
-      needed = min(needed, widener.earliest_needed(next_end))
-    } else {
-      recent.add_hits(endings, edit hits)
-    }
+  end = @sweep.window.end() + piece.size
+  next_end = @tidier?.oldest()?.end else end + 1
+  if edit @widener is some(widener) {
+    proof if @tidier is some(tidier) { tidy.is_settled_before_oldest(tidier, @sweep.search()) }
+    hits.append(widener.push_alone(endings, next_end, @sweep, piece))
+  } else if not endings.is_empty() {
+    recent.add_hits(endings, edit hits)
   }
 
   proof if @tidier is some(tidier) { tidy.oldest_is_recent(tidier, @sweep.search(), end) }
-  prove given_by(@tidier, @sweep.search()) == given_by(old @tidier, earlier) + endings
-  @sweep.window.advance(piece, needed)
+  @sweep.window.advance(piece, earliest_needed(@sweep, @widener, end, next_end))
 }
 
-// Takes the endings that a Finder's tidier has just chosen, and widens their hits as `push` does.
-fn Widener.push_endings(
-  edit self,
-  endings: [Ending],
-  next_end: Size,
+// Replaces the chunk's endings by those that are now sure to be chosen.
+inline fn Recent.tidy(self, edit endings: List<Ending>, edit tidier: Tidier) {
+  // Most pieces leave a tidier nothing to do.
+  if endings.is_empty() and tidier.oldest() is none { return }
+  start = @window.end()
+  endings = tidier.push(endings, start + @chunk.size, self, proof_only(start))
+}
+
+// The window has to keep the symbols from this position on, once the stream has reached `end`. No
+// hit that's still to be chosen ends before `next_end`.
+inline fn earliest_needed<T: Key + Copy + Owned>(
   sweep: Sweep<T>,
-  piece: [T],
-) -> List<Hit<T>> {
-  spec stream = sweep.window.stream() + piece
-  proved require @is_for(sweep) and @follows(sweep.window.stream()) and @has_symbols(sweep.window)
-  proved require sweep.window.is_part_of(sweep.search(), piece, sweep.pattern)
-  proved require every ending in endings { Recent(sweep, sweep.window, piece).has_hit(ending) }
-  proved require tidy.is_tidy_before(sweep.search(), endings_in(@chosen) + endings, next_end)
-  claim never panics except [hit_is_too_large, "deep values"]
-  claim terminates
-  claim @is_like(old self)
-    and @follows(stream)
-    and @has_symbols(sweep.window)
-    and @next_end >= next_end
-  claim endings_in(@chosen) == endings_in(old @chosen) + endings
-  claim @given == old @given + spans_alone(result, sweep.pattern)
-  claim every hit in result { hit.is_true_of(sweep.pattern, stream) }
-
-  window = sweep.window
-  var hits = List<Hit<T>>()
-  Recent(sweep, window, piece).add_hits(endings, edit hits)
-  chosen = listed(hits)
-  proof still_follows(self, window.stream(), piece)
-  proof can_take_alone(self, sweep, stream, hits, chosen, next_end)
-  unlisted(@push(chosen, next_end, window, piece))
-}
-
-// Takes the last hits of a Finder's stream.
-fn Widener.finish_alone(edit self, hits: [Hit<T>], sweep: Sweep<T>) -> List<Hit<T>> {
-  spec stream = sweep.window.stream()
-  proved require @is_for(sweep) and @follows(stream) and @has_symbols(sweep.window)
-  proved require sweep.window.is_part_of(sweep.search(), [], sweep.pattern)
-  proved require Recent(sweep, sweep.window, []).are_hits(hits)
-  proved require tidy.is_tidy(sweep.search(), endings_in(@chosen) + endings_of(hits))
-  claim never panics except ["deep values"]
-  claim terminates
-  claim @is_like(old self) and @is_new()
-  claim every hit in result { hit.is_true_of(sweep.pattern, stream) }
-  claim is_wide_answer(sweep.search(), old @given + spans_alone(result, sweep.pattern))
-
-  chosen = listed(hits)
-  proof can_take_alone(self, sweep, stream, hits, chosen, stream.size + 1)
-  spec kept = Kept { spans: @chosen + spans_of(chosen, @entries) }
-  wide = unlisted(@finish(chosen, sweep.window))
-  proof answer_is_wide(sweep.search(), old @given + spans_alone(wide, sweep.pattern), kept)
-  wide
+  widener: Widener<T>?,
+  end: Size,
+  next_end: Size,
+) -> Int {
+  var needed = sweep.earliest_needed(end)
+  if next_end <= end { needed = min(needed, next_end - sweep.longest_hit) }
+  if widener is some(waiting) { needed = min(needed, waiting.earliest_needed(next_end)) }
+  needed
 }
 
 // Ends the stream, and returns the hits that were held back. The Finder is then ready for a new

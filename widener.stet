@@ -225,7 +225,60 @@ fn Hit.widen_end<T: Key + Copy + Owned>(
   }
 }
 
-// A Widener takes a Finder's hits as those of a list of one.
+// A Finder's way in is by this and `finish_alone`, which treat its pattern as a list of one. This
+// takes the endings that its tidier has just chosen, and widens their hits as `push` does.
+fn Widener.push_alone(
+  edit self,
+  endings: [Ending],
+  next_end: Size,
+  sweep: Sweep<T>,
+  piece: [T],
+) -> List<Hit<T>> {
+  spec stream = sweep.window.stream() + piece
+  proved require @is_for(sweep) and @follows(sweep.window.stream()) and @has_symbols(sweep.window)
+  proved require sweep.window.is_part_of(sweep.search(), piece, sweep.pattern)
+  proved require every ending in endings { Recent(sweep, sweep.window, piece).has_hit(ending) }
+  proved require tidy.is_tidy_before(sweep.search(), endings_in(@chosen) + endings, next_end)
+  claim never panics except [hit_is_too_large, "deep values"]
+  claim terminates
+  claim @is_like(old self)
+    and @follows(stream)
+    and @has_symbols(sweep.window)
+    and @next_end >= next_end
+  claim endings_in(@chosen) == endings_in(old @chosen) + endings
+  claim @given == old @given + spans_alone(result, sweep.pattern)
+  claim every hit in result { hit.is_true_of(sweep.pattern, stream) }
+
+  window = sweep.window
+  var hits = List<Hit<T>>()
+  Recent(sweep, window, piece).add_hits(endings, edit hits)
+  chosen = listed(hits)
+  proof still_follows(self, window.stream(), piece)
+  proof can_take_alone(self, sweep, stream, hits, chosen, next_end)
+  unlisted(@push(chosen, next_end, window, piece))
+}
+
+// Takes the last hits of a Finder's stream.
+fn Widener.finish_alone(edit self, hits: [Hit<T>], sweep: Sweep<T>) -> List<Hit<T>> {
+  spec stream = sweep.window.stream()
+  proved require @is_for(sweep) and @follows(stream) and @has_symbols(sweep.window)
+  proved require sweep.window.is_part_of(sweep.search(), [], sweep.pattern)
+  proved require Recent(sweep, sweep.window, []).are_hits(hits)
+  proved require tidy.is_tidy(sweep.search(), endings_in(@chosen) + endings_of(hits))
+  claim never panics except ["deep values"]
+  claim terminates
+  claim @is_like(old self) and @is_new()
+  claim every hit in result { hit.is_true_of(sweep.pattern, stream) }
+  claim is_wide_answer(sweep.search(), old @given + spans_alone(result, sweep.pattern))
+
+  chosen = listed(hits)
+  proof can_take_alone(self, sweep, stream, hits, chosen, stream.size + 1)
+  spec kept = Kept { spans: @chosen + spans_of(chosen, @entries) }
+  wide = unlisted(@finish(chosen, sweep.window))
+  proof answer_is_wide(sweep.search(), old @given + spans_alone(wide, sweep.pattern), kept)
+  wide
+}
+
 fn listed<T: Copy + Owned>(hits: [Hit<T>]) -> List<ListHit<T>> {
   hits.map(hit => ListHit { place: 0, hit })
 }

@@ -259,3 +259,43 @@ proof fn symbol_is_misread<T: Key + Copy + Owned>(
     cell_is_least(search, 0, wide.start, search.masks.size, wide.end)
   }
 }
+
+// A Widener can take a Finder's latest hits, as those of a list of one.
+proof fn can_take_alone<T: Key + Copy + Owned>(
+  widener: Widener<T>,
+  sweep: Sweep<T>,
+  stream: [T],
+  hits: [Hit<T>],
+  chosen: [ListHit<T>],
+  next_end: Int,
+) {
+  spec search = sweep.search()
+  spec (endings, spans) = (
+    endings_in(widener.chosen) + endings_of(hits),
+    widener.chosen + spans_of(chosen, widener.entries),
+  )
+
+  require widener.is_for(sweep), widener.follows(stream)
+  require identical(search.masks, sweep.pattern.masks),
+    search.stream == sweep.pattern.classes_in_map(stream)
+  require every hit in hits {
+    hit.is_true_of(sweep.pattern, stream) and hit.is_best_in(search)
+  }
+
+  require chosen.size == hits.size,
+    every index, found in chosen { found.place == 0 and found.hit == hits[index] }
+  require tidy.is_tidy_before(search, endings, next_end)
+
+  claim widener.can_take(chosen, next_end, stream) and are_hits_for(spans, search, endings)
+
+  prove identical(widener.searches(stream), [search])
+  list_search.alone_is_tidy_before(search, spans, next_end)
+}
+
+// This names the kept hits for `is_wide_answer`. An importer's proof is slow without it.
+proof fn answer_is_wide(search: Search, wide: [Span], kept: Kept) {
+  require every span in kept.spans { span.is_hit_of([search]) }
+  require tidy.is_tidy(search, endings_in(kept.spans)),
+    list_search.are_all_widened(wide, kept.spans)
+  claim is_wide_answer(search, wide)
+}
