@@ -6,20 +6,19 @@
 pub module
 
 part pattern, scanner, sweep, openers, window, recent, hit, widener, finder, laws
-part list_finder, list_laws
-part proofs/openers, proofs/sweep, proofs/widener, proofs/finder, proofs/list_finder
+part list_finder, list_recent, copies, list_laws
+part proofs/openers, proofs/sweep, proofs/widener, proofs/finder, proofs/list_finder, proofs/copies
 
 import ./alignment { Alignment, Target, hit_is_too_large, hit_length }
 import ./bounds { earliest_start, latest_start }
 import ./column { Column }
-import ./copies { Copies }
 import ./gram { CodeSet, has_code }
 import ./list_search {
   Kept, Span, are_hits_after, endings_in, has_copy_before, has_unfinished_copy,
 }
 import ./list_tidy { ListTidier, SpanStarts, can_start, ending_of }
 import ./marker { Coded }
-import ./masks { Class, Masks, too_many_symbols }
+import ./masks { Class, Masks, block_size, too_many_symbols }
 import ./merge
 import ./planner { Planner }
 import ./search { Occurrence, Search, longest_stream }

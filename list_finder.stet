@@ -310,174 +310,3 @@ fn reset_each<T: Key + Copy + Owned>(edit scanners: [Scanner<T>]) {
     scanners[place].reset()
   }
 }
-
-// The patterns, and a window that has the latest symbols that they've been scanned for.
-type ListRecent<T: Key + Copy + Owned> {
-  window: read Window<T>,
-  scanners: [Scanner<T>],
-  entries: ProofOnly<List<Entry<T>>>,
-}
-  claim are_scanning(@scanners, @entries, @window.stream())
-
-ListRecent<T> is SpanStarts {
-  spec fn knows(self, span: Span) -> Bool {
-    span.is_hit_of(@searches()) and @window.start <= span.start
-  }
-
-  fn start_of(self, span: Span) -> Size { @alone(span.place).start_of(ending_of(span)) }
-
-  fn count_starting_before(self, spans: [Span], position: Size) -> Size {
-    alone = @alone(spans[0].place)
-    tidy.count_starting_before(spans.map(ending_of), position, alone.pattern.symbols.size, alone)
-  }
-}
-
-// The same for just the pattern at one place.
-inline fn ListRecent.alone(self, place: Size) -> Recent<T> {
-  proved require place < @scanners.size
-
-  proof window_is_part_of(self, place)
-  Recent(@scanners[place].sweep, @window, [])
-}
-
-fn ListRecent.hits(self, spans: [Span]) -> List<ListHit<T>> {
-  proved require every span in spans { @knows(span) }
-  claim never panics except [hit_is_too_large]
-  claim terminates
-  claim every found in result { found.is_true_of(@entries, @window.stream()) }
-  claim spans_of(result, @entries) == spans
-
-  var hits = List<ListHit<T>>()
-  for span in spans { hits.push(@hit(span)) }
-  hits
-}
-
-fn ListRecent.hit(self, span: Span) -> ListHit<T> {
-  proved require @knows(span)
-  claim never panics except [hit_is_too_large]
-  claim terminates
-  claim result.is_true_of(@entries, @window.stream()) and spans_of([result], @entries) == [span]
-
-  ListHit { place: span.place, hit: @alone(span.place).hit(ending_of(span)) }
-}
-
-// Gives the tidier the latest hits, and returns those that are now sure to be chosen.
-fn ListRecent.tidy(
-  self,
-  spans: [Span],
-  edit tidier: ListTidier,
-  edit copies: Map<Size, Copies>,
-  from: ProofOnly<Size>,
-) -> List<Span> {
-  spec position = @window.stream().size
-  proved require tidier.can_take(@searches(), spans, from, position)
-  proved require can_start(self, tidier.pending) and can_start(self, spans)
-  proved require @window.start <= max(position - tidier.longest_pattern, 0)
-  proved require are_followed(copies, @searches())
-  claim never panics except ["deep values"]
-  claim terminates
-  claim tidier.follows(@searches(), position) and tidier.has_asked(@searches(), position)
-  claim tidier.given == (old tidier).given + result
-  claim tidier.longest_pattern == (old tidier).longest_pattern
-  claim can_start(self, tidier.pending) and can_start(self, result)
-  claim are_followed(copies, @searches())
-
-  end = @window.end()
-  var chosen = tidier.push(spans, end, self, from)
-  if tidier.holds_flawless() {
-    copies_from = @first_unfinished_copy(tidier.copies_from, edit copies)
-    chosen.append(tidier.rule_out_copies(copies_from, end, self))
-  }
-
-  chosen
-}
-
-// The first position where an exact copy of a pattern begins, and runs unfinished to the end of the
-// window. If there's none, this is that end. It's known not to be before `from`.
-fn ListRecent.first_unfinished_copy(self, from: Size, edit copies: Map<Size, Copies>) -> Size {
-  proved require from <= @window.end() and not has_copy_before(@searches(), from)
-  proved require are_followed(copies, @searches())
-  proved require every search in @searches() {
-    @window.start <= max(@window.end() - search.masks.size, 0)
-  }
-
-  claim never panics
-  claim terminates
-  claim from <= result <= @window.end() and not has_copy_before(@searches(), result)
-  claim result == @window.end() or has_copy_before(@searches(), result + 1)
-  claim are_followed(copies, @searches())
-
-  var first = @window.end()
-  for place, scanner in @scanners {
-    invariant from <= first <= @window.end() and not has_copy_before(@searches()[..place], first)
-    invariant first == @window.end() or has_copy_before(@searches(), first + 1)
-    invariant are_followed(copies, @searches())
-
-    Sweep { pattern, column, .. } = scanner.sweep
-    proof window_is_part_of(self, place)
-    if pattern.masks.block_count == 1 {
-      first = @window.first_short_copy(pattern, from, first, column.search)
-    } else {
-      edit known = copies.get_or_insert_by(place, () => Copies(column.search))
-      first = min(first, @window.first_long_copy(pattern, edit known, column.search))
-    }
-  }
-
-  first
-}
-
-// The first start of an unfinished copy in `from..to`, or else `to`. A short pattern has so few
-// starts to try that nothing needs to be kept for it.
-fn Window.first_short_copy(
-  self,
-  pattern: Pattern<T>,
-  from: Size,
-  to: Size,
-  search: ProofOnly<Search>,
-) -> Size {
-  proved require @is_part_of(search, [], pattern) and from <= to <= @end()
-  proved require @start <= max(@end() - search.masks.size, 0)
-  claim never panics
-  claim terminates
-  claim from <= result <= to and (result == to or has_unfinished_copy(search, result))
-  claim every start in from..result { not has_unfinished_copy(search, start) }
-
-  for start in max(from, @end() - pattern.symbols.size + 1)..to {
-    if pattern.goes_on_after(@symbols[start - @start..], search) { return start }
-  }
-
-  to
-}
-
-fn Window.first_long_copy(
-  self,
-  pattern: Pattern<T>,
-  edit copies: Copies,
-  search: ProofOnly<Search>,
-) -> Size {
-  proved require @is_part_of(search, [], pattern) and search.extends(copies.search)
-  proved require @start <= max(@end() - search.masks.size, 0)
-  claim never panics
-  claim terminates
-  claim identical(copies.search, search) and has_unfinished_copy(search, result)
-  claim every start in 0..result { not has_unfinished_copy(search, start) }
-
-  from = max(copies.position, @end() - pattern.symbols.size + 1)
-  copies.catch_up(pattern.masks, from, @classes([], pattern, from, @end()), search)
-  copies.first_start()
-}
-
-// Whether the pattern's first positions accept the stream's last symbols, and it has more.
-fn Pattern.goes_on_after(self, symbols: [T], search: ProofOnly<Search>) -> Bool {
-  proved require @spells(search, search.stream.size - symbols.size, symbols)
-  proved require symbols.size < @symbols.size
-  claim never panics
-  claim terminates
-  claim result == has_unfinished_copy(search, search.stream.size - symbols.size)
-
-  for position, symbol in symbols {
-    if not @accepts(position, symbol) { return false }
-  }
-
-  true
-}

@@ -1,6 +1,18 @@
 // Why the bits are just the lengths of the copies that are under way.
 
-part of copies
+part of approx
+
+// The window has the stream's latest symbols, as far back as a copy could start.
+spec fn Recent.has_all_copies(self) -> Bool {
+  @chunk.size == 0 and @window.start <= max(@window.end() - @whole.masks.size, 0)
+}
+
+// The copies at each place are of that place's pattern, in the stream so far or a part of it.
+spec fn are_followed(copies: Map<Size, Copies>, searches: [Search]) -> Bool {
+  every place, known in copies {
+    place < searches.size and searches[place].extends(known.search)
+  }
+}
 
 spec fn has_length(words: [u64], length: Int) -> Bool {
   0 <= length < block_size * words.size and has_bit(words[length / block_size], length % block_size)

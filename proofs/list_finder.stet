@@ -66,13 +66,6 @@ spec fn ListFinder.is_up_to_date(self) -> Bool {
   }
 }
 
-// The copies at each place are of that place's pattern, in the stream so far or a part of it.
-spec fn are_followed(copies: Map<Size, Copies>, searches: [Search]) -> Bool {
-  every place, known in copies {
-    place < searches.size and searches[place].extends(known.search)
-  }
-}
-
 proof fn searches_are_scanned<T: Key + Copy + Owned>(
   scanners: [Scanner<T>],
   entries: [Entry<T>],
