@@ -13,10 +13,11 @@ import ./alignment { Alignment, Target, hit_is_too_large, hit_length }
 import ./bounds { earliest_start, latest_start }
 import ./column { Column }
 import ./gram { CodeSet, has_code }
+import ./list_pending { SpanStarts, can_start, ending_of }
 import ./list_search {
   Kept, Span, are_hits_after, endings_in, has_copy_before, has_unfinished_copy,
 }
-import ./list_tidy { ListTidier, SpanStarts, can_start, ending_of }
+import ./list_tidy { ListTidier }
 import ./marker { Coded }
 import ./masks { Class, Masks, block_size, too_many_symbols }
 import ./merge

@@ -5,39 +5,18 @@
 // only holds the latest hits.
 //
 // Finding a start is costly, and a long pattern has thousands of hits around each copy. So it asks
-// nothing about a hit as that comes, and only reviews them all once one may be due. Unlike a
-// Tidier, it can only rely on the starts being in the order of the ends for one pattern at a time.
+// nothing about a hit as that comes, and only reviews them all once one may be due.
 
 part proofs/list_tidy
 
-import ./bounds
+import ./list_pending { SpanStarts, best_of, can_start, earliest_start, ending_by, latest_start }
+import ./list_pending { may_follow, rank, starting_from, starts_before }
 import ./list_search { Span, all_extend, are_apart, are_hits_after, are_in_order }
 import ./list_search { has_copy_before, is_prompt, is_settled, is_sound, is_tidy_before }
-import ./search { Ending, Search }
+import ./search { Search }
 
 // These are lemmas.
 import ./list_search { copies_stay_ruled_out, hits_are_sound, spans_stay }
-
-// Something that has the stream's latest symbols, and can work out where a hit among them starts.
-internal trait SpanStarts {
-  // Whether it can do so for this hit.
-  spec knows(self, span: Span) -> Bool
-
-  start_of(self, span: Span) -> Size
-    proved require @knows(span)
-    claim never panics except ["deep values"]
-    claim terminates
-    claim result == span.start
-
-  // Counts those of one pattern's hits that start before a position.
-  count_starting_before(self, spans: [Span], position: Size) -> Size
-    proved require spans.size >= 1 and are_in_order(spans)
-    proved require every span in spans { @knows(span) and span.place == spans[0].place }
-    claim never panics except ["deep values"]
-    claim terminates
-    claim result <= spans.size
-    claim every index, span in spans { (index < result) == (span.start < position) }
-}
 
 internal type ListTidier {
   // The most positions that any of the patterns has.
@@ -318,9 +297,6 @@ fn ListTidier.give(edit self, span: Span, winners: ProofOnly<List<Span>>) {
   @pending.truncate(count)
 }
 
-// Whether a hit may start at a position or later, going by its length alone.
-fn may_follow(span: Span, position: Size) -> Bool { latest_start(span) >= position }
-
 // The best of the pending hits that lie between the last chosen one and a winner.
 fn ListTidier.best_before(self, winner: Span, starts: any SpanStarts) -> Span? {
   proved require @is_divided() and can_start(starts, @pending) and can_start(starts, [winner])
@@ -332,17 +308,6 @@ fn ListTidier.best_before(self, winner: Span, starts: any SpanStarts) -> Span? {
   last = try spans.last()
   if last.end > earliest_start(winner) { spans = ending_by(spans, starts.start_of(winner)) }
   @best_clear(spans, starts)
-}
-
-fn ending_by(spans: [Span], position: Int) -> [Span] {
-  proved require are_in_order(spans)
-  claim never panics
-  claim are_in_order(result)
-  claim every span: Span {
-    result.has(span) == (spans.has(span) and span.end <= position)
-  }
-
-  spans[..spans.partition_point(span => span.end <= position)]
 }
 
 // The best of some pending hits, but for those that overlap the last chosen one.
@@ -365,119 +330,6 @@ fn ListTidier.best_clear(self, spans: [Span], starts: any SpanStarts) -> Span? {
     if sure is not some(clear) or span.errors < clear.errors { sure = span }
   }
 
-  rivals = spans.filter(span => sure is not some(clear) or may_beat(span, clear))
+  rivals = spans.filter(span => sure is not some(clear) or span.errors <= clear.errors)
   best_of(starting_from(rivals, @chosen_to, starts), starts)
 }
-
-// Returns the hits that start at a position or later. Each pattern's are the last of its own.
-fn starting_from(spans: [Span], position: Size, starts: any SpanStarts) -> List<Span> {
-  proved require are_in_order(spans) and can_start(starts, spans)
-  claim never panics except ["deep values"]
-  claim terminates
-  claim are_in_order(result)
-  claim every span: Span {
-    result.has(span) == (spans.has(span) and span.start >= position)
-  }
-
-  var dropped_to = Map<Size, Size>()
-  groups = spans.group_by(span => span.place)
-  for place, group in groups {
-    invariant every span in spans {
-      if _rest.has(span.place) {
-        not dropped_to.has(span.place)
-      } else {
-        (span.end > (dropped_to.get(span.place) else 0)) == (span.start >= position)
-      }
-    }
-
-    prove are_in_order(group)
-      and every span: Span { group.has(span) == (spans.has(span) and span.place == place) }
-
-    count = starts.count_starting_before(group, position)
-
-    // The group is by end, so the last end that's dropped tells its hits apart.
-    prove every span in group {
-      (count > 0 and span.end <= group[count - 1].end) == (span.start < position)
-    }
-
-    if count > 0 { dropped_to[place] = group[count - 1].end }
-  }
-
-  spans.filter(span => span.end > (dropped_to.get(span.place) else 0))
-}
-
-// Of one pattern's hits that tie on errors, the first is the best, so only that one is compared.
-fn best_of(spans: [Span], starts: any SpanStarts) -> Span? {
-  proved require are_in_order(spans) and can_start(starts, spans)
-  claim never panics except ["deep values"]
-  claim terminates
-  claim is_best_of(result, spans)
-
-  var best = try spans.first(), tied = List<Span>()
-  for done, span in spans {
-    invariant spans[..max(done, 1)].has(best)
-    invariant are_in_order(tied)
-      and every other in tied { spans[..done].has(other) and other.errors == best.errors }
-    invariant every other in spans[..done] {
-      other.errors >= best.errors and (tied.has(other) or not other.beats(best))
-    }
-
-    if span.errors < best.errors {
-      best = span
-      tied.clear()
-    } else if span.place != best.place and may_beat(span, best) {
-      tied.push(span)
-    }
-  }
-
-  if tied.is_empty() { return best }
-  var best_rank = rank(best, starts), compared = Set<Size>()
-  for done, span in tied {
-    invariant spans.has(best) and best_rank == (best.start, -best.size, best.end, best.place)
-    invariant every other in spans {
-      other.errors >= best.errors and (tied[done..].has(other) or not other.beats(best))
-    }
-
-    invariant every other in tied {
-      other.errors == best.errors and not (compared.has(other.place) and other.beats(best))
-    }
-
-    prove every other in tied[done..] { other.place != span.place or not other.beats(span) }
-    if not compared.add(span.place) { continue }
-    own_rank = rank(span, starts)
-    if own_rank < best_rank { (best, best_rank) = (span, own_rank) }
-  }
-
-  best
-}
-
-// If this is false, the other hit is the better one, wherever they start.
-fn may_beat(span: Span, other: Span) -> Bool {
-  if span.errors != other.errors { return span.errors < other.errors }
-  earliest_start(span) <= latest_start(other)
-}
-
-// Of two hits with as many errors, the one with the lower rank is better.
-fn rank(span: Span, starts: any SpanStarts) -> (Int, Int, Int, Int) {
-  proved require starts.knows(span)
-  claim never panics except ["deep values"]
-  claim terminates
-  claim result == (span.start, -span.size, span.end, span.place)
-
-  (starts.start_of(span), -span.size, span.end, span.place)
-}
-
-fn starts_before(span: Span, position: Size, starts: any SpanStarts) -> Bool {
-  proved require starts.knows(span) and is_sound(span)
-  claim never panics except ["deep values"]
-  claim terminates
-  claim result == (span.start < position)
-
-  if latest_start(span) < position { return true }
-  earliest_start(span) < position and starts.start_of(span) < position
-}
-
-fn earliest_start(span: Span) -> Int { bounds.earliest_start(ending_of(span), span.size) }
-fn latest_start(span: Span) -> Int { bounds.latest_start(ending_of(span), span.size) }
-
-internal fn ending_of(span: Span) -> Ending { Ending { end: span.end, errors: span.errors } }

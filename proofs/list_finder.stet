@@ -102,7 +102,7 @@ proof fn are_in_window<T: Key + Copy + Owned>(recent: ListRecent<T>, longest_hit
 }
 
 proof fn starts_keep_order<T: Key + Copy + Owned>(recent: ListRecent<T>) {
-  claim list_tidy.keeps_order(recent)
+  claim list_pending.keeps_order(recent)
 
   list_search.starts_are_by_end(recent.searches())
 }

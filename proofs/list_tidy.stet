@@ -2,30 +2,6 @@
 
 part of list_tidy
 
-internal spec fn can_start(starts: any SpanStarts, spans: [Span]) -> Bool {
-  keeps_order(starts) and every span in spans { starts.knows(span) and is_sound(span) }
-}
-
-// Of one pattern's hits, a later one never has an earlier start.
-internal spec fn keeps_order(starts: any SpanStarts) -> Bool {
-  opaque
-
-  every span: Span {
-    every later: Span {
-      if starts.knows(span) and starts.knows(later) and span.place == later.place {
-        span.size == later.size and (span.end > later.end or span.start <= later.start)
-      }
-    }
-  }
-}
-
-spec fn is_best_of(best: Span?, spans: [Span]) -> Bool {
-  match best {
-    none => spans.size == 0
-    some(first) => spans.has(first) and every span in spans { not span.beats(first) }
-  }
-}
-
 // Whether this is the best of those that start at a position or later.
 spec fn is_best_from(best: Span?, spans: [Span], position: Int) -> Bool {
   match best {
