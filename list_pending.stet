@@ -1,6 +1,8 @@
-// Compares the hits that a ListTidier holds back, while it asks for as few of their starts as it
-// can. Unlike a Tidier, it can only rely on the starts being in the order of the ends for one
-// pattern at a time.
+// Finds the best of the hits that a ListTidier holds back, and drops those that have lost.
+//
+// A hit has lost if it starts before `from`, which is where the last chosen one ends. `may_follow`
+// can tell that of most by their lengths. Finding a start is costly, so the rest stay until one of
+// them is in the way, and then `drop_lost` asks about them.
 
 part proofs/list_pending
 
@@ -29,10 +31,132 @@ internal trait SpanStarts {
     claim every index, span in spans { (index < result) == (span.start < position) }
 }
 
-// Whether a hit may start at a position or later, going by its length alone.
-internal fn may_follow(span: Span, position: Size) -> Bool { latest_start(span) >= position }
+// The best of the hits that lie between two positions.
+internal fn best_between(
+  edit spans: List<Span>,
+  from: Size,
+  to: Int,
+  starts: any SpanStarts,
+) -> Span? {
+  proved require are_in_order(spans) and can_start(starts, spans)
+  claim never panics except ["deep values"]
+  claim terminates
+  claim are_left_of(spans, old spans, from) and is_best_between(result, spans, from, to)
+  claim result is not none or every span in spans { span.end > to }
 
-internal fn ending_by(spans: [Span], position: Int) -> [Span] {
+  best = try best_of(ending_by(spans, to), starts)
+  if not starts_before(best, from, starts) { return best }
+
+  // There's no need to ask about a hit that has more errors than one that's sure not to have lost.
+  most_errors = fewest_errors_from(ending_by(spans, to), from)
+  drop_lost(edit spans, from, to, most_errors, starts)
+  best_of(ending_by(spans, to), starts)
+}
+
+// The best of those that lie between a position and a winner.
+internal fn best_before(
+  edit spans: List<Span>,
+  from: Size,
+  winner: Span,
+  starts: any SpanStarts,
+) -> Span? {
+  proved require are_in_order(spans) and can_start(starts, spans) and can_start(starts, [winner])
+  claim never panics except ["deep values"]
+  claim terminates
+  claim are_left_of(spans, old spans, from) and is_best_between(result, spans, from, winner.start)
+
+  // The winner's start only matters if a hit ends within its bounds.
+  last = try ending_by(spans, latest_start(winner)).last()
+  to = if may_precede(winner, last.end) { starts.start_of(winner) } else { last.end }
+  best_between(edit spans, from, to, starts)
+}
+
+// Sees to it that the first hit hasn't lost.
+internal fn drop_lost_oldest(edit spans: List<Span>, from: Size, starts: any SpanStarts) {
+  proved require are_in_order(spans) and can_start(starts, spans)
+  claim never panics except ["deep values"]
+  claim terminates
+  claim are_left_of(spans, old spans, from) and (spans.is_empty() or spans[0].start >= from)
+
+  if spans.first() is some(oldest) and starts_before(oldest, from, starts) {
+    drop_lost(edit spans, from, Size.largest(), Size.largest(), starts)
+  }
+}
+
+// Drops the hits that have lost. It only asks about those that end by `to` with at most this many
+// errors, so others may stay.
+fn drop_lost(
+  edit spans: List<Span>,
+  from: Size,
+  to: Int,
+  most_errors: Size,
+  starts: any SpanStarts,
+) {
+  proved require are_in_order(spans) and can_start(starts, spans)
+  claim never panics except ["deep values"]
+  claim terminates
+  claim are_left_of(spans, old spans, from)
+  claim every span in spans {
+    span.start >= from or span.end > to or span.errors > most_errors
+  }
+
+  suspects =
+    ending_by(spans, to).filter(span => span.errors <= most_errors and may_precede(span, from))
+  lost_to = last_lost_ends(suspects, from, starts)
+  spans.retain(span => not may_precede(span, from) or span.end > (lost_to.get(span.place) else 0))
+}
+
+// For each place, where the last of its hits that have lost ends. A pattern's starts are in the
+// order of its ends, so all its earlier hits have lost too.
+fn last_lost_ends(spans: [Span], from: Size, starts: any SpanStarts) -> Map<Size, Size> {
+  proved require are_in_order(spans) and can_start(starts, spans)
+  claim never panics except ["deep values"]
+  claim terminates
+  claim every span in spans {
+    span.start >= from or span.end <= (result.get(span.place) else 0)
+  }
+
+  claim are_lost_ends(result, spans, from)
+
+  var lost_to = Map<Size, Size>()
+  groups = spans.group_by(span => span.place)
+  for place, group in groups {
+    invariant are_lost_ends(lost_to, spans, from)
+    invariant every span in spans {
+      _rest.has(span.place) or span.start >= from or span.end <= (lost_to.get(span.place) else 0)
+    }
+
+    prove are_in_order(group)
+      and every span: Span { group.has(span) == (spans.has(span) and span.place == place) }
+
+    count = starts.count_starting_before(group, from)
+    prove every span in group {
+      span.start >= from or (count > 0 and span.end <= group[count - 1].end)
+    }
+
+    if count > 0 { lost_to[place] = group[count - 1].end }
+  }
+
+  lost_to
+}
+
+// The fewest errors of any hit that's sure to start at a position or later. If there's no such hit,
+// this is more than any has.
+fn fewest_errors_from(spans: [Span], position: Size) -> Size {
+  claim never panics
+  claim terminates
+  claim result == Size.largest()
+    or any span in spans { span.errors == result and not may_precede(span, position) }
+
+  var fewest: Size = Size.largest()
+  for span in spans {
+    if not may_precede(span, position) { fewest = min(fewest, span.errors) }
+  }
+
+  fewest
+}
+
+fn ending_by(spans: [Span], position: Int) -> [Span] {
   proved require are_in_order(spans)
   claim never panics
   claim are_in_order(result)
@@ -43,44 +167,7 @@ internal fn ending_by(spans: [Span], position: Int) -> [Span] {
   spans[..spans.partition_point(span => span.end <= position)]
 }
 
-// Returns the hits that start at a position or later. Each pattern's are the last of its own.
-internal fn starting_from(spans: [Span], position: Size, starts: any SpanStarts) -> List<Span> {
-  proved require are_in_order(spans) and can_start(starts, spans)
-  claim never panics except ["deep values"]
-  claim terminates
-  claim are_in_order(result)
-  claim every span: Span {
-    result.has(span) == (spans.has(span) and span.start >= position)
-  }
-
-  var dropped_to = Map<Size, Size>()
-  groups = spans.group_by(span => span.place)
-  for place, group in groups {
-    invariant every span in spans {
-      if _rest.has(span.place) {
-        not dropped_to.has(span.place)
-      } else {
-        (span.end > (dropped_to.get(span.place) else 0)) == (span.start >= position)
-      }
-    }
-
-    prove are_in_order(group)
-      and every span: Span { group.has(span) == (spans.has(span) and span.place == place) }
-
-    count = starts.count_starting_before(group, position)
-
-    // The group is by end, so the last end that's dropped tells its hits apart.
-    prove every span in group {
-      (count > 0 and span.end <= group[count - 1].end) == (span.start < position)
-    }
-
-    if count > 0 { dropped_to[place] = group[count - 1].end }
-  }
-
-  spans.filter(span => span.end > (dropped_to.get(span.place) else 0))
-}
-
-internal fn best_of(spans: [Span], starts: any SpanStarts) -> Span? {
+fn best_of(spans: [Span], starts: any SpanStarts) -> Span? {
   proved require are_in_order(spans) and can_start(starts, spans)
   claim never panics except ["deep values"]
   claim terminates
@@ -165,17 +252,21 @@ internal fn rank(span: Span, starts: any SpanStarts) -> (Int, Int, Int, Int) {
   (starts.start_of(span), -span.size, span.end, span.place)
 }
 
-internal fn starts_before(span: Span, position: Size, starts: any SpanStarts) -> Bool {
+fn starts_before(span: Span, position: Size, starts: any SpanStarts) -> Bool {
   proved require starts.knows(span) and is_sound(span)
   claim never panics except ["deep values"]
   claim terminates
   claim result == (span.start < position)
 
-  if latest_start(span) < position { return true }
-  earliest_start(span) < position and starts.start_of(span) < position
+  if not may_follow(span, position) { return true }
+  may_precede(span, position) and starts.start_of(span) < position
 }
 
-internal fn earliest_start(span: Span) -> Int { bounds.earliest_start(ending_of(span), span.size) }
-internal fn latest_start(span: Span) -> Int { bounds.latest_start(ending_of(span), span.size) }
+// Whether a hit may start before a position, or at it or later, going by its length alone.
+fn may_precede(span: Span, position: Size) -> Bool { earliest_start(span) < position }
+internal fn may_follow(span: Span, position: Size) -> Bool { latest_start(span) >= position }
+
+fn earliest_start(span: Span) -> Int { bounds.earliest_start(ending_of(span), span.size) }
+fn latest_start(span: Span) -> Int { bounds.latest_start(ending_of(span), span.size) }
 
 internal fn ending_of(span: Span) -> Ending { Ending { end: span.end, errors: span.errors } }

@@ -9,8 +9,8 @@
 
 part proofs/list_tidy
 
-import ./list_pending { SpanStarts, best_of, can_start, earliest_start, ending_by, latest_start }
-import ./list_pending { may_follow, rank, starting_from, starts_before }
+import ./list_pending { SpanStarts, are_left_of, best_before, best_between, can_start }
+import ./list_pending { drop_lost_oldest, is_best_between, may_follow, rank }
 import ./list_search { Span, all_extend, are_apart, are_hits_after, are_in_order }
 import ./list_search { has_copy_before, is_prompt, is_settled, is_sound, is_tidy_before }
 import ./search { Search }
@@ -23,7 +23,8 @@ internal type ListTidier {
   internal readonly longest_pattern: Size,
   // No hit is longer than this.
   longest_hit: Size,
-  // The hits that are neither chosen nor dropped yet, by end.
+  // The hits that are neither chosen nor dropped yet, by end. Some may have lost already, by
+  // overlapping the last chosen one, as list_pending.stet describes.
   internal readonly pending: List<Span> = [],
   // The best of those at the last review, or a better flawless one that has come since.
   leader: Span? = none,
@@ -31,8 +32,8 @@ internal type ListTidier {
   review_at: Int = no_review,
   // Where the last chosen hit ends.
   chosen_to: Size = 0,
-  // Whether some pending hits may start before that. They can't be chosen.
-  may_overlap: Bool = false,
+  // Whether `check_oldest` has done its work since that choice.
+  is_oldest_checked: Bool = true,
   // No flawless hit that's still to end starts before this position.
   internal readonly copies_from: Size = 0,
   // All the hits that it has taken, and those of them that have been chosen.
@@ -52,7 +53,7 @@ internal spec fn ListTidier.is_new(self) -> Bool {
   @is_at(0) and @seen.size == 0 and @given.size == 0 and @pending.size == 0 and @copies_from == 0
 }
 
-// The first hit that may still be chosen, or have its start asked for.
+// The first hit that may still have its start asked for. None that ends before it will be chosen.
 internal fn ListTidier.oldest(self) -> Span? { @pending.first() }
 
 // Takes all the new hits up to `position`, and returns those that are now sure to be chosen.
@@ -83,24 +84,24 @@ internal fn ListTidier.push(
   }
 
   @settle(position + 1, starts, edit chosen)
-  @drop_overlapping(position, starts)
+  @check_oldest(position, starts)
   chosen
 }
 
-// A Widener waits for the oldest pending hit. Once no later one can overlap the last that was
-// chosen, it mustn't wait for those that do.
-fn ListTidier.drop_overlapping(edit self, position: Size, starts: any SpanStarts) {
+// A Widener waits for the oldest pending hit, so that mustn't be one that has lost. It waits anyway
+// while a hit that's still to end could overlap the last chosen one, so one check after that will
+// do.
+fn ListTidier.check_oldest(edit self, position: Size, starts: any SpanStarts) {
   proved require @is_at(position) and can_start(starts, @pending)
   claim never panics except ["deep values"]
   claim terminates
   claim @is_at(position) and @knows_the_same(old self) and @given == old @given
   claim every span in @pending { (old @pending).has(span) }
 
-  if not @may_overlap or position + 1 < @chosen_to + @longest_hit { return }
-  if @oldest()?.end == @leader?.end { return }
-  clear = starting_from(@pending, @chosen_to, starts)
-  proof overlapping_are_dropped(self, clear, position)
-  (@pending, @may_overlap) = (clear, false)
+  if @is_oldest_checked or position + 1 < @chosen_to + @longest_hit { return }
+  drop_lost_oldest(edit @pending, @chosen_to, starts)
+  proof lost_are_dropped(old self, @pending, [])
+  @is_oldest_checked = true
 }
 
 internal fn ListTidier.holds_flawless(self) -> Bool { @leader?.errors == 0 }
@@ -162,7 +163,6 @@ fn ListTidier.add(edit self, span: Span, starts: any SpanStarts) {
   if not may_follow(span, @chosen_to) { return }
   proof reach_grows(@longest_pattern, max(@leader?.errors else 0, span.errors), span.errors)
   @pending.push(span)
-  if earliest_start(span) < @chosen_to { @may_overlap = true }
 
   leader = @leader else span
   if span.errors > leader.errors { return }
@@ -203,18 +203,18 @@ fn ListTidier.settle(edit self, next_end: Int, starts: any SpanStarts, edit chos
   }
 }
 
-// Makes the best of the pending hits the leader.
+// Makes the leader the best of the pending hits that haven't lost.
 fn ListTidier.review(edit self, starts: any SpanStarts, position: ProofOnly<Int>) {
   proved require @can_review(position) and can_start(starts, @pending)
   claim never panics except ["deep values"]
   claim terminates
   claim @has_taken(position) and @review_at == no_review and @knows_the_same(old self)
   claim @given == old @given and @chosen_to == old @chosen_to
-  claim @pending == old @pending or @pending.size == 0
+  claim every span in @pending { (old @pending).has(span) }
 
-  @leader = @best_clear(@pending, starts)
+  @leader = best_between(edit @pending, @chosen_to, Size.largest(), starts)
+  proof lost_are_dropped(old self, @pending, [])
   @review_at = no_review
-  if @leader is none { @pending.clear() }
 }
 
 // Chooses the leader, and before it the best of the hits that fit into the gap on its left.
@@ -253,7 +253,10 @@ fn ListTidier.choose_up_to(
 
     decreases (Size.largest() - @chosen_to, winners.last()?.end else 0)
 
-    if @best_before(winner, starts) is some(next) {
+    spec before = self
+    best = best_before(edit @pending, @chosen_to, winner, starts)
+    proof lost_are_dropped(before, @pending, winners)
+    if best is some(next) {
       proof one_more_winner(self, winners, next)
       winners.push(next)
     } else {
@@ -279,57 +282,6 @@ fn ListTidier.give(edit self, span: Span, winners: ProofOnly<List<Span>>) {
   claim every other in @pending { (old @pending).has(other) }
 
   @given = proof_only(@given + [span])
-  @chosen_to = span.end
-  @may_overlap = false
-  var count: Size = 0
-  for at in 0..@pending.size {
-    invariant @pending[at..] == (old @pending)[at..]
-    invariant @pending[..count] == (old @pending)[..at].filter(other => may_follow(other, span.end))
-    invariant @may_overlap or every other in @pending[..count] { span.end <= other.start }
-
-    other = @pending[at]
-    if not may_follow(other, span.end) { continue }
-    if earliest_start(other) < span.end { @may_overlap = true }
-    @pending[count] = other
-    count += 1
-  }
-
-  @pending.truncate(count)
-}
-
-// The best of the pending hits that lie between the last chosen one and a winner.
-fn ListTidier.best_before(self, winner: Span, starts: any SpanStarts) -> Span? {
-  proved require @is_divided() and can_start(starts, @pending) and can_start(starts, [winner])
-  claim never panics except ["deep values"]
-  claim terminates
-  claim @is_best_up_to(result, winner.start)
-
-  var spans = ending_by(@pending, latest_start(winner))
-  last = try spans.last()
-  if last.end > earliest_start(winner) { spans = ending_by(spans, starts.start_of(winner)) }
-  @best_clear(spans, starts)
-}
-
-// The best of some pending hits, but for those that overlap the last chosen one.
-fn ListTidier.best_clear(self, spans: [Span], starts: any SpanStarts) -> Span? {
-  proved require are_in_order(spans) and can_start(starts, spans)
-  proved require @may_overlap or every span in spans { @chosen_to <= span.start }
-  claim never panics except ["deep values"]
-  claim terminates
-  claim is_best_from(result, spans, @chosen_to)
-
-  best = try best_of(spans, starts)
-  if not @may_overlap or not starts_before(best, @chosen_to, starts) { return best }
-
-  // There's no need to ask about a hit that loses to one that's sure to be clear.
-  var sure: Span? = none
-  for span in spans {
-    invariant sure is not some(clear) or (spans.has(clear) and clear.start >= @chosen_to)
-
-    if earliest_start(span) < @chosen_to { continue }
-    if sure is not some(clear) or span.errors < clear.errors { sure = span }
-  }
-
-  rivals = spans.filter(span => sure is not some(clear) or span.errors <= clear.errors)
-  best_of(starting_from(rivals, @chosen_to, starts), starts)
+  (@chosen_to, @is_oldest_checked) = (span.end, false)
+  @pending.retain(other => may_follow(other, span.end))
 }

@@ -19,13 +19,6 @@ internal spec fn keeps_order(starts: any SpanStarts) -> Bool {
   }
 }
 
-internal spec fn is_best_of(best: Span?, spans: [Span]) -> Bool {
-  match best {
-    none => spans.size == 0
-    some(first) => spans.has(first) and every span in spans { not span.beats(first) }
-  }
-}
-
 // The same of some hits, for code that asks for no starts.
 spec fn are_comparable(spans: [Span]) -> Bool {
   every span in spans {
@@ -33,6 +26,43 @@ spec fn are_comparable(spans: [Span]) -> Bool {
       if span.place == later.place {
         span.size == later.size and (span.end > later.end or span.start <= later.start)
       }
+    }
+  }
+}
+
+spec fn is_best_of(best: Span?, spans: [Span]) -> Bool {
+  match best {
+    none => spans.size == 0
+    some(first) => spans.has(first) and every span in spans { not span.beats(first) }
+  }
+}
+
+// Whether this is the best of those that lie between two positions.
+internal spec fn is_best_between(best: Span?, spans: [Span], from: Int, to: Int) -> Bool {
+  match best {
+    none => every span in spans { not lies_between(span, from, to) }
+    some(first) => spans.has(first) and lies_between(first, from, to) and every span in spans {
+      if lies_between(span, from, to) { not span.beats(first) }
+    }
+  }
+}
+
+spec fn lies_between(span: Span, from: Int, to: Int) -> Bool {
+  from <= span.start and span.end <= to
+}
+
+// These are what's left of some earlier hits, of which only ones that have lost are gone.
+internal spec fn are_left_of(spans: [Span], earlier: [Span], from: Int) -> Bool {
+  are_in_order(spans)
+    and (every span in spans { earlier.has(span) })
+    and every span in earlier { span.start < from or spans.has(span) }
+}
+
+// Each is the end of a hit at that place that has lost.
+spec fn are_lost_ends(ends: Map<Size, Size>, spans: [Span], from: Int) -> Bool {
+  every place, end in ends {
+    any span in spans {
+      span.place == place and span.end == end and span.start < from
     }
   }
 }

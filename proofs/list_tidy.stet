@@ -2,29 +2,9 @@
 
 part of list_tidy
 
-// Whether this is the best of those that start at a position or later.
-spec fn is_best_from(best: Span?, spans: [Span], position: Int) -> Bool {
-  match best {
-    none => every span in spans { span.start < position }
-    some(first) => spans.has(first) and position <= first.start and every span in spans {
-      if position <= span.start { not span.beats(first) }
-    }
-  }
-}
-
-// Whether this hit is pending, and lies between the last chosen one and a position.
-spec fn ListTidier.may_choose(self, span: Span, position: Int) -> Bool {
-  @pending.has(span) and @chosen_to <= span.start and span.end <= position
-}
-
-// Whether this is the best of those.
+// Whether this is the best of the pending hits that lie between the last chosen one and a position.
 spec fn ListTidier.is_best_up_to(self, best: Span?, position: Int) -> Bool {
-  match best {
-    none => every span in @pending { not @may_choose(span, position) }
-    some(first) => @may_choose(first, position) and every span in @pending {
-      if @may_choose(span, position) { not span.beats(first) }
-    }
-  }
+  is_best_between(best, @pending, @chosen_to, position)
 }
 
 // Each hit that's been seen has been settled by one that's been given or soon will be, or else it's
@@ -61,9 +41,7 @@ spec fn ListTidier.is_divided(self) -> Bool {
     and (every span in @given { @seen.has(span) and span.end <= @chosen_to })
     and (every span in @seen { is_sound(span) })
     and are_in_order(@pending)
-    and every span in @pending {
-      @seen.has(span) and @chosen_to < span.end and (@may_overlap or @chosen_to <= span.start)
-    }
+    and every span in @pending { @seen.has(span) and @chosen_to < span.end }
 }
 
 // The furthest that a pending hit can end before the start of a leader with this many errors. A
@@ -111,7 +89,7 @@ spec fn ListTidier.can_review(self, position: Int) -> Bool {
   @is_divided()
     and is_accounted(@seen, @given, @pending, @chosen_to, [])
     and (every span in @seen { span.size <= @longest_pattern and span.end <= position })
-    and (@leader is not some(leader) or @may_choose(leader, Size.largest()))
+    and (@leader is not some(leader) or (@pending.has(leader) and @chosen_to <= leader.start))
     and @are_near_leader()
 }
 
@@ -173,15 +151,11 @@ spec fn ListTidier.knows_the_same(self, earlier: ListTidier) -> Bool {
 }
 
 // The hits that start before the last chosen one ends are settled already.
-proof fn overlapping_are_dropped(tidier: ListTidier, clear: List<Span>, position: Int) {
-  require tidier.is_at(position), are_in_order(clear), clear.size <= Size.max_items()
-  require every span: Span {
-    clear.has(span) == (tidier.pending.has(span) and span.start >= tidier.chosen_to)
-  }
+proof fn lost_are_dropped(tidier: ListTidier, left: [Span], winners: [Span]) {
+  require is_accounted(tidier.seen, tidier.given, tidier.pending, tidier.chosen_to, winners)
+  require are_left_of(left, tidier.pending, tidier.chosen_to)
 
-  claim ListTidier { ..tidier, pending: clear, may_overlap: false }.is_at(position)
-
-  prove every span in clear { tidier.pending.has(span) }
+  claim is_accounted(tidier.seen, tidier.given, left, tidier.chosen_to, winners)
 }
 
 // A hit that overlaps the new winner and no other is on the same side of the last one, so it's no
