@@ -10,7 +10,7 @@
 part proofs/list_tidy
 
 import ./list_pending { SpanStarts, are_left_of, best_before, best_between, can_start }
-import ./list_pending { drop_lost_oldest, is_best_between, may_follow, rank }
+import ./list_pending { drop_lost_oldest, is_best_between, may_beat, may_follow, rank }
 import ./list_search { Span, all_extend, are_apart, are_hits_after, are_in_order }
 import ./list_search { has_copy_before, is_prompt, is_settled, is_sound, is_tidy_before }
 import ./search { Search }
@@ -26,22 +26,28 @@ internal type ListTidier {
   // The hits that are neither chosen nor dropped yet, by end. Some may have lost already, by
   // overlapping the last chosen one, as list_pending.stet describes.
   internal readonly pending: List<Span> = [],
-  // The best of those at the last review, or a better flawless one that has come since.
-  leader: Span? = none,
-  // If another has come that may be better, neither is due until the next hit ends here or later.
-  review_at: Int = no_review,
+  lead: Lead = :nobody,
   // Where the last chosen hit ends.
   chosen_to: Size = 0,
   // Whether `check_oldest` has done its work since that choice.
   is_oldest_checked: Bool = true,
   // No flawless hit that's still to end starts before this position.
   internal readonly copies_from: Size = 0,
+  // The best pending hit that hasn't lost. The proofs know which that is, even if `lead` doesn't.
+  best: ProofOnly<Span?> = proof_only(none),
   // All the hits that it has taken, and those of them that have been chosen.
   internal readonly seen: ProofOnly<List<Span>> = proof_only([]),
   internal readonly given: ProofOnly<List<Span>> = proof_only([]),
 }
 
-const no_review = Int.max_value()
+// What's known of the leader, which is the best pending hit that hasn't lost.
+type Lead =
+  // No hit is pending.
+  | nobody
+  | known(Span)
+  // It would take a review to find it. But any leader has errors, and isn't due until the next hit
+  // ends at this position or later, so the review can wait until then.
+  | unknown(Int)
 
 internal fn ListTidier.new(longest_pattern: Size, longest_hit: Size) -> ListTidier {
   claim result.is_new() and result.longest_pattern == longest_pattern
@@ -104,7 +110,9 @@ fn ListTidier.check_oldest(edit self, position: Size, starts: any SpanStarts) {
   @is_oldest_checked = true
 }
 
-internal fn ListTidier.holds_flawless(self) -> Bool { @leader?.errors == 0 }
+internal fn ListTidier.holds_flawless(self) -> Bool {
+  @lead is :known(leader) and leader.errors == 0
+}
 
 // Learns that no exact copy of a pattern is under way from before a position, and returns the hits
 // that are now sure to be chosen.
@@ -137,8 +145,8 @@ internal fn ListTidier.finish(edit self, starts: any SpanStarts) -> List<Span> {
   claim @is_new() and @longest_pattern == old @longest_pattern
 
   var chosen = List<Span>()
-  @review(starts, proof_only(Size.largest()))
-  while @leader is some(leader) {
+  @review(starts)
+  while @lead is :known(leader) {
     invariant @given == old @given + chosen
     decreases Size.largest() - @chosen_to
 
@@ -161,16 +169,23 @@ fn ListTidier.add(edit self, span: Span, starts: any SpanStarts) {
 
   @seen = proof_only(@seen + [span])
   if not may_follow(span, @chosen_to) { return }
-  proof reach_grows(@longest_pattern, max(@leader?.errors else 0, span.errors), span.errors)
+  proof reach_grows(@longest_pattern, max(@best?.errors else 0, span.errors), span.errors)
   @pending.push(span)
+  @lead = @lead_with(span, starts)
+  @best = proof_only(@best_with(span))
+}
 
-  leader = @leader else span
-  if span.errors > leader.errors { return }
-  if span.errors > 0 {
-    @review_at = min(@review_at, min(@due_at(span), @due_at(leader)))
-  } else if leader.errors > 0 or rank(span, starts) <= rank(leader, starts) {
-    // A flawless hit's start is known, and it may be due at once.
-    (@leader, @review_at) = (span, no_review)
+// What's known of the leader once a new hit is held too. Only flawless hits are ranked at once,
+// since their starts cost nothing to find, and they may be due at once.
+fn ListTidier.lead_with(self, span: Span, starts: any SpanStarts) -> Lead {
+  match @lead {
+    :known(leader) if not may_beat(span, leader) => :known(leader)
+    :known(leader) if leader.errors == 0 =>
+      :known(if rank(span, starts) < rank(leader, starts) { span } else { leader })
+    _ if span.errors == 0 => :known(span)
+    :nobody => :unknown(@due_at(span))
+    :known(leader) => :unknown(min(@due_at(leader), @due_at(span)))
+    :unknown(due_at) => :unknown(min(due_at, @due_at(span)))
   }
 }
 
@@ -181,40 +196,47 @@ fn ListTidier.due_at(self, span: Span) -> Int { span.end + @longest_pattern + sp
 // The leader, once no hit that ends at `next_end` or later could undo its choice. Only a flawless
 // one that starts no later can beat a flawless leader.
 fn ListTidier.due_leader(self, next_end: Int) -> Span? {
-  leader = try @leader
+  :known(leader) = @lead else return none
   if leader.errors == 0 and leader.end - leader.size < @copies_from { return leader }
   if @due_at(leader) <= next_end { leader } else { none }
 }
 
 fn ListTidier.settle(edit self, next_end: Int, starts: any SpanStarts, edit chosen: List<Span>) {
-  proved require @has_taken(next_end) and @is_final(next_end) and next_end < no_review
+  proved require @has_taken(next_end) and @is_final(next_end)
   proved require can_start(starts, @pending) and can_start(starts, chosen)
   claim never panics except ["deep values"]
   claim terminates
   claim @awaits(next_end) and @knows_the_same(old self) and @has_given(old self, old chosen, chosen)
   claim can_start(starts, chosen) and every span in @pending { (old @pending).has(span) }
 
-  if @review_at <= next_end { @review(starts, proof_only(next_end)) }
+  if @needs_review(next_end) { @review(starts) }
   while @due_leader(next_end) is some(leader) {
-    invariant @has_taken(next_end) and @is_final(next_end) and next_end < @review_at
+    invariant @has_taken(next_end) and @is_final(next_end) and not @needs_review(next_end)
     decreases Size.largest() - @chosen_to
 
     @choose_up_to(leader, starts, edit chosen, proof_only(next_end))
   }
 }
 
-// Makes the leader the best of the pending hits that haven't lost.
-fn ListTidier.review(edit self, starts: any SpanStarts, position: ProofOnly<Int>) {
-  proved require @can_review(position) and can_start(starts, @pending)
+fn ListTidier.needs_review(self, next_end: Int) -> Bool {
+  @lead is :unknown(due_at) and due_at <= next_end
+}
+
+// Finds the leader.
+fn ListTidier.review(edit self, starts: any SpanStarts) {
+  proved require @is_divided() and is_accounted(@seen, @given, @pending, @chosen_to, [])
+  proved require can_start(starts, @pending)
   claim never panics except ["deep values"]
   claim terminates
-  claim @has_taken(position) and @review_at == no_review and @knows_the_same(old self)
-  claim @given == old @given and @chosen_to == old @chosen_to
-  claim every span in @pending { (old @pending).has(span) }
+  claim @is_divided() and is_accounted(@seen, @given, @pending, @chosen_to, [])
+  claim @is_best_up_to(@best, Size.largest()) and @is_lead_right() and @lead is not :unknown(_)
+  claim @knows_the_same(old self) and @given == old @given and @chosen_to == old @chosen_to
+  claim are_left_of(@pending, old @pending, @chosen_to)
 
-  @leader = best_between(edit @pending, @chosen_to, Size.largest(), starts)
+  best = best_between(edit @pending, @chosen_to, Size.largest(), starts)
   proof lost_are_dropped(old self, @pending, [])
-  @review_at = no_review
+  @lead = if best is some(leader) { :known(leader) } else { :nobody }
+  @best = proof_only(best)
 }
 
 // Chooses the leader, and before it the best of the hits that fit into the gap on its left.
@@ -225,11 +247,11 @@ fn ListTidier.choose_up_to(
   edit chosen: List<Span>,
   position: ProofOnly<Int>,
 ) {
-  proved require @has_taken(position) and @leader == leader and @review_at == no_review
+  proved require @has_taken(position) and @lead == :known(leader)
   proved require can_start(starts, @pending) and can_start(starts, chosen)
   claim never panics except ["deep values"]
   claim terminates
-  claim @has_taken(position) and @review_at == no_review and @knows_the_same(old self)
+  claim @has_taken(position) and @lead is not :unknown(_) and @knows_the_same(old self)
   claim @has_given(old self, old chosen, chosen) and can_start(starts, chosen)
   claim @given.has(leader) and @chosen_to == leader.end > old @chosen_to
   claim every span in @pending { (old @pending).has(span) }
@@ -266,8 +288,8 @@ fn ListTidier.choose_up_to(
     }
   }
 
-  @leader = none
-  @review(starts, position)
+  @review(starts)
+  proof if @best is some(next) { reach_grows(@longest_pattern, next.errors, next.errors) }
 }
 
 // Moves past the last of the winners, and drops the hits that are sure to start before its end.

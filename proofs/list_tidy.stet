@@ -66,14 +66,28 @@ internal spec fn ListTidier.furthest_back(self) -> Int {
   reach(@longest_pattern, 0) + 4 * @longest_pattern
 }
 
-// The pending hits are all near any of them that a review might make the leader.
-spec fn ListTidier.are_near_leader(self) -> Bool {
-  every next in @pending {
-    if @chosen_to <= next.start and (@leader is not some(leader) or not leader.beats(next)) {
-      every span in @pending {
-        span.end < next.end + 2 * @longest_pattern
-          and next.start - span.end <= reach(@longest_pattern, next.errors)
-      }
+// The pending hits are all near the best of them.
+spec fn ListTidier.are_near_best(self) -> Bool {
+  @best is not some(best) or every span in @pending {
+    span.end < best.end + 2 * @longest_pattern
+      and best.start - span.end <= reach(@longest_pattern, best.errors)
+  }
+}
+
+// What `best` is once a new hit is held too.
+spec fn ListTidier.best_with(self, span: Span) -> Span? {
+  if span.start < @chosen_to { return @best }
+  if @best is some(best) and not span.beats(best) { best } else { span }
+}
+
+// If the pending hits have all lost, a review drops them by the time that the first would be due.
+spec fn ListTidier.is_lead_right(self) -> Bool {
+  match @lead {
+    :nobody => @pending.size == 0
+    :known(leader) => @best == leader
+    :unknown(due_at) => match @best {
+      some(best) => best.errors > 0 and due_at <= best.end + @longest_pattern + best.errors
+      none => every span in @pending { due_at <= span.end + @longest_pattern + span.errors }
     }
   }
 }
@@ -85,26 +99,13 @@ internal proof fn oldest_is_recent(tidier: ListTidier, position: Int) {
 }
 
 // The tidier has taken its hits, of which none ends after a position.
-spec fn ListTidier.can_review(self, position: Int) -> Bool {
+internal spec fn ListTidier.has_taken(self, position: Int) -> Bool {
   @is_divided()
     and is_accounted(@seen, @given, @pending, @chosen_to, [])
     and (every span in @seen { span.size <= @longest_pattern and span.end <= position })
-    and (@leader is not some(leader) or (@pending.has(leader) and @chosen_to <= leader.start))
-    and @are_near_leader()
-}
-
-// Also, any hit that could take the lead has errors, and will be reviewed by the time that it's
-// due.
-internal spec fn ListTidier.has_taken(self, position: Int) -> Bool {
-  @can_review(position)
-    and (@leader is not some(leader)
-      or @review_at == no_review
-      or (leader.errors > 0 and @review_at <= leader.end + @longest_pattern + leader.errors))
-    and every span in @pending {
-      if @leader is not some(leader) or (@chosen_to <= span.start and span.beats(leader)) {
-        span.errors > 0 and @review_at <= span.end + @longest_pattern + span.errors
-      }
-    }
+    and @is_best_up_to(@best, Size.largest())
+    and @is_lead_right()
+    and @are_near_best()
 }
 
 // The tidier may yet be given this hit, if it's given none that ends before `next_end`.
@@ -130,8 +131,8 @@ spec fn ListTidier.is_final(self, next_end: Int) -> Bool {
 spec fn ListTidier.awaits(self, next_end: Int) -> Bool {
   @has_taken(next_end)
     and @is_final(next_end)
-    and next_end < @review_at
-    and (@leader is not some(leader) or not @is_safe(leader, next_end))
+    and not @needs_review(next_end)
+    and (@lead is not :known(leader) or not @is_safe(leader, next_end))
 }
 
 internal spec fn ListTidier.is_at(self, position: Int) -> Bool {
