@@ -225,7 +225,7 @@ inline fn Alignment.add_column(edit self, accepting: [u64], room: ProofOnly<Size
   prove @passed.size == @target.skipped(column + 1)
     and @target.is_band(column, @passed.size, top, before)
   prove before == extended(@blocks[from..end], @band_size) and are_valid(before)
-  words = accepting[@passed.size..]
+  words = accepting[@passed.size..][..@band_size]
   _carries = advance_band(edit @blocks, from, end, to, words, @band_size)
   proof {
     band_moves_on(

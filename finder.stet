@@ -103,29 +103,33 @@ inline fn Finder.push_piece(edit self, piece: [T], edit hits: List<Hit<T>>) {
   proof piece_is_scanned(@tidier, earlier, @sweep.search(), @sweep.window.start)
   proof if @widener is none { hits_stay(hits, earlier, @sweep.search()) }
 
+  start = @sweep.window.end()
+  end = start + piece.size
+
+  // Most pieces have no endings, and come while no hit is held back.
+  is_quiet = endings.is_empty() and @tidier?.oldest() is none
+  if is_quiet and @widener is none {
+    @sweep.window.advance(piece, @sweep.earliest_needed(end))
+    return
+  }
+
   recent = Recent(@sweep, @sweep.window, piece)
-  if edit @tidier is some(tidier) { recent.tidy(edit endings, edit tidier) }
+  if not is_quiet and edit @tidier is some(tidier) {
+    endings = tidier.push(endings, end, recent, proof_only(start))
+  }
+
   prove given_by(@tidier, @sweep.search()) == given_by(old @tidier, earlier) + endings
 
-  end = @sweep.window.end() + piece.size
   next_end = @tidier?.oldest()?.end else end + 1
   if edit @widener is some(widener) {
     proof if @tidier is some(tidier) { tidy.is_settled_before_oldest(tidier, @sweep.search()) }
     hits.append(widener.push_alone(endings, next_end, @sweep, piece))
-  } else if not endings.is_empty() {
+  } else {
     recent.add_hits(endings, edit hits)
   }
 
   proof if @tidier is some(tidier) { tidy.oldest_is_recent(tidier, @sweep.search(), end) }
   @sweep.window.advance(piece, earliest_needed(@sweep, @widener, end, next_end))
-}
-
-// Replaces the chunk's endings by those that are now sure to be chosen.
-inline fn Recent.tidy(self, edit endings: List<Ending>, edit tidier: Tidier) {
-  // Most pieces leave a tidier nothing to do.
-  if endings.is_empty() and tidier.oldest() is none { return }
-  start = @window.end()
-  endings = tidier.push(endings, start + @chunk.size, self, proof_only(start))
 }
 
 // The window has to keep the symbols from this position on, once the stream has reached `end`. No

@@ -48,7 +48,7 @@ internal fn best_between(
   if not starts_before(best, from, starts) { return best }
 
   // There's no need to ask about a hit that has more errors than one that's sure not to have lost.
-  most_errors = fewest_errors_from(ending_by(spans, to), from)
+  most_errors = fewest_errors_from(ending_by(spans, to), from, best.errors)
   drop_lost(edit spans, from, to, most_errors, starts)
   best_of(ending_by(spans, to), starts)
 }
@@ -78,7 +78,7 @@ internal fn drop_lost_oldest(edit spans: List<Span>, from: Size, starts: any Spa
   claim terminates
   claim are_left_of(spans, old spans, from) and (spans.is_empty() or spans[0].start >= from)
 
-  if spans.first() is some(oldest) and starts_before(oldest, from, starts) {
+  if spans.first() is some(oldest) and may_precede(oldest, from) {
     drop_lost(edit spans, from, Size.largest(), Size.largest(), starts)
   }
 }
@@ -103,7 +103,11 @@ fn drop_lost(
   suspects =
     ending_by(spans, to).filter(span => span.errors <= most_errors and may_precede(span, from))
   lost_to = last_lost_ends(suspects, from, starts)
-  spans.retain(span => not may_precede(span, from) or span.end > (lost_to.get(span.place) else 0))
+
+  // A long pattern may be holding back thousands of later hits, which are quicker to move at once.
+  early = ending_by(spans, suspects.last()?.end else 0)
+  left = early.filter(span => span.end > (lost_to.get(span.place) else 0))
+  spans.replace_range(0, early.size, left)
 }
 
 // For each place, where the last of its hits that have lost ends. A pattern's starts are in the
@@ -141,8 +145,8 @@ fn last_lost_ends(spans: [Span], from: Size, starts: any SpanStarts) -> Map<Size
 }
 
 // The fewest errors of any hit that's sure to start at a position or later. If there's no such hit,
-// this is more than any has.
-fn fewest_errors_from(spans: [Span], position: Size) -> Size {
+// this is more than any has. None has fewer than `least`.
+fn fewest_errors_from(spans: [Span], position: Size, least: Size) -> Size {
   claim never panics
   claim terminates
   claim result == Size.largest()
@@ -151,6 +155,7 @@ fn fewest_errors_from(spans: [Span], position: Size) -> Size {
   var fewest: Size = Size.largest()
   for span in spans {
     if not may_precede(span, position) { fewest = min(fewest, span.errors) }
+    if fewest == least { break }
   }
 
   fewest

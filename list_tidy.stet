@@ -105,9 +105,12 @@ fn ListTidier.check_oldest(edit self, position: Size, starts: any SpanStarts) {
   claim every span in @pending { (old @pending).has(span) }
 
   if @is_oldest_checked or position + 1 < @chosen_to + @longest_hit { return }
+  @is_oldest_checked = true
+
+  // The leader hasn't lost, so if it ends with the oldest, there's nothing to gain by asking.
+  if @lead is :known(leader) and @oldest()?.end == leader.end { return }
   drop_lost_oldest(edit @pending, @chosen_to, starts)
   proof lost_are_dropped(old self, @pending, [])
-  @is_oldest_checked = true
 }
 
 internal fn ListTidier.holds_flawless(self) -> Bool {

@@ -13,7 +13,7 @@ type Recent<T: Key + Copy + Owned> {
 
 // The sweep has scanned up to the chunk's end. The window is its own, or one that a list shares.
 inline fn Recent.new(sweep: Sweep<T>, window: Window<T>, chunk: [T]) -> Recent<T> {
-  proved require window.is_part_of(sweep.search(), chunk, sweep.pattern)
+  proved require sweep.is_scanned() and window.is_part_of(sweep.search(), chunk, sweep.pattern)
 
   Sweep { pattern, column, .. } = sweep
   Recent { window, chunk, pattern, max_errors: column.allowance, whole: column.search }
@@ -58,7 +58,7 @@ fn Recent.hit(self, ending: Ending) -> Hit<T> {
   Hit { start, end: ending.end, errors: ending.errors, edits }
 }
 
-fn Recent.align(self, ending: Ending) -> Alignment {
+inline fn Recent.align(self, ending: Ending) -> Alignment {
   proved require @has_hit(ending)
   claim never panics except [hit_is_too_large]
   claim terminates

@@ -236,7 +236,8 @@ fn Widener.push_alone(
 ) -> List<Hit<T>> {
   spec stream = sweep.window.stream() + piece
   proved require @is_for(sweep) and @follows(sweep.window.stream()) and @has_symbols(sweep.window)
-  proved require sweep.window.is_part_of(sweep.search(), piece, sweep.pattern)
+  proved require sweep.is_scanned()
+    and sweep.window.is_part_of(sweep.search(), piece, sweep.pattern)
   proved require every ending in endings { Recent(sweep, sweep.window, piece).has_hit(ending) }
   proved require tidy.is_tidy_before(sweep.search(), endings_in(@chosen) + endings, next_end)
   claim never panics except [hit_is_too_large, "deep values"]
@@ -262,7 +263,7 @@ fn Widener.push_alone(
 fn Widener.finish_alone(edit self, hits: [Hit<T>], sweep: Sweep<T>) -> List<Hit<T>> {
   spec stream = sweep.window.stream()
   proved require @is_for(sweep) and @follows(stream) and @has_symbols(sweep.window)
-  proved require sweep.window.is_part_of(sweep.search(), [], sweep.pattern)
+  proved require sweep.is_scanned() and sweep.window.is_part_of(sweep.search(), [], sweep.pattern)
   proved require Recent(sweep, sweep.window, []).are_hits(hits)
   proved require tidy.is_tidy(sweep.search(), endings_in(@chosen) + endings_of(hits))
   claim never panics except ["deep values"]
