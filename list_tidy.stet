@@ -181,6 +181,8 @@ fn ListTidier.add(edit self, span: Span, starts: any SpanStarts) {
 // What's known of the leader once a new hit is held too. Only flawless hits are ranked at once,
 // since their starts cost nothing to find, and they may be due at once.
 fn ListTidier.lead_with(self, span: Span, starts: any SpanStarts) -> Lead {
+  proved require starts.knows(span) and (@lead is not :known(leader) or starts.knows(leader))
+
   match @lead {
     :known(leader) if not may_beat(span, leader) => :known(leader)
     :known(leader) if leader.errors == 0 =>

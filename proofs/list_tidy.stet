@@ -131,7 +131,7 @@ spec fn ListTidier.is_final(self, next_end: Int) -> Bool {
 spec fn ListTidier.awaits(self, next_end: Int) -> Bool {
   @has_taken(next_end)
     and @is_final(next_end)
-    and not @needs_review(next_end)
+    and (@lead is not :unknown(due_at) or next_end < due_at)
     and (@lead is not :known(leader) or not @is_safe(leader, next_end))
 }
 
