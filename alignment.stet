@@ -53,8 +53,7 @@ internal simd fn Alignment.new(
   claim terminates
   claim result.is_of(target.search, target.end)
 
-  // It takes room for a column for each symbol, and a hit that's mostly errors may only cover a
-  // few.
+  // Each symbol takes room for a column, and a hit that's mostly errors may only cover a few.
   is_mostly_errors = errors > max(masks.size / 2, block_size)
   room = if is_mostly_errors { hit_length(masks, before, errors, target) } else { before.size }
   band_size = band_size_for(masks, errors)

@@ -12,7 +12,8 @@ pub type Edit<T> =
   | delete(T)
 
 // The pattern's edits turn it into the stretch `start..end` of the stream, and `errors` of them are
-// errors. No stretch with that end takes fewer, and no shorter one takes as few.
+// errors. Unless the hit was widened, no stretch with that end takes fewer, and no shorter one
+// takes as few.
 pub data Hit<T> { start: Size, end: Size, errors: Size, edits: List<Edit<T>> }
 
 // Returns the symbols that were found, for a caller that no longer has that part of the stream.

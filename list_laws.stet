@@ -68,7 +68,8 @@ fn ListFinder.find_after_finish(edit self, stream: [T]) -> List<ListHit<T>> {
 }
 
 // Tidying never loses a flawless copy of any pattern, unless for a flawless hit that overlaps it.
-// That one starts earlier or covers all of it, so a phrase is never reported as just a part of it.
+// That one starts earlier or covers all of it, so a phrase never loses to a part of itself. But
+// once it has lost to a hit that starts earlier, a later part of it may be kept.
 pub proof fn no_listed_copy_is_tidied_away<T: Key + Copy + Owned>(
   entries: [Entry<T>],
   stream: List<T>,

@@ -5,7 +5,8 @@
 // only holds the latest hits.
 //
 // Finding a start is costly, and a long pattern has thousands of hits around each copy. So it asks
-// nothing about a hit as that comes, and only reviews them all once one may be due.
+// nothing about a hit as that comes, and only reviews them all once one may be due. A hit is due
+// once no hit that's still to end could undo its choice.
 
 part proofs/list_tidy
 
@@ -95,8 +96,7 @@ internal fn ListTidier.push(
 }
 
 // A Widener waits for the oldest pending hit, so that mustn't be one that has lost. It waits anyway
-// while a hit that's still to end could overlap the last chosen one, so one check after that will
-// do.
+// until no hit that's still to end could overlap the last chosen one, so one check then is enough.
 fn ListTidier.check_oldest(edit self, position: Size, starts: any SpanStarts) {
   proved require @is_at(position) and can_start(starts, @pending)
   claim never panics except ["deep values"]
@@ -206,6 +206,7 @@ fn ListTidier.due_leader(self, next_end: Int) -> Span? {
   if @due_at(leader) <= next_end { leader } else { none }
 }
 
+// Chooses leaders for as long as they're due, given that the next hit ends here or later.
 fn ListTidier.settle(edit self, next_end: Int, starts: any SpanStarts, edit chosen: List<Span>) {
   proved require @has_taken(next_end) and @is_final(next_end)
   proved require can_start(starts, @pending) and can_start(starts, chosen)

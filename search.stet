@@ -89,14 +89,14 @@ internal spec fn Search.endings(self, origin: Int, from: Int, to: Int) -> [Endin
 internal spec fn Search.start_of(self, end: Int) -> Int {
   opaque
 
-  @latest_start(end, end - 1)
+  @latest_fit(end, end - 1)
 }
 
-spec fn Search.latest_start(self, end: Int, start: Int) -> Int {
+spec fn Search.latest_fit(self, end: Int, start: Int) -> Int {
   decreases max(start, 0)
 
   if start <= 0 or @distance(0, start, @masks.size, end) <= @errors_at(end) { return start }
-  @latest_start(end, start - 1)
+  @latest_fit(end, start - 1)
 }
 
 // No hit is longer than this. Any ending can be reached with an error for each row.

@@ -1,7 +1,8 @@
 part of approx
 
 // The last symbols of the chunks before the one that's being searched, from position `start` on. A
-// chunk is read where it lies, since copying a symbol can cost more than searching it.
+// chunk is read where it lies, since copying a symbol can cost more than searching it. Only a
+// ListFinder copies each piece in first, since all of its patterns share that copy.
 type Window<T: Key + Copy + Owned> {
   start: Size = 0,
   symbols: List<T> = [],

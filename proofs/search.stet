@@ -99,8 +99,8 @@ internal proof fn later_origin(search: Search, origin: Int, later: Int, row: Int
   claim if later <= end - row - cell { search.cell(later, row, end) == cell }
 }
 
-proof fn latest_start_is_latest(search: Search, end: Int, from: Int) {
-  spec start = search.latest_start(end, from)
+proof fn latest_fit_is_latest(search: Search, end: Int, from: Int) {
+  spec start = search.latest_fit(end, from)
   spec errors = search.errors_at(end)
 
   require from >= 0
@@ -112,7 +112,7 @@ proof fn latest_start_is_latest(search: Search, end: Int, from: Int) {
     search.distance(0, later, search.masks.size, end) > errors
   }
 
-  if from > 0 { latest_start_is_latest(search, end, from - 1) }
+  if from > 0 { latest_fit_is_latest(search, end, from - 1) }
 }
 
 // What `start_of` and `errors_at` mean: the hit's stretch takes that many errors, no stretch with
@@ -129,7 +129,7 @@ internal proof fn hit_is_best(search: Search, end: Int) {
   claim every later in start + 1..end { search.distance(0, later, size, end) > errors }
   claim size - errors <= end - start <= size + errors
 
-  latest_start_is_latest(search, end, end - 1)
+  latest_fit_is_latest(search, end, end - 1)
   prove every other in 0..=end { search.distance(0, other, size, end) >= errors } by {
     cell_is_least(search, 0, other, size, end)
   }
