@@ -6,6 +6,7 @@
 
 part proofs/list_pending
 
+import ./alignment { hit_is_too_large }
 import ./bounds
 import ./list_search { Span, are_in_order, is_sound }
 import ./search { Ending }
@@ -17,7 +18,7 @@ internal trait SpanStarts {
 
   start_of(self, span: Span) -> Size
     proved require @knows(span)
-    claim never panics except ["deep values"]
+    claim never panics except [hit_is_too_large, "deep values"]
     claim terminates
     claim result == span.start
 
@@ -25,7 +26,7 @@ internal trait SpanStarts {
   count_starting_before(self, spans: [Span], position: Size) -> Size
     proved require spans.size >= 1 and are_in_order(spans)
     proved require every span in spans { @knows(span) and span.place == spans[0].place }
-    claim never panics except ["deep values"]
+    claim never panics except [hit_is_too_large, "deep values"]
     claim terminates
     claim result <= spans.size
     claim every index, span in spans { (index < result) == (span.start < position) }
@@ -39,7 +40,7 @@ internal fn best_between(
   starts: any SpanStarts,
 ) -> Span? {
   proved require are_in_order(spans) and can_start(starts, spans)
-  claim never panics except ["deep values"]
+  claim never panics except [hit_is_too_large, "deep values"]
   claim terminates
   claim are_left_of(spans, old spans, from) and is_best_between(result, spans, from, to)
   claim result is not none or every span in spans { span.end > to }
@@ -50,6 +51,12 @@ internal fn best_between(
   // There's no need to ask about a hit that has more errors than one that's sure not to have lost.
   most_errors = fewest_errors_from(ending_by(spans, to), from, best.errors)
   drop_lost(edit spans, from, to, most_errors, starts)
+  prove can_start(starts, spans) and every span in spans {
+    span.start >= from
+      or span.end > to
+      or any sure in spans { lies_between(sure, from, to) and sure.errors < span.errors }
+  }
+
   best_of(ending_by(spans, to), starts)
 }
 
@@ -61,20 +68,21 @@ internal fn best_before(
   starts: any SpanStarts,
 ) -> Span? {
   proved require are_in_order(spans) and can_start(starts, spans) and can_start(starts, [winner])
-  claim never panics except ["deep values"]
+  claim never panics except [hit_is_too_large, "deep values"]
   claim terminates
   claim are_left_of(spans, old spans, from) and is_best_between(result, spans, from, winner.start)
 
   // The winner's start only matters if a hit ends within its bounds.
   last = try ending_by(spans, latest_start(winner)).last()
   to = if may_precede(winner, last.end) { starts.start_of(winner) } else { last.end }
+  prove every span in spans { (span.end <= to) == (span.end <= winner.start) }
   best_between(edit spans, from, to, starts)
 }
 
 // Sees to it that the first hit hasn't lost.
 internal fn drop_lost_oldest(edit spans: List<Span>, from: Size, starts: any SpanStarts) {
   proved require are_in_order(spans) and can_start(starts, spans)
-  claim never panics except ["deep values"]
+  claim never panics except [hit_is_too_large, "deep values"]
   claim terminates
   claim are_left_of(spans, old spans, from) and (spans.is_empty() or spans[0].start >= from)
 
@@ -93,7 +101,7 @@ fn drop_lost(
   starts: any SpanStarts,
 ) {
   proved require are_in_order(spans) and can_start(starts, spans)
-  claim never panics except ["deep values"]
+  claim never panics except [hit_is_too_large, "deep values"]
   claim terminates
   claim are_left_of(spans, old spans, from)
   claim every span in spans {
@@ -114,7 +122,7 @@ fn drop_lost(
 // order of its ends, so all its earlier hits have lost too.
 fn last_lost_ends(spans: [Span], from: Size, starts: any SpanStarts) -> Map<Size, Size> {
   proved require are_in_order(spans) and can_start(starts, spans)
-  claim never panics except ["deep values"]
+  claim never panics except [hit_is_too_large, "deep values"]
   claim terminates
   claim every span in spans {
     span.start >= from or span.end <= (result.get(span.place) else 0)
@@ -130,9 +138,7 @@ fn last_lost_ends(spans: [Span], from: Size, starts: any SpanStarts) -> Map<Size
       _rest.has(span.place) or span.start >= from or span.end <= (lost_to.get(span.place) else 0)
     }
 
-    prove are_in_order(group)
-      and every span: Span { group.has(span) == (spans.has(span) and span.place == place) }
-
+    proof group_is_by_end(spans, place, group)
     count = starts.count_starting_before(group, from)
     prove every span in group {
       span.start >= from or (count > 0 and span.end <= group[count - 1].end)
@@ -174,7 +180,7 @@ fn ending_by(spans: [Span], position: Int) -> [Span] {
 
 fn best_of(spans: [Span], starts: any SpanStarts) -> Span? {
   proved require are_in_order(spans) and can_start(starts, spans)
-  claim never panics except ["deep values"]
+  claim never panics except [hit_is_too_large, "deep values"]
   claim terminates
   claim is_best_of(result, spans)
 
@@ -218,7 +224,7 @@ fn front_runners(spans: [Span]) -> (Span, List<Span>) {
 fn break_tie(first: Span, tied: [Span], starts: any SpanStarts) -> Span {
   proved require are_in_order(tied) and can_start(starts, tied) and starts.knows(first)
   proved require every span in tied { span.errors == first.errors }
-  claim never panics except ["deep values"]
+  claim never panics except [hit_is_too_large, "deep values"]
   claim terminates
   claim (result == first or tied.has(result)) and not first.beats(result)
   claim every span in tied { not span.beats(result) }
@@ -250,7 +256,7 @@ internal fn may_beat(span: Span, earlier: Span) -> Bool {
 // Of two hits with as many errors, the one with the lower rank is better.
 internal fn rank(span: Span, starts: any SpanStarts) -> (Int, Int, Int, Int) {
   proved require starts.knows(span)
-  claim never panics except ["deep values"]
+  claim never panics except [hit_is_too_large, "deep values"]
   claim terminates
   claim result == (span.start, -span.size, span.end, span.place)
 
@@ -259,7 +265,7 @@ internal fn rank(span: Span, starts: any SpanStarts) -> (Int, Int, Int, Int) {
 
 fn starts_before(span: Span, position: Size, starts: any SpanStarts) -> Bool {
   proved require starts.knows(span) and is_sound(span)
-  claim never panics except ["deep values"]
+  claim never panics except [hit_is_too_large, "deep values"]
   claim terminates
   claim result == (span.start < position)
 

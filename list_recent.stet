@@ -63,7 +63,7 @@ fn ListRecent.tidy(
   proved require can_start(self, tidier.pending) and can_start(self, spans)
   proved require @window.start <= max(position - tidier.longest_pattern, 0)
   proved require are_followed(copies, @searches())
-  claim never panics except ["deep values"]
+  claim never panics except [hit_is_too_large, "deep values"]
   claim terminates
   claim tidier.follows(@searches(), position) and tidier.has_asked(@searches(), position)
   claim tidier.given == (old tidier).given + result

@@ -10,6 +10,7 @@
 
 part proofs/list_tidy
 
+import ./alignment { hit_is_too_large }
 import ./list_pending { SpanStarts, are_left_of, best_before, best_between, can_start }
 import ./list_pending { drop_lost_oldest, is_best_between, may_beat, may_follow, rank }
 import ./list_search { Span, all_extend, are_apart, are_hits_after, are_in_order }
@@ -74,7 +75,7 @@ internal fn ListTidier.push(
   proved require @is_at(from) and from <= position and are_in_order(spans)
   proved require every span in spans { @may_get(span, from + 1) and span.end <= position }
   proved require can_start(starts, @pending) and can_start(starts, spans)
-  claim never panics except ["deep values"]
+  claim never panics except [hit_is_too_large, "deep values"]
   claim terminates
   claim @is_at(position) and @seen == old @seen + spans and @given == old @given + result
   claim @longest_pattern == old @longest_pattern and @copies_from == old @copies_from
@@ -99,7 +100,7 @@ internal fn ListTidier.push(
 // until no hit that's still to end could overlap the last chosen one, so one check then is enough.
 fn ListTidier.check_oldest(edit self, position: Size, starts: any SpanStarts) {
   proved require @is_at(position) and can_start(starts, @pending)
-  claim never panics except ["deep values"]
+  claim never panics except [hit_is_too_large, "deep values"]
   claim terminates
   claim @is_at(position) and @knows_the_same(old self) and @given == old @given
   claim every span in @pending { (old @pending).has(span) }
@@ -126,7 +127,7 @@ internal fn ListTidier.rule_out_copies(
   starts: any SpanStarts,
 ) -> List<Span> {
   proved require @is_at(position) and @copies_from <= copies_from and can_start(starts, @pending)
-  claim never panics except ["deep values"]
+  claim never panics except [hit_is_too_large, "deep values"]
   claim terminates
   claim @is_at(position) and @seen == old @seen and @given == old @given + result
   claim @longest_pattern == old @longest_pattern and @copies_from == copies_from
@@ -141,7 +142,7 @@ internal fn ListTidier.rule_out_copies(
 // Returns the rest of the chosen hits, once the stream has ended, and gets ready for a new one.
 internal fn ListTidier.finish(edit self, starts: any SpanStarts) -> List<Span> {
   proved require @has_taken(Size.largest()) and can_start(starts, @pending)
-  claim never panics except ["deep values"]
+  claim never panics except [hit_is_too_large, "deep values"]
   claim terminates
   claim are_apart(old @given + result) and can_start(starts, result)
   claim every span in old @seen { is_settled(old @given + result, span) }
@@ -164,7 +165,7 @@ internal fn ListTidier.finish(edit self, starts: any SpanStarts) -> List<Span> {
 fn ListTidier.add(edit self, span: Span, starts: any SpanStarts) {
   proved require @awaits(span.end) and @may_get(span, span.end) and are_in_order(@pending + [span])
   proved require can_start(starts, @pending) and starts.knows(span)
-  claim never panics except ["deep values"]
+  claim never panics except [hit_is_too_large, "deep values"]
   claim terminates
   claim @awaits(span.end) and @seen == old @seen + [span] and @given == old @given
   claim @longest_pattern == old @longest_pattern and @copies_from == old @copies_from
@@ -210,7 +211,7 @@ fn ListTidier.due_leader(self, next_end: Int) -> Span? {
 fn ListTidier.settle(edit self, next_end: Int, starts: any SpanStarts, edit chosen: List<Span>) {
   proved require @has_taken(next_end) and @is_final(next_end)
   proved require can_start(starts, @pending) and can_start(starts, chosen)
-  claim never panics except ["deep values"]
+  claim never panics except [hit_is_too_large, "deep values"]
   claim terminates
   claim @awaits(next_end) and @knows_the_same(old self) and @has_given(old self, old chosen, chosen)
   claim can_start(starts, chosen) and every span in @pending { (old @pending).has(span) }
@@ -232,7 +233,7 @@ fn ListTidier.needs_review(self, next_end: Int) -> Bool {
 fn ListTidier.review(edit self, starts: any SpanStarts) {
   proved require @is_divided() and is_accounted(@seen, @given, @pending, @chosen_to, [])
   proved require can_start(starts, @pending)
-  claim never panics except ["deep values"]
+  claim never panics except [hit_is_too_large, "deep values"]
   claim terminates
   claim @is_divided() and is_accounted(@seen, @given, @pending, @chosen_to, [])
   claim @is_best_up_to(@best, Size.largest()) and @is_lead_right() and @lead is not :unknown(_)
@@ -255,7 +256,7 @@ fn ListTidier.choose_up_to(
 ) {
   proved require @has_taken(position) and @lead == :known(leader)
   proved require can_start(starts, @pending) and can_start(starts, chosen)
-  claim never panics except ["deep values"]
+  claim never panics except [hit_is_too_large, "deep values"]
   claim terminates
   claim @has_taken(position) and @lead is not :unknown(_) and @knows_the_same(old self)
   claim @has_given(old self, old chosen, chosen) and can_start(starts, chosen)

@@ -9,6 +9,7 @@
 
 part proofs/tidy, proofs/flawless
 
+import ./alignment { hit_is_too_large }
 import ./bounds { earliest_start, latest_start }
 import ./search { Ending, Search, are_in_order, hit_is_best, hit_stays, starts_are_in_order }
 
@@ -71,7 +72,7 @@ internal trait Starts {
   // Those may be trees, so this and its callers allow "deep values", though our own don't need it.
   start_of(self, ending: Ending) -> Size
     proved require @search().has_ending(ending) and @earliest() <= @search().start_of(ending.end)
-    claim never panics except ["deep values"]
+    claim never panics except [hit_is_too_large, "deep values"]
     claim terminates
     claim result == @search().start_of(ending.end)
 
@@ -123,7 +124,7 @@ internal fn Tidier.push(
   proved require endings == search.endings(0, from, position)
   proved require @starts_from(search, starts.earliest())
     and all_start_from(search, endings, starts.earliest())
-  claim never panics except ["deep values"]
+  claim never panics except [hit_is_too_large, "deep values"]
   claim terminates
   claim @is_at(search, position) and @has_given(old self, [], result, starts)
 
@@ -178,7 +179,7 @@ fn Tidier.choose_at_once(edit self, ending: Ending, starts: any Starts, edit cho
   proved require @has_taken(starts.search(), ending.end) and @pending.has(ending)
   proved require every other in @pending { @is_unbeatable(other) == (other == ending) }
   proved require @starts_from(starts.search(), starts.earliest()) and can_start(starts, chosen)
-  claim never panics except ["deep values"]
+  claim never panics except [hit_is_too_large, "deep values"]
   claim terminates
   claim @is_at(starts.search(), ending.end) and @has_given(old self, old chosen, chosen, starts)
 
@@ -191,7 +192,7 @@ fn Tidier.choose_at_once(edit self, ending: Ending, starts: any Starts, edit cho
 inline fn Tidier.drop_overlapping(edit self, starts: any Starts, position: ProofOnly<Int>) {
   proved require @has_taken(starts.search(), position)
   proved require @starts_from(starts.search(), starts.earliest())
-  claim never panics except ["deep values"]
+  claim never panics except [hit_is_too_large, "deep values"]
   claim terminates
   claim @has_taken(starts.search(), position) and @starts_from(starts.search(), starts.earliest())
   claim @flawless_end is none and @given == old @given
@@ -217,7 +218,7 @@ inline fn Tidier.drop_overlapping(edit self, starts: any Starts, position: Proof
 internal fn Tidier.finish(edit self, starts: any Starts) -> List<Ending> {
   spec search = starts.search()
   proved require @has_taken(search, search.stream.size) and @starts_from(search, starts.earliest())
-  claim never panics except ["deep values"]
+  claim never panics except [hit_is_too_large, "deep values"]
   claim terminates
   claim is_tidy(search, old @given + result) and can_start(starts, result)
   claim identical(self, Tidier { pattern_size: old @pattern_size, longest_hit: old @longest_hit })
@@ -247,7 +248,7 @@ fn Tidier.settle(edit self, position: Int, starts: any Starts, edit chosen: List
   proved require @has_taken(starts.search(), position) and @is_final(position)
   proved require @holds_no_unbeatable()
   proved require @starts_from(starts.search(), starts.earliest()) and can_start(starts, chosen)
-  claim never panics except ["deep values"]
+  claim never panics except [hit_is_too_large, "deep values"]
   claim terminates
   claim @is_at(starts.search(), position) and @has_given(old self, old chosen, chosen, starts)
 
@@ -274,7 +275,7 @@ fn Tidier.choose_up_to(
   proved require @has_taken(starts.search(), position) and @leader == leader
   proved require @flawless_end is none
   proved require @starts_from(starts.search(), starts.earliest()) and can_start(starts, chosen)
-  claim never panics except ["deep values"]
+  claim never panics except [hit_is_too_large, "deep values"]
   claim terminates
   claim @has_taken(starts.search(), position) and @has_given(old self, old chosen, chosen, starts)
   claim @pending.size < old @pending.size and every ending in @given { ending.end <= leader.end }
@@ -340,7 +341,7 @@ fn best_of(endings: [Ending]) -> Ending? {
 fn Tidier.best_before(self, endings: [Ending], winner: Ending, starts: any Starts) -> Ending? {
   proved require @pattern_size == starts.search().masks.size
   proved require are_in_order(endings) and can_start(starts, [winner])
-  claim never panics except ["deep values"]
+  claim never panics except [hit_is_too_large, "deep values"]
   claim terminates
   claim is_best_up_to(result, endings, starts.search().start_of(winner.end))
 
@@ -377,7 +378,7 @@ internal fn count_starting_before(
 ) -> Size {
   proved require pattern_size == starts.search().masks.size
   proved require are_in_order(endings) and can_start(starts, endings)
-  claim never panics except ["deep values"]
+  claim never panics except [hit_is_too_large, "deep values"]
   claim terminates
   claim start_before(starts.search(), endings, result, position)
 

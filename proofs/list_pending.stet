@@ -66,3 +66,10 @@ spec fn are_lost_ends(ends: Map<Size, Size>, spans: [Span], from: Int) -> Bool {
     }
   }
 }
+
+proof fn group_is_by_end(spans: [Span], place: Size, group: [Span]) {
+  require are_in_order(spans), group == spans.filter(span => span.place == place)
+
+  claim are_in_order(group)
+  claim every span: Span { group.has(span) == (spans.has(span) and span.place == place) }
+}
