@@ -86,7 +86,7 @@ internal fn drop_lost_oldest(edit spans: List<Span>, from: Size, starts: any Spa
   claim terminates
   claim are_left_of(spans, old spans, from) and (spans.is_empty() or spans[0].start >= from)
 
-  if spans.first() is some(oldest) and may_precede(oldest, from) {
+  if spans.first() is some(oldest) and starts_before(oldest, from, starts) {
     drop_lost(edit spans, from, Size.largest(), Size.largest(), starts)
   }
 }
@@ -115,6 +115,7 @@ fn drop_lost(
   // A long pattern may be holding back thousands of later hits, which are quicker to move at once.
   early = ending_by(spans, suspects.last()?.end else 0)
   left = early.filter(span => span.end > (lost_to.get(span.place) else 0))
+  proof rest_follows(spans, early.size, left)
   spans.replace_range(0, early.size, left)
 }
 
@@ -131,6 +132,21 @@ fn last_lost_ends(spans: [Span], from: Size, starts: any SpanStarts) -> Map<Size
   claim are_lost_ends(result, spans, from)
 
   var lost_to = Map<Size, Size>()
+
+  // Each pattern has at most two suspects with one error, which are quicker to ask about than to
+  // group.
+  if spans.all(span => span.errors <= 1) {
+    for done, span in spans {
+      invariant are_lost_ends(lost_to, spans[..done], from) and every other in spans[..done] {
+        other.start >= from or other.end <= (lost_to.get(other.place) else 0)
+      }
+
+      if starts_before(span, from, starts) { lost_to[span.place] = span.end }
+    }
+
+    return lost_to
+  }
+
   groups = spans.group_by(span => span.place)
   for place, group in groups {
     invariant are_lost_ends(lost_to, spans, from)
@@ -175,6 +191,8 @@ fn ending_by(spans: [Span], position: Int) -> [Span] {
     result.has(span) == (spans.has(span) and span.end <= position)
   }
 
+  // A review wants them all, so it's spared the search.
+  if spans.last() is some(last) and last.end <= position { return spans }
   spans[..spans.partition_point(span => span.end <= position)]
 }
 

@@ -73,3 +73,11 @@ proof fn group_is_by_end(spans: [Span], place: Size, group: [Span]) {
   claim are_in_order(group)
   claim every span: Span { group.has(span) == (spans.has(span) and span.place == place) }
 }
+
+// Taking some of the first hits out leaves the others in order.
+proof fn rest_follows(spans: [Span], count: Int, left: [Span]) {
+  require are_in_order(spans), 0 <= count <= spans.size, are_in_order(left)
+  require every span in left { spans[..count].has(span) }
+
+  claim are_in_order(left + spans[count..])
+}
