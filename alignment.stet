@@ -60,7 +60,6 @@ internal simd fn Alignment.new(
   count = (room + 1).checked_mul(band_size) else hit_is_too_large()
   if count > 1 << 48 { hit_is_too_large() }
   proof hit_is_best(target.search, target.end)
-  proof offsets_rise(band_size, room, room)
   walk_band(masks, before.last_items(room), errors, band_size, target)
 }
 
@@ -77,7 +76,6 @@ internal simd fn hit_length(
   claim terminates
   claim result == target.end - target.search.start_of(target.end)
 
-  proof offsets_rise(0, before.size, before.size)
   walk_band(masks, before, errors, 0, target).length
 }
 
@@ -99,7 +97,6 @@ inline fn walk_band(
   claim result.has_columns(length)
 
   proof hit_is_best(target.search, target.end)
-  proof offsets_rise(stride, 0, before.size)
   proof offsets_rise(stride, before.size, before.size)
   band_size = band_size_for(masks, errors)
   blocks = List.filled(before.size * stride + band_size, rising)
@@ -114,7 +111,6 @@ inline fn walk_band(
 
   for at, class in reverse before[..before.size - alignment.length] {
     invariant identical(alignment.target, target) and alignment.has_columns(before.size)
-    invariant alignment.stride == stride
     invariant alignment.length == before.size - at and alignment.length < length
 
     alignment.add_column(masks.backward_of_class(class), proof_only(before.size))
@@ -197,7 +193,6 @@ inline fn Alignment.add_column(edit self, accepting: [u64], room: ProofOnly<Size
   spec band = band_in(@blocks, @stride, @band_size, column)
   proof {
     offsets_rise(@stride, column, room)
-    offsets_rise(@stride, column + 1, room)
     column_at(@target, @blocks, @stride, @passed, column)
     block.constant_slopes()
   }
@@ -268,6 +263,8 @@ inline fn advance_band(
   var horizontal = rising
   for index in 0..band_size {
     invariant blocks[..to] == (old blocks)[..to] and horizontal.is_valid()
+
+    // Even in place, no block is overwritten before it has been read.
     invariant every at in from + index..end { blocks[at] == (old blocks)[at] }
     invariant carries.size == index + 1 and carries[0] == rising and carries[index] == horizontal
     invariant every done in 0..index {

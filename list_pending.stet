@@ -75,6 +75,8 @@ internal fn best_before(
   // The winner's start only matters if a hit ends within its bounds.
   last = try ending_by(spans, latest_start(winner)).last()
   to = if may_precede(winner, last.end) { starts.start_of(winner) } else { last.end }
+
+  // Either way, the same hits end by then as by its start.
   prove every span in spans { (span.end <= to) == (span.end <= winner.start) }
   best_between(edit spans, from, to, starts)
 }
@@ -221,6 +223,8 @@ fn front_runners(spans: [Span]) -> (Span, List<Span>) {
   var first = spans[0], tied = List<Span>()
   for done, span in spans {
     invariant spans[..max(done, 1)].has(first)
+
+    // Of the hits so far, only those in `tied` could beat the first.
     invariant are_in_order(tied)
       and every other in tied { spans[..done].has(other) and other.errors == first.errors }
     invariant every other in spans[..done] {
@@ -255,6 +259,7 @@ fn break_tie(first: Span, tied: [Span], starts: any SpanStarts) -> Span {
       if at < done or compared.has(other.place) { not other.beats(best) }
     }
 
+    // A pattern's later hits start no earlier, so they can't beat its first.
     prove every other in tied[done..] { other.place != span.place or not other.beats(span) }
     if not compared.add(span.place) { continue }
     own_rank = rank(span, starts)

@@ -241,7 +241,6 @@ fn ListTidier.review(edit self, starts: any SpanStarts) {
   claim are_left_of(@pending, old @pending, @chosen_to)
 
   best = best_between(edit @pending, @chosen_to, Size.largest(), starts)
-  proof lost_are_dropped(old self, @pending, [])
   @lead = if best is some(leader) { :known(leader) } else { :nobody }
   @best = proof_only(best)
 }
